@@ -1,0 +1,74 @@
+// Who is calling, and which rows they may reach. A statement takes each table from one of these
+// functions. The whole team may read the register, and a table can only be written with proof of
+// the caller's role.
+
+import json { Json }
+import keys
+import sql { Everyone, Row, Rows, Writable }
+import server/auth
+import server/http { Staff }
+import server/row_ids
+import server/tables
+import server/verbs
+
+// ## Callers
+
+// In order of rank, since the library knows a role by its number.
+pub type Role = workshop | subsystem_lead | integration_lead
+pub Role is Json
+pub Role is Row
+
+// Anyone on the team, a lead of either kind, and the integration lead.
+pub type Member = http.SignedIn<Text>
+pub type Lead = verbs.HasRole<Text, lead_rank>
+pub type IntegrationLead = Staff<Text>
+
+const lead_rank = 1
+expect lead_rank == Int(Role.subsystem_lead)
+
+// The first migration adds this account, which is an integration lead's.
+const admin_id: Str = "1"
+
+data TokenOwner is Row { id: Int, role: Role }
+
+// The admin's token is a setting. Every other is stored, as its hash.
+pub fn sign_in(request: http.SignInRequest, admin_token: keys.Key) -> auth.SignIn<Text> {
+  proof = auth.verify_key("ADMIN_TOKEN", request.bearer(), admin_token) catch e {
+    return auth.key_unavailable(e)
+  }
+
+  if proof is not none {
+    return auth.by_proof_lookup(proof, _ => :found(copy admin_id, Int(Role.integration_lead)))
+  }
+
+  auth.by_hash(request.bearer(), hash => {
+    owner = Accounts.whole().find_by_token<TokenOwner>("token_hash", hash) else return :unknown
+    :found("{owner.id}", Int(owner.role))
+  })
+}
+
+// ## Tables
+// A line for `row_ids.Table` allows an `Id` of that table. A change that replies with a row's text
+// needs one, so that the reply isn't repeated after the row has been deleted.
+
+pub type Accounts {}
+
+Accounts is tables.OfMember {
+  name = "account"
+  member_column = "id"
+}
+
+pub fn accounts_for(lead: IntegrationLead) -> Writable<Accounts, Everyone> {
+  Accounts.whole().for_staff(lead)
+}
+
+pub type Boards {}
+Boards is tables.Shared { name = "board" }
+
+pub Boards is row_ids.Table {
+  Key = Int
+  fn column() -> row_ids.Column { Boards.whole().ids_in("id") }
+}
+
+pub fn boards() -> Rows<Boards> { Boards.rows().read_only() }
+pub fn boards_for(_: Lead) -> Writable<Boards, Everyone> { Boards.rows() }
