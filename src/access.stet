@@ -72,3 +72,26 @@ pub Boards is row_ids.Table {
 
 pub fn boards() -> Rows<Boards> { Boards.rows().read_only() }
 pub fn boards_for(_: Lead) -> Writable<Boards, Everyone> { Boards.rows() }
+
+pub type Revisions {}
+Revisions is tables.Shared { name = "revision" }
+
+pub Revisions is row_ids.Table {
+  Key = Int
+  fn column() -> row_ids.Column { Revisions.whole().ids_in("id") }
+}
+
+pub fn revisions() -> Rows<Revisions> { Revisions.rows().read_only() }
+pub fn revisions_for(_: Lead) -> Writable<Revisions, Everyone> { Revisions.rows() }
+
+pub type Connectors {}
+Connectors is tables.Shared { name = "connector" }
+
+pub fn connectors() -> Rows<Connectors> { Connectors.rows().read_only() }
+pub fn connectors_for(_: Lead) -> Writable<Connectors, Everyone> { Connectors.rows() }
+
+pub type Pins {}
+Pins is tables.Shared { name = "pin" }
+
+pub fn pins() -> Rows<Pins> { Pins.rows().read_only() }
+pub fn pins_for(_: Lead) -> Writable<Pins, Everyone> { Pins.rows() }

@@ -7,17 +7,31 @@ import server/http { Created }
 import server/owned
 import server/row_ids { Id }
 import server/verbs { Verbs }
-import ./access { Boards, Lead, Member }
+import ./access { Boards, Lead, Member, Revisions }
 import ./names { Name }
 
 pub fn add_routes(edit router: http.Router<Text>) {
   router.read("GET /boards", list_boards)
+  router.query("GET /boards/:id", show_board)
   router.change("POST /boards", add_board)
 }
 
-data Board { id: Id<Boards>, name: Text, subsystem: Text }
-Board is Json { writes_null = true }
-Board is Row
+pub data Board {
+  id: Id<Boards>,
+  name: Text,
+  subsystem: Text,
+  installed_revision_id: Id<Revisions>?,  // None until its first revision is recorded.
+}
+
+pub Board is Json { writes_null = true }
+pub Board is Row
+
+// Fails with 404 if there's no such board.
+pub fn find(edit tx: Tx, id: Id<Boards>) -> Board {
+  error.found(tx.find<Board>(access.boards(), id))
+}
+
+fn show_board(_: Member, edit tx: Tx, id: Id<Boards>) -> Board { find(edit tx, id) }
 
 fn list_boards(_: Member, paging: owned.Wanted<100>) -> Page<Board> {
   db.page<Board>(access.boards(), "id", paging.page())

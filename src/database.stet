@@ -1,5 +1,6 @@
 // The tables. `stet test` checks every statement in the program against them.
 import server/db
+import server/db_rules
 import server/idempotency_sql
 
 pub type Migrations {}
@@ -33,5 +34,41 @@ pub Migrations is db.Schema {
           subsystem text not null)
         """,
     ),
+    db.step(
+      "create_revision",
+      """
+        create table revision (
+          id bigserial primary key,
+          board_id bigint not null references board on delete cascade,
+          label text not null,
+          unique (board_id, label),
+          unique (board_id, id));
+
+        -- A board can only have one of its own revisions installed.
+        alter table board
+          add column installed_revision_id bigint,
+          add foreign key (id, installed_revision_id) references revision (board_id, id);
+
+        create table connector (
+          id bigserial primary key,
+          revision_id bigint not null references revision on delete cascade,
+          name text not null,
+          part text not null,
+          unique (revision_id, name));
+
+        create table pin (
+          id bigserial primary key,
+          connector_id bigint not null references connector on delete cascade,
+          number text not null,
+          signal text not null,
+          direction text not null
+            check (direction in ('input', 'output', 'bidirectional', 'passive')),
+          volts numeric,
+          unique (connector_id, number))
+        """,
+    ),
+    db_rules.on_update("revision_is_final", "revision", "false"),
+    db_rules.on_update("connector_is_final", "connector", "false"),
+    db_rules.on_update("pin_is_final", "pin", "false"),
   ]
 }

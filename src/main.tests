@@ -58,3 +58,95 @@ test "a lead records a board, and the workshop can only read it" {
     expect listed.int_at("items.size") == 1 and listed.text_at("items.0.subsystem") == "power"
   })
 }
+
+// ## Revisions
+
+fn add_board(name: Str) -> Int {
+  admin()
+    .post("/boards", json.object().put("name", name).put("subsystem", "bus").finish())
+    .int_at("id")
+}
+
+// Each pin is written as in "J1.3 SDA bidirectional 3.3", where the voltage may be left out.
+fn revision_body(label: Str, pins: [Str], part: Str = "PicoBlade") -> Text {
+  var connectors = Map<Text, List<Text>>()
+  for pin in pins {
+    words = pin.words().list()
+    place = words[0].split('.').list()
+    fields =
+      json.object().put("number", place[1]).put("signal", words[1]).put("direction", words[2])
+    text = if words.size > 3 { fields.raw("volts", words[3]).finish() } else { fields.finish() }
+    connectors.get_or_insert(place[0], []).push(text)
+  }
+
+  listed = connectors.map((name, its_pins) => {
+    json.object().put("name", name).put("part", part).raw("pins", "[{its_pins.join(",")}]").finish()
+  })
+
+  json.object().put("label", label).raw("connectors", "[{listed.join(",")}]").finish()
+}
+
+// A revision that's been recorded, with its pins' ids by their places, such as "J1.3".
+data Recorded { id: Int, board_id: Int, pins: Map<Text, Int> }
+
+fn Recorded.pin(self, place: Str) -> Int {
+  @pins.get(place) else panic("the revision has that pin")
+}
+
+fn add_revision(board_id: Int, label: Str, pins: [Str], part: Str = "PicoBlade") -> Recorded {
+  reply = admin().post("/boards/{board_id}/revisions", revision_body(label, pins, part))
+  expect reply.status() == 201
+
+  var ids = Map<Text, Int>()
+  for connector in json.parse(reply.body).at("connectors").items() {
+    for pin in connector.at("pins").items() {
+      ids["{connector.at("name").text()}.{pin.at("number").text()}"] = pin.at("id").int()
+    }
+  }
+
+  Recorded { id: reply.int_at("id"), board_id, pins: ids }
+}
+
+fn installed_on(board_id: Int) -> Int {
+  admin().get("/boards/{board_id}").int_at("installed_revision_id")
+}
+
+test "a board's first revision is installed, and later ones wait" {
+  with_server(() => {
+    board = add_board("EPS")
+    expect admin().get("/boards/{board}").json_at("installed_revision_id") == "null"
+    first =
+      add_revision(board, "A", ["J2.9 3V3 output 3.3", "J2.1 GND passive", "J1.1 EN input -5"])
+    second = add_revision(board, "B", [])
+    expect installed_on(board) == first.id
+    expect admin().get("/boards/{board}/revisions").int_at("items.1.id") == second.id
+
+    shown = admin().get("/revisions/{first.id}")
+    expect shown.int_at("connectors.size") == 2 and shown.text_at("connectors.0.name") == "J2"
+    expect shown.text_at("connectors.0.pins.0.signal") == "3V3"
+    expect shown.json_at("connectors.0.pins.0.volts") == "3.300"
+    expect shown.json_at("connectors.0.pins.1.volts") == "null"
+    expect shown.json_at("connectors.1.pins.0.volts") == "-5.000"
+
+    expect is_refused(admin().delete("/revisions/{first.id}"), 409, "in_use")
+    expect admin().delete("/revisions/{second.id}").status() == 204
+    expect admin().get("/revisions/{second.id}").status() == 404
+  })
+}
+
+test "a revision that doesn't make sense isn't recorded" {
+  with_server(() => {
+    path = "/boards/{add_board("EPS")}/revisions"
+    twice = revision_body("A", ["J1.1 TX output", "J1.1 RX input"])
+    expect is_refused(admin().post(path, twice), 400, "repeated_pin")
+    same_name = revision_body("A", ["J1.1 TX output", "J2.2 RX input"]).replace("J2", "J1")
+    expect is_refused(admin().post(path, same_name), 400, "repeated_connector")
+    expect admin().post(path, revision_body("A", ["J1.1 TX sideways"])).status() == 400
+    expect admin().post(path, revision_body("A", ["J1.1 TX output 3.3001"])).status() == 400
+    expect admin().post("/boards/99/revisions", revision_body("A", [])).status() == 404
+    expect admin().get(path).int_at("items.size") == 0
+
+    expect admin().post(path, revision_body("A", [])).status() == 201
+    expect is_refused(admin().post(path, revision_body("A", [])), 409, "label_taken")
+  })
+}

@@ -13,3 +13,5 @@ fn is_name(text: Str) -> Bool {
 
 expect is_name("EPS 3V3") and is_name("µC") and is_name("x".repeat(100))
 expect not is_name(each("", " SDA", "SDA ", "a\nb", "x".repeat(101)))
+
+pub fn are_distinct(names: [Name]) -> Bool { Set.of(names).size == names.size }
