@@ -95,3 +95,20 @@ Pins is tables.Shared { name = "pin" }
 
 pub fn pins() -> Rows<Pins> { Pins.rows().read_only() }
 pub fn pins_for(_: Lead) -> Writable<Pins, Everyone> { Pins.rows() }
+
+pub type Cables {}
+Cables is tables.Shared { name = "cable" }
+
+pub Cables is row_ids.Table {
+  Key = Int
+  fn column() -> row_ids.Column { Cables.whole().ids_in("id") }
+}
+
+pub fn cables() -> Rows<Cables> { Cables.rows().read_only() }
+pub fn cables_for(_: Lead) -> Writable<Cables, Everyone> { Cables.rows() }
+
+pub type Wires {}
+Wires is tables.Shared { name = "wire" }
+
+pub fn wires() -> Rows<Wires> { Wires.rows().read_only() }
+pub fn wires_for(_: Lead) -> Writable<Wires, Everyone> { Wires.rows() }

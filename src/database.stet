@@ -70,5 +70,19 @@ pub Migrations is db.Schema {
     db_rules.on_update("revision_is_final", "revision", "false"),
     db_rules.on_update("connector_is_final", "connector", "false"),
     db_rules.on_update("pin_is_final", "pin", "false"),
+    db.step(
+      "create_wire",
+      """
+        create table cable (id bigserial primary key, name text not null unique);
+
+        create table wire (
+          id bigserial primary key,
+          cable_id bigint not null references cable,
+          a_pin_id bigint not null unique references pin,
+          b_pin_id bigint not null unique references pin,
+          check (a_pin_id <> b_pin_id));
+        create index wire_by_cable on wire (cable_id, id)
+        """,
+    ),
   ]
 }

@@ -11,13 +11,17 @@ import server/http
 import ./access { Role }
 import ./accounts
 import ./boards
+import ./cables
 import ./database
 import ./revisions
+import ./wires
 
 fn add_routes(edit router: http.Router<Text>) {
   accounts.add_routes(edit router)
   boards.add_routes(edit router)
   revisions.add_routes(edit router)
+  cables.add_routes(edit router)
+  wires.add_routes(edit router)
   router.health("/healthz", () => true)
 }
 

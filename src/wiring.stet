@@ -1,4 +1,4 @@
-// Pins, and what they carry.
+// Pins and wires as plain values, and the rule about which pins a wire may join.
 import json { Json }
 import sql { Row }
 
@@ -10,3 +10,40 @@ pub Direction is Row
 
 // Exact to the millivolt, so that 3.3 and 3.30 are the same.
 pub type Volts = Decimal(3)
+
+pub data Pin {
+  id: Int,
+  board_id: Int,
+  board: Text,
+  revision_id: Int,
+  connector: Text,
+  part: Text,  // The connector's.
+  number: Text,
+  signal: Text,
+  direction: Direction,
+  volts: Volts?,  // None if it isn't declared.
+}
+
+pub Pin is Json { writes_null = true }
+pub Pin is Row
+
+pub data Wire is Json { id: Int, cable_id: Int, cable: Text, a: Pin, b: Pin }
+
+// The spec's rule, for claims.
+pub spec fn may_join(a: Pin, b: Pin) -> Bool {
+  (a.volts is none or b.volts is none or a.volts == b.volts)
+    and (a.direction != :output or b.direction != :output)
+}
+
+pub type Clash = different_voltages | two_outputs
+
+// Returns why a wire can't join these pins, or none if it can.
+pub fn clash(a: Pin, b: Pin) -> Clash? {
+  claim (result is none) == may_join(a, b)
+
+  if a.volts is some(a_volts) and b.volts is some(b_volts) and a_volts != b_volts {
+    return :different_voltages
+  }
+
+  if a.direction is :output and b.direction is :output { :two_outputs } else { none }
+}

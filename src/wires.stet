@@ -1,0 +1,119 @@
+// The routes for wires, and the queries that read pins and wires as wiring.stet's values.
+import error
+import json { Json }
+import sql { Row }
+import server/db { Page, Tx }
+import server/http { Created }
+import server/owned
+import server/row
+import server/row_ids { Id }
+import server/verbs { Verbs }
+import ./access { Cables, Lead, Member }
+import ./cables
+import ./wiring { Pin, Wire }
+
+pub fn add_routes(edit router: http.Router<Text>) {
+  router.query("GET /wires", list_wires)
+  router.change("POST /cables/:id/wires", add_wire)
+  router.change("DELETE /wires/:id", delete_wire)
+}
+
+// ## Reading
+
+fn all_pins() -> sql.Rows<Pin> {
+  """
+    select pin.id, board.id as board_id, board.name as board, connector.revision_id,
+      connector.name as connector, connector.part, pin.number, pin.signal, pin.direction, pin.volts
+    from {access.pins()}
+    join {access.connectors()} on connector.id = pin.connector_id
+    join {access.revisions()} on revision.id = connector.revision_id
+    join {access.boards()} on board.id = revision.board_id
+    """
+}
+
+data WireRow is Row { id: Int, cable_id: Int, cable: Text, a_pin_id: Int, b_pin_id: Int }
+
+fn all_wires() -> sql.Rows<WireRow> {
+  """
+    select wire.id, wire.cable_id, cable.name as cable, wire.a_pin_id, wire.b_pin_id
+    from {access.wires()} join {access.cables()} on cable.id = wire.cable_id
+    """
+}
+
+// Narrows `rows` to the wires that have an end on this board.
+fn touching(edit tx: Tx, rows: sql.Rows<WireRow>, board_id: Int) -> sql.Rows<WireRow> {
+  pin_ids = tx.all<Int>("""
+    select pin.id from {access.pins()}
+    join {access.connectors()} on connector.id = pin.connector_id
+    join {access.boards()} on board.installed_revision_id = connector.revision_id
+    where board.id = {board_id}
+    """)
+  rows.where("a_pin_id = any({pin_ids}) or b_pin_id = any({pin_ids})")
+}
+
+fn with_ends(edit tx: Tx, rows: [WireRow]) -> List<Wire> {
+  ids = rows.map(wire => wire.a_pin_id) + rows.map(wire => wire.b_pin_id)
+  found = tx.all<Pin>("select * from {all_pins().where("id = any({ids})")}")
+  pins = Map.of(found, pin => (pin.id, pin))
+  rows.map(wire => Wire {
+    id: wire.id,
+    cable_id: wire.cable_id,
+    cable: wire.cable,
+    a: pins.get(wire.a_pin_id) else panic("a foreign key keeps a wire's pins"),
+    b: pins.get(wire.b_pin_id) else panic("a foreign key keeps a wire's pins"),
+  })
+}
+
+data Filter is http.Query { board_id: Int? = none, cable_id: Int? = none }
+
+fn list_wires(_: Member, edit tx: Tx, filter: Filter, paging: owned.Wanted<100>) -> Page<Wire> {
+  var rows = all_wires()
+  if filter.cable_id is some(cable_id) { rows = rows.where("cable_id = {cable_id}") }
+  if filter.board_id is some(board_id) { rows = touching(edit tx, rows, board_id) }
+  page = tx.page<WireRow>(rows, "id", paging.page())
+  Page { items: with_ends(edit tx, page.items), next: page.next }
+}
+
+// ## Recording
+
+// A pin's id belongs to one revision. So a wire that was chosen before a swap is refused after it,
+// and doesn't land on whatever has taken that pin's place.
+data NewWire is Json { a_pin_id: Int, b_pin_id: Int }
+data Added is Json, Row { id: Int }
+
+fn free_pin(edit tx: Tx, id: Int) -> Pin {
+  pin = tx.find<Pin>(all_pins(), id)
+    else fail error.bad_request("There's no such pin.", "no_such_pin")
+  installed = access.boards().where("installed_revision_id = {pin.revision_id}")
+  if tx.one<Int>("select id from {installed}") is none {
+    fail error.conflict("That pin's revision isn't installed.", code: "not_installed")
+  }
+
+  if tx.one<Int>("select id from {access.wires()} where a_pin_id = {id} or b_pin_id = {id}")
+      is not none {
+    fail error.conflict("That pin already holds a wire.", code: "pin_taken")
+  }
+
+  pin
+}
+
+fn add_wire(lead: Lead, edit tx: Tx, id: Id<Cables>, new: NewWire) -> Created<Added> {
+  error.check(new.a_pin_id != new.b_pin_id, "A wire needs two different pins.", code: "same_pin")
+  cable = cables.find(edit tx, id)
+  (a, b) = (free_pin(edit tx, new.a_pin_id), free_pin(edit tx, new.b_pin_id))
+  if wiring.clash(a, b) is some(clash) {
+    fail match clash {
+      :different_voltages => error.conflict("The pins' voltages differ.", "different_voltages")
+      :two_outputs => error.conflict("Both pins are outputs.", "two_outputs")
+    }
+  }
+
+  Created(row.required(tx.execute_one<Added>("""
+    insert into {access.wires_for(lead)} (cable_id, a_pin_id, b_pin_id)
+    values ({cable.id}, {a.id}, {b.id}) returning id
+    """)))
+}
+
+fn delete_wire(lead: Lead, edit tx: Tx, id: Int) {
+  tx.must_change("delete from {access.wires_for(lead)} where id = {id}")
+}
