@@ -84,5 +84,47 @@ pub Migrations is db.Schema {
         create index wire_by_cable on wire (cable_id, id)
         """,
     ),
+    db.step("index_installed_revision", "create index on board (installed_revision_id)"),
+
+    // The unique keys above cover two ends of the same side, and this covers an a and a b.
+    db_rules.always(
+      "pin_holds_one_wire",
+      "wire",
+      "not exists (select 1 from wire other where other.b_pin_id = wire.a_pin_id)",
+    ),
+    db_rules.always(
+      "end_a_is_installed",
+      "wire",
+      """
+        exists (
+          select 1 from pin
+          join connector on connector.id = pin.connector_id
+          join board on board.installed_revision_id = connector.revision_id
+          where pin.id = wire.a_pin_id)
+        """,
+    ),
+    db_rules.always(
+      "end_b_is_installed",
+      "wire",
+      """
+        exists (
+          select 1 from pin
+          join connector on connector.id = pin.connector_id
+          join board on board.installed_revision_id = connector.revision_id
+          where pin.id = wire.b_pin_id)
+        """,
+    ),
+
+    // An undeclared voltage is null, so it's never different from another.
+    db_rules.always(
+      "wire_is_safe",
+      "wire",
+      """
+        not exists (
+          select 1 from pin a, pin b
+          where a.id = wire.a_pin_id and b.id = wire.b_pin_id
+            and (a.volts <> b.volts or (a.direction = 'output' and b.direction = 'output')))
+        """,
+    ),
   ]
 }

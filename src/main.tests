@@ -1,6 +1,8 @@
 // These tests run the real server beside an empty database, on a simulated network and clock.
 import json
 import keys { FakeKeys }
+import sql
+import tasks
 import server/db { Schema }
 import server/scenarios { Reply, TestClient, anonymous, as_user }
 import server/test_db
@@ -223,5 +225,67 @@ test "a wire that breaks a rule isn't recorded" {
       expect is_refused(join(cable, taken, ground), 409, "pin_taken")
       expect is_refused(join(cable, ground, taken), 409, "pin_taken")
     }
+  })
+}
+
+test "when two leads wire one pin at once, only one gets it" {
+  with_server(() => {
+    board = install("EPS", ["J1.1 GND passive", "J1.2 GND passive", "J1.3 GND passive"])
+    cable = add_cable("ground")
+    ends = [(board.pin("J1.1"), board.pin("J1.2")), (board.pin("J1.3"), board.pin("J1.1"))]
+    statuses = simulate(only: [], () => {
+      tasks.map_index(2, i => join(cable, ends[i].0, ends[i].1).status())
+    })
+
+    expect statuses.sorted() == [201, 409] and listed_wires().size == 1
+  })
+}
+
+// ## The database's own rules
+
+// Sends a statement that no route would. Returns the failure's text, or none if it was saved.
+fn refusal_of(statement: Sql) -> Text? {
+  with db.Pool = db.new_pool(), db.Db = test_db.of_scene() {
+    db.transaction(tx => tx.execute(db.unchecked(statement))) catch e {
+      return e.operator_message()
+    }
+  }
+
+  none
+}
+
+test "the database refuses a write that breaks a rule, whoever sends it" {
+  with_server(() => {
+    // Pins are numbered from 1, in this order.
+    eps = install("EPS", [
+      "J1.1 GND passive", "J1.2 GND passive", "J1.3 GND passive",
+      "J1.4 5V output 5", "J1.5 VCC input 3.3", "J1.6 TX output",
+    ])
+    _ = add_revision(eps.board_id, "B", ["J1.1 GND passive"])
+    expect join(add_cable("ground"), 1, 2).status() == 201
+
+    cases: List<(Sql, Text)> = [
+      ("insert into wire values (9, 1, 1, 3)", "wire_a_pin_id_key"),
+      ("insert into wire values (9, 1, 3, 2)", "wire_b_pin_id_key"),
+      ("insert into wire values (9, 1, 2, 3)", "pin_holds_one_wire"),
+      ("insert into wire values (9, 1, 3, 1)", "pin_holds_one_wire"),
+      ("insert into wire values (9, 1, 3, 3)", "wire_check"),
+      ("insert into wire values (9, 1, 3, 99)", "wire_b_pin_id_fkey"),
+      ("delete from pin where id = 1", "wire_a_pin_id_fkey"),
+      ("insert into wire values (9, 1, 7, 3)", "end_a_is_installed"),
+      ("insert into wire values (9, 1, 3, 7)", "end_b_is_installed"),
+      ("update board set installed_revision_id = 2", "_is_installed"),
+      ("insert into wire values (9, 1, 4, 5)", "wire_is_safe"),
+      ("update wire set a_pin_id = 4, b_pin_id = 6", "wire_is_safe"),
+      ("update pin set signal = 'SDA' where id = 1", "pin_is_final"),
+      ("update connector set part = 'Gecko'", "connector_is_final"),
+      ("update revision set label = 'C' where id = 1", "revision_is_final"),
+    ]
+    for (statement, rule) in cases {
+      expect refusal_of(statement) is some(refusal) and refusal.contains(rule)
+    }
+
+    expect listed_wires() == ["EPS.J1.1 EPS.J1.2"]
+    expect refusal_of("insert into wire values (9, 1, 5, 6)") is none
   })
 }
