@@ -1,0 +1,112 @@
+// Works out where each wire goes when a board's revision is replaced. Nothing here reads or saves.
+//
+// Each end first proposes a pin, without regard to the order of the wires. It gets that pin unless
+// another end has proposed it too.
+import json { Json }
+import ./wiring { Pin, Wire }
+
+pub data Swap {
+  board_id: Int,
+  pins: List<Pin>,    // The new revision's.
+  wires: List<Wire>,  // Those that have an end on the board.
+}
+
+// A wire as it is now, and the pins that its ends go to.
+pub data Move { wire: Wire, a: Pin, b: Pin }
+
+pub type Plan = ready(List<Move>) | blocked(List<Unresolved>)
+
+pub type Problem = ambiguous | homeless
+
+pub data Unresolved is Json {
+  wire_id: Int,
+  cable: Text,
+  problem: Problem,
+  from: Pin,               // Where this end is now.
+  candidates: List<Pin>,   // The free pins that match it.
+  near_misses: List<Pin>,  // Those with its signal, but another direction or voltage.
+}
+
+pub fn plan(swap: Swap) -> Plan {
+  ends = ends_of(swap.wires)
+  reserved = Set.of(ends.filter_map(end => swap.own_pin(end)).map(pin => pin.id))
+  free = swap.pins.filter(pin => not reserved.has(pin.id))
+  fates = settle(ends.map(end => swap.propose(end, free)))
+
+  var moves = List<Move>(), unresolved = List<Unresolved>()
+  for i, wire in swap.wires {
+    (a_fate, b_fate) = (fates[2 * i], fates[2 * i + 1])
+    if a_fate is :goes_to(a) and b_fate is :goes_to(b) { moves.push(Move { wire, a, b }) }
+    if a_fate is :stuck(problem) { unresolved.push(report(wire, wire.a, problem, free)) }
+    if b_fate is :stuck(problem) { unresolved.push(report(wire, wire.b, problem, free)) }
+  }
+
+  if unresolved.is_empty() { :ready(moves) } else { :blocked(unresolved) }
+}
+
+// Wire i's ends are at 2i and 2i + 1.
+fn ends_of(wires: [Wire]) -> List<Pin> {
+  var ends = List<Pin>()
+  for wire in wires {
+    ends.push(wire.a)
+    ends.push(wire.b)
+  }
+
+  ends
+}
+
+// ## One end
+
+type Fate = goes_to(Pin) | stuck(Problem)
+
+fn matches(end: Pin, pin: Pin) -> Bool {
+  pin.direction == end.direction and pin.volts == end.volts and pin.signal == end.signal
+}
+
+// Returns the pin that this end has first call on. An end on another board stays where it is, and
+// so does one whose pin is the same in the new revision.
+fn Swap.own_pin(self, end: Pin) -> Pin? {
+  if end.board_id != @board_id { return end }
+  @pins.first_where(
+    pin => pin.number == end.number and pin.connector == end.connector and matches(end, pin)
+  )
+}
+
+// `free` has the pins that are no end's own.
+fn Swap.propose(self, end: Pin, free: [Pin]) -> Fate {
+  if @own_pin(end) is some(pin) { return :goes_to(pin) }
+  at = free.find_where(pin => matches(end, pin)) else return :stuck(:homeless)
+  if free[at + 1..].any(pin => matches(end, pin)) { :stuck(:ambiguous) } else { :goes_to(free[at]) }
+}
+
+// If several ends have proposed one pin, none of them gets it.
+fn settle(proposals: [Fate]) -> List<Fate> {
+  List.filled_by(proposals.size, at => {
+    if is_contested(proposals, at) { Fate.stuck(:ambiguous) } else { proposals[at] }
+  })
+}
+
+fn is_contested(proposals: [Fate], at: Size) -> Bool {
+  :goes_to(pin) = proposals[at] else return false
+  for other, proposal in proposals {
+    if other != at and proposal is :goes_to(rival) and rival.id == pin.id { return true }
+  }
+
+  false
+}
+
+// ## The report
+
+// Without a limit, a report could have every pin for every wire.
+const max_suggestions = 10
+
+fn report(wire: Wire, end: Pin, problem: Problem, free: [Pin]) -> Unresolved {
+  var candidates = List<Pin>(), near_misses = List<Pin>()
+  for pin in free {
+    if pin.signal != end.signal { continue }
+    edit suggestions = if matches(end, pin) { candidates } else { near_misses }
+    if suggestions.size < max_suggestions { suggestions.push(pin) }
+  }
+
+  Unresolved { wire_id: wire.id, cable: wire.cable, problem, from: end, candidates, near_misses }
+}

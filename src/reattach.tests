@@ -1,0 +1,76 @@
+import ./samples { pin, place, wire }
+
+// Each old pin has a wire to a passive pin of another board. The old pins' ids count from 0, and
+// the new ones' from 100.
+fn swap_of(old_pins: [Str], new_pins: [Str]) -> Swap {
+  Swap {
+    board_id: 1,
+    pins: List.filled_by(new_pins.size, i => pin(new_pins[i], id: 100 + i)),
+    wires: List.filled_by(old_pins.size, i => {
+      wire(i, pin(old_pins[i], id: i), pin("J9.{i} FAR passive", id: 200 + i, board_id: 2))
+    }),
+  }
+}
+
+// Where each wire's first end goes, or else each end that's stuck, with its candidates.
+fn outcome(swap: Swap) -> List<Text> {
+  match plan(swap) {
+    :ready(moves) => moves.map(move => place(move.a))
+    :blocked(stuck) => stuck.map(end => {
+      (["{place(end.from)} {end.problem.name}"] + end.candidates.map(place)).join(" ")
+    })
+  }
+}
+
+test "wires follow their signals to shuffled pins" {
+  swap = swap_of(
+    ["J1.1 SDA bidirectional 3.3", "J1.2 SCL input 3.3", "J1.3 GND passive"],
+    ["J1.1 SCL input 3.3", "J1.2 SDA bidirectional 3.3", "J1.3 EN input", "J2.1 GND passive"],
+  )
+  expect outcome(swap) == ["J1.2", "J1.1", "J2.1"]
+}
+
+test "a pin with another signal, direction or voltage isn't a home, even in the same place" {
+  changed = each("J1.1 tx output 3.3", "J1.1 TX input 3.3", "J1.1 TX output 5", "J1.1 TX output")
+  expect outcome(swap_of(["J1.1 TX output 3.3"], [changed])) == ["J1.1 homeless"]
+}
+
+test "a homeless wire's report shows the pins that nearly match" {
+  swap = swap_of(["J1.1 VCC input 3.3"], ["J1.1 EN input 3.3", "J1.2 VCC input 5"])
+  expect plan(swap) is :blocked([end]) and end.near_misses.map(place) == ["J1.2"]
+}
+
+test "two matching pins are ambiguous, unless one is in the wire's old place" {
+  grounds = ["J1.2 GND passive", "J1.3 GND passive"]
+  expect outcome(swap_of(["J1.1 GND passive"], grounds)) == ["J1.1 ambiguous J1.2 J1.3"]
+  expect outcome(swap_of(["J1.3 GND passive"], grounds)) == ["J1.3"]
+  expect outcome(swap_of(["J1.1 GND passive", "J1.2 GND passive"], grounds)) == ["J1.3", "J1.2"]
+}
+
+test "two wires never share the one pin that's left" {
+  grounds = ["J1.1 GND passive", "J1.2 GND passive"]
+  expect outcome(swap_of(grounds, ["J1.5 GND passive"]))
+    == ["J1.1 ambiguous J1.5", "J1.2 ambiguous J1.5"]
+  expect outcome(swap_of(grounds, ["J1.2 GND passive"])) == ["J1.1 homeless"]
+}
+
+test "both ends move if both are on the board" {
+  swap = Swap {
+    ..swap_of([], ["J1.1 RX input", "J1.2 TX output"]),
+    wires: [wire(1, pin("J1.1 TX output", id: 1), pin("J1.2 RX input", id: 2))],
+  }
+
+  expect plan(swap) is :ready([move]) and place(move.a) == "J1.2" and place(move.b) == "J1.1"
+}
+
+test "a report has the first ten candidates" {
+  swap = Swap {
+    ..swap_of(["J1.1 GND passive"], []),
+    pins: List.filled_by(11, i => pin("J2.{i} GND passive", id: 100 + i)),
+  }
+
+  expect plan(swap) is :blocked([end]) and end.candidates == swap.pins[..10]
+}
+
+expect outcome(swap_of([], [])).is_empty()
+expect outcome(swap_of(["J1.1 GND passive"], [])) == ["J1.1 homeless"]
