@@ -1,0 +1,44 @@
+import ./samples { pin, wire }
+
+// A wire whose first end goes from one place to another.
+fn moved(id: Int, from: Str, to: Str, cable_id: Int = 1) -> Move {
+  far = pin("J9.{id} GND passive", board_id: 2)
+  Move {
+    wire: wire(id, pin("{from} GND passive"), far, cable_id),
+    a: pin("{to} GND passive"),
+    b: far,
+  }
+}
+
+fn actions(moves: [Move]) -> List<Action> { jobs(moves).map(job => job.action) }
+
+expect actions([]).is_empty()
+expect actions([moved(1, "J1.1", "J1.1")]) == [:keep]
+expect actions([moved(1, "J1.1", "J1.2")]) == [:repin]
+expect actions([moved(1, "J1.1", "J2.1")]) == [:remake]
+
+test "a connector of another part needs a new cable, though its pins are the same" {
+  var move = moved(1, "J1.1", "J1.1")
+  move.a.part = "Gecko"
+  expect actions([move]) == [:remake]
+}
+
+test "either end of a wire counts" {
+  (to, action) = each(("J9.7", Action.repin), ("J8.1", Action.remake))
+  move = Move { ..moved(1, "J1.1", "J1.1"), b: pin("{to} GND passive", board_id: 2) }
+  expect jobs([move]) is [job] and job.action == action and job.changes.size == 1
+}
+
+test "each cable is listed once, with the most work that any of its wires needs" {
+  listed = jobs([
+    moved(1, "J1.1", "J1.1", cable_id: 3),
+    moved(2, "J2.1", "J2.2", cable_id: 2),
+    moved(3, "J3.1", "J3.1", cable_id: 1),
+    moved(4, "J1.2", "J1.3", cable_id: 3),
+    moved(5, "J2.2", "J4.1", cable_id: 2),
+  ])
+  expect listed.map(job => "{job.cable} {job.action.name}")
+    == ["cable 1 keep", "cable 2 remake", "cable 3 repin"]
+  expect listed.map(job => job.changes.map(change => change.wire_id)) == [[], [2, 5], [4]]
+  expect listed[2].changes[0].from.number == "2" and listed[2].changes[0].to.number == "3"
+}
