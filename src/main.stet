@@ -14,6 +14,7 @@ import ./boards
 import ./cables
 import ./database
 import ./revisions
+import ./swaps
 import ./wires
 
 fn add_routes(edit router: http.Router<Text>) {
@@ -22,6 +23,7 @@ fn add_routes(edit router: http.Router<Text>) {
   revisions.add_routes(edit router)
   cables.add_routes(edit router)
   wires.add_routes(edit router)
+  swaps.add_routes(edit router)
   router.health("/healthz", () => true)
 }
 

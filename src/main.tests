@@ -289,3 +289,114 @@ test "the database refuses a write that breaks a rule, whoever sends it" {
     expect refusal_of("insert into wire values (9, 1, 5, 6)") is none
   })
 }
+
+// ## Swaps
+
+// The computer has a cable to each of three other boards, with two wires in each.
+data Satellite { obc: Recorded, eps: Recorded, radio: Recorded }
+
+const obc_pins: List<Str> = [
+  "J1.1 3V3 input 3.3",
+  "J1.2 GND passive",
+  "J2.1 TX output 3.3",
+  "J2.2 RX input 3.3",
+  "J3.1 SDA bidirectional 3.3",
+  "J3.2 SCL output 3.3",
+]
+
+const first_wires: List<Text> = [
+  "OBC.J1.1 EPS.J1.1",
+  "OBC.J1.2 EPS.J1.2",
+  "Radio.J1.1 OBC.J2.1",
+  "Radio.J1.2 OBC.J2.2",
+  "OBC.J3.1 Camera.J1.1",
+  "OBC.J3.2 Camera.J1.2",
+]
+
+fn wire_satellite() -> Satellite {
+  obc = install("OBC", obc_pins)
+  eps = install("EPS", ["J1.1 3V3 output 3.3", "J1.2 GND passive"])
+  radio = install("Radio", ["J1.1 RX input 3.3", "J1.2 TX output 3.3"])
+  camera = install("Camera", ["J1.1 SDA bidirectional 3.3", "J1.2 SCL input 3.3"])
+  (power, serial, bus) = (add_cable("power"), add_cable("serial"), add_cable("bus"))
+  for n in 1..=2 { _ = join(power, obc.pin("J1.{n}"), eps.pin("J1.{n}")) }
+  for n in 1..=2 { _ = join(serial, radio.pin("J1.{n}"), obc.pin("J2.{n}")) }
+  for n in 1..=2 { _ = join(bus, obc.pin("J3.{n}"), camera.pin("J1.{n}")) }
+  expect listed_wires() == first_wires
+  Satellite { obc, eps, radio }
+}
+
+// J1 is as it was, J2's pins have changed places, and J3 has become J4.
+const shuffled_pins: List<Str> = [
+  "J1.1 3V3 input 3.3",
+  "J1.2 GND passive",
+  "J2.1 RX input 3.3",
+  "J2.2 TX output 3.3",
+  "J4.1 SDA bidirectional 3.3",
+  "J4.2 SCL output 3.3",
+]
+
+// The supply is now 5 V, and there are two grounds to choose from. The rest could be reattached.
+const troubled_pins: List<Str> = [
+  "J1.1 3V3 input 5",
+  "J1.3 GND passive",
+  "J1.4 GND passive",
+  "J1.5 VCC input 3.3",
+  "J2.1 RX input 3.3",
+  "J2.2 TX output 3.3",
+  "J3.1 SDA bidirectional 3.3",
+  "J3.2 SCL output 3.3",
+]
+
+fn swap_body(to: Recorded) -> Text { json.object().put("revision_id", to.id).finish() }
+
+fn preview(to: Recorded, client: TestClient = admin()) -> Reply {
+  client.post("/boards/{to.board_id}/swaps/preview", swap_body(to))
+}
+
+// The workshop's list, each line as in "power keep".
+fn cables_in(reply: Reply) -> List<Text> {
+  var lines = List<Text>()
+  for job in json.parse(reply.body).at("cables").items() {
+    lines.push("{job.at("cable").text()} {job.at("action").text()}")
+  }
+
+  lines
+}
+
+// Each end that's unresolved, as in "OBC.J1.1 homeless".
+fn unresolved_in(reply: Reply) -> List<Text> {
+  var lines = List<Text>()
+  for end in json.parse(reply.body).at("unresolved").items() {
+    lines.push("{describe_pin(end.at("from"))} {end.at("problem").text()}")
+  }
+
+  lines
+}
+
+test "anyone on the team can preview a swap, which changes nothing" {
+  with_server(() => {
+    (obc, juma) = (wire_satellite().obc, add_member("juma", :workshop))
+    ready = preview(add_revision(obc.board_id, "B", shuffled_pins), juma)
+    expect ready.json_at("is_ready") == "true" and unresolved_in(ready).is_empty()
+    expect cables_in(ready) == ["bus remake", "power keep", "serial repin"]
+
+    troubled = add_revision(obc.board_id, "C", troubled_pins)
+    blocked = preview(troubled, juma)
+    expect blocked.json_at("is_ready") == "false" and cables_in(blocked).is_empty()
+    expect unresolved_in(blocked) == ["OBC.J1.1 homeless", "OBC.J1.2 ambiguous"]
+    expect blocked.int_at("unresolved.0.near_misses.0.id") == troubled.pin("J1.1")
+    expect blocked.int_at("unresolved.1.candidates.1.id") == troubled.pin("J1.4")
+
+    expect listed_wires() == first_wires and installed_on(obc.board_id) == obc.id
+  })
+}
+
+test "a swap needs another revision of the same board" {
+  with_server(() => {
+    (obc, eps) = (install("OBC", []), install("EPS", []))
+    expect is_refused(preview(obc), 409, "already_installed")
+    expect is_refused(preview(Recorded { ..eps, board_id: obc.board_id }), 400, "no_such_revision")
+    expect preview(Recorded { ..obc, board_id: 99 }).status() == 404
+  })
+}

@@ -64,6 +64,17 @@ fn with_ends(edit tx: Tx, rows: [WireRow]) -> List<Wire> {
   })
 }
 
+pub fn pins_of_revision(edit tx: Tx, revision_id: Int) -> List<Pin> {
+  tx.all<Pin>("select * from {all_pins().where("revision_id = {revision_id}")} order by id")
+}
+
+// Returns the wires that have an end on this board.
+pub fn of_board(edit tx: Tx, board_id: Int) -> List<Wire> {
+  rows = touching(edit tx, all_wires(), board_id)
+  found = tx.all<WireRow>("select * from {rows} order by id")
+  with_ends(edit tx, found)
+}
+
 data Filter is http.Query { board_id: Int? = none, cable_id: Int? = none }
 
 fn list_wires(_: Member, edit tx: Tx, filter: Filter, paging: owned.Wanted<100>) -> Page<Wire> {
