@@ -26,6 +26,10 @@ pub type IntegrationLead = Staff<Text>
 const lead_rank = 1
 expect lead_rank == Int(Role.subsystem_lead)
 
+pub fn account_id(lead: IntegrationLead) -> Int {
+  lead.id.to_int() else panic("`sign_in` gives an account's number as its id")
+}
+
 // The first migration adds this account, which is an integration lead's.
 const admin_id: Str = "1"
 
@@ -72,6 +76,7 @@ pub Boards is row_ids.Table {
 
 pub fn boards() -> Rows<Boards> { Boards.rows().read_only() }
 pub fn boards_for(_: Lead) -> Writable<Boards, Everyone> { Boards.rows() }
+pub fn boards_to_swap(_: IntegrationLead) -> Writable<Boards, Everyone> { Boards.rows() }
 
 pub type Revisions {}
 Revisions is tables.Shared { name = "revision" }
@@ -112,3 +117,10 @@ Wires is tables.Shared { name = "wire" }
 
 pub fn wires() -> Rows<Wires> { Wires.rows().read_only() }
 pub fn wires_for(_: Lead) -> Writable<Wires, Everyone> { Wires.rows() }
+pub fn wires_to_swap(_: IntegrationLead) -> Writable<Wires, Everyone> { Wires.rows() }
+
+pub type Swaps {}
+Swaps is tables.Shared { name = "swap" }
+
+pub fn swaps() -> Rows<Swaps> { Swaps.rows().read_only() }
+pub fn swaps_for(_: IntegrationLead) -> Writable<Swaps, Everyone> { Swaps.rows() }

@@ -126,5 +126,19 @@ pub Migrations is db.Schema {
             and (a.volts <> b.volts or (a.direction = 'output' and b.direction = 'output')))
         """,
     ),
+    db.step(
+      "create_swap",
+      """
+        create table swap (
+          id bigserial primary key,
+          board_id bigint not null references board,
+          from_revision_id bigint not null references revision,
+          to_revision_id bigint not null references revision,
+          account_id bigint not null references account,
+          swapped_at timestamptz not null default now(),
+          cables jsonb not null);
+        create index swap_by_board on swap (board_id, id)
+        """,
+    ),
   ]
 }

@@ -400,3 +400,55 @@ test "a swap needs another revision of the same board" {
     expect preview(Recorded { ..obc, board_id: 99 }).status() == 404
   })
 }
+
+fn swap_in(to: Recorded, client: TestClient = admin()) -> Reply {
+  client.post("/boards/{to.board_id}/swaps", swap_body(to))
+}
+
+const shuffled_wires: List<Text> = [
+  "OBC.J1.1 EPS.J1.1",
+  "OBC.J1.2 EPS.J1.2",
+  "Radio.J1.1 OBC.J2.2",
+  "Radio.J1.2 OBC.J2.1",
+  "OBC.J4.1 Camera.J1.1",
+  "OBC.J4.2 Camera.J1.2",
+]
+
+test "a swap carries the wires over, and the workshop gets its list" {
+  with_server(() => {
+    (obc, juma) = (wire_satellite().obc, add_member("juma", :workshop))
+    shuffled = add_revision(obc.board_id, "B", shuffled_pins)
+    expect swap_in(shuffled, juma).status() == 403
+    expect swap_in(shuffled, add_member("amani", :subsystem_lead)).status() == 403
+
+    done = swap_in(shuffled, add_member("wanjiru", :integration_lead))
+    expect done.status() == 201 and done.int_at("account_id") == 4
+    expect done.int_at("from_revision_id") == obc.id
+      and done.int_at("to_revision_id") == shuffled.id
+    expect cables_in(done) == ["bus remake", "power keep", "serial repin"]
+    expect done.text_at("cables.2.changes.0.from.number") == "1"
+    expect done.text_at("cables.2.changes.0.to.number") == "2"
+    expect listed_wires() == shuffled_wires and installed_on(obc.board_id) == shuffled.id
+    expect is_refused(swap_in(shuffled), 409, "already_installed")
+    expect is_refused(admin().delete("/revisions/{obc.id}"), 409, "in_use")
+
+    // Going back is a swap like any other, and leaves the first one's list as it was.
+    back = swap_in(obc).int_at("id")
+    expect listed_wires() == first_wires
+    expect juma.get("/swaps/{done.int_at("id")}").body == done.body
+    expect juma.get("/swaps?board_id={obc.board_id}").int_at("items.0.id") == back
+    expect juma.get("/swaps?board_id=99").int_at("items.size") == 0
+  })
+}
+
+test "if a wire is unresolved, the old board stays with all its connections" {
+  with_server(() => {
+    obc = wire_satellite().obc
+    before = admin().get("/wires").body
+    refused = swap_in(add_revision(obc.board_id, "B", troubled_pins))
+    expect is_refused(refused, 409, "unresolved")
+    expect unresolved_in(refused) == ["OBC.J1.1 homeless", "OBC.J1.2 ambiguous"]
+    expect admin().get("/wires").body == before and installed_on(obc.board_id) == obc.id
+    expect admin().get("/swaps").int_at("items.size") == 0
+  })
+}

@@ -146,5 +146,10 @@ fn delete_revision(lead: Lead, edit tx: Tx, id: Id<Revisions>) {
     fail error.conflict("That revision is installed.", code: "in_use")
   }
 
+  its_swaps = access.swaps().where("board_id = {revision.board_id} and from_revision_id = {id}")
+  if tx.one<Int>("select id from {its_swaps} limit 1") is not none {
+    fail error.conflict("That revision has been installed, so a swap names it.", code: "in_use")
+  }
+
   tx.must_change("delete from {access.revisions_for(lead)} where id = {id}")
 }

@@ -1,20 +1,29 @@
 // The routes that replace a board's installed revision with another.
 import error
+import format
 import json { Json }
-import server/db { Tx }
+import sql { Row }
+import server/db { Page, Tx }
 import server/http
+import server/owned
+import server/row
 import server/row_ids { Id }
 import server/verbs { Verbs }
-import ./access { Boards, Member, Revisions }
+import ./access { Boards, IntegrationLead, Member, Revisions }
 import ./boards { Board }
-import ./reattach { Plan, Unresolved }
+import ./reattach { Move, Plan, Unresolved }
 import ./revisions { Revision }
 import ./wires
 import ./workshop { Job }
 
 pub fn add_routes(edit router: http.Router<Text>) {
   router.query("POST /boards/:id/swaps/preview", preview)
+  router.change("POST /boards/:id/swaps", swap_board)
+  router.read("GET /swaps", list_swaps)
+  router.query("GET /swaps/:id", show_swap)
 }
+
+// ## Planning
 
 data NewSwap is Json { revision_id: Id<Revisions> }
 
@@ -40,4 +49,97 @@ fn preview(_: Member, edit tx: Tx, id: Id<Boards>, new: NewSwap) -> Preview {
     :ready(moves) => Preview { is_ready: true, unresolved: [], cables: workshop.jobs(moves) }
     :blocked(unresolved) => Preview { is_ready: false, unresolved, cables: [] }
   }
+}
+
+// ## Swapping
+
+type Outcome = swapped(Swap) | refused(Refusal)
+
+// This has the fields of any other error, and the report.
+data Refusal is Json { error: Literal, code: Literal, unresolved: List<Unresolved> }
+
+// Swaps are never deleted, and a refusal isn't kept for repeats.
+Swap is row_ids.Searchable { skip cables }
+Refusal is row_ids.Searchable { skip unresolved }
+
+Outcome is http.Reply {
+  fn respond(take self) -> http.Response {
+    match self {
+      :swapped(swap) => http.json(201, json.encode(swap))
+      :refused(refusal) => http.json(409, json.encode(refusal))
+    }
+  }
+}
+
+// The plan is made afresh in the transaction that saves it, so an earlier preview can't be stale.
+fn swap_board(lead: IntegrationLead, edit tx: Tx, id: Id<Boards>, new: NewSwap) -> Outcome {
+  board = boards.find(edit tx, id)
+  match plan_swap(edit tx, board, new) {
+    :ready(moves) => :swapped(install(lead, edit tx, board, new.revision_id, moves))
+    :blocked(unresolved) => :refused(Refusal {
+      error: "Some wires are unresolved, so the old revision stays installed.",
+      code: "unresolved",
+      unresolved,
+    })
+  }
+}
+
+fn install(
+  lead: IntegrationLead,
+  edit tx: Tx,
+  board: Board,
+  revision_id: Id<Revisions>,
+  moves: [Move],
+) -> Swap {
+  for move in moves {
+    tx.must_change("""
+      update {access.wires_to_swap(lead)} set a_pin_id = {move.a.id}, b_pin_id = {move.b.id}
+      where id = {move.wire.id}
+      """)
+  }
+
+  tx.must_change("""
+    update {access.boards_to_swap(lead)} set installed_revision_id = {revision_id}
+    where id = {board.id}
+    """)
+
+  from = board.installed_revision_id else panic("a board that has a revision has one installed")
+  cables = json.AsText(workshop.jobs(moves))
+  row.required(tx.execute_one<SwapRow>("""
+    insert into {access.swaps_for(lead)}
+      (board_id, from_revision_id, to_revision_id, account_id, cables)
+    values ({board.id}, {from}, {revision_id}, {access.account_id(lead)}, {cables}) returning *
+    """))
+    .shown()
+}
+
+// ## Past swaps
+
+data Summary is Json, Row {
+  id: Int,
+  board_id: Int,
+  from_revision_id: Int,
+  to_revision_id: Int,
+  account_id: Int,
+  swapped_at: Moment,
+}
+
+// The workshop's list is kept as it was made, since the wires may change again.
+data SwapRow is Row { summary: Summary, cables: json.AsText<List<Job>> }
+data Swap is Json { summary: format.Flat<Summary>, cables: List<Job> }
+
+fn SwapRow.shown(self) -> Swap {
+  Swap { summary: format.Flat(@summary), cables: @cables.value }
+}
+
+data Filter is http.Query { board_id: Int? = none }
+
+fn list_swaps(_: Member, filter: Filter, paging: owned.Wanted<100>) -> Page<Summary> {
+  var rows = access.swaps()
+  if filter.board_id is some(board_id) { rows = rows.where("board_id = {board_id}") }
+  db.page<Summary>(rows, "id desc", paging.page())
+}
+
+fn show_swap(_: Member, edit tx: Tx, id: Int) -> Swap {
+  error.found(tx.find<SwapRow>(access.swaps(), id)).shown()
 }

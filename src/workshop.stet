@@ -8,7 +8,7 @@ pub type Action = keep | repin | remake
 
 // What to do with one cable. `changes` has each end that's no longer where it was.
 pub data Job { cable_id: Int, cable: Text, action: Action, changes: List<Change> }
-pub Job is Json
+pub Job is Json { is_saved = true }
 
 pub data Change { wire_id: Int, from: Place, to: Place }
 pub data Place { connector: Text, part: Text, number: Text, signal: Text }
