@@ -452,3 +452,46 @@ test "if a wire is unresolved, the old board stays with all its connections" {
     expect admin().get("/swaps").int_at("items.size") == 0
   })
 }
+
+fn swap_with(to: Recorded, choices: [(Int, Int)]) -> Reply {
+  listed = choices.map(((from, onto)) => {
+    json.object().put("from_pin_id", from).put("to_pin_id", onto).finish()
+  })
+
+  body = json.object().put("revision_id", to.id).raw("choices", "[{listed.join(",")}]")
+  admin().post("/boards/{to.board_id}/swaps", body.finish())
+}
+
+test "the integration lead resolves wires by choosing their pins, but not unsafely" {
+  with_server(() => {
+    obc = wire_satellite().obc
+    troubled = add_revision(obc.board_id, "B", troubled_pins)
+    ground = (obc.pin("J1.2"), troubled.pin("J1.4"))
+    expect unresolved_in(swap_with(troubled, [ground])) == ["OBC.J1.1 homeless"]
+    expect unresolved_in(swap_with(troubled, [ground, (obc.pin("J1.1"), troubled.pin("J1.1"))]))
+      == ["OBC.J1.1 different_voltages"]
+    expect listed_wires() == first_wires
+
+    done = swap_with(troubled, [ground, (obc.pin("J1.1"), troubled.pin("J1.5"))])
+    expect cables_in(done) == ["bus keep", "power repin", "serial repin"]
+    expect listed_wires()[..2] == ["OBC.J1.5 EPS.J1.1", "OBC.J1.4 EPS.J1.2"]
+  })
+}
+
+test "a choice that can't apply is refused" {
+  with_server(() => {
+    Satellite { obc, eps, .. } = wire_satellite()
+    next = add_revision(obc.board_id, "B", shuffled_pins)
+    bad: List<List<(Int, Int)>> = [
+      [(eps.pin("J1.2"), next.pin("J1.2"))],
+      [(obc.pin("J1.2"), eps.pin("J1.2"))],
+      [(obc.pin("J1.2"), next.pin("J1.2")), (obc.pin("J1.2"), next.pin("J1.1"))],
+      [(obc.pin("J1.2"), next.pin("J1.2")), (obc.pin("J1.1"), next.pin("J1.2"))],
+    ]
+    for choices in bad {
+      expect is_refused(swap_with(next, choices), 400, "bad_choice")
+    }
+
+    expect installed_on(obc.board_id) == obc.id
+  })
+}

@@ -9,6 +9,9 @@ pub data Swap {
   board_id: Int,
   pins: List<Pin>,    // The new revision's.
   wires: List<Wire>,  // Those that have an end on the board.
+
+  // The integration lead's decisions: for the id of an old pin, the new pin that its wire goes to.
+  choices: Map<Int, Int> = Map(),
 }
 
 // A wire as it is now, and the pins that its ends go to.
@@ -16,7 +19,8 @@ pub data Move { wire: Wire, a: Pin, b: Pin }
 
 pub type Plan = ready(List<Move>) | blocked(List<Unresolved>)
 
-pub type Problem = ambiguous | homeless
+// The last two can only come of a choice, since a match keeps an end's direction and voltage.
+pub type Problem = ambiguous | homeless | different_voltages | two_outputs
 
 pub data Unresolved is Json {
   wire_id: Int,
@@ -36,7 +40,16 @@ pub fn plan(swap: Swap) -> Plan {
   var moves = List<Move>(), unresolved = List<Unresolved>()
   for i, wire in swap.wires {
     (a_fate, b_fate) = (fates[2 * i], fates[2 * i + 1])
-    if a_fate is :goes_to(a) and b_fate is :goes_to(b) { moves.push(Move { wire, a, b }) }
+    if a_fate is :goes_to(a) and b_fate is :goes_to(b) {
+      match wiring.clash(a, b) {
+        none => moves.push(Move { wire, a, b })
+        some(clash) => {
+          chosen_end = if swap.choices.has(wire.a.id) { wire.a } else { wire.b }
+          unresolved.push(report(wire, chosen_end, problem_of(clash), free))
+        }
+      }
+    }
+
     if a_fate is :stuck(problem) { unresolved.push(report(wire, wire.a, problem, free)) }
     if b_fate is :stuck(problem) { unresolved.push(report(wire, wire.b, problem, free)) }
   }
@@ -63,13 +76,17 @@ fn matches(end: Pin, pin: Pin) -> Bool {
   pin.direction == end.direction and pin.volts == end.volts and pin.signal == end.signal
 }
 
-// Returns the pin that this end has first call on. An end on another board stays where it is, and
-// so does one whose pin is the same in the new revision.
+// Returns the pin that this end has first call on. An end on another board stays where it is. So
+// does one whose pin is the same in the new revision, unless the lead has decided otherwise.
 fn Swap.own_pin(self, end: Pin) -> Pin? {
   if end.board_id != @board_id { return end }
-  @pins.first_where(
-    pin => pin.number == end.number and pin.connector == end.connector and matches(end, pin)
-  )
+  if @choices.get(end.id) is some(chosen) { return @pins.first_where(pin => pin.id == chosen) }
+  @pins.first_where(pin => {
+    pin.number == end.number
+      and pin.connector == end.connector
+      and matches(end, pin)
+      and not @choices.any((_, chosen) => chosen == pin.id)
+  })
 }
 
 // `free` has the pins that are no end's own.
@@ -99,6 +116,11 @@ fn is_contested(proposals: [Fate], at: Size) -> Bool {
 
 // Without a limit, a report could have every pin for every wire.
 const max_suggestions = 10
+
+table problem_of(clash: wiring.Clash) -> Problem {
+  :different_voltages => :different_voltages
+  :two_outputs        => :two_outputs
+}
 
 fn report(wire: Wire, end: Pin, problem: Problem, free: [Pin]) -> Unresolved {
   var candidates = List<Pin>(), near_misses = List<Pin>()

@@ -74,3 +74,33 @@ test "a report has the first ten candidates" {
 
 expect outcome(swap_of([], [])).is_empty()
 expect outcome(swap_of(["J1.1 GND passive"], [])) == ["J1.1 homeless"]
+
+// ## Choices
+
+fn Swap.choosing(self, choices: [(Int, Int)]) -> Swap {
+  Swap { ..self, choices: Map.of_pairs(copy choices) }
+}
+
+test "a choice settles its own wire, and may leave one answer for another" {
+  swap = swap_of(["J1.1 GND passive", "J1.2 GND passive"], ["J1.3 GND passive", "J1.4 GND passive"])
+  expect outcome(swap.choosing([(0, 101)])) == ["J1.4", "J1.3"]
+  expect outcome(swap.choosing([(0, 101), (1, 101)]))
+    == ["J1.1 ambiguous J1.3", "J1.2 ambiguous J1.3"]
+}
+
+test "a choice comes before a wire that would have stayed" {
+  swap = swap_of(["J1.1 GND passive", "J1.2 GND passive"], ["J1.1 GND passive", "J1.2 GND passive"])
+  expect outcome(swap.choosing([(1, 100)])) == ["J1.2", "J1.1"]
+}
+
+test "a choice can follow a renamed signal, but can't make an unsafe wire" {
+  var swap = swap_of(
+    ["J1.1 3V3 input 3.3"],
+    ["J1.2 VCC input 3.3", "J1.3 VCC input 5", "J1.4 3V3 output 3.3", "J1.5 VCC input"],
+  )
+  swap.wires[0].b = pin("J9.1 3V3 output 3.3", id: 200, board_id: 2)
+  expect outcome(swap.choosing([(0, 100)])) == ["J1.2"]
+  expect outcome(swap.choosing([(0, 101)])) == ["J1.1 different_voltages"]
+  expect outcome(swap.choosing([(0, 102)])) == ["J1.1 two_outputs"]
+  expect outcome(swap.choosing([(0, 103)])) == ["J1.5"]
+}

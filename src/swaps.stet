@@ -17,15 +17,40 @@ import ./wires
 import ./workshop { Job }
 
 pub fn add_routes(edit router: http.Router<Text>) {
-  router.query("POST /boards/:id/swaps/preview", preview)
-  router.change("POST /boards/:id/swaps", swap_board)
+  router.with(http.Options { max_body: 500_000 }, large => {
+    large.query("POST /boards/:id/swaps/preview", preview)
+    large.change("POST /boards/:id/swaps", swap_board)
+  })
+
   router.read("GET /swaps", list_swaps)
   router.query("GET /swaps/:id", show_swap)
 }
 
 // ## Planning
 
-data NewSwap is Json { revision_id: Id<Revisions> }
+data NewSwap is Json { revision_id: Id<Revisions>, choices: List<Choice> = [] }
+
+// A pin holds one wire at most, so its id names one end of one wire.
+data Choice { from_pin_id: Int, to_pin_id: Int }
+
+// A choice that can't apply is refused, since ignoring it would put a wire somewhere else.
+fn add_choices(edit swap: reattach.Swap, choices: [Choice]) {
+  ends = swap.wires.flat_map(wire => [wire.a, wire.b]).filter(end => end.board_id == swap.board_id)
+  var old_ids = Set.of(ends.map(end => end.id)), new_ids = Set.of(swap.pins.map(pin => pin.id))
+  for choice in choices {
+    error.check(
+      old_ids.swap_remove(choice.from_pin_id),
+      "Each choice must be from a different pin of the installed revision, which holds a wire.",
+      code: "bad_choice",
+    )
+    error.check(
+      new_ids.swap_remove(choice.to_pin_id),
+      "Each choice must be to a different pin of the new revision.",
+      code: "bad_choice",
+    )
+    swap.choices[choice.from_pin_id] = choice.to_pin_id
+  }
+}
 
 fn plan_swap(edit tx: Tx, board: Board, new: NewSwap) -> Plan {
   revision = tx.find<Revision>(access.revisions().where("board_id = {board.id}"), new.revision_id)
@@ -34,11 +59,14 @@ fn plan_swap(edit tx: Tx, board: Board, new: NewSwap) -> Plan {
     fail error.conflict("That revision is already installed.", code: "already_installed")
   }
 
-  reattach.plan(reattach.Swap {
+  var swap = reattach.Swap {
     board_id: board.id.value,
     pins: wires.pins_of_revision(edit tx, revision.id.value),
     wires: wires.of_board(edit tx, board.id.value),
-  })
+  }
+
+  add_choices(edit swap, new.choices)
+  reattach.plan(swap)
 }
 
 data Preview is Json { is_ready: Bool, unresolved: List<Unresolved>, cables: List<Job> }
