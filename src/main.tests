@@ -453,13 +453,13 @@ test "if a wire is unresolved, the old board stays with all its connections" {
   })
 }
 
-fn swap_with(to: Recorded, choices: [(Int, Int)]) -> Reply {
+fn swap_with(to: Recorded, choices: [(Int, Int)], retired: [Int] = []) -> Reply {
   listed = choices.map(((from, onto)) => {
     json.object().put("from_pin_id", from).put("to_pin_id", onto).finish()
   })
 
   body = json.object().put("revision_id", to.id).raw("choices", "[{listed.join(",")}]")
-  admin().post("/boards/{to.board_id}/swaps", body.finish())
+  admin().post("/boards/{to.board_id}/swaps", body.put("retired_wire_ids", retired).finish())
 }
 
 test "the integration lead resolves wires by choosing their pins, but not unsafely" {
@@ -493,5 +493,25 @@ test "a choice that can't apply is refused" {
     }
 
     expect installed_on(obc.board_id) == obc.id
+  })
+}
+
+test "a wire is retired only if the swap goes ahead" {
+  with_server(() => {
+    obc = wire_satellite().obc
+    troubled = add_revision(obc.board_id, "B", troubled_pins)
+    supply = admin().get("/wires").int_at("items.0.id")
+    ground = (obc.pin("J1.2"), troubled.pin("J1.4"))
+    expect unresolved_in(swap_with(troubled, [], retired: [supply])) == ["OBC.J1.2 ambiguous"]
+    expect is_refused(swap_with(troubled, [ground], retired: [supply, 99]), 400, "no_such_wire")
+    chosen_too = [ground, (obc.pin("J1.1"), troubled.pin("J1.5"))]
+    expect is_refused(swap_with(troubled, chosen_too, retired: [supply]), 400, "bad_choice")
+    expect listed_wires() == first_wires
+
+    done = swap_with(troubled, [ground], retired: [supply])
+    expect cables_in(done) == ["bus keep", "power remake", "serial repin"]
+    expect done.int_at("cables.1.changes.1.wire_id") == supply
+    expect done.json_at("cables.1.changes.1.to") == "null"
+    expect listed_wires().size == 5 and listed_wires()[0] == "OBC.J1.4 EPS.J1.2"
   })
 }

@@ -14,6 +14,7 @@ import ./boards { Board }
 import ./reattach { Move, Plan, Unresolved }
 import ./revisions { Revision }
 import ./wires
+import ./wiring { Wire }
 import ./workshop { Job }
 
 pub fn add_routes(edit router: http.Router<Text>) {
@@ -28,7 +29,11 @@ pub fn add_routes(edit router: http.Router<Text>) {
 
 // ## Planning
 
-data NewSwap is Json { revision_id: Id<Revisions>, choices: List<Choice> = [] }
+data NewSwap is Json {
+  revision_id: Id<Revisions>,
+  choices: List<Choice> = [],
+  retired_wire_ids: List<Int> = [],  // Wires that the new revision has no use for.
+}
 
 // A pin holds one wire at most, so its id names one end of one wire.
 data Choice { from_pin_id: Int, to_pin_id: Int }
@@ -40,7 +45,7 @@ fn add_choices(edit swap: reattach.Swap, choices: [Choice]) {
   for choice in choices {
     error.check(
       old_ids.swap_remove(choice.from_pin_id),
-      "Each choice must be from a different pin of the installed revision, which holds a wire.",
+      "Each choice must be from a different pin of this board, with a wire that isn't retired.",
       code: "bad_choice",
     )
     error.check(
@@ -52,29 +57,44 @@ fn add_choices(edit swap: reattach.Swap, choices: [Choice]) {
   }
 }
 
-fn plan_swap(edit tx: Tx, board: Board, new: NewSwap) -> Plan {
+// Returns the plan for the board's wires, apart from the retired ones, and then those.
+fn plan_swap(edit tx: Tx, board: Board, new: NewSwap) -> (Plan, List<Wire>) {
   revision = tx.find<Revision>(access.revisions().where("board_id = {board.id}"), new.revision_id)
     else fail error.bad_request("The board has no such revision.", code: "no_such_revision")
   if board.installed_revision_id == revision.id {
     fail error.conflict("That revision is already installed.", code: "already_installed")
   }
 
+  on_board = wires.of_board(edit tx, board.id.value)
+  retired_ids = Set.of(new.retired_wire_ids)
+  retired = on_board.filter(wire => retired_ids.has(wire.id))
+  error.check(
+    retired.size == retired_ids.size,
+    "A retired wire must be on this board.",
+    "no_such_wire",
+  )
+
   var swap = reattach.Swap {
     board_id: board.id.value,
     pins: wires.pins_of_revision(edit tx, revision.id.value),
-    wires: wires.of_board(edit tx, board.id.value),
+    wires: on_board.filter(wire => not retired_ids.has(wire.id)),
   }
 
   add_choices(edit swap, new.choices)
-  reattach.plan(swap)
+  (reattach.plan(swap), retired)
 }
 
 data Preview is Json { is_ready: Bool, unresolved: List<Unresolved>, cables: List<Job> }
 
 fn preview(_: Member, edit tx: Tx, id: Id<Boards>, new: NewSwap) -> Preview {
   board = boards.find(edit tx, id)
-  match plan_swap(edit tx, board, new) {
-    :ready(moves) => Preview { is_ready: true, unresolved: [], cables: workshop.jobs(moves) }
+  (plan, retired) = plan_swap(edit tx, board, new)
+  match plan {
+    :ready(moves) => Preview {
+      is_ready: true,
+      unresolved: [],
+      cables: workshop.jobs(moves, retired),
+    }
     :blocked(unresolved) => Preview { is_ready: false, unresolved, cables: [] }
   }
 }
@@ -102,8 +122,9 @@ Outcome is http.Reply {
 // The plan is made afresh in the transaction that saves it, so an earlier preview can't be stale.
 fn swap_board(lead: IntegrationLead, edit tx: Tx, id: Id<Boards>, new: NewSwap) -> Outcome {
   board = boards.find(edit tx, id)
-  match plan_swap(edit tx, board, new) {
-    :ready(moves) => :swapped(install(lead, edit tx, board, new.revision_id, moves))
+  (plan, retired) = plan_swap(edit tx, board, new)
+  match plan {
+    :ready(moves) => :swapped(install(lead, edit tx, board, new.revision_id, moves, retired))
     :blocked(unresolved) => :refused(Refusal {
       error: "Some wires are unresolved, so the old revision stays installed.",
       code: "unresolved",
@@ -118,7 +139,10 @@ fn install(
   board: Board,
   revision_id: Id<Revisions>,
   moves: [Move],
+  retired: [Wire],
 ) -> Swap {
+  retired_ids = retired.map(wire => wire.id)
+  tx.execute("delete from {access.wires_to_swap(lead)} where id = any({retired_ids})")
   for move in moves {
     tx.must_change("""
       update {access.wires_to_swap(lead)} set a_pin_id = {move.a.id}, b_pin_id = {move.b.id}
@@ -132,7 +156,7 @@ fn install(
     """)
 
   from = board.installed_revision_id else panic("a board that has a revision has one installed")
-  cables = json.AsText(workshop.jobs(moves))
+  cables = json.AsText(workshop.jobs(moves, retired))
   row.required(tx.execute_one<SwapRow>("""
     insert into {access.swaps_for(lead)}
       (board_id, from_revision_id, to_revision_id, account_id, cables)

@@ -1,7 +1,7 @@
 // Turns a swap's moves into the workshop's list of cables to keep, repin or remake.
 import json { Json }
 import ./reattach { Move }
-import ./wiring { Pin }
+import ./wiring { Pin, Wire }
 
 // A cable can be repinned if its plugs still fit, and only contacts have to move within them.
 pub type Action = keep | repin | remake
@@ -10,24 +10,33 @@ pub type Action = keep | repin | remake
 pub data Job { cable_id: Int, cable: Text, action: Action, changes: List<Change> }
 pub Job is Json { is_saved = true }
 
-pub data Change { wire_id: Int, from: Place, to: Place }
-pub data Place { connector: Text, part: Text, number: Text, signal: Text }
+// `to` is none if the wire is retired.
+pub data Change { wire_id: Int, from: Place, to: Place? }
+pub Change is Json { writes_null = true }
 
-// Returns a job for each cable that has a wire in `moves`, in the order of the cables' names.
-pub fn jobs(moves: [Move]) -> List<Job> {
+pub data Place { board: Text, connector: Text, part: Text, number: Text, signal: Text }
+
+// Returns a job for each cable that has a wire in `moves` or `retired`, in the order of their
+// names.
+pub fn jobs(moves: [Move], retired: [Wire] = []) -> List<Job> {
   var listed = List<Job>()
-  for move in moves {
-    if listed.any(job => job.cable_id == move.wire.cable_id) { continue }
-    its_moves = moves.filter(other => other.wire.cable_id == move.wire.cable_id)
-    listed.push(Job {
-      cable_id: move.wire.cable_id,
-      cable: move.wire.cable,
-      action: action_for(its_moves),
-      changes: its_moves.flat_map(changes_in),
-    })
+  for wire in moves.map(move => move.wire) + retired {
+    if listed.any(job => job.cable_id == wire.cable_id) { continue }
+    listed.push(job_for(wire.cable_id, wire.cable, moves, retired))
   }
 
   listed.sorted_by(job => job.cable[..])
+}
+
+fn job_for(cable_id: Int, cable: Str, moves: [Move], retired: [Wire]) -> Job {
+  its_moves = moves.filter(move => move.wire.cable_id == cable_id)
+  its_retired = retired.filter(wire => wire.cable_id == cable_id)
+  Job {
+    cable_id,
+    cable,
+    action: if its_retired.is_empty() { action_for(its_moves) } else { :remake },
+    changes: its_moves.flat_map(changes_in) + its_retired.flat_map(removals_of),
+  }
 }
 
 fn action_for(moves: [Move]) -> Action {
@@ -54,6 +63,16 @@ fn changes_in(move: Move) -> List<Change> {
   changes
 }
 
+fn removals_of(wire: Wire) -> List<Change> {
+  [wire.a, wire.b].map(end => Change { wire_id: wire.id, from: place_of(end), to: none })
+}
+
 fn place_of(pin: Pin) -> Place {
-  Place { connector: pin.connector, part: pin.part, number: pin.number, signal: pin.signal }
+  Place {
+    board: pin.board,
+    connector: pin.connector,
+    part: pin.part,
+    number: pin.number,
+    signal: pin.signal,
+  }
 }

@@ -40,5 +40,13 @@ test "each cable is listed once, with the most work that any of its wires needs"
   expect listed.map(job => "{job.cable} {job.action.name}")
     == ["cable 1 keep", "cable 2 remake", "cable 3 repin"]
   expect listed.map(job => job.changes.map(change => change.wire_id)) == [[], [2, 5], [4]]
-  expect listed[2].changes[0].from.number == "2" and listed[2].changes[0].to.number == "3"
+  expect listed[2].changes[0].from.number == "2" and listed[2].changes[0].to?.number == "3"
+}
+
+test "a cable that loses a wire is remade, even if that was its only one" {
+  retired = [moved(2, "J1.2", "J1.2").wire, moved(3, "J2.1", "J2.1", cable_id: 2).wire]
+  listed = jobs([moved(1, "J1.1", "J1.1"), moved(4, "J3.1", "J3.1", cable_id: 3)], retired)
+  expect listed.map(job => job.action) == [:remake, :remake, :keep]
+  expect listed[0].changes.map(change => (change.from.connector, change.to is none))
+    == [("J1", true), ("J9", true)]
 }
