@@ -2,18 +2,27 @@
 import json { Json }
 import sql { Row }
 import server/auth
-import server/db { Tx }
+import server/db { Page, Tx }
 import server/http { Created }
+import server/owned
 import server/row
 import server/verbs { Verbs }
 import ./access { IntegrationLead, Role }
 import ./names { Name }
 
 pub fn add_routes(edit router: http.Router<Text>) {
+  router.read("GET /accounts", list_accounts)
   router.change("POST /accounts", add_account)
 
   // A token is never stored, so a retry can't be sent the same one. It gets a new one.
   router.change("POST /accounts/:id/token", replace_token, key: :ignored)
+  router.change("DELETE /accounts/:id/token", revoke_token)
+}
+
+data Account is Json, Row { id: Int, name: Text, role: Role }
+
+fn list_accounts(lead: IntegrationLead, paging: owned.Wanted<100>) -> Page<Account> {
+  db.page<Account>(access.accounts_for(lead), "id", paging.page())
 }
 
 data NewAccount is Json { name: Name, role: Role }
@@ -31,4 +40,9 @@ fn replace_token(lead: IntegrationLead, edit tx: Tx, id: Int) -> http.Response {
   token = auth.new_token()
   tx.must_change("update {access.accounts_for(lead)} set token_hash = {token.hash} where id = {id}")
   http.json_with_token(201, "token", token)
+}
+
+// For someone who has left the team. The account stays, since past swaps may name it.
+fn revoke_token(lead: IntegrationLead, edit tx: Tx, id: Int) {
+  tx.must_change("update {access.accounts_for(lead)} set token_hash = null where id = {id}")
 }

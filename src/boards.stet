@@ -9,11 +9,13 @@ import server/row_ids { Id }
 import server/verbs { Verbs }
 import ./access { Boards, Lead, Member, Revisions }
 import ./names { Name }
+import ./wires
 
 pub fn add_routes(edit router: http.Router<Text>) {
   router.read("GET /boards", list_boards)
   router.query("GET /boards/:id", show_board)
   router.change("POST /boards", add_board)
+  router.change("DELETE /boards/:id", delete_board)
 }
 
 pub data Board {
@@ -46,4 +48,17 @@ fn add_board(lead: Lead, edit tx: Tx, new: NewBoard) -> Created<Board> {
     """)
     else fail error.conflict("Another board has that name.", code: "name_taken")
   Created(board)
+}
+
+// This is for a board that was recorded by mistake. Its revisions go with it.
+fn delete_board(lead: Lead, edit tx: Tx, id: Id<Boards>) {
+  if not wires.of_board(edit tx, id.value).is_empty() {
+    fail error.conflict("That board has wires.", code: "in_use")
+  }
+
+  if tx.one<Int>("select id from {access.swaps()} where board_id = {id} limit 1") is not none {
+    fail error.conflict("That board has been swapped, and its history is kept.", code: "in_use")
+  }
+
+  tx.must_change("delete from {access.boards_for(lead)} where id = {id}")
 }

@@ -13,6 +13,7 @@ import ./names { Name }
 pub fn add_routes(edit router: http.Router<Text>) {
   router.read("GET /cables", list_cables)
   router.change("POST /cables", add_cable)
+  router.change("DELETE /cables/:id", delete_cable)
 }
 
 pub data Cable is Json, Row { id: Id<Cables>, name: Text }
@@ -35,4 +36,12 @@ fn add_cable(lead: Lead, edit tx: Tx, new: NewCable) -> Created<Cable> {
     """)
     else fail error.conflict("Another cable has that name.", code: "name_taken")
   Created(cable)
+}
+
+fn delete_cable(lead: Lead, edit tx: Tx, id: Id<Cables>) {
+  if tx.one<Int>("select id from {access.wires()} where cable_id = {id} limit 1") is not none {
+    fail error.conflict("That cable has wires.", code: "in_use")
+  }
+
+  tx.must_change("delete from {access.cables_for(lead)} where id = {id}")
 }

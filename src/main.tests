@@ -45,6 +45,16 @@ test "only the integration lead hands out tokens, and a new token ends the last 
   })
 }
 
+test "someone who has left is shut out, and stays on the list of accounts" {
+  with_server(() => {
+    amani = add_member("amani", :subsystem_lead)
+    expect amani.get("/accounts").status() == 403
+    expect admin().delete("/accounts/2/token").status() == 204
+    expect amani.get("/boards").status() == 401
+    expect admin().get("/accounts").text_at("items.1.name") == "amani"
+  })
+}
+
 // ## Boards
 
 test "a lead records a board, and the workshop can only read it" {
@@ -513,5 +523,27 @@ test "a wire is retired only if the swap goes ahead" {
     expect done.int_at("cables.1.changes.1.wire_id") == supply
     expect done.json_at("cables.1.changes.1.to") == "null"
     expect listed_wires().size == 5 and listed_wires()[0] == "OBC.J1.4 EPS.J1.2"
+  })
+}
+
+// ## Deleting
+
+test "a board or a cable can only be deleted while nothing depends on it" {
+  with_server(() => {
+    (eps, obc) = (install("EPS", ["J1.1 GND passive"]), install("OBC", ["J1.1 GND passive"]))
+    cable = add_cable("ground")
+    wire = join(cable, eps.pin("J1.1"), obc.pin("J1.1")).int_at("id")
+    for path in ["/cables/{cable}", "/boards/{eps.board_id}", "/boards/{obc.board_id}"] {
+      expect is_refused(admin().delete(path), 409, "in_use")
+    }
+
+    expect swap_in(add_revision(obc.board_id, "B", ["J1.2 GND passive"])).status() == 201
+    for path in ["/wires/{wire}", "/cables/{cable}", "/boards/{eps.board_id}"] {
+      expect admin().delete(path).status() == 204 and admin().delete(path).status() == 404
+    }
+
+    expect admin().get("/revisions/{eps.id}").status() == 404
+    expect is_refused(admin().delete("/boards/{obc.board_id}"), 409, "in_use")
+    expect cables_in(admin().get("/swaps/1")) == ["ground repin"]
   })
 }
