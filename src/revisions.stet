@@ -18,7 +18,7 @@ pub fn add_routes(edit router: http.Router<Text>) {
   router.query("GET /boards/:id/revisions", list_revisions)
   router.query("GET /revisions/:id", show_revision)
   router.change("DELETE /revisions/:id", delete_revision)
-  router.with(http.Options { max_body: 2_000_000 }, large => {
+  router.with(http.Options { max_body: 2_000_000, cpu: 1s }, large => {
     large.change("POST /boards/:id/revisions", add_revision)
   })
 }

@@ -18,7 +18,8 @@ import ./wiring { Wire }
 import ./workshop { Job }
 
 pub fn add_routes(edit router: http.Router<Text>) {
-  router.with(http.Options { max_body: 500_000 }, large => {
+  // A plan compares every wire with every pin, which is slow on the largest boards.
+  router.with(http.Options { max_body: 500_000, cpu: 5s }, large => {
     large.query("POST /boards/:id/swaps/preview", preview)
     large.change("POST /boards/:id/swaps", swap_board)
   })

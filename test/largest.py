@@ -1,0 +1,140 @@
+#!/usr/bin/env python3
+"""Takes the largest revision that's allowed, with a wire on every pin, through the built server."""
+import json
+import os
+import subprocess
+import time
+import urllib.error
+import urllib.request
+
+TOKEN = "the-admin-token-for-this-script"
+CONNECTORS, PINS_EACH = 200, 10
+PINS = CONNECTORS * PINS_EACH
+
+
+def call(method, path, body=None, status=200):
+    data = None if body is None else json.dumps(body, ensure_ascii=False).encode()
+    headers = {"authorization": f"Bearer {TOKEN}", "content-type": "application/json"}
+    request = urllib.request.Request(os.environ["URL"] + path, data, headers, method=method)
+    started = time.monotonic()
+    try:
+        reply = urllib.request.urlopen(request, timeout=60)
+    except urllib.error.HTTPError as refusal:
+        reply = refusal
+    text = reply.read()
+    seconds = time.monotonic() - started
+    if seconds > 0.1:
+        print(f"{method} {path}: {reply.status}, {len(text)} bytes, {seconds:.2f} s")
+    assert reply.status == status, (method, path, reply.status, text[:300])
+    return json.loads(text) if text else None
+
+
+def wait_until_up():
+    for _ in range(300):
+        try:
+            return urllib.request.urlopen(os.environ["URL"] + "/healthz", timeout=5)
+        except OSError:
+            time.sleep(0.1)
+    raise SystemExit("the server didn't start")
+
+
+def long(text):
+    """The longest name, which differs from others only at its end."""
+    return str(text).rjust(100, "\U0001f6f0")
+
+
+def revision(label, signal_of, prefix="J"):
+    connectors = [
+        {
+            "name": long(f"{prefix}{c}"),
+            "part": long("part"),
+            "pins": [
+                {
+                    "number": long(p),
+                    "signal": long(signal_of(c * PINS_EACH + p)),
+                    "direction": "bidirectional",
+                    "volts": 3.3,
+                }
+                for p in range(PINS_EACH)
+            ],
+        }
+        for c in range(CONNECTORS)
+    ]
+    return {"label": long(label), "connectors": connectors}
+
+
+def record(board, body):
+    """Returns the new revision's id, and its pins' ids."""
+    saved = call("POST", f"/boards/{board}/revisions", body, 201)
+    assert call("GET", f"/revisions/{saved['id']}") == saved
+    return saved["id"], [pin["id"] for each in saved["connectors"] for pin in each["pins"]]
+
+
+def all_wires(board):
+    page = call("GET", f"/wires?board_id={board}")
+    wires = page["items"]
+    while page.get("next"):
+        page = call("GET", f"/wires?board_id={board}&after={page['next']}")
+        wires += page["items"]
+    return wires
+
+
+def swap(board, body, status=201):
+    """Previews a swap and then sends it. Both have to say the same."""
+    preview = call("POST", f"/boards/{board}/swaps/preview", body)
+    done = call("POST", f"/boards/{board}/swaps", body, status)
+    field = "cables" if status == 201 else "unresolved"
+    assert preview[field] == done[field]
+    if status == 201:
+        assert call("GET", f"/swaps/{done['id']}") == done
+    return done[field]
+
+
+def check():
+    board, far_board = [
+        call("POST", "/boards", {"name": long(name), "subsystem": "bus"}, 201)["id"]
+        for name in ["OBC", "EPS"]
+    ]
+    _, pins = record(board, revision("A", lambda n: n))
+    _, far_pins = record(far_board, revision("A", lambda n: n))
+    for a, b in zip(pins, far_pins):
+        cable = call("POST", "/cables", {"name": long(a)}, 201)["id"]
+        call("POST", f"/cables/{cable}/wires", {"a_pin_id": a, "b_pin_id": b}, 201)
+
+    too_large = revision("X", lambda n: n)
+    too_large["connectors"][0]["pins"].append({"number": "0", "signal": "X", "direction": "input"})
+    assert call("POST", f"/boards/{board}/revisions", too_large, 400)["code"] == "too_many_pins"
+
+    # Every signal moves to another connector.
+    mirrored, pins = record(board, revision("B", lambda n: PINS - 1 - n))
+    assert [job["action"] for job in swap(board, {"revision_id": mirrored})] == ["remake"] * PINS
+    wires = all_wires(board)
+    assert [(wire["a"]["id"], wire["b"]["id"]) for wire in wires] == list(zip(pins[::-1], far_pins))
+
+    # Every pin is renamed, so every wire needs a choice.
+    grounds, new_pins = record(board, revision("C", lambda n: "GND"))
+    stuck = swap(board, {"revision_id": grounds}, 409)
+    assert [end["problem"] for end in stuck] == ["homeless"] * PINS
+    choices = [{"from_pin_id": old, "to_pin_id": new} for old, new in zip(pins, new_pins)]
+    jobs = swap(board, {"revision_id": grounds, "choices": choices})
+    assert [job["action"] for job in jobs] == ["keep"] * PINS
+
+    # Every pin matches every wire, which gives the largest report.
+    moved, _ = record(board, revision("D", lambda n: "GND", prefix="K"))
+    stuck = swap(board, {"revision_id": moved}, 409)
+    assert [end["problem"] for end in stuck] == ["ambiguous"] * PINS
+
+    swap(board, {"revision_id": moved, "retired_wire_ids": [wire["id"] for wire in wires]})
+    assert all_wires(board) == []
+    call("DELETE", f"/boards/{far_board}", status=204)
+
+
+with open("server.log", "w") as log:
+    environment = {**os.environ, "ADMIN_TOKEN": TOKEN}
+    server = subprocess.Popen([os.environ["PROGRAM"]], env=environment, stdout=log, stderr=log)
+try:
+    wait_until_up()
+    check()
+finally:
+    server.terminate()
+    server.wait()
