@@ -104,3 +104,84 @@ test "a choice can follow a renamed signal, but can't make an unsafe wire" {
   expect outcome(swap.choosing([(0, 102)])) == ["J1.1 two_outputs"]
   expect outcome(swap.choosing([(0, 103)])) == ["J1.5"]
 }
+
+test "a choice of a pin that doesn't exist isn't replaced by a match" {
+  swap = swap_of(["J1.1 GND passive"], ["J1.1 GND passive"])
+  expect outcome(swap.choosing([(0, 999)])) == ["J1.1 homeless J1.1"]  // The match is only offered.
+}
+
+// ## A plain model
+// The claims would let `plan` refuse every swap. This says exactly which ends are stuck, and why.
+
+// Each differs from the first in one way.
+const kinds: List<Str> = ["TX output 3.3", "RX output 3.3", "TX input 3.3", "TX output"]
+
+// The kinds are of pins J1.0, J1.1 and so on. A choice is of an old pin's number and a new one's.
+fn modeled(old_kinds: [Int], new_kinds: [Int], choice: (Int, Int)?) -> List<Text> {
+  var settled = Map<Int, Int>()
+  if choice is some((from, to)) { settled[from] = to }
+  for n, kind in old_kinds {
+    if new_kinds.get(n) == kind and not settled.has(n) and not settled.values().has(n) {
+      settled[n] = n
+    }
+  }
+
+  var places = List<Text>(), stuck = List<Text>()
+  for n, kind in old_kinds {
+    var ends = 0, pins = List<Text>()
+    for m, other in old_kinds {
+      if other == kind and not settled.has(m) { ends += 1 }
+    }
+
+    for m, other in new_kinds {
+      if other == kind and not settled.values().has(m) { pins.push("J1.{m}") }
+    }
+
+    if settled.get(n) is some(m) {
+      places.push("J1.{m}")
+    } else if pins.is_empty() {
+      stuck.push("J1.{n} homeless")
+    } else if pins.size == 1 and ends == 1 {
+      places.push(pins[0])
+    } else {
+      stuck.push("J1.{n} ambiguous {pins.join(" ")}")
+    }
+  }
+
+  if stuck.is_empty() { places } else { stuck }
+}
+
+// Every list of up to three kinds.
+fn small_boards() -> List<List<Int>> {
+  var boards: List<List<Int>> = [[]]
+  for a in 0..kinds.size {
+    boards.push([a])
+    for b in 0..kinds.size {
+      boards.push([a, b])
+      for c in 0..kinds.size { boards.push([a, b, c]) }
+    }
+  }
+
+  boards
+}
+
+fn pins_of(board: [Int]) -> List<Text> {
+  List.filled_by(board.size, n => "J1.{n} {kinds[board[n]]}")
+}
+
+test "every small swap agrees with the model, with no choice or any one" {
+  set_time_limit(120s)
+  boards = small_boards()
+  for before in boards {
+    for after in boards {
+      (old_pins, new_pins) = (pins_of(before), pins_of(after))
+      swap = swap_of(old_pins.map(text => text[..]), new_pins.map(text => text[..]))
+      expect outcome(swap) == modeled(before, after, none)
+      for from in 0..before.size {
+        for to in 0..after.size {
+          expect outcome(swap.choosing([(from, 100 + to)])) == modeled(before, after, (from, to))
+        }
+      }
+    }
+  }
+}

@@ -122,6 +122,13 @@ Outcome is http.Reply {
 
 // The plan is made afresh in the transaction that saves it, so an earlier preview can't be stale.
 fn swap_board(lead: IntegrationLead, edit tx: Tx, id: Id<Boards>, new: NewSwap) -> Outcome {
+  // Only a plan that's ready is installed, and nothing else here writes.
+  claim before install(_, _, _, _, saved, _) {
+    any reattach.plan(_) returned :ready(planned) { planned == saved }
+  }
+
+  claim never uses db.Db.write except [install]
+
   board = boards.find(edit tx, id)
   (plan, retired) = plan_swap(edit tx, board, new)
   match plan {

@@ -16,9 +16,44 @@ pub Change is Json { writes_null = true }
 
 pub data Place { board: Text, connector: Text, part: Text, number: Text, signal: Text }
 
+// The rules for one wire, for claims.
+spec fn plugs_fit(move: Move) -> Bool {
+  move.a.connector == move.wire.a.connector
+    and move.a.part == move.wire.a.part
+    and move.b.connector == move.wire.b.connector
+    and move.b.part == move.wire.b.part
+}
+
+spec fn still_fits(move: Move) -> Bool {
+  plugs_fit(move) and move.a.number == move.wire.a.number and move.b.number == move.wire.b.number
+}
+
+// A cable gets the least work that makes all of its wires fit.
+spec fn has_right_action(job: Job, moves: [Move], retired: [Wire]) -> Bool {
+  is_whole = every wire in retired { wire.cable_id != job.cable_id }
+  fits = every move in moves { move.wire.cable_id != job.cable_id or still_fits(move) }
+  has_plugs = every move in moves { move.wire.cable_id != job.cable_id or plugs_fit(move) }
+  match job.action {
+    :keep => is_whole and fits
+    :repin => is_whole and has_plugs and not fits
+    :remake => not (is_whole and has_plugs)
+  }
+}
+
 // Returns a job for each cable that has a wire in `moves` or `retired`, in the order of their
 // names.
 pub fn jobs(moves: [Move], retired: [Wire] = []) -> List<Job> {
+  claim every job in result { has_right_action(job, moves, retired) }
+
+  // No cable is left off the list.
+  claim every move in moves {
+    any job in result { job.cable_id == move.wire.cable_id }
+  }
+
+  claim every wire in retired {
+    any job in result { job.cable_id == wire.cable_id }
+  }
+
   var listed = List<Job>()
   for wire in moves.map(move => move.wire) + retired {
     if listed.any(job => job.cable_id == wire.cable_id) { continue }
@@ -29,6 +64,8 @@ pub fn jobs(moves: [Move], retired: [Wire] = []) -> List<Job> {
 }
 
 fn job_for(cable_id: Int, cable: Str, moves: [Move], retired: [Wire]) -> Job {
+  claim result.cable_id == cable_id and has_right_action(result, moves, retired)
+
   its_moves = moves.filter(move => move.wire.cable_id == cable_id)
   its_retired = retired.filter(wire => wire.cable_id == cable_id)
   Job {
