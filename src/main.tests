@@ -1,9 +1,12 @@
 // These tests run the real server beside an empty database, on a simulated network and clock.
 import json
 import keys { FakeKeys }
+import sim
 import sql
 import tasks
+import server/access_test { Customer }
 import server/db { Schema }
+import server/request_search
 import server/scenarios { Reply, TestClient, anonymous, as_user }
 import server/test_db
 
@@ -110,9 +113,11 @@ fn add_revision(board_id: Int, label: Str, pins: [Str], part: Str = "PicoBlade")
   expect reply.status() == 201
 
   var ids = Map<Text, Int>()
-  for connector in json.parse(reply.body).at("connectors").items() {
-    for pin in connector.at("pins").items() {
-      ids["{connector.at("name").text()}.{pin.at("number").text()}"] = pin.at("id").int()
+  for c in 0..reply.int_at("connectors.size") {
+    name = reply.text_at("connectors.{c}.name")
+    for p in 0..reply.int_at("connectors.{c}.pins.size") {
+      pin = "connectors.{c}.pins.{p}"
+      ids["{name}.{reply.text_at("{pin}.number")}"] = reply.int_at("{pin}.id")
     }
   }
 
@@ -463,13 +468,18 @@ test "if a wire is unresolved, the old board stays with all its connections" {
   })
 }
 
-fn swap_with(to: Recorded, choices: [(Int, Int)], retired: [Int] = []) -> Reply {
+fn swap_with(
+  to: Recorded,
+  choices: [(Int, Int)],
+  retired: [Int] = [],
+  client: TestClient = admin(),
+) -> Reply {
   listed = choices.map(((from, onto)) => {
     json.object().put("from_pin_id", from).put("to_pin_id", onto).finish()
   })
 
   body = json.object().put("revision_id", to.id).raw("choices", "[{listed.join(",")}]")
-  admin().post("/boards/{to.board_id}/swaps", body.put("retired_wire_ids", retired).finish())
+  client.post("/boards/{to.board_id}/swaps", body.put("retired_wire_ids", retired).finish())
 }
 
 test "the integration lead resolves wires by choosing their pins, but not unsafely" {
@@ -546,4 +556,124 @@ test "a board or a cable can only be deleted while nothing depends on it" {
     expect is_refused(admin().delete("/boards/{obc.board_id}"), 409, "in_use")
     expect cables_in(admin().get("/swaps/1")) == ["ground repin"]
   })
+}
+
+// ## Races and failures
+
+// Runs both calls at once, in many orders, and returns their statuses.
+fn race(first: concurrent fn() -> Reply, second: concurrent fn() -> Reply) -> List<Int> {
+  simulate(only: [], () => {
+    tasks.map_index(2, i => if i == 0 { first().status() } else { second().status() })
+  })
+}
+
+test "the boards at both ends of a cable can be swapped at once" {
+  with_server(() => {
+    (obc, eps) = (install("OBC", ["J1.1 GND passive"]), install("EPS", ["J1.1 GND passive"]))
+    _ = join(add_cable("ground"), obc.pin("J1.1"), eps.pin("J1.1"))
+    next_obc = add_revision(obc.board_id, "B", ["J1.2 GND passive"])
+    next_eps = add_revision(eps.board_id, "B", ["J1.3 GND passive"])
+    expect race(() => swap_in(next_obc), () => swap_in(next_eps)) == [201, 201]
+    expect listed_wires() == ["OBC.J1.2 EPS.J1.3"]
+  })
+}
+
+// Each choice is safe with the far board as it was, but together they'd join two outputs.
+test "two swaps at once can't make an unsafe wire between them" {
+  with_server(() => {
+    (obc, eps) = (install("OBC", ["J1.1 IO input"]), install("EPS", ["J1.1 IO input"]))
+    _ = join(add_cable("signal"), obc.pin("J1.1"), eps.pin("J1.1"))
+    next_obc = add_revision(obc.board_id, "B", ["J1.1 IO output"])
+    next_eps = add_revision(eps.board_id, "B", ["J1.1 IO output"])
+    statuses = race(
+      () => swap_with(next_obc, [(obc.pin("J1.1"), next_obc.pin("J1.1"))]),
+      () => swap_with(next_eps, [(eps.pin("J1.1"), next_eps.pin("J1.1"))]),
+    )
+    expect statuses.sorted() == [201, 409]
+    expect admin().get("/wires").body.count("output") == 1
+  })
+}
+
+test "a wire that's added during a swap is carried over or refused" {
+  with_server(() => {
+    (obc, eps) = (install("OBC", ["J1.1 GND passive"]), install("EPS", ["J1.1 GND passive"]))
+    (cable, next) = (add_cable("ground"), add_revision(obc.board_id, "B", ["J1.2 GND passive"]))
+    statuses = race(() => swap_in(next), () => join(cable, obc.pin("J1.1"), eps.pin("J1.1")))
+    jobs = cables_in(admin().get("/swaps/{admin().get("/swaps").int_at("items.0.id")}"))
+    if statuses == [201, 201] {
+      expect listed_wires() == ["OBC.J1.2 EPS.J1.1"] and jobs == ["ground repin"]
+    } else {
+      expect statuses == [201, 409] and listed_wires().is_empty() and jobs.is_empty()
+    }
+  })
+}
+
+test "whatever fails, a swap is all or nothing, and a retry does it once" {
+  set_time_limit(5m)
+  with_server(() => {
+    obc = wire_satellite().obc
+    next = add_revision(obc.board_id, "B", shuffled_pins)
+    lead = admin().with_header("idempotency-key", "swap to B")
+    first = simulate(() => swap_in(next, lead))
+
+    // One statement, since a commit that was cut off may still be on its way.
+    state = test_db.rows("""
+      select (select installed_revision_id from board where name = 'OBC'),
+        (select count(*) from swap),
+        (select count(*) from wire
+          join pin on pin.id in (a_pin_id, b_pin_id)
+          join connector on connector.id = pin.connector_id
+          join revision on revision.id = connector.revision_id where revision.label = 'B')
+      """)
+    seen = state[0].map(cell => cell else "null").join(" ")
+    expect seen == "{next.id} 1 6" or (seen == "{obc.id} 0 0" and first.end is not :status(201))
+
+    again = swap_in(next, lead)
+    expect again.status() == 201
+      and cables_in(again) == ["bus remake", "power keep", "serial repin"]
+    expect listed_wires() == shuffled_wires and admin().get("/swaps").int_at("items.size") == 1
+  })
+}
+
+// ## Every route
+
+// The service has one team, so all of these share the register.
+fn set_up_team(name: Str) -> Customer {
+  chief = add_member("{name} chief", :integration_lead)
+  (lead, builder) = (add_member("{name} lead", :subsystem_lead), add_member(name, :workshop))
+  board = install(name, [
+    "J1.1 TX output 3.3", "J1.2 RX input 3.3", "J1.3 GND passive", "J1.4 GND passive",
+  ])
+  next = add_revision(board.board_id, "B", [
+    "J1.2 TX output 3.3", "J1.1 RX input 3.3", "J1.3 GND passive", "J1.4 GND passive",
+  ])
+  _ = add_revision(board.board_id, "C", ["J1.1 TX output 5"])
+  cable = add_cable(name)
+  _ = join(cable, board.pin("J1.1"), board.pin("J1.2"), lead)
+  _ = preview(next, builder)
+  _ = swap_with(next, [(board.pin("J1.1"), next.pin("J1.2"))], client: chief)
+  _ = join(cable, next.pin("J1.3"), next.pin("J1.4"), lead)
+  _ = lead.delete("/cables/{add_cable("{name} spare")}")
+  _ = lead.delete("/boards/{add_board("{name} spare")}")
+
+  Customer {
+    people: [chief, lead, builder],
+    refused: [
+      (builder, "POST PUT PATCH DELETE /* except /boards/:id/swaps/preview"),
+      (builder, "/accounts/*"),
+      (lead, "/accounts/*"),
+      (lead, "POST /boards/:id/swaps"),
+    ],
+  }
+}
+
+// This finds each route by itself, including any that's added later.
+test "each route refuses strangers, and the roles that may not use it" {
+  set_time_limit(5m)
+  access_test.run(with_server, set_up_team, [:shared("/*")])
+}
+
+test "no sequence of requests breaks a rule or gets a 500" (seed: request_search.Seed) {
+  set_time_limit(5m)
+  request_search.run(with_server, seed, set_up_team, requests: 200)
 }
