@@ -19,3 +19,25 @@
    integration lead said so. It never moves an end that's on another board.
 6. The workshop is never told to keep a cable that no longer fits.
 7. Only the integration lead swaps a board, and only leads change the register.
+
+## Other rules
+- A pin with no declared voltage may be wired to any voltage. In a swap, it only matches another
+  pin with none.
+- Rule 3 also holds when a wire is first recorded. The two ends' signals may differ, as TX and RX do,
+  and both ends may be on one board.
+- Names, signals and pin numbers are text of 1 to 100 printable characters, with no space at either
+  end. They're compared exactly, so `SDA` isn't `sda`. Every pin has a signal, so call a spare `NC`.
+- Voltages may be negative, and have up to three decimal places. More are refused, and not rounded.
+- Boards' and cables' names are unique, as are a board's labels, a revision's connector names and a
+  connector's pin numbers.
+- A revision has at most 200 connectors and 2,000 pins, and each connector has a pin.
+- A revision can't be edited. To correct one, record another and swap it in. A swap may also go back
+  to an earlier revision, but not to the installed one.
+- A choice or a retirement that can't apply refuses the whole swap, with 400.
+- The workshop's list takes the register as built, so work through the lists in order. A wire that's
+  deleted outside a swap is on no list. A cable whose wires are all retired is listed as `remake`,
+  with nothing left in it.
+- A swap's list never changes afterward, and swaps are never deleted.
+- A revision can't be deleted once it has been installed, except with its board. A board can't be
+  deleted while it has wires or once it has been swapped, and a cable can't while it has wires.
+- A new token ends the account's last one. `ADMIN_TOKEN` can only be changed in the settings.
