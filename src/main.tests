@@ -9,6 +9,7 @@ import server/db { Schema }
 import server/request_search
 import server/scenarios { Reply, TestClient, anonymous, as_user }
 import server/test_db
+import ./wiring
 
 with scenarios
 
@@ -632,6 +633,73 @@ test "whatever fails, a swap is all or nothing, and a retry does it once" {
     expect again.status() == 201
       and cables_in(again) == ["bus remake", "power keep", "serial repin"]
     expect listed_wires() == shuffled_wires and admin().get("/swaps").int_at("items.size") == 1
+  })
+}
+
+// ## Generated histories
+// The search below seldom gets a wire or a swap saved, so this makes those on purpose.
+
+type Few = Int where 0 <= it <= 2
+
+// Pins are picked by their positions in the two boards' installed revisions.
+type Step = wire(Few, Few) | swap(board: Bool, revision: Few, choice: (Few, Few)?)
+type Steps = List<Step> where it.size <= 10
+
+const pinouts: List<List<Str>> = [
+  ["J1.0 IO output 3.3", "J1.1 IO input 3.3", "J1.2 GND passive"],
+  ["J1.0 GND passive", "J1.1 IO output 3.3", "J1.2 IO input 3.3"],
+  ["J1.0 GND passive", "J1.1 GND passive", "J1.2 IO input 5"],
+]
+
+fn saved_wires() -> List<wiring.Wire> {
+  json.parse(admin().get("/wires").body).at("items").decode<List<wiring.Wire>>()
+}
+
+fn carried(pin: wiring.Pin) -> Text { "{pin.board} {pin.signal} {pin.direction.name}" }
+
+test "wires and swaps in any order keep the register whole" (steps: Steps) {
+  set_time_limit(120s)
+  with_server(() => {
+    boards = [add_board("EPS"), add_board("OBC")]
+    recorded = boards.map(id => List.filled_by(3, i => add_revision(id, "{i}", pinouts[i])))
+    cable = add_cable("harness")
+    var installed = recorded.map(its_revisions => its_revisions[0])
+    for step in steps {
+      before = saved_wires()
+      match step {
+        :wire(a, b) => {
+          status = join(cable, installed[0].pin("J1.{a}"), installed[1].pin("J1.{b}")).status()
+          expect status is 201 | 409
+          expect saved_wires().size == before.size + if status == 201 { 1 } else { 0 }
+        }
+        :swap(is_second, revision, choice) => {
+          board = if is_second { 1 } else { 0 }
+          next = recorded[board][revision]
+          var choices = List<(Int, Int)>()
+          if choice is some((from, to)) {
+            choices.push((installed[board].pin("J1.{from}"), next.pin("J1.{to}")))
+          }
+
+          status = swap_with(next, choices).status()
+          after = saved_wires()
+          expect status is 201 | 400 | 409
+          if status == 201 { installed[board] = next } else { expect after == before }
+          expect after.map(wire => wire.id) == before.map(wire => wire.id)
+          if choice is none {
+            expect after.map(wire => (carried(wire.a), carried(wire.b)))
+              == before.map(wire => (carried(wire.a), carried(wire.b)))
+          }
+        }
+      }
+
+      wires = saved_wires()
+      expect Set.of(wires.flat_map(wire => [wire.a.id, wire.b.id])).size == 2 * wires.size
+      for wire in wires {
+        expect wire.a.revision_id == installed[0].id and wire.b.revision_id == installed[1].id
+        expect wire.a.direction != :output or wire.b.direction != :output
+        expect wire.a.volts is none or wire.b.volts is none or wire.a.volts == wire.b.volts
+      }
+    }
   })
 }
 
