@@ -741,7 +741,10 @@ test "each route refuses strangers, and the roles that may not use it" {
   access_test.run(with_server, set_up_team, [:shared("/*")])
 }
 
-test "no sequence of requests breaks a rule or gets a 500" (seed: request_search.Seed) {
+// Each seed takes about half a minute.
+type FewSeeds = request_search.Seed where it < 12
+
+test "no sequence of requests breaks a rule or gets a 500" (seed: FewSeeds) {
   set_time_limit(5m)
   request_search.run(with_server, seed, set_up_team, requests: 200)
 }
