@@ -2,6 +2,8 @@
 //
 // Each end first proposes a pin, without regard to the order of the wires. It gets that pin unless
 // another end has proposed it too.
+part reattach_rules
+
 import json { Json }
 import ./wiring { Pin, Wire }
 
@@ -74,13 +76,34 @@ pub fn plan(swap: Swap) -> Plan {
     }
   }
 
+  // It never guesses, and it goes ahead whenever every wire has a safe answer.
+  claim if swap.is_well_formed() and result is :ready(moves) {
+    every move in moves {
+      swap.is_answer(move.wire.a, move.a) and swap.is_answer(move.wire.b, move.b)
+    }
+  }
+
+  claim if swap.is_well_formed() {
+    (result is :ready(_)) == every wire in swap.wires { swap.resolves(wire) }
+  }
+
+  // Without the steps: a wire is never moved unasked while another pin would have done as well.
+  claim if swap.is_well_formed() and result is :ready(moves) {
+    every move in moves {
+      swap.had_no_other_pin(move.wire.a, move.a, moves)
+        and swap.had_no_other_pin(move.wire.b, move.b, moves)
+    }
+  }
+
+  // Nor is a swap refused if the new revision has every wired pin just as it was.
+  claim if swap.is_well_formed() and swap.changes_nothing() { result is :ready(_) }
+
   // A swap is never refused without a reason.
   claim if result is :blocked(unresolved) { not unresolved.is_empty() }
 
   ends = ends_of(swap.wires)
-  reserved = Set.of(ends.filter_map(end => swap.own_pin(end)).map(pin => pin.id))
-  free = swap.pins.filter(pin => not reserved.has(pin.id))
-  fates = settle(ends.map(end => swap.propose(end, free)))
+  free = swap.free_pins(ends)
+  fates = swap.fates(ends, free)
 
   var moves = List<Move>(), unresolved = List<Unresolved>()
   for i, wire in swap.wires {
@@ -93,7 +116,16 @@ pub fn plan(swap: Swap) -> Plan {
       }
     }
 
+    invariant if swap.is_well_formed() {
+      unresolved.is_empty() == every j in 0..i { swap.resolves(swap.wires[j]) }
+    }
+
     (a_fate, b_fate) = (fates[2 * i], fates[2 * i + 1])
+    proof if swap.is_well_formed() {
+      fate_is_the_answer(swap, wire.a, a_fate)
+      fate_is_the_answer(swap, wire.b, b_fate)
+    }
+
     if a_fate is :goes_to(a) and b_fate is :goes_to(b) {
       match wiring.clash(a, b) {
         none => moves.push(Move { wire, a, b })
@@ -125,6 +157,35 @@ fn ends_of(wires: [Wire]) -> List<Pin> {
   ends
 }
 
+// Returns the pins that are no end's own.
+fn Swap.free_pins(self, ends: [Pin]) -> List<Pin> {
+  proved require ends == @ends()
+  claim @are_free(result)
+
+  reserved = Set.of(ends.filter_map(end => @own_pin(end)).map(pin => pin.id))
+  @pins.filter(pin => not reserved.has(pin.id))
+}
+
+fn Swap.fates(self, ends: [Pin], free: [Pin]) -> List<Fate> {
+  proved require ends == @ends() and @are_free(free)
+  claim result.size == ends.size
+  claim every i, fate in result {
+    if fate is :goes_to(pin) { @allows(ends[i], pin) }
+  }
+
+  claim every i in 0..result.size {
+    every j in 0..i {
+      if result[i] is :goes_to(one) and result[j] is :goes_to(other) { one.id != other.id }
+    }
+  }
+
+  claim if @is_well_formed() {
+    every i, fate in result { @has_fate(ends[i], fate) }
+  }
+
+  settle(ends.map(end => @propose(end, free)))
+}
+
 // ## One end
 
 type Fate = goes_to(Pin) | stuck(Problem)
@@ -136,6 +197,8 @@ fn matches(end: Pin, pin: Pin) -> Bool {
 // Returns the pin that this end has first call on. An end on another board stays where it is. So
 // does one whose pin is the same in the new revision, unless the lead has decided otherwise.
 fn Swap.own_pin(self, end: Pin) -> Pin? {
+  claim if result is some(pin) { @has_first_call(end, pin) } else { @is_loose(end) }
+
   if end.board_id != @board_id { return end }
   if @choices.get(end.id) is some(chosen) { return @pins.first_where(pin => pin.id == chosen) }
   @pins.first_where(pin => {
@@ -152,6 +215,13 @@ fn Swap.propose(self, end: Pin, free: [Pin]) -> Fate {
     @allows(end, pin)
   }
 
+  claim if @is_well_formed() and @are_free(free) {
+    match result {
+      :goes_to(pin) => @has_first_call(end, pin) or @is_only_candidate(end, pin)
+      :stuck(_) => @has_fate(end, result)
+    }
+  }
+
   if @own_pin(end) is some(pin) { return :goes_to(pin) }
   if @choices.has(end.id) { return :stuck(:homeless) }  // The chosen pin doesn't exist.
 
@@ -162,11 +232,8 @@ fn Swap.propose(self, end: Pin, free: [Pin]) -> Fate {
 // If several ends have proposed one pin, none of them gets it.
 fn settle(proposals: [Fate]) -> List<Fate> {
   claim result.size == proposals.size
-  claim every i, fate in result { fate is :stuck(_) or fate == proposals[i] }
-  claim every i in 0..result.size {
-    every j in 0..i {
-      if result[i] is :goes_to(one) and result[j] is :goes_to(other) { one.id != other.id }
-    }
+  claim every i, fate in result {
+    fate == if has_rival(proposals, i) { Fate.stuck(:ambiguous) } else { proposals[i] }
   }
 
   List.filled_by(proposals.size, at => {
@@ -175,11 +242,7 @@ fn settle(proposals: [Fate]) -> List<Fate> {
 }
 
 fn is_contested(proposals: [Fate], at: Size) -> Bool {
-  claim if not result and proposals[at] is :goes_to(pin) {
-    every other, proposal in proposals {
-      if other != at and proposal is :goes_to(rival) { rival.id != pin.id }
-    }
-  }
+  claim result == has_rival(proposals, at)
 
   :goes_to(pin) = proposals[at] else return false
   for other, proposal in proposals {

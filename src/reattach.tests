@@ -111,7 +111,7 @@ test "a choice of a pin that doesn't exist isn't replaced by a match" {
 }
 
 // ## A plain model
-// The claims would let `plan` refuse every swap. This says exactly which ends are stuck, and why.
+// The claims could misread README.md. This reads it a second time, and counts pins by their kinds.
 
 // Each differs from the first in one way.
 const kinds: List<Str> = ["TX output 3.3", "RX output 3.3", "TX input 3.3", "TX output"]

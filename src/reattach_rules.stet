@@ -1,0 +1,163 @@
+// Where an end should go, in the words of README.md's three steps. Only claims use this, and it
+// shares no function with the planner, so a slip in one isn't in the other.
+part of reattach
+
+// ## Real swaps
+
+// Wire i's ends are at 2i and 2i + 1.
+spec fn Swap.ends(self) -> [Pin] {
+  range_list(0, 2 * @wires.size).map(at => {
+    if at % 2 == 0 { @wires[at / 2].a } else { @wires[at / 2].b }
+  })
+}
+
+// The database's keys and rules keep the pins and the ends apart, and the route checks the choices.
+spec fn Swap.is_well_formed(self) -> Bool {
+  pins_differ = every i, one in @pins {
+    every j, other in @pins {
+      i == j or (one.id != other.id and not is_same_place(one, other))
+    }
+  }
+
+  ends_differ = every i, one in @ends() {
+    every j, other in @ends() { i == j or are_apart(one, other) }
+  }
+
+  pins_are_new = every pin in @pins {
+    every end in @ends() { pin.id != end.id }
+  }
+
+  pins_differ and ends_differ and pins_are_new and @has_valid_choices()
+}
+
+// Each choice is of a different pin of the new revision.
+spec fn Swap.has_valid_choices(self) -> Bool {
+  every from, to in @choices {
+    (any pin in @pins { pin.id == to })
+      and every other_from, other_to in @choices { other_from == from or other_to != to }
+  }
+}
+
+spec fn is_same_place(one: Pin, other: Pin) -> Bool {
+  one.connector == other.connector and one.number == other.number
+}
+
+spec fn are_apart(one: Pin, other: Pin) -> Bool {
+  one.id != other.id and (one.board_id != other.board_id or not is_same_place(one, other))
+}
+
+// ## One end
+
+// The first two steps: the lead chose this pin, or else it's in the end's old place.
+spec fn Swap.has_first_call(self, end: Pin, pin: Pin) -> Bool {
+  if end.board_id != @board_id { return pin == end }
+  is_chosen = any _, chosen in @choices { chosen == pin.id }
+  @pins.has(pin) and match @choices.get(end.id) {
+    some(chosen) => pin.id == chosen
+    none => is_alike(end, pin) and is_same_place(end, pin) and not is_chosen
+  }
+}
+
+// Whether those steps leave this end without a pin.
+spec fn Swap.is_loose(self, end: Pin) -> Bool {
+  end.board_id == @board_id and every pin in @pins { not @has_first_call(end, pin) }
+}
+
+// Whether they leave this pin without an end.
+spec fn Swap.is_left(self, pin: Pin) -> Bool {
+  @pins.has(pin) and every end in @ends() { not @has_first_call(end, pin) }
+}
+
+spec fn Swap.is_candidate(self, end: Pin, pin: Pin) -> Bool {
+  @is_loose(end) and @is_left(pin) and is_alike(end, pin)
+}
+
+spec fn Swap.is_only_candidate(self, end: Pin, pin: Pin) -> Bool {
+  @is_candidate(end, pin) and every other in @pins { other == pin or not @is_candidate(end, other) }
+}
+
+// The third step: it's the only matching pin that's left, and no other end needs it.
+spec fn Swap.is_last_match(self, end: Pin, pin: Pin) -> Bool {
+  @is_only_candidate(end, pin)
+    and every rival in @ends() { rival == end or not @is_candidate(rival, pin) }
+}
+
+spec fn Swap.is_answer(self, end: Pin, pin: Pin) -> Bool {
+  @has_first_call(end, pin) or @is_last_match(end, pin)
+}
+
+spec fn Swap.is_homeless(self, end: Pin) -> Bool {
+  @is_loose(end) and every pin in @pins { not @is_candidate(end, pin) }
+}
+
+spec fn Swap.is_ambiguous(self, end: Pin) -> Bool {
+  (any pin in @pins { @is_candidate(end, pin) })
+    and every pin in @pins { not @is_last_match(end, pin) }
+}
+
+// ## One wire
+
+// Whether both ends have an answer, and a wire may join those.
+spec fn Swap.resolves(self, wire: Wire) -> Bool {
+  any a: Pin {
+    any b: Pin {
+      @is_answer(wire.a, a) and @is_answer(wire.b, b) and wiring.may_join(a, b)
+    }
+  }
+}
+
+// ## The harms, without the steps
+
+// The end was told where to go, or it stayed, or else every pin that matches it has a wire now.
+spec fn Swap.had_no_other_pin(self, from: Pin, to: Pin, moves: [Move]) -> Bool {
+  @choices.has(from.id) or is_same_place(from, to) or every pin in @pins {
+    if is_alike(from, pin) {
+      any move in moves { move.a == pin or move.b == pin }
+    }
+  }
+}
+
+// There are no choices, the wires are safe, and each end on the board has its like in its place.
+spec fn Swap.changes_nothing(self) -> Bool {
+  @choices.is_empty() and every wire in @wires {
+    wiring.may_join(wire.a, wire.b) and @can_stay(wire.a) and @can_stay(wire.b)
+  }
+}
+
+spec fn Swap.can_stay(self, end: Pin) -> Bool {
+  end.board_id != @board_id or any pin in @pins { is_same_place(end, pin) and is_alike(end, pin) }
+}
+
+// ## What the planner's helpers claim
+
+spec fn Swap.are_free(self, free: [Pin]) -> Bool {
+  has_no_repeats = every i in 0..free.size {
+    every j in 0..i { free[i] != free[j] }
+  }
+
+  (every pin in free { @pins.has(pin) })
+    and if @is_well_formed() {
+      has_no_repeats and every pin in @pins { free.has(pin) == @is_left(pin) }
+    }
+}
+
+spec fn Swap.has_fate(self, end: Pin, fate: Fate) -> Bool {
+  match fate {
+    :goes_to(pin) => @is_answer(end, pin)
+    :stuck(:homeless) => @is_homeless(end)
+    :stuck(:ambiguous) => @is_ambiguous(end)
+    :stuck(:different_voltages | :two_outputs) => false
+  }
+}
+
+spec fn has_rival(proposals: [Fate], at: Int) -> Bool {
+  proposals.get(at) is some(:goes_to(pin)) and any other, proposal in proposals {
+    other != at and proposal is :goes_to(rival) and rival.id == pin.id
+  }
+}
+
+// An end has one answer at most, and none if it's homeless or ambiguous.
+proof fn fate_is_the_answer(swap: Swap, end: Pin, fate: Fate) {
+  require swap.is_well_formed() and swap.has_fate(end, fate)
+  claim every pin: Pin { swap.is_answer(end, pin) == (fate == :goes_to(pin)) }
+}
