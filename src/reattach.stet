@@ -101,6 +101,17 @@ pub fn plan(swap: Swap) -> Plan {
   // A swap is never refused without a reason.
   claim if result is :blocked(unresolved) { not unresolved.is_empty() }
 
+  // Each reason is true, and no wire or stuck end is left out.
+  claim if swap.is_well_formed() and result is :blocked(unresolved) {
+    every reason in unresolved {
+      any wire in swap.wires { swap.is_true_of(reason, wire) }
+    }
+  }
+
+  claim if swap.is_well_formed() and result is :blocked(unresolved) {
+    every wire in swap.wires { swap.is_reported_if_stuck(wire, unresolved) }
+  }
+
   ends = ends_of(swap.wires)
   free = swap.free_pins(ends)
   fates = swap.fates(ends, free)
@@ -118,6 +129,16 @@ pub fn plan(swap: Swap) -> Plan {
 
     invariant if swap.is_well_formed() {
       unresolved.is_empty() == every j in 0..i { swap.resolves(swap.wires[j]) }
+    }
+
+    invariant if swap.is_well_formed() {
+      every reason in unresolved {
+        any its_wire in swap.wires { swap.is_true_of(reason, its_wire) }
+      }
+    }
+
+    invariant if swap.is_well_formed() {
+      every j in 0..i { swap.is_reported_if_stuck(swap.wires[j], unresolved) }
     }
 
     (a_fate, b_fate) = (fates[2 * i], fates[2 * i + 1])
@@ -263,6 +284,9 @@ table problem_of(clash: wiring.Clash) -> Problem {
 }
 
 fn report(wire: Wire, end: Pin, problem: Problem, free: [Pin]) -> Unresolved {
+  claim result.wire_id == wire.id and result.cable == wire.cable
+  claim result.from == end and result.problem == problem
+
   var candidates = List<Pin>(), near_misses = List<Pin>()
   for pin in free {
     if pin.signal != end.signal { continue }

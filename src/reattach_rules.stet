@@ -106,6 +106,42 @@ spec fn Swap.resolves(self, wire: Wire) -> Bool {
   }
 }
 
+// Whether both ends have an answer, and a wire between those would have this problem.
+spec fn Swap.would_clash(self, wire: Wire, problem: Problem) -> Bool {
+  any a: Pin {
+    any b: Pin {
+      @is_answer(wire.a, a)
+        and @is_answer(wire.b, b)
+        and if problem is :two_outputs {
+          a.direction == :output and b.direction == :output
+        } else {
+          a.volts is not none and b.volts is not none and a.volts != b.volts
+        }
+    }
+  }
+}
+
+spec fn Swap.is_true_of(self, reason: Unresolved, wire: Wire) -> Bool {
+  names_it = reason.wire_id == wire.id and reason.cable == wire.cable
+  names_it and (reason.from == wire.a or reason.from == wire.b) and match reason.problem {
+    :homeless => @is_homeless(reason.from)
+    :ambiguous => @is_ambiguous(reason.from)
+    :different_voltages | :two_outputs => @would_clash(wire, reason.problem)
+  }
+}
+
+spec fn Swap.is_reported_if_stuck(self, wire: Wire, unresolved: [Unresolved]) -> Bool {
+  (@resolves(wire) or any reason in unresolved { reason.wire_id == wire.id })
+    and @is_named_if_stuck(wire.a, unresolved)
+    and @is_named_if_stuck(wire.b, unresolved)
+}
+
+spec fn Swap.is_named_if_stuck(self, end: Pin, unresolved: [Unresolved]) -> Bool {
+  if @is_homeless(end) or @is_ambiguous(end) {
+    any reason in unresolved { reason.from == end }
+  }
+}
+
 // ## The harms, without the steps
 
 // The end was told where to go, or it stayed, or else every pin that matches it has a wire now.
