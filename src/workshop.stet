@@ -40,10 +40,58 @@ spec fn has_right_action(job: Job, moves: [Move], retired: [Wire]) -> Bool {
   }
 }
 
+spec fn place_at(pin: Pin) -> Place {
+  Pin { board, connector, part, number, signal, .. } = pin
+  Place { board, connector, part, number, signal }
+}
+
+spec fn end_changes(wire: Wire, from: Pin, to: Pin) -> [Change] {
+  if to.connector == from.connector and to.part == from.part and to.number == from.number {
+    return []
+  }
+
+  [Change { wire_id: wire.id, from: place_at(from), to: place_at(to) }]
+}
+
+spec fn moved_ends(move: Move) -> [Change] {
+  end_changes(move.wire, move.wire.a, move.a) + end_changes(move.wire, move.wire.b, move.b)
+}
+
+spec fn retired_ends(wire: Wire) -> [Change] {
+  [
+    Change { wire_id: wire.id, from: place_at(wire.a), to: none },
+    Change { wire_id: wire.id, from: place_at(wire.b), to: none },
+  ]
+}
+
+// Each end of the cable that moved, and then both ends of each of its retired wires.
+spec fn has_right_changes(job: Job, moves: [Move], retired: [Wire]) -> Bool {
+  its_moves = moves.filter(move => move.wire.cable_id == job.cable_id)
+  its_retired = retired.filter(wire => wire.cable_id == job.cable_id)
+  job.changes == its_moves.flat_map(moved_ends) + its_retired.flat_map(retired_ends)
+}
+
+spec fn is_for(job: Job, wire: Wire) -> Bool {
+  job.cable_id == wire.cable_id and job.cable == wire.cable
+}
+
 // Returns a job for each cable that has a wire in `moves` or `retired`, in the order of their
 // names.
 pub fn jobs(moves: [Move], retired: [Wire] = []) -> List<Job> {
   claim every job in result { has_right_action(job, moves, retired) }
+  claim every job in result { has_right_changes(job, moves, retired) }
+
+  // The workshop is never sent to a cable with nothing to do, or told to keep one that has work.
+  claim every job in result { (job.action == :keep) == job.changes.is_empty() }
+
+  // No cable is listed twice, or under another name, or if it has no wire here.
+  claim every i in 0..result.size {
+    every j in 0..i { result[i].cable_id != result[j].cable_id }
+  }
+
+  claim every job in result {
+    (any move in moves { is_for(job, move.wire) }) or any wire in retired { is_for(job, wire) }
+  }
 
   // No cable is left off the list.
   claim every move in moves {
@@ -65,6 +113,8 @@ pub fn jobs(moves: [Move], retired: [Wire] = []) -> List<Job> {
 
 fn job_for(cable_id: Int, cable: Str, moves: [Move], retired: [Wire]) -> Job {
   claim result.cable_id == cable_id and has_right_action(result, moves, retired)
+  claim result.cable == cable and has_right_changes(result, moves, retired)
+  claim (result.action == :keep) == result.changes.is_empty()
 
   its_moves = moves.filter(move => move.wire.cable_id == cable_id)
   its_retired = retired.filter(wire => wire.cable_id == cable_id)
@@ -91,6 +141,8 @@ fn same_plug(from: Pin, to: Pin) -> Bool { from.connector == to.connector and fr
 fn same_contact(from: Pin, to: Pin) -> Bool { same_plug(from, to) and from.number == to.number }
 
 fn changes_in(move: Move) -> List<Change> {
+  claim result == moved_ends(move)
+
   var changes = List<Change>()
   for (from, to) in [(move.wire.a, move.a), (move.wire.b, move.b)] {
     if same_contact(from, to) { continue }
@@ -101,6 +153,8 @@ fn changes_in(move: Move) -> List<Change> {
 }
 
 fn removals_of(wire: Wire) -> List<Change> {
+  claim result == retired_ends(wire)
+
   [wire.a, wire.b].map(end => Change { wire_id: wire.id, from: place_of(end), to: none })
 }
 
