@@ -537,6 +537,22 @@ test "a wire is retired only if the swap goes ahead" {
   })
 }
 
+test "a swap can't retire a wire that's on other boards" {
+  with_server(() => {
+    eps = wire_satellite().eps
+    next = add_revision(eps.board_id, "B", ["J1.1 3V3 output 3.3", "J1.2 GND passive"])
+    (supply, serial) = (saved_wires()[0].id, saved_wires()[2].id)
+    expect is_refused(swap_with(next, [], retired: [serial]), 400, "no_such_wire")
+    expect is_refused(swap_with(next, [], retired: [supply, serial]), 400, "no_such_wire")
+    expect listed_wires() == first_wires and installed_on(eps.board_id) == eps.id
+
+    // Naming a wire twice retires it once.
+    done = swap_with(next, [], retired: [supply, supply])
+    expect cables_in(done) == ["power remake"] and done.int_at("cables.0.changes.size") == 2
+    expect listed_wires() == first_wires[1..]
+  })
+}
+
 // ## Deleting
 
 test "a board or a cable can only be deleted while nothing depends on it" {

@@ -31,7 +31,7 @@ spec fn Swap.is_well_formed(self) -> Bool {
 }
 
 // Each choice is of a different pin of the new revision.
-spec fn Swap.has_valid_choices(self) -> Bool {
+pub spec fn Swap.has_valid_choices(self) -> Bool {
   every from, to in @choices {
     (any pin in @pins { pin.id == to })
       and every other_from, other_to in @choices { other_from == from or other_to != to }

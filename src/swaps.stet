@@ -11,6 +11,7 @@ import server/row_ids { Id }
 import server/verbs { Verbs }
 import ./access { Boards, IntegrationLead, Member, Revisions }
 import ./boards { Board }
+import ./decisions { Choice }
 import ./reattach { Move, Plan, Unresolved }
 import ./revisions { Revision }
 import ./wires
@@ -36,28 +37,6 @@ data NewSwap is Json {
   retired_wire_ids: List<Int> = [],  // Wires that the new revision has no use for.
 }
 
-// A pin holds one wire at most, so its id names one end of one wire.
-data Choice { from_pin_id: Int, to_pin_id: Int }
-
-// A choice that can't apply is refused, since ignoring it would put a wire somewhere else.
-fn add_choices(edit swap: reattach.Swap, choices: [Choice]) {
-  ends = swap.wires.flat_map(wire => [wire.a, wire.b]).filter(end => end.board_id == swap.board_id)
-  var old_ids = Set.of(ends.map(end => end.id)), new_ids = Set.of(swap.pins.map(pin => pin.id))
-  for choice in choices {
-    error.check(
-      old_ids.swap_remove(choice.from_pin_id),
-      "Each choice must be from a different pin of this board, with a wire that isn't retired.",
-      code: "bad_choice",
-    )
-    error.check(
-      new_ids.swap_remove(choice.to_pin_id),
-      "Each choice must be to a different pin of the new revision.",
-      code: "bad_choice",
-    )
-    swap.choices[choice.from_pin_id] = choice.to_pin_id
-  }
-}
-
 // Returns the plan for the board's wires, apart from the retired ones, and then those.
 fn plan_swap(edit tx: Tx, board: Board, new: NewSwap) -> (Plan, List<Wire>) {
   revision = tx.find<Revision>(access.revisions().where("board_id = {board.id}"), new.revision_id)
@@ -67,21 +46,9 @@ fn plan_swap(edit tx: Tx, board: Board, new: NewSwap) -> (Plan, List<Wire>) {
   }
 
   on_board = wires.of_board(edit tx, board.id.value)
-  retired_ids = Set.of(new.retired_wire_ids)
-  retired = on_board.filter(wire => retired_ids.has(wire.id))
-  error.check(
-    retired.size == retired_ids.size,
-    "A retired wire must be on this board.",
-    "no_such_wire",
-  )
-
-  var swap = reattach.Swap {
-    board_id: board.id.value,
-    pins: wires.pins_of_revision(edit tx, revision.id.value),
-    wires: on_board.filter(wire => not retired_ids.has(wire.id)),
-  }
-
-  add_choices(edit swap, new.choices)
+  pins = wires.pins_of_revision(edit tx, new.revision_id.value)
+  (swap, retired) =
+    decisions.apply(board.id.value, pins, on_board, new.choices, new.retired_wire_ids)
   (reattach.plan(swap), retired)
 }
 
