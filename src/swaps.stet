@@ -15,7 +15,7 @@ import ./decisions { Choice }
 import ./reattach { Move, Plan, Unresolved }
 import ./revisions { Revision }
 import ./wires
-import ./wiring { Wire }
+import ./wiring { Pin, Wire }
 import ./workshop { Job }
 
 pub fn add_routes(edit router: http.Router<Text>) {
@@ -37,8 +37,58 @@ data NewSwap is Json {
   retired_wire_ids: List<Int> = [],  // Wires that the new revision has no use for.
 }
 
+// These were made from the wires that were read for this board, the pins that were read for the
+// revision that was asked for, and the lead's own choices and retirements.
+spec fn was_planned(board: Board, new: NewSwap, plan: Plan, retired: [Wire]) -> Bool {
+  any wires.of_board(_, board_id) returned on_board {
+    any wires.pins_of_revision(_, revision_id) returned pins {
+      any reattach.plan(swap) returned planned {
+        board_id == board.id.value
+          and revision_id == new.revision_id.value
+          and swap.board_id == board_id
+          and swap.pins == pins
+          and swap.wires == on_board.filter(wire => not new.retired_wire_ids.has(wire.id))
+          and retired == on_board.filter(wire => new.retired_wire_ids.has(wire.id))
+          and decisions.has_choices(swap, new.choices)
+          and planned == plan
+      }
+    }
+  }
+}
+
+// The end stays if it's on another board. Otherwise it's as it was, or where the lead put it.
+spec fn NewSwap.permits(self, board_id: Int, from: Pin, to: Pin) -> Bool {
+  if from.board_id != board_id { return to == from }
+  (to.signal == from.signal and to.direction == from.direction and to.volts == from.volts)
+    or any choice in @choices { choice.from_pin_id == from.id and choice.to_pin_id == to.id }
+}
+
+spec fn NewSwap.accounts_for(
+  self,
+  wire: Wire,
+  board_id: Int,
+  moves: [Move],
+  retired: [Wire],
+) -> Bool {
+  if @retired_wire_ids.has(wire.id) { return retired.has(wire) }
+  not retired.has(wire) and any move in moves {
+    move.wire == wire and @permits(board_id, wire.a, move.a) and @permits(board_id, wire.b, move.b)
+  }
+}
+
+// Rule 5, without the planner: each of the board's wires is retired by name, or else carried over.
+spec fn keeps_wires(board: Board, new: NewSwap, moves: [Move], retired: [Wire]) -> Bool {
+  any wires.of_board(_, board_id) returned on_board {
+    board_id == board.id.value
+      and every wire in on_board { new.accounts_for(wire, board_id, moves, retired) }
+  }
+}
+
 // Returns the plan for the board's wires, apart from the retired ones, and then those.
 fn plan_swap(edit tx: Tx, board: Board, new: NewSwap) -> (Plan, List<Wire>) {
+  claim if succeeds { was_planned(board, new, result.0, result.1) }
+  claim if succeeds and result.0 is :ready(moves) { keeps_wires(board, new, moves, result.1) }
+
   revision = tx.find<Revision>(access.revisions().where("board_id = {board.id}"), new.revision_id)
     else fail error.bad_request("The board has no such revision.", code: "no_such_revision")
   if board.installed_revision_id == revision.id {
@@ -49,12 +99,36 @@ fn plan_swap(edit tx: Tx, board: Board, new: NewSwap) -> (Plan, List<Wire>) {
   pins = wires.pins_of_revision(edit tx, new.revision_id.value)
   (swap, retired) =
     decisions.apply(board.id.value, pins, on_board, new.choices, new.retired_wire_ids)
-  (reattach.plan(swap), retired)
+  plan = reattach.plan(swap)
+  proof if plan is :ready(moves) {
+    prove every move in moves {
+      new.permits(swap.board_id, move.wire.a, move.a)
+        and new.permits(swap.board_id, move.wire.b, move.b)
+    }
+
+    prove every wire in swap.wires {
+      any move in moves { move.wire == wire }
+    }
+
+    prove every wire in on_board { new.accounts_for(wire, swap.board_id, moves, retired) }
+  }
+
+  (plan, retired)
 }
 
 data Preview is Json { is_ready: Bool, unresolved: List<Unresolved>, cables: List<Job> }
 
 fn preview(_: Member, edit tx: Tx, id: Id<Boards>, new: NewSwap) -> Preview {
+  // It's planned just as the swap would be.
+  claim if succeeds {
+    any plan_swap(_, board, asked) returned (plan, retired) {
+      boards.find(_, id) returned board and asked == new and match plan {
+        :ready(moves) => result.is_ready and result.cables == workshop.jobs(moves, retired)
+        :blocked(unresolved) => not result.is_ready and result.unresolved == unresolved
+      }
+    }
+  }
+
   board = boards.find(edit tx, id)
   (plan, retired) = plan_swap(edit tx, board, new)
   match plan {
@@ -89,12 +163,25 @@ Outcome is http.Reply {
 
 // The plan is made afresh in the transaction that saves it, so an earlier preview can't be stale.
 fn swap_board(lead: IntegrationLead, edit tx: Tx, id: Id<Boards>, new: NewSwap) -> Outcome {
-  // Only a plan that's ready is installed, and nothing else here writes.
-  claim before install(_, _, _, _, saved, _) {
-    any reattach.plan(_) returned :ready(planned) { planned == saved }
+  // Only a ready plan of this request is installed, and nothing else here writes.
+  claim before install(_, _, board, revision_id, moves, retired) {
+    boards.find(_, id) returned board
+      and revision_id == new.revision_id
+      and was_planned(board, new, :ready(moves), retired)
   }
 
   claim never uses db.Db.write except [install]
+
+  claim before install(_, _, board, _, moves, retired) { keeps_wires(board, new, moves, retired) }
+
+  // It says that it has swapped just when it has, and only refuses with the planner's report.
+  claim if succeeds {
+    match result {
+      :swapped(swap) => install returned swap
+      :refused(refusal) => install never called
+        and any reattach.plan(_) returned :blocked(unresolved) { unresolved == refusal.unresolved }
+    }
+  }
 
   board = boards.find(edit tx, id)
   (plan, retired) = plan_swap(edit tx, board, new)
@@ -116,6 +203,13 @@ fn install(
   moves: [Move],
   retired: [Wire],
 ) -> Swap {
+  // The workshop's list is made from the moves and retirements that are saved.
+  claim before workshop.jobs(its_moves, its_retired) {
+    its_moves == moves and its_retired == retired
+  }
+
+  claim if succeeds { workshop.jobs called }
+
   retired_ids = retired.map(wire => wire.id)
   tx.execute("delete from {access.wires_to_swap(lead)} where id = any({retired_ids})")
   for move in moves {
