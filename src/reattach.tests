@@ -1,3 +1,5 @@
+import random
+import ./model
 import ./samples { pin, place, wire }
 
 // Each old pin has a wire to a passive pin of another board. The old pins' ids count from 0, and
@@ -45,6 +47,13 @@ test "two matching pins are ambiguous, unless one is in the wire's old place" {
   expect outcome(swap_of(["J1.1 GND passive"], grounds)) == ["J1.1 ambiguous J1.2 J1.3"]
   expect outcome(swap_of(["J1.3 GND passive"], grounds)) == ["J1.3"]
   expect outcome(swap_of(["J1.1 GND passive", "J1.2 GND passive"], grounds)) == ["J1.3", "J1.2"]
+}
+
+test "the same number on another connector isn't the wire's old place" {
+  grounds = ["J2.1 GND passive", "J1.2 GND passive"]
+  expect outcome(swap_of(["J1.1 GND passive"], grounds)) == ["J1.1 ambiguous J2.1 J1.2"]
+  expect outcome(swap_of(["J1.1 GND passive"], ["J2.1 GND passive", "J1.1 GND passive"]))
+    == ["J1.1"]
 }
 
 test "two wires never share the one pin that's left" {
@@ -184,4 +193,84 @@ test "every small swap agrees with the model, with no choice or any one" {
       }
     }
   }
+}
+
+// ## Larger swaps
+// These have two connectors, either end or both on the board, and several choices.
+
+const contacts: List<Str> = ["J1.1", "J1.2", "J1.3", "J2.1", "J2.2", "J2.3"]
+
+const more_kinds: List<Str> = [
+  "TX output 3.3", "RX output 3.3", "TX input 3.3", "TX output", "TX input 5", "GND passive",
+]
+
+fn random_pin(edit rng: random.Rng, at: Str, id: Int, board_id: Int = 1) -> Pin {
+  pin("{at} {more_kinds[rng.below(more_kinds.size)]}", id, board_id)
+}
+
+// The new revision is mostly the old one's pins, with a few exchanged, changed or left out.
+fn random_swap(edit rng: random.Rng) -> Swap {
+  var old_pins = List<Pin>(), pins = List<Pin>()
+  for i, at in contacts { old_pins.push(random_pin(edit rng, at, i)) }
+
+  var sources = copy old_pins
+  for _ in 0..rng.below(4) {
+    sources.swap(rng.below(contacts.size), rng.below(contacts.size))
+  }
+
+  for i, at in old_pins {
+    match rng.below(10) {
+      0 => {}
+      1 => pins.push(random_pin(edit rng, contacts[i], 100 + i))
+      else =>
+        pins.push(Pin { ..sources[i], id: 100 + i, connector: at.connector, number: at.number })
+    }
+  }
+
+  // The far board has the same places, so an end there could be taken for one of this board's.
+  var wires = List<Wire>()
+  rng.shuffle(edit old_pins)
+  while old_pins.pop() is some(near) {
+    far = random_pin(edit rng, contacts[near.id], 200 + near.id, board_id: 2)
+    (a, b) = match rng.below(4) {
+      0 => continue
+      1 => (near, far)
+      2 => (far, near)
+      else => (near, old_pins.pop() else break)
+    }
+
+    if model.danger(a, b) is none { wires.push(wire(near.id, a, b)) }
+  }
+
+  var choices = Map<Int, Int>()
+  for end in wires.flat_map(each_wire => [each_wire.a, each_wire.b]) {
+    to = rng.choice(pins) else break
+    if end.board_id == 1 and rng.below(5) == 0 and not choices.values().has(to.id) {
+      choices[end.id] = to.id
+    }
+  }
+
+  Swap { board_id: 1, pins, wires, choices }
+}
+
+fn as_modeled(planned: Plan) -> model.Outcome {
+  match planned {
+    :ready(moves) => :carried(moves.map(move => Wire { ..move.wire, a: move.a, b: move.b }))
+    :blocked(stuck) => :stuck(stuck.map(end => {
+      model.stuck_line(end.wire_id, end.from, end.problem.name, end.candidates, end.near_misses)
+    }))
+  }
+}
+
+test "larger swaps agree with the second model, and end in every way" {
+  var rng = random.new(1), endings = Map<Text, Int>()
+  for _ in 0..5_000 {
+    swap = random_swap(edit rng)
+    planned = plan(swap)
+    choices = swap.choices.map((from, to) => (from, to))
+    expect as_modeled(planned) == model.swap(1, swap.pins, swap.wires, choices)
+    endings.increment(if planned is :blocked([end, ..]) { end.problem.name } else { "ready" })
+  }
+
+  expect endings.size == 1 + Problem.all.size and endings.values().all(count => count >= 50)
 }

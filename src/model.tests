@@ -1,0 +1,68 @@
+// A slow, plain version of README.md's "How a swap decides", for tests to compare with. It calls
+// none of the program's functions, and sorts pins into kinds where the planner searches for them.
+import ./wiring { Pin, Wire }
+
+// The wires as they end up, or else a line for each end that's stuck.
+pub type Outcome = carried(List<Wire>) | stuck(List<Text>)
+
+pub fn stuck_line(wire_id: Int, from: Pin, problem: Str, candidates: [Pin], near: [Pin]) -> Text {
+  "wire {wire_id} on pin {from.id}: {problem} {ids_of(candidates)} {ids_of(near)}"
+}
+
+fn ids_of(pins: [Pin]) -> List<Int> { pins.map(pin => pin.id) }
+
+fn kind(pin: Pin) -> Text {
+  "{pin.signal} {pin.direction.name} {pin.volts.map(volts => volts.text()) else "undeclared"}"
+}
+
+// Returns why a wire can't join these pins, in the API's words.
+pub fn danger(a: Pin, b: Pin) -> Text? {
+  declared = Set.of([a, b].filter_map(pin => pin.volts.map(volts => volts.text())))
+  if declared.size == 2 { return "different_voltages" }
+  if [a, b].all(pin => pin.direction is :output) { "two_outputs" } else { none }
+}
+
+// `choices` are of an old pin's id and a new one's, and have to apply.
+pub fn swap(board_id: Int, pins: [Pin], wires: [Wire], choices: [(Int, Int)]) -> Outcome {
+  ends = wires.flat_map(wire => [wire.a, wire.b])
+  var homes = Map.of(ends.filter(end => end.board_id != board_id), end => (end.id, end))
+  for (from, to) in choices {
+    homes[from] = pins.first_where(pin => pin.id == to) else panic("that pin is in the revision")
+  }
+
+  for end in ends {
+    for pin in pins {
+      is_same = (pin.connector, pin.number, kind(pin)) == (end.connector, end.number, kind(end))
+      if is_same and not homes.has(end.id) and not homes.values().has(pin) { homes[end.id] = pin }
+    }
+  }
+
+  left = pins.filter(pin => not homes.values().has(pin))
+  left_by_kind = left.group_by(kind)
+  for its_kind, its_ends in ends.filter(end => not homes.has(end.id)).group_by(kind) {
+    if its_ends is [end] and left_by_kind.get(its_kind) is some([pin]) { homes[end.id] = pin }
+  }
+
+  var carried = List<Wire>(), stuck = List<Text>()
+  for wire in wires {
+    if homes.get(wire.a.id) is some(a) and homes.get(wire.b.id) is some(b) {
+      carried.push(Wire { ..wire, a, b })
+      chosen = if choices.any(((from, _)) => from == wire.a.id) { wire.a } else { wire.b }
+      if danger(a, b) is some(problem) { stuck.push(report(wire, chosen, problem, left)) }
+    }
+
+    for end in [wire.a, wire.b] {
+      if homes.has(end.id) { continue }
+      problem = if left_by_kind.has(kind(end)) { "ambiguous" } else { "homeless" }
+      stuck.push(report(wire, end, problem, left))
+    }
+  }
+
+  if stuck.is_empty() { :carried(carried) } else { :stuck(stuck) }
+}
+
+fn report(wire: Wire, end: Pin, problem: Str, left: [Pin]) -> Text {
+  candidates = left.filter(pin => kind(pin) == kind(end))
+  near = left.filter(pin => pin.signal == end.signal and kind(pin) != kind(end))
+  stuck_line(wire.id, end, problem, candidates.first_items(10), near.first_items(10))
+}
