@@ -1,6 +1,7 @@
 // These tests run the real server beside an empty database, on a simulated network and clock.
 import json
 import keys { FakeKeys }
+import random
 import sim
 import sql
 import tasks
@@ -9,7 +10,11 @@ import server/db { Schema }
 import server/request_search
 import server/scenarios { Reply, TestClient, anonymous, as_user }
 import server/test_db
-import ./wiring
+import ./model
+import ./reattach
+import ./samples
+import ./wiring { Pin, Wire }
+import ./workshop
 
 with scenarios
 
@@ -469,18 +474,22 @@ test "if a wire is unresolved, the old board stays with all its connections" {
   })
 }
 
+fn decided_body(to: Recorded, choices: [(Int, Int)], retired: [Int]) -> Text {
+  listed = choices.map(((from, onto)) => {
+    json.object().put("from_pin_id", from).put("to_pin_id", onto).finish()
+  })
+
+  body = json.object().put("revision_id", to.id).raw("choices", "[{listed.join(",")}]")
+  body.put("retired_wire_ids", retired).finish()
+}
+
 fn swap_with(
   to: Recorded,
   choices: [(Int, Int)],
   retired: [Int] = [],
   client: TestClient = admin(),
 ) -> Reply {
-  listed = choices.map(((from, onto)) => {
-    json.object().put("from_pin_id", from).put("to_pin_id", onto).finish()
-  })
-
-  body = json.object().put("revision_id", to.id).raw("choices", "[{listed.join(",")}]")
-  client.post("/boards/{to.board_id}/swaps", body.put("retired_wire_ids", retired).finish())
+  client.post("/boards/{to.board_id}/swaps", decided_body(to, choices, retired))
 }
 
 test "the integration lead resolves wires by choosing their pins, but not unsafely" {
@@ -653,69 +662,275 @@ test "whatever fails, a swap is all or nothing, and a retry does it once" {
 }
 
 // ## Generated histories
-// The search below seldom gets a wire or a swap saved, so this makes those on purpose.
+// The search below seldom gets a wire or a swap saved, so this makes those on purpose. Each step
+// is taken on the server and on a plain list of wires, and the two have to agree exactly.
 
 type Few = Int where 0 <= it <= 2
 
-// Pins are picked by their positions in the two boards' installed revisions.
-type Step = wire(Few, Few) | swap(board: Bool, revision: Few, choice: (Few, Few)?)
+// This picks an item of a list, going round if it has to.
+type Nth = Int where 0 <= it <= 11
+type Choices = List<(Nth, Nth)> where it.size <= 2
+type Nths = List<Nth> where it.size <= 2
+
+// A wire joins two of the installed pins. A choice is from an installed pin of the board, and a
+// swap may ask to retire any wire in the register.
+type Step =
+  | wire(cable: Few, a: Nth, b: Nth)
+  | delete(wire: Nth)
+  | swap(board: Few, revision: Nth, choices: Choices, retired: Nths)
+
 type Steps = List<Step> where it.size <= 10
 
-const pinouts: List<List<Str>> = [
-  ["J1.0 IO output 3.3", "J1.1 IO input 3.3", "J1.2 GND passive"],
-  ["J1.0 GND passive", "J1.1 IO output 3.3", "J1.2 IO input 3.3"],
-  ["J1.0 GND passive", "J1.1 GND passive", "J1.2 IO input 5"],
+// Every board has these revisions, each with its connectors' part and its pins.
+const pinouts: List<(Str, List<Str>)> = [
+  (
+    "PicoBlade",
+    ["J1.0 IO output 3.3", "J1.1 IO input 3.3", "J1.2 GND passive", "J2.0 GND passive"],
+  ),
+  (
+    "PicoBlade",
+    ["J1.0 GND passive", "J1.1 IO output 3.3", "J1.2 IO input 3.3", "J2.0 GND passive"],
+  ),
+  ("PicoBlade", ["J1.0 GND passive", "J1.1 GND passive", "J1.2 IO input 5", "J2.2 IO output 3.3"]),
+  ("Gecko", ["J1.0 IO output 3.3", "J1.1 IO input 3.3", "J1.2 GND passive", "J2.0 IO input"]),
 ]
 
-fn saved_wires() -> List<wiring.Wire> {
-  json.parse(admin().get("/wires").body).at("items").decode<List<wiring.Wire>>()
+// A revision, with its pins as the test wrote them. Only their ids come from the server.
+data Pinout { recorded: Recorded, pins: List<Pin> }
+
+fn add_pinout(board_id: Int, board: Str, index: Int) -> Pinout {
+  (part, texts) = pinouts[index]
+  recorded = add_revision(board_id, "{index}", texts, part)
+  pins = texts.map(text => {
+    pin = samples.pin(text, board_id: board_id)
+    Pin { ..pin, id: recorded.pin(samples.place(pin)), board, revision_id: recorded.id, part }
+  })
+
+  Pinout { recorded, pins }
 }
 
-fn carried(pin: wiring.Pin) -> Text { "{pin.board} {pin.signal} {pin.direction.name}" }
+// What the server should hold.
+data Register {
+  pinouts: List<List<Pinout>> = [],  // For each board.
+  installed: List<Pinout> = [],
+  cables: List<(Int, Text)> = [],
+  wires: List<Wire> = [],
+  swaps: List<(Int, Text)> = [],  // Each swap's id, and the reply that it got.
+  endings: Set<Text> = Set(),     // The ways in which steps have ended.
+}
+
+// It starts with a few wires, so that even a short history has some to carry over.
+fn Register.new() -> Register {
+  var register = Register {}
+  for name in ["EPS", "OBC", "Radio"] {
+    id = add_board(name)
+    register.pinouts.push(List.filled_by(pinouts.size, index => add_pinout(id, name, index)))
+  }
+
+  register.installed = register.pinouts.map(its_pinouts => its_pinouts[0])
+  for name in ["serial", "ground", "power"] { register.cables.push((add_cable(name), name)) }
+  for step in [Step.wire(0, 0, 5), :wire(1, 6, 2), :wire(0, 9, 4)] { register.apply(step) }
+  register
+}
+
+fn Register.add_wire(edit self, cable: Few, a: Pin, b: Pin) {
+  (cable_id, name) = @cables[cable]
+  reply = join(cable_id, a.id, b.id)
+  ends = @wires.flat_map(wire => [wire.a, wire.b])
+  if a == b { return @expect_refusal(reply, 400, "same_pin") }
+  if ends.has(a) or ends.has(b) { return @expect_refusal(reply, 409, "pin_taken") }
+  if model.danger(a, b) is some(code) { return @expect_refusal(reply, 409, code) }
+
+  expect reply.status() == 201
+  @wires.push(Wire { id: reply.int_at("id"), cable_id, cable: name, a, b })
+}
+
+fn Register.expect_refusal(edit self, reply: Reply, status: Int, code: Str) {
+  expect is_refused(reply, status, code)
+  @endings.add(code)
+}
+
+fn Register.swap(edit self, board: Few, next: Pinout, choices: [(Int, Int)], retired: [Int]) {
+  board_id = next.recorded.board_id
+  body = decided_body(next.recorded, choices, retired)
+  previewed = admin().post("/boards/{board_id}/swaps/preview", body)
+  reply = admin().post("/boards/{board_id}/swaps", body)
+
+  on_board = @wires.filter(wire => wire.a.board_id == board_id or wire.b.board_id == board_id)
+  kept = on_board.filter(wire => not retired.has(wire.id))
+  (froms, tos) = (Set.of(choices.map(choice => choice.0)), Set.of(choices.map(choice => choice.1)))
+  wired = Set.of(kept.flat_map(wire => [wire.a.id, wire.b.id]))
+  refusal: (Int, Str)? = if next == @installed[board] {
+    (409, "already_installed")
+  } else if not retired.all(id => on_board.any(wire => wire.id == id)) {
+    (400, "no_such_wire")
+  } else if froms.size < choices.size or tos.size < choices.size or not wired.has_all(froms) {
+    (400, "bad_choice")
+  } else {
+    none
+  }
+
+  if refusal is some((status, code)) {
+    expect is_refused(previewed, status, code)
+    return @expect_refusal(reply, status, code)
+  }
+
+  match model.swap(board_id, next.pins, kept, choices) {
+    :stuck(lines) => {
+      @expect_refusal(reply, 409, "unresolved")
+      expect stuck_lines(reply) == lines and stuck_lines(previewed) == lines
+      expect previewed.json_at("is_ready") == "false"
+      for line in lines { @endings.add("swap {line.words().list()[5]}") }
+    }
+    :carried(carried) => {
+      expect reply.status() == 201 and previewed.json_at("is_ready") == "true"
+      lines = model.jobs(on_board, carried)
+      expect job_lines(reply) == lines and job_lines(previewed) == lines
+      expect reply.int_at("from_revision_id") == @installed[board].recorded.id
+      expect reply.int_at("to_revision_id") == next.recorded.id
+
+      @wires = (@wires.filter(wire => not on_board.has(wire)) + carried).sorted_by(wire => wire.id)
+      @installed[board] = next
+      @swaps.push((reply.int_at("id"), reply.body))
+      for line in lines { @endings.add(line.words().list()[2]) }
+      if not retired.is_empty() { @endings.add("retired") }
+      if not choices.is_empty() and carried.size > 1 { @endings.add("chosen") }
+    }
+  }
+}
+
+fn stuck_lines(reply: Reply) -> List<Text> {
+  json.parse(reply.body).at("unresolved").decode<List<reattach.Unresolved>>().map(end => {
+    model.stuck_line(end.wire_id, end.from, end.problem.name, end.candidates, end.near_misses)
+  })
+}
+
+fn describe_place(place: workshop.Place) -> Text {
+  "{place.board} {place.connector} {place.part} {place.number} {place.signal}"
+}
+
+fn job_lines(reply: Reply) -> List<Text> {
+  json.parse(reply.body).at("cables").decode<List<workshop.Job>>().map(job => {
+    changes = job.changes.map(change => {
+      "{change.wire_id} {describe_place(change.from)} > {change.to.map(describe_place) else "retired"}"
+    })
+
+    "{job.cable} {job.cable_id} {job.action.name} {changes}"
+  })
+}
+
+fn saved_wires() -> List<Wire> {
+  json.parse(admin().get("/wires").body).at("items").decode<List<Wire>>()
+}
+
+fn nth<T: Copy>(items: [T], n: Nth) -> T? {
+  if items.is_empty() { none } else { items[n % items.size] }
+}
+
+fn carried(pin: Pin) -> (Text, Text, wiring.Direction, wiring.Volts?) {
+  (pin.board, pin.signal, pin.direction, pin.volts)
+}
+
+fn Register.apply(edit self, step: Step) {
+  before = copy @wires
+  var chosen = List<(Int, Int)>(), dropped = List<Int>()  // What this step asks for by name.
+  match step {
+    :wire(cable, a, b) => {
+      pins = @installed.flat_map(pinout => pinout.pins)
+      @add_wire(cable, pins[a], pins[b])
+    }
+    :delete(n) => if nth(before, n) is some(wire) {
+      expect admin().delete("/wires/{wire.id}").status() == 204
+      dropped.push(wire.id)
+      @wires.retain(other => other.id != wire.id)
+      @endings.add("deleted")
+    }
+    :swap(board, revision, choices, retired) => {
+      next = @pinouts[board][revision % pinouts.size]
+      (old_pins, new_pins) = (@installed[board].pins, next.pins)
+      chosen = choices.map(
+        ((from, to)) => (old_pins[from % old_pins.size].id, new_pins[to % new_pins.size].id)
+      )
+      dropped = retired.filter_map(n => nth(before, n)?.id)
+      @swap(board, next, chosen, dropped)
+    }
+  }
+
+  wires = saved_wires()
+  expect wires == @wires
+  expect @installed.all(pinout => installed_on(pinout.recorded.board_id) == pinout.recorded.id)
+
+  // NOTES.md's rules 1 to 3 and 5, without the model.
+  ends = wires.flat_map(wire => [wire.a, wire.b])
+  expect Set.of(ends.map(end => end.id)).size == ends.size
+  expect ends.all(end => @installed.any(pinout => pinout.recorded.id == end.revision_id))
+  for wire in wires {
+    expect wire.a.direction != :output or wire.b.direction != :output
+    expect wire.a.volts is none or wire.b.volts is none or wire.a.volts == wire.b.volts
+  }
+
+  for was in before {
+    now = wires.first_where(wire => wire.id == was.id) else {
+      expect dropped.has(was.id)
+      continue
+    }
+
+    for (from, to) in [(was.a, now.a), (was.b, now.b)] {
+      expect carried(from) == carried(to) or chosen.has((from.id, to.id))
+    }
+  }
+}
+
+// Returns the ways in which the steps ended.
+fn check_history(steps: [Step]) -> Set<Text> {
+  var register = Register()
+  for step in steps { register.apply(step) }
+
+  // Each swap was saved once, and its list is as it was.
+  expect admin().get("/swaps").int_at("items.size") == register.swaps.size
+  for (id, body) in register.swaps { expect admin().get("/swaps/{id}").body == body }
+  register.endings
+}
 
 test "wires and swaps in any order keep the register whole" (steps: Steps) {
   set_time_limit(120s)
+  with_server(() => _ = check_history(steps))
+}
+
+fn random_nth(edit rng: random.Rng) -> Nth { Nth.of(rng.below(12)) else panic("it's below 12") }
+
+fn random_step(edit rng: random.Rng) -> Step {
+  few = Few.of(rng.below(3)) else panic("it's below 3")
+  (a, b) = (random_nth(edit rng), random_nth(edit rng))
+  match rng.below(20) {
+    0..=1 => :delete(a)
+    2..=8 => :wire(few, a, b)
+    9..=11 => :swap(few, a, [], [])
+    12..=13 => :swap(few, a, [], [b])
+    14..=17 => :swap(few, a, [(b, random_nth(edit rng))], [])
+    else => :swap(few, a, [(b, random_nth(edit rng)), (random_nth(edit rng), a)], [b])
+  }
+}
+
+fn set_of(words: Str) -> Set<Text> { Set.of(words.words().map(word => copy word)) }
+
+// Generated histories are short, so this makes sure that every way for a step to end is compared.
+test "a long history meets every refusal, problem and action" {
+  set_time_limit(120s)
+
+  // Random steps are seldom unsafe. So it opens by taking a 3.3 V output to 5 V and to another
+  // output, first by a choice and then by a new wire.
+  var steps: List<Step> = [:swap(1, 2, [(1, 2)], []), :swap(1, 2, [(1, 3)], []), :delete(0)]
+  steps += [:swap(2, 2, [], [1]), :wire(0, 0, 10), :wire(0, 0, 11)]
+
+  var rng = random.new(1)
+  for _ in 0..400 { steps.push(random_step(edit rng)) }
   with_server(() => {
-    boards = [add_board("EPS"), add_board("OBC")]
-    recorded = boards.map(id => List.filled_by(3, i => add_revision(id, "{i}", pinouts[i])))
-    cable = add_cable("harness")
-    var installed = recorded.map(its_revisions => its_revisions[0])
-    for step in steps {
-      before = saved_wires()
-      match step {
-        :wire(a, b) => {
-          status = join(cable, installed[0].pin("J1.{a}"), installed[1].pin("J1.{b}")).status()
-          expect status is 201 | 409
-          expect saved_wires().size == before.size + if status == 201 { 1 } else { 0 }
-        }
-        :swap(is_second, revision, choice) => {
-          board = if is_second { 1 } else { 0 }
-          next = recorded[board][revision]
-          var choices = List<(Int, Int)>()
-          if choice is some((from, to)) {
-            choices.push((installed[board].pin("J1.{from}"), next.pin("J1.{to}")))
-          }
-
-          status = swap_with(next, choices).status()
-          after = saved_wires()
-          expect status is 201 | 400 | 409
-          if status == 201 { installed[board] = next } else { expect after == before }
-          expect after.map(wire => wire.id) == before.map(wire => wire.id)
-          if choice is none {
-            expect after.map(wire => (carried(wire.a), carried(wire.b)))
-              == before.map(wire => (carried(wire.a), carried(wire.b)))
-          }
-        }
-      }
-
-      wires = saved_wires()
-      expect Set.of(wires.flat_map(wire => [wire.a.id, wire.b.id])).size == 2 * wires.size
-      for wire in wires {
-        expect wire.a.revision_id == installed[0].id and wire.b.revision_id == installed[1].id
-        expect wire.a.direction != :output or wire.b.direction != :output
-        expect wire.a.volts is none or wire.b.volts is none or wire.a.volts == wire.b.volts
-      }
-    }
+    endings = check_history(steps)
+    expect endings.has_all(set_of("same_pin pin_taken different_voltages two_outputs deleted"))
+    expect endings.has_all(set_of("already_installed no_such_wire bad_choice chosen retired"))
+    expect endings.has_all(set_of("keep repin remake"))
+    expect reattach.Problem.all.all(problem => endings.has("swap {problem.name}"))
   })
 }
 

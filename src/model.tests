@@ -66,3 +66,39 @@ fn report(wire: Wire, end: Pin, problem: Str, left: [Pin]) -> Text {
   near = left.filter(pin => pin.signal == end.signal and kind(pin) != kind(end))
   stuck_line(wire.id, end, problem, candidates.first_items(10), near.first_items(10))
 }
+
+// ## The workshop's list
+
+fn contact(pin: Pin) -> Text {
+  "{pin.board} {pin.connector} {pin.part} {pin.number} {pin.signal}"
+}
+
+// Compares a board's wires before and after a swap. Each line has a cable, its action and its
+// changes, and they're in the order of the cables' names.
+pub fn jobs(before: [Wire], after: [Wire]) -> List<Text> {
+  var lines = List<Text>()
+  for cable, its_wires in before.group_by(wire => copy wire.cable) {
+    var moved = List<Text>(), removed = List<Text>(), has_new_plug = false
+    for wire in its_wires {
+      now = after.first_where(other => other.id == wire.id) else {
+        for end in [wire.a, wire.b] { removed.push("{wire.id} {contact(end)} > retired") }
+        continue
+      }
+
+      for (from, to) in [(wire.a, now.a), (wire.b, now.b)] {
+        is_new_plug = (from.connector, from.part) != (to.connector, to.part)
+        if is_new_plug { has_new_plug = true }
+        if is_new_plug or from.number != to.number {
+          moved.push("{wire.id} {contact(from)} > {contact(to)}")
+        }
+      }
+    }
+
+    var action: Str = "keep"
+    if not moved.is_empty() { action = "repin" }
+    if has_new_plug or not removed.is_empty() { action = "remake" }
+    lines.push("{cable} {its_wires[0].cable_id} {action} {moved + removed}")
+  }
+
+  lines.sorted()
+}
