@@ -625,11 +625,63 @@ test "a wire that's added during a swap is carried over or refused" {
     (obc, eps) = (install("OBC", ["J1.1 GND passive"]), install("EPS", ["J1.1 GND passive"]))
     (cable, next) = (add_cable("ground"), add_revision(obc.board_id, "B", ["J1.2 GND passive"]))
     statuses = race(() => swap_in(next), () => join(cable, obc.pin("J1.1"), eps.pin("J1.1")))
-    jobs = cables_in(admin().get("/swaps/{admin().get("/swaps").int_at("items.0.id")}"))
+    jobs = cables_in(swap_at(0))
     if statuses == [201, 201] {
       expect listed_wires() == ["OBC.J1.2 EPS.J1.1"] and jobs == ["ground repin"]
     } else {
       expect statuses == [201, 409] and listed_wires().is_empty() and jobs.is_empty()
+    }
+  })
+}
+
+test "two swaps of one board at once take turns, and the second starts from the first" {
+  with_server(() => {
+    (obc, eps) = (install("OBC", ["J1.1 GND passive"]), install("EPS", ["J1.1 GND passive"]))
+    _ = join(add_cable("ground"), obc.pin("J1.1"), eps.pin("J1.1"))
+    b = add_revision(obc.board_id, "B", ["J1.2 GND passive"])
+    c = add_revision(obc.board_id, "C", ["J1.3 GND passive"])
+    expect race(() => swap_in(b), () => swap_in(c)) == [201, 201]
+
+    (first, second) = (swap_at(1), swap_at(0))
+    (middle, last) = if first.int_at("to_revision_id") == b.id { ("2", c) } else { ("3", b) }
+    expect second.int_at("from_revision_id") == first.int_at("to_revision_id")
+    expect second.text_at("cables.0.changes.0.from.number") == middle
+    expect installed_on(obc.board_id) == last.id
+    expect saved_wires().map(wire => wire.a.id) == last.pins.values()
+  })
+}
+
+// A past swap with its list, counting from the newest.
+fn swap_at(index: Int) -> Reply {
+  admin().get("/swaps/{admin().get("/swaps").int_at("items.{index}.id")}")
+}
+
+test "when both its boards' swaps retire a wire at once, only one does" {
+  with_server(() => {
+    (obc, eps) = (install("OBC", ["J1.1 GND passive"]), install("EPS", ["J1.1 GND passive"]))
+    wire = join(add_cable("ground"), obc.pin("J1.1"), eps.pin("J1.1")).int_at("id")
+    next = [obc, eps].map(board => add_revision(board.board_id, "B", []))
+    statuses = race(() => swap_with(next[0], [], [wire]), () => swap_with(next[1], [], [wire]))
+    expect statuses.sorted() == [201, 400] and listed_wires().is_empty()
+    for i, board in [obc, eps] {
+      expect installed_on(board.board_id) == if statuses[i] == 201 { next[i].id } else { board.id }
+    }
+
+    expect admin().get("/swaps").int_at("items.size") == 1
+    expect cables_in(swap_at(0)) == ["ground remake"]
+  })
+}
+
+test "a revision that's deleted as it's swapped in is either installed or gone" {
+  with_server(() => {
+    (obc, eps) = (install("OBC", ["J1.1 GND passive"]), install("EPS", ["J1.1 GND passive"]))
+    _ = join(add_cable("ground"), obc.pin("J1.1"), eps.pin("J1.1"))
+    next = add_revision(obc.board_id, "B", ["J1.2 GND passive"])
+    statuses = race(() => swap_in(next), () => admin().delete("/revisions/{next.id}"))
+    if statuses == [201, 409] {
+      expect listed_wires() == ["OBC.J1.2 EPS.J1.1"] and installed_on(obc.board_id) == next.id
+    } else {
+      expect statuses == [400, 204] and listed_wires() == ["OBC.J1.1 EPS.J1.1"]
     }
   })
 }
@@ -658,6 +710,49 @@ test "whatever fails, a swap is all or nothing, and a retry does it once" {
     expect again.status() == 201
       and cables_in(again) == ["bus remake", "power keep", "serial repin"]
     expect listed_wires() == shuffled_wires and admin().get("/swaps").int_at("items.size") == 1
+  })
+}
+
+test "whatever fails, a wire is only retired with the rest of its swap" {
+  set_time_limit(5m)
+  with_server(() => {
+    obc = install("OBC", ["J1.1 3V3 input 3.3", "J1.2 GND passive"])
+    eps = install("EPS", ["J1.1 3V3 output 3.3", "J1.2 GND passive"])
+    cable = add_cable("power")
+    ids = [1, 2].map(n => join(cable, obc.pin("J1.{n}"), eps.pin("J1.{n}")).int_at("id"))
+    next = add_revision(obc.board_id, "B", ["J1.3 GND passive", "J1.4 GND passive"])
+    ground = (obc.pin("J1.2"), next.pin("J1.4"))
+    lead = admin().with_header("idempotency-key", "swap to B")
+    first = simulate(() => swap_with(next, [ground], [ids[0]], lead))
+
+    // One statement, as above. It has the revision, the count of swaps, and each wire's near end.
+    state = test_db.rows("""
+      select (select installed_revision_id from board where name = 'OBC'),
+        (select count(*) from swap),
+        (select string_agg(id || ':' || a_pin_id, ' ' order by id) from wire)
+      """)
+    seen = state[0].map(cell => cell else "null").join(" ")
+    untouched = "{obc.id} 0 {ids[0]}:{obc.pin("J1.1")} {ids[1]}:{ground.0}"
+    expect seen == "{next.id} 1 {ids[1]}:{ground.1}"
+      or (seen == untouched and first.end is not :status(201))
+
+    again = swap_with(next, [ground], [ids[0]], lead)
+    expect again.status() == 201 and cables_in(again) == ["power remake"]
+    expect again.int_at("cables.0.changes.size") == 3 and swap_at(0).body == again.body
+    expect listed_wires() == ["OBC.J1.4 EPS.J1.2"]
+      and admin().get("/swaps").int_at("items.size") == 1
+  })
+}
+
+test "a swap that was refused is planned afresh when it's sent again under the same key" {
+  with_server(() => {
+    (obc, eps) = (install("OBC", ["J1.1 GND passive"]), install("EPS", ["J1.1 GND passive"]))
+    wire = join(add_cable("ground"), obc.pin("J1.1"), eps.pin("J1.1")).int_at("id")
+    (next, lead) =
+      (add_revision(obc.board_id, "B", []), admin().with_header("idempotency-key", "to B"))
+    expect is_refused(swap_in(next, lead), 409, "unresolved")
+    expect admin().delete("/wires/{wire}").status() == 204
+    expect swap_in(next, lead).status() == 201
   })
 }
 
