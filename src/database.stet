@@ -140,5 +140,24 @@ pub Migrations is db.Schema {
         create index swap_by_board on swap (board_id, id)
         """,
     ),
+    db_rules.on_update("swap_is_final", "swap", "false"),
+    db_rules.on_delete("swap_is_kept", "swap", "false"),
+
+    // Any lead may write to a board, since its first revision is installed as it's recorded. After
+    // that, its revision only changes as its newest swap says, so the workshop always has a list.
+    db_rules.on_update(
+      "revision_changes_by_swap",
+      "board",
+      """
+        old.installed_revision_id is null
+          or old.installed_revision_id = new.installed_revision_id
+          or exists (
+            select 1 from swap join account on account.id = swap.account_id
+            where swap.id = (select max(id) from swap newest where newest.board_id = new.id)
+              and swap.from_revision_id = old.installed_revision_id
+              and swap.to_revision_id = new.installed_revision_id
+              and account.role = 'integration_lead')
+        """,
+    ),
   ]
 }

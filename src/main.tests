@@ -562,6 +562,60 @@ test "a swap can't retire a wire that's on other boards" {
   })
 }
 
+// Records a swap without the route, and installs revision 2 on board 1. It returns as `refusal_of`.
+fn swap_by_hand(board_id: Int, from: Int, to: Int, account_id: Int) -> Text? {
+  with db.Pool = db.new_pool(), db.Db = test_db.of_scene() {
+    db.transaction(tx => {
+      tx.execute("""
+        insert into swap (board_id, from_revision_id, to_revision_id, account_id, cables)
+        values ({board_id}, {from}, {to}, {account_id}, '[]')
+        """)
+      tx.execute("update board set installed_revision_id = 2 where id = 1")
+    }) catch e {
+      return e.operator_message()
+    }
+  }
+
+  none
+}
+
+test "the database keeps each swap, and only lets an integration lead's change a revision" {
+  with_server(() => {
+    // Boards, revisions and accounts are numbered from 1, in this order.
+    obc = install("OBC", [])
+    (b, c) = (add_revision(obc.board_id, "B", []), add_revision(obc.board_id, "C", []))
+    _ = install("EPS", [])
+    _ = add_member("amani", :subsystem_lead)
+    expect swap_in(b).status() == 201 and swap_in(obc).status() == 201
+
+    // The first of those swaps was from 1 to 2, but it isn't the newest.
+    cases: List<(Sql, Text)> = [
+      ("update board set installed_revision_id = 2 where id = 1", "revision_changes_by_swap"),
+      ("update board set installed_revision_id = null", "revision_changes_by_swap"),
+      ("update swap set cables = '[]'", "swap_is_final"),
+      ("delete from swap where id = 1", "swap_is_kept"),
+    ]
+    for (statement, rule) in cases {
+      expect refusal_of(statement) is some(refusal) and refusal.contains(rule)
+    }
+
+    // Each of these is wrong in one way.
+    for (board, from, to, account) in [
+      (2, 1, 2, 1),
+      (1, c.id, 2, 1),
+      (1, 1, c.id, 1),
+      (1, 1, 2, 2),
+    ] {
+      expect swap_by_hand(board, from, to, account) is some(refusal)
+        and refusal.contains("revision_changes_by_swap")
+    }
+
+    expect installed_on(obc.board_id) == obc.id
+    expect refusal_of("update board set subsystem = 'data'") is none
+    expect swap_by_hand(1, 1, 2, 1) is none and installed_on(obc.board_id) == b.id
+  })
+}
+
 // ## Deleting
 
 test "a board or a cable can only be deleted while nothing depends on it" {
