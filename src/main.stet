@@ -17,6 +17,14 @@ import ./revisions
 import ./swaps
 import ./wires
 
+// The claims on `swap_board` only cover that route. These keep another from going round it, to move
+// or drop a wire, or to change what's installed.
+claim never uses swaps.install except [swaps.swap_board]
+claim never uses access.wires_to_swap except [swaps.install]
+claim never uses access.boards_to_swap except [swaps.install]
+claim never uses access.swaps_for except [swaps.install]
+claim never uses access.wires_for except [wires.add_wire, wires.delete_wire]
+
 fn add_routes(edit router: http.Router<Text>) {
   accounts.add_routes(edit router)
   boards.add_routes(edit router)
