@@ -12,7 +12,7 @@ spec fn Swap.ends(self) -> [Pin] {
 }
 
 // The database's keys and rules keep the pins and the ends apart, and the route checks the choices.
-spec fn Swap.is_well_formed(self) -> Bool {
+pub spec fn Swap.is_well_formed(self) -> Bool {
   pins_differ = every i, one in @pins {
     every j, other in @pins {
       i == j or (one.id != other.id and not is_same_place(one, other))

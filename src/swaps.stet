@@ -89,6 +89,10 @@ fn plan_swap(edit tx: Tx, board: Board, new: NewSwap) -> (Plan, List<Wire>) {
   claim if succeeds { was_planned(board, new, result.0, result.1) }
   claim if succeeds and result.0 is :ready(moves) { keeps_wires(board, new, moves, result.1) }
 
+  // Several of the planner's claims need this. It's about what a query returns, so no proof sees
+  // it.
+  tested claim before reattach.plan(swap) { swap.is_well_formed() }
+
   revision = tx.find<Revision>(access.revisions().where("board_id = {board.id}"), new.revision_id)
     else fail error.bad_request("The board has no such revision.", code: "no_such_revision")
   if board.installed_revision_id == revision.id {
