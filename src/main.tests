@@ -64,6 +64,25 @@ test "someone who has left is shut out, and stays on the list of accounts" {
   })
 }
 
+test "a token is shown once, and isn't sent again for a retry or a list" {
+  with_server(() => {
+    _ = add_member("amani", :subsystem_lead)
+    lead = admin().with_header("idempotency-key", "a token for amani")
+    tokens = [1, 2].map(_ => lead.post("/accounts/2/token", "").text_at("token"))
+    expect tokens.map(token => with_token("amani", token).get("/boards").status()) == [401, 200]
+    expect admin().get("/accounts").json_at("items.1")
+      == `{"id":2,"name":"amani","role":"subsystem_lead"}`
+  })
+}
+
+test "no route changes ADMIN_TOKEN" {
+  with_server(() => {
+    expect admin().post("/accounts/1/token", "").status() == 201
+    expect admin().delete("/accounts/1/token").status() == 204
+    expect admin().get("/accounts").status() == 200
+  })
+}
+
 // ## Boards
 
 test "a lead records a board, and the workshop can only read it" {
@@ -171,6 +190,19 @@ test "a revision that doesn't make sense isn't recorded" {
 
     expect admin().post(path, revision_body("A", [])).status() == 201
     expect is_refused(admin().post(path, revision_body("A", [])), 409, "label_taken")
+  })
+}
+
+test "a revision has at most 200 connectors, and each has a pin" {
+  with_server(() => {
+    path = "/boards/{add_board("EPS")}/revisions"
+    empty = `{"label":"A","connectors":[{"name":"J1","part":"Gecko","pins":[]}]}`
+    expect admin().post(path, empty).status() == 400
+
+    texts = List.filled_by(201, n => "J{n}.1 GND passive")
+    pins = texts.map(text => text[..])
+    expect admin().post(path, revision_body("A", pins)).status() == 400
+    expect admin().post(path, revision_body("A", pins[..200])).status() == 201
   })
 }
 
