@@ -127,6 +127,7 @@ pub fn plan(swap: Swap) -> Plan {
       }
     }
 
+    // Nothing is reported until a wire has no safe answer.
     invariant if swap.is_well_formed() {
       unresolved.is_empty() == every j in 0..i { swap.resolves(swap.wires[j]) }
     }

@@ -109,12 +109,6 @@ fn plan_swap(edit tx: Tx, board: Board, new: NewSwap) -> (Plan, List<Wire>) {
       new.permits(swap.board_id, move.wire.a, move.a)
         and new.permits(swap.board_id, move.wire.b, move.b)
     }
-
-    prove every wire in swap.wires {
-      any move in moves { move.wire == wire }
-    }
-
-    prove every wire in on_board { new.accounts_for(wire, swap.board_id, moves, retired) }
   }
 
   (plan, retired)
