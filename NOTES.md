@@ -33,7 +33,9 @@
 - A revision has at most 200 connectors and 2,000 pins, and each connector has a pin.
 - A revision can't be edited. To correct one, record another and swap it in. A swap may also go back
   to an earlier revision, but not to the installed one.
-- A choice or a retirement that can't apply refuses the whole swap, with 400.
+- A choice or a retirement that can't apply refuses the whole swap, with 400. A wire that's named
+  twice is retired once.
+- A swap that was refused is planned afresh if it's sent again, even under the same idempotency key.
 - The workshop's list takes the register as built, so work through the lists in order. A wire that's
   deleted outside a swap is on no list. A cable whose wires are all retired is listed as `remake`,
   with nothing left in it.
