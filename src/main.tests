@@ -64,6 +64,36 @@ test "someone who has left is shut out, and stays on the list of accounts" {
   })
 }
 
+// Starts a call whose body takes a second to arrive, and does `meanwhile` once it has signed in.
+// The library itself turns away a much slower one, if its token has ended.
+fn held_open(
+  client: TestClient,
+  method: Str,
+  path: Str,
+  meanwhile: concurrent fn() -> Reply,
+) -> Reply {
+  replies = tasks.map_index(2, i => {
+    if i == 0 {
+      return client.with_slow_body(1s).call(method, path, "\{    }")
+    }
+
+    _ = tasks.sleep(200ms)
+    meanwhile()
+  })
+
+  expect replies[1].status() < 300
+  replies[0]
+}
+
+test "a lead who has been shut out can't finish asking for a new token" {
+  with_server(() => {
+    amani = add_member("amani", :integration_lead)
+    reply = held_open(amani, "POST", "/accounts/2/token", () => admin().delete("/accounts/2/token"))
+    expect reply.status() == 401
+    expect test_db.rows("select id from account where token_hash is not null").is_empty()
+  })
+}
+
 test "a token is shown once, and isn't sent again for a retry or a list" {
   with_server(() => {
     _ = add_member("amani", :subsystem_lead)
