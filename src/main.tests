@@ -709,6 +709,27 @@ fn race(first: concurrent fn() -> Reply, second: concurrent fn() -> Reply) -> Li
   })
 }
 
+test "a lead who asks for a token as they're shut out is left with none" {
+  with_server(() => {
+    amani = add_member("amani", :integration_lead)
+    statuses =
+      race(() => amani.post("/accounts/2/token", ""), () => admin().delete("/accounts/2/token"))
+    expect statuses == [201, 204] or statuses == [401, 204]
+    expect test_db.rows("select id from account where token_hash is not null").is_empty()
+  })
+}
+
+test "when two leads shut each other out at once, only one does" {
+  with_server(() => {
+    (amani, wanjiru) =
+      (add_member("amani", :integration_lead), add_member("wanjiru", :integration_lead))
+    statuses =
+      race(() => amani.delete("/accounts/3/token"), () => wanjiru.delete("/accounts/2/token"))
+    expect statuses.sorted() == [204, 401]
+    expect test_db.rows("select id from account where token_hash is not null").size == 1
+  })
+}
+
 test "the boards at both ends of a cable can be swapped at once" {
   with_server(() => {
     (obc, eps) = (install("OBC", ["J1.1 GND passive"]), install("EPS", ["J1.1 GND passive"]))
@@ -1181,6 +1202,25 @@ fn set_up_team(name: Str) -> Customer {
 test "each route refuses strangers, and the roles that may not use it" {
   set_time_limit(5m)
   access_test.run(with_server, set_up_team, [:shared("/*")])
+}
+
+// So does this. The paths name nothing, so a call that's let in gets some other reply.
+test "no route answers a call whose token ended while it was arriving" {
+  with_server(() => {
+    _ = add_member("amani", :integration_lead)
+    ending = each("DELETE", "POST")  // The token is revoked, or another replaces it.
+
+    var answered = List<Text>()
+    for (method, pattern) in scenarios.served_routes() {
+      if pattern == "/healthz" { continue }
+      amani = with_token("amani", admin().post("/accounts/2/token", "").text_at("token"))
+      path = scenarios.fill_in_path(pattern, ["99"])[0]
+      reply = held_open(amani, method, path, () => admin().call(ending, "/accounts/2/token", ""))
+      if reply.status() != 401 { answered.push("{method} {pattern} {reply.status()}") }
+    }
+
+    expect answered == []
+  })
 }
 
 // Each seed takes about half a minute.
