@@ -19,6 +19,7 @@
    integration lead said so. It never moves an end that's on another board.
 6. The workshop is never told to keep a cable that no longer fits.
 7. Only the integration lead swaps a board, and only leads change the register.
+8. A token that has been revoked or replaced does nothing more, even in a request that it had begun.
 
 ## Other rules
 - A pin with no declared voltage may be wired to any voltage. In a swap, it only matches another
@@ -43,3 +44,5 @@
 - A revision can't be deleted once it has been installed, except with its board. A board can't be
   deleted while it has wires or once it has been swapped, and a cable can't while it has wires.
 - A new token ends the account's last one. `ADMIN_TOKEN` can only be changed in the settings.
+- A request that's still arriving when its token ends gets 401, or 503 if it has taken more than a
+  few seconds. One that's already being carried out may finish, and counts as having come first.

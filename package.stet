@@ -8,3 +8,6 @@ limits src/main.stet
   // One file says which rows a statement can reach. Plain SQL can reach any (stet doc POSTGRES).
   only src/access may use server/tables
   nobody may use db.unchecked
+
+  // The library's own callers don't look at a token again, so a route takes one of src/access's.
+  nobody may use http.SignedIn.admit, http.Staff.admit, verbs.HasRole.admit

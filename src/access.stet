@@ -2,11 +2,13 @@
 // functions. The whole team may read the register, and a table can only be written with proof of
 // the caller's role.
 
+import error
 import json { Json }
 import keys
 import sql { Everyone, Row, Rows, Writable }
 import server/auth
-import server/http { Staff }
+import server/db { Tx }
+import server/http { SignedIn }
 import server/row_ids
 import server/tables
 import server/verbs
@@ -18,53 +20,72 @@ pub type Role = workshop | subsystem_lead | integration_lead
 pub Role is Json
 pub Role is Row
 
-// Anyone on the team, a lead of either kind, and the integration lead.
-pub type Member = http.SignedIn<Text>
-pub type Lead = verbs.HasRole<Text, lead_rank>
-pub type IntegrationLead = Staff<Text>
+// Who a request signed in as. It has no hash if that was by ADMIN_TOKEN, which no route can end.
+pub type Login { account_id: Int, token_hash: [u8; 32]? }
 
-const lead_rank = 1
-expect lead_rank == Int(Role.subsystem_lead)
-
-pub fn account_id(lead: IntegrationLead) -> Int {
-  lead.id.to_int() else panic("`sign_in` gives an account's number as its id")
-}
+fn Login.name(self) -> Text { "{@account_id}" }
 
 // The first migration adds this account, which is an integration lead's.
-const admin_id: Str = "1"
+const admin = Login { account_id: 1, token_hash: none }
 
 data TokenOwner is Row { id: Int, role: Role }
 
 // The admin's token is a setting. Every other is stored, as its hash.
-pub fn sign_in(request: http.SignInRequest, admin_token: keys.Key) -> auth.SignIn<Text> {
+pub fn sign_in(request: http.SignInRequest, admin_token: keys.Key) -> auth.SignIn<Login> {
   proof = auth.verify_key("ADMIN_TOKEN", request.bearer(), admin_token) catch e {
     return auth.key_unavailable(e)
   }
 
   if proof is not none {
-    return auth.by_proof_lookup(proof, _ => :found(copy admin_id, Int(Role.integration_lead)))
+    return auth.by_proof_lookup_with_id(
+      proof,
+      _ => :found(admin, Int(Role.integration_lead)),
+      Login.name,
+    )
   }
 
-  auth.by_hash(request.bearer(), hash => {
-    owner = Accounts.whole().find_by_token<TokenOwner>("token_hash", hash) else return :unknown
-    :found("{owner.id}", Int(owner.role))
-  })
+  auth.by_hash_with_id(request.bearer(), find_login, Login.name)
 }
+
+fn find_login(take hash: [u8; 32]) -> auth.LookupResult<Login> {
+  owner = Accounts.whole().find_by_token<TokenOwner>("token_hash", hash) else return :unknown
+  :found(Login { account_id: owner.id, token_hash: hash }, Int(owner.role))
+}
+
+// A caller who has at least this rank, and whose token hasn't ended.
+pub check AtLeast<rank> { pub readonly account_id: Int }
+
+pub AtLeast<rank> is verbs.Caller<Login> {
+  role = rank
+  checks = ["live token"]
+
+  // A request signs in before its body has arrived, so its token may have ended since. This runs in
+  // a change's own transaction, which therefore counts as coming before the token's end, or fails.
+  fn admit(take by: SignedIn<Login>, _: (), edit tx: Tx) -> AtLeast<rank> {
+    if by.id.token_hash is some(hash)
+        and tx.one<Int>("select id from {Accounts.rows()} where token_hash = {hash}") is none {
+      fail error.new(401, "That token has ended.", code: "token_ended")
+    }
+
+    AtLeast { account_id: by.id.account_id }
+  }
+}
+
+// Anyone on the team, a lead of either kind, and the integration lead.
+pub type Member = AtLeast<0>
+pub type Lead = AtLeast<1>
+pub type IntegrationLead = AtLeast<2>
+
+expect Role.all == [:workshop, :subsystem_lead, :integration_lead]
 
 // ## Tables
 // A line for `row_ids.Table` allows an `Id` of that table. A change that replies with a row's text
 // needs one, so that the reply isn't repeated after the row has been deleted.
 
 pub type Accounts {}
+Accounts is tables.Shared { name = "account" }
 
-Accounts is tables.OfMember {
-  name = "account"
-  member_column = "id"
-}
-
-pub fn accounts_for(lead: IntegrationLead) -> Writable<Accounts, Everyone> {
-  Accounts.whole().for_staff(lead)
-}
+pub fn accounts_for(_: IntegrationLead) -> Writable<Accounts, Everyone> { Accounts.rows() }
 
 pub type Boards {}
 Boards is tables.Shared { name = "board" }

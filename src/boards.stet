@@ -7,11 +7,11 @@ import server/http { Created }
 import server/owned
 import server/row_ids { Id }
 import server/verbs { Verbs }
-import ./access { Boards, Lead, Member, Revisions }
+import ./access { Boards, Lead, Login, Member, Revisions }
 import ./names { Name }
 import ./wires
 
-pub fn add_routes(edit router: http.Router<Text>) {
+pub fn add_routes(edit router: http.Router<Login>) {
   router.read("GET /boards", list_boards)
   router.query("GET /boards/:id", show_board)
   router.change("POST /boards", add_board)

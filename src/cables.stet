@@ -7,10 +7,10 @@ import server/http { Created }
 import server/owned
 import server/row_ids { Id }
 import server/verbs { Verbs }
-import ./access { Cables, Lead, Member }
+import ./access { Cables, Lead, Login, Member }
 import ./names { Name }
 
-pub fn add_routes(edit router: http.Router<Text>) {
+pub fn add_routes(edit router: http.Router<Login>) {
   router.read("GET /cables", list_cables)
   router.change("POST /cables", add_cable)
   router.change("DELETE /cables/:id", delete_cable)

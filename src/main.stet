@@ -8,7 +8,7 @@ import system
 import server/config
 import server/db { Db, Tx }
 import server/http
-import ./access { Role }
+import ./access { Login }
 import ./accounts
 import ./boards
 import ./cables
@@ -25,7 +25,7 @@ claim never uses access.boards_to_swap except [swaps.install]
 claim never uses access.swaps_for except [swaps.install]
 claim never uses access.wires_for except [wires.add_wire, wires.delete_wire]
 
-fn add_routes(edit router: http.Router<Text>) {
+fn add_routes(edit router: http.Router<Login>) {
   accounts.add_routes(edit router)
   boards.add_routes(edit router)
   revisions.add_routes(edit router)
@@ -45,7 +45,7 @@ fn main() {
     fail config.invalid("ADMIN_TOKEN", "it's under 16 bytes, so it could be guessed")
   }
 
-  http_config = http.Config { max_body: 65_536, staff_role: Int(Role.integration_lead) }
+  http_config = http.Config { max_body: 65_536 }
 
   // Check the settings first, since a migration can't be undone.
   http_config.validate(host)

@@ -10,6 +10,7 @@ import server/db { Schema }
 import server/request_search
 import server/scenarios { Reply, TestClient, anonymous, as_user }
 import server/test_db
+import ./access { Role }
 import ./model
 import ./reattach
 import ./samples

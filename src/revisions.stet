@@ -9,12 +9,12 @@ import server/owned
 import server/row
 import server/row_ids { Id }
 import server/verbs { Verbs }
-import ./access { Boards, Lead, Member, Revisions }
+import ./access { Boards, Lead, Login, Member, Revisions }
 import ./boards
 import ./names { Name }
 import ./wiring { Direction, Volts }
 
-pub fn add_routes(edit router: http.Router<Text>) {
+pub fn add_routes(edit router: http.Router<Login>) {
   router.query("GET /boards/:id/revisions", list_revisions)
   router.query("GET /revisions/:id", show_revision)
   router.change("DELETE /revisions/:id", delete_revision)

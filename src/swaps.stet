@@ -9,7 +9,7 @@ import server/owned
 import server/row
 import server/row_ids { Id }
 import server/verbs { Verbs }
-import ./access { Boards, IntegrationLead, Member, Revisions }
+import ./access { Boards, IntegrationLead, Login, Member, Revisions }
 import ./boards { Board }
 import ./decisions { Choice }
 import ./reattach { Move, Plan, Unresolved }
@@ -18,7 +18,7 @@ import ./wires
 import ./wiring { Pin, Wire }
 import ./workshop { Job }
 
-pub fn add_routes(edit router: http.Router<Text>) {
+pub fn add_routes(edit router: http.Router<Login>) {
   // A plan compares every wire with every pin, which is slow on the largest boards.
   router.with(http.Options { max_body: 500_000, cpu: 5s }, large => {
     large.query("POST /boards/:id/swaps/preview", preview)
@@ -227,7 +227,7 @@ fn install(
   row.required(tx.execute_one<SwapRow>("""
     insert into {access.swaps_for(lead)}
       (board_id, from_revision_id, to_revision_id, account_id, cables)
-    values ({board.id}, {from}, {revision_id}, {access.account_id(lead)}, {cables}) returning *
+    values ({board.id}, {from}, {revision_id}, {lead.account_id}, {cables}) returning *
     """))
     .shown()
 }

@@ -8,11 +8,11 @@ import server/owned
 import server/row
 import server/row_ids { Id }
 import server/verbs { Verbs }
-import ./access { Cables, Lead, Member }
+import ./access { Cables, Lead, Login, Member }
 import ./cables
 import ./wiring { Pin, Wire }
 
-pub fn add_routes(edit router: http.Router<Text>) {
+pub fn add_routes(edit router: http.Router<Login>) {
   router.query("GET /wires", list_wires)
   router.change("POST /cables/:id/wires", add_wire)
   router.change("DELETE /wires/:id", delete_wire)
