@@ -224,6 +224,18 @@ test "a revision that doesn't make sense isn't recorded" {
   })
 }
 
+test "a name can't hide a character, so one pin can't be recorded twice" {
+  with_server(() => {
+    path = "/boards/{add_board("EPS")}/revisions"
+
+    // A zero-width space comes of pasting from a datasheet, and a byte order mark from a CSV file.
+    twice = revision_body("A", ["J1.1 GND passive", "J1.1\u{200b} GND passive"])
+    expect admin().post(path, twice).status() == 400
+    expect admin().post(path, revision_body("A", ["J1.1 \u{feff}SDA input"])).status() == 400
+    expect admin().post("/cables", json.object().put("name", "\u{3164}").finish()).status() == 400
+  })
+}
+
 test "a revision has at most 200 connectors, and each has a pin" {
   with_server(() => {
     path = "/boards/{add_board("EPS")}/revisions"
