@@ -26,8 +26,9 @@
   pin with none.
 - Rule 3 also holds when a wire is first recorded. The two ends' signals may differ, as TX and RX do,
   and both ends may be on one board.
-- Names, signals and pin numbers are text of 1 to 100 printable characters, with no space at either
-  end. They're compared exactly, so `SDA` isn't `sda`. Every pin has a signal, so call a spare `NC`.
+- Names, signals and pin numbers are text of 1 to 100 visible characters, with no space at either
+  end. A zero-width or no-break space is refused, as is an emoji with a variation selector. They're
+  compared exactly, so `SDA` isn't `sda`. Every pin has a signal, so call a spare `NC`.
 - Voltages may be negative, and have up to three decimal places. More are refused, and not rounded.
 - Boards' and cables' names are unique, as are a board's labels, a revision's connector names and a
   connector's pin numbers.

@@ -583,6 +583,19 @@ test "the integration lead resolves wires by choosing their pins, but not unsafe
   })
 }
 
+test "a stored signal that would now be refused is still shown, and its wire can be moved" {
+  with_server(() => {
+    (obc, eps) = (install("OBC", ["J1.1 GND passive"]), install("EPS", ["J1.1 SDA passive"]))
+    expect refusal_of("insert into pin values (99, 1, '2', 'SDA' || chr(8203), 'passive')") is none
+    expect admin().get("/revisions/{obc.id}").text_at("connectors.0.pins.1.signal") == "SDA\u{200b}"
+    expect join(add_cable("bus"), 99, eps.pin("J1.1")).status() == 201
+
+    next = add_revision(obc.board_id, "B", ["J1.2 SDA passive"])
+    expect unresolved_in(swap_in(next)) == ["OBC.J1.2 homeless"]
+    expect cables_in(swap_with(next, [(99, next.pin("J1.2"))])) == ["bus keep"]
+  })
+}
+
 test "a choice that can't apply is refused" {
   with_server(() => {
     Satellite { obc, eps, .. } = wire_satellite()
