@@ -1,14 +1,30 @@
 # Notes
 
 ## Open questions
+- **Should a wire that's deleted outside a swap reach the workshop?** Today it's on no list, so rule 6
+  only holds if someone has also taken it out of the real cable. Say a revision puts 8.4 V on a 3.3 V
+  supply's pin, so its wire is homeless. If a subsystem lead deletes that wire, the swap goes ahead
+  and says `keep`, for a cable that would carry 8.4 V to a 3.3 V input. Retiring the wire in the swap
+  says `remake`. We could remember deletions, and list such a cable as `remake` at its next swap.
+- **Does a plug still fit a connector that has the same name and part, but more or fewer pins?** We
+  say yes, so a two-way `PicoBlade` that becomes a four-way `PicoBlade` gives `keep`. The size has to
+  be in the part, as in `PicoBlade 4`. We could count the pins too, if revisions always list them all.
 - **Is a wire ambiguous if its own pin hasn't moved?** A board often has several grounds. We say no:
   if the new revision has a matching pin with the same connector name and pin number, the wire stays
-  there. In every other case with more than one answer, the service asks and doesn't guess.
+  there. In every other case with more than one answer, the service asks and doesn't guess. So if a
+  cable's other signals move from J1 to J2, and both have a ground, its ground stays on J1, and it's
+  remade with two plugs. We could ask there too.
 - **How does an ambiguous or homeless wire get resolved?** The spec only says that it's reported. We
   let the integration lead send the swap again with a pin of their choice for it, or retire it. A
   chosen pin may carry another signal, as after a renaming, but rule 3 still holds.
 - **May a subsystem lead change another subsystem's records?** We say yes, since most wires run
   between two subsystems.
+- **Should two boards be swapped together?** A swap is of one board. So if both ends of a wire go from
+  3.3 V to 5 V, neither board can carry it over, and the lead has to retire it and record it again.
+- **Should the first account have only `ADMIN_TOKEN`?** Today any integration lead can give it a stored
+  token too, as they can any account, and swap under its name. That token outlasts a change of
+  `ADMIN_TOKEN`. `DELETE /accounts/1/token` ends only that one, and replies 204 though `ADMIN_TOKEN`
+  still works. We could refuse both routes for that account.
 
 ## Rules that must always hold
 1. A pin never holds more than one wire.
