@@ -726,6 +726,151 @@ test "a board or a cable can only be deleted while nothing depends on it" {
   })
 }
 
+// ## Deleted wires
+
+// Each change in the workshop's list, as in "Main 1 EPS.J1.1 > null", where 1 is the wire's id.
+fn changes_in(reply: Reply) -> List<Text> {
+  json.parse(reply.body).at("cables").decode<List<workshop.Job>>().flat_map(job => {
+    job.changes.map(change => {
+      to = change.to.map(short_place) else "null"
+      "{job.cable} {change.wire_id} {short_place(change.from)} > {to}"
+    })
+  })
+}
+
+fn short_place(place: workshop.Place) -> Text { "{place.board}.{place.connector}.{place.number}" }
+
+fn taken_out(cable: Str, wire_id: Int, a: Str, b: Str) -> List<Text> {
+  [a, b].map(end => "{cable} {wire_id} {end} > null")
+}
+
+fn delete_wire(id: Int, client: TestClient = admin()) {
+  expect client.delete("/wires/{id}").status() == 204
+}
+
+// Adds a board with revision A installed, and a revision B that's the same apart from its first
+// pin.
+fn add_a_and_b(name: Str, a_pin: Str, b_pin: Str, rest: List<Str>) -> (Recorded, Recorded) {
+  (board, part) = (add_board(name), "PicoBlade {rest.size + 1}")
+  (add_revision(board, "A", [a_pin] + rest, part), add_revision(board, "B", [b_pin] + rest, part))
+}
+
+test "a deleted wire is reported once, unless it's wired again or its cable is thrown away" {
+  with_server(() => {
+    (eps_a, eps_b) = add_a_and_b("EPS", "J1.1 3V3 output 3.3", "J1.1 VBAT output 8.4", [
+      "J1.2 GND passive", "J1.3 EN input", "J1.4 SYNC output",
+    ])
+    (obc_a, obc_b) = add_a_and_b("OBC", "J4.1 3V3 input 3.3", "J4.1 3V3 input 3.3", [
+      "J4.2 GND passive", "J4.3 EN output", "J4.4 TRIG output",
+    ])
+    (cam_a, cam_b) = add_a_and_b("CAM", "J7.1 SYNC input", "J7.1 SYNC input", ["J7.2 TRIG input"])
+    harness = add_cable("Main")
+    ids = [1, 2, 3].map(n => join(harness, eps_a.pin("J1.{n}"), obc_a.pin("J4.{n}")).int_at("id"))
+    expect join(harness, eps_a.pin("J1.4"), cam_a.pin("J7.1")).status() == 201
+
+    // Left in the cable, the supply's wire would put 8.4 V on a 3.3 V input.
+    refused = swap_in(eps_b)
+    expect refused.status() == 409 and unresolved_in(refused) == ["EPS.J1.1 homeless"]
+    delete_wire(ids[0], add_member("amani", :subsystem_lead))
+    for reply in [preview(eps_b), preview(eps_b), swap_in(eps_b)] {
+      expect cables_in(reply) == ["Main remake"]
+      expect changes_in(reply) == taken_out("Main", ids[0], "EPS.J1.1", "OBC.J4.1")
+      expect reply.text_at("cables.0.changes.0.from.signal") == "3V3"
+    }
+
+    // It isn't reported again, and the list that had it stays as it was.
+    later = swap_in(obc_b)
+    expect cables_in(later) == ["Main keep"] and changes_in(later).is_empty()
+    expect cables_in(swap_at(1)) == ["Main remake"]
+
+    // Wiring the same pins again undoes a deletion, even the other way round.
+    delete_wire(ids[2])
+    enable = join(harness, obc_b.pin("J4.3"), eps_b.pin("J1.3")).int_at("id")
+    expect cables_in(swap_in(obc_a)) == ["Main keep"]
+
+    // This wire has no end on the camera, whose swap lists its cable anyway.
+    delete_wire(enable)
+    anyway = swap_in(cam_b)
+    expect cables_in(anyway) == ["Main remake"]
+    expect changes_in(anyway) == taken_out("Main", enable, "OBC.J4.3", "EPS.J1.3")
+    expect cables_in(swap_in(obc_b)) == ["Main keep"]
+
+    // A cable with no wires left waits for a swap of one of its boards that goes ahead.
+    trigger = add_cable("Trigger")
+    only = join(trigger, obc_b.pin("J4.4"), cam_b.pin("J7.2")).int_at("id")
+    delete_wire(only)
+    expect cables_in(swap_in(eps_a)) == ["Main keep"]
+    cam_c =
+      add_revision(cam_a.board_id, "C", ["J7.1 SYNC2 input", "J7.2 TRIG input"], "PicoBlade 2")
+    expect is_refused(swap_in(cam_c), 409, "unresolved")
+    emptied = swap_in(cam_a)
+    expect cables_in(emptied) == ["Main keep", "Trigger remake"]
+    expect changes_in(emptied) == taken_out("Trigger", only, "OBC.J4.4", "CAM.J7.2")
+
+    // A cable that's thrown away has nothing to report.
+    delete_wire(join(trigger, obc_b.pin("J4.4"), cam_a.pin("J7.2")).int_at("id"))
+    expect admin().delete("/cables/{trigger}").status() == 204
+    expect cables_in(swap_in(cam_b)) == ["Main keep"]
+  })
+}
+
+// Adds a board whose connector J1 has this many grounds.
+fn install_grounds(name: Str, count: Size) -> Recorded {
+  texts = List.filled_by(count, n => "J1.{n + 1} GND passive")
+  install(name, texts.map(text => text[..]))
+}
+
+test "deleted wires follow a cable's moved and retired ones, in order of id" {
+  with_server(() => {
+    (obc, eps, cable) = (install_grounds("OBC", 4), install_grounds("EPS", 4), add_cable("ground"))
+    ids = [1, 2, 3, 4].map(n => join(cable, obc.pin("J1.{n}"), eps.pin("J1.{n}")).int_at("id"))
+    for id in [ids[1], ids[0]] { delete_wire(id) }
+
+    next = add_revision(obc.board_id, "B", ["J1.9 GND passive"])
+    expect is_refused(swap_with(next, [], retired: [ids[0]]), 400, "no_such_wire")
+    expect changes_in(swap_with(next, [], retired: [ids[2]]))
+      == ["ground {ids[3]} OBC.J1.4 > OBC.J1.9"]
+        + [3, 1, 2].flat_map(n => taken_out("ground", ids[n - 1], "OBC.J1.{n}", "EPS.J1.{n}"))
+  })
+}
+
+test "a deletion isn't undone in another cable, or by a wire on just one of its pins" {
+  with_server(() => {
+    (obc, eps) = (install_grounds("OBC", 1), install_grounds("EPS", 2))
+    (first, second) = (add_cable("first"), add_cable("second"))
+    wire = join(first, obc.pin("J1.1"), eps.pin("J1.1")).int_at("id")
+    delete_wire(wire)
+    (cable, far_pin) = each((second, "J1.1"), (first, "J1.2"))
+    expect join(cable, obc.pin("J1.1"), eps.pin(far_pin)).status() == 201
+
+    done = swap_in(add_revision(obc.board_id, "B", ["J1.1 GND passive"]))
+    expect changes_in(done) == taken_out("first", wire, "OBC.J1.1", "EPS.J1.1")
+  })
+}
+
+test "a wire is still reported after its boards are deleted, with the rest of its cable's" {
+  with_server(() => {
+    boards = ["EPS", "Radio", "OBC"].map(name => install_grounds(name, 2))
+    (eps, radio, obc, cable) = (boards[0], boards[1], boards[2], add_cable("ground"))
+    far = join(cable, eps.pin("J1.1"), radio.pin("J1.1")).int_at("id")
+    near = join(cable, eps.pin("J1.2"), obc.pin("J1.1")).int_at("id")
+    for id in [far, near] { delete_wire(id) }
+    for board in [eps, radio] {
+      expect admin().delete("/boards/{board.board_id}").status() == 204
+    }
+
+    // Another board of the same name has other pins, so this undoes nothing.
+    again = join(cable, install_grounds("EPS", 2).pin("J1.2"), obc.pin("J1.1")).int_at("id")
+    delete_wire(again)
+
+    done = swap_in(add_revision(obc.board_id, "B", []))
+    expect cables_in(done) == ["ground remake"]
+    expect changes_in(done)
+      == taken_out("ground", far, "EPS.J1.1", "Radio.J1.1")
+        + [near, again].flat_map(id => taken_out("ground", id, "EPS.J1.2", "OBC.J1.1"))
+  })
+}
+
 // ## Races and failures
 
 // Runs both calls at once, in many orders, and returns their statuses.
