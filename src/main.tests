@@ -11,6 +11,7 @@ import server/request_search
 import server/scenarios { Reply, TestClient, anonymous, as_user }
 import server/test_db
 import ./access { Role }
+import ./bench { Bench }
 import ./model
 import ./reattach
 import ./samples
@@ -728,9 +729,13 @@ test "a board or a cable can only be deleted while nothing depends on it" {
 
 // ## Deleted wires
 
+fn jobs_in(reply: Reply) -> List<workshop.Job> {
+  json.parse(reply.body).at("cables").decode<List<workshop.Job>>()
+}
+
 // Each change in the workshop's list, as in "Main 1 EPS.J1.1 > null", where 1 is the wire's id.
 fn changes_in(reply: Reply) -> List<Text> {
-  json.parse(reply.body).at("cables").decode<List<workshop.Job>>().flat_map(job => {
+  jobs_in(reply).flat_map(job => {
     job.changes.map(change => {
       to = change.to.map(short_place) else "null"
       "{job.cable} {change.wire_id} {short_place(change.from)} > {to}"
@@ -1076,10 +1081,12 @@ type Choices = List<(Nth, Nth)> where it.size <= 2
 type Nths = List<Nth> where it.size <= 2
 
 // A wire joins two of the installed pins. A choice is from an installed pin of the board, and a
-// swap may ask to retire any wire in the register.
+// swap may ask to retire any wire in the register. `rewire` joins the pins of a deleted wire again.
 type Step =
   | wire(cable: Few, a: Nth, b: Nth)
   | delete(wire: Nth)
+  | rewire(cable: Few, deleted: Nth, is_reversed: Bool)
+  | replace_cable(cable: Few)
   | swap(board: Few, revision: Nth, choices: Choices, retired: Nths)
 
 type Steps = List<Step> where it.size <= 10
@@ -1118,6 +1125,8 @@ data Register {
   installed: List<Pinout> = [],
   cables: List<(Int, Text)> = [],
   wires: List<Wire> = [],
+  deleted: List<Wire> = [],  // Those that are still to be reported.
+  bench: Bench = Bench(),
   swaps: List<(Int, Text)> = [],  // Each swap's id, and the reply that it got.
   endings: Set<Text> = Set(),     // The ways in which steps have ended.
 }
@@ -1145,7 +1154,24 @@ fn Register.add_wire(edit self, cable: Few, a: Pin, b: Pin) {
   if model.danger(a, b) is some(code) { return @expect_refusal(reply, 409, code) }
 
   expect reply.status() == 201
-  @wires.push(Wire { id: reply.int_at("id"), cable_id, cable: name, a, b })
+  wire = Wire { id: reply.int_at("id"), cable_id, cable: name, a, b }
+  @wires.push(wire)
+  @bench.build(wire)
+  if @deleted.any(gone => model.undoes(wire, gone)) { @endings.add("undone") }
+  @deleted.retain(gone => not model.undoes(wire, gone))
+}
+
+// Deletes a cable, and adds another of the same name.
+fn Register.replace_cable(edit self, cable: Few) {
+  (cable_id, name) = @cables[cable]
+  reply = admin().delete("/cables/{cable_id}")
+  if @wires.any(wire => wire.cable_id == cable_id) { return @expect_refusal(reply, 409, "in_use") }
+
+  expect reply.status() == 204
+  if @deleted.any(gone => gone.cable_id == cable_id) { @endings.add("thrown_away") }
+  @deleted.retain(gone => gone.cable_id != cable_id)
+  @bench.throw_away(cable_id)
+  @cables[cable] = (add_cable(name), name)
 }
 
 fn Register.expect_refusal(edit self, reply: Reply, status: Int, code: Str) {
@@ -1187,18 +1213,36 @@ fn Register.swap(edit self, board: Few, next: Pinout, choices: [(Int, Int)], ret
     }
     :carried(carried) => {
       expect reply.status() == 201 and previewed.json_at("is_ready") == "true"
-      lines = model.jobs(on_board, carried)
+      @follow_list(reply, next.pins[0].board)
+      reported = model.to_report(board_id, on_board, @deleted)
+      lines = model.jobs(on_board + reported, carried)
       expect job_lines(reply) == lines and job_lines(previewed) == lines
       expect reply.int_at("from_revision_id") == @installed[board].recorded.id
       expect reply.int_at("to_revision_id") == next.recorded.id
 
       @wires = (@wires.filter(wire => not on_board.has(wire)) + carried).sorted_by(wire => wire.id)
+      @deleted.retain(gone => not reported.has(gone))
       @installed[board] = next
       @swaps.push((reply.int_at("id"), reply.body))
       for line in lines { @endings.add(line.words().list()[2]) }
       if not retired.is_empty() { @endings.add("retired") }
       if not choices.is_empty() and carried.size > 1 { @endings.add("chosen") }
+      for gone in reported {
+        @endings.add(if model.is_on(gone, board_id) { "reported" } else { "reported_anyway" })
+      }
     }
+  }
+}
+
+// The harm, without the model: once the workshop has done as a swap's list says, each real cable
+// that it names, or that plugs into the new board, is just as the register has it.
+fn Register.follow_list(edit self, reply: Reply, board: Str) {
+  jobs = jobs_in(reply)
+  for job in jobs { @bench.carry_out(job) }
+
+  wires = saved_wires()
+  for cable_id in jobs.map(job => job.cable_id) + @bench.cables_on(board) {
+    @bench.expect_as_recorded(cable_id, wires)
   }
 }
 
@@ -1213,7 +1257,7 @@ fn describe_place(place: workshop.Place) -> Text {
 }
 
 fn job_lines(reply: Reply) -> List<Text> {
-  json.parse(reply.body).at("cables").decode<List<workshop.Job>>().map(job => {
+  jobs_in(reply).map(job => {
     changes = job.changes.map(change => {
       "{change.wire_id} {describe_place(change.from)} > {change.to.map(describe_place) else "retired"}"
     })
@@ -1243,11 +1287,16 @@ fn Register.apply(edit self, step: Step) {
       @add_wire(cable, pins[a], pins[b])
     }
     :delete(n) => if nth(before, n) is some(wire) {
-      expect admin().delete("/wires/{wire.id}").status() == 204
+      delete_wire(wire.id)
       dropped.push(wire.id)
       @wires.retain(other => other.id != wire.id)
+      @deleted.push(wire)
       @endings.add("deleted")
     }
+    :rewire(cable, n, is_reversed) => if nth(@deleted, n) is some(gone) {
+      if is_reversed { @add_wire(cable, gone.b, gone.a) } else { @add_wire(cable, gone.a, gone.b) }
+    }
+    :replace_cable(cable) => @replace_cable(cable)
     :swap(board, revision, choices, retired) => {
       next = @pinouts[board][revision % pinouts.size]
       (old_pins, new_pins) = (@installed[board].pins, next.pins)
@@ -1315,6 +1364,19 @@ fn random_step(edit rng: random.Rng) -> Step {
   }
 }
 
+// Those steps seldom leave several deleted wires waiting, so these delete more and swap less.
+fn random_step_near_deletions(edit rng: random.Rng) -> Step {
+  few = Few.of(rng.below(3)) else panic("it's below 3")
+  (a, b) = (random_nth(edit rng), random_nth(edit rng))
+  match rng.below(12) {
+    0..=1 => :delete(a)
+    2..=3 => :rewire(few, a, rng.below(2) == 0)
+    4 => :replace_cable(few)
+    5..=9 => :wire(few, a, b)
+    else => :swap(few, a, [], [])
+  }
+}
+
 fn set_of(words: Str) -> Set<Text> { Set.of(words.words().map(word => copy word)) }
 
 // Generated histories are short, so this makes sure that every way for a step to end is compared.
@@ -1328,11 +1390,13 @@ test "a long history meets every refusal, problem and action" {
 
   var rng = random.new(1)
   for _ in 0..400 { steps.push(random_step(edit rng)) }
+  for _ in 0..200 { steps.push(random_step_near_deletions(edit rng)) }
   with_server(() => {
     endings = check_history(steps)
     expect endings.has_all(set_of("same_pin pin_taken different_voltages two_outputs deleted"))
     expect endings.has_all(set_of("already_installed no_such_wire bad_choice chosen retired"))
     expect endings.has_all(set_of("keep repin remake"))
+    expect endings.has_all(set_of("reported reported_anyway undone in_use thrown_away"))
     expect reattach.Problem.all.all(problem => endings.has("swap {problem.name}"))
   })
 }

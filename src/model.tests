@@ -73,6 +73,22 @@ fn contact(pin: Pin) -> Text {
   "{pin.board} {pin.connector} {pin.part} {pin.number} {pin.signal}"
 }
 
+pub fn is_on(wire: Wire, board_id: Int) -> Bool {
+  wire.a.board_id == board_id or wire.b.board_id == board_id
+}
+
+// A deletion is undone by the same two pins, either way round, in the same cable.
+pub fn undoes(new: Wire, gone: Wire) -> Bool {
+  new.cable_id == gone.cable_id and Set.of([new.a.id, new.b.id]) == Set.of([gone.a.id, gone.b.id])
+}
+
+// A swap reports the deleted wires that had an end on its board, and those in a cable that it lists
+// anyway. It lists a cable for any wire on the board, even a deleted one.
+pub fn to_report(board_id: Int, on_board: [Wire], deleted: [Wire]) -> List<Wire> {
+  listed = (on_board + deleted.filter(gone => is_on(gone, board_id))).map(wire => wire.cable_id)
+  deleted.filter(gone => listed.has(gone.cable_id)).sorted_by(gone => gone.id)
+}
+
 // Compares a board's wires before and after a swap. Each line has a cable, its action and its
 // changes, and they're in the order of the cables' names.
 pub fn jobs(before: [Wire], after: [Wire]) -> List<Text> {

@@ -1,0 +1,59 @@
+// The real cables, for tests. Every wire that's recorded gets built, and after that a cable only
+// changes as the workshop's lists say. So nothing here knows that a wire has been deleted.
+import ./wiring { Pin, Wire }
+import ./workshop { Job, Place }
+
+// A board, a connector, its part and a pin number.
+type Contact = (Text, Text, Text, Text)
+
+fn contact_of(pin: Pin) -> Contact { (pin.board, pin.connector, pin.part, pin.number) }
+fn contact_at(place: Place) -> Contact { (place.board, place.connector, place.part, place.number) }
+
+data Built { id: Int, cable_id: Int, ends: Set<Contact> }
+
+fn built_as(wire: Wire) -> Built {
+  Built { id: wire.id, cable_id: wire.cable_id, ends: Set.of([wire.a, wire.b].map(contact_of)) }
+}
+
+pub type Bench { wires: List<Built> }
+
+pub fn Bench.new() -> Bench { Bench { wires: [] } }
+
+// If the cable already has just that wire, it only needs a new label.
+pub fn Bench.build(edit self, wire: Wire) {
+  new = built_as(wire)
+  @wires.retain(built => (built.cable_id, built.ends) != (new.cable_id, new.ends))
+  @wires.push(new)
+}
+
+pub fn Bench.throw_away(edit self, cable_id: Int) {
+  @wires.retain(built => built.cable_id != cable_id)
+}
+
+// Each change has to be of an end that's really there, so a wire can't be taken out twice.
+pub fn Bench.carry_out(edit self, job: Job) {
+  for wire_id, changes in job.changes.group_by(change => change.wire_id) {
+    edit built = @wires.first_where(each_wire => each_wire.id == wire_id)
+      else panic("a list only names wires that are still in their cables")
+    expect built.cable_id == job.cable_id
+    for change in changes {
+      expect built.ends.swap_remove(contact_at(change.from))
+      expect job.action == :remake or (job.action == :repin and change.to is not none)
+    }
+
+    built.ends.extend(changes.filter_map(change => change.to.map(contact_at)))
+  }
+
+  @wires.retain(built => not built.ends.is_empty())
+}
+
+// Returns the ids of the cables that really plug into this board.
+pub fn Bench.cables_on(self, board: Str) -> List<Int> {
+  @wires.filter(built => built.ends.any(end => end.0 == board)).map(built => built.cable_id)
+}
+
+// The real cable has the register's wires, and no others.
+pub fn Bench.expect_as_recorded(self, cable_id: Int, wires: [Wire]) {
+  real_wires = @wires.filter(built => built.cable_id == cable_id)
+  expect real_wires == wires.filter(wire => wire.cable_id == cable_id).map(built_as)
+}
