@@ -1,11 +1,6 @@
 # Notes
 
 ## Open questions
-- **Should a wire that's deleted outside a swap reach the workshop?** Today it's on no list, so rule 6
-  only holds if someone has also taken it out of the real cable. Say a revision puts 8.4 V on a 3.3 V
-  supply's pin, so its wire is homeless. If a subsystem lead deletes that wire, the swap goes ahead
-  and says `keep`, for a cable that would carry 8.4 V to a 3.3 V input. Retiring the wire in the swap
-  says `remake`. We could remember deletions, and list such a cable as `remake` at its next swap.
 - **Does a plug still fit a connector that has the same name and part, but more or fewer pins?** We
   say yes, so a two-way `PicoBlade` that becomes a four-way `PicoBlade` gives `keep`. The size has to
   be in the part, as in `PicoBlade 4`. We could count the pins too, if revisions always list them all.
@@ -36,6 +31,10 @@
 6. The workshop is never told to keep a cable that no longer fits.
 7. Only the integration lead swaps a board, and only leads change the register.
 8. A token that has been revoked or replaced does nothing more, even in a request that it had begun.
+9. The workshop is never told to keep, or only to repin, a cable that has a deleted wire still to be
+   reported.
+10. No deleted wire is reported twice, or missed by the swap that should report it, even if its
+    deletion races a swap.
 
 ## Other rules
 - A pin with no declared voltage may be wired to any voltage. In a swap, it only matches another
@@ -54,9 +53,11 @@
 - A choice or a retirement that can't apply refuses the whole swap, with 400. A wire that's named
   twice is retired once.
 - A swap that was refused is planned afresh if it's sent again, even under the same idempotency key.
-- The workshop's list takes the register as built, so work through the lists in order. A wire that's
-  deleted outside a swap is on no list. A cable whose wires are all retired is listed as `remake`,
-  with nothing left in it.
+- The workshop's list takes the register as built, so work through the lists in order. A cable whose
+  wires are all retired is listed as `remake`, with nothing left in it.
+- A deleted wire frees its pins at once, is in no list of wires, and never blocks a swap or another
+  deletion. A swap can't retire it.
+- A board that's deleted and recorded again has new pins, so wiring them undoes no deletion.
 - A swap's list never changes afterward, and swaps are never deleted.
 - A revision can't be deleted once it has been installed, except with its board. A board can't be
   deleted while it has wires or once it has been swapped, and a cable can't while it has wires.

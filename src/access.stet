@@ -140,6 +140,16 @@ pub fn wires() -> Rows<Wires> { Wires.rows().read_only() }
 pub fn wires_for(_: Lead) -> Writable<Wires, Everyone> { Wires.rows() }
 pub fn wires_to_swap(_: IntegrationLead) -> Writable<Wires, Everyone> { Wires.rows() }
 
+pub type DeletedWires {}
+DeletedWires is tables.Shared { name = "deleted_wire" }
+
+pub fn deleted_wires() -> Rows<DeletedWires> { DeletedWires.rows().read_only() }
+pub fn deleted_wires_for(_: Lead) -> Writable<DeletedWires, Everyone> { DeletedWires.rows() }
+
+pub fn deleted_wires_to_swap(_: IntegrationLead) -> Writable<DeletedWires, Everyone> {
+  DeletedWires.rows()
+}
+
 pub type Swaps {}
 Swaps is tables.Shared { name = "swap" }
 

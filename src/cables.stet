@@ -38,6 +38,7 @@ fn add_cable(lead: Lead, edit tx: Tx, new: NewCable) -> Created<Cable> {
   Created(cable)
 }
 
+// This throws away the whole cable, so its deleted wires go with it, and are never reported.
 fn delete_cable(lead: Lead, edit tx: Tx, id: Id<Cables>) {
   if tx.one<Int>("select id from {access.wires()} where cable_id = {id} limit 1") is not none {
     fail error.conflict("That cable has wires.", code: "in_use")

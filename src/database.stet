@@ -159,5 +159,24 @@ pub Migrations is db.Schema {
               and account.role = 'integration_lead')
         """,
     ),
+
+    // `wire` is the whole wire as it was, since its boards and pins may be deleted too. An older
+    // build would say `keep` for its cable, so one must not start.
+    db.step(
+      "create_deleted_wire",
+      """
+        create table deleted_wire (
+          id bigint primary key,
+          cable_id bigint not null references cable on delete cascade,
+          a_pin_id bigint not null,
+          b_pin_id bigint not null,
+          a_board_id bigint not null,
+          b_board_id bigint not null,
+          wire jsonb not null);
+        create index deleted_wire_by_cable on deleted_wire (cable_id, a_pin_id, b_pin_id);
+        create index deleted_wire_by_a_board on deleted_wire (a_board_id);
+        create index deleted_wire_by_b_board on deleted_wire (b_board_id)
+        """,
+    ).block_rollback(),
   ]
 }

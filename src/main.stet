@@ -13,6 +13,7 @@ import ./accounts
 import ./boards
 import ./cables
 import ./database
+import ./deleted_wires
 import ./revisions
 import ./swaps
 import ./wires
@@ -24,6 +25,11 @@ claim never uses access.wires_to_swap except [swaps.install]
 claim never uses access.boards_to_swap except [swaps.install]
 claim never uses access.swaps_for except [swaps.install]
 claim never uses access.wires_for except [wires.add_wire, wires.delete_wire]
+
+// A deleted wire is only forgotten by the swap that reports it, by a new wire, or with its cable.
+claim never uses access.deleted_wires_to_swap except [swaps.install]
+claim never uses access.deleted_wires_for except [deleted_wires.remember, deleted_wires.undo]
+claim never uses deleted_wires.undo except [wires.add_wire]
 
 fn add_routes(edit router: http.Router<Login>) {
   accounts.add_routes(edit router)

@@ -12,6 +12,7 @@ import server/verbs { Verbs }
 import ./access { Boards, IntegrationLead, Login, Member, Revisions }
 import ./boards { Board }
 import ./decisions { Choice }
+import ./deleted_wires
 import ./reattach { Move, Plan, Unresolved }
 import ./revisions { Revision }
 import ./wires
@@ -114,6 +115,31 @@ fn plan_swap(edit tx: Tx, board: Board, new: NewSwap) -> (Plan, List<Wire>) {
   (plan, retired)
 }
 
+// Returns the workshop's list for a ready plan, and the deleted wires that it reports.
+fn list_jobs(edit tx: Tx, board: Board, moves: [Move], retired: [Wire]) -> (List<Job>, List<Wire>) {
+  // The deleted wires are those that were read for this board and these wires, and they come last.
+  claim if succeeds {
+    any deleted_wires.to_report(_, board_id, on_board) returned deleted {
+      board_id == board.id.value
+        and on_board == moves.map(move => move.wire) + retired
+        and result.0 == workshop.jobs(moves, retired + deleted)
+        and result.1 == deleted
+    }
+  }
+
+  // The workshop is told to remake each of their cables, and never to keep or only repin one.
+  claim if succeeds {
+    (jobs, deleted) = result
+    every wire in deleted {
+      (any job in jobs { job.cable_id == wire.cable_id })
+        and every job in jobs { job.cable_id != wire.cable_id or job.action == :remake }
+    }
+  }
+
+  deleted = deleted_wires.to_report(edit tx, board.id.value, moves.map(move => move.wire) + retired)
+  (workshop.jobs(moves, retired + deleted), deleted)
+}
+
 data Preview is Json { is_ready: Bool, unresolved: List<Unresolved>, cables: List<Job> }
 
 fn preview(_: Member, edit tx: Tx, id: Id<Boards>, new: NewSwap) -> Preview {
@@ -121,7 +147,13 @@ fn preview(_: Member, edit tx: Tx, id: Id<Boards>, new: NewSwap) -> Preview {
   claim if succeeds {
     any plan_swap(_, board, asked) returned (plan, retired) {
       boards.find(_, id) returned board and asked == new and match plan {
-        :ready(moves) => result.is_ready and result.cables == workshop.jobs(moves, retired)
+        :ready(moves) => result.is_ready
+          and any list_jobs(_, its_board, its_moves, its_retired) returned (jobs, _) {
+            its_board == board
+              and its_moves == moves
+              and its_retired == retired
+              and result.cables == jobs
+          }
         :blocked(unresolved) => not result.is_ready and result.unresolved == unresolved
       }
     }
@@ -133,7 +165,7 @@ fn preview(_: Member, edit tx: Tx, id: Id<Boards>, new: NewSwap) -> Preview {
     :ready(moves) => Preview {
       is_ready: true,
       unresolved: [],
-      cables: workshop.jobs(moves, retired),
+      cables: list_jobs(edit tx, board, moves, retired).0,
     }
     :blocked(unresolved) => Preview { is_ready: false, unresolved, cables: [] }
   }
@@ -202,11 +234,19 @@ fn install(
   retired: [Wire],
 ) -> Swap {
   // The workshop's list is made from the moves and retirements that are saved.
-  claim before workshop.jobs(its_moves, its_retired) {
-    its_moves == moves and its_retired == retired
+  claim before list_jobs(_, its_board, its_moves, its_retired) {
+    its_board == board and its_moves == moves and its_retired == retired
   }
 
-  claim if succeeds { workshop.jobs called }
+  // It forgets just the deleted wires that the list reports.
+  claim before deleted_wires.forget_reported(_, _, forgotten) {
+    any list_jobs(_, _, _, _) returned (_, reported) { forgotten == reported }
+  }
+
+  claim if succeeds { deleted_wires.forget_reported called }
+
+  (jobs, deleted) = list_jobs(edit tx, board, moves, retired)
+  deleted_wires.forget_reported(lead, edit tx, deleted)
 
   retired_ids = retired.map(wire => wire.id)
   tx.execute("delete from {access.wires_to_swap(lead)} where id = any({retired_ids})")
@@ -223,7 +263,7 @@ fn install(
     """)
 
   from = board.installed_revision_id else panic("a board that has a revision has one installed")
-  cables = json.AsText(workshop.jobs(moves, retired))
+  cables = json.AsText(jobs)
   row.required(tx.execute_one<SwapRow>("""
     insert into {access.swaps_for(lead)}
       (board_id, from_revision_id, to_revision_id, account_id, cables)

@@ -10,6 +10,7 @@ import server/row_ids { Id }
 import server/verbs { Verbs }
 import ./access { Cables, Lead, Login, Member }
 import ./cables
+import ./deleted_wires
 import ./wiring { Pin, Wire }
 
 pub fn add_routes(edit router: http.Router<Login>) {
@@ -119,6 +120,7 @@ fn add_wire(lead: Lead, edit tx: Tx, id: Id<Cables>, new: NewWire) -> Created<Ad
     }
   }
 
+  deleted_wires.undo(lead, edit tx, cable.id.value, a, b)
   Created(row.required(tx.execute_one<Added>("""
     insert into {access.wires_for(lead)} (cable_id, a_pin_id, b_pin_id)
     values ({cable.id}, {a.id}, {b.id}) returning id
@@ -126,5 +128,8 @@ fn add_wire(lead: Lead, edit tx: Tx, id: Id<Cables>, new: NewWire) -> Created<Ad
 }
 
 fn delete_wire(lead: Lead, edit tx: Tx, id: Int) {
+  found = error.found(tx.find<WireRow>(all_wires(), id))
+  wire = with_ends(edit tx, [found])[0]
   tx.must_change("delete from {access.wires_for(lead)} where id = {id}")
+  deleted_wires.remember(lead, edit tx, wire)
 }

@@ -27,7 +27,8 @@ pub data Pin {
 pub Pin is Json { writes_null = true }
 pub Pin is Row
 
-pub data Wire is Json { id: Int, cable_id: Int, cable: Text, a: Pin, b: Pin }
+pub data Wire { id: Int, cable_id: Int, cable: Text, a: Pin, b: Pin }
+pub Wire is Json { is_saved = true }  // A deleted wire is saved like this.
 
 // The spec's rule, for claims.
 pub spec fn may_join(a: Pin, b: Pin) -> Bool {

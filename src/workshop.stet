@@ -10,7 +10,7 @@ pub type Action = keep | repin | remake
 pub data Job { cable_id: Int, cable: Text, action: Action, changes: List<Change> }
 pub Job is Json { is_saved = true }
 
-// `to` is none if the wire is retired.
+// `to` is none if the wire is retired or deleted.
 pub data Change { wire_id: Int, from: Place, to: Place? }
 pub Change is Json { writes_null = true }
 
@@ -76,7 +76,7 @@ spec fn is_for(job: Job, wire: Wire) -> Bool {
 }
 
 // Returns a job for each cable that has a wire in `moves` or `retired`, in the order of their
-// names.
+// names. To report a deleted wire, pass it as a retired one.
 pub fn jobs(moves: [Move], retired: [Wire] = []) -> List<Job> {
   claim every job in result { has_right_action(job, moves, retired) }
   claim every job in result { has_right_changes(job, moves, retired) }
