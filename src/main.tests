@@ -985,6 +985,119 @@ test "when both its boards' swaps retire a wire at once, only one does" {
   })
 }
 
+// The computer and the power board share a ground, and have no other wire. Each has a revision B
+// that moves it. The same cable has a wire between the radio's own pins.
+data Grounded { next_obc: Recorded, next_eps: Recorded, cable: Int, shared_id: Int, far_id: Int }
+
+fn wire_grounds() -> Grounded {
+  (obc, eps, radio) =
+    (install_grounds("OBC", 1), install_grounds("EPS", 1), install_grounds("Radio", 2))
+  cable = add_cable("ground")
+  Grounded {
+    next_obc: add_revision(obc.board_id, "B", ["J1.2 GND passive"]),
+    next_eps: add_revision(eps.board_id, "B", ["J1.3 GND passive"]),
+    cable,
+    shared_id: join(cable, obc.pin("J1.1"), eps.pin("J1.1")).int_at("id"),
+    far_id: join(cable, radio.pin("J1.1"), radio.pin("J1.2")).int_at("id"),
+  }
+}
+
+// A deletion is quicker than a swap, so it also starts later, to come in the middle or at the end.
+fn race_deletion(next: Recorded, wire_id: Int) -> List<Int> {
+  delay = each(0ms, 2ms, 5ms, 10ms, 20ms)
+  race(
+    () => swap_in(next),
+    () => {
+      _ = tasks.sleep(delay)
+      admin().delete("/wires/{wire_id}")
+    },
+  )
+}
+
+test "a wire that's deleted during its board's swap is reported by that one, or else the next" {
+  with_server(() => {
+    Grounded { next_obc, next_eps, shared_id, .. } = wire_grounds()
+    expect race_deletion(next_obc, shared_id) == [201, 204]
+
+    (first, second) = (changes_in(swap_at(0)), changes_in(swap_in(next_eps)))
+    if second.is_empty() {
+      expect first == taken_out("ground", shared_id, "OBC.J1.1", "EPS.J1.1")
+    } else {
+      expect first == ["ground {shared_id} OBC.J1.1 > OBC.J1.2"]
+      expect second == taken_out("ground", shared_id, "OBC.J1.2", "EPS.J1.1")
+    }
+  })
+}
+
+// The ends that a swap says to take out.
+fn removals_in(reply: Reply) -> List<Text> {
+  changes_in(reply).filter(line => line.ends_with("null"))
+}
+
+test "a wire that's deleted as its cable is listed for another board is reported once" {
+  with_server(() => {
+    Grounded { next_obc, next_eps, far_id, .. } = wire_grounds()
+    expect race_deletion(next_obc, far_id) == [201, 204]
+    expect removals_in(swap_at(0)) + removals_in(swap_in(next_eps))
+      == taken_out("ground", far_id, "Radio.J1.1", "Radio.J1.2")
+  })
+}
+
+test "when both its boards are swapped at once, only one reports a deleted wire" {
+  with_server(() => {
+    Grounded { next_obc, next_eps, shared_id, .. } = wire_grounds()
+    delete_wire(shared_id)
+    expect race(() => swap_in(next_obc), () => swap_in(next_eps)) == [201, 201]
+    expect changes_in(swap_at(0)) + changes_in(swap_at(1))
+      == taken_out("ground", shared_id, "OBC.J1.1", "EPS.J1.1")
+  })
+}
+
+test "when two leads delete a wire at once, it's reported once" {
+  with_server(() => {
+    Grounded { next_obc, shared_id, .. } = wire_grounds()
+    path = "/wires/{shared_id}"
+    expect race(() => admin().delete(path), () => admin().delete(path)).sorted() == [204, 404]
+    expect changes_in(swap_in(next_obc)) == taken_out("ground", shared_id, "OBC.J1.1", "EPS.J1.1")
+  })
+}
+
+test "a deleted wire that's wired again during a swap is either carried over or reported" {
+  with_server(() => {
+    Grounded { next_obc, next_eps, cable, shared_id, .. } = wire_grounds()
+    wire = saved_wires()[0]
+    delete_wire(shared_id)
+    statuses = race(() => swap_in(next_obc), () => join(cable, wire.b.id, wire.a.id))
+    if statuses == [201, 201] {
+      expect cables_in(swap_at(0)) == ["ground repin"]
+    } else {
+      expect statuses == [201, 409]
+      expect changes_in(swap_at(0)) == taken_out("ground", shared_id, "OBC.J1.1", "EPS.J1.1")
+    }
+
+    expect removals_in(swap_in(next_eps)).is_empty()
+  })
+}
+
+test "whatever fails, a deletion and a swap that are retried report the wire once" {
+  set_time_limit(5m)
+  with_server(() => {
+    Grounded { next_obc, next_eps, shared_id, .. } = wire_grounds()
+    (deleter, swapper) = (
+      admin().with_header("idempotency-key", "delete"),
+      admin().with_header("idempotency-key", "to B"),
+    )
+    is_deletion_faulty = each(true, false)
+    if is_deletion_faulty { _ = simulate(() => deleter.delete("/wires/{shared_id}")) }
+    delete_wire(shared_id, deleter)
+    if not is_deletion_faulty { _ = simulate(() => swap_in(next_obc, swapper)) }
+
+    done = swap_in(next_obc, swapper)
+    expect changes_in(done) == taken_out("ground", shared_id, "OBC.J1.1", "EPS.J1.1")
+    expect swap_at(0).body == done.body and cables_in(swap_in(next_eps)).is_empty()
+  })
+}
+
 test "a revision that's deleted as it's swapped in is either installed or gone" {
   with_server(() => {
     (obc, eps) = (install("OBC", ["J1.1 GND passive"]), install("EPS", ["J1.1 GND passive"]))

@@ -20,8 +20,9 @@ import ./wiring { Pin, Wire }
 import ./workshop { Job }
 
 pub fn add_routes(edit router: http.Router<Login>) {
-  // A plan compares every wire with every pin, which is slow on the largest boards.
-  router.with(http.Options { max_body: 500_000, cpu: 5s }, large => {
+  // A plan compares every wire with every pin, which is slow on the largest boards. And the list
+  // has every deleted wire that's waiting, however many there are.
+  router.with(http.Options { max_body: 500_000, cpu: 5s, memory: 1 << 30 }, large => {
     large.query("POST /boards/:id/swaps/preview", preview)
     large.change("POST /boards/:id/swaps", swap_board)
   })

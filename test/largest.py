@@ -97,17 +97,23 @@ def check():
     ]
     _, pins = record(board, revision("A", lambda n: n))
     _, far_pins = record(far_board, revision("A", lambda n: n))
-    for a, b in zip(pins, far_pins):
-        cable = call("POST", "/cables", {"name": long(a)}, 201)["id"]
+    cables = [call("POST", "/cables", {"name": long(a)}, 201)["id"] for a in pins]
+    for cable, a, b in zip(cables, pins, far_pins[::-1]):
+        wire = call("POST", f"/cables/{cable}/wires", {"a_pin_id": a, "b_pin_id": b}, 201)
+        call("DELETE", f"/wires/{wire['id']}", status=204)
+    for cable, a, b in zip(cables, pins, far_pins):
         call("POST", f"/cables/{cable}/wires", {"a_pin_id": a, "b_pin_id": b}, 201)
 
     too_large = revision("X", lambda n: n)
     too_large["connectors"][0]["pins"].append({"number": "0", "signal": "X", "direction": "input"})
     assert call("POST", f"/boards/{board}/revisions", too_large, 400)["code"] == "too_many_pins"
 
-    # Every signal moves to another connector.
+    # Every signal moves to another connector, and every cable has a deleted wire to take out.
     mirrored, pins = record(board, revision("B", lambda n: PINS - 1 - n))
-    assert [job["action"] for job in swap(board, {"revision_id": mirrored})] == ["remake"] * PINS
+    jobs = swap(board, {"revision_id": mirrored})
+    assert [job["action"] for job in jobs] == ["remake"] * PINS
+    for job in jobs:
+        assert [change["to"] is None for change in job["changes"]] == [False, True, True]
     wires = all_wires(board)
     assert [(wire["a"]["id"], wire["b"]["id"]) for wire in wires] == list(zip(pins[::-1], far_pins))
 
