@@ -107,11 +107,58 @@ test "a token is shown once, and isn't sent again for a retry or a list" {
   })
 }
 
-test "no route changes ADMIN_TOKEN" {
+test "the first account has ADMIN_TOKEN alone, and no route changes it" {
   with_server(() => {
-    expect admin().post("/accounts/1/token", "").status() == 201
-    expect admin().delete("/accounts/1/token").status() == 204
-    expect admin().get("/accounts").status() == 200
+    (amani, wanjiru) =
+      (add_member("amani", :subsystem_lead), add_member("wanjiru", :integration_lead))
+    for method in ["POST", "DELETE"] {
+      for lead in [admin(), wanjiru] {
+        refused = lead.call(method, "/accounts/1/token", "")
+        expect is_refused(refused, 409, "admin_account") and refused.contains("in the settings")
+      }
+
+      expect amani.call(method, "/accounts/1/token", "").status() == 403
+      expect admin().get("/accounts").status() == 200
+    }
+
+    expect admin().post("/accounts/2/token", "").status() == 201
+    expect admin().delete("/accounts/2/token").status() == 204
+  })
+}
+
+// Upgrades a database on which the first account was given a token, as was Amani's.
+fn with_old_tokens(scene: fn()) {
+  inserts: List<Sql> = [
+    "update account set token_hash = sha256('an old token of account 1')",
+    """
+      insert into account (name, role, token_hash)
+      values ('amani', 'integration_lead', sha256('an old token of account 2'))
+      """,
+  ]
+  test_db.run(main, database.Migrations.steps[..18], inserts: inserts, scene)
+}
+
+fn signs_in(token: Str) -> Bool {
+  status = with_token("someone", token).get("/boards").status()
+  expect status == 200 or status == 401
+  status == 200
+}
+
+test "a token that was stored for the first account no longer signs in" {
+  with_old_tokens(() => {
+    expect not signs_in("an old token of account 1")
+    expect signs_in(admin_token) and signs_in("an old token of account 2")
+  })
+}
+
+test "a revocation that reuses an idempotency key still ends the account's token" {
+  with_server(() => {
+    _ = add_member("amani", :subsystem_lead)
+    lead = admin().with_header("idempotency-key", "shut amani out")
+    for _ in 0..2 {
+      token = admin().post("/accounts/2/token", "").text_at("token")
+      expect lead.delete("/accounts/2/token").status() == 204 and not signs_in(token)
+    }
   })
 }
 
