@@ -162,6 +162,37 @@ test "a revocation that reuses an idempotency key still ends the account's token
   })
 }
 
+type AccountId = Int where 1 <= it <= 3
+data TokenCall { account_id: AccountId, is_revocation: Bool, has_key: Bool }
+type TokenCalls = List<TokenCall> where it.size <= 8
+
+// This goes by what the replies say, and tries every token that there has ever been.
+test "an account has only the token that it was last given, and none once it's revoked" (
+  calls: TokenCalls,
+) {
+  set_time_limit(120s)
+  with_old_tokens(() => {
+    expect admin().post("/accounts", `{"name":"juma","role":"workshop"}`).int_at("id") == 3
+    var current = Map<Int, Text>.of_pairs([(1, copy admin_token), (2, "an old token of account 2")])
+    var tokens = current.values() + ["an old token of account 1"]
+    for call in calls {
+      path = "/accounts/{call.account_id}/token"
+      lead = if call.has_key { admin().with_header("idempotency-key", path) } else { admin() }
+      reply = if call.is_revocation { lead.delete(path) } else { lead.post(path, "") }
+      match reply.status() {
+        204 => _ = current.swap_remove(call.account_id)
+        201 => {
+          current[call.account_id] = reply.text_at("token")
+          tokens.push(reply.text_at("token"))
+        }
+        else => expect call.account_id == 1 and is_refused(reply, 409, "admin_account")
+      }
+
+      expect Set.of(tokens.filter(token => signs_in(token))) == Set.of(current.values())
+    }
+  })
+}
+
 // ## Boards
 
 test "a lead records a board, and the workshop can only read it" {
