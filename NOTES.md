@@ -16,10 +16,6 @@
   between two subsystems.
 - **Should two boards be swapped together?** A swap is of one board. So if both ends of a wire go from
   3.3 V to 5 V, neither board can carry it over, and the lead has to retire it and record it again.
-- **Should the first account have only `ADMIN_TOKEN`?** Today any integration lead can give it a stored
-  token too, as they can any account, and swap under its name. That token outlasts a change of
-  `ADMIN_TOKEN`. `DELETE /accounts/1/token` ends only that one, and replies 204 though `ADMIN_TOKEN`
-  still works. We could refuse both routes for that account.
 
 ## Rules that must always hold
 1. A pin never holds more than one wire.
@@ -35,6 +31,8 @@
    reported.
 10. No deleted wire is reported twice, or missed by the swap that should report it, even if its
     deletion races a swap.
+11. When revoking an account's token replies 204, nothing signs in as that account until it's given
+    a new one.
 
 ## Other rules
 - A pin with no declared voltage may be wired to any voltage. In a swap, it only matches another
@@ -61,6 +59,6 @@
 - A swap's list never changes afterward, and swaps are never deleted.
 - A revision can't be deleted once it has been installed, except with its board. A board can't be
   deleted while it has wires or once it has been swapped, and a cable can't while it has wires.
-- A new token ends the account's last one. `ADMIN_TOKEN` can only be changed in the settings.
+- A new token ends the account's last one.
 - A request that's still arriving when its token ends gets 401, or 503 if it has taken more than a
   few seconds. One that's already being carried out may finish, and counts as having come first.

@@ -26,7 +26,8 @@ pub type Login { account_id: Int, token_hash: [u8; 32]? }
 fn Login.name(self) -> Text { "{@account_id}" }
 
 // The first migration adds this account, which is an integration lead's.
-const admin = Login { account_id: 1, token_hash: none }
+pub const admin_account_id = 1
+const admin = Login { account_id: admin_account_id, token_hash: none }
 
 data TokenOwner is Row { id: Int, role: Role }
 

@@ -178,5 +178,15 @@ pub Migrations is db.Schema {
         create index deleted_wire_by_b_board on deleted_wire (b_board_id)
         """,
     ).block_rollback(),
+
+    // The first account signs in by ADMIN_TOKEN alone.
+    db.step(
+      "admin_has_no_stored_token",
+      """
+        update account set token_hash = null where id = 1;
+        alter table account
+          add constraint admin_has_no_stored_token check (id <> 1 or token_hash is null)
+        """,
+    ),
   ]
 }

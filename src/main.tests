@@ -455,6 +455,7 @@ test "the database refuses a write that breaks a rule, whoever sends it" {
       ("update pin set signal = 'SDA' where id = 1", "pin_is_final"),
       ("update connector set part = 'Gecko'", "connector_is_final"),
       ("update revision set label = 'C' where id = 1", "revision_is_final"),
+      ("update account set token_hash = sha256('x') where id = 1", "admin_has_no_stored_token"),
     ]
     for (statement, rule) in cases {
       expect refusal_of(statement) is some(refusal) and refusal.contains(rule)
