@@ -1,21 +1,13 @@
 # Notes
 
 ## Open questions
-- **Does a plug still fit a connector that has the same name and part, but more or fewer pins?** We
-  say yes, so a two-way `PicoBlade` that becomes a four-way `PicoBlade` gives `keep`. The size has to
-  be in the part, as in `PicoBlade 4`. We could count the pins too, if revisions always list them all.
-- **Is a wire ambiguous if its own pin hasn't moved?** A board often has several grounds. We say no:
-  if the new revision has a matching pin with the same connector name and pin number, the wire stays
-  there. In every other case with more than one answer, the service asks and doesn't guess. So if a
-  cable's other signals move from J1 to J2, and both have a ground, its ground stays on J1, and it's
-  remade with two plugs. We could ask there too.
-- **How does an ambiguous or homeless wire get resolved?** The spec only says that it's reported. We
-  let the integration lead send the swap again with a pin of their choice for it, or retire it. A
-  chosen pin may carry another signal, as after a renaming, but rule 3 still holds.
-- **May a subsystem lead change another subsystem's records?** We say yes, since most wires run
-  between two subsystems.
-- **Should two boards be swapped together?** A swap is of one board. So if both ends of a wire go from
-  3.3 V to 5 V, neither board can carry it over, and the lead has to retire it and record it again.
+- **Should a repeated revocation end a newer token?** Say an account is revoked, is given a new token,
+  and the revocation is sent again under the same idempotency key. Rule 11 forbids the stored 204,
+  so we revoke the new token too. We could refuse the repeat instead.
+- **Should there be a limit on the deleted wires that wait for a swap?** There's none, and a swap has
+  to fit its whole list in one reply. It took 150,000 with ten-letter names, and 30,000 with the
+  longest. At 200,000 and 40,000 it got a 5xx, though a deleted wire should never block a swap.
+  Only deleting cables or wiring the pins again would then clear them.
 
 ## Rules that must always hold
 1. A pin never holds more than one wire.
@@ -35,6 +27,15 @@
     a new one.
 
 ## Other rules
+- A connector's name and part decide whether a plug fits. Its count of pins doesn't, since leads often
+  record only the pins in use.
+- A wire whose own pin hasn't moved stays there, even if the rest of its cable goes to another
+  connector.
+- The integration lead resolves a wire by a choice or a retirement. A chosen pin may carry another
+  signal, as after a renaming, but rule 3 still holds.
+- Any lead may change any subsystem's records.
+- A swap is of one board. So a wire whose two boards both go from 3.3 V to 5 V has to be retired and
+  recorded again.
 - A pin with no declared voltage may be wired to any voltage. In a swap, it only matches another
   pin with none.
 - Rule 3 also holds when a wire is first recorded. The two ends' signals may differ, as TX and RX do,
