@@ -1,13 +1,7 @@
 # Notes
 
 ## Open questions
-- **Should a repeated revocation end a newer token?** Say an account is revoked, is given a new token,
-  and the revocation is sent again under the same idempotency key. Rule 11 forbids the stored 204,
-  so we revoke the new token too. We could refuse the repeat instead.
-- **Should there be a limit on the deleted wires that wait for a swap?** There's none, and a swap has
-  to fit its whole list in one reply. It took 150,000 with ten-letter names, and 30,000 with the
-  longest. At 200,000 and 40,000 it got a 5xx, though a deleted wire should never block a swap.
-  Only deleting cables or wiring the pins again would then clear them.
+None.
 
 ## Rules that must always hold
 1. A pin never holds more than one wire.
@@ -25,14 +19,21 @@
     deletion races a swap.
 11. When revoking an account's token replies 204, nothing signs in as that account until it's given
     a new one.
+12. No swap splits a plug unless the integration lead named its cable.
+13. No rename changes an end's direction or voltage, or lets a swap break rule 3.
+14. Whenever an end follows a renamed connector, the workshop is told to relabel its cable.
 
 ## Other rules
-- A connector's name and part decide whether a plug fits. Its count of pins doesn't, since leads often
-  record only the pins in use.
-- A wire whose own pin hasn't moved stays there, even if the rest of its cable goes to another
-  connector.
-- The integration lead resolves a wire by a choice or a retirement. A chosen pin may carry another
-  signal, as after a renaming, but rule 3 still holds.
+- A plug fits its connector's successor, if that's the same part. The count of pins doesn't matter,
+  since leads often record only the pins in use.
+- A wire whose own pin hasn't moved stays there, even if the rest of its plug goes to another
+  connector. That splits the plug.
+- An end that gets a pin counts toward a split, even if its wire is unsafe or its other end is stuck.
+  So one end can be reported both for an unsafe choice and as `split_plug`.
+- An end follows a renamed connector if it goes from the old name to the new one, even by a choice.
+  A retired or deleted wire follows none.
+- A signal that isn't renamed keeps its name, even if another is renamed to it.
+- A chosen pin may carry another signal, but rule 3 still holds.
 - Any lead may change any subsystem's records.
 - A swap is of one board. So a wire whose two boards both go from 3.3 V to 5 V has to be retired and
   recorded again.
@@ -51,15 +52,23 @@
   to an earlier revision, but not to the installed one.
 - A choice or a retirement that can't apply refuses the whole swap, with 400. A wire that's named
   twice is retired once.
+- If a swap has several faults, the 400 is for the first of these: retirements, choices,
+  `split_cable_ids`, renames.
+- A rename may be of a connector or a signal that has no wire. One that isn't two strings, `from` and
+  `to`, gets the 400 of any malformed body.
+- A cable in `split_cable_ids` has a wire on the board even if this swap retires it, but not if it's
+  deleted.
 - A swap that was refused is planned afresh if it's sent again, even under the same idempotency key.
 - The workshop's list takes the register as built, so work through the lists in order. A cable whose
   wires are all retired is listed as `remake`, with nothing left in it.
 - A deleted wire frees its pins at once, is in no list of wires, and never blocks a swap or another
   deletion. A swap can't retire it.
+- There's no limit on the deleted wires that wait for a swap. README.md gives the measured ceiling.
 - A board that's deleted and recorded again has new pins, so wiring them undoes no deletion.
 - A swap's list never changes afterward, and swaps are never deleted.
 - A revision can't be deleted once it has been installed, except with its board. A board can't be
   deleted while it has wires or once it has been swapped, and a cable can't while it has wires.
 - A new token ends the account's last one.
+- A repeated revocation ends a newer token too, even under the same idempotency key.
 - A request that's still arriving when its token ends gets 401, or 503 if it has taken more than a
   few seconds. One that's already being carried out may finish, and counts as having come first.
