@@ -1575,9 +1575,12 @@ fn set_of(words: Str) -> Set<Text> { Set.of(words.words().map(word => copy word)
 test "a long history meets every refusal, problem and action" {
   set_time_limit(120s)
 
-  // Random steps are seldom unsafe. So it opens by taking a 3.3 V output to 5 V and to another
-  // output, first by a choice and then by a new wire.
-  var steps: List<Step> = [:swap(1, 2, [(1, 2)], []), :swap(1, 2, [(1, 3)], []), :delete(0)]
+  // A random choice seldom goes ahead beside other wires. So it opens with one, and swaps back.
+  var steps: List<Step> = [:swap(1, 1, [(2, 0)], []), :swap(1, 0, [], [])]
+
+  // Random steps are seldom unsafe. So it then takes a 3.3 V output to 5 V and to another output,
+  // first by a choice and then by a new wire.
+  steps += [:swap(1, 2, [(1, 2)], []), :swap(1, 2, [(1, 3)], []), :delete(0)]
   steps += [:swap(2, 2, [], [1]), :wire(0, 0, 10), :wire(0, 0, 11)]
 
   var rng = random.new(1)

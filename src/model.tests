@@ -37,6 +37,12 @@ pub fn swap(board_id: Int, pins: [Pin], wires: [Wire], choices: [(Int, Int)]) ->
     }
   }
 
+  loose = ends.filter(end => not homes.has(end.id))
+  for key, its_ends in loose.group_by(end => (copy end.connector, kind(end))) {
+    there = pins.filter(pin => (pin.connector, kind(pin)) == key and not homes.values().has(pin))
+    if its_ends is [end] and there is [pin] { homes[end.id] = pin }
+  }
+
   left = pins.filter(pin => not homes.values().has(pin))
   left_by_kind = left.group_by(kind)
   for its_kind, its_ends in ends.filter(end => not homes.has(end.id)).group_by(kind) {

@@ -1,7 +1,8 @@
 // Works out where each wire goes when a board's revision is replaced. Nothing here reads or saves.
 //
 // Each end first proposes a pin, without regard to the order of the wires. It gets that pin unless
-// another end has proposed it too.
+// another end has proposed it too. There are two such rounds. In the first, an end only looks for a
+// match on its own connector, and in the second it looks at all the pins that are left.
 part reattach_rules
 
 import json { Json }
@@ -114,7 +115,9 @@ pub fn plan(swap: Swap) -> Plan {
 
   ends = ends_of(swap.wires)
   free = swap.free_pins(ends)
-  fates = swap.fates(ends, free)
+  early = swap.first_round(ends, free)
+  spare = swap.spare_pins(free, early)
+  fates = swap.second_round(ends, early, spare)
 
   var moves = List<Move>(), unresolved = List<Unresolved>()
   for i, wire in swap.wires {
@@ -153,13 +156,13 @@ pub fn plan(swap: Swap) -> Plan {
         none => moves.push(Move { wire, a, b })
         some(clash) => {
           chosen_end = if swap.choices.has(wire.a.id) { wire.a } else { wire.b }
-          unresolved.push(report(wire, chosen_end, problem_of(clash), free))
+          unresolved.push(report(wire, chosen_end, problem_of(clash), spare))
         }
       }
     }
 
-    if a_fate is :stuck(problem) { unresolved.push(report(wire, wire.a, problem, free)) }
-    if b_fate is :stuck(problem) { unresolved.push(report(wire, wire.b, problem, free)) }
+    if a_fate is :stuck(problem) { unresolved.push(report(wire, wire.a, problem, spare)) }
+    if b_fate is :stuck(problem) { unresolved.push(report(wire, wire.b, problem, spare)) }
   }
 
   if unresolved.is_empty() { :ready(moves) } else { :blocked(unresolved) }
@@ -188,8 +191,25 @@ fn Swap.free_pins(self, ends: [Pin]) -> List<Pin> {
   @pins.filter(pin => not reserved.has(pin.id))
 }
 
-fn Swap.fates(self, ends: [Pin], free: [Pin]) -> List<Fate> {
+// Takes the first three steps. An end that's stuck here still has the fourth.
+fn Swap.first_round(self, ends: [Pin], free: [Pin]) -> List<Fate> {
   proved require ends == @ends() and @are_free(free)
+  claim @are_early(result)
+
+  settle(ends.map(end => @propose(end, free, :own_connector)))
+}
+
+// Returns the pins that the first round leaves.
+fn Swap.spare_pins(self, free: [Pin], early: [Fate]) -> List<Pin> {
+  proved require @are_free(free) and @are_early(early)
+  claim @are_spare(result)
+
+  taken = Set.of(early.filter_map(fate => if fate is :goes_to(pin) { pin.id } else { none }))
+  free.filter(pin => not taken.has(pin.id))
+}
+
+fn Swap.second_round(self, ends: [Pin], early: [Fate], spare: [Pin]) -> List<Fate> {
+  proved require ends == @ends() and @are_early(early) and @are_spare(spare)
   claim result.size == ends.size
   claim every i, fate in result {
     if fate is :goes_to(pin) { @allows(ends[i], pin) }
@@ -205,7 +225,9 @@ fn Swap.fates(self, ends: [Pin], free: [Pin]) -> List<Fate> {
     every i, fate in result { @has_fate(ends[i], fate) }
   }
 
-  settle(ends.map(end => @propose(end, free)))
+  settle(List.filled_by(ends.size, at => {
+    if early[at] is :goes_to(_) { early[at] } else { @propose(ends[at], spare, :anywhere) }
+  }))
 }
 
 // ## One end
@@ -231,24 +253,26 @@ fn Swap.own_pin(self, end: Pin) -> Pin? {
   })
 }
 
-// `free` has the pins that are no end's own.
-fn Swap.propose(self, end: Pin, free: [Pin]) -> Fate {
+type Reach = own_connector | anywhere
+
+// Proposes the end's own pin, or else its only match within reach among the `free` ones.
+fn Swap.propose(self, end: Pin, free: [Pin], reach: Reach) -> Fate {
   claim if result is :goes_to(pin) and free.all(each_pin => @pins.has(each_pin)) {
     @allows(end, pin)
-  }
-
-  claim if @is_well_formed() and @are_free(free) {
-    match result {
-      :goes_to(pin) => @has_first_call(end, pin) or @is_only_candidate(end, pin)
-      :stuck(_) => @has_fate(end, result)
-    }
   }
 
   if @own_pin(end) is some(pin) { return :goes_to(pin) }
   if @choices.has(end.id) { return :stuck(:homeless) }  // The chosen pin doesn't exist.
 
-  at = free.find_where(pin => matches(end, pin)) else return :stuck(:homeless)
-  if free[at + 1..].any(pin => matches(end, pin)) { :stuck(:ambiguous) } else { :goes_to(free[at]) }
+  only_pin(
+    free,
+    pin => matches(end, pin) and (reach is :anywhere or pin.connector == end.connector),
+  )
+}
+
+fn only_pin(pins: [Pin], is_wanted: fn(Pin) -> Bool) -> Fate {
+  at = pins.find_where(is_wanted) else return :stuck(:homeless)
+  if pins[at + 1..].any(is_wanted) { :stuck(:ambiguous) } else { :goes_to(pins[at]) }
 }
 
 // If several ends have proposed one pin, none of them gets it.

@@ -51,7 +51,8 @@ test "two matching pins are ambiguous, unless one is in the wire's old place" {
 
 test "the same number on another connector isn't the wire's old place" {
   grounds = ["J2.1 GND passive", "J1.2 GND passive"]
-  expect outcome(swap_of(["J1.1 GND passive"], grounds)) == ["J1.1 ambiguous J2.1 J1.2"]
+  expect outcome(swap_of(["J1.1 GND passive"], grounds)) == ["J1.2"]
+  expect outcome(swap_of(["J3.1 GND passive"], grounds)) == ["J3.1 ambiguous J2.1 J1.2"]
   expect outcome(swap_of(["J1.1 GND passive"], ["J2.1 GND passive", "J1.1 GND passive"]))
     == ["J1.1"]
 }
@@ -61,6 +62,30 @@ test "two wires never share the one pin that's left" {
   expect outcome(swap_of(grounds, ["J1.5 GND passive"]))
     == ["J1.1 ambiguous J1.5", "J1.2 ambiguous J1.5"]
   expect outcome(swap_of(grounds, ["J1.2 GND passive"])) == ["J1.1 homeless"]
+}
+
+// Every pin is a ground, and each text lists their places.
+fn swap_of_grounds(old_places: Str, new_places: Str) -> Swap {
+  old_pins = old_places.words().map(at => "{at} GND passive")
+  new_pins = new_places.words().map(at => "{at} GND passive")
+  swap_of(old_pins.map(text => text[..]), new_pins.map(text => text[..]))
+}
+
+test "each ground stays on its own connector, however many others are free" {
+  swap = swap_of_grounds("J1.1 J2.1 J3.1 J4.1 J5.1 J6.1", "J7.1 J6.2 J5.3 J4.2 J3.3 J2.2 J1.3")
+  expect outcome(swap) == ["J1.3", "J2.2", "J3.3", "J4.2", "J5.3", "J6.2"]
+}
+
+test "a connector's own ends come first, and others only see the pins that they leave" {
+  expect outcome(swap_of_grounds("J1.1 J2.1", "J2.2")) == ["J1.1 homeless"]
+  expect outcome(swap_of_grounds("J1.1 J2.1", "J2.2 J3.1")) == ["J3.1", "J2.2"]
+  expect outcome(swap_of_grounds("J1.1 J2.1", "J2.2 J3.1 J3.2")) == ["J1.1 ambiguous J3.1 J3.2"]
+}
+
+test "a tie on a connector isn't settled there, or by a pin elsewhere" {
+  expect outcome(swap_of_grounds("J1.1", "J1.2 J1.3 J2.1")) == ["J1.1 ambiguous J1.2 J1.3 J2.1"]
+  expect outcome(swap_of_grounds("J1.1 J1.2", "J1.3 J2.1"))
+    == ["J1.1 ambiguous J1.3 J2.1", "J1.2 ambiguous J1.3 J2.1"]
 }
 
 test "both ends move if both are on the board" {

@@ -1,4 +1,4 @@
-// Where an end should go, in the words of README.md's three steps. Only claims use this, and it
+// Where an end should go, in the words of README.md's four steps. Only claims use this, and it
 // shares no function with the planner, so a slip in one isn't in the other.
 part of reattach
 
@@ -68,26 +68,58 @@ spec fn Swap.is_left(self, pin: Pin) -> Bool {
   @pins.has(pin) and every end in @ends() { not @has_first_call(end, pin) }
 }
 
+spec fn Swap.is_nearby(self, end: Pin, pin: Pin) -> Bool {
+  @is_loose(end) and @is_left(pin) and is_alike(end, pin) and pin.connector == end.connector
+}
+
+spec fn Swap.is_only_nearby(self, end: Pin, pin: Pin) -> Bool {
+  @is_nearby(end, pin) and every other in @pins { other == pin or not @is_nearby(end, other) }
+}
+
+// The third step: it's the only matching pin that's left on the end's connector, and no other loose
+// end from there matches it.
+spec fn Swap.is_plug_match(self, end: Pin, pin: Pin) -> Bool {
+  @is_only_nearby(end, pin) and every rival in @ends() {
+    if @is_loose(rival) and rival.connector == end.connector and is_alike(rival, pin) {
+      rival == end
+    }
+  }
+}
+
+spec fn Swap.is_early_answer(self, end: Pin, pin: Pin) -> Bool {
+  @has_first_call(end, pin) or @is_plug_match(end, pin)
+}
+
+// Whether the first three steps leave this end without a pin.
+spec fn Swap.is_unplaced(self, end: Pin) -> Bool {
+  end.board_id == @board_id and every pin in @pins { not @is_early_answer(end, pin) }
+}
+
+// Whether they leave this pin without an end.
+spec fn Swap.is_spare(self, pin: Pin) -> Bool {
+  @pins.has(pin) and every end in @ends() { not @is_early_answer(end, pin) }
+}
+
 spec fn Swap.is_candidate(self, end: Pin, pin: Pin) -> Bool {
-  @is_loose(end) and @is_left(pin) and is_alike(end, pin)
+  @is_unplaced(end) and @is_spare(pin) and is_alike(end, pin)
 }
 
 spec fn Swap.is_only_candidate(self, end: Pin, pin: Pin) -> Bool {
   @is_candidate(end, pin) and every other in @pins { other == pin or not @is_candidate(end, other) }
 }
 
-// The third step: it's the only matching pin that's left, and no other end needs it.
+// The fourth step: it's the only matching pin that's left anywhere, and no other end needs it.
 spec fn Swap.is_last_match(self, end: Pin, pin: Pin) -> Bool {
   @is_only_candidate(end, pin)
     and every rival in @ends() { rival == end or not @is_candidate(rival, pin) }
 }
 
 spec fn Swap.is_answer(self, end: Pin, pin: Pin) -> Bool {
-  @has_first_call(end, pin) or @is_last_match(end, pin)
+  @is_early_answer(end, pin) or @is_last_match(end, pin)
 }
 
 spec fn Swap.is_homeless(self, end: Pin) -> Bool {
-  @is_loose(end) and every pin in @pins { not @is_candidate(end, pin) }
+  @is_unplaced(end) and every pin in @pins { not @is_candidate(end, pin) }
 }
 
 spec fn Swap.is_ambiguous(self, end: Pin) -> Bool {
@@ -144,10 +176,11 @@ spec fn Swap.is_named_if_stuck(self, end: Pin, unresolved: [Unresolved]) -> Bool
 
 // ## The harms, without the steps
 
-// The end was told where to go, or it stayed, or else every pin that matches it has a wire now.
+// The end was told where to go, or it stayed, or else every pin that matches it has a wire now. If
+// it's still on its own connector, only the pins there count.
 spec fn Swap.had_no_other_pin(self, from: Pin, to: Pin, moves: [Move]) -> Bool {
   @choices.has(from.id) or is_same_place(from, to) or every pin in @pins {
-    if is_alike(from, pin) {
+    if is_alike(from, pin) and (to.connector != from.connector or pin.connector == to.connector) {
       any move in moves { move.a == pin or move.b == pin }
     }
   }
@@ -166,14 +199,32 @@ spec fn Swap.can_stay(self, end: Pin) -> Bool {
 
 // ## What the planner's helpers claim
 
-spec fn Swap.are_free(self, free: [Pin]) -> Bool {
-  has_no_repeats = every i in 0..free.size {
-    every j in 0..i { free[i] != free[j] }
+spec fn has_no_repeats(pins: [Pin]) -> Bool {
+  every i in 0..pins.size {
+    every j in 0..i { pins[i] != pins[j] }
   }
+}
 
+spec fn Swap.are_free(self, free: [Pin]) -> Bool {
   (every pin in free { @pins.has(pin) })
     and if @is_well_formed() {
-      has_no_repeats and every pin in @pins { free.has(pin) == @is_left(pin) }
+      has_no_repeats(free) and every pin in @pins { free.has(pin) == @is_left(pin) }
+    }
+}
+
+spec fn Swap.are_early(self, fates: [Fate]) -> Bool {
+  fates.size == @ends().size and every i, end in @ends() {
+    match fates[i] {
+      :goes_to(pin) => @allows(end, pin) and if @is_well_formed() { @is_early_answer(end, pin) }
+      :stuck(_) => if @is_well_formed() { @is_unplaced(end) }
+    }
+  }
+}
+
+spec fn Swap.are_spare(self, spare: [Pin]) -> Bool {
+  (every pin in spare { @pins.has(pin) })
+    and if @is_well_formed() {
+      has_no_repeats(spare) and every pin in @pins { spare.has(pin) == @is_spare(pin) }
     }
 }
 
