@@ -1,5 +1,5 @@
-// Checks the integration lead's choices and retirements against a board's wires, and makes the swap
-// that they ask for. Nothing here reads or saves.
+// Checks the integration lead's choices, retirements and split cables against a board's wires, and
+// makes the swap that they ask for. Nothing here reads or saves.
 import error
 import ./reattach { Swap }
 import ./wiring { Pin, Wire }
@@ -19,6 +19,17 @@ spec fn can_retire(wire_ids: [Int], on_board: [Wire]) -> Bool {
   every id in wire_ids {
     any wire in on_board { wire.id == id }
   }
+}
+
+spec fn can_split(cable_ids: [Int], on_board: [Wire]) -> Bool {
+  every id in cable_ids {
+    any wire in on_board { wire.cable_id == id }
+  }
+}
+
+// The swap may split these cables, and no others.
+pub spec fn has_split_cables(swap: Swap, cable_ids: [Int]) -> Bool {
+  every id: Int { swap.split_cable_ids.has(id) == cable_ids.has(id) }
 }
 
 spec fn is_wired(pin_id: Int, board_id: Int, kept: [Wire]) -> Bool {
@@ -46,6 +57,7 @@ pub fn apply(
   on_board: [Wire],
   choices: [Choice],
   retired_wire_ids: [Int],
+  split_cable_ids: [Int],
 ) -> (Swap, List<Wire>) {
   spec kept = on_board.filter(wire => not retired_wire_ids.has(wire.id))
 
@@ -61,11 +73,14 @@ pub fn apply(
       and swap.pins == pins
       and has_choices(swap, choices)
       and swap.has_valid_choices()
+      and has_split_cables(swap, split_cable_ids)
   }
 
-  // It fails exactly when a retirement or a choice can't apply.
+  // It fails exactly when a retirement, a choice or a split cable can't apply.
   claim succeeds
-    == (can_retire(retired_wire_ids, on_board) and can_choose(choices, board_id, pins, kept))
+    == (can_retire(retired_wire_ids, on_board)
+      and can_choose(choices, board_id, pins, kept)
+      and can_split(split_cable_ids, on_board))
 
   retired_ids = Set.of(retired_wire_ids)
   error.check(
@@ -76,6 +91,13 @@ pub fn apply(
 
   var swap = Swap { board_id, pins, wires: on_board.filter(wire => not retired_ids.has(wire.id)) }
   add_choices(edit swap, choices)
+
+  swap.split_cable_ids = Set.of(split_cable_ids)
+  error.check(
+    Set.of(on_board.map(wire => wire.cable_id)).has_all(swap.split_cable_ids),
+    "A cable that may be split must have a wire on this board.",
+    "no_such_cable",
+  )
   (swap, on_board.filter(wire => retired_ids.has(wire.id)))
 }
 

@@ -12,7 +12,7 @@ import server/scenarios { Reply, TestClient, anonymous, as_user }
 import server/test_db
 import ./access { Role }
 import ./bench { Bench }
-import ./model
+import ./model { Extras }
 import ./reattach
 import ./samples
 import ./wiring { Pin, Wire }
@@ -629,13 +629,18 @@ test "if a wire is unresolved, the old board stays with all its connections" {
   })
 }
 
-fn decided_body(to: Recorded, choices: [(Int, Int)], retired: [Int]) -> Text {
+fn decided_body(
+  to: Recorded,
+  choices: [(Int, Int)],
+  retired: [Int],
+  extras: Extras = Extras {},
+) -> Text {
   listed = choices.map(((from, onto)) => {
     json.object().put("from_pin_id", from).put("to_pin_id", onto).finish()
   })
 
   body = json.object().put("revision_id", to.id).raw("choices", "[{listed.join(",")}]")
-  body.put("retired_wire_ids", retired).finish()
+  body.put("retired_wire_ids", retired).put("split_cable_ids", extras.split_cable_ids).finish()
 }
 
 fn swap_with(
@@ -781,6 +786,144 @@ test "the database keeps each swap, and only lets an integration lead's change a
     expect installed_on(obc.board_id) == obc.id
     expect refusal_of("update board set subsystem = 'data'") is none
     expect swap_by_hand(1, 1, 2, 1) is none and installed_on(obc.board_id) == b.id
+  })
+}
+
+// ## Plugs
+
+table kind_of(signal: Str) -> Str {
+  "3V3"              => "input 3.3"
+  "5V" or "VIN"      => "input 5"
+  "SDA" or "I2C_SDA" => "bidirectional"
+  "TX"               => "output"
+  else               => "passive"
+}
+
+// Each connector's name is followed by its signals from pin 1, as in "J1 3V3 GND, J2 TX".
+fn pins_in(layout: Str) -> List<Text> {
+  layout.split(',').list().flat_map(connector => {
+    words = connector.words().list()
+    List.filled_by(words.size - 1, i => "{words[0]}.{i + 1} {words[i + 1]} {kind_of(words[i + 1])}")
+  })
+}
+
+fn add_layout(board_id: Int, layout: Str) -> Recorded {
+  pins = pins_in(layout)
+  add_revision(board_id, layout, pins.map(text => text[..]))
+}
+
+const i2c = 1
+const uart = 2
+
+// Returns the computer. The cable I2C has wires 1 to 3 on its J1, and UART has 4 to 6 on its J2.
+fn wire_two_plugs() -> Recorded {
+  obc = add_layout(add_board("OBC"), "J1 3V3 GND SDA, J2 5V GND TX")
+  far = add_layout(add_board("Far"), "J1 NC NC NC, J2 NC NC NC")
+  expect add_cable("I2C") == i2c and add_cable("UART") == uart
+  for (cable, connector) in [(i2c, "J1"), (uart, "J2")] {
+    for n in 1..=3 {
+      expect join(cable, obc.pin("{connector}.{n}"), far.pin("{connector}.{n}")).status() == 201
+    }
+  }
+
+  obc
+}
+
+// As in "UART remake J2.3>J3.1".
+fn brief_job(job: workshop.Job) -> Text {
+  changes =
+    job.changes.map(change => "{short_place(change.from)}>{change.to.map(short_place) else "null"}")
+  (["{job.cable} {job.action.name}"] + changes).join(" ").replace("OBC.", "")
+}
+
+// The wire's id, its problem, its candidates and its near misses, as in "2 ambiguous J1.1 J1.4
+// ~J2.1".
+fn brief_report(end: reattach.Unresolved) -> Text {
+  pins = end.candidates.map(samples.place) + end.near_misses.map(pin => "~{samples.place(pin)}")
+  (["{end.wire_id} {end.problem.name}"] + pins).join(" ")
+}
+
+// Returns a swap's list, its report or the code of its 400. Its preview has to agree, its list has
+// to be saved, and a refusal has to change nothing.
+fn try_swap(
+  to: Recorded,
+  extras: Extras = Extras {},
+  choices: [(Int, Int)] = [],
+  retired: [Int] = [],
+) -> List<Text> {
+  before = (saved_wires(), installed_on(to.board_id), admin().get("/swaps").body)
+  body = decided_body(to, choices, retired, extras)
+  previewed = admin().post("/boards/{to.board_id}/swaps/preview", body)
+  reply = admin().post("/boards/{to.board_id}/swaps", body)
+  if reply.status() == 201 {
+    expect previewed.json_at("is_ready") == "true"
+      and previewed.json_at("cables") == reply.json_at("cables")
+    expect swap_at(0).body == reply.body and installed_on(to.board_id) == to.id
+    return jobs_in(reply).map(brief_job)
+  }
+
+  expect before == (saved_wires(), installed_on(to.board_id), admin().get("/swaps").body)
+  if reply.status() == 400 {
+    expect is_refused(previewed, 400, reply.text_at("code"))
+    return [reply.text_at("code")]
+  }
+
+  expect is_refused(reply, 409, "unresolved") and previewed.json_at("is_ready") == "false"
+  expect previewed.json_at("unresolved") == reply.json_at("unresolved")
+  json.parse(reply.body).at("unresolved").decode<List<reattach.Unresolved>>().map(brief_report)
+}
+
+test "plugs that are shuffled within themselves are repinned" {
+  with_server(() => {
+    next = add_layout(wire_two_plugs().board_id, "J1 GND 3V3 SDA, J2 GND 5V TX")
+    expect try_swap(next) == ["I2C repin J1.1>J1.2 J1.2>J1.1", "UART repin J2.1>J2.2 J2.2>J2.1"]
+  })
+}
+
+test "a ground is never offered the one that another plug has taken" {
+  with_server(() => {
+    obc = wire_two_plugs().board_id
+    expect try_swap(add_layout(obc, "J1 GND 3V3 SDA GND, J2 GND 5V TX"))
+      == ["2 ambiguous J1.1 J1.4"]
+    expect try_swap(add_layout(obc, "J1 3V3 NC SDA, J2 GND 5V TX")) == ["2 homeless"]
+  })
+}
+
+test "a plug is only split if the lead names its cable" {
+  with_server(() => {
+    obc = wire_two_plugs()
+    next = add_layout(obc.board_id, "J1 3V3 GND SDA, J2 5V GND, J3 TX")
+    split: List<Text> = ["4 split_plug J2.1", "5 split_plug J2.2", "6 split_plug J3.1"]
+    expect try_swap(next) == split
+    expect try_swap(next, choices: [(obc.pin("J2.3"), next.pin("J3.1"))]) == split
+    expect try_swap(next, Extras { split_cable_ids: [i2c] }) == split
+
+    named = each(Extras { split_cable_ids: [uart] }, Extras { split_cable_ids: [uart, i2c, uart] })
+    expect try_swap(next, named) == ["I2C keep", "UART remake J2.3>J3.1"]
+  })
+}
+
+test "a retired or deleted wire is no part of its plug" {
+  with_server(() => {
+    next = add_layout(wire_two_plugs().board_id, "J1 3V3 GND SDA, J2 5V GND, J3 TX")
+    var retired = List<Int>()
+    if each(true, false) { retired.push(6) } else { delete_wire(6) }
+    expect try_swap(next, retired: retired) == ["I2C keep", "UART remake J2.3>null Far.J2.3>null"]
+  })
+}
+
+test "a cable that may be split needs a wire on the board, even one that's being retired" {
+  with_server(() => {
+    next = add_layout(wire_two_plugs().board_id, "J1 3V3 GND SDA, J2 5V GND TX, J3 NC")
+    (radio, empty, elsewhere) = (install_grounds("Radio", 2), add_cable("empty"), add_cable("loop"))
+    expect join(elsewhere, radio.pin("J1.1"), radio.pin("J1.2")).status() == 201
+    for id in 1..=3 { delete_wire(id) }
+    for cable in [empty, elsewhere, i2c, 99] {
+      expect try_swap(next, Extras { split_cable_ids: [uart, cable] }) == ["no_such_cable"]
+    }
+
+    _ = try_swap(next, Extras { split_cable_ids: [uart] }, retired: [4, 5, 6])
+    expect cables_in(swap_at(0)) == ["I2C remake", "UART remake"]
   })
 }
 
@@ -1272,6 +1415,9 @@ type Nth = Int where 0 <= it <= 11
 type Choices = List<(Nth, Nth)> where it.size <= 2
 type Nths = List<Nth> where it.size <= 2
 
+// What an `adapt` step adds to a swap.
+data Adapted { split_cables: Nths = [] }
+
 // A wire joins two of the installed pins. A choice is from an installed pin of the board, and a
 // swap may ask to retire any wire in the register. `rewire` joins the pins of a deleted wire again.
 type Step =
@@ -1280,6 +1426,7 @@ type Step =
   | rewire(cable: Few, deleted: Nth, is_reversed: Bool)
   | replace_cable(cable: Few)
   | swap(board: Few, revision: Nth, choices: Choices, retired: Nths)
+  | adapt(board: Few, revision: Nth, choices: Choices, retired: Nths, adapted: Adapted)
 
 type Steps = List<Step> where it.size <= 10
 
@@ -1371,9 +1518,16 @@ fn Register.expect_refusal(edit self, reply: Reply, status: Int, code: Str) {
   @endings.add(code)
 }
 
-fn Register.swap(edit self, board: Few, next: Pinout, choices: [(Int, Int)], retired: [Int]) {
+fn Register.swap(
+  edit self,
+  board: Few,
+  next: Pinout,
+  choices: [(Int, Int)],
+  retired: [Int],
+  extras: Extras,
+) {
   board_id = next.recorded.board_id
-  body = decided_body(next.recorded, choices, retired)
+  body = decided_body(next.recorded, choices, retired, extras)
   previewed = admin().post("/boards/{board_id}/swaps/preview", body)
   reply = admin().post("/boards/{board_id}/swaps", body)
 
@@ -1387,6 +1541,8 @@ fn Register.swap(edit self, board: Few, next: Pinout, choices: [(Int, Int)], ret
     (400, "no_such_wire")
   } else if froms.size < choices.size or tos.size < choices.size or not wired.has_all(froms) {
     (400, "bad_choice")
+  } else if not extras.split_cable_ids.all(id => on_board.any(wire => wire.cable_id == id)) {
+    (400, "no_such_cable")
   } else {
     none
   }
@@ -1396,7 +1552,7 @@ fn Register.swap(edit self, board: Few, next: Pinout, choices: [(Int, Int)], ret
     return @expect_refusal(reply, status, code)
   }
 
-  match model.swap(board_id, next.pins, kept, choices) {
+  match model.swap(board_id, next.pins, kept, choices, extras) {
     :stuck(lines) => {
       @expect_refusal(reply, 409, "unresolved")
       expect stuck_lines(reply) == lines and stuck_lines(previewed) == lines
@@ -1470,9 +1626,14 @@ fn carried(pin: Pin) -> (Text, Text, wiring.Direction, wiring.Volts?) {
   (pin.board, pin.signal, pin.direction, pin.volts)
 }
 
+fn Register.extras_for(self, adapted: Adapted) -> Extras {
+  Extras { split_cable_ids: adapted.split_cables.map(n => @cables[n % @cables.size].0) }
+}
+
 fn Register.apply(edit self, step: Step) {
   before = copy @wires
   var chosen = List<(Int, Int)>(), dropped = List<Int>()  // What this step asks for by name.
+  var extras = Extras {}
   match step {
     :wire(cable, a, b) => {
       pins = @installed.flat_map(pinout => pinout.pins)
@@ -1489,14 +1650,15 @@ fn Register.apply(edit self, step: Step) {
       if is_reversed { @add_wire(cable, gone.b, gone.a) } else { @add_wire(cable, gone.a, gone.b) }
     }
     :replace_cable(cable) => @replace_cable(cable)
-    :swap(board, revision, choices, retired) => {
+    :swap(board, revision, choices, retired) | :adapt(board, revision, choices, retired, _) => {
       next = @pinouts[board][revision % pinouts.size]
       (old_pins, new_pins) = (@installed[board].pins, next.pins)
       chosen = choices.map(
         ((from, to)) => (old_pins[from % old_pins.size].id, new_pins[to % new_pins.size].id)
       )
       dropped = retired.filter_map(n => nth(before, n)?.id)
-      @swap(board, next, chosen, dropped)
+      if step is :adapt(_, _, _, _, adapted) { extras = @extras_for(adapted) }
+      @swap(board, next, chosen, dropped, extras)
     }
   }
 
@@ -1504,7 +1666,7 @@ fn Register.apply(edit self, step: Step) {
   expect wires == @wires
   expect @installed.all(pinout => installed_on(pinout.recorded.board_id) == pinout.recorded.id)
 
-  // NOTES.md's rules 1 to 3 and 5, without the model.
+  // NOTES.md's rules 1 to 3, 5 and 12, without the model.
   ends = wires.flat_map(wire => [wire.a, wire.b])
   expect Set.of(ends.map(end => end.id)).size == ends.size
   expect ends.all(end => @installed.any(pinout => pinout.recorded.id == end.revision_id))
@@ -1513,6 +1675,7 @@ fn Register.apply(edit self, step: Step) {
     expect wire.a.volts is none or wire.b.volts is none or wire.a.volts == wire.b.volts
   }
 
+  var plugs = Map<(Int, Int, Text), Text>()  // Where the first end of each has gone.
   for was in before {
     now = wires.first_where(wire => wire.id == was.id) else {
       expect dropped.has(was.id)
@@ -1521,6 +1684,11 @@ fn Register.apply(edit self, step: Step) {
 
     for (from, to) in [(was.a, now.a), (was.b, now.b)] {
       expect carried(from) == carried(to) or chosen.has((from.id, to.id))
+      plug = (was.cable_id, from.board_id, copy from.connector)
+      if plugs.get_or_insert(plug, to.connector) != to.connector {
+        expect extras.split_cable_ids.has(was.cable_id)
+        @endings.add("split")
+      }
     }
   }
 }
@@ -1569,6 +1737,23 @@ fn random_step_near_deletions(edit rng: random.Rng) -> Step {
   }
 }
 
+fn random_nths(edit rng: random.Rng) -> Nths {
+  Nths.of(List.filled_by(rng.below(3), _ => random_nth(edit rng))) else panic("it has at most 2")
+}
+
+// These put every new wire in one cable, so that its plugs have several ends.
+fn random_step_near_plugs(edit rng: random.Rng) -> Step {
+  match random_step(edit rng) {
+    :wire(_, a, b) => :wire(0, a, b)
+    :swap(board, revision, choices, retired) => {
+      adapted = Adapted { split_cables: random_nths(edit rng) }
+      if rng.below(4) == 0 { return :adapt(board, revision, choices, retired, adapted) }
+      :adapt(board, revision, [], [], adapted)
+    }
+    other => other
+  }
+}
+
 fn set_of(words: Str) -> Set<Text> { Set.of(words.words().map(word => copy word)) }
 
 // Generated histories are short, so this makes sure that every way for a step to end is compared.
@@ -1593,6 +1778,22 @@ test "a long history meets every refusal, problem and action" {
     expect endings.has_all(set_of("keep repin remake"))
     expect endings.has_all(set_of("reported reported_anyway undone in_use thrown_away"))
     expect reattach.Problem.all.all(problem => endings.has("swap {problem.name}"))
+  })
+}
+
+test "a long history meets every way for a plug to go" {
+  set_time_limit(120s)
+
+  // A random split seldom has its cable named. So it opens with one that has, and swaps back.
+  var steps: List<Step> = [:adapt(1, 3, [(1, 3)], [], Adapted { split_cables: [0] })]
+  steps.push(:swap(1, 0, [(3, 1)], []))
+
+  var rng = random.new(1)
+  for _ in 0..200 { steps.push(random_step_near_plugs(edit rng)) }
+  with_server(() => {
+    endings = check_history(steps)
+    expect set_of("no_such_cable split").difference(endings) == Set()
+    expect endings.has("swap split_plug")
   })
 }
 

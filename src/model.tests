@@ -22,8 +22,17 @@ pub fn danger(a: Pin, b: Pin) -> Text? {
   if [a, b].all(pin => pin.direction is :output) { "two_outputs" } else { none }
 }
 
+// What the lead may say besides choices and retirements.
+pub data Extras { split_cable_ids: List<Int> = [] }
+
 // `choices` are of an old pin's id and a new one's, and have to apply.
-pub fn swap(board_id: Int, pins: [Pin], wires: [Wire], choices: [(Int, Int)]) -> Outcome {
+pub fn swap(
+  board_id: Int,
+  pins: [Pin],
+  wires: [Wire],
+  choices: [(Int, Int)],
+  extras: Extras,
+) -> Outcome {
   ends = wires.flat_map(wire => [wire.a, wire.b])
   var homes = Map.of(ends.filter(end => end.board_id != board_id), end => (end.id, end))
   for (from, to) in choices {
@@ -61,6 +70,22 @@ pub fn swap(board_id: Int, pins: [Pin], wires: [Wire], choices: [(Int, Int)]) ->
       if homes.has(end.id) { continue }
       problem = if left_by_kind.has(kind(end)) { "ambiguous" } else { "homeless" }
       stuck.push(report(wire, end, problem, left))
+    }
+  }
+
+  var placed = List<(Wire, Pin, Pin)>(), landed_on = Map<(Int, Text), Set<Text>>()
+  for wire in wires.sorted_by(each_wire => each_wire.id) {
+    for end in [wire.a, wire.b].filter(each_end => each_end.board_id == board_id) {
+      home = homes.get(end.id) else continue
+      placed.push((wire, end, home))
+      landed_on.get_or_insert((wire.cable_id, end.connector), Set()).add(home.connector)
+    }
+  }
+
+  for (wire, end, home) in placed {
+    is_split = landed_on[(wire.cable_id, end.connector)].size > 1
+    if is_split and not extras.split_cable_ids.has(wire.cable_id) {
+      stuck.push(stuck_line(wire.id, end, "split_plug", [home], []))
     }
   }
 

@@ -11,10 +11,11 @@ import ./wiring { Pin, Wire }
 pub data Swap {
   board_id: Int,
   pins: List<Pin>,    // The new revision's.
-  wires: List<Wire>,  // Those that have an end on the board.
+  wires: List<Wire>,  // Those that have an end on the board, in order of id.
 
   // The integration lead's decisions: for the id of an old pin, the new pin that its wire goes to.
   choices: Map<Int, Int> = Map(),
+  split_cable_ids: Set<Int> = Set(),  // The cables whose plugs may be split.
 }
 
 // A wire as it is now, and the pins that its ends go to.
@@ -23,14 +24,14 @@ pub data Move { wire: Wire, a: Pin, b: Pin }
 pub type Plan = ready(List<Move>) | blocked(List<Unresolved>)
 
 // The last two can only come of a choice, since a match keeps an end's direction and voltage.
-pub type Problem = ambiguous | homeless | different_voltages | two_outputs
+pub type Problem = ambiguous | homeless | split_plug | different_voltages | two_outputs
 
 pub data Unresolved is Json {
   wire_id: Int,
   cable: Text,
   problem: Problem,
   from: Pin,               // Where this end is now.
-  candidates: List<Pin>,   // The free pins that match it.
+  candidates: List<Pin>,   // The spare pins that match it, or for a split plug, its new pin.
   near_misses: List<Pin>,  // Those with its signal, but another direction or voltage.
 }
 
@@ -77,7 +78,15 @@ pub fn plan(swap: Swap) -> Plan {
     }
   }
 
-  // It never guesses, and it goes ahead whenever every wire has a safe answer.
+  // Nor is a plug split, unless the lead named its cable.
+  claim if result is :ready(moves) {
+    every move in moves {
+      swap.split_cable_ids.has(move.wire.cable_id) or has_whole_plugs(move, moves, swap.board_id)
+    }
+  }
+
+  // It never guesses, and it goes ahead whenever every wire has a safe answer and no plug blocks
+  // it.
   claim if swap.is_well_formed() and result is :ready(moves) {
     every move in moves {
       swap.is_answer(move.wire.a, move.a) and swap.is_answer(move.wire.b, move.b)
@@ -85,7 +94,11 @@ pub fn plan(swap: Swap) -> Plan {
   }
 
   claim if swap.is_well_formed() {
-    (result is :ready(_)) == every wire in swap.wires { swap.resolves(wire) }
+    (result is :ready(_)) == every wire in swap.wires {
+      swap.resolves(wire)
+        and not swap.is_blocking(wire, wire.a)
+        and not swap.is_blocking(wire, wire.b)
+    }
   }
 
   // Without the steps: a wire is never moved unasked while another pin would have done as well.
@@ -111,6 +124,17 @@ pub fn plan(swap: Swap) -> Plan {
 
   claim if swap.is_well_formed() and result is :blocked(unresolved) {
     every wire in swap.wires { swap.is_reported_if_stuck(wire, unresolved) }
+  }
+
+  // Nor is any placed end of a blocking plug, and those come last.
+  claim if swap.is_well_formed() and result is :blocked(unresolved) {
+    every wire in swap.wires { swap.is_reported_if_split(wire, unresolved) }
+  }
+
+  claim if result is :blocked(unresolved) {
+    every i in 1..unresolved.size {
+      if unresolved[i - 1].problem is :split_plug { unresolved[i].problem is :split_plug }
+    }
   }
 
   ends = ends_of(swap.wires)
@@ -165,6 +189,7 @@ pub fn plan(swap: Swap) -> Plan {
     if b_fate is :stuck(problem) { unresolved.push(report(wire, wire.b, problem, spare)) }
   }
 
+  unresolved.append(swap.split_reports(ends, fates))
   if unresolved.is_empty() { :ready(moves) } else { :blocked(unresolved) }
 }
 
@@ -296,6 +321,43 @@ fn is_contested(proposals: [Fate], at: Size) -> Bool {
   }
 
   false
+}
+
+// ## Split plugs
+
+// An end on the board, and the pin that it gets.
+data Landing { wire: Wire, from: Pin, to: Pin }
+
+// A plug is the ends that one cable has on one old connector.
+fn Landing.parts_from(self, other: Landing) -> Bool {
+  @wire.cable_id == other.wire.cable_id
+    and @from.connector == other.from.connector
+    and @to.connector != other.to.connector
+}
+
+// Returns the placed ends of the cables that may not be split.
+fn Swap.landings(self, ends: [Pin], fates: [Fate]) -> List<Landing> {
+  var landings = List<Landing>()
+  for at, from in ends {
+    wire = @wires[at / 2]
+    if from.board_id != @board_id or @split_cable_ids.has(wire.cable_id) { continue }
+    if fates[at] is :goes_to(to) { landings.push(Landing { wire, from, to }) }
+  }
+
+  landings
+}
+
+// Reports each placed end of a plug that blocks the swap, in the order of `ends`.
+fn Swap.split_reports(self, ends: [Pin], fates: [Fate]) -> List<Unresolved> {
+  landings = @landings(ends, fates)
+  landings.filter(one => landings.any(other => one.parts_from(other))).map(split => Unresolved {
+    wire_id: split.wire.id,
+    cable: split.wire.cable,
+    problem: :split_plug,
+    from: split.from,
+    candidates: [split.to],
+    near_misses: [],
+  })
 }
 
 // ## The report

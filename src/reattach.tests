@@ -29,7 +29,7 @@ test "wires follow their signals to shuffled pins" {
     ["J1.1 SDA bidirectional 3.3", "J1.2 SCL input 3.3", "J1.3 GND passive"],
     ["J1.1 SCL input 3.3", "J1.2 SDA bidirectional 3.3", "J1.3 EN input", "J2.1 GND passive"],
   )
-  expect outcome(swap) == ["J1.2", "J1.1", "J2.1"]
+  expect outcome(swap.splitting([1])) == ["J1.2", "J1.1", "J2.1"]
 }
 
 test "a pin with another signal, direction or voltage isn't a home, even in the same place" {
@@ -144,6 +144,50 @@ test "a choice of a pin that doesn't exist isn't replaced by a match" {
   expect outcome(swap.choosing([(0, 999)])) == ["J1.1 homeless J1.1"]  // The match is only offered.
 }
 
+// ## Split plugs
+
+fn Swap.splitting(self, cable_ids: [Int]) -> Swap {
+  Swap { ..self, split_cable_ids: Set.of(cable_ids) }
+}
+
+test "a split plug blocks the swap, even by a choice, unless its own cable is named" {
+  swap = each(
+    swap_of_grounds("J1.1 J1.2", "J1.1 J2.1"),
+    swap_of_grounds("J1.1 J1.2", "J1.1 J2.1 J1.2").choosing([(1, 101)]),
+  )
+  expect outcome(swap) == ["J1.1 split_plug J1.1", "J1.2 split_plug J2.1"]
+  expect outcome(swap.splitting([2])) == outcome(swap)
+  expect outcome(swap.splitting([1])) == ["J1.1", "J2.1"]
+}
+
+test "a plug is one cable's ends on one connector of this board" {
+  var two_cables = swap_of_grounds("J1.1 J1.2", "J1.1 J2.1")
+  two_cables.wires[1].cable_id = 2
+  expect outcome(two_cables) == ["J1.1", "J2.1"]
+
+  // Two plugs may become one, and the far ends are on another board's J9.
+  expect outcome(swap_of_grounds("J1.1 J9.1", "J1.1 J1.2")) == ["J1.1", "J1.2"]
+}
+
+test "an end with no pin doesn't split its plug, and is reported before those that do" {
+  old_pins: List<Str> = ["J1.1 TX output", "J1.2 RX input", "J1.3 EN input"]
+  expect outcome(swap_of(old_pins, ["J2.1 TX output", "J2.2 RX input"])) == ["J1.3 homeless"]
+  expect outcome(swap_of(old_pins, ["J2.1 TX output", "J3.1 RX input"]))
+    == ["J1.3 homeless", "J1.1 split_plug J2.1", "J1.2 split_plug J3.1"]
+}
+
+test "one wire's two ends can split a plug, even if the wire is unsafe too" {
+  swap = Swap {
+    ..swap_of([], ["J1.1 RX input", "J2.1 TX output", "J1.2 RX output"]),
+    wires: [wire(1, pin("J1.2 TX output", id: 2), pin("J1.1 RX input", id: 1))],
+  }
+
+  expect outcome(swap) == ["J1.2 split_plug J2.1", "J1.1 split_plug J1.1"]
+  expect plan(swap) is :blocked([_, receiver]) and receiver.near_misses.is_empty()
+  expect outcome(swap.choosing([(1, 102)]))
+    == ["J1.1 two_outputs J1.1", "J1.2 split_plug J2.1", "J1.1 split_plug J1.2"]
+}
+
 // ## A plain model
 // The claims could misread README.md. This reads it a second time, and counts pins by their kinds.
 
@@ -221,7 +265,7 @@ test "every small swap agrees with the model, with no choice or any one" {
 }
 
 // ## Larger swaps
-// These have two connectors, either end or both on the board, and several choices.
+// These have two connectors, two cables, either end or both on the board, and several choices.
 
 const contacts: List<Str> = ["J1.1", "J1.2", "J1.3", "J2.1", "J2.2", "J2.3"]
 
@@ -264,7 +308,7 @@ fn random_swap(edit rng: random.Rng) -> Swap {
       else => (near, old_pins.pop() else break)
     }
 
-    if model.danger(a, b) is none { wires.push(wire(near.id, a, b)) }
+    if model.danger(a, b) is none { wires.push(wire(wires.size, a, b, rng.below(2))) }
   }
 
   var choices = Map<Int, Int>()
@@ -275,7 +319,7 @@ fn random_swap(edit rng: random.Rng) -> Swap {
     }
   }
 
-  Swap { board_id: 1, pins, wires, choices }
+  Swap { board_id: 1, pins, wires, choices }.splitting([0, 1].filter(_ => rng.below(3) == 0))
 }
 
 fn as_modeled(planned: Plan) -> model.Outcome {
@@ -293,7 +337,8 @@ test "larger swaps agree with the second model, and end in every way" {
     swap = random_swap(edit rng)
     planned = plan(swap)
     choices = swap.choices.map((from, to) => (from, to))
-    expect as_modeled(planned) == model.swap(1, swap.pins, swap.wires, choices)
+    extras = model.Extras { split_cable_ids: swap.split_cable_ids.keys() }
+    expect as_modeled(planned) == model.swap(1, swap.pins, swap.wires, choices, extras)
     endings.increment(if planned is :blocked([end, ..]) { end.problem.name } else { "ready" })
   }
 

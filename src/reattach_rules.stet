@@ -127,6 +127,38 @@ spec fn Swap.is_ambiguous(self, end: Pin) -> Bool {
     and every pin in @pins { not @is_last_match(end, pin) }
 }
 
+// ## One plug
+
+// Whether this end of the wire gets a pin, and another end of its plug gets one on another
+// connector.
+spec fn Swap.is_split(self, wire: Wire, end: Pin) -> Bool {
+  end.board_id == @board_id and any mate in @wires {
+    mate.cable_id == wire.cable_id and (@are_parted(end, mate.a) or @are_parted(end, mate.b))
+  }
+}
+
+spec fn Swap.are_parted(self, end: Pin, other: Pin) -> Bool {
+  other.board_id == end.board_id and other.connector == end.connector and any pin: Pin {
+    any other_pin: Pin {
+      @is_answer(end, pin) and @is_answer(other, other_pin) and pin.connector != other_pin.connector
+    }
+  }
+}
+
+spec fn Swap.is_blocking(self, wire: Wire, end: Pin) -> Bool {
+  @is_split(wire, end) and not @split_cable_ids.has(wire.cable_id)
+}
+
+spec fn Swap.is_reported_if_split(self, wire: Wire, unresolved: [Unresolved]) -> Bool {
+  @is_named_if_split(wire, wire.a, unresolved) and @is_named_if_split(wire, wire.b, unresolved)
+}
+
+spec fn Swap.is_named_if_split(self, wire: Wire, end: Pin, unresolved: [Unresolved]) -> Bool {
+  if @is_blocking(wire, end) {
+    any reason in unresolved { reason.from == end and reason.problem == :split_plug }
+  }
+}
+
 // ## One wire
 
 // Whether both ends have an answer, and a wire may join those.
@@ -158,6 +190,10 @@ spec fn Swap.is_true_of(self, reason: Unresolved, wire: Wire) -> Bool {
   names_it and (reason.from == wire.a or reason.from == wire.b) and match reason.problem {
     :homeless => @is_homeless(reason.from)
     :ambiguous => @is_ambiguous(reason.from)
+    :split_plug => @is_blocking(wire, reason.from)
+      and reason.candidates is [pin]
+      and @is_answer(reason.from, pin)
+      and reason.near_misses.is_empty()
     :different_voltages | :two_outputs => @would_clash(wire, reason.problem)
   }
 }
@@ -175,6 +211,26 @@ spec fn Swap.is_named_if_stuck(self, end: Pin, unresolved: [Unresolved]) -> Bool
 }
 
 // ## The harms, without the steps
+
+// Each end of this wire still shares a connector with all those of its cable that it shared one
+// with.
+pub spec fn has_whole_plugs(move: Move, moves: [Move], board_id: Int) -> Bool {
+  every mate in moves {
+    if mate.wire.cable_id == move.wire.cable_id {
+      stays_with(move.wire.a, move.a, mate, board_id)
+        and stays_with(move.wire.b, move.b, mate, board_id)
+    }
+  }
+}
+
+spec fn stays_with(from: Pin, to: Pin, mate: Move, board_id: Int) -> Bool {
+  (if were_together(from, mate.wire.a, board_id) { mate.a.connector == to.connector })
+    and if were_together(from, mate.wire.b, board_id) { mate.b.connector == to.connector }
+}
+
+spec fn were_together(one: Pin, other: Pin, board_id: Int) -> Bool {
+  one.board_id == board_id and other.board_id == board_id and one.connector == other.connector
+}
 
 // The end was told where to go, or it stayed, or else every pin that matches it has a wire now. If
 // it's still on its own connector, only the pins there count.
@@ -233,7 +289,7 @@ spec fn Swap.has_fate(self, end: Pin, fate: Fate) -> Bool {
     :goes_to(pin) => @is_answer(end, pin)
     :stuck(:homeless) => @is_homeless(end)
     :stuck(:ambiguous) => @is_ambiguous(end)
-    :stuck(:different_voltages | :two_outputs) => false
+    :stuck(:split_plug | :different_voltages | :two_outputs) => false
   }
 }
 

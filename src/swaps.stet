@@ -37,10 +37,11 @@ data NewSwap is Json {
   revision_id: Id<Revisions>,
   choices: List<Choice> = [],
   retired_wire_ids: List<Int> = [],  // Wires that the new revision has no use for.
+  split_cable_ids: List<Int> = [],   // Cables whose plugs may go to several connectors.
 }
 
 // These were made from the wires that were read for this board, the pins that were read for the
-// revision that was asked for, and the lead's own choices and retirements.
+// revision that was asked for, and the lead's own decisions.
 spec fn was_planned(board: Board, new: NewSwap, plan: Plan, retired: [Wire]) -> Bool {
   any wires.of_board(_, board_id) returned on_board {
     any wires.pins_of_revision(_, revision_id) returned pins {
@@ -52,6 +53,7 @@ spec fn was_planned(board: Board, new: NewSwap, plan: Plan, retired: [Wire]) -> 
           and swap.wires == on_board.filter(wire => not new.retired_wire_ids.has(wire.id))
           and retired == on_board.filter(wire => new.retired_wire_ids.has(wire.id))
           and decisions.has_choices(swap, new.choices)
+          and decisions.has_split_cables(swap, new.split_cable_ids)
           and planned == plan
       }
     }
@@ -86,10 +88,19 @@ spec fn keeps_wires(board: Board, new: NewSwap, moves: [Move], retired: [Wire]) 
   }
 }
 
+// Rule 12, without the planner.
+spec fn keeps_plugs(board: Board, new: NewSwap, moves: [Move]) -> Bool {
+  every move in moves {
+    new.split_cable_ids.has(move.wire.cable_id)
+      or reattach.has_whole_plugs(move, moves, board.id.value)
+  }
+}
+
 // Returns the plan for the board's wires, apart from the retired ones, and then those.
 fn plan_swap(edit tx: Tx, board: Board, new: NewSwap) -> (Plan, List<Wire>) {
   claim if succeeds { was_planned(board, new, result.0, result.1) }
   claim if succeeds and result.0 is :ready(moves) { keeps_wires(board, new, moves, result.1) }
+  claim if succeeds and result.0 is :ready(moves) { keeps_plugs(board, new, moves) }
 
   // Several of the planner's claims need this. It's about what a query returns, so no proof sees
   // it.
@@ -103,8 +114,9 @@ fn plan_swap(edit tx: Tx, board: Board, new: NewSwap) -> (Plan, List<Wire>) {
 
   on_board = wires.of_board(edit tx, board.id.value)
   pins = wires.pins_of_revision(edit tx, new.revision_id.value)
-  (swap, retired) =
-    decisions.apply(board.id.value, pins, on_board, new.choices, new.retired_wire_ids)
+  (swap, retired) = decisions.apply(
+    board.id.value, pins, on_board, new.choices, new.retired_wire_ids, new.split_cable_ids,
+  )
   plan = reattach.plan(swap)
   proof if plan is :ready(moves) {
     prove every move in moves {
@@ -204,6 +216,7 @@ fn swap_board(lead: IntegrationLead, edit tx: Tx, id: Id<Boards>, new: NewSwap) 
   claim never uses db.Db.write except [install]
 
   claim before install(_, _, board, _, moves, retired) { keeps_wires(board, new, moves, retired) }
+  claim before install(_, _, board, _, moves, _) { keeps_plugs(board, new, moves) }
 
   // It says that it has swapped just when it has, and only refuses with the planner's report.
   claim if succeeds {
