@@ -14,7 +14,8 @@ import ./access { Role }
 import ./bench { Bench }
 import ./model { Extras }
 import ./reattach
-import ./samples
+import ./renames { Rename }
+import ./samples { renames_in }
 import ./wiring { Pin, Wire }
 import ./workshop
 
@@ -640,7 +641,11 @@ fn decided_body(
   })
 
   body = json.object().put("revision_id", to.id).raw("choices", "[{listed.join(",")}]")
-  body.put("retired_wire_ids", retired).put("split_cable_ids", extras.split_cable_ids).finish()
+  body
+    .put("retired_wire_ids", retired)
+    .put("split_cable_ids", extras.split_cable_ids)
+    .put("renamed_signals", extras.signals)
+    .finish()
 }
 
 fn swap_with(
@@ -924,6 +929,63 @@ test "a cable that may be split needs a wire on the board, even one that's being
 
     _ = try_swap(next, Extras { split_cable_ids: [uart] }, retired: [4, 5, 6])
     expect cables_in(swap_at(0)) == ["I2C remake", "UART remake"]
+  })
+}
+
+// ## Renames
+
+fn renaming(signals: Str = "") -> Extras { Extras { signals: renames_in(signals) } }
+
+test "a wire follows its renamed signal, in that swap alone" {
+  with_server(() => {
+    obc = wire_two_plugs()
+    next = add_layout(obc.board_id, "J1 3V3 I2C_SDA GND, J2 5V GND TX")
+    expect try_swap(next) == ["3 homeless"]
+    expect try_swap(next, renaming(signals: "SDA>I2C_SDA"))
+      == ["I2C repin J1.2>J1.3 J1.3>J1.2", "UART keep"]
+
+    expect try_swap(obc, renaming(signals: "I2C_SDA>SDA"))
+      == ["I2C repin J1.3>J1.2 J1.2>J1.3", "UART keep"]
+    expect try_swap(next) == ["3 homeless"]
+  })
+}
+
+test "a rename can't take a wire to another voltage" {
+  with_server(() => {
+    next = add_layout(wire_two_plugs().board_id, "J1 VIN GND SDA, J2 5V GND TX")
+    expect try_swap(next, renaming(signals: "3V3>VIN")) == ["1 homeless ~J1.1"]
+  })
+}
+
+test "a signal rename that can't apply is refused" {
+  with_server(() => {
+    next = add_layout(wire_two_plugs().board_id, "J1 3V3 GND SDA, J2 5V GND TX, J3 NC")
+
+    // Only the far board has an NC now.
+    for bad in [
+      "sda>NC",
+      "NC>GND",
+      "SDA>SCL",
+      "SDA>SDA",
+      "SDA>NC SDA>TX",
+      "SDA>NC SDA>NC",
+      ">NC",
+      "SDA>",
+      "SDA>\u{0}",
+    ] {
+      expect try_swap(next, renaming(signals: bad)) == ["bad_rename"]
+    }
+  })
+}
+
+test "a signal can be renamed though it has no wire, or its name would now be refused" {
+  with_server(() => {
+    (obc, eps) = (install("OBC", ["J1.1 GND passive"]), install("EPS", ["J1.1 SDA passive"]))
+    expect refusal_of("insert into pin values (99, 1, '2', 'SDA' || chr(8203), 'passive')") is none
+    expect join(add_cable("bus"), 99, eps.pin("J1.1")).status() == 201
+
+    next = add_revision(obc.board_id, "B", ["J1.2 SDA passive"])
+    expect try_swap(next, renaming(signals: "GND>SDA SDA\u{200b}>SDA")) == ["bus keep"]
   })
 }
 
@@ -1415,8 +1477,8 @@ type Nth = Int where 0 <= it <= 11
 type Choices = List<(Nth, Nth)> where it.size <= 2
 type Nths = List<Nth> where it.size <= 2
 
-// What an `adapt` step adds to a swap.
-data Adapted { split_cables: Nths = [] }
+// What an `adapt` step adds to a swap. A rename is from one of the pinouts' names to another.
+data Adapted { split_cables: Nths = [], signals: Choices = [] }
 
 // A wire joins two of the installed pins. A choice is from an installed pin of the board, and a
 // swap may ask to retire any wire in the register. `rewire` joins the pins of a deleted wire again.
@@ -1442,7 +1504,15 @@ const pinouts: List<(Str, List<Str>)> = [
   ),
   ("PicoBlade", ["J1.0 GND passive", "J1.1 GND passive", "J1.2 IO input 5", "J2.2 IO output 3.3"]),
   ("Gecko", ["J1.0 IO output 3.3", "J1.1 IO input 3.3", "J1.2 GND passive", "J2.0 IO input"]),
+
+  // Only an `adapt` step goes to these, which have other names.
+  (
+    "PicoBlade",
+    ["J1.0 IO output 3.3", "J1.1 IO input 3.3", "J1.2 RTN passive", "J2.0 RTN passive"],
+  ),
 ]
+
+const plain_pinouts = 4
 
 // A revision, with its pins as the test wrote them. Only their ids come from the server.
 data Pinout { recorded: Recorded, pins: List<Pin> }
@@ -1543,6 +1613,8 @@ fn Register.swap(
     (400, "bad_choice")
   } else if not extras.split_cable_ids.all(id => on_board.any(wire => wire.cable_id == id)) {
     (400, "no_such_cable")
+  } else if not model.can_rename(extras, @installed[board].pins, next.pins) {
+    (400, "bad_rename")
   } else {
     none
   }
@@ -1627,7 +1699,14 @@ fn carried(pin: Pin) -> (Text, Text, wiring.Direction, wiring.Volts?) {
 }
 
 fn Register.extras_for(self, adapted: Adapted) -> Extras {
-  Extras { split_cable_ids: adapted.split_cables.map(n => @cables[n % @cables.size].0) }
+  Extras {
+    split_cable_ids: adapted.split_cables.map(n => @cables[n % @cables.size].0),
+    signals: renames_among(["IO", "GND", "RTN"], adapted.signals),
+  }
+}
+
+fn renames_among(names: [Str], picks: Choices) -> List<Rename> {
+  picks.map(((from, to)) => Rename { from: names[from % names.size], to: names[to % names.size] })
 }
 
 fn Register.apply(edit self, step: Step) {
@@ -1651,7 +1730,8 @@ fn Register.apply(edit self, step: Step) {
     }
     :replace_cable(cable) => @replace_cable(cable)
     :swap(board, revision, choices, retired) | :adapt(board, revision, choices, retired, _) => {
-      next = @pinouts[board][revision % pinouts.size]
+      count = if step is :swap(_, _, _, _) { plain_pinouts } else { pinouts.size }
+      next = @pinouts[board][revision % count]
       (old_pins, new_pins) = (@installed[board].pins, next.pins)
       chosen = choices.map(
         ((from, to)) => (old_pins[from % old_pins.size].id, new_pins[to % new_pins.size].id)
@@ -1666,7 +1746,7 @@ fn Register.apply(edit self, step: Step) {
   expect wires == @wires
   expect @installed.all(pinout => installed_on(pinout.recorded.board_id) == pinout.recorded.id)
 
-  // NOTES.md's rules 1 to 3, 5 and 12, without the model.
+  // NOTES.md's rules 1 to 3, 5, 12 and 13, without the model.
   ends = wires.flat_map(wire => [wire.a, wire.b])
   expect Set.of(ends.map(end => end.id)).size == ends.size
   expect ends.all(end => @installed.any(pinout => pinout.recorded.id == end.revision_id))
@@ -1683,7 +1763,10 @@ fn Register.apply(edit self, step: Step) {
     }
 
     for (from, to) in [(was.a, now.a), (was.b, now.b)] {
-      expect carried(from) == carried(to) or chosen.has((from.id, to.id))
+      wanted = if from.id == to.id { from } else { extras.translated(from) }
+      expect carried(wanted) == carried(to) or chosen.has((from.id, to.id))
+      if wanted != from { @endings.add("renamed_signal") }
+
       plug = (was.cable_id, from.board_id, copy from.connector)
       if plugs.get_or_insert(plug, to.connector) != to.connector {
         expect extras.split_cable_ids.has(was.cable_id)
@@ -1737,8 +1820,14 @@ fn random_step_near_deletions(edit rng: random.Rng) -> Step {
   }
 }
 
-fn random_nths(edit rng: random.Rng) -> Nths {
-  Nths.of(List.filled_by(rng.below(3), _ => random_nth(edit rng))) else panic("it has at most 2")
+fn random_adapted(edit rng: random.Rng) -> Adapted {
+  var adapted = Adapted {}
+  if rng.below(3) == 0 { adapted.split_cables = [random_nth(edit rng)] }
+  if rng.below(4) == 0 {
+    adapted.signals = [(random_nth(edit rng), random_nth(edit rng))]
+  }
+
+  adapted
 }
 
 // These put every new wire in one cable, so that its plugs have several ends.
@@ -1746,7 +1835,7 @@ fn random_step_near_plugs(edit rng: random.Rng) -> Step {
   match random_step(edit rng) {
     :wire(_, a, b) => :wire(0, a, b)
     :swap(board, revision, choices, retired) => {
-      adapted = Adapted { split_cables: random_nths(edit rng) }
+      adapted = random_adapted(edit rng)
       if rng.below(4) == 0 { return :adapt(board, revision, choices, retired, adapted) }
       :adapt(board, revision, [], [], adapted)
     }
@@ -1788,11 +1877,14 @@ test "a long history meets every way for a plug to go" {
   var steps: List<Step> = [:adapt(1, 3, [(1, 3)], [], Adapted { split_cables: [0] })]
   steps.push(:swap(1, 0, [(3, 1)], []))
 
+  // Then GND becomes RTN.
+  steps.push(:adapt(1, 4, [], [], Adapted { signals: [(1, 2)] }))
+
   var rng = random.new(1)
   for _ in 0..200 { steps.push(random_step_near_plugs(edit rng)) }
   with_server(() => {
     endings = check_history(steps)
-    expect set_of("no_such_cable split").difference(endings) == Set()
+    expect set_of("no_such_cable split bad_rename renamed_signal").difference(endings) == Set()
     expect endings.has("swap split_plug")
   })
 }

@@ -1,5 +1,6 @@
 // A slow, plain version of README.md's "How a swap decides", for tests to compare with. It calls
 // none of the program's functions, and sorts pins into kinds where the planner searches for them.
+import ./renames { Rename }
 import ./wiring { Pin, Wire }
 
 // The wires as they end up, or else a line for each end that's stuck.
@@ -23,7 +24,22 @@ pub fn danger(a: Pin, b: Pin) -> Text? {
 }
 
 // What the lead may say besides choices and retirements.
-pub data Extras { split_cable_ids: List<Int> = [] }
+pub data Extras { split_cable_ids: List<Int> = [], signals: List<Rename> = [] }
+
+pub fn can_rename(extras: Extras, old_pins: [Pin], new_pins: [Pin]) -> Bool {
+  extras.signals.all(rename => {
+    rename.from != rename.to
+      and old_pins.any(pin => pin.signal == rename.from)
+      and new_pins.any(pin => pin.signal == rename.to)
+      and extras.signals.count(other => other.from == rename.from) == 1
+  })
+}
+
+// An end on the board, with its signal as the new revision calls it.
+pub fn Extras.translated(self, end: Pin) -> Pin {
+  new_names = Map.of(@signals, rename => (rename.from, rename.to))
+  Pin { ..end, signal: new_names.get(end.signal) else end.signal }
+}
 
 // `choices` are of an old pin's id and a new one's, and have to apply.
 pub fn swap(
@@ -33,7 +49,10 @@ pub fn swap(
   choices: [(Int, Int)],
   extras: Extras,
 ) -> Outcome {
-  ends = wires.flat_map(wire => [wire.a, wire.b])
+  ends = wires.flat_map(wire => [wire.a, wire.b]).map(end => {
+    if end.board_id == board_id { extras.translated(end) } else { end }
+  })
+
   var homes = Map.of(ends.filter(end => end.board_id != board_id), end => (end.id, end))
   for (from, to) in choices {
     homes[from] = pins.first_where(pin => pin.id == to) else panic("that pin is in the revision")
@@ -63,10 +82,12 @@ pub fn swap(
     if homes.get(wire.a.id) is some(a) and homes.get(wire.b.id) is some(b) {
       carried.push(Wire { ..wire, a, b })
       chosen = if choices.any(((from, _)) => from == wire.a.id) { wire.a } else { wire.b }
-      if danger(a, b) is some(problem) { stuck.push(report(wire, chosen, problem, left)) }
+      if danger(a, b) is some(problem) {
+        stuck.push(report(wire, extras.translated(chosen), problem, left))
+      }
     }
 
-    for end in [wire.a, wire.b] {
+    for end in [wire.a, wire.b].map(each_end => extras.translated(each_end)) {
       if homes.has(end.id) { continue }
       problem = if left_by_kind.has(kind(end)) { "ambiguous" } else { "homeless" }
       stuck.push(report(wire, end, problem, left))

@@ -6,6 +6,7 @@
 part reattach_rules
 
 import json { Json }
+import ./renames { Renames }
 import ./wiring { Pin, Wire }
 
 pub data Swap {
@@ -16,6 +17,7 @@ pub data Swap {
   // The integration lead's decisions: for the id of an old pin, the new pin that its wire goes to.
   choices: Map<Int, Int> = Map(),
   split_cable_ids: Set<Int> = Set(),  // The cables whose plugs may be split.
+  renames: Renames = Renames.empty(),
 }
 
 // A wire as it is now, and the pins that its ends go to.
@@ -40,12 +42,14 @@ spec fn Swap.allows(self, from: Pin, to: Pin) -> Bool {
   if from.board_id != @board_id { return to == from }
   @pins.has(to) and match @choices.get(from.id) {
     some(chosen) => to.id == chosen
-    none => is_alike(from, to)
+    none => @is_alike(from, to)
   }
 }
 
-spec fn is_alike(from: Pin, to: Pin) -> Bool {
-  to.signal == from.signal and to.direction == from.direction and to.volts == from.volts
+spec fn Swap.is_alike(self, from: Pin, to: Pin) -> Bool {
+  to.signal == @renames.signal_of(from)
+    and to.direction == from.direction
+    and to.volts == from.volts
 }
 
 spec fn share_a_pin(one: Move, other: Move) -> Bool {
@@ -180,13 +184,13 @@ pub fn plan(swap: Swap) -> Plan {
         none => moves.push(Move { wire, a, b })
         some(clash) => {
           chosen_end = if swap.choices.has(wire.a.id) { wire.a } else { wire.b }
-          unresolved.push(report(wire, chosen_end, problem_of(clash), spare))
+          unresolved.push(swap.report(wire, chosen_end, problem_of(clash), spare))
         }
       }
     }
 
-    if a_fate is :stuck(problem) { unresolved.push(report(wire, wire.a, problem, spare)) }
-    if b_fate is :stuck(problem) { unresolved.push(report(wire, wire.b, problem, spare)) }
+    if a_fate is :stuck(problem) { unresolved.push(swap.report(wire, wire.a, problem, spare)) }
+    if b_fate is :stuck(problem) { unresolved.push(swap.report(wire, wire.b, problem, spare)) }
   }
 
   unresolved.append(swap.split_reports(ends, fates))
@@ -259,8 +263,9 @@ fn Swap.second_round(self, ends: [Pin], early: [Fate], spare: [Pin]) -> List<Fat
 
 type Fate = goes_to(Pin) | stuck(Problem)
 
-fn matches(end: Pin, pin: Pin) -> Bool {
-  pin.direction == end.direction and pin.volts == end.volts and pin.signal == end.signal
+// `signal` is the end's after any rename, which is too slow to look up for every pin.
+fn matches(end: Pin, signal: Str, pin: Pin) -> Bool {
+  pin.direction == end.direction and pin.volts == end.volts and pin.signal == signal
 }
 
 // Returns the pin that this end has first call on. An end on another board stays where it is. So
@@ -270,10 +275,12 @@ fn Swap.own_pin(self, end: Pin) -> Pin? {
 
   if end.board_id != @board_id { return end }
   if @choices.get(end.id) is some(chosen) { return @pins.first_where(pin => pin.id == chosen) }
+
+  signal = @renames.signal_of(end)
   @pins.first_where(pin => {
     pin.number == end.number
       and pin.connector == end.connector
-      and matches(end, pin)
+      and matches(end, signal, pin)
       and not @choices.any((_, chosen) => chosen == pin.id)
   })
 }
@@ -289,9 +296,10 @@ fn Swap.propose(self, end: Pin, free: [Pin], reach: Reach) -> Fate {
   if @own_pin(end) is some(pin) { return :goes_to(pin) }
   if @choices.has(end.id) { return :stuck(:homeless) }  // The chosen pin doesn't exist.
 
+  signal = @renames.signal_of(end)
   only_pin(
     free,
-    pin => matches(end, pin) and (reach is :anywhere or pin.connector == end.connector),
+    pin => matches(end, signal, pin) and (reach is :anywhere or pin.connector == end.connector),
   )
 }
 
@@ -370,14 +378,15 @@ table problem_of(clash: wiring.Clash) -> Problem {
   :two_outputs        => :two_outputs
 }
 
-fn report(wire: Wire, end: Pin, problem: Problem, free: [Pin]) -> Unresolved {
+fn Swap.report(self, wire: Wire, end: Pin, problem: Problem, spare: [Pin]) -> Unresolved {
   claim result.wire_id == wire.id and result.cable == wire.cable
   claim result.from == end and result.problem == problem
 
+  signal = @renames.signal_of(end)
   var candidates = List<Pin>(), near_misses = List<Pin>()
-  for pin in free {
-    if pin.signal != end.signal { continue }
-    edit suggestions = if matches(end, pin) { candidates } else { near_misses }
+  for pin in spare {
+    if pin.signal != signal { continue }
+    edit suggestions = if matches(end, signal, pin) { candidates } else { near_misses }
     if suggestions.size < max_suggestions { suggestions.push(pin) }
   }
 

@@ -1,6 +1,7 @@
 import random
 import ./model
-import ./samples { pin, place, wire }
+import ./renames { Rename }
+import ./samples { pin, place, renames_in, wire }
 
 // Each old pin has a wire to a passive pin of another board. The old pins' ids count from 0, and
 // the new ones' from 100.
@@ -188,6 +189,38 @@ test "one wire's two ends can split a plug, even if the wire is unsafe too" {
     == ["J1.1 two_outputs J1.1", "J1.2 split_plug J2.1", "J1.1 split_plug J1.2"]
 }
 
+// ## Renames
+
+fn Swap.renaming(self, signals: Str = "") -> Swap {
+  Swap { ..self, renames: Renames.checked(1, renames_in(signals), ends_of(@wires), @pins) }
+}
+
+test "a renamed signal finds matches and near misses by its new name only" {
+  swap = swap_of(["J1.1 EN input"], ["J1.1 EN input", "J1.2 ON input"])
+  expect outcome(swap.renaming(signals: "EN>ON")) == ["J1.2"]
+
+  changed = each("J1.3 ON output", "J1.3 ON input 5")
+  missed = swap_of(["J1.1 EN input"], ["J1.1 EN input", "J1.2 EN output", changed])
+  expect plan(missed.renaming(signals: "EN>ON")) is :blocked([end])
+    and end.problem == :homeless
+    and end.near_misses.map(place) == ["J1.3"]
+}
+
+test "signals are renamed all at once" {
+  swap = swap_of(["J1.1 A input", "J1.2 B input"], ["J1.1 A input", "J1.2 B input", "J1.3 C input"])
+  expect outcome(swap.renaming(signals: "A>B B>A")) == ["J1.2", "J1.1"]
+  expect outcome(swap.renaming(signals: "A>B B>C")) == ["J1.2", "J1.3"]
+}
+
+test "signals that become one are rivals for its pins" {
+  grounds: List<Str> = ["J1.1 AGND passive", "J1.2 GND passive"]
+  expect outcome(swap_of(grounds, ["J1.3 GND passive"]).renaming(signals: "AGND>GND"))
+    == ["J1.1 ambiguous J1.3", "J1.2 ambiguous J1.3"]
+  expect outcome(
+    swap_of(grounds, ["J1.1 GND passive", "J1.3 GND passive"]).renaming(signals: "AGND>GND")
+  ) == ["J1.1", "J1.3"]
+}
+
 // ## A plain model
 // The claims could misread README.md. This reads it a second time, and counts pins by their kinds.
 
@@ -265,7 +298,7 @@ test "every small swap agrees with the model, with no choice or any one" {
 }
 
 // ## Larger swaps
-// These have two connectors, two cables, either end or both on the board, and several choices.
+// These have two connectors, two cables, either end or both on the board, renames and choices.
 
 const contacts: List<Str> = ["J1.1", "J1.2", "J1.3", "J2.1", "J2.2", "J2.3"]
 
@@ -275,6 +308,16 @@ const more_kinds: List<Str> = [
 
 fn random_pin(edit rng: random.Rng, at: Str, id: Int, board_id: Int = 1) -> Pin {
   pin("{at} {more_kinds[rng.below(more_kinds.size)]}", id, board_id)
+}
+
+fn random_renames(edit rng: random.Rng, old_names: [Text], new_names: [Text]) -> List<Rename> {
+  var listed = List<Rename>()
+  for from in Set.of(old_names) {
+    to = rng.choice(new_names) else break
+    if to != from and rng.below(4) == 0 { listed.push(Rename { from, to }) }
+  }
+
+  listed
 }
 
 // The new revision is mostly the old one's pins, with a few exchanged, changed or left out.
@@ -319,7 +362,15 @@ fn random_swap(edit rng: random.Rng) -> Swap {
     }
   }
 
-  Swap { board_id: 1, pins, wires, choices }.splitting([0, 1].filter(_ => rng.below(3) == 0))
+  signals = random_renames(
+    edit rng,
+    sources.map(each_pin => each_pin.signal),
+    pins.map(each_pin => each_pin.signal),
+  )
+  renamed = Renames.checked(1, signals, sources, pins)
+  Swap { board_id: 1, pins, wires, choices, renames: renamed }.splitting(
+    [0, 1].filter(_ => rng.below(3) == 0)
+  )
 }
 
 fn as_modeled(planned: Plan) -> model.Outcome {
@@ -337,7 +388,11 @@ test "larger swaps agree with the second model, and end in every way" {
     swap = random_swap(edit rng)
     planned = plan(swap)
     choices = swap.choices.map((from, to) => (from, to))
-    extras = model.Extras { split_cable_ids: swap.split_cable_ids.keys() }
+    extras = model.Extras {
+      split_cable_ids: swap.split_cable_ids.keys(),
+      signals: swap.renames.signals,
+    }
+
     expect as_modeled(planned) == model.swap(1, swap.pins, swap.wires, choices, extras)
     endings.increment(if planned is :blocked([end, ..]) { end.problem.name } else { "ready" })
   }

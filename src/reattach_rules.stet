@@ -1,5 +1,6 @@
 // Where an end should go, in the words of README.md's four steps. Only claims use this, and it
-// shares no function with the planner, so a slip in one isn't in the other.
+// shares no function with the planner, so a slip in one isn't in the other. Both look up new names
+// in renames.stet, whose own claims say just what those are.
 part of reattach
 
 // ## Real swaps
@@ -54,7 +55,7 @@ spec fn Swap.has_first_call(self, end: Pin, pin: Pin) -> Bool {
   is_chosen = any _, chosen in @choices { chosen == pin.id }
   @pins.has(pin) and match @choices.get(end.id) {
     some(chosen) => pin.id == chosen
-    none => is_alike(end, pin) and is_same_place(end, pin) and not is_chosen
+    none => @is_alike(end, pin) and is_same_place(end, pin) and not is_chosen
   }
 }
 
@@ -69,7 +70,7 @@ spec fn Swap.is_left(self, pin: Pin) -> Bool {
 }
 
 spec fn Swap.is_nearby(self, end: Pin, pin: Pin) -> Bool {
-  @is_loose(end) and @is_left(pin) and is_alike(end, pin) and pin.connector == end.connector
+  @is_loose(end) and @is_left(pin) and @is_alike(end, pin) and pin.connector == end.connector
 }
 
 spec fn Swap.is_only_nearby(self, end: Pin, pin: Pin) -> Bool {
@@ -80,7 +81,7 @@ spec fn Swap.is_only_nearby(self, end: Pin, pin: Pin) -> Bool {
 // end from there matches it.
 spec fn Swap.is_plug_match(self, end: Pin, pin: Pin) -> Bool {
   @is_only_nearby(end, pin) and every rival in @ends() {
-    if @is_loose(rival) and rival.connector == end.connector and is_alike(rival, pin) {
+    if @is_loose(rival) and rival.connector == end.connector and @is_alike(rival, pin) {
       rival == end
     }
   }
@@ -101,7 +102,7 @@ spec fn Swap.is_spare(self, pin: Pin) -> Bool {
 }
 
 spec fn Swap.is_candidate(self, end: Pin, pin: Pin) -> Bool {
-  @is_unplaced(end) and @is_spare(pin) and is_alike(end, pin)
+  @is_unplaced(end) and @is_spare(pin) and @is_alike(end, pin)
 }
 
 spec fn Swap.is_only_candidate(self, end: Pin, pin: Pin) -> Bool {
@@ -236,7 +237,7 @@ spec fn were_together(one: Pin, other: Pin, board_id: Int) -> Bool {
 // it's still on its own connector, only the pins there count.
 spec fn Swap.had_no_other_pin(self, from: Pin, to: Pin, moves: [Move]) -> Bool {
   @choices.has(from.id) or is_same_place(from, to) or every pin in @pins {
-    if is_alike(from, pin) and (to.connector != from.connector or pin.connector == to.connector) {
+    if @is_alike(from, pin) and (to.connector != from.connector or pin.connector == to.connector) {
       any move in moves { move.a == pin or move.b == pin }
     }
   }
@@ -250,7 +251,7 @@ spec fn Swap.changes_nothing(self) -> Bool {
 }
 
 spec fn Swap.can_stay(self, end: Pin) -> Bool {
-  end.board_id != @board_id or any pin in @pins { is_same_place(end, pin) and is_alike(end, pin) }
+  end.board_id != @board_id or any pin in @pins { is_same_place(end, pin) and @is_alike(end, pin) }
 }
 
 // ## What the planner's helpers claim

@@ -1,4 +1,5 @@
 // Pins and wires for tests of the pure modules.
+import ./renames { Rename }
 import ./wiring { Direction, Pin, Volts, Wire }
 
 // Reads a pin such as "J1.3 SDA bidirectional 3.3", where the voltage may be left out.
@@ -24,3 +25,11 @@ pub fn wire(id: Int, a: Pin, b: Pin, cable_id: Int = 1) -> Wire {
 }
 
 pub fn place(of_pin: Pin) -> Text { "{of_pin.connector}.{of_pin.number}" }
+
+// Reads a list such as "J1>J2 J2>J1".
+pub fn renames_in(text: Str) -> List<Rename> {
+  text.words().map(word => {
+    names = word.split('>').list()
+    Rename { from: names[0], to: names[1] }
+  })
+}

@@ -14,6 +14,7 @@ import ./boards { Board }
 import ./decisions { Choice }
 import ./deleted_wires
 import ./reattach { Move, Plan, Unresolved }
+import ./renames { Rename, Renames }
 import ./revisions { Revision }
 import ./wires
 import ./wiring { Pin, Wire }
@@ -38,6 +39,7 @@ data NewSwap is Json {
   choices: List<Choice> = [],
   retired_wire_ids: List<Int> = [],  // Wires that the new revision has no use for.
   split_cable_ids: List<Int> = [],   // Cables whose plugs may go to several connectors.
+  renamed_signals: List<Rename> = [],
 }
 
 // These were made from the wires that were read for this board, the pins that were read for the
@@ -54,16 +56,24 @@ spec fn was_planned(board: Board, new: NewSwap, plan: Plan, retired: [Wire]) -> 
           and retired == on_board.filter(wire => new.retired_wire_ids.has(wire.id))
           and decisions.has_choices(swap, new.choices)
           and decisions.has_split_cables(swap, new.split_cable_ids)
+          and new.asks_for(swap.renames, board_id)
           and planned == plan
       }
     }
   }
 }
 
-// The end stays if it's on another board. Otherwise it's as it was, or where the lead put it.
+spec fn NewSwap.asks_for(self, renamed: Renames, board_id: Int) -> Bool {
+  renamed.board_id == board_id and renamed.signals == @renamed_signals
+}
+
+// The end stays if it's on another board. Otherwise it's where the lead put it, or else as it was
+// apart from a rename of its signal. So no rename changes its direction or voltage.
 spec fn NewSwap.permits(self, board_id: Int, from: Pin, to: Pin) -> Bool {
   if from.board_id != board_id { return to == from }
-  (to.signal == from.signal and to.direction == from.direction and to.volts == from.volts)
+  (renames.becomes(@renamed_signals, from.signal, to.signal)
+      and to.direction == from.direction
+      and to.volts == from.volts)
     or any choice in @choices { choice.from_pin_id == from.id and choice.to_pin_id == to.id }
 }
 
@@ -80,7 +90,8 @@ spec fn NewSwap.accounts_for(
   }
 }
 
-// Rule 5, without the planner: each of the board's wires is retired by name, or else carried over.
+// Rules 5 and 13, without the planner: each of the board's wires is retired by name, or carried
+// over.
 spec fn keeps_wires(board: Board, new: NewSwap, moves: [Move], retired: [Wire]) -> Bool {
   any wires.of_board(_, board_id) returned on_board {
     board_id == board.id.value
@@ -94,6 +105,10 @@ spec fn keeps_plugs(board: Board, new: NewSwap, moves: [Move]) -> Bool {
     new.split_cable_ids.has(move.wire.cable_id)
       or reattach.has_whole_plugs(move, moves, board.id.value)
   }
+}
+
+fn installed_id(board: Board) -> Id<Revisions> {
+  board.installed_revision_id else panic("a board that has a revision has one installed")
 }
 
 // Returns the plan for the board's wires, apart from the retired ones, and then those.
@@ -114,9 +129,12 @@ fn plan_swap(edit tx: Tx, board: Board, new: NewSwap) -> (Plan, List<Wire>) {
 
   on_board = wires.of_board(edit tx, board.id.value)
   pins = wires.pins_of_revision(edit tx, new.revision_id.value)
-  (swap, retired) = decisions.apply(
+  (decided, retired) = decisions.apply(
     board.id.value, pins, on_board, new.choices, new.retired_wire_ids, new.split_cable_ids,
   )
+  old_pins = wires.pins_of_revision(edit tx, installed_id(board).value)
+  renamed = Renames.checked(board.id.value, new.renamed_signals, old_pins, pins)
+  swap = reattach.Swap { ..decided, renames: renamed }
   plan = reattach.plan(swap)
   proof if plan is :ready(moves) {
     prove every move in moves {
@@ -276,7 +294,7 @@ fn install(
     where id = {board.id}
     """)
 
-  from = board.installed_revision_id else panic("a board that has a revision has one installed")
+  from = installed_id(board)
   cables = json.AsText(jobs)
   row.required(tx.execute_one<SwapRow>("""
     insert into {access.swaps_for(lead)}
