@@ -24,15 +24,37 @@ pub fn danger(a: Pin, b: Pin) -> Text? {
 }
 
 // What the lead may say besides choices and retirements.
-pub data Extras { split_cable_ids: List<Int> = [], signals: List<Rename> = [] }
+pub data Extras {
+  split_cable_ids: List<Int> = [],
+  connectors: List<Rename> = [],
+  signals: List<Rename> = [],
+}
 
 pub fn can_rename(extras: Extras, old_pins: [Pin], new_pins: [Pin]) -> Bool {
-  extras.signals.all(rename => {
+  connectors_apply = extras.connectors.all(rename => {
+    rename.from != rename.to
+      and old_pins.any(pin => pin.connector == rename.from)
+      and new_pins.any(pin => pin.connector == rename.to)
+      and extras.connectors.count(other => other.from == rename.from or other.to == rename.to) == 1
+  })
+
+  connectors_apply and extras.signals.all(rename => {
     rename.from != rename.to
       and old_pins.any(pin => pin.signal == rename.from)
       and new_pins.any(pin => pin.signal == rename.to)
       and extras.signals.count(other => other.from == rename.from) == 1
   })
+}
+
+// Returns the old connector that a new one succeeds. The planner looks the other way.
+fn Extras.predecessor(self, connector: Str) -> Text? {
+  if @connectors.filter(rename => rename.to == connector) is [only] { return only.from }
+  if @connectors.any(rename => rename.from == connector) { none } else { connector }
+}
+
+// Returns the pins of an old connector's successor.
+fn Extras.pins_after(self, connector: Str, pins: [Pin]) -> List<Pin> {
+  pins.filter(pin => @predecessor(pin.connector) == connector)
 }
 
 // An end on the board, with its signal as the new revision calls it.
@@ -59,15 +81,16 @@ pub fn swap(
   }
 
   for end in ends {
-    for pin in pins {
-      is_same = (pin.connector, pin.number, kind(pin)) == (end.connector, end.number, kind(end))
+    for pin in extras.pins_after(end.connector, pins) {
+      is_same = (pin.number, kind(pin)) == (end.number, kind(end))
       if is_same and not homes.has(end.id) and not homes.values().has(pin) { homes[end.id] = pin }
     }
   }
 
   loose = ends.filter(end => not homes.has(end.id))
-  for key, its_ends in loose.group_by(end => (copy end.connector, kind(end))) {
-    there = pins.filter(pin => (pin.connector, kind(pin)) == key and not homes.values().has(pin))
+  for (connector, its_kind), its_ends in loose.group_by(end => (copy end.connector, kind(end))) {
+    there = extras.pins_after(connector, pins)
+      .filter(pin => kind(pin) == its_kind and not homes.values().has(pin))
     if its_ends is [end] and there is [pin] { homes[end.id] = pin }
   }
 

@@ -2,7 +2,7 @@
 //
 // Each end first proposes a pin, without regard to the order of the wires. It gets that pin unless
 // another end has proposed it too. There are two such rounds. In the first, an end only looks for a
-// match on its own connector, and in the second it looks at all the pins that are left.
+// match on its connector's successor, and in the second it looks at all the pins that are left.
 part reattach_rules
 
 import json { Json }
@@ -225,7 +225,7 @@ fn Swap.first_round(self, ends: [Pin], free: [Pin]) -> List<Fate> {
   proved require ends == @ends() and @are_free(free)
   claim @are_early(result)
 
-  settle(ends.map(end => @propose(end, free, :own_connector)))
+  settle(ends.map(end => @propose(end, free, :successor)))
 }
 
 // Returns the pins that the first round leaves.
@@ -269,23 +269,24 @@ fn matches(end: Pin, signal: Str, pin: Pin) -> Bool {
 }
 
 // Returns the pin that this end has first call on. An end on another board stays where it is. So
-// does one whose pin is the same in the new revision, unless the lead has decided otherwise.
+// does one whose pin is the same on its successor, unless the lead has decided otherwise.
 fn Swap.own_pin(self, end: Pin) -> Pin? {
   claim if result is some(pin) { @has_first_call(end, pin) } else { @is_loose(end) }
 
   if end.board_id != @board_id { return end }
   if @choices.get(end.id) is some(chosen) { return @pins.first_where(pin => pin.id == chosen) }
 
+  successor = try @renames.successor_of(end)
   signal = @renames.signal_of(end)
   @pins.first_where(pin => {
     pin.number == end.number
-      and pin.connector == end.connector
+      and pin.connector == successor
       and matches(end, signal, pin)
       and not @choices.any((_, chosen) => chosen == pin.id)
   })
 }
 
-type Reach = own_connector | anywhere
+type Reach = successor | anywhere
 
 // Proposes the end's own pin, or else its only match within reach among the `free` ones.
 fn Swap.propose(self, end: Pin, free: [Pin], reach: Reach) -> Fate {
@@ -297,10 +298,10 @@ fn Swap.propose(self, end: Pin, free: [Pin], reach: Reach) -> Fate {
   if @choices.has(end.id) { return :stuck(:homeless) }  // The chosen pin doesn't exist.
 
   signal = @renames.signal_of(end)
-  only_pin(
-    free,
-    pin => matches(end, signal, pin) and (reach is :anywhere or pin.connector == end.connector),
-  )
+  if reach is :anywhere { return only_pin(free, pin => matches(end, signal, pin)) }
+
+  successor = @renames.successor_of(end) else return :stuck(:homeless)
+  only_pin(free, pin => pin.connector == successor and matches(end, signal, pin))
 }
 
 fn only_pin(pins: [Pin], is_wanted: fn(Pin) -> Bool) -> Fate {

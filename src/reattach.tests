@@ -191,8 +191,17 @@ test "one wire's two ends can split a plug, even if the wire is unsafe too" {
 
 // ## Renames
 
-fn Swap.renaming(self, signals: Str = "") -> Swap {
-  Swap { ..self, renames: Renames.checked(1, renames_in(signals), ends_of(@wires), @pins) }
+fn Swap.renaming(self, connectors: Str = "", signals: Str = "") -> Swap {
+  Swap {
+    ..self,
+    renames: Renames.checked(
+      1,
+      renames_in(connectors),
+      renames_in(signals),
+      ends_of(@wires),
+      @pins,
+    ),
+  }
 }
 
 test "a renamed signal finds matches and near misses by its new name only" {
@@ -219,6 +228,23 @@ test "signals that become one are rivals for its pins" {
   expect outcome(
     swap_of(grounds, ["J1.1 GND passive", "J1.3 GND passive"]).renaming(signals: "AGND>GND")
   ) == ["J1.1", "J1.3"]
+}
+
+test "a renamed connector's ends look on its successor, first by number" {
+  swap = swap_of_grounds("J1.1 J1.2", "J1.1 J1.2 J5.2 J5.3")
+  expect outcome(swap.renaming("J1>J5")) == ["J5.3", "J5.2"]
+}
+
+test "connectors are renamed all at once" {
+  swap = swap_of_grounds("J1.1 J2.1", "J1.1 J2.1 J3.1")
+  expect outcome(swap.renaming("J1>J2 J2>J1")) == ["J2.1", "J1.1"]
+  expect outcome(swap.renaming("J1>J2 J2>J3")) == ["J2.1", "J3.1"]
+}
+
+test "a connector whose name another has taken has no successor" {
+  expect outcome(swap_of_grounds("J2.1 J1.2", "J2.1").renaming("J1>J2")) == ["J2.1 homeless"]
+  expect outcome(swap_of_grounds("J1.1 J2.2", "J2.1 J2.2 J3.1").renaming("J1>J2"))
+    == ["J2.2 ambiguous J2.2 J3.1"]
 }
 
 // ## A plain model
@@ -367,7 +393,8 @@ fn random_swap(edit rng: random.Rng) -> Swap {
     sources.map(each_pin => each_pin.signal),
     pins.map(each_pin => each_pin.signal),
   )
-  renamed = Renames.checked(1, signals, sources, pins)
+  connectors = random_renames(edit rng, ["J1", "J2"], pins.map(each_pin => each_pin.connector))
+  renamed = Renames.checked(1, connectors, signals, sources, pins)
   Swap { board_id: 1, pins, wires, choices, renames: renamed }.splitting(
     [0, 1].filter(_ => rng.below(3) == 0)
   )
@@ -390,6 +417,7 @@ test "larger swaps agree with the second model, and end in every way" {
     choices = swap.choices.map((from, to) => (from, to))
     extras = model.Extras {
       split_cable_ids: swap.split_cable_ids.keys(),
+      connectors: swap.renames.connectors,
       signals: swap.renames.signals,
     }
 

@@ -1,6 +1,6 @@
 // Where an end should go, in the words of README.md's four steps. Only claims use this, and it
-// shares no function with the planner, so a slip in one isn't in the other. Both look up new names
-// in renames.stet, whose own claims say just what those are.
+// shares no function with the planner, so a slip in one isn't in the other. Both ask `signal_of`
+// for a signal's new name, and its own claim says just what that is.
 part of reattach
 
 // ## Real swaps
@@ -49,13 +49,17 @@ spec fn are_apart(one: Pin, other: Pin) -> Bool {
 
 // ## One end
 
+spec fn Swap.is_old_place(self, end: Pin, pin: Pin) -> Bool {
+  @renames.is_on_successor(end, pin) and pin.number == end.number
+}
+
 // The first two steps: the lead chose this pin, or else it's in the end's old place.
 spec fn Swap.has_first_call(self, end: Pin, pin: Pin) -> Bool {
   if end.board_id != @board_id { return pin == end }
   is_chosen = any _, chosen in @choices { chosen == pin.id }
   @pins.has(pin) and match @choices.get(end.id) {
     some(chosen) => pin.id == chosen
-    none => @is_alike(end, pin) and is_same_place(end, pin) and not is_chosen
+    none => @is_alike(end, pin) and @is_old_place(end, pin) and not is_chosen
   }
 }
 
@@ -70,15 +74,15 @@ spec fn Swap.is_left(self, pin: Pin) -> Bool {
 }
 
 spec fn Swap.is_nearby(self, end: Pin, pin: Pin) -> Bool {
-  @is_loose(end) and @is_left(pin) and @is_alike(end, pin) and pin.connector == end.connector
+  @is_loose(end) and @is_left(pin) and @is_alike(end, pin) and @renames.is_on_successor(end, pin)
 }
 
 spec fn Swap.is_only_nearby(self, end: Pin, pin: Pin) -> Bool {
   @is_nearby(end, pin) and every other in @pins { other == pin or not @is_nearby(end, other) }
 }
 
-// The third step: it's the only matching pin that's left on the end's connector, and no other loose
-// end from there matches it.
+// The third step: it's the only matching pin that's left on the end's successor, and no other loose
+// end from its old connector matches it.
 spec fn Swap.is_plug_match(self, end: Pin, pin: Pin) -> Bool {
   @is_only_nearby(end, pin) and every rival in @ends() {
     if @is_loose(rival) and rival.connector == end.connector and @is_alike(rival, pin) {
@@ -234,13 +238,17 @@ spec fn were_together(one: Pin, other: Pin, board_id: Int) -> Bool {
 }
 
 // The end was told where to go, or it stayed, or else every pin that matches it has a wire now. If
-// it's still on its own connector, only the pins there count.
+// it's on its successor, only the pins there count.
 spec fn Swap.had_no_other_pin(self, from: Pin, to: Pin, moves: [Move]) -> Bool {
-  @choices.has(from.id) or is_same_place(from, to) or every pin in @pins {
-    if @is_alike(from, pin) and (to.connector != from.connector or pin.connector == to.connector) {
-      any move in moves { move.a == pin or move.b == pin }
+  @choices.has(from.id)
+    or from.board_id != @board_id
+    or @is_old_place(from, to)
+    or every pin in @pins {
+      if @is_alike(from, pin)
+          and (not @renames.is_on_successor(from, to) or pin.connector == to.connector) {
+        any move in moves { move.a == pin or move.b == pin }
+      }
     }
-  }
 }
 
 // There are no choices, the wires are safe, and each end on the board has its like in its place.
@@ -251,7 +259,7 @@ spec fn Swap.changes_nothing(self) -> Bool {
 }
 
 spec fn Swap.can_stay(self, end: Pin) -> Bool {
-  end.board_id != @board_id or any pin in @pins { is_same_place(end, pin) and @is_alike(end, pin) }
+  end.board_id != @board_id or any pin in @pins { @is_old_place(end, pin) and @is_alike(end, pin) }
 }
 
 // ## What the planner's helpers claim

@@ -8,16 +8,35 @@ pub data Rename { from: Text, to: Text }
 pub Rename is Json
 
 // They apply all at once, to one board.
-pub type Renames { pub readonly board_id: Int, pub readonly signals: List<Rename> }
+pub type Renames {
+  pub readonly board_id: Int,
+  pub readonly connectors: List<Rename>,
+  pub readonly signals: List<Rename>,
+}
+  claim has_distinct_froms(@connectors) and has_distinct_tos(@connectors)
   claim has_distinct_froms(@signals)
 
-pub fn Renames.empty() -> Renames { Renames { board_id: 0, signals: [] } }
+pub fn Renames.empty() -> Renames { Renames { board_id: 0, connectors: [], signals: [] } }
 
 // ## Checking
 
 spec fn has_distinct_froms(renames: [Rename]) -> Bool {
   every i in 0..renames.size {
     every j in 0..i { renames[i].from != renames[j].from }
+  }
+}
+
+spec fn has_distinct_tos(renames: [Rename]) -> Bool {
+  every i in 0..renames.size {
+    every j in 0..i { renames[i].to != renames[j].to }
+  }
+}
+
+spec fn can_rename_connectors(connectors: [Rename], old_pins: [Pin], new_pins: [Pin]) -> Bool {
+  has_distinct_froms(connectors) and has_distinct_tos(connectors) and every rename in connectors {
+    rename.from != rename.to
+      and (any pin in old_pins { pin.connector == rename.from })
+      and any pin in new_pins { pin.connector == rename.to }
   }
 }
 
@@ -32,13 +51,32 @@ spec fn can_rename_signals(signals: [Rename], old_pins: [Pin], new_pins: [Pin]) 
 // `old_pins` are all of the installed revision's, even those with no wire.
 pub fn Renames.checked(
   board_id: Int,
+  connectors: [Rename],
   signals: [Rename],
   old_pins: [Pin],
   new_pins: [Pin],
 ) -> Renames {
-  claim succeeds == can_rename_signals(signals, old_pins, new_pins)
-  claim if succeeds { result.board_id == board_id and result.signals == signals }
+  claim succeeds
+    == (can_rename_connectors(connectors, old_pins, new_pins)
+      and can_rename_signals(signals, old_pins, new_pins))
+  claim if succeeds {
+    result.board_id == board_id and result.connectors == connectors and result.signals == signals
+  }
 
+  error.check(
+    can_apply(
+      connectors,
+      Set.of(old_pins.map(pin => pin.connector)),
+      Set.of(new_pins.map(pin => pin.connector)),
+    ),
+    "Each connector rename must be from a different connector of the installed revision, to another name in the new one.",
+    "bad_rename",
+  )
+  error.check(
+    are_distinct(connectors.map(rename => rename.to)),
+    "Two connectors can't be renamed to the same one.",
+    "bad_rename",
+  )
   error.check(
     can_apply(
       signals,
@@ -48,14 +86,16 @@ pub fn Renames.checked(
     "Each signal rename must be from a different signal of the installed revision, to another name in the new one.",
     "bad_rename",
   )
-  Renames { board_id, signals }
+  Renames { board_id, connectors, signals }
 }
 
 fn can_apply(renames: [Rename], old_names: Set<Text>, new_names: Set<Text>) -> Bool {
-  Set.of(renames.map(rename => rename.from)).size == renames.size and renames.all(rename => {
+  are_distinct(renames.map(rename => rename.from)) and renames.all(rename => {
     rename.from != rename.to and old_names.has(rename.from) and new_names.has(rename.to)
   })
 }
+
+fn are_distinct(names: [Text]) -> Bool { Set.of(names).size == names.size }
 
 // ## Following
 
@@ -80,4 +120,29 @@ pub fn Renames.signal_of(self, end: Pin) -> Str {
   rename =
     @signals.first_where(each_rename => each_rename.from == end.signal) else return end.signal
   rename.to
+}
+
+// Whether the pin is on the successor of the end's connector. That's the one that it's renamed to,
+// or else the one with its name, unless another is renamed to that. Other boards' connectors stay.
+pub spec fn Renames.is_on_successor(self, end: Pin, pin: Pin) -> Bool {
+  if end.board_id != @board_id { return pin.connector == end.connector }
+  is_listed(@connectors, end.connector, pin.connector)
+    or (pin.connector == end.connector and every rename in @connectors {
+      rename.from != end.connector and rename.to != end.connector
+    })
+}
+
+// Returns the name of the successor of the end's connector, though the new revision may not have
+// it.
+pub fn Renames.successor_of(self, end: Pin) -> Str? {
+  claim every pin: Pin {
+    @is_on_successor(end, pin) == (result is some(name) and name == pin.connector)
+  }
+
+  if end.board_id != @board_id { return end.connector }
+  if @connectors.first_where(rename => rename.from == end.connector) is some(its_own) {
+    return its_own.to
+  }
+
+  if @connectors.any(rename => rename.to == end.connector) { none } else { end.connector }
 }

@@ -133,7 +133,7 @@ fn plan_swap(edit tx: Tx, board: Board, new: NewSwap) -> (Plan, List<Wire>) {
     board.id.value, pins, on_board, new.choices, new.retired_wire_ids, new.split_cable_ids,
   )
   old_pins = wires.pins_of_revision(edit tx, installed_id(board).value)
-  renamed = Renames.checked(board.id.value, new.renamed_signals, old_pins, pins)
+  renamed = Renames.checked(board.id.value, [], new.renamed_signals, old_pins, pins)
   swap = reattach.Swap { ..decided, renames: renamed }
   plan = reattach.plan(swap)
   proof if plan is :ready(moves) {
