@@ -30,8 +30,9 @@ pub fn Bench.throw_away(edit self, cable_id: Int) {
   @wires.retain(built => built.cable_id != cable_id)
 }
 
-// Each change has to be of an end that's really there, so a wire can't be taken out twice.
-pub fn Bench.carry_out(edit self, job: Job) {
+// Each change has to be of an end that's really there, so a wire can't be taken out twice. The
+// ends that stay in a plug on the swapped board get its new label.
+pub fn Bench.carry_out(edit self, job: Job, board: Str) {
   for wire_id, changes in job.changes.group_by(change => change.wire_id) {
     edit built = @wires.first_where(each_wire => each_wire.id == wire_id)
       else panic("a list only names wires that are still in their cables")
@@ -40,8 +41,14 @@ pub fn Bench.carry_out(edit self, job: Job) {
       expect built.ends.swap_remove(contact_at(change.from))
       expect job.action == :remake or (job.action == :repin and change.to is not none)
     }
+  }
 
-    built.ends.extend(changes.filter_map(change => change.to.map(contact_at)))
+  labels = Map.of(job.relabel, rename => ((copy board, rename.from), rename.to))
+  for edit built in @wires {
+    if built.cable_id != job.cable_id { continue }
+    stayed = built.ends.map(end => (end.0, labels.get((end.0, end.1)) else end.1, end.2, end.3))
+    changes = job.changes.filter(change => change.wire_id == built.id)
+    built.ends = Set.of(stayed + changes.filter_map(change => change.to.map(contact_at)))
   }
 
   @wires.retain(built => not built.ends.is_empty())

@@ -644,6 +644,7 @@ fn decided_body(
   body
     .put("retired_wire_ids", retired)
     .put("split_cable_ids", extras.split_cable_ids)
+    .put("renamed_connectors", extras.connectors)
     .put("renamed_signals", extras.signals)
     .finish()
 }
@@ -834,11 +835,12 @@ fn wire_two_plugs() -> Recorded {
   obc
 }
 
-// As in "UART remake J2.3>J3.1".
+// As in "UART repin J2.3>J6.1 relabel J2>J6".
 fn brief_job(job: workshop.Job) -> Text {
   changes =
     job.changes.map(change => "{short_place(change.from)}>{change.to.map(short_place) else "null"}")
-  (["{job.cable} {job.action.name}"] + changes).join(" ").replace("OBC.", "")
+  labels = job.relabel.map(rename => "relabel {rename.from}>{rename.to}")
+  (["{job.cable} {job.action.name}"] + changes + labels).join(" ").replace("OBC.", "")
 }
 
 // The wire's id, its problem, its candidates and its near misses, as in "2 ambiguous J1.1 J1.4
@@ -934,7 +936,9 @@ test "a cable that may be split needs a wire on the board, even one that's being
 
 // ## Renames
 
-fn renaming(signals: Str = "") -> Extras { Extras { signals: renames_in(signals) } }
+fn renaming(connectors: Str = "", signals: Str = "") -> Extras {
+  Extras { connectors: renames_in(connectors), signals: renames_in(signals) }
+}
 
 test "a wire follows its renamed signal, in that swap alone" {
   with_server(() => {
@@ -986,6 +990,74 @@ test "a signal can be renamed though it has no wire, or its name would now be re
 
     next = add_revision(obc.board_id, "B", ["J1.2 SDA passive"])
     expect try_swap(next, renaming(signals: "GND>SDA SDA\u{200b}>SDA")) == ["bus keep"]
+  })
+}
+
+test "connectors that trade names split their plugs, unless the lead renames them" {
+  with_server(() => {
+    next = add_layout(wire_two_plugs().board_id, "J1 5V GND TX, J2 3V3 GND SDA")
+    places = ["J2.1", "J1.2", "J2.3", "J1.1", "J2.2", "J1.3"]
+    expect try_swap(next) == List.filled_by(6, i => "{i + 1} split_plug {places[i]}")
+    expect try_swap(next, renaming("J1>J2 J2>J1"))
+      == ["I2C keep relabel J1>J2", "UART keep relabel J2>J1"]
+    expect swap_at(0).json_at("cables.0.relabel") == `[{"from":"J1","to":"J2"}]`
+    expect listed_wires()[1] == "OBC.J2.2 Far.J1.2" and listed_wires()[4] == "OBC.J1.2 Far.J2.2"
+  })
+}
+
+test "a plug whose connector's name has gone to another is remade" {
+  with_server(() => {
+    next = add_layout(wire_two_plugs().board_id, "J1 5V GND TX, J2 3V3 GND SDA")
+    expect try_swap(next, renaming("J1>J2"))
+      == ["I2C keep relabel J1>J2", "UART remake J2.1>J1.1 J2.2>J1.2 J2.3>J1.3"]
+  })
+}
+
+test "a plug that doesn't follow its renamed connector is remade, even for one of the old name" {
+  with_server(() => {
+    next = add_layout(wire_two_plugs().board_id, "J1 3V3 GND SDA, J2 5V GND TX, J3 NC")
+    expect try_swap(next, renaming("J2>J3"))
+      == ["I2C keep", "UART remake J2.1>J2.1 J2.2>J2.2 J2.3>J2.3"]
+  })
+}
+
+test "a cable that's remade for a deleted wire or another part is still relabeled" {
+  with_server(() => {
+    board_id = wire_two_plugs().board_id
+    delete_wire(3)
+    pins = pins_in("J5 3V3 GND SDA, J6 5V GND TX")
+    body = revision_body("B", pins.map(text => text[..]))
+      .replace(`"J6","part":"PicoBlade"`, `"J6","part":"Gecko"`)
+    id = admin().post("/boards/{board_id}/revisions", body).int_at("id")
+    expect try_swap(Recorded { id, board_id, pins: Map() }, renaming("J1>J5 J2>J6")) == [
+      "I2C remake J1.3>null Far.J1.3>null relabel J1>J5",
+      "UART remake J2.1>J6.1 J2.2>J6.2 J2.3>J6.3 relabel J2>J6",
+    ]
+  })
+}
+
+test "a connector rename that can't apply is refused" {
+  with_server(() => {
+    next = add_layout(wire_two_plugs().board_id, "J1 3V3 GND SDA, J2 5V GND TX, J3 NC")
+    for bad in ["J3>J1", "J1>J9", "J1>J1", "J1>J2 J1>J3", "J1>J3 J2>J3", "SDA>NC", "J1>"] {
+      expect try_swap(next, renaming(bad)) == ["bad_rename"]
+    }
+  })
+}
+
+test "a swap that was saved without labels shows none, and is otherwise as it was" {
+  with_server(() => {
+    _ = install("OBC", [])
+    place = `{"board":"OBC","connector":"J1","part":"Gecko","number":"1","signal":"SDA"}`
+    change = `{"wire_id":3,"from":` + place + `,"to":null}`
+    fields = `"cable_id":1,"cable":"I2C","action":"remake","changes":[` + change + "]"
+    saved = "[\{{fields}}]"
+    expect refusal_of("""
+      insert into swap (board_id, from_revision_id, to_revision_id, account_id, cables)
+      values (1, 1, 1, 1, {saved}::text::jsonb)
+      """)
+      is none
+    expect swap_at(0).json_at("cables") == "[\{{fields},\"relabel\":[]}]"
   })
 }
 
@@ -1478,7 +1550,7 @@ type Choices = List<(Nth, Nth)> where it.size <= 2
 type Nths = List<Nth> where it.size <= 2
 
 // What an `adapt` step adds to a swap. A rename is from one of the pinouts' names to another.
-data Adapted { split_cables: Nths = [], signals: Choices = [] }
+data Adapted { split_cables: Nths = [], connectors: Choices = [], signals: Choices = [] }
 
 // A wire joins two of the installed pins. A choice is from an installed pin of the board, and a
 // swap may ask to retire any wire in the register. `rewire` joins the pins of a deleted wire again.
@@ -1509,6 +1581,10 @@ const pinouts: List<(Str, List<Str>)> = [
   (
     "PicoBlade",
     ["J1.0 IO output 3.3", "J1.1 IO input 3.3", "J1.2 RTN passive", "J2.0 RTN passive"],
+  ),
+  (
+    "PicoBlade",
+    ["J2.0 IO output 3.3", "J2.1 IO input 3.3", "J2.2 GND passive", "J1.0 GND passive"],
   ),
 ]
 
@@ -1635,7 +1711,7 @@ fn Register.swap(
       expect reply.status() == 201 and previewed.json_at("is_ready") == "true"
       @follow_list(reply, next.pins[0].board)
       reported = model.to_report(board_id, on_board, @deleted)
-      lines = model.jobs(on_board + reported, carried)
+      lines = model.jobs(board_id, on_board + reported, carried, extras)
       expect job_lines(reply) == lines and job_lines(previewed) == lines
       expect reply.int_at("from_revision_id") == @installed[board].recorded.id
       expect reply.int_at("to_revision_id") == next.recorded.id
@@ -1645,6 +1721,10 @@ fn Register.swap(
       @installed[board] = next
       @swaps.push((reply.int_at("id"), reply.body))
       for line in lines { @endings.add(line.words().list()[2]) }
+      for job in jobs_in(reply) {
+        if not job.relabel.is_empty() { @endings.add("relabel_{job.action.name}") }
+      }
+
       if not retired.is_empty() { @endings.add("retired") }
       if not choices.is_empty() and carried.size > 1 { @endings.add("chosen") }
       for gone in reported {
@@ -1658,7 +1738,7 @@ fn Register.swap(
 // that it names, or that plugs into the new board, is just as the register has it.
 fn Register.follow_list(edit self, reply: Reply, board: Str) {
   jobs = jobs_in(reply)
-  for job in jobs { @bench.carry_out(job) }
+  for job in jobs { @bench.carry_out(job, board) }
 
   wires = saved_wires()
   for cable_id in jobs.map(job => job.cable_id) + @bench.cables_on(board) {
@@ -1682,7 +1762,7 @@ fn job_lines(reply: Reply) -> List<Text> {
       "{change.wire_id} {describe_place(change.from)} > {change.to.map(describe_place) else "retired"}"
     })
 
-    "{job.cable} {job.cable_id} {job.action.name} {changes}"
+    "{job.cable} {job.cable_id} {job.action.name} {changes} {job.relabel}"
   })
 }
 
@@ -1701,6 +1781,7 @@ fn carried(pin: Pin) -> (Text, Text, wiring.Direction, wiring.Volts?) {
 fn Register.extras_for(self, adapted: Adapted) -> Extras {
   Extras {
     split_cable_ids: adapted.split_cables.map(n => @cables[n % @cables.size].0),
+    connectors: renames_among(["J1", "J2", "J3"], adapted.connectors),
     signals: renames_among(["IO", "GND", "RTN"], adapted.signals),
   }
 }
@@ -1827,6 +1908,12 @@ fn random_adapted(edit rng: random.Rng) -> Adapted {
     adapted.signals = [(random_nth(edit rng), random_nth(edit rng))]
   }
 
+  match rng.below(5) {
+    0 => adapted.connectors = [(random_nth(edit rng), random_nth(edit rng))]
+    1 => adapted.connectors = [(1, 0), (0, 1)]
+    else => {}
+  }
+
   adapted
 }
 
@@ -1877,14 +1964,16 @@ test "a long history meets every way for a plug to go" {
   var steps: List<Step> = [:adapt(1, 3, [(1, 3)], [], Adapted { split_cables: [0] })]
   steps.push(:swap(1, 0, [(3, 1)], []))
 
-  // Then GND becomes RTN.
-  steps.push(:adapt(1, 4, [], [], Adapted { signals: [(1, 2)] }))
+  // Then J1 and J2 trade names, and trade them back as GND becomes RTN.
+  steps.push(:adapt(1, 5, [], [], Adapted { connectors: [(0, 1), (1, 0)] }))
+  steps.push(:adapt(1, 4, [], [], Adapted { connectors: [(0, 1), (1, 0)], signals: [(1, 2)] }))
 
   var rng = random.new(1)
   for _ in 0..200 { steps.push(random_step_near_plugs(edit rng)) }
   with_server(() => {
     endings = check_history(steps)
     expect set_of("no_such_cable split bad_rename renamed_signal").difference(endings) == Set()
+    expect set_of("relabel_keep relabel_repin relabel_remake").difference(endings) == Set()
     expect endings.has("swap split_plug")
   })
 }

@@ -164,12 +164,13 @@ pub fn to_report(board_id: Int, on_board: [Wire], deleted: [Wire]) -> List<Wire>
   deleted.filter(gone => listed.has(gone.cable_id)).sorted_by(gone => gone.id)
 }
 
-// Compares a board's wires before and after a swap. Each line has a cable, its action and its
-// changes, and they're in the order of the cables' names.
-pub fn jobs(before: [Wire], after: [Wire]) -> List<Text> {
+// Compares a board's wires before and after a swap. Each line has a cable, its action, its
+// changes and its new labels, and they're in the order of the cables' names.
+pub fn jobs(board_id: Int, before: [Wire], after: [Wire], extras: Extras) -> List<Text> {
   var lines = List<Text>()
   for cable, its_wires in before.group_by(wire => copy wire.cable) {
     var moved = List<Text>(), removed = List<Text>(), has_new_plug = false
+    var paths = Set<(Text, Text)>()
     for wire in its_wires {
       now = after.first_where(other => other.id == wire.id) else {
         for end in [wire.a, wire.b] { removed.push("{wire.id} {contact(end)} > retired") }
@@ -177,7 +178,9 @@ pub fn jobs(before: [Wire], after: [Wire]) -> List<Text> {
       }
 
       for (from, to) in [(wire.a, now.a), (wire.b, now.b)] {
-        is_new_plug = (from.connector, from.part) != (to.connector, to.part)
+        if from.board_id != board_id { continue }
+        paths.add((from.connector, to.connector))
+        is_new_plug = extras.predecessor(to.connector) != from.connector or from.part != to.part
         if is_new_plug { has_new_plug = true }
         if is_new_plug or from.number != to.number {
           moved.push("{wire.id} {contact(from)} > {contact(to)}")
@@ -188,7 +191,8 @@ pub fn jobs(before: [Wire], after: [Wire]) -> List<Text> {
     var action: Str = "keep"
     if not moved.is_empty() { action = "repin" }
     if has_new_plug or not removed.is_empty() { action = "remake" }
-    lines.push("{cable} {its_wires[0].cable_id} {action} {moved + removed}")
+    relabel = extras.connectors.filter(rename => paths.has((rename.from, rename.to)))
+    lines.push("{cable} {its_wires[0].cable_id} {action} {moved + removed} {relabel}")
   }
 
   lines.sorted()

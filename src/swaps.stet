@@ -39,6 +39,7 @@ data NewSwap is Json {
   choices: List<Choice> = [],
   retired_wire_ids: List<Int> = [],  // Wires that the new revision has no use for.
   split_cable_ids: List<Int> = [],   // Cables whose plugs may go to several connectors.
+  renamed_connectors: List<Rename> = [],
   renamed_signals: List<Rename> = [],
 }
 
@@ -64,7 +65,9 @@ spec fn was_planned(board: Board, new: NewSwap, plan: Plan, retired: [Wire]) -> 
 }
 
 spec fn NewSwap.asks_for(self, renamed: Renames, board_id: Int) -> Bool {
-  renamed.board_id == board_id and renamed.signals == @renamed_signals
+  renamed.board_id == board_id
+    and renamed.connectors == @renamed_connectors
+    and renamed.signals == @renamed_signals
 }
 
 // The end stays if it's on another board. Otherwise it's where the lead put it, or else as it was
@@ -111,8 +114,9 @@ fn installed_id(board: Board) -> Id<Revisions> {
   board.installed_revision_id else panic("a board that has a revision has one installed")
 }
 
-// Returns the plan for the board's wires, apart from the retired ones, and then those.
-fn plan_swap(edit tx: Tx, board: Board, new: NewSwap) -> (Plan, List<Wire>) {
+// Returns the plan for the board's wires, apart from the retired ones, then those, and the renames.
+fn plan_swap(edit tx: Tx, board: Board, new: NewSwap) -> (Plan, List<Wire>, Renames) {
+  claim if succeeds { new.asks_for(result.2, board.id.value) }
   claim if succeeds { was_planned(board, new, result.0, result.1) }
   claim if succeeds and result.0 is :ready(moves) { keeps_wires(board, new, moves, result.1) }
   claim if succeeds and result.0 is :ready(moves) { keeps_plugs(board, new, moves) }
@@ -133,7 +137,8 @@ fn plan_swap(edit tx: Tx, board: Board, new: NewSwap) -> (Plan, List<Wire>) {
     board.id.value, pins, on_board, new.choices, new.retired_wire_ids, new.split_cable_ids,
   )
   old_pins = wires.pins_of_revision(edit tx, installed_id(board).value)
-  renamed = Renames.checked(board.id.value, [], new.renamed_signals, old_pins, pins)
+  renamed =
+    Renames.checked(board.id.value, new.renamed_connectors, new.renamed_signals, old_pins, pins)
   swap = reattach.Swap { ..decided, renames: renamed }
   plan = reattach.plan(swap)
   proof if plan is :ready(moves) {
@@ -143,17 +148,23 @@ fn plan_swap(edit tx: Tx, board: Board, new: NewSwap) -> (Plan, List<Wire>) {
     }
   }
 
-  (plan, retired)
+  (plan, retired, renamed)
 }
 
 // Returns the workshop's list for a ready plan, and the deleted wires that it reports.
-fn list_jobs(edit tx: Tx, board: Board, moves: [Move], retired: [Wire]) -> (List<Job>, List<Wire>) {
+fn list_jobs(
+  edit tx: Tx,
+  board: Board,
+  moves: [Move],
+  retired: [Wire],
+  renamed: Renames,
+) -> (List<Job>, List<Wire>) {
   // The deleted wires are those that were read for this board and these wires, and they come last.
   claim if succeeds {
     any deleted_wires.to_report(_, board_id, on_board) returned deleted {
       board_id == board.id.value
         and on_board == moves.map(move => move.wire) + retired
-        and result.0 == workshop.jobs(moves, retired + deleted)
+        and result.0 == workshop.jobs(moves, retired + deleted, renamed)
         and result.1 == deleted
     }
   }
@@ -167,8 +178,21 @@ fn list_jobs(edit tx: Tx, board: Board, moves: [Move], retired: [Wire]) -> (List
     }
   }
 
+  // Rule 14: whenever an end follows a renamed connector, its cable is listed to be relabeled.
+  claim if succeeds {
+    every move in moves {
+      every rename in renamed.connectors {
+        if workshop.follows(move, rename, renamed.board_id) {
+          any job in result.0 {
+            job.cable_id == move.wire.cable_id and job.relabel.has(rename)
+          }
+        }
+      }
+    }
+  }
+
   deleted = deleted_wires.to_report(edit tx, board.id.value, moves.map(move => move.wire) + retired)
-  (workshop.jobs(moves, retired + deleted), deleted)
+  (workshop.jobs(moves, retired + deleted, renamed), deleted)
 }
 
 data Preview is Json { is_ready: Bool, unresolved: List<Unresolved>, cables: List<Job> }
@@ -176,13 +200,14 @@ data Preview is Json { is_ready: Bool, unresolved: List<Unresolved>, cables: Lis
 fn preview(_: Member, edit tx: Tx, id: Id<Boards>, new: NewSwap) -> Preview {
   // It's planned just as the swap would be.
   claim if succeeds {
-    any plan_swap(_, board, asked) returned (plan, retired) {
+    any plan_swap(_, board, asked) returned (plan, retired, renamed) {
       boards.find(_, id) returned board and asked == new and match plan {
         :ready(moves) => result.is_ready
-          and any list_jobs(_, its_board, its_moves, its_retired) returned (jobs, _) {
+          and any list_jobs(_, its_board, its_moves, its_retired, its_renames) returned (jobs, _) {
             its_board == board
               and its_moves == moves
               and its_retired == retired
+              and its_renames == renamed
               and result.cables == jobs
           }
         :blocked(unresolved) => not result.is_ready and result.unresolved == unresolved
@@ -191,12 +216,12 @@ fn preview(_: Member, edit tx: Tx, id: Id<Boards>, new: NewSwap) -> Preview {
   }
 
   board = boards.find(edit tx, id)
-  (plan, retired) = plan_swap(edit tx, board, new)
+  (plan, retired, renamed) = plan_swap(edit tx, board, new)
   match plan {
     :ready(moves) => Preview {
       is_ready: true,
       unresolved: [],
-      cables: list_jobs(edit tx, board, moves, retired).0,
+      cables: list_jobs(edit tx, board, moves, retired, renamed).0,
     }
     :blocked(unresolved) => Preview { is_ready: false, unresolved, cables: [] }
   }
@@ -225,16 +250,20 @@ Outcome is http.Reply {
 // The plan is made afresh in the transaction that saves it, so an earlier preview can't be stale.
 fn swap_board(lead: IntegrationLead, edit tx: Tx, id: Id<Boards>, new: NewSwap) -> Outcome {
   // Only a ready plan of this request is installed, and nothing else here writes.
-  claim before install(_, _, board, revision_id, moves, retired) {
+  claim before install(_, _, board, revision_id, moves, retired, renamed) {
     boards.find(_, id) returned board
       and revision_id == new.revision_id
       and was_planned(board, new, :ready(moves), retired)
+      and new.asks_for(renamed, board.id.value)
   }
 
   claim never uses db.Db.write except [install]
 
-  claim before install(_, _, board, _, moves, retired) { keeps_wires(board, new, moves, retired) }
-  claim before install(_, _, board, _, moves, _) { keeps_plugs(board, new, moves) }
+  claim before install(_, _, board, _, moves, retired, _) {
+    keeps_wires(board, new, moves, retired)
+  }
+
+  claim before install(_, _, board, _, moves, _, _) { keeps_plugs(board, new, moves) }
 
   // It says that it has swapped just when it has, and only refuses with the planner's report.
   claim if succeeds {
@@ -246,9 +275,10 @@ fn swap_board(lead: IntegrationLead, edit tx: Tx, id: Id<Boards>, new: NewSwap) 
   }
 
   board = boards.find(edit tx, id)
-  (plan, retired) = plan_swap(edit tx, board, new)
+  (plan, retired, renamed) = plan_swap(edit tx, board, new)
   match plan {
-    :ready(moves) => :swapped(install(lead, edit tx, board, new.revision_id, moves, retired))
+    :ready(moves) =>
+      :swapped(install(lead, edit tx, board, new.revision_id, moves, retired, renamed))
     :blocked(unresolved) => :refused(Refusal {
       error: "Some wires are unresolved, so the old revision stays installed.",
       code: "unresolved",
@@ -264,20 +294,21 @@ fn install(
   revision_id: Id<Revisions>,
   moves: [Move],
   retired: [Wire],
+  renamed: Renames,
 ) -> Swap {
   // The workshop's list is made from the moves and retirements that are saved.
-  claim before list_jobs(_, its_board, its_moves, its_retired) {
-    its_board == board and its_moves == moves and its_retired == retired
+  claim before list_jobs(_, its_board, its_moves, its_retired, its_renames) {
+    its_board == board and its_moves == moves and its_retired == retired and its_renames == renamed
   }
 
   // It forgets just the deleted wires that the list reports.
   claim before deleted_wires.forget_reported(_, _, forgotten) {
-    any list_jobs(_, _, _, _) returned (_, reported) { forgotten == reported }
+    any list_jobs(_, _, _, _, _) returned (_, reported) { forgotten == reported }
   }
 
   claim if succeeds { deleted_wires.forget_reported called }
 
-  (jobs, deleted) = list_jobs(edit tx, board, moves, retired)
+  (jobs, deleted) = list_jobs(edit tx, board, moves, retired, renamed)
   deleted_wires.forget_reported(lead, edit tx, deleted)
 
   retired_ids = retired.map(wire => wire.id)

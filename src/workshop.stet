@@ -1,13 +1,22 @@
 // Turns a swap's moves into the workshop's list of cables to keep, repin or remake.
 import json { Json }
 import ./reattach { Move }
+import ./renames { Rename, Renames }
 import ./wiring { Pin, Wire }
 
 // A cable can be repinned if its plugs still fit, and only contacts have to move within them.
 pub type Action = keep | repin | remake
 
-// What to do with one cable. `changes` has each end that's no longer where it was.
-pub data Job { cable_id: Int, cable: Text, action: Action, changes: List<Change> }
+// What to do with one cable.
+pub data Job {
+  cable_id: Int,
+  cable: Text,
+  action: Action,
+  changes: List<Change>,  // Each end that's no longer where it was.
+  // The connector renames that its ends follow. Older swaps saved none.
+  relabel: List<Rename> = [],
+}
+
 pub Job is Json { is_saved = true }
 
 // `to` is none if the wire is retired or deleted.
@@ -17,22 +26,31 @@ pub Change is Json { writes_null = true }
 pub data Place { board: Text, connector: Text, part: Text, number: Text, signal: Text }
 
 // The rules for one wire, for claims.
-spec fn plugs_fit(move: Move) -> Bool {
-  move.a.connector == move.wire.a.connector
-    and move.a.part == move.wire.a.part
-    and move.b.connector == move.wire.b.connector
-    and move.b.part == move.wire.b.part
+spec fn plug_fits(from: Pin, to: Pin, renamed: Renames) -> Bool {
+  renamed.is_on_successor(from, to) and to.part == from.part
 }
 
-spec fn still_fits(move: Move) -> Bool {
-  plugs_fit(move) and move.a.number == move.wire.a.number and move.b.number == move.wire.b.number
+spec fn plugs_fit(move: Move, renamed: Renames) -> Bool {
+  plug_fits(move.wire.a, move.a, renamed) and plug_fits(move.wire.b, move.b, renamed)
+}
+
+spec fn still_fits(move: Move, renamed: Renames) -> Bool {
+  plugs_fit(move, renamed)
+    and move.a.number == move.wire.a.number
+    and move.b.number == move.wire.b.number
 }
 
 // A cable gets the least work that makes all of its wires fit.
-spec fn has_right_action(job: Job, moves: [Move], retired: [Wire]) -> Bool {
+spec fn has_right_action(job: Job, moves: [Move], retired: [Wire], renamed: Renames) -> Bool {
   is_whole = every wire in retired { wire.cable_id != job.cable_id }
-  fits = every move in moves { move.wire.cable_id != job.cable_id or still_fits(move) }
-  has_plugs = every move in moves { move.wire.cable_id != job.cable_id or plugs_fit(move) }
+  fits = every move in moves {
+    move.wire.cable_id != job.cable_id or still_fits(move, renamed)
+  }
+
+  has_plugs = every move in moves {
+    move.wire.cable_id != job.cable_id or plugs_fit(move, renamed)
+  }
+
   match job.action {
     :keep => is_whole and fits
     :repin => is_whole and has_plugs and not fits
@@ -40,21 +58,37 @@ spec fn has_right_action(job: Job, moves: [Move], retired: [Wire]) -> Bool {
   }
 }
 
+// Whether an end of the wire that's on this board goes from the one connector to the other.
+pub spec fn follows(move: Move, rename: Rename, board_id: Int) -> Bool {
+  end_follows(move.wire.a, move.a, rename, board_id)
+    or end_follows(move.wire.b, move.b, rename, board_id)
+}
+
+spec fn end_follows(from: Pin, to: Pin, rename: Rename, board_id: Int) -> Bool {
+  from.board_id == board_id and from.connector == rename.from and to.connector == rename.to
+}
+
+spec fn has_right_labels(job: Job, moves: [Move], renamed: Renames) -> Bool {
+  job.relabel == renamed.connectors.filter(rename => {
+    any move in moves {
+      move.wire.cable_id == job.cable_id and follows(move, rename, renamed.board_id)
+    }
+  })
+}
+
 spec fn place_at(pin: Pin) -> Place {
   Pin { board, connector, part, number, signal, .. } = pin
   Place { board, connector, part, number, signal }
 }
 
-spec fn end_changes(wire: Wire, from: Pin, to: Pin) -> [Change] {
-  if to.connector == from.connector and to.part == from.part and to.number == from.number {
-    return []
-  }
-
+spec fn end_changes(wire: Wire, from: Pin, to: Pin, renamed: Renames) -> [Change] {
+  if plug_fits(from, to, renamed) and to.number == from.number { return [] }
   [Change { wire_id: wire.id, from: place_at(from), to: place_at(to) }]
 }
 
-spec fn moved_ends(move: Move) -> [Change] {
-  end_changes(move.wire, move.wire.a, move.a) + end_changes(move.wire, move.wire.b, move.b)
+spec fn moved_ends(move: Move, renamed: Renames) -> [Change] {
+  end_changes(move.wire, move.wire.a, move.a, renamed)
+    + end_changes(move.wire, move.wire.b, move.b, renamed)
 }
 
 spec fn retired_ends(wire: Wire) -> [Change] {
@@ -65,10 +99,11 @@ spec fn retired_ends(wire: Wire) -> [Change] {
 }
 
 // Each end of the cable that moved, and then both ends of each of its retired wires.
-spec fn has_right_changes(job: Job, moves: [Move], retired: [Wire]) -> Bool {
+spec fn has_right_changes(job: Job, moves: [Move], retired: [Wire], renamed: Renames) -> Bool {
   its_moves = moves.filter(move => move.wire.cable_id == job.cable_id)
   its_retired = retired.filter(wire => wire.cable_id == job.cable_id)
-  job.changes == its_moves.flat_map(moved_ends) + its_retired.flat_map(retired_ends)
+  job.changes
+    == its_moves.flat_map(move => moved_ends(move, renamed)) + its_retired.flat_map(retired_ends)
 }
 
 spec fn is_for(job: Job, wire: Wire) -> Bool {
@@ -77,9 +112,10 @@ spec fn is_for(job: Job, wire: Wire) -> Bool {
 
 // Returns a job for each cable that has a wire in `moves` or `retired`, in the order of their
 // names. To report a deleted wire, pass it as a retired one.
-pub fn jobs(moves: [Move], retired: [Wire] = []) -> List<Job> {
-  claim every job in result { has_right_action(job, moves, retired) }
-  claim every job in result { has_right_changes(job, moves, retired) }
+pub fn jobs(moves: [Move], retired: [Wire] = [], renamed: Renames = Renames.empty()) -> List<Job> {
+  claim every job in result { has_right_action(job, moves, retired, renamed) }
+  claim every job in result { has_right_changes(job, moves, retired, renamed) }
+  claim every job in result { has_right_labels(job, moves, renamed) }
 
   // The workshop is never sent to a cable with nothing to do, or told to keep one that has work.
   claim every job in result { (job.action == :keep) == job.changes.is_empty() }
@@ -105,15 +141,16 @@ pub fn jobs(moves: [Move], retired: [Wire] = []) -> List<Job> {
   var listed = List<Job>()
   for wire in moves.map(move => move.wire) + retired {
     if listed.any(job => job.cable_id == wire.cable_id) { continue }
-    listed.push(job_for(wire.cable_id, wire.cable, moves, retired))
+    listed.push(job_for(wire.cable_id, wire.cable, moves, retired, renamed))
   }
 
   listed.sorted_by(job => job.cable[..])
 }
 
-fn job_for(cable_id: Int, cable: Str, moves: [Move], retired: [Wire]) -> Job {
-  claim result.cable_id == cable_id and has_right_action(result, moves, retired)
-  claim result.cable == cable and has_right_changes(result, moves, retired)
+fn job_for(cable_id: Int, cable: Str, moves: [Move], retired: [Wire], renamed: Renames) -> Job {
+  claim result.cable_id == cable_id and has_right_action(result, moves, retired, renamed)
+  claim result.cable == cable and has_right_changes(result, moves, retired, renamed)
+  claim has_right_labels(result, moves, renamed)
   claim (result.action == :keep) == result.changes.is_empty()
 
   its_moves = moves.filter(move => move.wire.cable_id == cable_id)
@@ -121,31 +158,54 @@ fn job_for(cable_id: Int, cable: Str, moves: [Move], retired: [Wire]) -> Job {
   Job {
     cable_id,
     cable,
-    action: if its_retired.is_empty() { action_for(its_moves) } else { :remake },
-    changes: its_moves.flat_map(changes_in) + its_retired.flat_map(removals_of),
+    action: if its_retired.is_empty() { action_for(its_moves, renamed) } else { :remake },
+    changes: its_moves.flat_map(move => changes_in(move, renamed))
+      + its_retired.flat_map(removals_of),
+    relabel: renamed.connectors.filter(rename => is_followed(rename, renamed.board_id, its_moves)),
   }
 }
 
-fn action_for(moves: [Move]) -> Action {
-  if not moves.all(move => same_plug(move.wire.a, move.a) and same_plug(move.wire.b, move.b)) {
-    return :remake
-  }
+fn action_for(moves: [Move], renamed: Renames) -> Action {
+  has_plugs = moves.all(move => {
+    same_plug(move.wire.a, move.a, renamed) and same_plug(move.wire.b, move.b, renamed)
+  })
 
-  stays = moves.all(move => same_contact(move.wire.a, move.a) and same_contact(move.wire.b, move.b))
+  if not has_plugs { return :remake }
+
+  stays = moves.all(move => {
+    same_contact(move.wire.a, move.a, renamed) and same_contact(move.wire.b, move.b, renamed)
+  })
+
   if stays { :keep } else { :repin }
 }
 
-// A connector with another name may be elsewhere on the board, so the cable may not reach it.
-fn same_plug(from: Pin, to: Pin) -> Bool { from.connector == to.connector and from.part == to.part }
+// Any connector but the successor may be elsewhere on the board, so the cable may not reach it.
+fn same_plug(from: Pin, to: Pin, renamed: Renames) -> Bool {
+  claim result == plug_fits(from, to, renamed)
 
-fn same_contact(from: Pin, to: Pin) -> Bool { same_plug(from, to) and from.number == to.number }
+  renamed.successor_of(from) is some(name) and name == to.connector and from.part == to.part
+}
 
-fn changes_in(move: Move) -> List<Change> {
-  claim result == moved_ends(move)
+fn same_contact(from: Pin, to: Pin, renamed: Renames) -> Bool {
+  same_plug(from, to, renamed) and from.number == to.number
+}
+
+fn is_followed(rename: Rename, board_id: Int, moves: [Move]) -> Bool {
+  claim result == any move in moves { follows(move, rename, board_id) }
+
+  moves.any(move => {
+    (a, b) = (move.wire.a, move.wire.b)
+    (a.board_id == board_id and a.connector == rename.from and move.a.connector == rename.to)
+      or (b.board_id == board_id and b.connector == rename.from and move.b.connector == rename.to)
+  })
+}
+
+fn changes_in(move: Move, renamed: Renames) -> List<Change> {
+  claim result == moved_ends(move, renamed)
 
   var changes = List<Change>()
   for (from, to) in [(move.wire.a, move.a), (move.wire.b, move.b)] {
-    if same_contact(from, to) { continue }
+    if same_contact(from, to, renamed) { continue }
     changes.push(Change { wire_id: move.wire.id, from: place_of(from), to: place_of(to) })
   }
 

@@ -1,4 +1,4 @@
-import ./samples { pin, wire }
+import ./samples { pin, renames_in, wire }
 
 // A wire whose first end goes from one place to another.
 fn moved(id: Int, from: Str, to: Str, cable_id: Int = 1) -> Move {
@@ -49,4 +49,38 @@ test "a cable that loses a wire is remade, even if that was its only one" {
   expect listed.map(job => job.action) == [:remake, :remake, :keep]
   expect listed[0].changes.map(change => (change.from.connector, change.to is none))
     == [("J1", true), ("J9", true)]
+}
+
+// ## Renamed connectors
+
+fn renaming(connectors: Str) -> Renames {
+  pins = [1, 2, 3, 9].map(n => pin("J{n}.1 GND passive"))
+  Renames.checked(1, renames_in(connectors), [], pins, pins)
+}
+
+test "a plug only fits its successor, and is only relabeled if it goes there" {
+  (from, to, action, labels) = each(
+    ("J1.1", "J2.1", Action.keep, "J1>J2"),
+    ("J1.1", "J2.2", Action.repin, "J1>J2"),
+    ("J1.1", "J1.1", Action.remake, ""),
+    ("J2.1", "J2.1", Action.remake, ""),
+    ("J3.1", "J2.1", Action.remake, ""),
+    ("J3.1", "J3.1", Action.keep, ""),
+  )
+  expect jobs([moved(1, from, to)], [], renaming("J1>J2")) is [job]
+    and job.action == action
+    and job.relabel == renames_in(labels)
+}
+
+test "a rename leaves another board's connector of that name alone" {
+  expect jobs([moved(1, "J1.1", "J1.1")], [], renaming(each("J9>J2", "J2>J9"))) is [job]
+    and job.action == :keep
+    and job.relabel.is_empty()
+}
+
+test "a cable's labels come once each, in the order sent, and not from its retired wires" {
+  moves = [moved(1, "J1.1", "J2.1"), moved(2, "J1.2", "J2.2"), moved(3, "J2.1", "J3.1")]
+  retired = [moved(4, "J3.1", "J1.1").wire]
+  expect jobs(moves, retired, renaming("J2>J3 J3>J1 J1>J2")) is [job]
+    and job.relabel == renames_in("J2>J3 J1>J2")
 }
