@@ -22,8 +22,9 @@ import ./workshop { Job }
 
 pub fn add_routes(edit router: http.Router<Login>) {
   // A plan compares every wire with every pin, which is slow on the largest boards. And the list
-  // has every deleted wire that's waiting, however many there are.
-  router.with(http.Options { max_body: 500_000, cpu: 5s, memory: 1 << 30 }, large => {
+  // has every deleted wire that's waiting, however many there are. Renaming everything takes up to
+  // 5.5 MB, if the names are the longest and the client writes them as escapes.
+  router.with(http.Options { max_body: 6_000_000, cpu: 5s, memory: 1 << 30 }, large => {
     large.query("POST /boards/:id/swaps/preview", preview)
     large.change("POST /boards/:id/swaps", swap_board)
   })

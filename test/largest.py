@@ -12,8 +12,8 @@ CONNECTORS, PINS_EACH = 200, 10
 PINS = CONNECTORS * PINS_EACH
 
 
-def call(method, path, body=None, status=200):
-    data = None if body is None else json.dumps(body, ensure_ascii=False).encode()
+def call(method, path, body=None, status=200, escaped=False):
+    data = None if body is None else json.dumps(body, ensure_ascii=escaped).encode()
     headers = {"authorization": f"Bearer {TOKEN}", "content-type": "application/json"}
     request = urllib.request.Request(os.environ["URL"] + path, data, headers, method=method)
     started = time.monotonic()
@@ -81,13 +81,17 @@ def all_wires(board):
 
 def swap(board, body, status=201):
     """Previews a swap and then sends it. Both have to say the same."""
-    preview = call("POST", f"/boards/{board}/swaps/preview", body)
-    done = call("POST", f"/boards/{board}/swaps", body, status)
+    preview = call("POST", f"/boards/{board}/swaps/preview", body, escaped=True)
+    done = call("POST", f"/boards/{board}/swaps", body, status, escaped=True)
     field = "cables" if status == 201 else "unresolved"
     assert preview[field] == done[field]
     if status == 201:
         assert call("GET", f"/swaps/{done['id']}") == done
     return done[field]
+
+
+def renames(pairs):
+    return [{"from": long(old), "to": long(new)} for old, new in pairs]
 
 
 def check():
@@ -117,8 +121,22 @@ def check():
     wires = all_wires(board)
     assert [(wire["a"]["id"], wire["b"]["id"]) for wire in wires] == list(zip(pins[::-1], far_pins))
 
-    # Every pin is renamed, so every wire needs a choice.
-    grounds, new_pins = record(board, revision("C", lambda n: "GND"))
+    # Every connector and signal is renamed, and each pin trades places with its neighbor.
+    renamed, pins = record(board, revision("R", lambda n: f"S{PINS - 1 - (n ^ 1)}", prefix="R"))
+    connectors = renames((f"J{c}", f"R{c}") for c in range(CONNECTORS))
+    jobs = swap(board, {
+        "revision_id": renamed,
+        "renamed_connectors": connectors,
+        "renamed_signals": renames((n, f"S{n}") for n in range(PINS)),
+    })
+    assert [job["action"] for job in jobs] == ["repin"] * PINS
+    for job in jobs:
+        [change] = job["changes"]
+        assert job["relabel"] == [{end: change[end]["connector"] for end in ["from", "to"]}]
+        assert job["relabel"][0] in connectors
+
+    # Every pin has another signal, with no renames, so every wire needs a choice.
+    grounds, new_pins = record(board, revision("C", lambda n: "GND", prefix="R"))
     stuck = swap(board, {"revision_id": grounds}, 409)
     assert [end["problem"] for end in stuck] == ["homeless"] * PINS
     choices = [{"from_pin_id": old, "to_pin_id": new} for old, new in zip(pins, new_pins)]
