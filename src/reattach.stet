@@ -3,7 +3,7 @@
 // Each end first proposes a pin, without regard to the order of the wires. It gets that pin unless
 // another end has proposed it too. There are two such rounds. In the first, an end only looks for a
 // match on its connector's successor, and in the second it looks at all the pins that are left.
-part reattach_rules
+part reattach_rules, reattach_proofs
 
 import json { Json }
 import ./renames { Renames }
@@ -173,6 +173,8 @@ pub fn plan(swap: Swap) -> Plan {
       every j in 0..i { swap.is_reported_if_stuck(swap.wires[j], unresolved) }
     }
 
+    invariant every reason in unresolved { reason.problem != :split_plug }
+
     (a_fate, b_fate) = (fates[2 * i], fates[2 * i + 1])
     proof if swap.is_well_formed() {
       fate_is_the_answer(swap, wire.a, a_fate)
@@ -193,7 +195,23 @@ pub fn plan(swap: Swap) -> Plan {
     if b_fate is :stuck(problem) { unresolved.push(swap.report(wire, wire.b, problem, spare)) }
   }
 
-  unresolved.append(swap.split_reports(ends, fates))
+  splits = swap.split_reports(ends, fates)
+  proof if unresolved.is_empty() and splits.is_empty() { plugs_are_whole(swap, fates, moves) }
+  proof if swap.is_well_formed() {
+    split_reports_are_right(swap, fates, splits)
+    if swap.changes_nothing() { same_pinout_resolves(swap) }
+    if unresolved.is_empty() {
+      prove every move in moves {
+        swap.had_no_other_pin(move.wire.a, move.a, moves)
+          and swap.had_no_other_pin(move.wire.b, move.b, moves)
+      } by {
+        no_pin_was_passed_over(swap, fates, moves, move.wire.a, move.a)
+        no_pin_was_passed_over(swap, fates, moves, move.wire.b, move.b)
+      }
+    }
+  }
+
+  unresolved.append(splits)
   if unresolved.is_empty() { :ready(moves) } else { :blocked(unresolved) }
 }
 
@@ -234,6 +252,12 @@ fn Swap.spare_pins(self, free: [Pin], early: [Fate]) -> List<Pin> {
   claim @are_spare(result)
 
   taken = Set.of(early.filter_map(fate => if fate is :goes_to(pin) { pin.id } else { none }))
+  proof if @is_well_formed() {
+    prove every pin in @pins { @is_spare(pin) == (@is_left(pin) and not taken.has(pin.id)) } by {
+      spare_is_left_and_not_taken(self, early, pin)
+    }
+  }
+
   free.filter(pin => not taken.has(pin.id))
 }
 
@@ -250,13 +274,22 @@ fn Swap.second_round(self, ends: [Pin], early: [Fate], spare: [Pin]) -> List<Fat
     }
   }
 
-  claim if @is_well_formed() {
-    every i, fate in result { @has_fate(ends[i], fate) }
+  claim if @is_well_formed() { @are_fates(result) }
+
+  proposals = List.filled_by(ends.size, at => {
+    if early[at] is :goes_to(_) { early[at] } else { @propose(ends[at], spare, :anywhere) }
+  })
+
+  proof if @is_well_formed() {
+    prove every at, end in @ends() { @is_last_proposal(end, proposals[at]) }
+    prove every at, end in @ends() {
+      @has_fate(end, if has_rival(proposals, at) { Fate.stuck(:ambiguous) } else { proposals[at] })
+    } by {
+      settling_gives_the_fate(self, proposals, at)
+    }
   }
 
-  settle(List.filled_by(ends.size, at => {
-    if early[at] is :goes_to(_) { early[at] } else { @propose(ends[at], spare, :anywhere) }
-  }))
+  settle(proposals)
 }
 
 // ## One end
@@ -292,6 +325,10 @@ type Reach = successor | anywhere
 fn Swap.propose(self, end: Pin, free: [Pin], reach: Reach) -> Fate {
   claim if result is :goes_to(pin) and free.all(each_pin => @pins.has(each_pin)) {
     @allows(end, pin)
+  }
+
+  claim if reach is :anywhere and @is_well_formed() and @are_spare(free) and @is_unplaced(end) {
+    @is_last_proposal(end, result)
   }
 
   if @own_pin(end) is some(pin) { return :goes_to(pin) }
@@ -346,6 +383,17 @@ fn Landing.parts_from(self, other: Landing) -> Bool {
 
 // Returns the placed ends of the cables that may not be split.
 fn Swap.landings(self, ends: [Pin], fates: [Fate]) -> List<Landing> {
+  proved require ends == @ends() and fates.size == ends.size
+  claim every landing in result {
+    any at in 0..fates.size { @is_landing(fates, at, landing) }
+  }
+
+  claim every at in 0..fates.size {
+    if @lands(fates, at) {
+      any landing in result { @is_landing(fates, at, landing) }
+    }
+  }
+
   var landings = List<Landing>()
   for at, from in ends {
     wire = @wires[at / 2]
@@ -358,6 +406,9 @@ fn Swap.landings(self, ends: [Pin], fates: [Fate]) -> List<Landing> {
 
 // Reports each placed end of a plug that blocks the swap, in the order of `ends`.
 fn Swap.split_reports(self, ends: [Pin], fates: [Fate]) -> List<Unresolved> {
+  proved require ends == @ends() and fates.size == ends.size
+  claim @are_split_reports(fates, result)
+
   landings = @landings(ends, fates)
   landings.filter(one => landings.any(other => one.parts_from(other))).map(split => Unresolved {
     wire_id: split.wire.id,

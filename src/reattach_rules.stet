@@ -261,55 +261,3 @@ spec fn Swap.changes_nothing(self) -> Bool {
 spec fn Swap.can_stay(self, end: Pin) -> Bool {
   end.board_id != @board_id or any pin in @pins { @is_old_place(end, pin) and @is_alike(end, pin) }
 }
-
-// ## What the planner's helpers claim
-
-spec fn has_no_repeats(pins: [Pin]) -> Bool {
-  every i in 0..pins.size {
-    every j in 0..i { pins[i] != pins[j] }
-  }
-}
-
-spec fn Swap.are_free(self, free: [Pin]) -> Bool {
-  (every pin in free { @pins.has(pin) })
-    and if @is_well_formed() {
-      has_no_repeats(free) and every pin in @pins { free.has(pin) == @is_left(pin) }
-    }
-}
-
-spec fn Swap.are_early(self, fates: [Fate]) -> Bool {
-  fates.size == @ends().size and every i, end in @ends() {
-    match fates[i] {
-      :goes_to(pin) => @allows(end, pin) and if @is_well_formed() { @is_early_answer(end, pin) }
-      :stuck(_) => if @is_well_formed() { @is_unplaced(end) }
-    }
-  }
-}
-
-spec fn Swap.are_spare(self, spare: [Pin]) -> Bool {
-  (every pin in spare { @pins.has(pin) })
-    and if @is_well_formed() {
-      has_no_repeats(spare) and every pin in @pins { spare.has(pin) == @is_spare(pin) }
-    }
-}
-
-spec fn Swap.has_fate(self, end: Pin, fate: Fate) -> Bool {
-  match fate {
-    :goes_to(pin) => @is_answer(end, pin)
-    :stuck(:homeless) => @is_homeless(end)
-    :stuck(:ambiguous) => @is_ambiguous(end)
-    :stuck(:split_plug | :different_voltages | :two_outputs) => false
-  }
-}
-
-spec fn has_rival(proposals: [Fate], at: Int) -> Bool {
-  proposals.get(at) is some(:goes_to(pin)) and any other, proposal in proposals {
-    other != at and proposal is :goes_to(rival) and rival.id == pin.id
-  }
-}
-
-// An end has one answer at most, and none if it's homeless or ambiguous.
-proof fn fate_is_the_answer(swap: Swap, end: Pin, fate: Fate) {
-  require swap.is_well_formed() and swap.has_fate(end, fate)
-  claim every pin: Pin { swap.is_answer(end, pin) == (fate == :goes_to(pin)) }
-}
