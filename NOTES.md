@@ -1,7 +1,10 @@
 # Notes
 
 ## Open questions
-None.
+- Should a correction be refused if it shows that the pin's wire is unsafe? The ticket doesn't say,
+  and rule 3 forbids such a wire, so it gets 409. The wrong value then stays until the wire is deleted
+  or its other end is corrected. If both ends have the same wrong voltage, it takes three corrections:
+  clear one, set the other, and set the first.
 
 ## Rules that must always hold
 1. A pin never holds more than one wire.
@@ -22,6 +25,9 @@ None.
 12. No swap splits a plug unless the integration lead named its cable.
 13. No rename changes an end's direction or voltage, or lets a swap break rule 3.
 14. Whenever an end follows a renamed connector, the workshop is told to relabel its cable.
+15. A correction changes only the fields that were sent, of the one pin that was named.
+16. A correction that's refused changes nothing.
+17. Nothing in a revision is ever edited, apart from a pin's voltage and direction.
 
 ## Other rules
 - A plug fits its connector's successor, if that's the same part. The count of pins doesn't matter,
@@ -48,8 +54,10 @@ None.
 - Boards' and cables' names are unique, as are a board's labels, a revision's connector names and a
   connector's pin numbers.
 - A revision has at most 200 connectors and 2,000 pins, and each connector has a pin.
-- A revision can't be edited. To correct one, record another and swap it in. A swap may also go back
-  to an earlier revision, but not to the installed one.
+- To correct anything in a revision but a voltage or a direction, record another and swap it in. A
+  swap may also go back to an earlier revision, but not to the installed one.
+- A correction with a bad body gets 400, even if its pin is unknown.
+- Nothing records who corrected a pin, or what it had before. If two set one field, the later wins.
 - A choice or a retirement that can't apply refuses the whole swap, with 400. A wire that's named
   twice is retired once.
 - If a swap has several faults, the 400 is for the first of these: retirements, choices,
@@ -61,8 +69,8 @@ None.
 - A swap that was refused is planned afresh if it's sent again, even under the same idempotency key.
 - The workshop's list takes the register as built, so work through the lists in order. A cable whose
   wires are all retired is listed as `remake`, with nothing left in it.
-- A deleted wire frees its pins at once, is in no list of wires, and never blocks a swap or another
-  deletion. A swap can't retire it.
+- A deleted wire frees its pins at once, is in no list of wires, and never blocks a swap, a correction
+  or another deletion. A swap can't retire it.
 - There's no limit on the deleted wires that wait for a swap. README.md gives the measured ceiling.
 - A board that's deleted and recorded again has new pins, so wiring them undoes no deletion.
 - A swap's list never changes afterward, and swaps are never deleted.
