@@ -188,5 +188,17 @@ pub Migrations is db.Schema {
           add constraint admin_has_no_stored_token check (id <> 1 or token_hash is null)
         """,
     ),
+
+    // A pin's voltage and direction may be corrected, as long as `wire_is_safe` still holds. Each
+    // step commits by itself, so the new rule is in place before the old one goes.
+    db_rules.on_update(
+      "pin_is_only_corrected",
+      "pin",
+      """
+        new.id = old.id and new.connector_id = old.connector_id
+          and new.number = old.number and new.signal = old.signal
+        """,
+    ),
+    db_rules.drop("pin_is_final"),
   ]
 }

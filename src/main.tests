@@ -453,7 +453,10 @@ test "the database refuses a write that breaks a rule, whoever sends it" {
       ("update board set installed_revision_id = 2", "_is_installed"),
       ("insert into wire values (9, 1, 4, 5)", "wire_is_safe"),
       ("update wire set a_pin_id = 4, b_pin_id = 6", "wire_is_safe"),
-      ("update pin set signal = 'SDA' where id = 1", "pin_is_final"),
+      ("update pin set signal = 'SDA' where id = 1", "pin_is_only_corrected"),
+      ("update pin set number = '9', volts = 0 where id = 1", "pin_is_only_corrected"),
+      ("update pin set connector_id = 2 where id = 3", "pin_is_only_corrected"),
+      ("update pin set id = 99 where id = 3", "pin_is_only_corrected"),
       ("update connector set part = 'Gecko'", "connector_is_final"),
       ("update revision set label = 'C' where id = 1", "revision_is_final"),
       ("update account set token_hash = sha256('x') where id = 1", "admin_has_no_stored_token"),
@@ -464,6 +467,24 @@ test "the database refuses a write that breaks a rule, whoever sends it" {
 
     expect listed_wires() == ["EPS.J1.1 EPS.J1.2"]
     expect refusal_of("insert into wire values (9, 1, 5, 6)") is none
+  })
+}
+
+test "the database lets a pin's voltage and direction change, unless its wire would be unsafe" {
+  with_server(() => {
+    _ = install("EPS", ["J1.1 5V output 5", "J1.2 VIN input 5"])
+    (a, b) = each((1, 2), (2, 1))
+    expect join(add_cable("loop"), a, b).status() == 201
+
+    unsafe: List<Sql> = [
+      "update pin set volts = 3.3 where id = 2",
+      "update pin set direction = 'output' where id = 2",
+    ]
+    for statement in unsafe {
+      expect refusal_of(statement) is some(refusal) and refusal.contains("wire_is_safe")
+    }
+
+    expect refusal_of("update pin set volts = null, direction = 'passive' where id = 2") is none
   })
 }
 
