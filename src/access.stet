@@ -120,6 +120,11 @@ pub fn connectors_for(_: Lead) -> Writable<Connectors, Everyone> { Connectors.ro
 pub type Pins {}
 Pins is tables.Shared { name = "pin" }
 
+pub Pins is row_ids.Table {
+  Key = Int
+  fn column() -> row_ids.Column { Pins.whole().ids_in("id") }
+}
+
 pub fn pins() -> Rows<Pins> { Pins.rows().read_only() }
 pub fn pins_for(_: Lead) -> Writable<Pins, Everyone> { Pins.rows() }
 

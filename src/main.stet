@@ -12,6 +12,7 @@ import ./access { Login }
 import ./accounts
 import ./boards
 import ./cables
+import ./corrections
 import ./database
 import ./deleted_wires
 import ./revisions
@@ -35,6 +36,7 @@ fn add_routes(edit router: http.Router<Login>) {
   accounts.add_routes(edit router)
   boards.add_routes(edit router)
   revisions.add_routes(edit router)
+  corrections.add_routes(edit router)
   cables.add_routes(edit router)
   wires.add_routes(edit router)
   swaps.add_routes(edit router)

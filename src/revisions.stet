@@ -1,5 +1,5 @@
 // The routes for a board's revisions. A revision is recorded whole, with its connectors and pins,
-// and is never edited, so what was checked about a pin stays true.
+// and is never edited, except by corrections.stet.
 import error
 import json { Json }
 import sql { Row }

@@ -65,6 +65,16 @@ fn with_ends(edit tx: Tx, rows: [WireRow]) -> List<Wire> {
   })
 }
 
+pub fn find_pin(edit tx: Tx, id: Int) -> Pin? { tx.find<Pin>(all_pins(), id) }
+
+// Returns the pin at the other end of this one's wire, or none if it holds no wire.
+pub fn far_end(edit tx: Tx, pin_id: Int) -> Pin? {
+  its_wire = all_wires().where("a_pin_id = {pin_id} or b_pin_id = {pin_id}")
+  found = try tx.one<WireRow>("select * from {its_wire}")
+  wire = with_ends(edit tx, [found])[0]
+  if wire.a.id == pin_id { wire.b } else { wire.a }
+}
+
 pub fn pins_of_revision(edit tx: Tx, revision_id: Int) -> List<Pin> {
   tx.all<Pin>("select * from {all_pins().where("revision_id = {revision_id}")} order by id")
 }
@@ -94,8 +104,7 @@ data NewWire is Json { a_pin_id: Int, b_pin_id: Int }
 data Added is Json, Row { id: Int }
 
 fn free_pin(edit tx: Tx, id: Int) -> Pin {
-  pin = tx.find<Pin>(all_pins(), id)
-    else fail error.bad_request("There's no such pin.", "no_such_pin")
+  pin = find_pin(edit tx, id) else fail error.bad_request("There's no such pin.", "no_such_pin")
   installed = access.boards().where("installed_revision_id = {pin.revision_id}")
   if tx.one<Int>("select id from {installed}") is none {
     fail error.conflict("That pin's revision isn't installed.", code: "not_installed")
@@ -109,16 +118,21 @@ fn free_pin(edit tx: Tx, id: Int) -> Pin {
   pin
 }
 
-fn add_wire(lead: Lead, edit tx: Tx, id: Id<Cables>, new: NewWire) -> Created<Added> {
-  error.check(new.a_pin_id != new.b_pin_id, "A wire needs two different pins.", code: "same_pin")
-  cable = cables.find(edit tx, id)
-  (a, b) = (free_pin(edit tx, new.a_pin_id), free_pin(edit tx, new.b_pin_id))
+// Fails with 409 if a wire can't join these pins.
+pub fn refuse_clash(a: Pin, b: Pin) {
   if wiring.clash(a, b) is some(clash) {
     fail match clash {
       :different_voltages => error.conflict("The pins' voltages differ.", "different_voltages")
       :two_outputs => error.conflict("Both pins are outputs.", "two_outputs")
     }
   }
+}
+
+fn add_wire(lead: Lead, edit tx: Tx, id: Id<Cables>, new: NewWire) -> Created<Added> {
+  error.check(new.a_pin_id != new.b_pin_id, "A wire needs two different pins.", code: "same_pin")
+  cable = cables.find(edit tx, id)
+  (a, b) = (free_pin(edit tx, new.a_pin_id), free_pin(edit tx, new.b_pin_id))
+  refuse_clash(a, b)
 
   deleted_wires.undo(lead, edit tx, cable.id.value, a, b)
   Created(row.required(tx.execute_one<Added>("""
