@@ -1604,16 +1604,21 @@ fn wire_grounds() -> Grounded {
   }
 }
 
-// A deletion is quicker than a swap, so it also starts later, to come in the middle or at the end.
-fn race_deletion(next: Recorded, wire_id: Int) -> List<Int> {
+// Other calls are quicker than a swap, so this one also starts later, to come in the middle or at
+// the end.
+fn race_swap(next: Recorded, other: concurrent fn() -> Reply) -> List<Int> {
   delay = each(0ms, 2ms, 5ms, 10ms, 20ms)
   race(
     () => swap_in(next),
     () => {
       _ = tasks.sleep(delay)
-      admin().delete("/wires/{wire_id}")
+      other()
     },
   )
+}
+
+fn race_deletion(next: Recorded, wire_id: Int) -> List<Int> {
+  race_swap(next, () => admin().delete("/wires/{wire_id}"))
 }
 
 test "a wire that's deleted during its board's swap is reported by that one, or else the next" {
@@ -1781,6 +1786,83 @@ test "a swap that was refused is planned afresh when it's sent again under the s
     expect is_refused(swap_in(next, lead), 409, "unresolved")
     expect admin().delete("/wires/{wire}").status() == 204
     expect swap_in(next, lead).status() == 201
+  })
+}
+
+// Each is safe with the far end as it was.
+test "when both ends of a wire are corrected at once, it stays safe" {
+  with_server(() => {
+    Mistyped { a, obc, lead, .. } = wire_mistyped()
+    (near, far, outcomes) = each(
+      (`{"volts": 0}`, `{"volts": 5}`, ["GND passive 0.000", "GND passive 5.000"]),
+      (
+        `{"direction": "output"}`,
+        `{"direction": "output"}`,
+        ["GND output null", "GND output null"],
+      ),
+    )
+    statuses = race(() => correct(a.pin("J1.2"), near, lead), () => correct(obc.pin("J4.2"), far))
+    expect statuses.sorted() == [200, 409]
+    for i, revision in [a, obc] {
+      expect shown_pins(revision)[1]
+        == if statuses[i] == 200 { outcomes[i] } else { "GND passive null" }
+    }
+  })
+}
+
+test "when two leads correct different fields of a pin at once, neither is lost" {
+  with_server(() => {
+    Mistyped { a, lead, .. } = wire_mistyped()
+    statuses = race(
+      () => correct(a.pin("J1.3"), `{"volts": 3.3}`, lead),
+      () => correct(a.pin("J1.3"), `{"direction": "passive"}`),
+    )
+    expect statuses == [200, 200] and shown_pins(a)[2] == "EN passive 3.300"
+  })
+}
+
+test "when a new wire and a correction would clash, only one is saved" {
+  with_server(() => {
+    (eps, obc) = (install("EPS", ["J1.1 VCC output"]), install("OBC", ["J1.1 VCC input 3.3"]))
+    (cable, supply) = (add_cable("power"), eps.pin("J1.1"))
+    statuses =
+      race(() => correct(supply, `{"volts": 5}`), () => join(cable, supply, obc.pin("J1.1")))
+    if statuses == [200, 409] {
+      expect shown_pins(eps) == ["VCC output 5.000"] and listed_wires().is_empty()
+    } else {
+      expect statuses == [409, 201] and shown_pins(eps) == ["VCC output null"]
+    }
+  })
+}
+
+// The new pin would be unsafe on the wire, but has none until the swap.
+test "a pin that's corrected as it's swapped in blocks the swap, or else is left as it was" {
+  with_server(() => {
+    (eps, obc) = (install("EPS", ["J1.1 VCC output 3.3"]), install("OBC", ["J1.1 VCC input 3.3"]))
+    _ = join(add_cable("power"), eps.pin("J1.1"), obc.pin("J1.1"))
+    next = add_revision(eps.board_id, "B", ["J1.2 VCC output 3.3"])
+    statuses = race_swap(next, () => correct(next.pin("J1.2"), `{"volts": 5}`))
+    if statuses == [201, 409] {
+      expect listed_wires() == ["EPS.J1.2 OBC.J1.1"] and shown_pins(next) == ["VCC output 3.300"]
+    } else {
+      expect statuses == [409, 200]
+      expect listed_wires() == ["EPS.J1.1 OBC.J1.1"] and shown_pins(next) == ["VCC output 5.000"]
+    }
+  })
+}
+
+test "whatever fails, a correction sets both its fields or neither" {
+  set_time_limit(5m)
+  with_server(() => {
+    board = install("EPS", ["J1.1 EN input 5"])
+    (pin, body) = (board.pin("J1.1"), `{"direction": "passive", "volts": null}`)
+    lead = admin().with_header("idempotency-key", "correct EN")
+    first = simulate(() => correct(pin, body, lead))
+
+    seen = shown_pins(board)[0]
+    expect seen == "EN passive null" or (seen == "EN input 5.000" and first.end is not :status(200))
+    expect corrected_in(correct(pin, body, lead)) == "EN passive null"
+    expect shown_pins(board) == ["EN passive null"]
   })
 }
 
