@@ -1880,8 +1880,16 @@ type Nths = List<Nth> where it.size <= 2
 // What an `adapt` step adds to a swap. A rename is from one of the pinouts' names to another.
 data Adapted { split_cables: Nths = [], connectors: Choices = [], signals: Choices = [] }
 
+// What a correction sends, as JSON, and the voltage that it means.
+table SentVolts | text: Str | volts: wiring.Volts? {
+  cleared       | "null"    | none
+  low           | "3.3"     | 3.3
+  high          | "5"       | 5
+}
+
 // A wire joins two of the installed pins. A choice is from an installed pin of the board, and a
 // swap may ask to retire any wire in the register. `rewire` joins the pins of a deleted wire again.
+// A correction that names no revision is of the installed one.
 type Step =
   | wire(cable: Few, a: Nth, b: Nth)
   | delete(wire: Nth)
@@ -1889,6 +1897,7 @@ type Step =
   | replace_cable(cable: Few)
   | swap(board: Few, revision: Nth, choices: Choices, retired: Nths)
   | adapt(board: Few, revision: Nth, choices: Choices, retired: Nths, adapted: Adapted)
+  | correct(board: Few, revision: Nth?, pin: Nth, direction: wiring.Direction?, volts: SentVolts?)
 
 type Steps = List<Step> where it.size <= 10
 
@@ -1985,6 +1994,60 @@ fn Register.replace_cable(edit self, cable: Few) {
   @deleted.retain(gone => gone.cable_id != cable_id)
   @bench.throw_away(cable_id)
   @cables[cable] = (add_cable(name), name)
+}
+
+// Returns the pin as it then is.
+fn Register.correct(edit self, was: Pin, direction: wiring.Direction?, volts: SentVolts?) -> Pin {
+  var pin = was, body = json.object()
+  if direction is some(sent) {
+    pin.direction = sent
+    body = body.put("direction", sent.name)
+  }
+
+  if volts is some(sent) {
+    pin.volts = sent.volts
+    body = body.raw("volts", sent.text)
+  }
+
+  reply = correct(pin.id, body.finish())
+  wires = @wires.map(wire => with_pin(wire, pin))
+  if wires.filter_map(wire => model.danger(wire.a, wire.b)).first() is some(code) {
+    expect is_refused(reply, 409, code)
+    @endings.add("correction_{code}")
+    return was
+  }
+
+  expect reply.status() == 200 and json.decode<Pin>(reply.body) == pin
+  if wires != @wires { @endings.add("corrected_wired") }
+  @wires = wires
+  if @deleted.any(gone => with_pin(gone, pin) != gone) { @endings.add("corrected_deleted") }
+  @deleted = @deleted.map(gone => with_pin(gone, pin))
+  for edit pinout in @installed { pinout.set_pin(pin) }
+  for edit its_pinouts in @pinouts {
+    for edit pinout in its_pinouts { pinout.set_pin(pin) }
+  }
+
+  pin
+}
+
+fn newer(pin: Pin, corrected: Pin) -> Pin {
+  if pin.id == corrected.id { corrected } else { pin }
+}
+
+fn with_pin(wire: Wire, pin: Pin) -> Wire {
+  Wire { ..wire, a: newer(wire.a, pin), b: newer(wire.b, pin) }
+}
+
+fn Pinout.set_pin(edit self, pin: Pin) { @pins = @pins.map(other => newer(other, pin)) }
+
+// This is every pin of every revision, straight from the database.
+fn Register.expect_saved_pins(self) {
+  saved = test_db.rows("select id, number, signal, direction, round(volts, 3) from pin order by id")
+  pins = @pinouts.flat_map(its_pinouts => its_pinouts.flat_map(pinout => pinout.pins))
+  expect saved.map(cells => cells.map(cell => cell else "null").join(" ")) == pins.map(pin => {
+    volts = pin.volts.map(declared => declared.text()) else "null"
+    "{pin.id} {pin.number} {pin.signal} {pin.direction.name} {volts}"
+  })
 }
 
 fn Register.expect_refusal(edit self, reply: Reply, status: Int, code: Str) {
@@ -2119,7 +2182,7 @@ fn renames_among(names: [Str], picks: Choices) -> List<Rename> {
 }
 
 fn Register.apply(edit self, step: Step) {
-  before = copy @wires
+  var before = copy @wires
   var chosen = List<(Int, Int)>(), dropped = List<Int>()  // What this step asks for by name.
   var extras = Extras {}
   match step {
@@ -2148,6 +2211,12 @@ fn Register.apply(edit self, step: Step) {
       dropped = retired.filter_map(n => nth(before, n)?.id)
       if step is :adapt(_, _, _, _, adapted) { extras = @extras_for(adapted) }
       @swap(board, next, chosen, dropped, extras)
+    }
+    :correct(board, revision, n, direction, volts) => {
+      pinout = revision.map(at => @pinouts[board][at % pinouts.size]) else @installed[board]
+      pin = @correct(pinout.pins[n % pinout.pins.size], direction, volts)
+      @expect_saved_pins()
+      before = before.map(wire => with_pin(wire, pin))
     }
   }
 
@@ -2303,6 +2372,30 @@ test "a long history meets every way for a plug to go" {
     expect set_of("no_such_cable split bad_rename renamed_signal").difference(endings) == Set()
     expect set_of("relabel_keep relabel_repin relabel_remake").difference(endings) == Set()
     expect endings.has("swap split_plug")
+  })
+}
+
+fn random_correction(edit rng: random.Rng) -> Step {
+  board = Few.of(rng.below(3)) else panic("it's below 3")
+  revision: Nth? = if rng.below(4) == 0 { random_nth(edit rng) } else { none }
+
+  // A number past the end leaves that field out.
+  (direction, volts) = (wiring.Direction.all.get(rng.below(6)), SentVolts.all.get(rng.below(5)))
+  :correct(board, revision, random_nth(edit rng), direction, volts)
+}
+
+test "a long history meets every way for a correction to go" {
+  set_time_limit(120s)
+  var rng = random.new(1), steps = List<Step>()
+  for _ in 0..100 {
+    steps += [random_correction(edit rng), random_step_near_deletions(edit rng)]
+  }
+
+  with_server(() => {
+    endings = check_history(steps)
+    expect set_of("correction_different_voltages correction_two_outputs").difference(endings)
+      == Set()
+    expect set_of("corrected_wired corrected_deleted undone reported").difference(endings) == Set()
   })
 }
 

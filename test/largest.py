@@ -121,6 +121,13 @@ def check():
     wires = all_wires(board)
     assert [(wire["a"]["id"], wire["b"]["id"]) for wire in wires] == list(zip(pins[::-1], far_pins))
 
+    # A wired pin is corrected, refused another voltage than its far end's, and put back.
+    end = wires[-1]["a"]
+    path, cleared = f"/pins/{end['id']}", {"direction": "output", "volts": None}
+    assert call("PATCH", path, cleared) == {**end, **cleared}
+    assert call("PATCH", path, {"volts": 5}, 409)["code"] == "different_voltages"
+    assert call("PATCH", path, {"direction": "bidirectional", "volts": 3.3}) == end
+
     # Every connector and signal is renamed, and each pin trades places with its neighbor.
     renamed, pins = record(board, revision("R", lambda n: f"S{PINS - 1 - (n ^ 1)}", prefix="R"))
     connectors = renames((f"J{c}", f"R{c}") for c in range(CONNECTORS))
