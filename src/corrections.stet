@@ -19,6 +19,21 @@ fn Correction.applied_to(self, pin: Pin) -> Pin {
   Pin { ..pin, direction: @direction else pin.direction, volts: @volts else pin.volts }
 }
 
+// Rule 15: `now` has each field that was sent, and is otherwise as it was.
+spec fn Correction.turns(self, was: Pin, now: Pin) -> Bool {
+  has_direction = match @direction {
+    some(sent) => now.direction == sent
+    none => now.direction == was.direction
+  }
+
+  has_volts = match @volts {
+    some(sent) => now.volts == sent
+    none => now.volts == was.volts
+  }
+
+  has_direction and has_volts and was == Pin { ..now, direction: was.direction, volts: was.volts }
+}
+
 // Only the pin is sent. The `Id` stops it from being repeated once its revision has been deleted.
 data Corrected { id: Id<Pins>, pin: Pin }
 Corrected is row_ids.Searchable { skip pin }
@@ -28,6 +43,33 @@ Corrected is http.Reply {
 }
 
 fn correct_pin(lead: Lead, edit tx: Tx, id: Id<Pins>, correction: Correction) -> Corrected {
+  claim before save(_, _, saved) {
+    any wires.find_pin(_, pin_id) returned some(was) {
+      pin_id == id.value and correction.turns(was, saved)
+    }
+  }
+
+  // The harm: the pin's wire is never left joining different voltages, or two outputs.
+  claim before save(_, _, saved) {
+    any wires.far_end(_, pin_id) returned found {
+      pin_id == id.value and if found is some(far) { wiring.may_join(saved, far) }
+    }
+  }
+
+  // Once the pin and its wire have been read, nothing else is a reason to refuse.
+  claim every wires.find_pin(_, _) returned named {
+    every wires.far_end(_, _) returned found {
+      if fails and named is some(was) {
+        found is some(far) and not wiring.may_join(correction.applied_to(was), far)
+      }
+    }
+  }
+
+  // Rule 16: it writes nothing if it refuses, and otherwise just the pin that it replies with.
+  claim never uses db.Db.write except [save]
+  claim if fails { save never called }
+  claim if succeeds { save.calls.size == 1 and save(_, _, result.pin) called }
+
   pin = correction.applied_to(error.found(wires.find_pin(edit tx, id.value)))
   if wires.far_end(edit tx, id.value) is some(far) { wires.refuse_clash(pin, far) }
   save(lead, edit tx, pin)

@@ -32,6 +32,9 @@ claim never uses access.deleted_wires_to_swap except [swaps.install]
 claim never uses access.deleted_wires_for except [deleted_wires.remember, deleted_wires.undo]
 claim never uses deleted_wires.undo except [wires.add_wire]
 
+// Once it's recorded, a pin is only written by a correction.
+claim never uses access.pins_for except [revisions.add_revision, corrections.correct_pin]
+
 fn add_routes(edit router: http.Router<Login>) {
   accounts.add_routes(edit router)
   boards.add_routes(edit router)

@@ -120,6 +120,8 @@ fn free_pin(edit tx: Tx, id: Int) -> Pin {
 
 // Fails with 409 if a wire can't join these pins.
 pub fn refuse_clash(a: Pin, b: Pin) {
+  claim succeeds == wiring.may_join(a, b)
+
   if wiring.clash(a, b) is some(clash) {
     fail match clash {
       :different_voltages => error.conflict("The pins' voltages differ.", "different_voltages")
