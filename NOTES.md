@@ -42,7 +42,7 @@
 - A chosen pin may carry another signal, but rule 3 still holds.
 - Any lead may change any subsystem's records.
 - A swap is of one board. So a wire whose two boards both go from 3.3 V to 5 V has to be retired and
-  recorded again.
+  recorded again, or have one end's voltage cleared by a correction first.
 - A pin with no declared voltage may be wired to any voltage. In a swap, it only matches another
   pin with none.
 - Rule 3 also holds when a wire is first recorded. The two ends' signals may differ, as TX and RX do,
