@@ -44,3 +44,28 @@ Each of these was tried. All but the last are as README.md or NOTES.md describes
 5. **Should a connector's count of pins matter?** One that goes from 1 pin to 20 under the same `part` gets `keep`.
 6. **Should deleted wires be limited?** With 40,000 of the longest waiting, the swap gets 500. To get past that, the team has to delete the cable or wire the pins again, and then the workshop never hears of those wires.
 7. **Should a revision's body be allowed over 2 MB?** No page gives that limit. 2,000 pins with numbers and signals of 100 Chinese characters get 201 as UTF-8, but 413 if the client writes them as `\u` escapes, as Python does by default. A swap's body has room for escapes.
+
+## 2027-01-07, at 25cb219, a second look at the same code
+
+No new bug was found. The one above is still there: with 150,000 deleted wires, the swap got 201 and `GET /swaps/:id` got 507.
+
+### What was tried
+This review kept to what the one above doesn't list. It was also over HTTP, against the server on Postgres.
+- Upgrading a filled database from the builds before deleted wires, renames and corrections, with the old build still running, and then going back. Records, lists, tokens and idempotency keys came through, apart from the losses that README.md gives.
+- Four copies starting at once on an empty schema, a changed `ADMIN_TOKEN`, and a dump and restore.
+- Six callers swapping three boards that share cables, and retiring and deleting wires, on two copies, while 675 database connections were cut, often just after a commit. Each of 1,062 swaps was done once, and carrying out their lists in order of id gave just the register's wires.
+- Misspelled, repeated and malformed fields in swaps and revisions, lists of up to 6 MB, a revision with no connectors, paging through swaps as more were made, and README.md's example as it's written.
+- The extreme voltages, and names with backslashes or U+FFFF, through a deleted wire and a saved list.
+- A register of 20,000 wires, with ten of the largest swaps at once. All were done in about 10 seconds.
+- The hardest plans that we could make: 2,000 signals renamed to one, 1,000 choices, and every plug of one cable scattered. Each took about 2 seconds or less. While 16 callers asked for the largest previews, no call failed, and a write took under 2 seconds.
+- Deleting a board with many revisions of 2,000 pins. It took 11 seconds with 40. With 150 it got 503 after 31 seconds and changed nothing, and deleting the revisions first worked. That isn't counted as a bug, since only a board that has never been swapped can be deleted, and no team would record so many for one.
+
+### For the owner to decide
+Each of these was tried, and none goes against README.md or NOTES.md. The numbers follow on from the list above.
+
+8. **Should a swap say which revision it was prepared against?** OBC's revision A has SDA and SCL mislabeled, and B and C both put that right. One lead previews A to C, with those two signals trading names, and gets `keep`. Another then swaps in B with the same renames. The first lead's swap still gets 201, but now it's from B, so the names trade again. The register joins SDA to SCL, and the workshop is told to `repin` a good cable into a crossed one. Nothing in the body can guard against that.
+9. **Should the workshop be told of a new wire?** NOTES.md says that when both boards go from 3.3 V to 5 V, their wire can be retired and recorded again. Doing so gives `remake`, with the supply wire taken out, and then only `keep`, even after it's recorded again. A workshop that goes by the lists leaves the board without power. Question 4 is another case of this.
+10. **Should a list take out a wire that the register still has?** Delete a board's wire and the board, record the board again, and wire the same places in the same cable. The next swap says `remake`, with both those places going to null, and doesn't mention the new wire that's there.
+11. **Should a choice that changes a wire's signal be pointed out?** A 12 V supply feeds J1.1, which the new revision makes GND, passive with no voltage. Choosing that pin gets 201, although the 12 V input is free on J1.2. The cable is `keep`, with no `changes`, so nothing on the list shows the short to ground.
+12. **Should two cables' plugs be allowed to land on one connector?** Cable X is on J1 and cable Y on J2, and the new revision moves Y's signal to J1. The swap goes ahead unasked, with `remake` for Y and `keep` for X. If J1 takes one plug, X has to be rebuilt too.
+13. **Should names that look the same count as the same?** `µC` with a micro sign and `μC` with a Greek mu are both accepted as cables' names, as are `Wanjirũ` with its tilde joined and apart, and `A B` with one space and two. So one thing can be recorded twice, though invisible characters are refused.
