@@ -1253,12 +1253,133 @@ test "a wire is still reported after its boards are deleted, with the rest of it
   })
 }
 
+// ## New wires
+
+// The power board's revisions, and the computer. B and C are the same as A, and in D the supply and
+// the ground trade pins.
+data Powered { a: Recorded, b: Recorded, c: Recorded, d: Recorded, obc: Recorded }
+
+const power_cable = 1
+const spare_cable = 2
+
+fn install_computer() -> Recorded {
+  install("OBC", ["J4.1 3V3 input 3.3", "J4.2 GND passive", "J4.3 EN bidirectional"])
+}
+
+// Power has wire 1 on the boards' first pins, and wire 2 on their second. Spare is empty.
+fn wire_powered() -> Powered {
+  pins: List<Str> = ["J1.1 3V3 output 3.3", "J1.2 GND passive", "J1.3 EN bidirectional"]
+  (a, obc) = (install("EPS", pins), install_computer())
+  expect add_cable("Power") == power_cable and add_cable("Spare") == spare_cable
+  for n in 1..=2 { expect wire_up(power_cable, a, obc, n) == n }
+
+  Powered {
+    a,
+    b: add_revision(a.board_id, "B", pins),
+    c: add_revision(a.board_id, "C", pins),
+    d: add_revision(a.board_id, "D", ["J1.1 GND passive", "J1.2 3V3 output 3.3", pins[2]]),
+    obc,
+  }
+}
+
+// Joins the two boards' pins of this number, and returns the wire's id.
+fn wire_up(cable_id: Int, eps: Recorded, obc: Recorded, number: Int) -> Int {
+  join(cable_id, eps.pin("J1.{number}"), obc.pin("J4.{number}")).int_at("id")
+}
+
+fn put_in(cable: Str, wire_id: Int, a: Str, b: Str) -> List<Text> {
+  [a, b].map(end => "{cable} {wire_id} null > {end}")
+}
+
+test "a wire that goes to another cable is taken out of the one, and put into the other" {
+  with_server(() => {
+    Powered { a, b, c, obc, .. } = wire_powered()
+    delete_wire(1)
+    expect wire_up(spare_cable, a, obc, 1) == 3
+
+    (previewed, done) = (preview(b), swap_in(b))
+    for reply in [previewed, done] {
+      expect cables_in(reply) == ["Power remake", "Spare remake"]
+      expect changes_in(reply)
+        == taken_out("Power", 1, "EPS.J1.1", "OBC.J4.1")
+          + put_in("Spare", 3, "EPS.J1.1", "OBC.J4.1")
+      expect reply.json_at("cables.1.changes.0.from") == "null"
+    }
+
+    expect try_swap(c) == ["Power keep", "Spare keep"]
+    expect admin().get("/swaps/{done.int_at("id")}").body == done.body
+  })
+}
+
+// Retires the supply's wire in a swap to B, and records it again as wire 3.
+fn record_supply_again() -> Powered {
+  powered = wire_powered()
+  expect swap_with(powered.b, [], retired: [1]).status() == 201
+  expect wire_up(power_cable, powered.b, powered.obc, 1) == 3
+  powered
+}
+
+test "a wire that's retired and recorded again is put in at its place after the swap" {
+  with_server(() => {
+    Powered { b, d, obc, .. } = record_supply_again()
+    id = each(3, 4)
+    if id == 4 {
+      delete_wire(3)
+      expect wire_up(power_cable, b, obc, 1) == 4
+    }
+
+    done = swap_in(d)
+    expect cables_in(done) == ["Power remake"]
+    expect changes_in(done)
+      == ["Power 2 EPS.J1.2 > EPS.J1.1"] + put_in("Power", id, "EPS.J1.2", "OBC.J4.1")
+  })
+}
+
+test "a new wire that's deleted or retired is only taken out" {
+  with_server(() => {
+    d = record_supply_again().d
+    var retired = List<Int>()
+    if each(true, false) { retired.push(3) } else { delete_wire(3) }
+    expect changes_in(swap_with(d, [], retired))
+      == ["Power 2 EPS.J1.2 > EPS.J1.1"] + taken_out("Power", 3, "EPS.J1.1", "OBC.J4.1")
+  })
+}
+
+test "a wire to a board that's deleted and recorded again is taken out, and then put in" {
+  with_server(() => {
+    Powered { a, b, obc, .. } = wire_powered()
+    for id in 1..=2 { delete_wire(id) }
+    expect admin().delete("/boards/{obc.board_id}").status() == 204
+    expect wire_up(power_cable, a, install_computer(), 1) == 3
+
+    done = swap_in(b)
+    expect cables_in(done) == ["Power remake"]
+    expect changes_in(done)
+      == [1, 2].flat_map(n => taken_out("Power", n, "EPS.J1.{n}", "OBC.J4.{n}"))
+        + put_in("Power", 3, "EPS.J1.1", "OBC.J4.1")
+  })
+}
+
+test "a listed cable's wire is new wherever its ends are, unless it undoes a deletion" {
+  with_server(() => {
+    Powered { b, c, obc, .. } = wire_powered()
+    expect try_swap(b) == ["Power keep"]
+    delete_wire(1)
+    expect wire_up(power_cable, b, obc, 1) == 3 and wire_up(spare_cable, b, obc, 3) == 4
+    expect try_swap(c) == ["Power keep", "Spare keep"]
+
+    third = install("CAM", ["J7.1 NC passive", "J7.2 NC passive"])
+    expect join(power_cable, third.pin("J7.1"), third.pin("J7.2")).int_at("id") == 5
+    done = swap_in(b)
+    expect cables_in(done) == ["Power remake", "Spare keep"]
+    expect changes_in(done) == put_in("Power", 5, "CAM.J7.1", "CAM.J7.2")
+  })
+}
+
 // ## Corrections
 
 // The power board's two revisions, the computer, and the subsystem lead who corrects them.
 data Mistyped { a: Recorded, b: Recorded, obc: Recorded, lead: TestClient }
-
-const power_cable = 1
 
 // The cable Power has wire 1 on the boards' first pins, and wire 2 on their second.
 fn wire_mistyped() -> Mistyped {
