@@ -28,6 +28,7 @@
 15. A correction changes only the fields that were sent, of the one pin that was named.
 16. A correction that's refused changes nothing.
 17. Nothing in a revision is ever edited, apart from a pin's voltage and direction.
+18. No new wire is missed or reported twice, even if recording it races a swap.
 
 ## Other rules
 - A plug fits its connector's successor, if that's the same part. The count of pins doesn't matter,
@@ -67,12 +68,15 @@
 - A cable in `split_cable_ids` has a wire on the board even if this swap retires it, but not if it's
   deleted.
 - A swap that was refused is planned afresh if it's sent again, even under the same idempotency key.
-- The workshop's list takes the register as built, so work through the lists in order. A cable whose
-  wires are all retired is listed as `remake`, with nothing left in it.
+- The workshop's list takes the register as built, apart from its new wires, so work through the
+  lists in order. A cable whose wires are all retired is listed as `remake`, with nothing left in it.
 - A deleted wire frees its pins at once, is in no list of wires, and never blocks a swap, a correction
   or another deletion. A swap can't retire it.
+- A new wire is carried over like any other, so it can block a swap, split a plug or have its cable
+  relabeled.
 - There's no limit on the deleted wires that wait for a swap. README.md gives the measured ceiling.
 - A board that's deleted and recorded again has new pins, so wiring them undoes no deletion.
+  No deleted wire is waiting on them either.
 - A swap's list never changes afterward, and swaps are never deleted.
 - A revision can't be deleted once it has been installed, except with its board. A board can't be
   deleted while it has wires or once it has been swapped, and a cable can't while it has wires.

@@ -138,6 +138,7 @@ pub Cables is row_ids.Table {
 
 pub fn cables() -> Rows<Cables> { Cables.rows().read_only() }
 pub fn cables_for(_: Lead) -> Writable<Cables, Everyone> { Cables.rows() }
+pub fn cables_to_swap(_: IntegrationLead) -> Writable<Cables, Everyone> { Cables.rows() }
 
 pub type Wires {}
 Wires is tables.Shared { name = "wire" }

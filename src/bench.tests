@@ -17,9 +17,11 @@ fn built_as(wire: Wire) -> Built {
   Built { id: wire.id, cable_id: wire.cable_id, ends: Set.of([wire.a, wire.b].map(contact_of)) }
 }
 
-pub type Bench { wires: List<Built>, listed_cable_ids: Set<Int> }
+pub type Bench { wires: List<Built>, listed_cable_ids: Set<Int>, added_wire_ids: Set<Int> }
 
-pub fn Bench.new() -> Bench { Bench { wires: [], listed_cable_ids: Set() } }
+pub fn Bench.new() -> Bench {
+  Bench { wires: [], listed_cable_ids: Set(), added_wire_ids: Set() }
+}
 
 // If the cable already has just that wire, it only needs a new label.
 pub fn Bench.build(edit self, wire: Wire) {
@@ -38,16 +40,23 @@ pub fn Bench.throw_away(edit self, cable_id: Int) {
   @wires.retain(built => built.cable_id != cable_id)
 }
 
-// Each change has to be of an end that's really there, so a wire can't be taken out twice. The
-// ends that stay in a plug on the swapped board get its new label.
+// Each change has to be of an end that's really there, so a wire can't be taken out twice. Nor is
+// one put in twice. The ends that stay in a plug on the swapped board get its new label.
 pub fn Bench.carry_out(edit self, job: Job, board: Str) {
   @listed_cable_ids.add(job.cable_id)
   for wire_id, changes in job.changes.group_by(change => change.wire_id) {
     edit built = @wires.first_where(each_wire => each_wire.id == wire_id)
       else panic("a list only names wires that are still in their cables")
     expect built.cable_id == job.cable_id
+    if changes.all(change => change.from is none) {
+      expect job.action == :remake and @added_wire_ids.add(wire_id)
+      built.is_in_drawer = false
+      built.ends = Set()
+      continue
+    }
+
     for change in changes {
-      expect built.ends.swap_remove(contact_at(change.from))
+      expect change.from is some(from) and built.ends.swap_remove(contact_at(from))
       expect job.action == :remake or (job.action == :repin and change.to is not none)
     }
   }

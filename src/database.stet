@@ -200,5 +200,28 @@ pub Migrations is db.Schema {
         """,
     ),
     db_rules.drop("pin_is_final"),
+
+    // A wire is new until a list has told the workshop to put it in. An older build would say
+    // `keep` for its cable, and couldn't read that list, so one must not start.
+    db.step("add_wire_is_new", "alter table wire add column is_new boolean not null default false")
+      .block_rollback(),
+    db.step(
+      "add_deleted_wire_is_new",
+      """
+        alter table deleted_wire add column is_new boolean not null default false;
+        create index deleted_wire_by_a_pin on deleted_wire (a_pin_id);
+        create index deleted_wire_by_b_pin on deleted_wire (b_pin_id)
+        """,
+    ),
+
+    // Whether any swap's list has the cable. The lists are too large to search for each wire.
+    db.step(
+      "add_cable_is_listed",
+      """
+        alter table cable add column is_listed boolean not null default false;
+        update cable set is_listed = true
+        where id in (select jsonb_path_query(cables, 'strict $[*].cable_id')::bigint from swap)
+        """,
+    ),
   ]
 }

@@ -5,21 +5,34 @@ import server/db { Tx }
 import ./access { IntegrationLead, Lead }
 import ./wiring { Pin, Wire }
 
-pub fn remember(lead: Lead, edit tx: Tx, wire: Wire) {
+pub fn remember(lead: Lead, edit tx: Tx, wire: Wire, is_new: Bool) {
   (a, b) = (wire.a, wire.b)
   tx.execute("""
     insert into {access.deleted_wires_for(lead)}
-      (id, cable_id, a_pin_id, b_pin_id, a_board_id, b_board_id, wire)
-    values ({wire.id}, {wire.cable_id}, {a.id}, {b.id}, {a.board_id}, {b.board_id}, {json.AsText(wire)})
+      (id, cable_id, a_pin_id, b_pin_id, a_board_id, b_board_id, wire, is_new)
+    values ({wire.id}, {wire.cable_id}, {a.id}, {b.id}, {a.board_id}, {b.board_id},
+      {json.AsText(wire)}, {is_new})
     """)
 }
 
-// Forgets a wire that joined these pins in this cable, if there was one.
-pub fn undo(lead: Lead, edit tx: Tx, cable_id: Int, a: Pin, b: Pin) {
-  tx.execute("""
+// Forgets a wire that joined these pins in this cable. Returns whether it was still new, or none if
+// there wasn't one.
+pub fn undo(lead: Lead, edit tx: Tx, cable_id: Int, a: Pin, b: Pin) -> Bool? {
+  tx.execute_one<Bool>("""
     delete from {access.deleted_wires_for(lead)} where cable_id = {cable_id}
       and (a_pin_id, b_pin_id) in (({a.id}, {b.id}), ({b.id}, {a.id}))
+    returning is_new
     """)
+}
+
+// Whether one is waiting in this cable, or on either of these pins.
+pub fn is_any_near(edit tx: Tx, cable_id: Int, a: Pin, b: Pin) -> Bool {
+  tx.one<Int>("""
+    select id from {access.deleted_wires()}
+    where cable_id = {cable_id} or a_pin_id in ({a.id}, {b.id}) or b_pin_id in ({a.id}, {b.id})
+    limit 1
+    """)
+    is not none
 }
 
 // Returns those that a swap of this board reports, in order of id. That's all of them in each cable

@@ -32,6 +32,10 @@ claim never uses access.deleted_wires_to_swap except [swaps.install]
 claim never uses access.deleted_wires_for except [deleted_wires.remember, deleted_wires.undo]
 claim never uses deleted_wires.undo except [wires.add_wire]
 
+// A wire only stops being new, and a cable only counts as listed, by a swap.
+claim never uses wires.mark_listed except [swaps.install]
+claim never uses access.cables_to_swap except [wires.mark_listed]
+
 // Once it's recorded, a pin is only written by a correction.
 claim never uses access.pins_for except [revisions.add_revision, corrections.correct_pin]
 

@@ -858,8 +858,7 @@ fn wire_two_plugs() -> Recorded {
 
 // As in "UART repin J2.3>J6.1 relabel J2>J6".
 fn brief_job(job: workshop.Job) -> Text {
-  changes =
-    job.changes.map(change => "{short_place(change.from)}>{change.to.map(short_place) else "null"}")
+  changes = job.changes.map(change => "{short_place(change.from)}>{short_place(change.to)}")
   labels = job.relabel.map(rename => "relabel {rename.from}>{rename.to}")
   (["{job.cable} {job.action.name}"] + changes + labels).join(" ").replace("OBC.", "")
 }
@@ -1114,13 +1113,15 @@ fn jobs_in(reply: Reply) -> List<workshop.Job> {
 fn changes_in(reply: Reply) -> List<Text> {
   jobs_in(reply).flat_map(job => {
     job.changes.map(change => {
-      to = change.to.map(short_place) else "null"
-      "{job.cable} {change.wire_id} {short_place(change.from)} > {to}"
+      "{job.cable} {change.wire_id} {short_place(change.from)} > {short_place(change.to)}"
     })
   })
 }
 
-fn short_place(place: workshop.Place) -> Text { "{place.board}.{place.connector}.{place.number}" }
+fn short_place(end: workshop.Place?) -> Text {
+  place = end else return "null"
+  "{place.board}.{place.connector}.{place.number}"
+}
 
 fn taken_out(cable: Str, wire_id: Int, a: Str, b: Str) -> List<Text> {
   [a, b].map(end => "{cable} {wire_id} {end} > null")
@@ -1222,11 +1223,13 @@ test "a deletion isn't undone in another cable, or by a wire on just one of its 
     (first, second) = (add_cable("first"), add_cable("second"))
     wire = join(first, obc.pin("J1.1"), eps.pin("J1.1")).int_at("id")
     delete_wire(wire)
-    (cable, far_pin) = each((second, "J1.1"), (first, "J1.2"))
-    expect join(cable, obc.pin("J1.1"), eps.pin(far_pin)).status() == 201
+    (cable, name, far_pin) = each((second, "second", "J1.1"), (first, "first", "J1.2"))
+    other = join(cable, obc.pin("J1.1"), eps.pin(far_pin)).int_at("id")
 
     done = swap_in(add_revision(obc.board_id, "B", ["J1.1 GND passive"]))
-    expect changes_in(done) == taken_out("first", wire, "OBC.J1.1", "EPS.J1.1")
+    expect changes_in(done)
+      == taken_out("first", wire, "OBC.J1.1", "EPS.J1.1")
+        + put_in(name, other, "OBC.J1.1", "EPS.{far_pin}")
   })
 }
 
@@ -1373,6 +1376,51 @@ test "a listed cable's wire is new wherever its ends are, unless it undoes a del
     done = swap_in(b)
     expect cables_in(done) == ["Power remake", "Spare keep"]
     expect changes_in(done) == put_in("Power", 5, "CAM.J7.1", "CAM.J7.2")
+  })
+}
+
+test "a new wire waits through a refused swap, and one that doesn't list its cable" {
+  with_server(() => {
+    Powered { a, c, .. } = record_supply_again()
+    expect try_swap(add_revision(a.board_id, "E", [])) == ["2 homeless", "3 homeless"]
+    expect try_swap(add_revision(install("CAM", []).board_id, "B", [])).is_empty()
+    expect try_swap(c) == ["Power remake null>EPS.J1.1 null>J4.1"]
+  })
+}
+
+test "a cable is relabeled for a new wire's end, as for any other" {
+  with_server(() => {
+    Powered { b, obc, .. } = wire_powered()
+    expect swap_with(b, [], retired: [1, 2]).status() == 201
+    expect wire_up(power_cable, b, obc, 2) == 3
+    expect try_swap(add_layout(b.board_id, "J5 GND"), renaming("J1>J5"))
+      == ["Power remake null>EPS.J5.1 null>J4.2 relabel J1>J5"]
+  })
+}
+
+test "after an upgrade, earlier lists count, and no earlier wire is new" {
+  inserts: List<Sql> = [
+    """
+      insert into board (name, subsystem) values ('OBC', 'bus');
+      insert into revision (board_id, label) values (1, 'A');
+      insert into connector (revision_id, name, part) values (1, 'J1', 'PicoBlade');
+      insert into pin (connector_id, number, signal, direction)
+        select 1, n, 'GND', 'passive' from generate_series(1, 8) n;
+      update board set installed_revision_id = 1;
+      insert into cable (name) values ('listed'), ('unlisted');
+      insert into wire (cable_id, a_pin_id, b_pin_id) values (1, 1, 2)
+      """,
+    """
+      insert into swap (board_id, from_revision_id, to_revision_id, account_id, cables) values
+        (1, 1, 1, 1, '[]'),
+        (1, 1, 1, 1, '[\{"cable_id":9,"cable":"gone","action":"keep","changes":[]},
+          \{"cable_id":1,"cable":"listed","action":"keep","changes":[]}]')
+      """,
+  ]
+  test_db.run(main, database.Migrations.steps[..22], inserts: inserts, () => {
+    expect join(1, 3, 4).status() == 201 and join(2, 5, 6).status() == 201
+    expect try_swap(add_layout(1, "J1 GND GND GND GND GND GND"))
+      == ["listed remake null>J1.3 null>J1.4", "unlisted keep"]
   })
 }
 
@@ -2068,7 +2116,9 @@ data Register {
   installed: List<Pinout> = [],
   cables: List<(Int, Text)> = [],
   wires: List<Wire> = [],
-  deleted: List<Wire> = [],  // Those that are still to be reported.
+  deleted: List<Wire> = [],   // Those that are still to be reported.
+  new_ids: Set<Int> = Set(),  // Of those wires and these, the ones that are new.
+  listed_cable_ids: Set<Int> = Set(),
   bench: Bench = Bench(),
   swaps: List<(Int, Text)> = [],  // Each swap's id, and the reply that it got.
   endings: Set<Text> = Set(),     // The ways in which steps have ended.
@@ -2100,7 +2150,14 @@ fn Register.add_wire(edit self, cable: Few, a: Pin, b: Pin) {
   wire = Wire { id: reply.int_at("id"), cable_id, cable: name, a, b }
   @wires.push(wire)
   @bench.build(wire)
-  if @deleted.any(gone => model.undoes(wire, gone)) { @endings.add("undone") }
+  is_new = model.is_new(wire, @listed_cable_ids, @deleted, @new_ids)
+  if is_new { @new_ids.add(wire.id) }
+  if @deleted.any(gone => model.undoes(wire, gone)) {
+    @endings.add(if is_new { "undone_new" } else { "undone" })
+  } else if is_new and not @listed_cable_ids.has(cable_id) {
+    @endings.add("new_in_unlisted")
+  }
+
   @deleted.retain(gone => not model.undoes(wire, gone))
 }
 
@@ -2223,12 +2280,20 @@ fn Register.swap(
       expect reply.status() == 201 and previewed.json_at("is_ready") == "true"
       @follow_list(reply, next.pins[0].board)
       reported = model.to_report(board_id, on_board, @deleted)
-      lines = model.jobs(board_id, on_board + reported, carried, extras)
+      @wires = (@wires.filter(wire => not on_board.has(wire)) + carried).sorted_by(wire => wire.id)
+      lines = model.jobs(board_id, on_board + reported, @wires, @new_ids, extras)
       expect job_lines(reply) == lines and job_lines(previewed) == lines
       expect reply.int_at("from_revision_id") == @installed[board].recorded.id
       expect reply.int_at("to_revision_id") == next.recorded.id
 
-      @wires = (@wires.filter(wire => not on_board.has(wire)) + carried).sorted_by(wire => wire.id)
+      listed = Set.of((on_board + reported).map(wire => wire.cable_id))
+      @listed_cable_ids.add_all(listed)
+      for wire in @wires {
+        if listed.has(wire.cable_id) and @new_ids.swap_remove(wire.id) {
+          @endings.add(if model.is_on(wire, board_id) { "added" } else { "added_anyway" })
+        }
+      }
+
       @deleted.retain(gone => not reported.has(gone))
       @installed[board] = next
       @swaps.push((reply.int_at("id"), reply.body))
@@ -2264,14 +2329,15 @@ fn stuck_lines(reply: Reply) -> List<Text> {
   })
 }
 
-fn describe_place(place: workshop.Place) -> Text {
+fn describe_place(end: workshop.Place?) -> Text {
+  place = end else return "null"
   "{place.board} {place.connector} {place.part} {place.number} {place.signal}"
 }
 
 fn job_lines(reply: Reply) -> List<Text> {
   jobs_in(reply).map(job => {
     changes = job.changes.map(change => {
-      "{change.wire_id} {describe_place(change.from)} > {change.to.map(describe_place) else "retired"}"
+      "{change.wire_id} {describe_place(change.from)} > {describe_place(change.to)}"
     })
 
     "{job.cable} {job.cable_id} {job.action.name} {changes} {job.relabel}"
@@ -2471,6 +2537,7 @@ test "a long history meets every refusal, problem and action" {
     expect endings.has_all(set_of("already_installed no_such_wire bad_choice chosen retired"))
     expect endings.has_all(set_of("keep repin remake"))
     expect endings.has_all(set_of("reported reported_anyway undone in_use thrown_away"))
+    expect set_of("added added_anyway undone_new new_in_unlisted").difference(endings) == Set()
     expect reattach.Problem.all.all(problem => endings.has("swap {problem.name}"))
   })
 }
@@ -2482,8 +2549,12 @@ test "a long history meets every way for a plug to go" {
   var steps: List<Step> = [:adapt(1, 3, [(1, 3)], [], Adapted { split_cables: [0] })]
   steps.push(:swap(1, 0, [(3, 1)], []))
 
-  // Then J1 and J2 trade names, and trade them back as GND becomes RTN.
-  steps.push(:adapt(1, 5, [], [], Adapted { connectors: [(0, 1), (1, 0)] }))
+  // Then J1 and J2 trade names, twice more as their pins shift, and once more as GND becomes RTN.
+  revisions: List<Nth> = [5, 1, 5]
+  for revision in revisions {
+    steps.push(:adapt(1, revision, [], [], Adapted { connectors: [(0, 1), (1, 0)] }))
+  }
+
   steps.push(:adapt(1, 4, [], [], Adapted { connectors: [(0, 1), (1, 0)], signals: [(1, 2)] }))
 
   var rng = random.new(1)

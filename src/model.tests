@@ -157,6 +157,19 @@ pub fn undoes(new: Wire, gone: Wire) -> Bool {
   new.cable_id == gone.cable_id and Set.of([new.a.id, new.b.id]) == Set.of([gone.a.id, gone.b.id])
 }
 
+// Whether a wire that's being recorded is new. `new_ids` has those that still are, even if deleted.
+pub fn is_new(wire: Wire, listed_cable_ids: Set<Int>, deleted: [Wire], new_ids: Set<Int>) -> Bool {
+  if deleted.first_where(gone => undoes(wire, gone)) is some(undone) {
+    return new_ids.has(undone.id)
+  }
+
+  pin_ids = Set.of(deleted.flat_map(gone => [gone.a.id, gone.b.id]))
+  listed_cable_ids.has(wire.cable_id)
+    or deleted.any(gone => gone.cable_id == wire.cable_id)
+    or pin_ids.has(wire.a.id)
+    or pin_ids.has(wire.b.id)
+}
+
 // A swap reports the deleted wires that had an end on its board, and those in a cable that it lists
 // anyway. It lists a cable for any wire on the board, even a deleted one.
 pub fn to_report(board_id: Int, on_board: [Wire], deleted: [Wire]) -> List<Wire> {
@@ -164,22 +177,30 @@ pub fn to_report(board_id: Int, on_board: [Wire], deleted: [Wire]) -> List<Wire>
   deleted.filter(gone => listed.has(gone.cable_id)).sorted_by(gone => gone.id)
 }
 
-// Compares a board's wires before and after a swap. Each line has a cable, its action, its
-// changes and its new labels, and they're in the order of the cables' names.
-pub fn jobs(board_id: Int, before: [Wire], after: [Wire], extras: Extras) -> List<Text> {
+// Compares a board's wires before a swap with all the wires after it. Each line has a cable, its
+// action, its changes and its new labels, and they're in the order of the cables' names.
+pub fn jobs(
+  board_id: Int,
+  before: [Wire],
+  after: [Wire],
+  new_ids: Set<Int>,
+  extras: Extras,
+) -> List<Text> {
   var lines = List<Text>()
   for cable, its_wires in before.group_by(wire => copy wire.cable) {
     var moved = List<Text>(), removed = List<Text>(), has_new_plug = false
     var paths = Set<(Text, Text)>()
     for wire in its_wires {
       now = after.first_where(other => other.id == wire.id) else {
-        for end in [wire.a, wire.b] { removed.push("{wire.id} {contact(end)} > retired") }
+        for end in [wire.a, wire.b] { removed.push("{wire.id} {contact(end)} > null") }
         continue
       }
 
       for (from, to) in [(wire.a, now.a), (wire.b, now.b)] {
         if from.board_id != board_id { continue }
         paths.add((from.connector, to.connector))
+        if new_ids.has(wire.id) { continue }
+
         is_new_plug = extras.predecessor(to.connector) != from.connector or from.part != to.part
         if is_new_plug { has_new_plug = true }
         if is_new_plug or from.number != to.number {
@@ -188,11 +209,15 @@ pub fn jobs(board_id: Int, before: [Wire], after: [Wire], extras: Extras) -> Lis
       }
     }
 
+    added = after
+      .filter(wire => wire.cable == cable and new_ids.has(wire.id))
+      .flat_map(wire => [wire.a, wire.b].map(end => "{wire.id} null > {contact(end)}"))
+
     var action: Str = "keep"
     if not moved.is_empty() { action = "repin" }
-    if has_new_plug or not removed.is_empty() { action = "remake" }
+    if has_new_plug or not removed.is_empty() or not added.is_empty() { action = "remake" }
     relabel = extras.connectors.filter(rename => paths.has((rename.from, rename.to)))
-    lines.push("{cable} {its_wires[0].cable_id} {action} {moved + removed} {relabel}")
+    lines.push("{cable} {its_wires[0].cable_id} {action} {moved + removed + added} {relabel}")
   }
 
   lines.sorted()

@@ -160,13 +160,17 @@ fn list_jobs(
   retired: [Wire],
   renamed: Renames,
 ) -> (List<Job>, List<Wire>) {
-  // The deleted wires are those that were read for this board and these wires, and they come last.
+  // The deleted wires are those that were read for this board and these wires, and they follow the
+  // retired ones.
   claim if succeeds {
     any deleted_wires.to_report(_, board_id, on_board) returned deleted {
-      board_id == board.id.value
-        and on_board == moves.map(move => move.wire) + retired
-        and result.0 == workshop.jobs(moves, retired + deleted, renamed)
-        and result.1 == deleted
+      any wires.new_in(_, _) returned new {
+        added = workshop.after_swap(new, moves, retired)
+        board_id == board.id.value
+          and on_board == moves.map(move => move.wire) + retired
+          and result.0 == workshop.jobs(moves, retired + deleted, added, renamed)
+          and result.1 == deleted
+      }
     }
   }
 
@@ -192,8 +196,11 @@ fn list_jobs(
     }
   }
 
-  deleted = deleted_wires.to_report(edit tx, board.id.value, moves.map(move => move.wire) + retired)
-  (workshop.jobs(moves, retired + deleted, renamed), deleted)
+  on_board = moves.map(move => move.wire) + retired
+  deleted = deleted_wires.to_report(edit tx, board.id.value, on_board)
+  listed = Set.of(on_board.map(wire => wire.cable_id) + deleted.map(wire => wire.cable_id))
+  added = workshop.after_swap(wires.new_in(edit tx, listed.keys()), moves, retired)
+  (workshop.jobs(moves, retired + deleted, added, renamed), deleted)
 }
 
 data Preview is Json { is_ready: Bool, unresolved: List<Unresolved>, cables: List<Job> }
@@ -311,6 +318,7 @@ fn install(
 
   (jobs, deleted) = list_jobs(edit tx, board, moves, retired, renamed)
   deleted_wires.forget_reported(lead, edit tx, deleted)
+  wires.mark_listed(lead, edit tx, jobs.map(job => job.cable_id))
 
   retired_ids = retired.map(wire => wire.id)
   tx.execute("delete from {access.wires_to_swap(lead)} where id = any({retired_ids})")

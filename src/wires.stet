@@ -8,7 +8,7 @@ import server/owned
 import server/row
 import server/row_ids { Id }
 import server/verbs { Verbs }
-import ./access { Cables, Lead, Login, Member }
+import ./access { Cables, IntegrationLead, Lead, Login, Member }
 import ./cables
 import ./deleted_wires
 import ./wiring { Pin, Wire }
@@ -32,11 +32,18 @@ fn all_pins() -> sql.Rows<Pin> {
     """
 }
 
-data WireRow is Row { id: Int, cable_id: Int, cable: Text, a_pin_id: Int, b_pin_id: Int }
+data WireRow is Row {
+  id: Int,
+  cable_id: Int,
+  cable: Text,
+  a_pin_id: Int,
+  b_pin_id: Int,
+  is_new: Bool,
+}
 
 fn all_wires() -> sql.Rows<WireRow> {
   """
-    select wire.id, wire.cable_id, cable.name as cable, wire.a_pin_id, wire.b_pin_id
+    select wire.id, wire.cable_id, cable.name as cable, wire.a_pin_id, wire.b_pin_id, wire.is_new
     from {access.wires()} join {access.cables()} on cable.id = wire.cable_id
     """
 }
@@ -136,10 +143,14 @@ fn add_wire(lead: Lead, edit tx: Tx, id: Id<Cables>, new: NewWire) -> Created<Ad
   (a, b) = (free_pin(edit tx, new.a_pin_id), free_pin(edit tx, new.b_pin_id))
   refuse_clash(a, b)
 
-  deleted_wires.undo(lead, edit tx, cable.id.value, a, b)
+  is_new = match deleted_wires.undo(lead, edit tx, id.value, a, b) {
+    some(was_new) => was_new
+    none => cables.is_listed(edit tx, id) or deleted_wires.is_any_near(edit tx, id.value, a, b)
+  }
+
   Created(row.required(tx.execute_one<Added>("""
-    insert into {access.wires_for(lead)} (cable_id, a_pin_id, b_pin_id)
-    values ({cable.id}, {a.id}, {b.id}) returning id
+    insert into {access.wires_for(lead)} (cable_id, a_pin_id, b_pin_id, is_new)
+    values ({cable.id}, {a.id}, {b.id}, {is_new}) returning id
     """)))
 }
 
@@ -147,5 +158,28 @@ fn delete_wire(lead: Lead, edit tx: Tx, id: Int) {
   found = error.found(tx.find<WireRow>(all_wires(), id))
   wire = with_ends(edit tx, [found])[0]
   tx.must_change("delete from {access.wires_for(lead)} where id = {id}")
-  deleted_wires.remember(lead, edit tx, wire)
+  deleted_wires.remember(lead, edit tx, wire, found.is_new)
+}
+
+// ## New wires
+// A wire is new if the workshop can't be taken to have built it. The next list that has its cable
+// says to put it in.
+
+// Returns the new wires in these cables, in order of id, whichever boards they join.
+pub fn new_in(edit tx: Tx, cable_ids: [Int]) -> List<Wire> {
+  rows = all_wires().where("is_new and cable_id = any({cable_ids})")
+  found = tx.all<WireRow>("select * from {rows} order by id")
+  with_ends(edit tx, found)
+}
+
+// A swap has listed these cables. So their wires are no longer new, and later ones will be.
+pub fn mark_listed(lead: IntegrationLead, edit tx: Tx, cable_ids: [Int]) {
+  tx.execute("""
+    update {access.wires_to_swap(lead)} set is_new = false
+    where is_new and cable_id = any({cable_ids})
+    """)
+  tx.execute("""
+    update {access.cables_to_swap(lead)} set is_listed = true
+    where not is_listed and id = any({cable_ids})
+    """)
 }

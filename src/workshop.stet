@@ -12,15 +12,15 @@ pub data Job {
   cable_id: Int,
   cable: Text,
   action: Action,
-  changes: List<Change>,  // Each end that's no longer where it was.
+  changes: List<Change>,  // Each end that has to be moved, taken out or put in.
   // The connector renames that its ends follow. Older swaps saved none.
   relabel: List<Rename> = [],
 }
 
 pub Job is Json { is_saved = true }
 
-// `to` is none if the wire is retired or deleted.
-pub data Change { wire_id: Int, from: Place, to: Place? }
+// `from` is none if the wire is new, and `to` if it's retired or deleted.
+pub data Change { wire_id: Int, from: Place?, to: Place? }
 pub Change is Json { writes_null = true }
 
 pub data Place { board: Text, connector: Text, part: Text, number: Text, signal: Text }
@@ -41,8 +41,15 @@ spec fn still_fits(move: Move, renamed: Renames) -> Bool {
 }
 
 // A cable gets the least work that makes all of its wires fit.
-spec fn has_right_action(job: Job, moves: [Move], retired: [Wire], renamed: Renames) -> Bool {
-  is_whole = every wire in retired { wire.cable_id != job.cable_id }
+spec fn has_right_action(
+  job: Job,
+  moves: [Move],
+  retired: [Wire],
+  added: [Wire],
+  renamed: Renames,
+) -> Bool {
+  is_whole = (every wire in retired { wire.cable_id != job.cable_id })
+    and every wire in added { wire.cable_id != job.cable_id }
   fits = every move in moves {
     move.wire.cable_id != job.cable_id or still_fits(move, renamed)
   }
@@ -98,23 +105,56 @@ spec fn retired_ends(wire: Wire) -> [Change] {
   ]
 }
 
-// Each end of the cable that moved, and then both ends of each of its retired wires.
-spec fn has_right_changes(job: Job, moves: [Move], retired: [Wire], renamed: Renames) -> Bool {
+spec fn added_ends(wire: Wire) -> [Change] {
+  [
+    Change { wire_id: wire.id, from: none, to: place_at(wire.a) },
+    Change { wire_id: wire.id, from: none, to: place_at(wire.b) },
+  ]
+}
+
+// Each end of the cable that moved, unless its wire is added, and then both ends of each of its
+// retired wires, and of each added one.
+spec fn has_right_changes(
+  job: Job,
+  moves: [Move],
+  retired: [Wire],
+  added: [Wire],
+  renamed: Renames,
+) -> Bool {
   its_moves = moves.filter(move => move.wire.cable_id == job.cable_id)
   its_retired = retired.filter(wire => wire.cable_id == job.cable_id)
+  its_added = added.filter(wire => wire.cable_id == job.cable_id)
+  built = its_moves.filter(move => every wire in its_added { wire.id != move.wire.id })
   job.changes
-    == its_moves.flat_map(move => moved_ends(move, renamed)) + its_retired.flat_map(retired_ends)
+    == built.flat_map(move => moved_ends(move, renamed))
+      + its_retired.flat_map(retired_ends)
+      + its_added.flat_map(added_ends)
 }
 
 spec fn is_for(job: Job, wire: Wire) -> Bool {
   job.cable_id == wire.cable_id and job.cable == wire.cable
 }
 
+// Returns these wires as the swap leaves them, without the ones that it retires.
+pub fn after_swap(wires: [Wire], moves: [Move], retired: [Wire]) -> List<Wire> {
+  kept = wires.filter(wire => retired.all(gone => gone.id != wire.id))
+  kept.map(wire => match moves.first_where(move => move.wire.id == wire.id) {
+    some(move) => Wire { ..wire, a: move.a, b: move.b }
+    none => wire
+  })
+}
+
 // Returns a job for each cable that has a wire in `moves` or `retired`, in the order of their
-// names. To report a deleted wire, pass it as a retired one.
-pub fn jobs(moves: [Move], retired: [Wire] = [], renamed: Renames = Renames.empty()) -> List<Job> {
-  claim every job in result { has_right_action(job, moves, retired, renamed) }
-  claim every job in result { has_right_changes(job, moves, retired, renamed) }
+// names. To report a deleted wire, pass it as a retired one. `added` has those cables' new wires,
+// as they are after the swap.
+pub fn jobs(
+  moves: [Move],
+  retired: [Wire] = [],
+  added: [Wire] = [],
+  renamed: Renames = Renames.empty(),
+) -> List<Job> {
+  claim every job in result { has_right_action(job, moves, retired, added, renamed) }
+  claim every job in result { has_right_changes(job, moves, retired, added, renamed) }
   claim every job in result { has_right_labels(job, moves, renamed) }
 
   // The workshop is never sent to a cable with nothing to do, or told to keep one that has work.
@@ -141,26 +181,37 @@ pub fn jobs(moves: [Move], retired: [Wire] = [], renamed: Renames = Renames.empt
   var listed = List<Job>()
   for wire in moves.map(move => move.wire) + retired {
     if listed.any(job => job.cable_id == wire.cable_id) { continue }
-    listed.push(job_for(wire.cable_id, wire.cable, moves, retired, renamed))
+    listed.push(job_for(wire.cable_id, wire.cable, moves, retired, added, renamed))
   }
 
   listed.sorted_by(job => job.cable[..])
 }
 
-fn job_for(cable_id: Int, cable: Str, moves: [Move], retired: [Wire], renamed: Renames) -> Job {
-  claim result.cable_id == cable_id and has_right_action(result, moves, retired, renamed)
-  claim result.cable == cable and has_right_changes(result, moves, retired, renamed)
+fn job_for(
+  cable_id: Int,
+  cable: Str,
+  moves: [Move],
+  retired: [Wire],
+  added: [Wire],
+  renamed: Renames,
+) -> Job {
+  claim result.cable_id == cable_id and has_right_action(result, moves, retired, added, renamed)
+  claim result.cable == cable and has_right_changes(result, moves, retired, added, renamed)
   claim has_right_labels(result, moves, renamed)
   claim (result.action == :keep) == result.changes.is_empty()
 
   its_moves = moves.filter(move => move.wire.cable_id == cable_id)
   its_retired = retired.filter(wire => wire.cable_id == cable_id)
+  its_added = added.filter(wire => wire.cable_id == cable_id)
+  built = its_moves.filter(move => its_added.all(wire => wire.id != move.wire.id))
+  is_whole = its_retired.is_empty() and its_added.is_empty()
   Job {
     cable_id,
     cable,
-    action: if its_retired.is_empty() { action_for(its_moves, renamed) } else { :remake },
-    changes: its_moves.flat_map(move => changes_in(move, renamed))
-      + its_retired.flat_map(removals_of),
+    action: if is_whole { action_for(its_moves, renamed) } else { :remake },
+    changes: built.flat_map(move => changes_in(move, renamed))
+      + its_retired.flat_map(removals_of)
+      + its_added.flat_map(additions_of),
     relabel: renamed.connectors.filter(rename => is_followed(rename, renamed.board_id, its_moves)),
   }
 }
@@ -216,6 +267,12 @@ fn removals_of(wire: Wire) -> List<Change> {
   claim result == retired_ends(wire)
 
   [wire.a, wire.b].map(end => Change { wire_id: wire.id, from: place_of(end), to: none })
+}
+
+fn additions_of(wire: Wire) -> List<Change> {
+  claim result == added_ends(wire)
+
+  [wire.a, wire.b].map(end => Change { wire_id: wire.id, from: none, to: place_of(end) })
 }
 
 fn place_of(pin: Pin) -> Place {

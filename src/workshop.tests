@@ -40,14 +40,14 @@ test "each cable is listed once, with the most work that any of its wires needs"
   expect listed.map(job => "{job.cable} {job.action.name}")
     == ["cable 1 keep", "cable 2 remake", "cable 3 repin"]
   expect listed.map(job => job.changes.map(change => change.wire_id)) == [[], [2, 5], [4]]
-  expect listed[2].changes[0].from.number == "2" and listed[2].changes[0].to?.number == "3"
+  expect listed[2].changes[0].from?.number == "2" and listed[2].changes[0].to?.number == "3"
 }
 
 test "a cable that loses a wire is remade, even if that was its only one" {
   retired = [moved(2, "J1.2", "J1.2").wire, moved(3, "J2.1", "J2.1", cable_id: 2).wire]
   listed = jobs([moved(1, "J1.1", "J1.1"), moved(4, "J3.1", "J3.1", cable_id: 3)], retired)
   expect listed.map(job => job.action) == [:remake, :remake, :keep]
-  expect listed[0].changes.map(change => (change.from.connector, change.to is none))
+  expect listed[0].changes.map(change => (change.from?.connector else "null", change.to is none))
     == [("J1", true), ("J9", true)]
 }
 
@@ -67,13 +67,13 @@ test "a plug only fits its successor, and is only relabeled if it goes there" {
     ("J3.1", "J2.1", Action.remake, ""),
     ("J3.1", "J3.1", Action.keep, ""),
   )
-  expect jobs([moved(1, from, to)], [], renaming("J1>J2")) is [job]
+  expect jobs([moved(1, from, to)], renamed: renaming("J1>J2")) is [job]
     and job.action == action
     and job.relabel == renames_in(labels)
 }
 
 test "a rename leaves another board's connector of that name alone" {
-  expect jobs([moved(1, "J1.1", "J1.1")], [], renaming(each("J9>J2", "J2>J9"))) is [job]
+  expect jobs([moved(1, "J1.1", "J1.1")], renamed: renaming(each("J9>J2", "J2>J9"))) is [job]
     and job.action == :keep
     and job.relabel.is_empty()
 }
@@ -81,6 +81,6 @@ test "a rename leaves another board's connector of that name alone" {
 test "a cable's labels come once each, in the order sent, and not from its retired wires" {
   moves = [moved(1, "J1.1", "J2.1"), moved(2, "J1.2", "J2.2"), moved(3, "J2.1", "J3.1")]
   retired = [moved(4, "J3.1", "J1.1").wire]
-  expect jobs(moves, retired, renaming("J2>J3 J3>J1 J1>J2")) is [job]
+  expect jobs(moves, retired, renamed: renaming("J2>J3 J3>J1 J1>J2")) is [job]
     and job.relabel == renames_in("J2>J3 J1>J2")
 }

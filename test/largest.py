@@ -112,12 +112,14 @@ def check():
     too_large["connectors"][0]["pins"].append({"number": "0", "signal": "X", "direction": "input"})
     assert call("POST", f"/boards/{board}/revisions", too_large, 400)["code"] == "too_many_pins"
 
-    # Every signal moves to another connector, and every cable has a deleted wire to take out.
+    # Every signal moves to another connector, and every cable has a deleted wire to take out. That
+    # makes its other wire new.
     mirrored, pins = record(board, revision("B", lambda n: PINS - 1 - n))
     jobs = swap(board, {"revision_id": mirrored})
     assert [job["action"] for job in jobs] == ["remake"] * PINS
     for job in jobs:
-        assert [change["to"] is None for change in job["changes"]] == [False, True, True]
+        assert [change["to"] is None for change in job["changes"]] == [True, True, False, False]
+        assert [change["from"] is None for change in job["changes"]] == [False, False, True, True]
     wires = all_wires(board)
     assert [(wire["a"]["id"], wire["b"]["id"]) for wire in wires] == list(zip(pins[::-1], far_pins))
 
