@@ -1874,6 +1874,76 @@ test "whatever fails, a deletion and a swap that are retried report the wire onc
   })
 }
 
+// The ends that a swap says to put in.
+fn additions_in(reply: Reply) -> List<Text> {
+  changes_in(reply).filter(line => line.contains("null >"))
+}
+
+test "a new wire that's recorded during a swap is reported by that one, or else the next" {
+  with_server(() => {
+    Powered { b, c, d, obc, .. } = wire_powered()
+    expect swap_in(b).status() == 201
+    third = install_grounds("CAM", 1)
+    statuses = race_swap(c, () => join(power_cable, obc.pin("J4.3"), third.pin("J1.1")))
+    expect statuses == [201, 201]
+
+    id = saved_wires()[2].id
+    expect changes_in(swap_at(0)) + additions_in(swap_in(d))
+      == put_in("Power", id, "OBC.J4.3", "CAM.J1.1")
+  })
+}
+
+// The swap takes out the deleted wire, so either order makes the other one new.
+test "a wire that's recorded as its cable is first listed is new, if a deleted one was waiting" {
+  with_server(() => {
+    Powered { b, c, obc, .. } = wire_powered()
+    delete_wire(1)
+    third = install_grounds("CAM", 1)
+    expect race_swap(b, () => join(power_cable, obc.pin("J4.3"), third.pin("J1.1"))) == [201, 201]
+
+    id = saved_wires()[1].id
+    expect additions_in(swap_at(0)) + additions_in(swap_in(c))
+      == put_in("Power", id, "OBC.J4.3", "CAM.J1.1")
+  })
+}
+
+test "a new wire that's deleted and wired again during a swap is put in once" {
+  with_server(() => {
+    Powered { b, c, d, obc, .. } = wire_powered()
+    expect swap_in(b).status() == 201
+    (near, far) = (obc.pin("J4.3"), install_grounds("CAM", 1).pin("J1.1"))
+    delete_wire(join(power_cable, near, far).int_at("id"))
+    expect race_swap(c, () => join(power_cable, near, far)) == [201, 201]
+
+    id = saved_wires()[2].id
+    expect additions_in(swap_at(0)) + additions_in(swap_in(d))
+      == put_in("Power", id, "OBC.J4.3", "CAM.J1.1")
+  })
+}
+
+test "when both its boards are swapped at once, only one reports a new wire" {
+  with_server(() => {
+    Powered { c, obc, .. } = record_supply_again()
+    next_obc = add_revision(obc.board_id, "B", ["J4.1 3V3 input 3.3", "J4.2 GND passive"])
+    expect race(() => swap_in(c), () => swap_in(next_obc)) == [201, 201]
+    expect changes_in(swap_at(0)) + changes_in(swap_at(1))
+      == put_in("Power", 3, "EPS.J1.1", "OBC.J4.1")
+  })
+}
+
+test "whatever fails, a swap that's retried reports a new wire once" {
+  set_time_limit(5m)
+  with_server(() => {
+    Powered { b, c, .. } = record_supply_again()
+    lead = admin().with_header("idempotency-key", "to C")
+    _ = simulate(() => swap_in(c, lead))
+
+    done = swap_in(c, lead)
+    expect changes_in(done) == put_in("Power", 3, "EPS.J1.1", "OBC.J4.1")
+    expect swap_at(0).body == done.body and cables_in(swap_in(b)) == ["Power keep"]
+  })
+}
+
 test "a revision that's deleted as it's swapped in is either installed or gone" {
   with_server(() => {
     (obc, eps) = (install("OBC", ["J1.1 GND passive"]), install("EPS", ["J1.1 GND passive"]))
