@@ -1424,6 +1424,70 @@ test "after an upgrade, earlier lists count, and no earlier wire is new" {
   })
 }
 
+// ## Stale swaps
+
+// `rest` is any other fields, each after a comma.
+fn body_from(from_id: Int, to: Recorded, rest: Str = "") -> Text {
+  "\{\"revision_id\":{to.id},\"from_revision_id\":{from_id}{rest}}"
+}
+
+fn swap_from(from_id: Int, to: Recorded, rest: Str = "", client: TestClient = admin()) -> Reply {
+  client.post("/boards/{to.board_id}/swaps", body_from(from_id, to, rest))
+}
+
+test "a swap that was previewed before another went ahead doesn't cross a good cable" {
+  with_server(() => {
+    a = install("OBC", ["J1.1 SCL passive", "J1.2 SDA passive"])
+    fixed: List<Str> = ["J1.1 SDA passive", "J1.2 SCL passive"]
+    (b, c) = (add_revision(a.board_id, "B", fixed), add_revision(a.board_id, "C", fixed))
+    (camera, cable) = (install("CAM", fixed), add_cable("I2C"))
+    for place in ["J1.1", "J1.2"] {
+      expect join(cable, a.pin(place), camera.pin(place)).status() == 201
+    }
+
+    traded = renaming(signals: "SDA>SCL SCL>SDA")
+    previewed = admin().post("/boards/{a.board_id}/swaps/preview", decided_body(c, [], [], traded))
+    expect cables_in(previewed) == ["I2C keep"] and try_swap(b, traded) == ["I2C keep"]
+
+    rest = `,"renamed_signals":` + json.encode(traded.signals)
+    expect is_refused(
+      swap_from(previewed.int_at("from_revision_id"), c, rest),
+      409,
+      "stale_revision",
+    )
+    expect listed_wires() == ["OBC.J1.1 CAM.J1.1", "OBC.J1.2 CAM.J1.2"]
+  })
+}
+
+test "a swap or a preview that names another revision than the installed one is refused" {
+  with_server(() => {
+    Powered { a, b, c, obc, .. } = wire_powered()
+    expect preview(c).int_at("from_revision_id") == a.id and swap_in(b).status() == 201
+
+    blocked = preview(add_revision(a.board_id, "E", []))
+    expect blocked.json_at("is_ready") == "false" and blocked.int_at("from_revision_id") == b.id
+
+    for path in ["/boards/{a.board_id}/swaps/preview", "/boards/{a.board_id}/swaps"] {
+      stale = [body_from(a.id, b), body_from(a.id, c, `,"retired_wire_ids":[99]`)]
+      for body in stale + [a.id, c.id, obc.id, 99, 0, -1].map(id => body_from(id, c)) {
+        expect is_refused(admin().post(path, body), 409, "stale_revision")
+      }
+
+      expect is_refused(admin().post(path, body_from(a.id, obc)), 400, "no_such_revision")
+      expect is_refused(admin().post(path, body_from(b.id, b)), 409, "already_installed")
+      expect admin().post(path, body_from(0, c).replace(":0", ":null")).status() == 400
+    }
+
+    expect installed_on(a.board_id) == b.id and admin().get("/swaps").int_at("items.size") == 1
+    previewed = admin().post("/boards/{a.board_id}/swaps/preview", body_from(b.id, c))
+    expect previewed.body == preview(c).body
+
+    lead = admin().with_header("idempotency-key", "B to C")
+    (done, again) = (swap_from(b.id, c, client: lead), swap_from(b.id, c, client: lead))
+    expect done.status() == 201 and again.status() == 201 and again.body == done.body
+  })
+}
+
 // ## Corrections
 
 // The power board's two revisions, the computer, and the subsystem lead who corrects them.
