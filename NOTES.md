@@ -29,6 +29,7 @@
 16. A correction that's refused changes nothing.
 17. Nothing in a revision is ever edited, apart from a pin's voltage and direction.
 18. No new wire is missed or reported twice, even if recording it races a swap.
+19. A swap that names the revision it's from never replaces any other.
 
 ## Other rules
 - A plug fits its connector's successor, if that's the same part. The count of pins doesn't matter,

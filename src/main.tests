@@ -1799,6 +1799,15 @@ test "two swaps of one board at once take turns, and the second starts from the 
   })
 }
 
+test "of two swaps at once that name the revision they're from, only one goes ahead" {
+  with_server(() => {
+    Powered { a, b, d, .. } = wire_powered()
+    statuses = race(() => swap_from(a.id, b), () => swap_from(a.id, d))
+    expect statuses.sorted() == [201, 409] and admin().get("/swaps").int_at("items.size") == 1
+    expect installed_on(a.board_id) == if statuses[0] == 201 { b.id } else { d.id }
+  })
+}
+
 // A past swap with its list, counting from the newest.
 fn swap_at(index: Int) -> Reply {
   admin().get("/swaps/{admin().get("/swaps").int_at("items.{index}.id")}")

@@ -35,13 +35,22 @@ pub fn add_routes(edit router: http.Router<Login>) {
 
 // ## Planning
 
-data NewSwap is Json {
+data NewSwap {
   revision_id: Id<Revisions>,
+  from_revision_id: Id<Revisions>? = none,  // The one that the lead takes to be installed.
   choices: List<Choice> = [],
   retired_wire_ids: List<Int> = [],  // Wires that the new revision has no use for.
   split_cable_ids: List<Int> = [],   // Cables whose plugs may go to several connectors.
   renamed_connectors: List<Rename> = [],
   renamed_signals: List<Rename> = [],
+}
+
+// A null is refused, or a client that had lost the id would skip its check.
+NewSwap is Json { null_is_none = false }
+
+// Rule 19: a swap that names the revision it's from never replaces any other.
+spec fn NewSwap.may_replace(self, board: Board) -> Bool {
+  @from_revision_id is none or @from_revision_id == board.installed_revision_id
 }
 
 // These were made from the wires that were read for this board, the pins that were read for the
@@ -117,7 +126,10 @@ fn installed_id(board: Board) -> Id<Revisions> {
 
 // Returns the plan for the board's wires, apart from the retired ones, then those, and the renames.
 fn plan_swap(edit tx: Tx, board: Board, new: NewSwap) -> (Plan, List<Wire>, Renames) {
-  claim if succeeds { new.asks_for(result.2, board.id.value) }
+  claim if succeeds {
+    new.may_replace(board) and new.asks_for(result.2, board.id.value)
+  }
+
   claim if succeeds { was_planned(board, new, result.0, result.1) }
   claim if succeeds and result.0 is :ready(moves) { keeps_wires(board, new, moves, result.1) }
   claim if succeeds and result.0 is :ready(moves) { keeps_plugs(board, new, moves) }
@@ -272,6 +284,7 @@ fn swap_board(lead: IntegrationLead, edit tx: Tx, id: Id<Boards>, new: NewSwap) 
   }
 
   claim before install(_, _, board, _, moves, _, _) { keeps_plugs(board, new, moves) }
+  claim before install(_, _, board, _, _, _, _) { new.may_replace(board) }
 
   // It says that it has swapped just when it has, and only refuses with the planner's report.
   claim if succeeds {
