@@ -62,6 +62,8 @@
 - Nothing records who corrected a pin, or what it had before. If two set one field, the later wins.
 - A choice or a retirement that can't apply refuses the whole swap, with 400. A wire that's named
   twice is retired once.
+- A `from_revision_id` that's null gets the 400 of any malformed body. Only the revision is compared,
+  so a swap isn't stale if its board has been swapped away and back, or its wires or pins have changed.
 - If a swap has several faults, the 400 is for the first of these: retirements, choices,
   `split_cable_ids`, renames.
 - A rename may be of a connector or a signal that has no wire. One that isn't two strings, `from` and

@@ -2412,6 +2412,7 @@ fn Register.swap(
     return @expect_refusal(reply, status, code)
   }
 
+  expect previewed.int_at("from_revision_id") == @installed[board].recorded.id
   match model.swap(board_id, next.pins, kept, choices, extras) {
     :stuck(lines) => {
       @expect_refusal(reply, 409, "unresolved")

@@ -140,6 +140,10 @@ fn plan_swap(edit tx: Tx, board: Board, new: NewSwap) -> (Plan, List<Wire>, Rena
 
   revision = tx.find<Revision>(access.revisions().where("board_id = {board.id}"), new.revision_id)
     else fail error.bad_request("The board has no such revision.", code: "no_such_revision")
+  if new.from_revision_id is some(from) and from != installed_id(board) {
+    fail error.conflict("The swap isn't from the installed revision.", code: "stale_revision")
+  }
+
   if board.installed_revision_id == revision.id {
     fail error.conflict("That revision is already installed.", code: "already_installed")
   }
@@ -215,9 +219,20 @@ fn list_jobs(
   (workshop.jobs(moves, retired + deleted, added, renamed), deleted)
 }
 
-data Preview is Json { is_ready: Bool, unresolved: List<Unresolved>, cables: List<Job> }
+data Preview is Json {
+  from_revision_id: Id<Revisions>,
+  is_ready: Bool,
+  unresolved: List<Unresolved>,
+  cables: List<Job>,
+}
 
 fn preview(_: Member, edit tx: Tx, id: Id<Boards>, new: NewSwap) -> Preview {
+  claim if succeeds {
+    any boards.find(_, board_id) returned board {
+      board_id == id and board.installed_revision_id == result.from_revision_id
+    }
+  }
+
   // It's planned just as the swap would be.
   claim if succeeds {
     any plan_swap(_, board, asked) returned (plan, retired, renamed) {
@@ -237,13 +252,15 @@ fn preview(_: Member, edit tx: Tx, id: Id<Boards>, new: NewSwap) -> Preview {
 
   board = boards.find(edit tx, id)
   (plan, retired, renamed) = plan_swap(edit tx, board, new)
+  from_revision_id = installed_id(board)
   match plan {
     :ready(moves) => Preview {
+      from_revision_id,
       is_ready: true,
       unresolved: [],
       cables: list_jobs(edit tx, board, moves, retired, renamed).0,
     }
-    :blocked(unresolved) => Preview { is_ready: false, unresolved, cables: [] }
+    :blocked(unresolved) => Preview { from_revision_id, is_ready: false, unresolved, cables: [] }
   }
 }
 
@@ -267,7 +284,7 @@ Outcome is http.Reply {
   }
 }
 
-// The plan is made afresh in the transaction that saves it, so an earlier preview can't be stale.
+// The plan is made afresh in the transaction that saves it, so it may differ from a preview's.
 fn swap_board(lead: IntegrationLead, edit tx: Tx, id: Id<Boards>, new: NewSwap) -> Outcome {
   // Only a ready plan of this request is installed, and nothing else here writes.
   claim before install(_, _, board, revision_id, moves, retired, renamed) {
