@@ -954,6 +954,20 @@ test "a cable that may be split needs a wire on the board, even one that's being
   })
 }
 
+test "a cable is remade if its connector also gets another cable's end from elsewhere" {
+  with_server(() => {
+    (obc, far) =
+      (add_layout(add_board("OBC"), "J1 SDA, J2 TX"), add_layout(add_board("Far"), "J1 NC NC"))
+    expect join(add_cable("X"), obc.pin("J1.1"), far.pin("J1.1")).status() == 201
+    expect join(add_cable("Y"), obc.pin("J2.1"), far.pin("J1.2")).status() == 201
+
+    pins: List<Str> = ["J1.1 SDA bidirectional", "J1.2 TX output"]
+    expect try_swap(add_revision(obc.board_id, "B", pins))
+      == ["X remake J1.1>J1.1", "Y remake J2.1>J1.2"]
+    expect try_swap(add_revision(obc.board_id, "C", pins)) == ["X keep", "Y keep"]
+  })
+}
+
 // ## Renames
 
 fn renaming(connectors: Str = "", signals: Str = "") -> Extras {
