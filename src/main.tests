@@ -2458,6 +2458,9 @@ fn Register.swap(
       for line in lines { @endings.add(line.words().list()[2]) }
       for job in jobs_in(reply) {
         if not job.relabel.is_empty() { @endings.add("relabel_{job.action.name}") }
+        if extras.connectors.is_empty() and job.changes.any(change => change.from == change.to) {
+          @endings.add("crowded")
+        }
       }
 
       if not retired.is_empty() { @endings.add("retired") }
@@ -2707,6 +2710,9 @@ test "a long history meets every way for a plug to go" {
   var steps: List<Step> = [:adapt(1, 3, [(1, 3)], [], Adapted { split_cables: [0] })]
   steps.push(:swap(1, 0, [(3, 1)], []))
 
+  // Then a ground leaves the other cable's connector, and comes back to it.
+  steps += [:adapt(1, 4, [(2, 3)], [], Adapted {}), :swap(1, 0, [(3, 2)], [])]
+
   // Then J1 and J2 trade names, twice more as their pins shift, and once more as GND becomes RTN.
   revisions: List<Nth> = [5, 1, 5]
   for revision in revisions {
@@ -2721,7 +2727,7 @@ test "a long history meets every way for a plug to go" {
     endings = check_history(steps)
     expect set_of("no_such_cable split bad_rename renamed_signal").difference(endings) == Set()
     expect set_of("relabel_keep relabel_repin relabel_remake").difference(endings) == Set()
-    expect endings.has("swap split_plug")
+    expect endings.has("swap split_plug") and endings.has("crowded")
   })
 }
 

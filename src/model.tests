@@ -186,6 +186,16 @@ pub fn jobs(
   new_ids: Set<Int>,
   extras: Extras,
 ) -> List<Text> {
+  // For each new connector, the cables and the old connectors that its ends come from.
+  var sources = Map<Text, List<(Int, Text)>>()
+  for wire in before {
+    now = after.first_where(other => other.id == wire.id) else continue
+    for (from, to) in [(wire.a, now.a), (wire.b, now.b)] {
+      if from.board_id != board_id { continue }
+      sources.get_or_insert(to.connector, []).push((wire.cable_id, from.connector))
+    }
+  }
+
   var lines = List<Text>()
   for cable, its_wires in before.group_by(wire => copy wire.cable) {
     var moved = List<Text>(), removed = List<Text>(), has_new_plug = false
@@ -201,7 +211,10 @@ pub fn jobs(
         paths.add((from.connector, to.connector))
         if new_ids.has(wire.id) { continue }
 
-        is_new_plug = extras.predecessor(to.connector) != from.connector or from.part != to.part
+        others = sources[to.connector].filter(source => source.0 != wire.cable_id)
+        is_new_plug = extras.predecessor(to.connector) != from.connector
+          or from.part != to.part
+          or others.any(source => source.1 != from.connector)
         if is_new_plug { has_new_plug = true }
         if is_new_plug or from.number != to.number {
           moved.push("{wire.id} {contact(from)} > {contact(to)}")

@@ -131,6 +131,18 @@ spec fn has_right_changes(
       + its_added.flat_map(added_ends)
 }
 
+// Whether the two wires have ends on one connector of this board that were on different ones.
+spec fn are_brought_together(one: Move, other: Move, board_id: Int) -> Bool {
+  any (from, to) in [(one.wire.a, one.a), (one.wire.b, one.b)] {
+    any (other_from, other_to) in [(other.wire.a, other.a), (other.wire.b, other.b)] {
+      from.board_id == board_id
+        and other_from.board_id == board_id
+        and from.connector != other_from.connector
+        and to.connector == other_to.connector
+    }
+  }
+}
+
 spec fn is_for(job: Job, wire: Wire) -> Bool {
   job.cable_id == wire.cable_id and job.cable == wire.cable
 }
@@ -159,6 +171,17 @@ pub fn jobs(
 
   // The workshop is never sent to a cable with nothing to do, or told to keep one that has work.
   claim every job in result { (job.action == :keep) == job.changes.is_empty() }
+
+  // Nor are two cables' plugs brought together on one connector, unless both are remade.
+  claim every job in result {
+    job.action == :remake or every move in moves {
+      every other in moves {
+        if move.wire.cable_id == job.cable_id and other.wire.cable_id != job.cable_id {
+          not are_brought_together(move, other, renamed.board_id)
+        }
+      }
+    }
+  }
 
   // No cable is listed twice, or under another name, or if it has no wire here.
   claim every i in 0..result.size {
