@@ -34,6 +34,7 @@
 ## Other rules
 - A plug fits its connector's successor, if that's the same part. The count of pins doesn't matter,
   since leads often record only the pins in use.
+- Cables that shared an old connector may go on sharing one, and still be kept.
 - A wire whose own pin hasn't moved stays there, even if the rest of its plug goes to another
   connector. That splits the plug.
 - An end that gets a pin counts toward a split, even if its wire is unsafe or its other end is stuck.
@@ -75,8 +76,8 @@
   lists in order. A cable whose wires are all retired is listed as `remake`, with nothing left in it.
 - A deleted wire frees its pins at once, is in no list of wires, and never blocks a swap, a correction
   or another deletion. A swap can't retire it.
-- A new wire is carried over like any other, so it can block a swap, split a plug or have its cable
-  relabeled.
+- A new wire is carried over like any other, so it can block a swap, split a plug, join another
+  cable's connector or have its cable relabeled.
 - There's no limit on the deleted wires that wait for a swap. README.md gives the measured ceiling.
 - A board that's deleted and recorded again has new pins, so wiring them undoes no deletion.
   No deleted wire is waiting on them either.

@@ -26,16 +26,33 @@ pub Change is Json { writes_null = true }
 pub data Place { board: Text, connector: Text, part: Text, number: Text, signal: Text }
 
 // The rules for one wire, for claims.
-spec fn plug_fits(from: Pin, to: Pin, renamed: Renames) -> Bool {
-  renamed.is_on_successor(from, to) and to.part == from.part
+spec fn plug_fits(wire: Wire, from: Pin, to: Pin, moves: [Move], renamed: Renames) -> Bool {
+  renamed.is_on_successor(from, to)
+    and to.part == from.part
+    and not shares_connector(wire, from, to, moves, renamed.board_id)
 }
 
-spec fn plugs_fit(move: Move, renamed: Renames) -> Bool {
-  plug_fits(move.wire.a, move.a, renamed) and plug_fits(move.wire.b, move.b, renamed)
+// Whether the end's new connector also gets another cable's end from a different old one.
+spec fn shares_connector(wire: Wire, from: Pin, to: Pin, moves: [Move], board_id: Int) -> Bool {
+  from.board_id == board_id and any other in moves {
+    other.wire.cable_id != wire.cable_id
+      and (joins(other.wire.a, other.a, from, to) or joins(other.wire.b, other.b, from, to))
+  }
 }
 
-spec fn still_fits(move: Move, renamed: Renames) -> Bool {
-  plugs_fit(move, renamed)
+spec fn joins(other_from: Pin, other_to: Pin, from: Pin, to: Pin) -> Bool {
+  other_from.board_id == from.board_id
+    and other_from.connector != from.connector
+    and other_to.connector == to.connector
+}
+
+spec fn plugs_fit(move: Move, moves: [Move], renamed: Renames) -> Bool {
+  plug_fits(move.wire, move.wire.a, move.a, moves, renamed)
+    and plug_fits(move.wire, move.wire.b, move.b, moves, renamed)
+}
+
+spec fn still_fits(move: Move, moves: [Move], renamed: Renames) -> Bool {
+  plugs_fit(move, moves, renamed)
     and move.a.number == move.wire.a.number
     and move.b.number == move.wire.b.number
 }
@@ -51,11 +68,11 @@ spec fn has_right_action(
   is_whole = (every wire in retired { wire.cable_id != job.cable_id })
     and every wire in added { wire.cable_id != job.cable_id }
   fits = every move in moves {
-    move.wire.cable_id != job.cable_id or still_fits(move, renamed)
+    move.wire.cable_id != job.cable_id or still_fits(move, moves, renamed)
   }
 
   has_plugs = every move in moves {
-    move.wire.cable_id != job.cable_id or plugs_fit(move, renamed)
+    move.wire.cable_id != job.cable_id or plugs_fit(move, moves, renamed)
   }
 
   match job.action {
@@ -88,14 +105,14 @@ spec fn place_at(pin: Pin) -> Place {
   Place { board, connector, part, number, signal }
 }
 
-spec fn end_changes(wire: Wire, from: Pin, to: Pin, renamed: Renames) -> [Change] {
-  if plug_fits(from, to, renamed) and to.number == from.number { return [] }
+spec fn end_changes(wire: Wire, from: Pin, to: Pin, moves: [Move], renamed: Renames) -> [Change] {
+  if plug_fits(wire, from, to, moves, renamed) and to.number == from.number { return [] }
   [Change { wire_id: wire.id, from: place_at(from), to: place_at(to) }]
 }
 
-spec fn moved_ends(move: Move, renamed: Renames) -> [Change] {
-  end_changes(move.wire, move.wire.a, move.a, renamed)
-    + end_changes(move.wire, move.wire.b, move.b, renamed)
+spec fn moved_ends(move: Move, moves: [Move], renamed: Renames) -> [Change] {
+  end_changes(move.wire, move.wire.a, move.a, moves, renamed)
+    + end_changes(move.wire, move.wire.b, move.b, moves, renamed)
 }
 
 spec fn retired_ends(wire: Wire) -> [Change] {
@@ -126,7 +143,7 @@ spec fn has_right_changes(
   its_added = added.filter(wire => wire.cable_id == job.cable_id)
   built = its_moves.filter(move => every wire in its_added { wire.id != move.wire.id })
   job.changes
-    == built.flat_map(move => moved_ends(move, renamed))
+    == built.flat_map(move => moved_ends(move, moves, renamed))
       + its_retired.flat_map(retired_ends)
       + its_added.flat_map(added_ends)
 }
@@ -231,37 +248,53 @@ fn job_for(
   Job {
     cable_id,
     cable,
-    action: if is_whole { action_for(its_moves, renamed) } else { :remake },
-    changes: built.flat_map(move => changes_in(move, renamed))
+    action: if is_whole { action_for(its_moves, moves, renamed) } else { :remake },
+    changes: built.flat_map(move => changes_in(move, moves, renamed))
       + its_retired.flat_map(removals_of)
       + its_added.flat_map(additions_of),
     relabel: renamed.connectors.filter(rename => is_followed(rename, renamed.board_id, its_moves)),
   }
 }
 
-fn action_for(moves: [Move], renamed: Renames) -> Action {
-  has_plugs = moves.all(move => {
-    same_plug(move.wire.a, move.a, renamed) and same_plug(move.wire.b, move.b, renamed)
+fn action_for(its_moves: [Move], moves: [Move], renamed: Renames) -> Action {
+  has_plugs = its_moves.all(move => {
+    same_plug(move.wire, move.wire.a, move.a, moves, renamed)
+      and same_plug(move.wire, move.wire.b, move.b, moves, renamed)
   })
 
   if not has_plugs { return :remake }
 
-  stays = moves.all(move => {
-    same_contact(move.wire.a, move.a, renamed) and same_contact(move.wire.b, move.b, renamed)
+  stays = its_moves.all(move => {
+    move.a.number == move.wire.a.number and move.b.number == move.wire.b.number
   })
 
   if stays { :keep } else { :repin }
 }
 
-// Any connector but the successor may be elsewhere on the board, so the cable may not reach it.
-fn same_plug(from: Pin, to: Pin, renamed: Renames) -> Bool {
-  claim result == plug_fits(from, to, renamed)
+// Any connector but the successor may be elsewhere on the board, so the cable may not reach it. And
+// a connector takes one plug, which has to be built again to hold another cable's wire.
+fn same_plug(wire: Wire, from: Pin, to: Pin, moves: [Move], renamed: Renames) -> Bool {
+  claim result == plug_fits(wire, from, to, moves, renamed)
 
-  renamed.successor_of(from) is some(name) and name == to.connector and from.part == to.part
+  renamed.successor_of(from) is some(name)
+    and name == to.connector
+    and from.part == to.part
+    and not is_crowded(wire, from, to, moves, renamed.board_id)
 }
 
-fn same_contact(from: Pin, to: Pin, renamed: Renames) -> Bool {
-  same_plug(from, to, renamed) and from.number == to.number
+fn is_crowded(wire: Wire, from: Pin, to: Pin, moves: [Move], board_id: Int) -> Bool {
+  claim result == shares_connector(wire, from, to, moves, board_id)
+
+  from.board_id == board_id and moves.any(other => {
+    (a, b) = (other.wire.a, other.wire.b)
+    other.wire.cable_id != wire.cable_id
+      and ((a.board_id == board_id
+          and other.a.connector == to.connector
+          and a.connector != from.connector)
+        or (b.board_id == board_id
+          and other.b.connector == to.connector
+          and b.connector != from.connector))
+  })
 }
 
 fn is_followed(rename: Rename, board_id: Int, moves: [Move]) -> Bool {
@@ -274,12 +307,12 @@ fn is_followed(rename: Rename, board_id: Int, moves: [Move]) -> Bool {
   })
 }
 
-fn changes_in(move: Move, renamed: Renames) -> List<Change> {
-  claim result == moved_ends(move, renamed)
+fn changes_in(move: Move, moves: [Move], renamed: Renames) -> List<Change> {
+  claim result == moved_ends(move, moves, renamed)
 
   var changes = List<Change>()
   for (from, to) in [(move.wire.a, move.a), (move.wire.b, move.b)] {
-    if same_contact(from, to, renamed) { continue }
+    if to.number == from.number and same_plug(move.wire, from, to, moves, renamed) { continue }
     changes.push(Change { wire_id: move.wire.id, from: place_of(from), to: place_of(to) })
   }
 

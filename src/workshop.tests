@@ -78,6 +78,29 @@ test "a rename leaves another board's connector of that name alone" {
     and job.relabel.is_empty()
 }
 
+test "a plug only has to be remade for another cable's end from another connector" {
+  (other, actions_then) = each(
+    (moved(2, "J2.1", "J1.2", cable_id: 2), "remake remake"),
+    (moved(2, "J1.3", "J1.2", cable_id: 2), "keep repin"),
+    (moved(2, "J2.1", "J9.1", cable_id: 2), "keep remake"),  // The far board has a J9 too.
+  )
+  listed = jobs([moved(1, "J1.1", "J1.1"), other], renamed: renaming(""))
+  expect listed.map(job => job.action.name).join(" ") == actions_then
+}
+
+test "an end isn't listed for its own cable's end, or a retired one" {
+  moves = [moved(1, "J1.1", "J1.1"), moved(2, "J2.1", "J1.2")]
+  listed = jobs(moves, [moved(3, "J3.1", "J1.3", cable_id: 2).wire], renamed: renaming(""))
+  expect listed[0].changes.map(change => change.wire_id) == [2]
+}
+
+test "a plug that follows its renamed connector is remade if a new wire's end joins it there" {
+  new = moved(2, "J2.2", "J2.2", cable_id: 2)
+  listed = jobs([moved(1, "J1.1", "J2.1"), new], [], [new.wire], renaming("J1>J2"))
+  expect listed.map(job => (job.action, job.changes.size)) == [(:remake, 1), (:remake, 2)]
+  expect listed[0].relabel == renames_in("J1>J2")
+}
+
 test "a cable's labels come once each, in the order sent, and not from its retired wires" {
   moves = [moved(1, "J1.1", "J2.1"), moved(2, "J1.2", "J2.2"), moved(3, "J2.1", "J3.1")]
   retired = [moved(4, "J3.1", "J1.1").wire]
