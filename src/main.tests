@@ -329,6 +329,53 @@ test "a revision has at most 200 connectors, and each has a pin" {
   })
 }
 
+// 100 four-byte characters, of which the last depends on `n`.
+fn longest_name(n: Int) -> Text {
+  var name = "\u{20000}".repeat(99)
+  name.push_char(Char.of(u32(0x20000 + n)) else panic("that's a character"))
+  name
+}
+
+test "the largest revision is recorded, whether it's written as UTF-8 or as escapes" {
+  set_time_limit(120s)
+  pins = List.filled_by(
+    2_000,
+    n => "{longest_name(n / 10)}.{longest_name(n % 10)} {longest_name(n % 200)} bidirectional 3.3",
+  )
+  var body = revision_body(longest_name(0), pins.map(text => text[..]), part: longest_name(1))
+  if each(false, true) {
+    var escaped = ""
+    for char in body.chars {
+      offset = Int(char) - 0x10000
+      if offset < 0 {
+        escaped.push_char(char)
+      } else {
+        escaped.add("\\u{(0xd800 + offset / 1024).hex(4)}\\u{(0xdc00 + offset % 1024).hex(4)}")
+      }
+    }
+
+    body = escaped
+  }
+
+  with_server(() => {
+    recorded = admin().post("/boards/{add_board("EPS")}/revisions", body)
+    expect recorded.status() == 201
+
+    shown = admin().get("/revisions/{recorded.int_at("id")}")
+    expect shown.body == recorded.body and shown.text_at("label") == longest_name(0)
+    var listed = List<Text>()
+    for connector in json.parse(shown.body).at("connectors").items() {
+      expect connector.at("part").text() == longest_name(1)
+      for pin in connector.at("pins").items() {
+        place = "{connector.at("name").text()}.{pin.at("number").text()}"
+        listed.push("{place} {pin.at("signal").text()} bidirectional 3.3")
+      }
+    }
+
+    expect listed == pins
+  })
+}
+
 // ## Wires
 
 // Adds a board, with these pins installed.
