@@ -12,8 +12,9 @@ CONNECTORS, PINS_EACH = 200, 10
 PINS = CONNECTORS * PINS_EACH
 
 
-def call(method, path, body=None, status=200, escaped=False):
-    data = None if body is None else json.dumps(body, ensure_ascii=escaped).encode()
+def call(method, path, body=None, status=200):
+    """Every body is written at its longest, indented and with escapes."""
+    data = None if body is None else json.dumps(body, ensure_ascii=True, indent=4).encode()
     headers = {"authorization": f"Bearer {TOKEN}", "content-type": "application/json"}
     request = urllib.request.Request(os.environ["URL"] + path, data, headers, method=method)
     started = time.monotonic()
@@ -40,7 +41,7 @@ def wait_until_up():
 
 def long(text):
     """The longest name, which differs from others only at its end."""
-    return str(text).rjust(100, "\U0001f6f0")
+    return "".join(chr(0x20000 + ord(char)) for char in str(text).rjust(100))
 
 
 def revision(label, signal_of, prefix="J"):
@@ -81,8 +82,8 @@ def all_wires(board):
 
 def swap(board, body, status=201):
     """Previews a swap and then sends it. Both have to say the same."""
-    preview = call("POST", f"/boards/{board}/swaps/preview", body, escaped=True)
-    done = call("POST", f"/boards/{board}/swaps", body, status, escaped=True)
+    preview = call("POST", f"/boards/{board}/swaps/preview", body)
+    done = call("POST", f"/boards/{board}/swaps", body, status)
     field = "cables" if status == 201 else "unresolved"
     assert preview[field] == done[field]
     if status == 201:
@@ -95,8 +96,9 @@ def renames(pairs):
 
 
 def check():
+    call("POST", "/accounts", {"name": long("Amani"), "role": "integration_lead"}, 201)
     board, far_board = [
-        call("POST", "/boards", {"name": long(name), "subsystem": "bus"}, 201)["id"]
+        call("POST", "/boards", {"name": long(name), "subsystem": long("bus")}, 201)["id"]
         for name in ["OBC", "EPS"]
     ]
     _, pins = record(board, revision("A", lambda n: n))
@@ -131,13 +133,22 @@ def check():
     assert call("PATCH", path, {"direction": "bidirectional", "volts": 3.3}) == end
 
     # Every connector and signal is renamed, and each pin trades places with its neighbor.
+    old_pins = pins
     renamed, pins = record(board, revision("R", lambda n: f"S{PINS - 1 - (n ^ 1)}", prefix="R"))
     connectors = renames((f"J{c}", f"R{c}") for c in range(CONNECTORS))
-    jobs = swap(board, {
+    body = {
         "revision_id": renamed,
+        "from_revision_id": mirrored,
         "renamed_connectors": connectors,
         "renamed_signals": renames((n, f"S{n}") for n in range(PINS)),
-    })
+    }
+
+    # The largest body also chooses every pin, and names every cable.
+    choices = [{"from_pin_id": old, "to_pin_id": new} for old, new in zip(old_pins, pins)]
+    largest = {**body, "choices": choices, "split_cable_ids": cables}
+    assert call("POST", f"/boards/{board}/swaps/preview", largest)["is_ready"]
+
+    jobs = swap(board, body)
     assert [job["action"] for job in jobs] == ["repin"] * PINS
     for job in jobs:
         [change] = job["changes"]
