@@ -18,7 +18,9 @@ pub fn add_routes(edit router: http.Router<Login>) {
   router.query("GET /boards/:id/revisions", list_revisions)
   router.query("GET /revisions/:id", show_revision)
   router.change("DELETE /revisions/:id", delete_revision)
-  router.with(http.Options { max_body: 2_000_000, cpu: 1s }, large => {
+
+  // The largest takes 5.4 MB, if its names are the longest and the client writes them as escapes.
+  router.with(http.Options { max_body: 6_000_000, cpu: 1s }, large => {
     large.change("POST /boards/:id/revisions", add_revision)
   })
 }
