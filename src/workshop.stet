@@ -93,9 +93,13 @@ spec fn end_follows(from: Pin, to: Pin, rename: Rename, board_id: Int) -> Bool {
 }
 
 spec fn has_right_labels(job: Job, moves: [Move], renamed: Renames) -> Bool {
-  job.relabel == renamed.connectors.filter(rename => {
+  job.relabel == followed_by(job.cable_id, moves, renamed)
+}
+
+spec fn followed_by(cable_id: Int, moves: [Move], renamed: Renames) -> [Rename] {
+  renamed.connectors.filter(rename => {
     any move in moves {
-      move.wire.cable_id == job.cable_id and follows(move, rename, renamed.board_id)
+      move.wire.cable_id == cable_id and follows(move, rename, renamed.board_id)
     }
   })
 }
@@ -218,10 +222,11 @@ pub fn jobs(
     any job in result { job.cable_id == wire.cable_id }
   }
 
+  strays = moves.filter(move => has_strayed(move, renamed))
   var listed = List<Job>()
   for wire in moves.map(move => move.wire) + retired {
     if listed.any(job => job.cable_id == wire.cable_id) { continue }
-    listed.push(job_for(wire.cable_id, wire.cable, moves, retired, added, renamed))
+    listed.push(job_for(wire.cable_id, wire.cable, moves, strays, retired, added, renamed))
   }
 
   listed.sorted_by(job => job.cable[..])
@@ -231,35 +236,47 @@ fn job_for(
   cable_id: Int,
   cable: Str,
   moves: [Move],
+  strays: [Move],
   retired: [Wire],
   added: [Wire],
   renamed: Renames,
 ) -> Job {
+  proved require strays == moves.filter(move => has_strayed(move, renamed))
   claim result.cable_id == cable_id and has_right_action(result, moves, retired, added, renamed)
   claim result.cable == cable and has_right_changes(result, moves, retired, added, renamed)
   claim has_right_labels(result, moves, renamed)
   claim (result.action == :keep) == result.changes.is_empty()
 
+  prove every move in moves {
+    plugs_fit(move, strays, renamed) == plugs_fit(move, moves, renamed)
+      and moved_ends(move, strays, renamed) == moved_ends(move, moves, renamed)
+  }
+
   its_moves = moves.filter(move => move.wire.cable_id == cable_id)
   its_retired = retired.filter(wire => wire.cable_id == cable_id)
   its_added = added.filter(wire => wire.cable_id == cable_id)
   built = its_moves.filter(move => its_added.all(wire => wire.id != move.wire.id))
+  moved = built.flat_map(move => changes_in(move, strays, renamed))
+  prove moved == built.flat_map(move => moved_ends(move, strays, renamed))
+  prove moved == built.flat_map(move => moved_ends(move, moves, renamed))
+
   is_whole = its_retired.is_empty() and its_added.is_empty()
   Job {
     cable_id,
     cable,
-    action: if is_whole { action_for(its_moves, moves, renamed) } else { :remake },
-    changes: built.flat_map(move => changes_in(move, moves, renamed))
-      + its_retired.flat_map(removals_of)
-      + its_added.flat_map(additions_of),
-    relabel: renamed.connectors.filter(rename => is_followed(rename, renamed.board_id, its_moves)),
+    action: if is_whole { action_for(its_moves, strays, renamed) } else { :remake },
+    changes: moved + its_retired.flat_map(removals_of) + its_added.flat_map(additions_of),
+    relabel: labels_for(cable_id, moves, renamed),
   }
 }
 
-fn action_for(its_moves: [Move], moves: [Move], renamed: Renames) -> Action {
+fn action_for(its_moves: [Move], strays: [Move], renamed: Renames) -> Action {
+  claim (result == :remake) == any move in its_moves { not plugs_fit(move, strays, renamed) }
+  claim (result == :keep) == every move in its_moves { still_fits(move, strays, renamed) }
+
   has_plugs = its_moves.all(move => {
-    same_plug(move.wire, move.wire.a, move.a, moves, renamed)
-      and same_plug(move.wire, move.wire.b, move.b, moves, renamed)
+    same_plug(move.wire, move.wire.a, move.a, strays, renamed)
+      and same_plug(move.wire, move.wire.b, move.b, strays, renamed)
   })
 
   if not has_plugs { return :remake }
@@ -273,19 +290,31 @@ fn action_for(its_moves: [Move], moves: [Move], renamed: Renames) -> Action {
 
 // Any connector but the successor may be elsewhere on the board, so the cable may not reach it. And
 // a connector takes one plug, which has to be built again to hold another cable's wire.
-fn same_plug(wire: Wire, from: Pin, to: Pin, moves: [Move], renamed: Renames) -> Bool {
-  claim result == plug_fits(wire, from, to, moves, renamed)
+fn same_plug(wire: Wire, from: Pin, to: Pin, strays: [Move], renamed: Renames) -> Bool {
+  claim result == plug_fits(wire, from, to, strays, renamed)
 
-  renamed.successor_of(from) is some(name)
-    and name == to.connector
+  goes_to_successor(from, to, renamed)
     and from.part == to.part
-    and not is_crowded(wire, from, to, moves, renamed.board_id)
+    and not is_crowded(wire, from, to, strays, renamed.board_id)
 }
 
-fn is_crowded(wire: Wire, from: Pin, to: Pin, moves: [Move], board_id: Int) -> Bool {
-  claim result == shares_connector(wire, from, to, moves, board_id)
+fn goes_to_successor(from: Pin, to: Pin, renamed: Renames) -> Bool {
+  claim result == renamed.is_on_successor(from, to)
 
-  from.board_id == board_id and moves.any(other => {
+  renamed.successor_of(from) is some(name) and name == to.connector
+}
+
+// A connector is the successor of one other at most. So only a wire that strays from its own can
+// crowd a plug that would otherwise fit, and the rest needn't be searched.
+fn has_strayed(move: Move, renamed: Renames) -> Bool {
+  not goes_to_successor(move.wire.a, move.a, renamed)
+    or not goes_to_successor(move.wire.b, move.b, renamed)
+}
+
+fn is_crowded(wire: Wire, from: Pin, to: Pin, strays: [Move], board_id: Int) -> Bool {
+  claim result == shares_connector(wire, from, to, strays, board_id)
+
+  from.board_id == board_id and strays.any(other => {
     (a, b) = (other.wire.a, other.wire.b)
     other.wire.cable_id != wire.cable_id
       and ((a.board_id == board_id
@@ -295,6 +324,13 @@ fn is_crowded(wire: Wire, from: Pin, to: Pin, moves: [Move], board_id: Int) -> B
           and other.b.connector == to.connector
           and b.connector != from.connector))
   })
+}
+
+fn labels_for(cable_id: Int, moves: [Move], renamed: Renames) -> List<Rename> {
+  claim result == followed_by(cable_id, moves, renamed)
+
+  its_moves = moves.filter(move => move.wire.cable_id == cable_id)
+  renamed.connectors.filter(rename => is_followed(rename, renamed.board_id, its_moves))
 }
 
 fn is_followed(rename: Rename, board_id: Int, moves: [Move]) -> Bool {
@@ -307,12 +343,13 @@ fn is_followed(rename: Rename, board_id: Int, moves: [Move]) -> Bool {
   })
 }
 
-fn changes_in(move: Move, moves: [Move], renamed: Renames) -> List<Change> {
-  claim result == moved_ends(move, moves, renamed)
+fn changes_in(move: Move, strays: [Move], renamed: Renames) -> List<Change> {
+  claim result == moved_ends(move, strays, renamed)
+  claim result.is_empty() == still_fits(move, strays, renamed)
 
   var changes = List<Change>()
   for (from, to) in [(move.wire.a, move.a), (move.wire.b, move.b)] {
-    if to.number == from.number and same_plug(move.wire, from, to, moves, renamed) { continue }
+    if to.number == from.number and same_plug(move.wire, from, to, strays, renamed) { continue }
     changes.push(Change { wire_id: move.wire.id, from: place_of(from), to: place_of(to) })
   }
 
