@@ -1,47 +1,9 @@
 #!/usr/bin/env python3
 """Takes the largest revision that's allowed, with a wire on every pin, through the built server."""
-import json
-import os
-import subprocess
-import time
-import urllib.error
-import urllib.request
+from built import call, long, run
 
-TOKEN = "the-admin-token-for-this-script"
 CONNECTORS, PINS_EACH = 200, 10
 PINS = CONNECTORS * PINS_EACH
-
-
-def call(method, path, body=None, status=200):
-    """Every body is written at its longest, indented and with escapes."""
-    data = None if body is None else json.dumps(body, ensure_ascii=True, indent=4).encode()
-    headers = {"authorization": f"Bearer {TOKEN}", "content-type": "application/json"}
-    request = urllib.request.Request(os.environ["URL"] + path, data, headers, method=method)
-    started = time.monotonic()
-    try:
-        reply = urllib.request.urlopen(request, timeout=60)
-    except urllib.error.HTTPError as refusal:
-        reply = refusal
-    text = reply.read()
-    seconds = time.monotonic() - started
-    if seconds > 0.1:
-        print(f"{method} {path}: {reply.status}, {len(text)} bytes, {seconds:.2f} s")
-    assert reply.status == status, (method, path, reply.status, text[:300])
-    return json.loads(text) if text else None
-
-
-def wait_until_up():
-    for _ in range(300):
-        try:
-            return urllib.request.urlopen(os.environ["URL"] + "/healthz", timeout=5)
-        except OSError:
-            time.sleep(0.1)
-    raise SystemExit("the server didn't start")
-
-
-def long(text):
-    """The longest name, which differs from others only at its end."""
-    return "".join(chr(0x20000 + ord(char)) for char in str(text).rjust(100))
 
 
 def revision(label, signal_of, prefix="J"):
@@ -173,12 +135,4 @@ def check():
     call("DELETE", f"/boards/{far_board}", status=204)
 
 
-with open("server.log", "w") as log:
-    environment = {**os.environ, "ADMIN_TOKEN": TOKEN}
-    server = subprocess.Popen([os.environ["PROGRAM"]], env=environment, stdout=log, stderr=log)
-try:
-    wait_until_up()
-    check()
-finally:
-    server.terminate()
-    server.wait()
+run(check)
