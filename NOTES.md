@@ -30,6 +30,7 @@
 17. Nothing in a revision is ever edited, apart from a pin's voltage and direction.
 18. No new wire is missed or reported twice, even if recording it races a swap.
 19. A swap that names the revision it's from never replaces any other.
+20. Every list that a swap saves can be fetched.
 
 ## Other rules
 - A plug fits its connector's successor, if that's the same part. The count of pins doesn't matter,

@@ -20,17 +20,26 @@ import ./wires
 import ./wiring { Pin, Wire }
 import ./workshop { Job }
 
+// A plan compares every wire with every pin, which is slow on the largest boards. And the list has
+// every deleted wire that's waiting, however many there are.
+const swap_cpu = 5s
+const swap_memory = 1 << 30
+
 pub fn add_routes(edit router: http.Router<Login>) {
-  // A plan compares every wire with every pin, which is slow on the largest boards. And the list
-  // has every deleted wire that's waiting, however many there are. Renaming everything takes up to
-  // 5.5 MB, if the names are the longest and the client writes them as escapes.
-  router.with(http.Options { max_body: 6_000_000, cpu: 5s, memory: 1 << 30 }, large => {
+  // Renaming everything takes up to 5.5 MB, if the names are the longest and the client writes them
+  // as escapes.
+  router.with(http.Options { max_body: 6_000_000, cpu: swap_cpu, memory: swap_memory }, large => {
     large.query("POST /boards/:id/swaps/preview", preview)
     large.change("POST /boards/:id/swaps", swap_board)
   })
 
+  // A swap reads its own list back before it commits, so a fetch needs no more than the swap did.
+  // It gets twice that, since it may be on a slower or busier machine.
+  router.with(http.Options { cpu: swap_cpu * 2, memory: swap_memory * 2 }, larger => {
+    larger.query("GET /swaps/:id", show_swap)
+  })
+
   router.read("GET /swaps", list_swaps)
-  router.query("GET /swaps/:id", show_swap)
 }
 
 // ## Planning
