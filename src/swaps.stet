@@ -208,6 +208,24 @@ fn list_jobs(
     }
   }
 
+  // Rule 18: it looks for new wires in every cable that it lists.
+  claim if succeeds {
+    any wires.new_in(_, searched) returned _ {
+      every job in result.0 { searched.has(job.cable_id) }
+    }
+  }
+
+  // Each that it finds there is put in, unless it's retired.
+  claim if succeeds {
+    any wires.new_in(_, _) returned new {
+      every wire in new {
+        (any gone in retired { gone.id == wire.id }) or every job in result.0 {
+          job.cable_id != wire.cable_id or workshop.puts_in(job, wire.id)
+        }
+      }
+    }
+  }
+
   // Rule 14: whenever an end follows a renamed connector, its cable is listed to be relabeled.
   claim if succeeds {
     every move in moves {
@@ -223,9 +241,14 @@ fn list_jobs(
 
   on_board = moves.map(move => move.wire) + retired
   deleted = deleted_wires.to_report(edit tx, board.id.value, on_board)
-  listed = Set.of(on_board.map(wire => wire.cable_id) + deleted.map(wire => wire.cable_id))
-  added = workshop.after_swap(wires.new_in(edit tx, listed.keys()), moves, retired)
-  (workshop.jobs(moves, retired + deleted, added, renamed), deleted)
+  removed = retired + deleted
+  cable_ids =
+    Set.of(moves.map(move => move.wire.cable_id) + removed.map(wire => wire.cable_id)).keys()
+  prove every move in moves { cable_ids.has(move.wire.cable_id) }
+  prove every wire in removed { cable_ids.has(wire.cable_id) }
+
+  added = workshop.after_swap(wires.new_in(edit tx, cable_ids), moves, retired)
+  (workshop.jobs(moves, removed, added, renamed), deleted)
 }
 
 data Preview is Json {
@@ -353,7 +376,14 @@ fn install(
     any list_jobs(_, _, _, _, _) returned (_, reported) { forgotten == reported }
   }
 
-  claim if succeeds { deleted_wires.forget_reported called }
+  // And wires stop being new in just the cables that it lists.
+  claim before wires.mark_listed(_, _, cable_ids) {
+    any list_jobs(_, _, _, _, _) returned (jobs, _) { cable_ids == jobs.map(job => job.cable_id) }
+  }
+
+  claim if succeeds {
+    deleted_wires.forget_reported called and wires.mark_listed called
+  }
 
   (jobs, deleted) = list_jobs(edit tx, board, moves, retired, renamed)
   deleted_wires.forget_reported(lead, edit tx, deleted)

@@ -168,8 +168,24 @@ spec fn is_for(job: Job, wire: Wire) -> Bool {
   job.cable_id == wire.cable_id and job.cable == wire.cable
 }
 
+// Whether the workshop is told to remake the cable, and to put this wire in.
+pub spec fn puts_in(job: Job, wire_id: Int) -> Bool {
+  job.action == :remake
+    and any change in job.changes { change.wire_id == wire_id and change.from is none }
+}
+
 // Returns these wires as the swap leaves them, without the ones that it retires.
 pub fn after_swap(wires: [Wire], moves: [Move], retired: [Wire]) -> List<Wire> {
+  claim result.map(wire => (wire.id, wire.cable_id))
+    == wires
+      .filter(wire => every gone in retired { gone.id != wire.id })
+      .map(wire => (wire.id, wire.cable_id))
+  claim every wire in result {
+    (any move in moves {
+      move.wire.id == wire.id and move.a == wire.a and move.b == wire.b
+    }) or (wires.has(wire) and every move in moves { move.wire.id != wire.id })
+  }
+
   kept = wires.filter(wire => retired.all(gone => gone.id != wire.id))
   kept.map(wire => match moves.first_where(move => move.wire.id == wire.id) {
     some(move) => Wire { ..wire, a: move.a, b: move.b }
@@ -204,6 +220,13 @@ pub fn jobs(
     }
   }
 
+  // A new wire isn't left out of a cable that's listed.
+  claim every job in result {
+    every wire in added { wire.cable_id != job.cable_id or puts_in(job, wire.id) }
+  } by {
+    added_wires_are_put_in(job, moves, retired, added, renamed)
+  }
+
   // No cable is listed twice, or under another name, or if it has no wire here.
   claim every i in 0..result.size {
     every j in 0..i { result[i].cable_id != result[j].cable_id }
@@ -230,6 +253,22 @@ pub fn jobs(
   }
 
   listed.sorted_by(job => job.cable[..])
+}
+
+proof fn added_wires_are_put_in(
+  job: Job,
+  moves: [Move],
+  retired: [Wire],
+  added: [Wire],
+  renamed: Renames,
+) {
+  require has_right_action(job, moves, retired, added, renamed)
+  require has_right_changes(job, moves, retired, added, renamed)
+  claim every wire in added { wire.cable_id != job.cable_id or puts_in(job, wire.id) }
+
+  its_added = added.filter(wire => wire.cable_id == job.cable_id)
+  prove every wire in its_added { its_added.flat_map(added_ends).has(added_ends(wire)[0]) }
+  prove every wire in its_added { job.changes.has(added_ends(wire)[0]) }
 }
 
 fn job_for(
