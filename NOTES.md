@@ -1,10 +1,7 @@
 # Notes
 
 ## Open questions
-- Should a correction be refused if it shows that the pin's wire is unsafe? The ticket doesn't say,
-  and rule 3 forbids such a wire, so it gets 409. The wrong value then stays until the wire is deleted
-  or its other end is corrected. If both ends have the same wrong voltage, it takes three corrections:
-  clear one, set the other, and set the first.
+None.
 
 ## Rules that must always hold
 1. A pin never holds more than one wire.
@@ -31,6 +28,7 @@
 18. No new wire is missed or reported twice, even if recording it races a swap.
 19. A swap that names the revision it's from never replaces any other.
 20. Every list that a swap saves can be fetched.
+21. A correction that would make its pin's wire unsafe is refused, with 409.
 
 ## Other rules
 - A plug fits its connector's successor, if that's the same part. The count of pins doesn't matter,

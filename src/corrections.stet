@@ -49,7 +49,7 @@ fn correct_pin(lead: Lead, edit tx: Tx, id: Id<Pins>, correction: Correction) ->
     }
   }
 
-  // The harm: the pin's wire is never left joining different voltages, or two outputs.
+  // Rule 21: the pin's wire is never left joining different voltages, or two outputs.
   claim before save(_, _, saved) {
     any wires.far_end(_, pin_id) returned found {
       pin_id == id.value and if found is some(far) { wiring.may_join(saved, far) }
