@@ -268,7 +268,6 @@ proof fn added_wires_are_put_in(
 
   its_added = added.filter(wire => wire.cable_id == job.cable_id)
   prove every wire in its_added { its_added.flat_map(added_ends).has(added_ends(wire)[0]) }
-  prove every wire in its_added { job.changes.has(added_ends(wire)[0]) }
 }
 
 fn job_for(
@@ -286,6 +285,7 @@ fn job_for(
   claim has_right_labels(result, moves, renamed)
   claim (result.action == :keep) == result.changes.is_empty()
 
+  // Searching the strays gives what searching every wire would.
   prove every move in moves {
     plugs_fit(move, strays, renamed) == plugs_fit(move, moves, renamed)
       and moved_ends(move, strays, renamed) == moved_ends(move, moves, renamed)
