@@ -1,6 +1,6 @@
 #!/usr/bin/env python3
 """Takes the largest revision that's allowed, with a wire on every pin, through the built server."""
-from built import call, long, run
+from built import call, copy_deleted_wire, long, run
 
 CONNECTORS, PINS_EACH = 200, 10
 PINS = CONNECTORS * PINS_EACH
@@ -66,9 +66,10 @@ def check():
     _, pins = record(board, revision("A", lambda n: n))
     _, far_pins = record(far_board, revision("A", lambda n: n))
     cables = [call("POST", "/cables", {"name": long(a)}, 201)["id"] for a in pins]
-    for cable, a, b in zip(cables, pins, far_pins[::-1]):
-        wire = call("POST", f"/cables/{cable}/wires", {"a_pin_id": a, "b_pin_id": b}, 201)
-        call("DELETE", f"/wires/{wire['id']}", status=204)
+    ends = {"a_pin_id": pins[0], "b_pin_id": far_pins[-1]}
+    deleted = call("POST", f"/cables/{cables[0]}/wires", ends, 201)["id"]
+    call("DELETE", f"/wires/{deleted}", status=204)
+    copy_deleted_wire(deleted, cables[1:])
     for cable, a, b in zip(cables, pins, far_pins):
         call("POST", f"/cables/{cable}/wires", {"a_pin_id": a, "b_pin_id": b}, 201)
 

@@ -1,10 +1,8 @@
 #!/usr/bin/env python3
 """Has a swap save a list of 20,000 deleted wires with the longest names, and then fetches it."""
 import json
-import os
-import subprocess
 
-from built import call, long, run, send
+from built import call, copy_deleted_wire, long, run, send
 
 
 class Register:
@@ -35,13 +33,7 @@ class Register:
 
     def add_deleted(self, count):
         """To save time, all but one of them are copies."""
-        wire = self.add_and_delete(0)
-        statement = f"""
-            insert into deleted_wire (id, cable_id, a_pin_id, b_pin_id, a_board_id, b_board_id, wire)
-            select n, cable_id, -n, -n, a_board_id, b_board_id, wire || jsonb_build_object('id', n)
-            from deleted_wire, (select nextval('wire_id_seq') n from generate_series(2, {count})) ids
-            where id = {wire}"""
-        subprocess.run(["psql", "-q", "-c", statement, os.environ["DATABASE_URL"]], check=True)
+        copy_deleted_wire(self.add_and_delete(0), [self.cable], count - 1)
 
     def swap(self, deleted):
         """Returns whether it was saved. If so, the workshop has to be able to fetch its list."""
