@@ -1910,7 +1910,7 @@ fn wire_grounds() -> Grounded {
 // Other calls are quicker than a swap, so this one also starts later, to come in the middle or at
 // the end.
 fn race_swap(next: Recorded, other: concurrent fn() -> Reply) -> List<Int> {
-  delay = each(0ms, 2ms, 5ms, 10ms, 20ms)
+  delay = each(0ms, 2ms, 5ms, 10ms, 20ms, 50ms, 100ms)
   race(
     () => swap_in(next),
     () => {
@@ -2198,8 +2198,16 @@ test "when a new wire and a correction would clash, only one is saved" {
   with_server(() => {
     (eps, obc) = (install("EPS", ["J1.1 VCC output"]), install("OBC", ["J1.1 VCC input 3.3"]))
     (cable, supply) = (add_cable("power"), eps.pin("J1.1"))
-    statuses =
-      race(() => correct(supply, `{"volts": 5}`), () => join(cable, supply, obc.pin("J1.1")))
+
+    // A correction is the quicker, so it has to start later to come second.
+    delay = each(0ms, 10ms, 20ms)
+    statuses = race(
+      () => {
+        _ = tasks.sleep(delay)
+        correct(supply, `{"volts": 5}`)
+      },
+      () => join(cable, supply, obc.pin("J1.1")),
+    )
     if statuses == [200, 409] {
       expect shown_pins(eps) == ["VCC output 5.000"] and listed_wires().is_empty()
     } else {
