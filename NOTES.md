@@ -31,8 +31,8 @@ None.
 21. A correction that would make its pin's wire unsafe is refused, with 409.
 
 ## Other rules
-- A plug fits its connector's successor, if that's the same part. The count of pins doesn't matter,
-  since leads often record only the pins in use.
+- A connector's count of pins doesn't matter to whether a plug fits, since leads often record only the
+  pins in use.
 - Cables that shared an old connector may go on sharing one, and still be kept.
 - A wire whose own pin hasn't moved stays there, even if the rest of its plug goes to another
   connector. That splits the plug.
@@ -78,8 +78,8 @@ None.
 - A new wire is carried over like any other, so it can block a swap, split a plug, join another
   cable's connector or have its cable relabeled.
 - There's no limit on the deleted wires that wait for a swap. README.md gives the measured ceiling.
-- A board that's deleted and recorded again has new pins, so wiring them undoes no deletion.
-  No deleted wire is waiting on them either.
+- A board that's deleted and recorded again has new pins, so wiring them undoes no deletion, and no
+  deleted wire is waiting on them.
 - A swap's list never changes afterward, and swaps are never deleted.
 - A revision can't be deleted once it has been installed, except with its board. A board can't be
   deleted while it has wires or once it has been swapped, and a cable can't while it has wires.
