@@ -19,7 +19,7 @@ fn Correction.applied_to(self, pin: Pin) -> Pin {
   Pin { ..pin, direction: @direction else pin.direction, volts: @volts else pin.volts }
 }
 
-// Rule 15: `now` has each field that was sent, and is otherwise as it was.
+// Rule 12: `now` has each field that was sent, and is otherwise as it was.
 spec fn Correction.turns(self, was: Pin, now: Pin) -> Bool {
   has_direction = match @direction {
     some(sent) => now.direction == sent
@@ -49,7 +49,7 @@ fn correct_pin(lead: Lead, edit tx: Tx, id: Id<Pins>, correction: Correction) ->
     }
   }
 
-  // Rule 21: the pin's wire is never left joining different voltages, or two outputs.
+  // Rule 3: the pin's wire is never left joining different voltages, or two outputs.
   claim before save(_, _, saved) {
     any wires.far_end(_, pin_id) returned found {
       pin_id == id.value and if found is some(far) { wiring.may_join(saved, far) }
@@ -65,7 +65,7 @@ fn correct_pin(lead: Lead, edit tx: Tx, id: Id<Pins>, correction: Correction) ->
     }
   }
 
-  // Rule 16: it writes nothing if it refuses, and otherwise just the pin that it replies with.
+  // Rule 12: it writes nothing if it refuses, and otherwise just the pin that it replies with.
   claim never uses db.Db.write except [save]
   claim if fails { save never called }
   claim if succeeds { save.calls.size == 1 and save(_, _, result.pin) called }

@@ -2627,7 +2627,7 @@ fn Register.apply(edit self, step: Step) {
   expect wires == @wires
   expect @installed.all(pinout => installed_on(pinout.recorded.board_id) == pinout.recorded.id)
 
-  // NOTES.md's rules 1 to 3, 5, 12 and 13, without the model.
+  // NOTES.md's rules 1 to 3, 5 and 6, without the model.
   ends = wires.flat_map(wire => [wire.a, wire.b])
   expect Set.of(ends.map(end => end.id)).size == ends.size
   expect ends.all(end => @installed.any(pinout => pinout.recorded.id == end.revision_id))

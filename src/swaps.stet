@@ -57,7 +57,7 @@ data NewSwap {
 // A null is refused, or a client that had lost the id would skip its check.
 NewSwap is Json { null_is_none = false }
 
-// Rule 19: a swap that names the revision it's from never replaces any other.
+// Rule 7: a swap that names the revision it's from never replaces any other.
 spec fn NewSwap.may_replace(self, board: Board) -> Bool {
   @from_revision_id is none or @from_revision_id == board.installed_revision_id
 }
@@ -112,8 +112,7 @@ spec fn NewSwap.accounts_for(
   }
 }
 
-// Rules 5 and 13, without the planner: each of the board's wires is retired by name, or carried
-// over.
+// Rule 5, without the planner: each of the board's wires is retired by name, or carried over.
 spec fn keeps_wires(board: Board, new: NewSwap, moves: [Move], retired: [Wire]) -> Bool {
   any wires.of_board(_, board_id) returned on_board {
     board_id == board.id.value
@@ -121,7 +120,7 @@ spec fn keeps_wires(board: Board, new: NewSwap, moves: [Move], retired: [Wire]) 
   }
 }
 
-// Rule 12, without the planner.
+// Rule 6, without the planner.
 spec fn keeps_plugs(board: Board, new: NewSwap, moves: [Move]) -> Bool {
   every move in moves {
     new.split_cable_ids.has(move.wire.cable_id)
@@ -208,7 +207,7 @@ fn list_jobs(
     }
   }
 
-  // Rule 18: it looks for new wires in every cable that it lists.
+  // Rule 9: it looks for new wires in every cable that it lists.
   claim if succeeds {
     any wires.new_in(_, searched) returned _ {
       every job in result.0 { searched.has(job.cable_id) }
@@ -226,7 +225,7 @@ fn list_jobs(
     }
   }
 
-  // Rule 14: whenever an end follows a renamed connector, its cable is listed to be relabeled.
+  // Rule 10: whenever an end follows a renamed connector, its cable is listed to be relabeled.
   claim if succeeds {
     every move in moves {
       every rename in renamed.connectors {
