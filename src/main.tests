@@ -1,198 +1,35 @@
 // These tests run the real server beside an empty database, on a simulated network and clock.
 import json
-import keys { FakeKeys }
 import random
-import sim
 import sql
 import tasks
 import server/access_test { Customer }
-import server/db { Schema }
+import server/db
 import server/request_search
-import server/scenarios { Reply, TestClient, anonymous, as_user }
+import server/scenarios { Reply, TestClient, anonymous }
 import server/test_db
-import ./access { Role }
 import ./bench { Bench }
 import ./model { Extras }
 import ./reattach
 import ./renames { Rename }
-import ./samples { renames_in }
+import ./samples
+import ./scenes/helpers/clients { add_member, admin, held_open, is_refused, race, with_token }
+import ./scenes/helpers/records {
+  Recorded, add_board, add_cable, add_revision, correct, delete_wire, install, install_grounds,
+  installed_on, join, listed_wires, refusal_of, revision_body, saved_wires,
+}
+import ./scenes/helpers/setups {
+  Grounded, Powered, add_layout, i2c, install_computer, pins_in, power_cable, spare_cable, uart,
+  wire_grounds, wire_powered, wire_two_plugs, wire_up,
+}
+import ./scenes/helpers/swapping {
+  additions_in, body_from, cables_in, changes_in, decided_body, jobs_in, preview, put_in, race_swap,
+  removals_in, renaming, swap_at, swap_from, swap_in, swap_with, taken_out, try_swap, unresolved_in,
+}
 import ./wiring { Pin, Wire }
 import ./workshop
 
-with scenarios
-
-const admin_token: Str = "the admin's token for tests"
-
-// The test database accepts any client, so its password is empty.
-with Keys, KeyChecks =
-  FakeKeys.with_keys([("DATABASE_URL", "".bytes), ("ADMIN_TOKEN", admin_token.bytes)])
-
-fn with_server(scene: fn()) { test_db.run(main, database.Migrations.steps, scene) }
-
-fn with_token(name: Str, token: Str) -> TestClient {
-  as_user(name).with_header("authorization", "Bearer {token}")
-}
-
-fn admin() -> TestClient { with_token("admin", admin_token) }
-
-fn add_member(name: Str, role: Role) -> TestClient {
-  body = json.object().put("name", name).put("role", role.name).finish()
-  id = admin().post("/accounts", body).int_at("id")
-  with_token(name, admin().post("/accounts/{id}/token", "").text_at("token"))
-}
-
-fn is_refused(reply: Reply, status: Int, code: Str) -> Bool {
-  reply.status() == status and reply.text_at("code") == code
-}
-
-// ## Accounts
-
-test "only the integration lead hands out tokens, and a new token ends the last one" {
-  with_server(() => {
-    amani = add_member("amani", :subsystem_lead)
-    expect amani.get("/boards").status() == 200 and anonymous().get("/boards").status() == 401
-    expect amani.post("/accounts/2/token", "").status() == 403
-    expect admin().post("/accounts/2/token", "").status() == 201
-    expect amani.get("/boards").status() == 401
-  })
-}
-
-test "someone who has left is shut out, and stays on the list of accounts" {
-  with_server(() => {
-    amani = add_member("amani", :subsystem_lead)
-    expect amani.get("/accounts").status() == 403
-    expect admin().delete("/accounts/2/token").status() == 204
-    expect amani.get("/boards").status() == 401
-    expect admin().get("/accounts").text_at("items.1.name") == "amani"
-  })
-}
-
-// Starts a call whose body takes a second to arrive, and does `meanwhile` once it has signed in.
-// The library itself turns away a much slower one, if its token has ended.
-fn held_open(
-  client: TestClient,
-  method: Str,
-  path: Str,
-  meanwhile: concurrent fn() -> Reply,
-) -> Reply {
-  replies = tasks.map_index(2, i => {
-    if i == 0 {
-      return client.with_slow_body(1s).call(method, path, "\{    }")
-    }
-
-    _ = tasks.sleep(200ms)
-    meanwhile()
-  })
-
-  expect replies[1].status() < 300
-  replies[0]
-}
-
-test "a lead who has been shut out can't finish asking for a new token" {
-  with_server(() => {
-    amani = add_member("amani", :integration_lead)
-    reply = held_open(amani, "POST", "/accounts/2/token", () => admin().delete("/accounts/2/token"))
-    expect reply.status() == 401
-    expect test_db.rows("select id from account where token_hash is not null").is_empty()
-  })
-}
-
-test "a token is shown once, and isn't sent again for a retry or a list" {
-  with_server(() => {
-    _ = add_member("amani", :subsystem_lead)
-    lead = admin().with_header("idempotency-key", "a token for amani")
-    tokens = [1, 2].map(_ => lead.post("/accounts/2/token", "").text_at("token"))
-    expect tokens.map(token => with_token("amani", token).get("/boards").status()) == [401, 200]
-    expect admin().get("/accounts").json_at("items.1")
-      == `{"id":2,"name":"amani","role":"subsystem_lead"}`
-  })
-}
-
-test "the first account has ADMIN_TOKEN alone, and no route changes it" {
-  with_server(() => {
-    (amani, wanjiru) =
-      (add_member("amani", :subsystem_lead), add_member("wanjiru", :integration_lead))
-    for method in ["POST", "DELETE"] {
-      for lead in [admin(), wanjiru] {
-        refused = lead.call(method, "/accounts/1/token", "")
-        expect is_refused(refused, 409, "admin_account") and refused.contains("in the settings")
-      }
-
-      expect amani.call(method, "/accounts/1/token", "").status() == 403
-      expect admin().get("/accounts").status() == 200
-    }
-
-    expect admin().post("/accounts/2/token", "").status() == 201
-    expect admin().delete("/accounts/2/token").status() == 204
-  })
-}
-
-// Upgrades a database on which the first account was given a token, as was Amani's.
-fn with_old_tokens(scene: fn()) {
-  inserts: List<Sql> = [
-    "update account set token_hash = sha256('an old token of account 1')",
-    """
-      insert into account (name, role, token_hash)
-      values ('amani', 'integration_lead', sha256('an old token of account 2'))
-      """,
-  ]
-  test_db.run(main, database.Migrations.steps[..18], inserts: inserts, scene)
-}
-
-fn signs_in(token: Str) -> Bool {
-  status = with_token("someone", token).get("/boards").status()
-  expect status == 200 or status == 401
-  status == 200
-}
-
-test "a token that was stored for the first account no longer signs in" {
-  with_old_tokens(() => {
-    expect not signs_in("an old token of account 1")
-    expect signs_in(admin_token) and signs_in("an old token of account 2")
-  })
-}
-
-test "a revocation that reuses an idempotency key still ends the account's token" {
-  with_server(() => {
-    _ = add_member("amani", :subsystem_lead)
-    lead = admin().with_header("idempotency-key", "shut amani out")
-    for _ in 0..2 {
-      token = admin().post("/accounts/2/token", "").text_at("token")
-      expect lead.delete("/accounts/2/token").status() == 204 and not signs_in(token)
-    }
-  })
-}
-
-type AccountId = Int where 1 <= it <= 3
-data TokenCall { account_id: AccountId, is_revocation: Bool, has_key: Bool }
-type TokenCalls = List<TokenCall> where it.size <= 8
-
-// This goes by what the replies say, and tries every token that there has ever been.
-test "an account has only the token that it was last given, and none once it's revoked" (
-  calls: TokenCalls,
-) {
-  set_time_limit(120s)
-  with_old_tokens(() => {
-    expect admin().post("/accounts", `{"name":"juma","role":"workshop"}`).int_at("id") == 3
-    var current = Map<Int, Text>.of_pairs([(1, copy admin_token), (2, "an old token of account 2")])
-    var tokens = current.values() + ["an old token of account 1"]
-    for call in calls {
-      path = "/accounts/{call.account_id}/token"
-      lead = if call.has_key { admin().with_header("idempotency-key", path) } else { admin() }
-      reply = if call.is_revocation { lead.delete(path) } else { lead.post(path, "") }
-      match reply.status() {
-        204 => _ = current.swap_remove(call.account_id)
-        201 => {
-          current[call.account_id] = reply.text_at("token")
-          tokens.push(reply.text_at("token"))
-        }
-        else => expect call.account_id == 1 and is_refused(reply, 409, "admin_account")
-      }
-
-      expect Set.of(tokens.filter(token => signs_in(token))) == Set.of(current.values())
-    }
-  })
-}
+with main
 
 // ## Boards
 
@@ -211,58 +48,6 @@ test "a lead records a board, and the workshop can only read it" {
 }
 
 // ## Revisions
-
-fn add_board(name: Str) -> Int {
-  admin()
-    .post("/boards", json.object().put("name", name).put("subsystem", "bus").finish())
-    .int_at("id")
-}
-
-// Each pin is written as in "J1.3 SDA bidirectional 3.3", where the voltage may be left out.
-fn revision_body(label: Str, pins: [Str], part: Str = "PicoBlade") -> Text {
-  var connectors = Map<Text, List<Text>>()
-  for pin in pins {
-    words = pin.words().list()
-    place = words[0].split('.').list()
-    fields =
-      json.object().put("number", place[1]).put("signal", words[1]).put("direction", words[2])
-    text = if words.size > 3 { fields.raw("volts", words[3]).finish() } else { fields.finish() }
-    connectors.get_or_insert(place[0], []).push(text)
-  }
-
-  listed = connectors.map((name, its_pins) => {
-    json.object().put("name", name).put("part", part).raw("pins", "[{its_pins.join(",")}]").finish()
-  })
-
-  json.object().put("label", label).raw("connectors", "[{listed.join(",")}]").finish()
-}
-
-// A revision that's been recorded, with its pins' ids by their places, such as "J1.3".
-data Recorded { id: Int, board_id: Int, pins: Map<Text, Int> }
-
-fn Recorded.pin(self, place: Str) -> Int {
-  @pins.get(place) else panic("the revision has that pin")
-}
-
-fn add_revision(board_id: Int, label: Str, pins: [Str], part: Str = "PicoBlade") -> Recorded {
-  reply = admin().post("/boards/{board_id}/revisions", revision_body(label, pins, part))
-  expect reply.status() == 201
-
-  var ids = Map<Text, Int>()
-  for c in 0..reply.int_at("connectors.size") {
-    name = reply.text_at("connectors.{c}.name")
-    for p in 0..reply.int_at("connectors.{c}.pins.size") {
-      pin = "connectors.{c}.pins.{p}"
-      ids["{name}.{reply.text_at("{pin}.number")}"] = reply.int_at("{pin}.id")
-    }
-  }
-
-  Recorded { id: reply.int_at("id"), board_id, pins: ids }
-}
-
-fn installed_on(board_id: Int) -> Int {
-  admin().get("/boards/{board_id}").int_at("installed_revision_id")
-}
 
 test "a board's first revision is installed, and later ones wait" {
   with_server(() => {
@@ -378,34 +163,6 @@ test "the largest revision is recorded, whether it's written as UTF-8 or as esca
 
 // ## Wires
 
-// Adds a board, with these pins installed.
-fn install(name: Str, pins: [Str]) -> Recorded { add_revision(add_board(name), "A", pins) }
-
-fn add_cable(name: Str) -> Int {
-  admin().post("/cables", json.object().put("name", name).finish()).int_at("id")
-}
-
-fn join(cable_id: Int, a: Int, b: Int, client: TestClient = admin()) -> Reply {
-  client.post(
-    "/cables/{cable_id}/wires",
-    json.object().put("a_pin_id", a).put("b_pin_id", b).finish(),
-  )
-}
-
-fn describe_pin(pin: json.Node) -> Text {
-  "{pin.at("board").text()}.{pin.at("connector").text()}.{pin.at("number").text()}"
-}
-
-// The register's wires, each as in "EPS.J1.1 OBC.J2.4".
-fn listed_wires(query: Str = "") -> List<Text> {
-  var listed = List<Text>()
-  for wire in json.parse(admin().get("/wires{query}").body).at("items").items() {
-    listed.push("{describe_pin(wire.at("a"))} {describe_pin(wire.at("b"))}")
-  }
-
-  listed
-}
-
 test "wires are listed by board and by cable, and deleting one frees its pins" {
   with_server(() => {
     eps = install("EPS", ["J1.1 3V3 output 3.3", "J1.2 GND passive"])
@@ -465,17 +222,6 @@ test "when two leads wire one pin at once, only one gets it" {
 }
 
 // ## The database's own rules
-
-// Sends a statement that no route would. Returns the failure's text, or none if it was saved.
-fn refusal_of(statement: Sql) -> Text? {
-  with db.Pool = db.new_pool(), db.Db = test_db.of_scene() {
-    db.transaction(tx => tx.execute(db.unchecked(statement))) catch e {
-      return e.operator_message()
-    }
-  }
-
-  none
-}
 
 test "the database refuses a write that breaks a rule, whoever sends it" {
   with_server(() => {
@@ -593,32 +339,6 @@ const troubled_pins: List<Str> = [
   "J3.2 SCL output 3.3",
 ]
 
-fn swap_body(to: Recorded) -> Text { json.object().put("revision_id", to.id).finish() }
-
-fn preview(to: Recorded, client: TestClient = admin()) -> Reply {
-  client.post("/boards/{to.board_id}/swaps/preview", swap_body(to))
-}
-
-// The workshop's list, each line as in "power keep".
-fn cables_in(reply: Reply) -> List<Text> {
-  var lines = List<Text>()
-  for job in json.parse(reply.body).at("cables").items() {
-    lines.push("{job.at("cable").text()} {job.at("action").text()}")
-  }
-
-  lines
-}
-
-// Each end that's unresolved, as in "OBC.J1.1 homeless".
-fn unresolved_in(reply: Reply) -> List<Text> {
-  var lines = List<Text>()
-  for end in json.parse(reply.body).at("unresolved").items() {
-    lines.push("{describe_pin(end.at("from"))} {end.at("problem").text()}")
-  }
-
-  lines
-}
-
 test "anyone on the team can preview a swap, which changes nothing" {
   with_server(() => {
     (obc, juma) = (wire_satellite().obc, add_member("juma", :workshop))
@@ -644,10 +364,6 @@ test "a swap needs another revision of the same board" {
     expect is_refused(preview(Recorded { ..eps, board_id: obc.board_id }), 400, "no_such_revision")
     expect preview(Recorded { ..obc, board_id: 99 }).status() == 404
   })
-}
-
-fn swap_in(to: Recorded, client: TestClient = admin()) -> Reply {
-  client.post("/boards/{to.board_id}/swaps", swap_body(to))
 }
 
 const shuffled_wires: List<Text> = [
@@ -696,34 +412,6 @@ test "if a wire is unresolved, the old board stays with all its connections" {
     expect admin().get("/wires").body == before and installed_on(obc.board_id) == obc.id
     expect admin().get("/swaps").int_at("items.size") == 0
   })
-}
-
-fn decided_body(
-  to: Recorded,
-  choices: [(Int, Int)],
-  retired: [Int],
-  extras: Extras = Extras {},
-) -> Text {
-  listed = choices.map(((from, onto)) => {
-    json.object().put("from_pin_id", from).put("to_pin_id", onto).finish()
-  })
-
-  body = json.object().put("revision_id", to.id).raw("choices", "[{listed.join(",")}]")
-  body
-    .put("retired_wire_ids", retired)
-    .put("split_cable_ids", extras.split_cable_ids)
-    .put("renamed_connectors", extras.connectors)
-    .put("renamed_signals", extras.signals)
-    .finish()
-}
-
-fn swap_with(
-  to: Recorded,
-  choices: [(Int, Int)],
-  retired: [Int] = [],
-  client: TestClient = admin(),
-) -> Reply {
-  client.post("/boards/{to.board_id}/swaps", decided_body(to, choices, retired))
 }
 
 test "the integration lead resolves wires by choosing their pins, but not unsafely" {
@@ -865,88 +553,6 @@ test "the database keeps each swap, and only lets an integration lead's change a
 
 // ## Plugs
 
-table kind_of(signal: Str) -> Str {
-  "3V3"              => "input 3.3"
-  "5V" or "VIN"      => "input 5"
-  "SDA" or "I2C_SDA" => "bidirectional"
-  "TX"               => "output"
-  else               => "passive"
-}
-
-// Each connector's name is followed by its signals from pin 1, as in "J1 3V3 GND, J2 TX".
-fn pins_in(layout: Str) -> List<Text> {
-  layout.split(',').list().flat_map(connector => {
-    words = connector.words().list()
-    List.filled_by(words.size - 1, i => "{words[0]}.{i + 1} {words[i + 1]} {kind_of(words[i + 1])}")
-  })
-}
-
-fn add_layout(board_id: Int, layout: Str) -> Recorded {
-  pins = pins_in(layout)
-  add_revision(board_id, layout, pins.map(text => text[..]))
-}
-
-const i2c = 1
-const uart = 2
-
-// Returns the computer. The cable I2C has wires 1 to 3 on its J1, and UART has 4 to 6 on its J2.
-fn wire_two_plugs() -> Recorded {
-  obc = add_layout(add_board("OBC"), "J1 3V3 GND SDA, J2 5V GND TX")
-  far = add_layout(add_board("Far"), "J1 NC NC NC, J2 NC NC NC")
-  expect add_cable("I2C") == i2c and add_cable("UART") == uart
-  for (cable, connector) in [(i2c, "J1"), (uart, "J2")] {
-    for n in 1..=3 {
-      expect join(cable, obc.pin("{connector}.{n}"), far.pin("{connector}.{n}")).status() == 201
-    }
-  }
-
-  obc
-}
-
-// As in "UART repin J2.3>J6.1 relabel J2>J6".
-fn brief_job(job: workshop.Job) -> Text {
-  changes = job.changes.map(change => "{short_place(change.from)}>{short_place(change.to)}")
-  labels = job.relabel.map(rename => "relabel {rename.from}>{rename.to}")
-  (["{job.cable} {job.action.name}"] + changes + labels).join(" ").replace("OBC.", "")
-}
-
-// The wire's id, its problem, its candidates and its near misses, as in "2 ambiguous J1.1 J1.4
-// ~J2.1".
-fn brief_report(end: reattach.Unresolved) -> Text {
-  pins = end.candidates.map(samples.place) + end.near_misses.map(pin => "~{samples.place(pin)}")
-  (["{end.wire_id} {end.problem.name}"] + pins).join(" ")
-}
-
-// Returns a swap's list, its report or the code of its 400. Its preview has to agree, its list has
-// to be saved, and a refusal has to change nothing.
-fn try_swap(
-  to: Recorded,
-  extras: Extras = Extras {},
-  choices: [(Int, Int)] = [],
-  retired: [Int] = [],
-) -> List<Text> {
-  before = (saved_wires(), installed_on(to.board_id), admin().get("/swaps").body)
-  body = decided_body(to, choices, retired, extras)
-  previewed = admin().post("/boards/{to.board_id}/swaps/preview", body)
-  reply = admin().post("/boards/{to.board_id}/swaps", body)
-  if reply.status() == 201 {
-    expect previewed.json_at("is_ready") == "true"
-      and previewed.json_at("cables") == reply.json_at("cables")
-    expect swap_at(0).body == reply.body and installed_on(to.board_id) == to.id
-    return jobs_in(reply).map(brief_job)
-  }
-
-  expect before == (saved_wires(), installed_on(to.board_id), admin().get("/swaps").body)
-  if reply.status() == 400 {
-    expect is_refused(previewed, 400, reply.text_at("code"))
-    return [reply.text_at("code")]
-  }
-
-  expect is_refused(reply, 409, "unresolved") and previewed.json_at("is_ready") == "false"
-  expect previewed.json_at("unresolved") == reply.json_at("unresolved")
-  json.parse(reply.body).at("unresolved").decode<List<reattach.Unresolved>>().map(brief_report)
-}
-
 test "plugs that are shuffled within themselves are repinned" {
   with_server(() => {
     next = add_layout(wire_two_plugs().board_id, "J1 GND 3V3 SDA, J2 GND 5V TX")
@@ -1016,10 +622,6 @@ test "a cable is remade if its connector also gets another cable's end from else
 }
 
 // ## Renames
-
-fn renaming(connectors: Str = "", signals: Str = "") -> Extras {
-  Extras { connectors: renames_in(connectors), signals: renames_in(signals) }
-}
 
 test "a wire follows its renamed signal, in that swap alone" {
   with_server(() => {
@@ -1166,32 +768,6 @@ test "a board or a cable can only be deleted while nothing depends on it" {
 
 // ## Deleted wires
 
-fn jobs_in(reply: Reply) -> List<workshop.Job> {
-  json.parse(reply.body).at("cables").decode<List<workshop.Job>>()
-}
-
-// Each change in the workshop's list, as in "Main 1 EPS.J1.1 > null", where 1 is the wire's id.
-fn changes_in(reply: Reply) -> List<Text> {
-  jobs_in(reply).flat_map(job => {
-    job.changes.map(change => {
-      "{job.cable} {change.wire_id} {short_place(change.from)} > {short_place(change.to)}"
-    })
-  })
-}
-
-fn short_place(end: workshop.Place?) -> Text {
-  place = end else return "null"
-  "{place.board}.{place.connector}.{place.number}"
-}
-
-fn taken_out(cable: Str, wire_id: Int, a: Str, b: Str) -> List<Text> {
-  [a, b].map(end => "{cable} {wire_id} {end} > null")
-}
-
-fn delete_wire(id: Int, client: TestClient = admin()) {
-  expect client.delete("/wires/{id}").status() == 204
-}
-
 // Adds a board with revision A installed, and a revision B that's the same apart from its first
 // pin.
 fn add_a_and_b(name: Str, a_pin: Str, b_pin: Str, rest: List<Str>) -> (Recorded, Recorded) {
@@ -1258,12 +834,6 @@ test "a deleted wire is reported once, unless it's wired again or its cable is t
   })
 }
 
-// Adds a board whose connector J1 has this many grounds.
-fn install_grounds(name: Str, count: Size) -> Recorded {
-  texts = List.filled_by(count, n => "J1.{n + 1} GND passive")
-  install(name, texts.map(text => text[..]))
-}
-
 test "deleted wires follow a cable's moved and retired ones, in order of id" {
   with_server(() => {
     (obc, eps, cable) = (install_grounds("OBC", 4), install_grounds("EPS", 4), add_cable("ground"))
@@ -1318,42 +888,6 @@ test "a wire is still reported after its boards are deleted, with the rest of it
 }
 
 // ## New wires
-
-// The power board's revisions, and the computer. B and C are the same as A, and in D the supply and
-// the ground trade pins.
-data Powered { a: Recorded, b: Recorded, c: Recorded, d: Recorded, obc: Recorded }
-
-const power_cable = 1
-const spare_cable = 2
-
-fn install_computer() -> Recorded {
-  install("OBC", ["J4.1 3V3 input 3.3", "J4.2 GND passive", "J4.3 EN bidirectional"])
-}
-
-// Power has wire 1 on the boards' first pins, and wire 2 on their second. Spare is empty.
-fn wire_powered() -> Powered {
-  pins: List<Str> = ["J1.1 3V3 output 3.3", "J1.2 GND passive", "J1.3 EN bidirectional"]
-  (a, obc) = (install("EPS", pins), install_computer())
-  expect add_cable("Power") == power_cable and add_cable("Spare") == spare_cable
-  for n in 1..=2 { expect wire_up(power_cable, a, obc, n) == n }
-
-  Powered {
-    a,
-    b: add_revision(a.board_id, "B", pins),
-    c: add_revision(a.board_id, "C", pins),
-    d: add_revision(a.board_id, "D", ["J1.1 GND passive", "J1.2 3V3 output 3.3", pins[2]]),
-    obc,
-  }
-}
-
-// Joins the two boards' pins of this number, and returns the wire's id.
-fn wire_up(cable_id: Int, eps: Recorded, obc: Recorded, number: Int) -> Int {
-  join(cable_id, eps.pin("J1.{number}"), obc.pin("J4.{number}")).int_at("id")
-}
-
-fn put_in(cable: Str, wire_id: Int, a: Str, b: Str) -> List<Text> {
-  [a, b].map(end => "{cable} {wire_id} null > {end}")
-}
 
 test "a wire that goes to another cable is taken out of the one, and put into the other" {
   with_server(() => {
@@ -1478,7 +1012,7 @@ test "after an upgrade, earlier lists count, and no earlier wire is new" {
           \{"cable_id":1,"cable":"listed","action":"keep","changes":[]}]')
       """,
   ]
-  test_db.run(main, database.Migrations.steps[..22], inserts: inserts, () => {
+  with_old_database(22, inserts, () => {
     expect join(1, 3, 4).status() == 201 and join(2, 5, 6).status() == 201
     expect try_swap(add_layout(1, "J1 GND GND GND GND GND GND"))
       == ["listed remake null>J1.3 null>J1.4", "unlisted keep"]
@@ -1486,15 +1020,6 @@ test "after an upgrade, earlier lists count, and no earlier wire is new" {
 }
 
 // ## Stale swaps
-
-// `rest` is any other fields, each after a comma.
-fn body_from(from_id: Int, to: Recorded, rest: Str = "") -> Text {
-  "\{\"revision_id\":{to.id},\"from_revision_id\":{from_id}{rest}}"
-}
-
-fn swap_from(from_id: Int, to: Recorded, rest: Str = "", client: TestClient = admin()) -> Reply {
-  client.post("/boards/{to.board_id}/swaps", body_from(from_id, to, rest))
-}
 
 test "a swap that was previewed before another went ahead doesn't cross a good cable" {
   with_server(() => {
@@ -1569,10 +1094,6 @@ fn wire_mistyped() -> Mistyped {
   }
 
   Mistyped { a, b, obc, lead: add_member("amani", :subsystem_lead) }
-}
-
-fn correct(pin_id: Int, body: Str, client: TestClient = admin()) -> Reply {
-  client.patch("/pins/{pin_id}", body)
 }
 
 // As in "EN input 5.000", or "GND passive null".
@@ -1774,34 +1295,6 @@ test "a correction that's repeated under its key gets the first reply, until its
 
 // ## Races and failures
 
-// Runs both calls at once, in many orders, and returns their statuses.
-fn race(first: concurrent fn() -> Reply, second: concurrent fn() -> Reply) -> List<Int> {
-  simulate(only: [], () => {
-    tasks.map_index(2, i => if i == 0 { first().status() } else { second().status() })
-  })
-}
-
-test "a lead who asks for a token as they're shut out is left with none" {
-  with_server(() => {
-    amani = add_member("amani", :integration_lead)
-    statuses =
-      race(() => amani.post("/accounts/2/token", ""), () => admin().delete("/accounts/2/token"))
-    expect statuses == [201, 204] or statuses == [401, 204]
-    expect test_db.rows("select id from account where token_hash is not null").is_empty()
-  })
-}
-
-test "when two leads shut each other out at once, only one does" {
-  with_server(() => {
-    (amani, wanjiru) =
-      (add_member("amani", :integration_lead), add_member("wanjiru", :integration_lead))
-    statuses =
-      race(() => amani.delete("/accounts/3/token"), () => wanjiru.delete("/accounts/2/token"))
-    expect statuses.sorted() == [204, 401]
-    expect test_db.rows("select id from account where token_hash is not null").size == 1
-  })
-}
-
 test "the boards at both ends of a cable can be swapped at once" {
   with_server(() => {
     (obc, eps) = (install("OBC", ["J1.1 GND passive"]), install("EPS", ["J1.1 GND passive"]))
@@ -1869,11 +1362,6 @@ test "of two swaps at once that name the revision they're from, only one goes ah
   })
 }
 
-// A past swap with its list, counting from the newest.
-fn swap_at(index: Int) -> Reply {
-  admin().get("/swaps/{admin().get("/swaps").int_at("items.{index}.id")}")
-}
-
 test "when both its boards' swaps retire a wire at once, only one does" {
   with_server(() => {
     (obc, eps) = (install("OBC", ["J1.1 GND passive"]), install("EPS", ["J1.1 GND passive"]))
@@ -1888,36 +1376,6 @@ test "when both its boards' swaps retire a wire at once, only one does" {
     expect admin().get("/swaps").int_at("items.size") == 1
     expect cables_in(swap_at(0)) == ["ground remake"]
   })
-}
-
-// The computer and the power board share a ground, and have no other wire. Each has a revision B
-// that moves it. The same cable has a wire between the radio's own pins.
-data Grounded { next_obc: Recorded, next_eps: Recorded, cable: Int, shared_id: Int, far_id: Int }
-
-fn wire_grounds() -> Grounded {
-  (obc, eps, radio) =
-    (install_grounds("OBC", 1), install_grounds("EPS", 1), install_grounds("Radio", 2))
-  cable = add_cable("ground")
-  Grounded {
-    next_obc: add_revision(obc.board_id, "B", ["J1.2 GND passive"]),
-    next_eps: add_revision(eps.board_id, "B", ["J1.3 GND passive"]),
-    cable,
-    shared_id: join(cable, obc.pin("J1.1"), eps.pin("J1.1")).int_at("id"),
-    far_id: join(cable, radio.pin("J1.1"), radio.pin("J1.2")).int_at("id"),
-  }
-}
-
-// Other calls are quicker than a swap, so this one also starts later, to come in the middle or at
-// the end.
-fn race_swap(next: Recorded, other: concurrent fn() -> Reply) -> List<Int> {
-  delay = each(0ms, 2ms, 5ms, 10ms, 20ms, 50ms, 100ms)
-  race(
-    () => swap_in(next),
-    () => {
-      _ = tasks.sleep(delay)
-      other()
-    },
-  )
 }
 
 fn race_deletion(next: Recorded, wire_id: Int) -> List<Int> {
@@ -1937,11 +1395,6 @@ test "a wire that's deleted during its board's swap is reported by that one, or 
       expect second == taken_out("ground", shared_id, "OBC.J1.2", "EPS.J1.1")
     }
   })
-}
-
-// The ends that a swap says to take out.
-fn removals_in(reply: Reply) -> List<Text> {
-  changes_in(reply).filter(line => line.ends_with("null"))
 }
 
 test "a wire that's deleted as its cable is listed for another board is reported once" {
@@ -2006,11 +1459,6 @@ test "whatever fails, a deletion and a swap that are retried report the wire onc
     expect changes_in(done) == taken_out("ground", shared_id, "OBC.J1.1", "EPS.J1.1")
     expect swap_at(0).body == done.body and cables_in(swap_in(next_eps)).is_empty()
   })
-}
-
-// The ends that a swap says to put in.
-fn additions_in(reply: Reply) -> List<Text> {
-  changes_in(reply).filter(line => line.contains("null >"))
 }
 
 test "a new wire that's recorded during a swap is reported by that one, or else the next" {
@@ -2558,10 +2006,6 @@ fn job_lines(reply: Reply) -> List<Text> {
 
     "{job.cable} {job.cable_id} {job.action.name} {changes} {job.relabel}"
   })
-}
-
-fn saved_wires() -> List<Wire> {
-  json.parse(admin().get("/wires").body).at("items").decode<List<Wire>>()
 }
 
 fn nth<T: Copy>(items: [T], n: Nth) -> T? {

@@ -1,0 +1,190 @@
+// Sends swaps and previews, and writes out what they reply.
+import json
+import tasks
+import server/scenarios { Reply, TestClient }
+import /src/model { Extras }
+import /src/reattach
+import /src/samples { renames_in }
+import /src/workshop
+import ./clients { admin, is_refused, race }
+import ./records { Recorded, describe_pin, installed_on, saved_wires }
+
+// ## Sending
+
+fn swap_body(to: Recorded) -> Text { json.object().put("revision_id", to.id).finish() }
+
+pub fn decided_body(
+  to: Recorded,
+  choices: [(Int, Int)],
+  retired: [Int],
+  extras: Extras = Extras {},
+) -> Text {
+  listed = choices.map(((from, onto)) => {
+    json.object().put("from_pin_id", from).put("to_pin_id", onto).finish()
+  })
+
+  body = json.object().put("revision_id", to.id).raw("choices", "[{listed.join(",")}]")
+  body
+    .put("retired_wire_ids", retired)
+    .put("split_cable_ids", extras.split_cable_ids)
+    .put("renamed_connectors", extras.connectors)
+    .put("renamed_signals", extras.signals)
+    .finish()
+}
+
+// `rest` is any other fields, each after a comma.
+pub fn body_from(from_id: Int, to: Recorded, rest: Str = "") -> Text {
+  "\{\"revision_id\":{to.id},\"from_revision_id\":{from_id}{rest}}"
+}
+
+pub fn renaming(connectors: Str = "", signals: Str = "") -> Extras {
+  Extras { connectors: renames_in(connectors), signals: renames_in(signals) }
+}
+
+pub fn preview(to: Recorded, client: TestClient = admin()) -> Reply {
+  client.post("/boards/{to.board_id}/swaps/preview", swap_body(to))
+}
+
+pub fn swap_in(to: Recorded, client: TestClient = admin()) -> Reply {
+  client.post("/boards/{to.board_id}/swaps", swap_body(to))
+}
+
+pub fn swap_with(
+  to: Recorded,
+  choices: [(Int, Int)],
+  retired: [Int] = [],
+  client: TestClient = admin(),
+) -> Reply {
+  client.post("/boards/{to.board_id}/swaps", decided_body(to, choices, retired))
+}
+
+pub fn swap_from(
+  from_id: Int,
+  to: Recorded,
+  rest: Str = "",
+  client: TestClient = admin(),
+) -> Reply {
+  client.post("/boards/{to.board_id}/swaps", body_from(from_id, to, rest))
+}
+
+// A past swap with its list, counting from the newest.
+pub fn swap_at(index: Int) -> Reply {
+  admin().get("/swaps/{admin().get("/swaps").int_at("items.{index}.id")}")
+}
+
+// Returns a swap's list, its report or the code of its 400. Its preview has to agree, its list has
+// to be saved, and a refusal has to change nothing.
+pub fn try_swap(
+  to: Recorded,
+  extras: Extras = Extras {},
+  choices: [(Int, Int)] = [],
+  retired: [Int] = [],
+) -> List<Text> {
+  before = (saved_wires(), installed_on(to.board_id), admin().get("/swaps").body)
+  body = decided_body(to, choices, retired, extras)
+  previewed = admin().post("/boards/{to.board_id}/swaps/preview", body)
+  reply = admin().post("/boards/{to.board_id}/swaps", body)
+  if reply.status() == 201 {
+    expect previewed.json_at("is_ready") == "true"
+      and previewed.json_at("cables") == reply.json_at("cables")
+    expect swap_at(0).body == reply.body and installed_on(to.board_id) == to.id
+    return jobs_in(reply).map(brief_job)
+  }
+
+  expect before == (saved_wires(), installed_on(to.board_id), admin().get("/swaps").body)
+  if reply.status() == 400 {
+    expect is_refused(previewed, 400, reply.text_at("code"))
+    return [reply.text_at("code")]
+  }
+
+  expect is_refused(reply, 409, "unresolved") and previewed.json_at("is_ready") == "false"
+  expect previewed.json_at("unresolved") == reply.json_at("unresolved")
+  json.parse(reply.body).at("unresolved").decode<List<reattach.Unresolved>>().map(brief_report)
+}
+
+// Other calls are quicker than a swap, so this one also starts later, to come in the middle or at
+// the end.
+pub fn race_swap(next: Recorded, other: concurrent fn() -> Reply) -> List<Int> {
+  delay = each(0ms, 2ms, 5ms, 10ms, 20ms, 50ms, 100ms)
+  race(
+    () => swap_in(next),
+    () => {
+      _ = tasks.sleep(delay)
+      other()
+    },
+  )
+}
+
+// ## The workshop's list
+
+pub fn jobs_in(reply: Reply) -> List<workshop.Job> {
+  json.parse(reply.body).at("cables").decode<List<workshop.Job>>()
+}
+
+// The workshop's list, each line as in "power keep".
+pub fn cables_in(reply: Reply) -> List<Text> {
+  var lines = List<Text>()
+  for job in json.parse(reply.body).at("cables").items() {
+    lines.push("{job.at("cable").text()} {job.at("action").text()}")
+  }
+
+  lines
+}
+
+// Each change in the workshop's list, as in "Main 1 EPS.J1.1 > null", where 1 is the wire's id.
+pub fn changes_in(reply: Reply) -> List<Text> {
+  jobs_in(reply).flat_map(job => {
+    job.changes.map(change => {
+      "{job.cable} {change.wire_id} {short_place(change.from)} > {short_place(change.to)}"
+    })
+  })
+}
+
+// As in "UART repin J2.3>J6.1 relabel J2>J6".
+fn brief_job(job: workshop.Job) -> Text {
+  changes = job.changes.map(change => "{short_place(change.from)}>{short_place(change.to)}")
+  labels = job.relabel.map(rename => "relabel {rename.from}>{rename.to}")
+  (["{job.cable} {job.action.name}"] + changes + labels).join(" ").replace("OBC.", "")
+}
+
+fn short_place(end: workshop.Place?) -> Text {
+  place = end else return "null"
+  "{place.board}.{place.connector}.{place.number}"
+}
+
+pub fn taken_out(cable: Str, wire_id: Int, a: Str, b: Str) -> List<Text> {
+  [a, b].map(end => "{cable} {wire_id} {end} > null")
+}
+
+pub fn put_in(cable: Str, wire_id: Int, a: Str, b: Str) -> List<Text> {
+  [a, b].map(end => "{cable} {wire_id} null > {end}")
+}
+
+// The ends that a swap says to take out.
+pub fn removals_in(reply: Reply) -> List<Text> {
+  changes_in(reply).filter(line => line.ends_with("null"))
+}
+
+// The ends that a swap says to put in.
+pub fn additions_in(reply: Reply) -> List<Text> {
+  changes_in(reply).filter(line => line.contains("null >"))
+}
+
+// ## Unresolved wires
+
+// Each end that's unresolved, as in "OBC.J1.1 homeless".
+pub fn unresolved_in(reply: Reply) -> List<Text> {
+  var lines = List<Text>()
+  for end in json.parse(reply.body).at("unresolved").items() {
+    lines.push("{describe_pin(end.at("from"))} {end.at("problem").text()}")
+  }
+
+  lines
+}
+
+// The wire's id, its problem, its candidates and its near misses, as in "2 ambiguous J1.1 J1.4
+// ~J2.1".
+fn brief_report(end: reattach.Unresolved) -> Text {
+  pins = end.candidates.map(samples.place) + end.near_misses.map(pin => "~{samples.place(pin)}")
+  (["{end.wire_id} {end.problem.name}"] + pins).join(" ")
+}
