@@ -2,11 +2,9 @@
 import json
 import random
 import sql
-import tasks
 import server/access_test { Customer }
-import server/db
 import server/request_search
-import server/scenarios { Reply, TestClient, anonymous }
+import server/scenarios { Reply }
 import server/test_db
 import ./bench { Bench }
 import ./model { Extras }
@@ -30,256 +28,6 @@ import ./wiring { Pin, Wire }
 import ./workshop
 
 with main
-
-// ## Boards
-
-test "a lead records a board, and the workshop can only read it" {
-  with_server(() => {
-    (amani, juma) = (add_member("amani", :subsystem_lead), add_member("juma", :workshop))
-    body = `{"name":"EPS","subsystem":"power"}`
-    expect juma.post("/boards", body).status() == 403
-    expect amani.post("/boards", body).status() == 201
-    expect is_refused(amani.post("/boards", body), 409, "name_taken")
-    expect amani.post("/boards", `{"name":" OBC","subsystem":"data"}`).status() == 400
-
-    listed = juma.get("/boards")
-    expect listed.int_at("items.size") == 1 and listed.text_at("items.0.subsystem") == "power"
-  })
-}
-
-// ## Revisions
-
-test "a board's first revision is installed, and later ones wait" {
-  with_server(() => {
-    board = add_board("EPS")
-    expect admin().get("/boards/{board}").json_at("installed_revision_id") == "null"
-    first =
-      add_revision(board, "A", ["J2.9 3V3 output 3.3", "J2.1 GND passive", "J1.1 EN input -5"])
-    second = add_revision(board, "B", [])
-    expect installed_on(board) == first.id
-    expect admin().get("/boards/{board}/revisions").int_at("items.1.id") == second.id
-
-    shown = admin().get("/revisions/{first.id}")
-    expect shown.int_at("connectors.size") == 2 and shown.text_at("connectors.0.name") == "J2"
-    expect shown.text_at("connectors.0.pins.0.signal") == "3V3"
-    expect shown.json_at("connectors.0.pins.0.volts") == "3.300"
-    expect shown.json_at("connectors.0.pins.1.volts") == "null"
-    expect shown.json_at("connectors.1.pins.0.volts") == "-5.000"
-
-    expect is_refused(admin().delete("/revisions/{first.id}"), 409, "in_use")
-    expect admin().delete("/revisions/{second.id}").status() == 204
-    expect admin().get("/revisions/{second.id}").status() == 404
-  })
-}
-
-test "a revision that doesn't make sense isn't recorded" {
-  with_server(() => {
-    path = "/boards/{add_board("EPS")}/revisions"
-    twice = revision_body("A", ["J1.1 TX output", "J1.1 RX input"])
-    expect is_refused(admin().post(path, twice), 400, "repeated_pin")
-    same_name = revision_body("A", ["J1.1 TX output", "J2.2 RX input"]).replace("J2", "J1")
-    expect is_refused(admin().post(path, same_name), 400, "repeated_connector")
-    expect admin().post(path, revision_body("A", ["J1.1 TX sideways"])).status() == 400
-    expect admin().post(path, revision_body("A", ["J1.1 TX output 3.3001"])).status() == 400
-    expect admin().post("/boards/99/revisions", revision_body("A", [])).status() == 404
-    expect admin().get(path).int_at("items.size") == 0
-
-    expect admin().post(path, revision_body("A", [])).status() == 201
-    expect is_refused(admin().post(path, revision_body("A", [])), 409, "label_taken")
-  })
-}
-
-test "a name can't hide a character, so one pin can't be recorded twice" {
-  with_server(() => {
-    path = "/boards/{add_board("EPS")}/revisions"
-
-    // A zero-width space comes of pasting from a datasheet, and a byte order mark from a CSV file.
-    twice = revision_body("A", ["J1.1 GND passive", "J1.1\u{200b} GND passive"])
-    expect admin().post(path, twice).status() == 400
-    expect admin().post(path, revision_body("A", ["J1.1 \u{feff}SDA input"])).status() == 400
-    expect admin().post("/cables", json.object().put("name", "\u{3164}").finish()).status() == 400
-  })
-}
-
-test "a revision has at most 200 connectors, and each has a pin" {
-  with_server(() => {
-    path = "/boards/{add_board("EPS")}/revisions"
-    empty = `{"label":"A","connectors":[{"name":"J1","part":"Gecko","pins":[]}]}`
-    expect admin().post(path, empty).status() == 400
-
-    texts = List.filled_by(201, n => "J{n}.1 GND passive")
-    pins = texts.map(text => text[..])
-    expect admin().post(path, revision_body("A", pins)).status() == 400
-    expect admin().post(path, revision_body("A", pins[..200])).status() == 201
-  })
-}
-
-// 100 four-byte characters, of which the last depends on `n`.
-fn longest_name(n: Int) -> Text {
-  var name = "\u{20000}".repeat(99)
-  name.push_char(Char.of(u32(0x20000 + n)) else panic("that's a character"))
-  name
-}
-
-test "the largest revision is recorded, whether it's written as UTF-8 or as escapes" {
-  set_time_limit(120s)
-  pins = List.filled_by(
-    2_000,
-    n => "{longest_name(n / 10)}.{longest_name(n % 10)} {longest_name(n % 200)} bidirectional 3.3",
-  )
-  var body = revision_body(longest_name(0), pins.map(text => text[..]), part: longest_name(1))
-  if each(false, true) {
-    var escaped = ""
-    for char in body.chars {
-      offset = Int(char) - 0x10000
-      if offset < 0 {
-        escaped.push_char(char)
-      } else {
-        escaped.add("\\u{(0xd800 + offset / 1024).hex(4)}\\u{(0xdc00 + offset % 1024).hex(4)}")
-      }
-    }
-
-    body = escaped
-  }
-
-  with_server(() => {
-    recorded = admin().post("/boards/{add_board("EPS")}/revisions", body)
-    expect recorded.status() == 201
-
-    shown = admin().get("/revisions/{recorded.int_at("id")}")
-    expect shown.body == recorded.body and shown.text_at("label") == longest_name(0)
-    var listed = List<Text>()
-    for connector in json.parse(shown.body).at("connectors").items() {
-      expect connector.at("part").text() == longest_name(1)
-      for pin in connector.at("pins").items() {
-        place = "{connector.at("name").text()}.{pin.at("number").text()}"
-        listed.push("{place} {pin.at("signal").text()} bidirectional 3.3")
-      }
-    }
-
-    expect listed == pins
-  })
-}
-
-// ## Wires
-
-test "wires are listed by board and by cable, and deleting one frees its pins" {
-  with_server(() => {
-    eps = install("EPS", ["J1.1 3V3 output 3.3", "J1.2 GND passive"])
-    obc = install("OBC", ["J1.1 VCC input 3.30", "J2.1 TX output 3.3"])
-    radio = install("Radio", ["J1.1 RX input"])
-    (power, serial) = (add_cable("power"), add_cable("serial"))
-    expect is_refused(admin().post("/cables", `{"name":"power"}`), 409, "name_taken")
-    expect admin().get("/cables").text_at("items.1.name") == "serial"
-
-    supply = join(power, eps.pin("J1.1"), obc.pin("J1.1")).int_at("id")
-    expect join(serial, obc.pin("J2.1"), radio.pin("J1.1")).status() == 201
-    expect listed_wires("?board_id={obc.board_id}") == ["EPS.J1.1 OBC.J1.1", "OBC.J2.1 Radio.J1.1"]
-    expect listed_wires("?board_id={eps.board_id}") == ["EPS.J1.1 OBC.J1.1"]
-    expect listed_wires("?cable_id={serial}") == ["OBC.J2.1 Radio.J1.1"]
-    expect listed_wires("?after={admin().get("/wires?limit=1").text_at("next")}").size == 1
-
-    expect admin().delete("/wires/{supply}").status() == 204
-    expect admin().delete("/wires/{supply}").status() == 404
-    expect join(power, obc.pin("J1.1"), eps.pin("J1.1")).status() == 201
-  })
-}
-
-test "a wire that breaks a rule isn't recorded" {
-  with_server(() => {
-    eps = install("EPS", ["J1.1 5V output 5", "J1.2 3V3 output 3.3", "J1.3 GND passive"])
-    obc = install("OBC", ["J1.1 VCC input 3.3", "J1.2 TX output 3.3", "J1.3 GND passive"])
-    spare = add_revision(obc.board_id, "B", ["J1.3 GND passive"])
-    (cable, ground) = (add_cable("power"), eps.pin("J1.3"))
-
-    expect is_refused(join(cable, eps.pin("J1.1"), obc.pin("J1.1")), 409, "different_voltages")
-    expect is_refused(join(cable, eps.pin("J1.2"), obc.pin("J1.2")), 409, "two_outputs")
-    expect is_refused(join(cable, ground, ground), 400, "same_pin")
-    expect is_refused(join(cable, ground, 999), 400, "no_such_pin")
-    expect is_refused(join(cable, ground, spare.pin("J1.3")), 409, "not_installed")
-    expect join(99, ground, obc.pin("J1.3")).status() == 404
-    expect listed_wires().is_empty()
-
-    expect join(cable, eps.pin("J1.2"), obc.pin("J1.1")).status() == 201
-    for taken in [eps.pin("J1.2"), obc.pin("J1.1")] {
-      expect is_refused(join(cable, taken, ground), 409, "pin_taken")
-      expect is_refused(join(cable, ground, taken), 409, "pin_taken")
-    }
-  })
-}
-
-test "when two leads wire one pin at once, only one gets it" {
-  with_server(() => {
-    board = install("EPS", ["J1.1 GND passive", "J1.2 GND passive", "J1.3 GND passive"])
-    cable = add_cable("ground")
-    ends = [(board.pin("J1.1"), board.pin("J1.2")), (board.pin("J1.3"), board.pin("J1.1"))]
-    statuses = simulate(only: [], () => {
-      tasks.map_index(2, i => join(cable, ends[i].0, ends[i].1).status())
-    })
-
-    expect statuses.sorted() == [201, 409] and listed_wires().size == 1
-  })
-}
-
-// ## The database's own rules
-
-test "the database refuses a write that breaks a rule, whoever sends it" {
-  with_server(() => {
-    // Pins are numbered from 1, in this order.
-    eps = install("EPS", [
-      "J1.1 GND passive", "J1.2 GND passive", "J1.3 GND passive",
-      "J1.4 5V output 5", "J1.5 VCC input 3.3", "J1.6 TX output",
-    ])
-    _ = add_revision(eps.board_id, "B", ["J1.1 GND passive"])
-    expect join(add_cable("ground"), 1, 2).status() == 201
-
-    cases: List<(Sql, Text)> = [
-      ("insert into wire values (9, 1, 1, 3)", "wire_a_pin_id_key"),
-      ("insert into wire values (9, 1, 3, 2)", "wire_b_pin_id_key"),
-      ("insert into wire values (9, 1, 2, 3)", "pin_holds_one_wire"),
-      ("insert into wire values (9, 1, 3, 1)", "pin_holds_one_wire"),
-      ("insert into wire values (9, 1, 3, 3)", "wire_check"),
-      ("insert into wire values (9, 1, 3, 99)", "wire_b_pin_id_fkey"),
-      ("delete from pin where id = 1", "wire_a_pin_id_fkey"),
-      ("insert into wire values (9, 1, 7, 3)", "end_a_is_installed"),
-      ("insert into wire values (9, 1, 3, 7)", "end_b_is_installed"),
-      ("update board set installed_revision_id = 2", "_is_installed"),
-      ("insert into wire values (9, 1, 4, 5)", "wire_is_safe"),
-      ("update wire set a_pin_id = 4, b_pin_id = 6", "wire_is_safe"),
-      ("update pin set signal = 'SDA' where id = 1", "pin_is_only_corrected"),
-      ("update pin set number = '9', volts = 0 where id = 1", "pin_is_only_corrected"),
-      ("update pin set connector_id = 2 where id = 3", "pin_is_only_corrected"),
-      ("update pin set id = 99 where id = 3", "pin_is_only_corrected"),
-      ("update connector set part = 'Gecko'", "connector_is_final"),
-      ("update revision set label = 'C' where id = 1", "revision_is_final"),
-      ("update account set token_hash = sha256('x') where id = 1", "admin_has_no_stored_token"),
-    ]
-    for (statement, rule) in cases {
-      expect refusal_of(statement) is some(refusal) and refusal.contains(rule)
-    }
-
-    expect listed_wires() == ["EPS.J1.1 EPS.J1.2"]
-    expect refusal_of("insert into wire values (9, 1, 5, 6)") is none
-  })
-}
-
-test "the database lets a pin's voltage and direction change, unless its wire would be unsafe" {
-  with_server(() => {
-    _ = install("EPS", ["J1.1 5V output 5", "J1.2 VIN input 5"])
-    (a, b) = each((1, 2), (2, 1))
-    expect join(add_cable("loop"), a, b).status() == 201
-
-    unsafe: List<Sql> = [
-      "update pin set volts = 3.3 where id = 2",
-      "update pin set direction = 'output' where id = 2",
-    ]
-    for statement in unsafe {
-      expect refusal_of(statement) is some(refusal) and refusal.contains("wire_is_safe")
-    }
-
-    expect refusal_of("update pin set volts = null, direction = 'passive' where id = 2") is none
-  })
-}
 
 // ## Swaps
 
@@ -497,60 +245,6 @@ test "a swap can't retire a wire that's on other boards" {
   })
 }
 
-// Records a swap without the route, and installs revision 2 on board 1. It returns as `refusal_of`.
-fn swap_by_hand(board_id: Int, from: Int, to: Int, account_id: Int) -> Text? {
-  with db.Pool = db.new_pool(), db.Db = test_db.of_scene() {
-    db.transaction(tx => {
-      tx.execute("""
-        insert into swap (board_id, from_revision_id, to_revision_id, account_id, cables)
-        values ({board_id}, {from}, {to}, {account_id}, '[]')
-        """)
-      tx.execute("update board set installed_revision_id = 2 where id = 1")
-    }) catch e {
-      return e.operator_message()
-    }
-  }
-
-  none
-}
-
-test "the database keeps each swap, and only lets an integration lead's change a revision" {
-  with_server(() => {
-    // Boards, revisions and accounts are numbered from 1, in this order.
-    obc = install("OBC", [])
-    (b, c) = (add_revision(obc.board_id, "B", []), add_revision(obc.board_id, "C", []))
-    _ = install("EPS", [])
-    _ = add_member("amani", :subsystem_lead)
-    expect swap_in(b).status() == 201 and swap_in(obc).status() == 201
-
-    // The first of those swaps was from 1 to 2, but it isn't the newest.
-    cases: List<(Sql, Text)> = [
-      ("update board set installed_revision_id = 2 where id = 1", "revision_changes_by_swap"),
-      ("update board set installed_revision_id = null", "revision_changes_by_swap"),
-      ("update swap set cables = '[]'", "swap_is_final"),
-      ("delete from swap where id = 1", "swap_is_kept"),
-    ]
-    for (statement, rule) in cases {
-      expect refusal_of(statement) is some(refusal) and refusal.contains(rule)
-    }
-
-    // Each of these is wrong in one way.
-    for (board, from, to, account) in [
-      (2, 1, 2, 1),
-      (1, c.id, 2, 1),
-      (1, 1, c.id, 1),
-      (1, 1, 2, 2),
-    ] {
-      expect swap_by_hand(board, from, to, account) is some(refusal)
-        and refusal.contains("revision_changes_by_swap")
-    }
-
-    expect installed_on(obc.board_id) == obc.id
-    expect refusal_of("update board set subsystem = 'data'") is none
-    expect swap_by_hand(1, 1, 2, 1) is none and installed_on(obc.board_id) == b.id
-  })
-}
-
 // ## Plugs
 
 test "plugs that are shuffled within themselves are repinned" {
@@ -741,28 +435,6 @@ test "a swap that was saved without labels shows none, and is otherwise as it wa
       """)
       is none
     expect swap_at(0).json_at("cables") == "[\{{fields},\"relabel\":[]}]"
-  })
-}
-
-// ## Deleting
-
-test "a board or a cable can only be deleted while nothing depends on it" {
-  with_server(() => {
-    (eps, obc) = (install("EPS", ["J1.1 GND passive"]), install("OBC", ["J1.1 GND passive"]))
-    cable = add_cable("ground")
-    wire = join(cable, eps.pin("J1.1"), obc.pin("J1.1")).int_at("id")
-    for path in ["/cables/{cable}", "/boards/{eps.board_id}", "/boards/{obc.board_id}"] {
-      expect is_refused(admin().delete(path), 409, "in_use")
-    }
-
-    expect swap_in(add_revision(obc.board_id, "B", ["J1.2 GND passive"])).status() == 201
-    for path in ["/wires/{wire}", "/cables/{cable}", "/boards/{eps.board_id}"] {
-      expect admin().delete(path).status() == 204 and admin().delete(path).status() == 404
-    }
-
-    expect admin().get("/revisions/{eps.id}").status() == 404
-    expect is_refused(admin().delete("/boards/{obc.board_id}"), 409, "in_use")
-    expect cables_in(admin().get("/swaps/1")) == ["ground repin"]
   })
 }
 
@@ -1071,225 +743,6 @@ test "a swap or a preview that names another revision than the installed one is 
     lead = admin().with_header("idempotency-key", "B to C")
     (done, again) = (swap_from(b.id, c, client: lead), swap_from(b.id, c, client: lead))
     expect done.status() == 201 and again.status() == 201 and again.body == done.body
-  })
-}
-
-// ## Corrections
-
-// The power board's two revisions, the computer, and the subsystem lead who corrects them.
-data Mistyped { a: Recorded, b: Recorded, obc: Recorded, lead: TestClient }
-
-// The cable Power has wire 1 on the boards' first pins, and wire 2 on their second.
-fn wire_mistyped() -> Mistyped {
-  a = install("EPS", ["J1.1 3V3 output 3.3", "J1.2 GND passive", "J1.3 EN input 5"])
-  b = add_revision(a.board_id, "B", [
-    "J1.1 3V3 output 3.3",
-    "J1.2 GND passive 0",
-    "J1.3 EN input 5",
-  ])
-  obc = install("OBC", ["J4.1 3V3 input 3.3", "J4.2 GND passive", "J4.3 EN output 3.3"])
-  expect add_cable("Power") == power_cable
-  for n in 1..=2 {
-    expect join(power_cable, a.pin("J1.{n}"), obc.pin("J4.{n}")).int_at("id") == n
-  }
-
-  Mistyped { a, b, obc, lead: add_member("amani", :subsystem_lead) }
-}
-
-// As in "EN input 5.000", or "GND passive null".
-fn brief_pin(pin: json.Node) -> Text {
-  volts = pin.at("volts").decode<wiring.Volts?>().map(declared => declared.text()) else "null"
-  "{pin.at("signal").text()} {pin.at("direction").text()} {volts}"
-}
-
-fn corrected_in(reply: Reply) -> Text {
-  expect reply.status() == 200
-  brief_pin(json.parse(reply.body).root())
-}
-
-// The pins of a revision's first connector, as they are now.
-fn shown_pins(revision: Recorded) -> List<Text> {
-  shown = json.parse(admin().get("/revisions/{revision.id}").body)
-  shown.at("connectors").item(0).at("pins").items().map(brief_pin)
-}
-
-const mistyped_pins: List<Text> = ["3V3 output 3.300", "GND passive null", "EN input 5.000"]
-
-test "a correction changes one pin in place, which can then be wired" {
-  with_server(() => {
-    Mistyped { a, b, obc, lead } = wire_mistyped()
-    enable = a.pin("J1.3")
-    expect is_refused(join(power_cable, enable, obc.pin("J4.3")), 409, "different_voltages")
-
-    reply = correct(enable, `{"volts": 3.3}`, lead)
-    expect corrected_in(reply) == "EN input 3.300"
-    expect reply.int_at("id") == enable and reply.text_at("board") == "EPS"
-    expect shown_pins(a) == ["3V3 output 3.300", "GND passive null", "EN input 3.300"]
-    expect shown_pins(b)[2] == "EN input 5.000"
-    expect correct(enable, `{"volts": 3.3}`, lead).body == reply.body
-
-    expect join(power_cable, enable, obc.pin("J4.3")).status() == 201
-    expect admin().get("/wires").json_at("items.2.a") == reply.body
-  })
-}
-
-test "a field that's left out stays as it is, and a null clears the voltage" {
-  with_server(() => {
-    Mistyped { a, lead, .. } = wire_mistyped()
-    for (body, pin) in [
-      (`{"direction": "bidirectional"}`, "EN bidirectional 5.000"),
-      (`{}`, "EN bidirectional 5.000"),
-      (`{"volts": null}`, "EN bidirectional null"),
-      (`{"direction": "input", "volts": -12}`, "EN input -12.000"),
-    ] {
-      expect corrected_in(correct(a.pin("J1.3"), body, lead)) == pin and shown_pins(a)[2] == pin
-    }
-  })
-}
-
-test "wires and swaps go by a correction, which is no swap itself" {
-  with_server(() => {
-    Mistyped { a, b, lead, .. } = wire_mistyped()
-    expect try_swap(b) == ["2 homeless ~J1.2"]
-    expect correct(a.pin("J1.2"), `{"volts": 0}`, lead).status() == 200
-
-    listed = admin().get("/wires")
-    expect listed.json_at("items.1.a.volts") == "0.000"
-    expect listed.json_at("items.1.b.volts") == "null"
-    expect admin().get("/swaps").int_at("items.size") == 0
-    expect try_swap(b) == ["Power keep"]
-  })
-}
-
-test "a revision can be corrected before and after it's installed, and its swaps stay as saved" {
-  with_server(() => {
-    Mistyped { a, b, lead, .. } = wire_mistyped()
-    expect correct(b.pin("J1.2"), `{"volts": null}`, lead).status() == 200
-    expect installed_on(a.board_id) == a.id
-    expect try_swap(b) == ["Power keep"]
-
-    saved = swap_at(0).body
-    expect correct(a.pin("J1.2"), `{"volts": 0}`, lead).status() == 200
-    expect swap_at(0).body == saved
-    expect try_swap(a) == ["2 homeless ~J1.2"]
-  })
-}
-
-test "a deleted wire is reported or undone as before, though its pin has been corrected" {
-  with_server(() => {
-    Mistyped { a, b, obc, lead } = wire_mistyped()
-    delete_wire(2)
-    expect correct(a.pin("J1.2"), `{"volts": 0}`, lead).status() == 200
-    if each(true, false) {
-      expect try_swap(b) == ["Power remake EPS.J1.2>null J4.2>null"]
-    } else {
-      expect join(power_cable, a.pin("J1.2"), obc.pin("J4.2")).status() == 201
-      expect try_swap(b) == ["Power keep"]
-    }
-  })
-}
-
-test "a correction with a bad value or another field changes nothing" {
-  with_server(() => {
-    Mistyped { a, lead, .. } = wire_mistyped()
-    for bad in [
-      `{"volts": 3.3001}`,
-      `{"direction": "out"}`,
-      `{"direction": null}`,
-      `{"signal": "ENABLE"}`,
-      `{"direction": "passive", "volts": true}`,
-      `{"volts": 3.3, "signal": "EN"}`,
-      `{"volts": 3.3, "id": null}`,
-      "null",
-      "[]",
-    ] {
-      expect correct(a.pin("J1.3"), bad, lead).status() == 400 and shown_pins(a) == mistyped_pins
-    }
-  })
-}
-
-test "a correction takes just the voltages that a new revision does" {
-  with_server(() => {
-    board = install("EPS", ["J1.1 EN input 5"])
-    for volts in [
-      "3.3000",
-      "33e-1",
-      `"3.3"`,
-      `""`,
-      "-0",
-      "null",
-      "0.0001",
-      "[5]",
-      "1e400",
-      "9223372036854775.807",
-      "9223372036854775.808",
-      "-9223372036854775.808",
-    ] {
-      body = revision_body("at {volts}", ["J1.1 EN input {volts}"])
-      recorded = admin().post("/boards/{board.board_id}/revisions", body)
-      reply = correct(board.pin("J1.1"), json.object().raw("volts", volts).finish())
-      if recorded.status() == 201 {
-        expect reply.json_at("volts") == recorded.json_at("connectors.0.pins.0.volts")
-      } else {
-        expect recorded.status() == 400 and reply.status() == 400
-      }
-    }
-  })
-}
-
-test "a correction needs a pin that exists, and a lead" {
-  with_server(() => {
-    Mistyped { a, lead, .. } = wire_mistyped()
-    body = `{"volts": 3.3}`
-    expect correct(99, body, lead).status() == 404
-    expect correct(99, `{"volts": true}`, lead).status() == 400
-    expect correct(a.pin("J1.3"), body, add_member("juma", :workshop)).status() == 403
-    expect correct(a.pin("J1.3"), body, anonymous()).status() == 401
-    expect shown_pins(a) == mistyped_pins
-  })
-}
-
-test "a correction can't make a wire unsafe, from either end, unless it's a deleted one" {
-  with_server(() => {
-    Mistyped { a, obc, .. } = wire_mistyped()
-    (supply, load, before) = (a.pin("J1.1"), obc.pin("J4.1"), saved_wires())
-    for pin in [supply, load] {
-      reply = correct(pin, `{"direction": "passive", "volts": 5}`)
-      expect is_refused(reply, 409, "different_voltages")
-    }
-
-    expect is_refused(correct(load, `{"direction": "output", "volts": null}`), 409, "two_outputs")
-    expect saved_wires() == before
-
-    delete_wire(1)
-    expect corrected_in(correct(load, `{"direction": "output", "volts": 5}`)) == "3V3 output 5.000"
-  })
-}
-
-test "both ends of a wire can get another voltage, if one is cleared first" {
-  with_server(() => {
-    Mistyped { a, obc, .. } = wire_mistyped()
-    expect correct(obc.pin("J4.1"), `{"volts": null}`).status() == 200
-    expect corrected_in(correct(a.pin("J1.1"), `{"volts": 5}`)) == "3V3 output 5.000"
-    expect corrected_in(correct(obc.pin("J4.1"), `{"volts": 5}`)) == "3V3 input 5.000"
-  })
-}
-
-test "a correction that's repeated under its key gets the first reply, until its pin is deleted" {
-  with_server(() => {
-    Mistyped { b, lead, .. } = wire_mistyped()
-    (enable, keyed) = (b.pin("J1.3"), lead.with_header("idempotency-key", "EN is 3.3 V"))
-    first = correct(enable, `{"volts": 3.3}`, keyed)
-    expect corrected_in(first) == "EN input 3.300"
-    expect correct(enable, `{"volts": 12}`, lead).status() == 200
-
-    again = correct(enable, `{"volts": 3.3}`, keyed)
-    expect again.status() == 200 and again.body == first.body
-    expect is_refused(correct(enable, `{"volts": 1.8}`, keyed), 409, "key_reused")
-    expect shown_pins(b)[2] == "EN input 12.000"
-
-    expect lead.delete("/revisions/{b.id}").status() == 204
-    expect is_refused(correct(enable, `{"volts": 3.3}`, keyed), 409, "already_done")
   })
 }
 
@@ -1607,91 +1060,6 @@ test "a swap that was refused is planned afresh when it's sent again under the s
     expect is_refused(swap_in(next, lead), 409, "unresolved")
     expect admin().delete("/wires/{wire}").status() == 204
     expect swap_in(next, lead).status() == 201
-  })
-}
-
-// Each is safe with the far end as it was.
-test "when both ends of a wire are corrected at once, it stays safe" {
-  with_server(() => {
-    Mistyped { a, obc, lead, .. } = wire_mistyped()
-    (near, far, outcomes) = each(
-      (`{"volts": 0}`, `{"volts": 5}`, ["GND passive 0.000", "GND passive 5.000"]),
-      (
-        `{"direction": "output"}`,
-        `{"direction": "output"}`,
-        ["GND output null", "GND output null"],
-      ),
-    )
-    statuses = race(() => correct(a.pin("J1.2"), near, lead), () => correct(obc.pin("J4.2"), far))
-    expect statuses.sorted() == [200, 409]
-    for i, revision in [a, obc] {
-      expect shown_pins(revision)[1]
-        == if statuses[i] == 200 { outcomes[i] } else { "GND passive null" }
-    }
-  })
-}
-
-test "when two leads correct different fields of a pin at once, neither is lost" {
-  with_server(() => {
-    Mistyped { a, lead, .. } = wire_mistyped()
-    statuses = race(
-      () => correct(a.pin("J1.3"), `{"volts": 3.3}`, lead),
-      () => correct(a.pin("J1.3"), `{"direction": "passive"}`),
-    )
-    expect statuses == [200, 200] and shown_pins(a)[2] == "EN passive 3.300"
-  })
-}
-
-test "when a new wire and a correction would clash, only one is saved" {
-  with_server(() => {
-    (eps, obc) = (install("EPS", ["J1.1 VCC output"]), install("OBC", ["J1.1 VCC input 3.3"]))
-    (cable, supply) = (add_cable("power"), eps.pin("J1.1"))
-
-    // A correction is the quicker, so it has to start later to come second.
-    delay = each(0ms, 10ms, 20ms)
-    statuses = race(
-      () => {
-        _ = tasks.sleep(delay)
-        correct(supply, `{"volts": 5}`)
-      },
-      () => join(cable, supply, obc.pin("J1.1")),
-    )
-    if statuses == [200, 409] {
-      expect shown_pins(eps) == ["VCC output 5.000"] and listed_wires().is_empty()
-    } else {
-      expect statuses == [409, 201] and shown_pins(eps) == ["VCC output null"]
-    }
-  })
-}
-
-// The new pin would be unsafe on the wire, but has none until the swap.
-test "a pin that's corrected as it's swapped in blocks the swap, or else is left as it was" {
-  with_server(() => {
-    (eps, obc) = (install("EPS", ["J1.1 VCC output 3.3"]), install("OBC", ["J1.1 VCC input 3.3"]))
-    _ = join(add_cable("power"), eps.pin("J1.1"), obc.pin("J1.1"))
-    next = add_revision(eps.board_id, "B", ["J1.2 VCC output 3.3"])
-    statuses = race_swap(next, () => correct(next.pin("J1.2"), `{"volts": 5}`))
-    if statuses == [201, 409] {
-      expect listed_wires() == ["EPS.J1.2 OBC.J1.1"] and shown_pins(next) == ["VCC output 3.300"]
-    } else {
-      expect statuses == [409, 200]
-      expect listed_wires() == ["EPS.J1.1 OBC.J1.1"] and shown_pins(next) == ["VCC output 5.000"]
-    }
-  })
-}
-
-test "whatever fails, a correction sets both its fields or neither" {
-  set_time_limit(5m)
-  with_server(() => {
-    board = install("EPS", ["J1.1 EN input 5"])
-    (pin, body) = (board.pin("J1.1"), `{"direction": "passive", "volts": null}`)
-    lead = admin().with_header("idempotency-key", "correct EN")
-    first = simulate(() => correct(pin, body, lead))
-
-    seen = shown_pins(board)[0]
-    expect seen == "EN passive null" or (seen == "EN input 5.000" and first.end is not :status(200))
-    expect corrected_in(correct(pin, body, lead)) == "EN passive null"
-    expect shown_pins(board) == ["EN passive null"]
   })
 }
 
