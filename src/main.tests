@@ -14,429 +14,20 @@ import ./samples
 import ./scenes/helpers/clients { add_member, admin, held_open, is_refused, race, with_token }
 import ./scenes/helpers/records {
   Recorded, add_board, add_cable, add_revision, correct, delete_wire, install, install_grounds,
-  installed_on, join, listed_wires, refusal_of, revision_body, saved_wires,
+  installed_on, join, saved_wires,
 }
 import ./scenes/helpers/setups {
-  Grounded, Powered, add_layout, i2c, install_computer, pins_in, power_cable, spare_cable, uart,
-  wire_grounds, wire_powered, wire_two_plugs, wire_up,
+  Grounded, Powered, add_layout, install_computer, power_cable, spare_cable, wire_grounds,
+  wire_powered, wire_up,
 }
 import ./scenes/helpers/swapping {
-  additions_in, body_from, cables_in, changes_in, decided_body, jobs_in, preview, put_in, race_swap,
-  removals_in, renaming, swap_at, swap_from, swap_in, swap_with, taken_out, try_swap, unresolved_in,
+  additions_in, cables_in, changes_in, decided_body, jobs_in, preview, put_in, race_swap,
+  removals_in, renaming, swap_at, swap_in, swap_with, taken_out, try_swap, unresolved_in,
 }
 import ./wiring { Pin, Wire }
 import ./workshop
 
 with main
-
-// ## Swaps
-
-// The computer has a cable to each of three other boards, with two wires in each.
-data Satellite { obc: Recorded, eps: Recorded, radio: Recorded }
-
-const obc_pins: List<Str> = [
-  "J1.1 3V3 input 3.3",
-  "J1.2 GND passive",
-  "J2.1 TX output 3.3",
-  "J2.2 RX input 3.3",
-  "J3.1 SDA bidirectional 3.3",
-  "J3.2 SCL output 3.3",
-]
-
-const first_wires: List<Text> = [
-  "OBC.J1.1 EPS.J1.1",
-  "OBC.J1.2 EPS.J1.2",
-  "Radio.J1.1 OBC.J2.1",
-  "Radio.J1.2 OBC.J2.2",
-  "OBC.J3.1 Camera.J1.1",
-  "OBC.J3.2 Camera.J1.2",
-]
-
-fn wire_satellite() -> Satellite {
-  obc = install("OBC", obc_pins)
-  eps = install("EPS", ["J1.1 3V3 output 3.3", "J1.2 GND passive"])
-  radio = install("Radio", ["J1.1 RX input 3.3", "J1.2 TX output 3.3"])
-  camera = install("Camera", ["J1.1 SDA bidirectional 3.3", "J1.2 SCL input 3.3"])
-  (power, serial, bus) = (add_cable("power"), add_cable("serial"), add_cable("bus"))
-  for n in 1..=2 { _ = join(power, obc.pin("J1.{n}"), eps.pin("J1.{n}")) }
-  for n in 1..=2 { _ = join(serial, radio.pin("J1.{n}"), obc.pin("J2.{n}")) }
-  for n in 1..=2 { _ = join(bus, obc.pin("J3.{n}"), camera.pin("J1.{n}")) }
-  expect listed_wires() == first_wires
-  Satellite { obc, eps, radio }
-}
-
-// J1 is as it was, J2's pins have changed places, and J3 has become J4.
-const shuffled_pins: List<Str> = [
-  "J1.1 3V3 input 3.3",
-  "J1.2 GND passive",
-  "J2.1 RX input 3.3",
-  "J2.2 TX output 3.3",
-  "J4.1 SDA bidirectional 3.3",
-  "J4.2 SCL output 3.3",
-]
-
-// The supply is now 5 V, and there are two grounds to choose from. The rest could be reattached.
-const troubled_pins: List<Str> = [
-  "J1.1 3V3 input 5",
-  "J1.3 GND passive",
-  "J1.4 GND passive",
-  "J1.5 VCC input 3.3",
-  "J2.1 RX input 3.3",
-  "J2.2 TX output 3.3",
-  "J3.1 SDA bidirectional 3.3",
-  "J3.2 SCL output 3.3",
-]
-
-test "anyone on the team can preview a swap, which changes nothing" {
-  with_server(() => {
-    (obc, juma) = (wire_satellite().obc, add_member("juma", :workshop))
-    ready = preview(add_revision(obc.board_id, "B", shuffled_pins), juma)
-    expect ready.json_at("is_ready") == "true" and unresolved_in(ready).is_empty()
-    expect cables_in(ready) == ["bus remake", "power keep", "serial repin"]
-
-    troubled = add_revision(obc.board_id, "C", troubled_pins)
-    blocked = preview(troubled, juma)
-    expect blocked.json_at("is_ready") == "false" and cables_in(blocked).is_empty()
-    expect unresolved_in(blocked) == ["OBC.J1.1 homeless", "OBC.J1.2 ambiguous"]
-    expect blocked.int_at("unresolved.0.near_misses.0.id") == troubled.pin("J1.1")
-    expect blocked.int_at("unresolved.1.candidates.1.id") == troubled.pin("J1.4")
-
-    expect listed_wires() == first_wires and installed_on(obc.board_id) == obc.id
-  })
-}
-
-test "a swap needs another revision of the same board" {
-  with_server(() => {
-    (obc, eps) = (install("OBC", []), install("EPS", []))
-    expect is_refused(preview(obc), 409, "already_installed")
-    expect is_refused(preview(Recorded { ..eps, board_id: obc.board_id }), 400, "no_such_revision")
-    expect preview(Recorded { ..obc, board_id: 99 }).status() == 404
-  })
-}
-
-const shuffled_wires: List<Text> = [
-  "OBC.J1.1 EPS.J1.1",
-  "OBC.J1.2 EPS.J1.2",
-  "Radio.J1.1 OBC.J2.2",
-  "Radio.J1.2 OBC.J2.1",
-  "OBC.J4.1 Camera.J1.1",
-  "OBC.J4.2 Camera.J1.2",
-]
-
-test "a swap carries the wires over, and the workshop gets its list" {
-  with_server(() => {
-    (obc, juma) = (wire_satellite().obc, add_member("juma", :workshop))
-    shuffled = add_revision(obc.board_id, "B", shuffled_pins)
-    expect swap_in(shuffled, juma).status() == 403
-    expect swap_in(shuffled, add_member("amani", :subsystem_lead)).status() == 403
-
-    done = swap_in(shuffled, add_member("wanjiru", :integration_lead))
-    expect done.status() == 201 and done.int_at("account_id") == 4
-    expect done.int_at("from_revision_id") == obc.id
-      and done.int_at("to_revision_id") == shuffled.id
-    expect cables_in(done) == ["bus remake", "power keep", "serial repin"]
-    expect done.text_at("cables.2.changes.0.from.number") == "1"
-    expect done.text_at("cables.2.changes.0.to.number") == "2"
-    expect listed_wires() == shuffled_wires and installed_on(obc.board_id) == shuffled.id
-    expect is_refused(swap_in(shuffled), 409, "already_installed")
-    expect is_refused(admin().delete("/revisions/{obc.id}"), 409, "in_use")
-
-    // Going back is a swap like any other, and leaves the first one's list as it was.
-    back = swap_in(obc).int_at("id")
-    expect listed_wires() == first_wires
-    expect juma.get("/swaps/{done.int_at("id")}").body == done.body
-    expect juma.get("/swaps?board_id={obc.board_id}").int_at("items.0.id") == back
-    expect juma.get("/swaps?board_id=99").int_at("items.size") == 0
-  })
-}
-
-test "if a wire is unresolved, the old board stays with all its connections" {
-  with_server(() => {
-    obc = wire_satellite().obc
-    before = admin().get("/wires").body
-    refused = swap_in(add_revision(obc.board_id, "B", troubled_pins))
-    expect is_refused(refused, 409, "unresolved")
-    expect unresolved_in(refused) == ["OBC.J1.1 homeless", "OBC.J1.2 ambiguous"]
-    expect admin().get("/wires").body == before and installed_on(obc.board_id) == obc.id
-    expect admin().get("/swaps").int_at("items.size") == 0
-  })
-}
-
-test "the integration lead resolves wires by choosing their pins, but not unsafely" {
-  with_server(() => {
-    obc = wire_satellite().obc
-    troubled = add_revision(obc.board_id, "B", troubled_pins)
-    ground = (obc.pin("J1.2"), troubled.pin("J1.4"))
-    expect unresolved_in(swap_with(troubled, [ground])) == ["OBC.J1.1 homeless"]
-    expect unresolved_in(swap_with(troubled, [ground, (obc.pin("J1.1"), troubled.pin("J1.1"))]))
-      == ["OBC.J1.1 different_voltages"]
-    expect listed_wires() == first_wires
-
-    done = swap_with(troubled, [ground, (obc.pin("J1.1"), troubled.pin("J1.5"))])
-    expect cables_in(done) == ["bus keep", "power repin", "serial repin"]
-    expect listed_wires()[..2] == ["OBC.J1.5 EPS.J1.1", "OBC.J1.4 EPS.J1.2"]
-  })
-}
-
-test "a stored signal that would now be refused is still shown, and its wire can be moved" {
-  with_server(() => {
-    (obc, eps) = (install("OBC", ["J1.1 GND passive"]), install("EPS", ["J1.1 SDA passive"]))
-    expect refusal_of("insert into pin values (99, 1, '2', 'SDA' || chr(8203), 'passive')") is none
-    expect admin().get("/revisions/{obc.id}").text_at("connectors.0.pins.1.signal") == "SDA\u{200b}"
-    expect join(add_cable("bus"), 99, eps.pin("J1.1")).status() == 201
-
-    next = add_revision(obc.board_id, "B", ["J1.2 SDA passive"])
-    expect unresolved_in(swap_in(next)) == ["OBC.J1.2 homeless"]
-    expect cables_in(swap_with(next, [(99, next.pin("J1.2"))])) == ["bus keep"]
-  })
-}
-
-test "a choice that can't apply is refused" {
-  with_server(() => {
-    Satellite { obc, eps, .. } = wire_satellite()
-    next = add_revision(obc.board_id, "B", shuffled_pins)
-    bad: List<List<(Int, Int)>> = [
-      [(eps.pin("J1.2"), next.pin("J1.2"))],
-      [(obc.pin("J1.2"), eps.pin("J1.2"))],
-      [(obc.pin("J1.2"), next.pin("J1.2")), (obc.pin("J1.2"), next.pin("J1.1"))],
-      [(obc.pin("J1.2"), next.pin("J1.2")), (obc.pin("J1.1"), next.pin("J1.2"))],
-    ]
-    for choices in bad {
-      expect is_refused(swap_with(next, choices), 400, "bad_choice")
-    }
-
-    expect installed_on(obc.board_id) == obc.id
-  })
-}
-
-test "a wire is retired only if the swap goes ahead" {
-  with_server(() => {
-    obc = wire_satellite().obc
-    troubled = add_revision(obc.board_id, "B", troubled_pins)
-    supply = admin().get("/wires").int_at("items.0.id")
-    ground = (obc.pin("J1.2"), troubled.pin("J1.4"))
-    expect unresolved_in(swap_with(troubled, [], retired: [supply])) == ["OBC.J1.2 ambiguous"]
-    expect is_refused(swap_with(troubled, [ground], retired: [supply, 99]), 400, "no_such_wire")
-    chosen_too = [ground, (obc.pin("J1.1"), troubled.pin("J1.5"))]
-    expect is_refused(swap_with(troubled, chosen_too, retired: [supply]), 400, "bad_choice")
-    expect listed_wires() == first_wires
-
-    done = swap_with(troubled, [ground], retired: [supply])
-    expect cables_in(done) == ["bus keep", "power remake", "serial repin"]
-    expect done.int_at("cables.1.changes.1.wire_id") == supply
-    expect done.json_at("cables.1.changes.1.to") == "null"
-    expect listed_wires().size == 5 and listed_wires()[0] == "OBC.J1.4 EPS.J1.2"
-  })
-}
-
-test "a swap can't retire a wire that's on other boards" {
-  with_server(() => {
-    eps = wire_satellite().eps
-    next = add_revision(eps.board_id, "B", ["J1.1 3V3 output 3.3", "J1.2 GND passive"])
-    (supply, serial) = (saved_wires()[0].id, saved_wires()[2].id)
-    expect is_refused(swap_with(next, [], retired: [serial]), 400, "no_such_wire")
-    expect is_refused(swap_with(next, [], retired: [supply, serial]), 400, "no_such_wire")
-    expect listed_wires() == first_wires and installed_on(eps.board_id) == eps.id
-
-    // Naming a wire twice retires it once.
-    done = swap_with(next, [], retired: [supply, supply])
-    expect cables_in(done) == ["power remake"] and done.int_at("cables.0.changes.size") == 2
-    expect listed_wires() == first_wires[1..]
-  })
-}
-
-// ## Plugs
-
-test "plugs that are shuffled within themselves are repinned" {
-  with_server(() => {
-    next = add_layout(wire_two_plugs().board_id, "J1 GND 3V3 SDA, J2 GND 5V TX")
-    expect try_swap(next) == ["I2C repin J1.1>J1.2 J1.2>J1.1", "UART repin J2.1>J2.2 J2.2>J2.1"]
-  })
-}
-
-test "a ground is never offered the one that another plug has taken" {
-  with_server(() => {
-    obc = wire_two_plugs().board_id
-    expect try_swap(add_layout(obc, "J1 GND 3V3 SDA GND, J2 GND 5V TX"))
-      == ["2 ambiguous J1.1 J1.4"]
-    expect try_swap(add_layout(obc, "J1 3V3 NC SDA, J2 GND 5V TX")) == ["2 homeless"]
-  })
-}
-
-test "a plug is only split if the lead names its cable" {
-  with_server(() => {
-    obc = wire_two_plugs()
-    next = add_layout(obc.board_id, "J1 3V3 GND SDA, J2 5V GND, J3 TX")
-    split: List<Text> = ["4 split_plug J2.1", "5 split_plug J2.2", "6 split_plug J3.1"]
-    expect try_swap(next) == split
-    expect try_swap(next, choices: [(obc.pin("J2.3"), next.pin("J3.1"))]) == split
-    expect try_swap(next, Extras { split_cable_ids: [i2c] }) == split
-
-    named = each(Extras { split_cable_ids: [uart] }, Extras { split_cable_ids: [uart, i2c, uart] })
-    expect try_swap(next, named) == ["I2C keep", "UART remake J2.3>J3.1"]
-  })
-}
-
-test "a retired or deleted wire is no part of its plug" {
-  with_server(() => {
-    next = add_layout(wire_two_plugs().board_id, "J1 3V3 GND SDA, J2 5V GND, J3 TX")
-    var retired = List<Int>()
-    if each(true, false) { retired.push(6) } else { delete_wire(6) }
-    expect try_swap(next, retired: retired) == ["I2C keep", "UART remake J2.3>null Far.J2.3>null"]
-  })
-}
-
-test "a cable that may be split needs a wire on the board, even one that's being retired" {
-  with_server(() => {
-    next = add_layout(wire_two_plugs().board_id, "J1 3V3 GND SDA, J2 5V GND TX, J3 NC")
-    (radio, empty, elsewhere) = (install_grounds("Radio", 2), add_cable("empty"), add_cable("loop"))
-    expect join(elsewhere, radio.pin("J1.1"), radio.pin("J1.2")).status() == 201
-    for id in 1..=3 { delete_wire(id) }
-    for cable in [empty, elsewhere, i2c, 99] {
-      expect try_swap(next, Extras { split_cable_ids: [uart, cable] }) == ["no_such_cable"]
-    }
-
-    _ = try_swap(next, Extras { split_cable_ids: [uart] }, retired: [4, 5, 6])
-    expect cables_in(swap_at(0)) == ["I2C remake", "UART remake"]
-  })
-}
-
-test "a cable is remade if its connector also gets another cable's end from elsewhere" {
-  with_server(() => {
-    (obc, far) =
-      (add_layout(add_board("OBC"), "J1 SDA, J2 TX"), add_layout(add_board("Far"), "J1 NC NC"))
-    expect join(add_cable("X"), obc.pin("J1.1"), far.pin("J1.1")).status() == 201
-    expect join(add_cable("Y"), obc.pin("J2.1"), far.pin("J1.2")).status() == 201
-
-    pins: List<Str> = ["J1.1 SDA bidirectional", "J1.2 TX output"]
-    expect try_swap(add_revision(obc.board_id, "B", pins))
-      == ["X remake J1.1>J1.1", "Y remake J2.1>J1.2"]
-    expect try_swap(add_revision(obc.board_id, "C", pins)) == ["X keep", "Y keep"]
-  })
-}
-
-// ## Renames
-
-test "a wire follows its renamed signal, in that swap alone" {
-  with_server(() => {
-    obc = wire_two_plugs()
-    next = add_layout(obc.board_id, "J1 3V3 I2C_SDA GND, J2 5V GND TX")
-    expect try_swap(next) == ["3 homeless"]
-    expect try_swap(next, renaming(signals: "SDA>I2C_SDA"))
-      == ["I2C repin J1.2>J1.3 J1.3>J1.2", "UART keep"]
-
-    expect try_swap(obc, renaming(signals: "I2C_SDA>SDA"))
-      == ["I2C repin J1.3>J1.2 J1.2>J1.3", "UART keep"]
-    expect try_swap(next) == ["3 homeless"]
-  })
-}
-
-test "a rename can't take a wire to another voltage" {
-  with_server(() => {
-    next = add_layout(wire_two_plugs().board_id, "J1 VIN GND SDA, J2 5V GND TX")
-    expect try_swap(next, renaming(signals: "3V3>VIN")) == ["1 homeless ~J1.1"]
-  })
-}
-
-test "a signal rename that can't apply is refused" {
-  with_server(() => {
-    next = add_layout(wire_two_plugs().board_id, "J1 3V3 GND SDA, J2 5V GND TX, J3 NC")
-
-    // Only the far board has an NC now.
-    for bad in [
-      "sda>NC",
-      "NC>GND",
-      "SDA>SCL",
-      "SDA>SDA",
-      "SDA>NC SDA>TX",
-      "SDA>NC SDA>NC",
-      ">NC",
-      "SDA>",
-      "SDA>\u{0}",
-    ] {
-      expect try_swap(next, renaming(signals: bad)) == ["bad_rename"]
-    }
-  })
-}
-
-test "a signal can be renamed though it has no wire, or its name would now be refused" {
-  with_server(() => {
-    (obc, eps) = (install("OBC", ["J1.1 GND passive"]), install("EPS", ["J1.1 SDA passive"]))
-    expect refusal_of("insert into pin values (99, 1, '2', 'SDA' || chr(8203), 'passive')") is none
-    expect join(add_cable("bus"), 99, eps.pin("J1.1")).status() == 201
-
-    next = add_revision(obc.board_id, "B", ["J1.2 SDA passive"])
-    expect try_swap(next, renaming(signals: "GND>SDA SDA\u{200b}>SDA")) == ["bus keep"]
-  })
-}
-
-test "connectors that trade names split their plugs, unless the lead renames them" {
-  with_server(() => {
-    next = add_layout(wire_two_plugs().board_id, "J1 5V GND TX, J2 3V3 GND SDA")
-    places = ["J2.1", "J1.2", "J2.3", "J1.1", "J2.2", "J1.3"]
-    expect try_swap(next) == List.filled_by(6, i => "{i + 1} split_plug {places[i]}")
-    expect try_swap(next, renaming("J1>J2 J2>J1"))
-      == ["I2C keep relabel J1>J2", "UART keep relabel J2>J1"]
-    expect swap_at(0).json_at("cables.0.relabel") == `[{"from":"J1","to":"J2"}]`
-    expect listed_wires()[1] == "OBC.J2.2 Far.J1.2" and listed_wires()[4] == "OBC.J1.2 Far.J2.2"
-  })
-}
-
-test "a plug whose connector's name has gone to another is remade" {
-  with_server(() => {
-    next = add_layout(wire_two_plugs().board_id, "J1 5V GND TX, J2 3V3 GND SDA")
-    expect try_swap(next, renaming("J1>J2"))
-      == ["I2C keep relabel J1>J2", "UART remake J2.1>J1.1 J2.2>J1.2 J2.3>J1.3"]
-  })
-}
-
-test "a plug that doesn't follow its renamed connector is remade, even for one of the old name" {
-  with_server(() => {
-    next = add_layout(wire_two_plugs().board_id, "J1 3V3 GND SDA, J2 5V GND TX, J3 NC")
-    expect try_swap(next, renaming("J2>J3"))
-      == ["I2C keep", "UART remake J2.1>J2.1 J2.2>J2.2 J2.3>J2.3"]
-  })
-}
-
-test "a cable that's remade for a deleted wire or another part is still relabeled" {
-  with_server(() => {
-    board_id = wire_two_plugs().board_id
-    delete_wire(3)
-    pins = pins_in("J5 3V3 GND SDA, J6 5V GND TX")
-    body = revision_body("B", pins.map(text => text[..]))
-      .replace(`"J6","part":"PicoBlade"`, `"J6","part":"Gecko"`)
-    id = admin().post("/boards/{board_id}/revisions", body).int_at("id")
-    expect try_swap(Recorded { id, board_id, pins: Map() }, renaming("J1>J5 J2>J6")) == [
-      "I2C remake J1.3>null Far.J1.3>null relabel J1>J5",
-      "UART remake J2.1>J6.1 J2.2>J6.2 J2.3>J6.3 relabel J2>J6",
-    ]
-  })
-}
-
-test "a connector rename that can't apply is refused" {
-  with_server(() => {
-    next = add_layout(wire_two_plugs().board_id, "J1 3V3 GND SDA, J2 5V GND TX, J3 NC")
-    for bad in ["J3>J1", "J1>J9", "J1>J1", "J1>J2 J1>J3", "J1>J3 J2>J3", "SDA>NC", "J1>"] {
-      expect try_swap(next, renaming(bad)) == ["bad_rename"]
-    }
-  })
-}
-
-test "a swap that was saved without labels shows none, and is otherwise as it was" {
-  with_server(() => {
-    _ = install("OBC", [])
-    place = `{"board":"OBC","connector":"J1","part":"Gecko","number":"1","signal":"SDA"}`
-    change = `{"wire_id":3,"from":` + place + `,"to":null}`
-    fields = `"cable_id":1,"cable":"I2C","action":"remake","changes":[` + change + "]"
-    saved = "[\{{fields}}]"
-    expect refusal_of("""
-      insert into swap (board_id, from_revision_id, to_revision_id, account_id, cables)
-      values (1, 1, 1, 1, {saved}::text::jsonb)
-      """)
-      is none
-    expect swap_at(0).json_at("cables") == "[\{{fields},\"relabel\":[]}]"
-  })
-}
 
 // ## Deleted wires
 
@@ -691,145 +282,7 @@ test "after an upgrade, earlier lists count, and no earlier wire is new" {
   })
 }
 
-// ## Stale swaps
-
-test "a swap that was previewed before another went ahead doesn't cross a good cable" {
-  with_server(() => {
-    a = install("OBC", ["J1.1 SCL passive", "J1.2 SDA passive"])
-    fixed: List<Str> = ["J1.1 SDA passive", "J1.2 SCL passive"]
-    (b, c) = (add_revision(a.board_id, "B", fixed), add_revision(a.board_id, "C", fixed))
-    (camera, cable) = (install("CAM", fixed), add_cable("I2C"))
-    for place in ["J1.1", "J1.2"] {
-      expect join(cable, a.pin(place), camera.pin(place)).status() == 201
-    }
-
-    traded = renaming(signals: "SDA>SCL SCL>SDA")
-    previewed = admin().post("/boards/{a.board_id}/swaps/preview", decided_body(c, [], [], traded))
-    expect cables_in(previewed) == ["I2C keep"] and try_swap(b, traded) == ["I2C keep"]
-
-    rest = `,"renamed_signals":` + json.encode(traded.signals)
-    expect is_refused(
-      swap_from(previewed.int_at("from_revision_id"), c, rest),
-      409,
-      "stale_revision",
-    )
-    expect listed_wires() == ["OBC.J1.1 CAM.J1.1", "OBC.J1.2 CAM.J1.2"]
-  })
-}
-
-test "a swap or a preview that names another revision than the installed one is refused" {
-  with_server(() => {
-    Powered { a, b, c, obc, .. } = wire_powered()
-    expect preview(c).int_at("from_revision_id") == a.id and swap_in(b).status() == 201
-
-    blocked = preview(add_revision(a.board_id, "E", []))
-    expect blocked.json_at("is_ready") == "false" and blocked.int_at("from_revision_id") == b.id
-
-    for path in ["/boards/{a.board_id}/swaps/preview", "/boards/{a.board_id}/swaps"] {
-      stale = [body_from(a.id, b), body_from(a.id, c, `,"retired_wire_ids":[99]`)]
-      for body in stale + [a.id, c.id, obc.id, 99, 0, -1].map(id => body_from(id, c)) {
-        expect is_refused(admin().post(path, body), 409, "stale_revision")
-      }
-
-      expect is_refused(admin().post(path, body_from(a.id, obc)), 400, "no_such_revision")
-      expect is_refused(admin().post(path, body_from(b.id, b)), 409, "already_installed")
-      expect admin().post(path, body_from(0, c).replace(":0", ":null")).status() == 400
-    }
-
-    expect installed_on(a.board_id) == b.id and admin().get("/swaps").int_at("items.size") == 1
-    previewed = admin().post("/boards/{a.board_id}/swaps/preview", body_from(b.id, c))
-    expect previewed.body == preview(c).body
-
-    lead = admin().with_header("idempotency-key", "B to C")
-    (done, again) = (swap_from(b.id, c, client: lead), swap_from(b.id, c, client: lead))
-    expect done.status() == 201 and again.status() == 201 and again.body == done.body
-  })
-}
-
 // ## Races and failures
-
-test "the boards at both ends of a cable can be swapped at once" {
-  with_server(() => {
-    (obc, eps) = (install("OBC", ["J1.1 GND passive"]), install("EPS", ["J1.1 GND passive"]))
-    _ = join(add_cable("ground"), obc.pin("J1.1"), eps.pin("J1.1"))
-    next_obc = add_revision(obc.board_id, "B", ["J1.2 GND passive"])
-    next_eps = add_revision(eps.board_id, "B", ["J1.3 GND passive"])
-    expect race(() => swap_in(next_obc), () => swap_in(next_eps)) == [201, 201]
-    expect listed_wires() == ["OBC.J1.2 EPS.J1.3"]
-  })
-}
-
-// Each choice is safe with the far board as it was, but together they'd join two outputs.
-test "two swaps at once can't make an unsafe wire between them" {
-  with_server(() => {
-    (obc, eps) = (install("OBC", ["J1.1 IO input"]), install("EPS", ["J1.1 IO input"]))
-    _ = join(add_cable("signal"), obc.pin("J1.1"), eps.pin("J1.1"))
-    next_obc = add_revision(obc.board_id, "B", ["J1.1 IO output"])
-    next_eps = add_revision(eps.board_id, "B", ["J1.1 IO output"])
-    statuses = race(
-      () => swap_with(next_obc, [(obc.pin("J1.1"), next_obc.pin("J1.1"))]),
-      () => swap_with(next_eps, [(eps.pin("J1.1"), next_eps.pin("J1.1"))]),
-    )
-    expect statuses.sorted() == [201, 409]
-    expect admin().get("/wires").body.count("output") == 1
-  })
-}
-
-test "a wire that's added during a swap is carried over or refused" {
-  with_server(() => {
-    (obc, eps) = (install("OBC", ["J1.1 GND passive"]), install("EPS", ["J1.1 GND passive"]))
-    (cable, next) = (add_cable("ground"), add_revision(obc.board_id, "B", ["J1.2 GND passive"]))
-    statuses = race(() => swap_in(next), () => join(cable, obc.pin("J1.1"), eps.pin("J1.1")))
-    jobs = cables_in(swap_at(0))
-    if statuses == [201, 201] {
-      expect listed_wires() == ["OBC.J1.2 EPS.J1.1"] and jobs == ["ground repin"]
-    } else {
-      expect statuses == [201, 409] and listed_wires().is_empty() and jobs.is_empty()
-    }
-  })
-}
-
-test "two swaps of one board at once take turns, and the second starts from the first" {
-  with_server(() => {
-    (obc, eps) = (install("OBC", ["J1.1 GND passive"]), install("EPS", ["J1.1 GND passive"]))
-    _ = join(add_cable("ground"), obc.pin("J1.1"), eps.pin("J1.1"))
-    b = add_revision(obc.board_id, "B", ["J1.2 GND passive"])
-    c = add_revision(obc.board_id, "C", ["J1.3 GND passive"])
-    expect race(() => swap_in(b), () => swap_in(c)) == [201, 201]
-
-    (first, second) = (swap_at(1), swap_at(0))
-    (middle, last) = if first.int_at("to_revision_id") == b.id { ("2", c) } else { ("3", b) }
-    expect second.int_at("from_revision_id") == first.int_at("to_revision_id")
-    expect second.text_at("cables.0.changes.0.from.number") == middle
-    expect installed_on(obc.board_id) == last.id
-    expect saved_wires().map(wire => wire.a.id) == last.pins.values()
-  })
-}
-
-test "of two swaps at once that name the revision they're from, only one goes ahead" {
-  with_server(() => {
-    Powered { a, b, d, .. } = wire_powered()
-    statuses = race(() => swap_from(a.id, b), () => swap_from(a.id, d))
-    expect statuses.sorted() == [201, 409] and admin().get("/swaps").int_at("items.size") == 1
-    expect installed_on(a.board_id) == if statuses[0] == 201 { b.id } else { d.id }
-  })
-}
-
-test "when both its boards' swaps retire a wire at once, only one does" {
-  with_server(() => {
-    (obc, eps) = (install("OBC", ["J1.1 GND passive"]), install("EPS", ["J1.1 GND passive"]))
-    wire = join(add_cable("ground"), obc.pin("J1.1"), eps.pin("J1.1")).int_at("id")
-    next = [obc, eps].map(board => add_revision(board.board_id, "B", []))
-    statuses = race(() => swap_with(next[0], [], [wire]), () => swap_with(next[1], [], [wire]))
-    expect statuses.sorted() == [201, 400] and listed_wires().is_empty()
-    for i, board in [obc, eps] {
-      expect installed_on(board.board_id) == if statuses[i] == 201 { next[i].id } else { board.id }
-    }
-
-    expect admin().get("/swaps").int_at("items.size") == 1
-    expect cables_in(swap_at(0)) == ["ground remake"]
-  })
-}
 
 fn race_deletion(next: Recorded, wire_id: Int) -> List<Int> {
   race_swap(next, () => admin().delete("/wires/{wire_id}"))
@@ -976,90 +429,6 @@ test "whatever fails, a swap that's retried reports a new wire once" {
     done = swap_in(c, lead)
     expect changes_in(done) == put_in("Power", 3, "EPS.J1.1", "OBC.J4.1")
     expect swap_at(0).body == done.body and cables_in(swap_in(b)) == ["Power keep"]
-  })
-}
-
-test "a revision that's deleted as it's swapped in is either installed or gone" {
-  with_server(() => {
-    (obc, eps) = (install("OBC", ["J1.1 GND passive"]), install("EPS", ["J1.1 GND passive"]))
-    _ = join(add_cable("ground"), obc.pin("J1.1"), eps.pin("J1.1"))
-    next = add_revision(obc.board_id, "B", ["J1.2 GND passive"])
-    statuses = race(() => swap_in(next), () => admin().delete("/revisions/{next.id}"))
-    if statuses == [201, 409] {
-      expect listed_wires() == ["OBC.J1.2 EPS.J1.1"] and installed_on(obc.board_id) == next.id
-    } else {
-      expect statuses == [400, 204] and listed_wires() == ["OBC.J1.1 EPS.J1.1"]
-    }
-  })
-}
-
-test "whatever fails, a swap is all or nothing, and a retry does it once" {
-  set_time_limit(5m)
-  with_server(() => {
-    obc = wire_satellite().obc
-    next = add_revision(obc.board_id, "B", shuffled_pins)
-    lead = admin().with_header("idempotency-key", "swap to B")
-    first = simulate(() => swap_in(next, lead))
-
-    // One statement, since a commit that was cut off may still be on its way.
-    state = test_db.rows("""
-      select (select installed_revision_id from board where name = 'OBC'),
-        (select count(*) from swap),
-        (select count(*) from wire
-          join pin on pin.id in (a_pin_id, b_pin_id)
-          join connector on connector.id = pin.connector_id
-          join revision on revision.id = connector.revision_id where revision.label = 'B')
-      """)
-    seen = state[0].map(cell => cell else "null").join(" ")
-    expect seen == "{next.id} 1 6" or (seen == "{obc.id} 0 0" and first.end is not :status(201))
-
-    again = swap_in(next, lead)
-    expect again.status() == 201
-      and cables_in(again) == ["bus remake", "power keep", "serial repin"]
-    expect listed_wires() == shuffled_wires and admin().get("/swaps").int_at("items.size") == 1
-  })
-}
-
-test "whatever fails, a wire is only retired with the rest of its swap" {
-  set_time_limit(5m)
-  with_server(() => {
-    obc = install("OBC", ["J1.1 3V3 input 3.3", "J1.2 GND passive"])
-    eps = install("EPS", ["J1.1 3V3 output 3.3", "J1.2 GND passive"])
-    cable = add_cable("power")
-    ids = [1, 2].map(n => join(cable, obc.pin("J1.{n}"), eps.pin("J1.{n}")).int_at("id"))
-    next = add_revision(obc.board_id, "B", ["J1.3 GND passive", "J1.4 GND passive"])
-    ground = (obc.pin("J1.2"), next.pin("J1.4"))
-    lead = admin().with_header("idempotency-key", "swap to B")
-    first = simulate(() => swap_with(next, [ground], [ids[0]], lead))
-
-    // One statement, as above. It has the revision, the count of swaps, and each wire's near end.
-    state = test_db.rows("""
-      select (select installed_revision_id from board where name = 'OBC'),
-        (select count(*) from swap),
-        (select string_agg(id || ':' || a_pin_id, ' ' order by id) from wire)
-      """)
-    seen = state[0].map(cell => cell else "null").join(" ")
-    untouched = "{obc.id} 0 {ids[0]}:{obc.pin("J1.1")} {ids[1]}:{ground.0}"
-    expect seen == "{next.id} 1 {ids[1]}:{ground.1}"
-      or (seen == untouched and first.end is not :status(201))
-
-    again = swap_with(next, [ground], [ids[0]], lead)
-    expect again.status() == 201 and cables_in(again) == ["power remake"]
-    expect again.int_at("cables.0.changes.size") == 3 and swap_at(0).body == again.body
-    expect listed_wires() == ["OBC.J1.4 EPS.J1.2"]
-      and admin().get("/swaps").int_at("items.size") == 1
-  })
-}
-
-test "a swap that was refused is planned afresh when it's sent again under the same key" {
-  with_server(() => {
-    (obc, eps) = (install("OBC", ["J1.1 GND passive"]), install("EPS", ["J1.1 GND passive"]))
-    wire = join(add_cable("ground"), obc.pin("J1.1"), eps.pin("J1.1")).int_at("id")
-    (next, lead) =
-      (add_revision(obc.board_id, "B", []), admin().with_header("idempotency-key", "to B"))
-    expect is_refused(swap_in(next, lead), 409, "unresolved")
-    expect admin().delete("/wires/{wire}").status() == 204
-    expect swap_in(next, lead).status() == 201
   })
 }
 

@@ -1,0 +1,456 @@
+// Previewing and swapping a board's revision.
+import json
+import server/test_db
+import /src/main { with_server }
+import ./helpers/clients { add_member, admin, is_refused, race }
+import ./helpers/records {
+  Recorded, add_cable, add_revision, install, installed_on, join, listed_wires, refusal_of,
+  saved_wires,
+}
+import ./helpers/setups { Powered, wire_powered }
+import ./helpers/swapping {
+  body_from, cables_in, decided_body, preview, renaming, swap_at, swap_from, swap_in, swap_with,
+  try_swap, unresolved_in,
+}
+
+with main
+
+// The computer has a cable to each of three other boards, with two wires in each.
+data Satellite { obc: Recorded, eps: Recorded, radio: Recorded }
+
+const obc_pins: List<Str> = [
+  "J1.1 3V3 input 3.3",
+  "J1.2 GND passive",
+  "J2.1 TX output 3.3",
+  "J2.2 RX input 3.3",
+  "J3.1 SDA bidirectional 3.3",
+  "J3.2 SCL output 3.3",
+]
+
+const first_wires: List<Text> = [
+  "OBC.J1.1 EPS.J1.1",
+  "OBC.J1.2 EPS.J1.2",
+  "Radio.J1.1 OBC.J2.1",
+  "Radio.J1.2 OBC.J2.2",
+  "OBC.J3.1 Camera.J1.1",
+  "OBC.J3.2 Camera.J1.2",
+]
+
+fn wire_satellite() -> Satellite {
+  obc = install("OBC", obc_pins)
+  eps = install("EPS", ["J1.1 3V3 output 3.3", "J1.2 GND passive"])
+  radio = install("Radio", ["J1.1 RX input 3.3", "J1.2 TX output 3.3"])
+  camera = install("Camera", ["J1.1 SDA bidirectional 3.3", "J1.2 SCL input 3.3"])
+  (power, serial, bus) = (add_cable("power"), add_cable("serial"), add_cable("bus"))
+  for n in 1..=2 { _ = join(power, obc.pin("J1.{n}"), eps.pin("J1.{n}")) }
+  for n in 1..=2 { _ = join(serial, radio.pin("J1.{n}"), obc.pin("J2.{n}")) }
+  for n in 1..=2 { _ = join(bus, obc.pin("J3.{n}"), camera.pin("J1.{n}")) }
+  expect listed_wires() == first_wires
+  Satellite { obc, eps, radio }
+}
+
+// J1 is as it was, J2's pins have changed places, and J3 has become J4.
+const shuffled_pins: List<Str> = [
+  "J1.1 3V3 input 3.3",
+  "J1.2 GND passive",
+  "J2.1 RX input 3.3",
+  "J2.2 TX output 3.3",
+  "J4.1 SDA bidirectional 3.3",
+  "J4.2 SCL output 3.3",
+]
+
+// The supply is now 5 V, and there are two grounds to choose from. The rest could be reattached.
+const troubled_pins: List<Str> = [
+  "J1.1 3V3 input 5",
+  "J1.3 GND passive",
+  "J1.4 GND passive",
+  "J1.5 VCC input 3.3",
+  "J2.1 RX input 3.3",
+  "J2.2 TX output 3.3",
+  "J3.1 SDA bidirectional 3.3",
+  "J3.2 SCL output 3.3",
+]
+
+const shuffled_wires: List<Text> = [
+  "OBC.J1.1 EPS.J1.1",
+  "OBC.J1.2 EPS.J1.2",
+  "Radio.J1.1 OBC.J2.2",
+  "Radio.J1.2 OBC.J2.1",
+  "OBC.J4.1 Camera.J1.1",
+  "OBC.J4.2 Camera.J1.2",
+]
+
+test "anyone on the team can preview a swap, which changes nothing" {
+  with_server(() => {
+    (obc, juma) = (wire_satellite().obc, add_member("juma", :workshop))
+    ready = preview(add_revision(obc.board_id, "B", shuffled_pins), juma)
+    expect ready.json_at("is_ready") == "true" and unresolved_in(ready).is_empty()
+    expect cables_in(ready) == ["bus remake", "power keep", "serial repin"]
+
+    troubled = add_revision(obc.board_id, "C", troubled_pins)
+    blocked = preview(troubled, juma)
+    expect blocked.json_at("is_ready") == "false" and cables_in(blocked).is_empty()
+    expect unresolved_in(blocked) == ["OBC.J1.1 homeless", "OBC.J1.2 ambiguous"]
+    expect blocked.int_at("unresolved.0.near_misses.0.id") == troubled.pin("J1.1")
+    expect blocked.int_at("unresolved.1.candidates.1.id") == troubled.pin("J1.4")
+
+    expect listed_wires() == first_wires and installed_on(obc.board_id) == obc.id
+  })
+}
+
+test "a swap needs another revision of the same board" {
+  with_server(() => {
+    (obc, eps) = (install("OBC", []), install("EPS", []))
+    expect is_refused(preview(obc), 409, "already_installed")
+    expect is_refused(preview(Recorded { ..eps, board_id: obc.board_id }), 400, "no_such_revision")
+    expect preview(Recorded { ..obc, board_id: 99 }).status() == 404
+  })
+}
+
+test "a swap carries the wires over, and the workshop gets its list" {
+  with_server(() => {
+    (obc, juma) = (wire_satellite().obc, add_member("juma", :workshop))
+    shuffled = add_revision(obc.board_id, "B", shuffled_pins)
+    expect swap_in(shuffled, juma).status() == 403
+    expect swap_in(shuffled, add_member("amani", :subsystem_lead)).status() == 403
+
+    done = swap_in(shuffled, add_member("wanjiru", :integration_lead))
+    expect done.status() == 201 and done.int_at("account_id") == 4
+    expect done.int_at("from_revision_id") == obc.id
+      and done.int_at("to_revision_id") == shuffled.id
+    expect cables_in(done) == ["bus remake", "power keep", "serial repin"]
+    expect done.text_at("cables.2.changes.0.from.number") == "1"
+    expect done.text_at("cables.2.changes.0.to.number") == "2"
+    expect listed_wires() == shuffled_wires and installed_on(obc.board_id) == shuffled.id
+    expect is_refused(swap_in(shuffled), 409, "already_installed")
+    expect is_refused(admin().delete("/revisions/{obc.id}"), 409, "in_use")
+
+    // Going back is a swap like any other, and leaves the first one's list as it was.
+    back = swap_in(obc).int_at("id")
+    expect listed_wires() == first_wires
+    expect juma.get("/swaps/{done.int_at("id")}").body == done.body
+    expect juma.get("/swaps?board_id={obc.board_id}").int_at("items.0.id") == back
+    expect juma.get("/swaps?board_id=99").int_at("items.size") == 0
+  })
+}
+
+test "if a wire is unresolved, the old board stays with all its connections" {
+  with_server(() => {
+    obc = wire_satellite().obc
+    before = admin().get("/wires").body
+    refused = swap_in(add_revision(obc.board_id, "B", troubled_pins))
+    expect is_refused(refused, 409, "unresolved")
+    expect unresolved_in(refused) == ["OBC.J1.1 homeless", "OBC.J1.2 ambiguous"]
+    expect admin().get("/wires").body == before and installed_on(obc.board_id) == obc.id
+    expect admin().get("/swaps").int_at("items.size") == 0
+  })
+}
+
+// ## Choices and retirements
+
+test "the integration lead resolves wires by choosing their pins, but not unsafely" {
+  with_server(() => {
+    obc = wire_satellite().obc
+    troubled = add_revision(obc.board_id, "B", troubled_pins)
+    ground = (obc.pin("J1.2"), troubled.pin("J1.4"))
+    expect unresolved_in(swap_with(troubled, [ground])) == ["OBC.J1.1 homeless"]
+    expect unresolved_in(swap_with(troubled, [ground, (obc.pin("J1.1"), troubled.pin("J1.1"))]))
+      == ["OBC.J1.1 different_voltages"]
+    expect listed_wires() == first_wires
+
+    done = swap_with(troubled, [ground, (obc.pin("J1.1"), troubled.pin("J1.5"))])
+    expect cables_in(done) == ["bus keep", "power repin", "serial repin"]
+    expect listed_wires()[..2] == ["OBC.J1.5 EPS.J1.1", "OBC.J1.4 EPS.J1.2"]
+  })
+}
+
+test "a stored signal that would now be refused is still shown, and its wire can be moved" {
+  with_server(() => {
+    (obc, eps) = (install("OBC", ["J1.1 GND passive"]), install("EPS", ["J1.1 SDA passive"]))
+    expect refusal_of("insert into pin values (99, 1, '2', 'SDA' || chr(8203), 'passive')") is none
+    expect admin().get("/revisions/{obc.id}").text_at("connectors.0.pins.1.signal") == "SDA\u{200b}"
+    expect join(add_cable("bus"), 99, eps.pin("J1.1")).status() == 201
+
+    next = add_revision(obc.board_id, "B", ["J1.2 SDA passive"])
+    expect unresolved_in(swap_in(next)) == ["OBC.J1.2 homeless"]
+    expect cables_in(swap_with(next, [(99, next.pin("J1.2"))])) == ["bus keep"]
+  })
+}
+
+test "a choice that can't apply is refused" {
+  with_server(() => {
+    Satellite { obc, eps, .. } = wire_satellite()
+    next = add_revision(obc.board_id, "B", shuffled_pins)
+    bad: List<List<(Int, Int)>> = [
+      [(eps.pin("J1.2"), next.pin("J1.2"))],
+      [(obc.pin("J1.2"), eps.pin("J1.2"))],
+      [(obc.pin("J1.2"), next.pin("J1.2")), (obc.pin("J1.2"), next.pin("J1.1"))],
+      [(obc.pin("J1.2"), next.pin("J1.2")), (obc.pin("J1.1"), next.pin("J1.2"))],
+    ]
+    for choices in bad {
+      expect is_refused(swap_with(next, choices), 400, "bad_choice")
+    }
+
+    expect installed_on(obc.board_id) == obc.id
+  })
+}
+
+test "a wire is retired only if the swap goes ahead" {
+  with_server(() => {
+    obc = wire_satellite().obc
+    troubled = add_revision(obc.board_id, "B", troubled_pins)
+    supply = admin().get("/wires").int_at("items.0.id")
+    ground = (obc.pin("J1.2"), troubled.pin("J1.4"))
+    expect unresolved_in(swap_with(troubled, [], retired: [supply])) == ["OBC.J1.2 ambiguous"]
+    expect is_refused(swap_with(troubled, [ground], retired: [supply, 99]), 400, "no_such_wire")
+    chosen_too = [ground, (obc.pin("J1.1"), troubled.pin("J1.5"))]
+    expect is_refused(swap_with(troubled, chosen_too, retired: [supply]), 400, "bad_choice")
+    expect listed_wires() == first_wires
+
+    done = swap_with(troubled, [ground], retired: [supply])
+    expect cables_in(done) == ["bus keep", "power remake", "serial repin"]
+    expect done.int_at("cables.1.changes.1.wire_id") == supply
+    expect done.json_at("cables.1.changes.1.to") == "null"
+    expect listed_wires().size == 5 and listed_wires()[0] == "OBC.J1.4 EPS.J1.2"
+  })
+}
+
+test "a swap can't retire a wire that's on other boards" {
+  with_server(() => {
+    eps = wire_satellite().eps
+    next = add_revision(eps.board_id, "B", ["J1.1 3V3 output 3.3", "J1.2 GND passive"])
+    (supply, serial) = (saved_wires()[0].id, saved_wires()[2].id)
+    expect is_refused(swap_with(next, [], retired: [serial]), 400, "no_such_wire")
+    expect is_refused(swap_with(next, [], retired: [supply, serial]), 400, "no_such_wire")
+    expect listed_wires() == first_wires and installed_on(eps.board_id) == eps.id
+
+    // Naming a wire twice retires it once.
+    done = swap_with(next, [], retired: [supply, supply])
+    expect cables_in(done) == ["power remake"] and done.int_at("cables.0.changes.size") == 2
+    expect listed_wires() == first_wires[1..]
+  })
+}
+
+// ## Stale swaps
+
+test "a swap that was previewed before another went ahead doesn't cross a good cable" {
+  with_server(() => {
+    a = install("OBC", ["J1.1 SCL passive", "J1.2 SDA passive"])
+    fixed: List<Str> = ["J1.1 SDA passive", "J1.2 SCL passive"]
+    (b, c) = (add_revision(a.board_id, "B", fixed), add_revision(a.board_id, "C", fixed))
+    (camera, cable) = (install("CAM", fixed), add_cable("I2C"))
+    for place in ["J1.1", "J1.2"] {
+      expect join(cable, a.pin(place), camera.pin(place)).status() == 201
+    }
+
+    traded = renaming(signals: "SDA>SCL SCL>SDA")
+    previewed = admin().post("/boards/{a.board_id}/swaps/preview", decided_body(c, [], [], traded))
+    expect cables_in(previewed) == ["I2C keep"] and try_swap(b, traded) == ["I2C keep"]
+
+    rest = `,"renamed_signals":` + json.encode(traded.signals)
+    expect is_refused(
+      swap_from(previewed.int_at("from_revision_id"), c, rest),
+      409,
+      "stale_revision",
+    )
+    expect listed_wires() == ["OBC.J1.1 CAM.J1.1", "OBC.J1.2 CAM.J1.2"]
+  })
+}
+
+test "a swap or a preview that names another revision than the installed one is refused" {
+  with_server(() => {
+    Powered { a, b, c, obc, .. } = wire_powered()
+    expect preview(c).int_at("from_revision_id") == a.id and swap_in(b).status() == 201
+
+    blocked = preview(add_revision(a.board_id, "E", []))
+    expect blocked.json_at("is_ready") == "false" and blocked.int_at("from_revision_id") == b.id
+
+    for path in ["/boards/{a.board_id}/swaps/preview", "/boards/{a.board_id}/swaps"] {
+      stale = [body_from(a.id, b), body_from(a.id, c, `,"retired_wire_ids":[99]`)]
+      for body in stale + [a.id, c.id, obc.id, 99, 0, -1].map(id => body_from(id, c)) {
+        expect is_refused(admin().post(path, body), 409, "stale_revision")
+      }
+
+      expect is_refused(admin().post(path, body_from(a.id, obc)), 400, "no_such_revision")
+      expect is_refused(admin().post(path, body_from(b.id, b)), 409, "already_installed")
+      expect admin().post(path, body_from(0, c).replace(":0", ":null")).status() == 400
+    }
+
+    expect installed_on(a.board_id) == b.id and admin().get("/swaps").int_at("items.size") == 1
+    previewed = admin().post("/boards/{a.board_id}/swaps/preview", body_from(b.id, c))
+    expect previewed.body == preview(c).body
+
+    lead = admin().with_header("idempotency-key", "B to C")
+    (done, again) = (swap_from(b.id, c, client: lead), swap_from(b.id, c, client: lead))
+    expect done.status() == 201 and again.status() == 201 and again.body == done.body
+  })
+}
+
+// ## Races and failures
+
+test "the boards at both ends of a cable can be swapped at once" {
+  with_server(() => {
+    (obc, eps) = (install("OBC", ["J1.1 GND passive"]), install("EPS", ["J1.1 GND passive"]))
+    _ = join(add_cable("ground"), obc.pin("J1.1"), eps.pin("J1.1"))
+    next_obc = add_revision(obc.board_id, "B", ["J1.2 GND passive"])
+    next_eps = add_revision(eps.board_id, "B", ["J1.3 GND passive"])
+    expect race(() => swap_in(next_obc), () => swap_in(next_eps)) == [201, 201]
+    expect listed_wires() == ["OBC.J1.2 EPS.J1.3"]
+  })
+}
+
+// Each choice is safe with the far board as it was, but together they'd join two outputs.
+test "two swaps at once can't make an unsafe wire between them" {
+  with_server(() => {
+    (obc, eps) = (install("OBC", ["J1.1 IO input"]), install("EPS", ["J1.1 IO input"]))
+    _ = join(add_cable("signal"), obc.pin("J1.1"), eps.pin("J1.1"))
+    next_obc = add_revision(obc.board_id, "B", ["J1.1 IO output"])
+    next_eps = add_revision(eps.board_id, "B", ["J1.1 IO output"])
+    statuses = race(
+      () => swap_with(next_obc, [(obc.pin("J1.1"), next_obc.pin("J1.1"))]),
+      () => swap_with(next_eps, [(eps.pin("J1.1"), next_eps.pin("J1.1"))]),
+    )
+    expect statuses.sorted() == [201, 409]
+    expect admin().get("/wires").body.count("output") == 1
+  })
+}
+
+test "a wire that's added during a swap is carried over or refused" {
+  with_server(() => {
+    (obc, eps) = (install("OBC", ["J1.1 GND passive"]), install("EPS", ["J1.1 GND passive"]))
+    (cable, next) = (add_cable("ground"), add_revision(obc.board_id, "B", ["J1.2 GND passive"]))
+    statuses = race(() => swap_in(next), () => join(cable, obc.pin("J1.1"), eps.pin("J1.1")))
+    jobs = cables_in(swap_at(0))
+    if statuses == [201, 201] {
+      expect listed_wires() == ["OBC.J1.2 EPS.J1.1"] and jobs == ["ground repin"]
+    } else {
+      expect statuses == [201, 409] and listed_wires().is_empty() and jobs.is_empty()
+    }
+  })
+}
+
+test "two swaps of one board at once take turns, and the second starts from the first" {
+  with_server(() => {
+    (obc, eps) = (install("OBC", ["J1.1 GND passive"]), install("EPS", ["J1.1 GND passive"]))
+    _ = join(add_cable("ground"), obc.pin("J1.1"), eps.pin("J1.1"))
+    b = add_revision(obc.board_id, "B", ["J1.2 GND passive"])
+    c = add_revision(obc.board_id, "C", ["J1.3 GND passive"])
+    expect race(() => swap_in(b), () => swap_in(c)) == [201, 201]
+
+    (first, second) = (swap_at(1), swap_at(0))
+    (middle, last) = if first.int_at("to_revision_id") == b.id { ("2", c) } else { ("3", b) }
+    expect second.int_at("from_revision_id") == first.int_at("to_revision_id")
+    expect second.text_at("cables.0.changes.0.from.number") == middle
+    expect installed_on(obc.board_id) == last.id
+    expect saved_wires().map(wire => wire.a.id) == last.pins.values()
+  })
+}
+
+test "of two swaps at once that name the revision they're from, only one goes ahead" {
+  with_server(() => {
+    Powered { a, b, d, .. } = wire_powered()
+    statuses = race(() => swap_from(a.id, b), () => swap_from(a.id, d))
+    expect statuses.sorted() == [201, 409] and admin().get("/swaps").int_at("items.size") == 1
+    expect installed_on(a.board_id) == if statuses[0] == 201 { b.id } else { d.id }
+  })
+}
+
+test "when both its boards' swaps retire a wire at once, only one does" {
+  with_server(() => {
+    (obc, eps) = (install("OBC", ["J1.1 GND passive"]), install("EPS", ["J1.1 GND passive"]))
+    wire = join(add_cable("ground"), obc.pin("J1.1"), eps.pin("J1.1")).int_at("id")
+    next = [obc, eps].map(board => add_revision(board.board_id, "B", []))
+    statuses = race(() => swap_with(next[0], [], [wire]), () => swap_with(next[1], [], [wire]))
+    expect statuses.sorted() == [201, 400] and listed_wires().is_empty()
+    for i, board in [obc, eps] {
+      expect installed_on(board.board_id) == if statuses[i] == 201 { next[i].id } else { board.id }
+    }
+
+    expect admin().get("/swaps").int_at("items.size") == 1
+    expect cables_in(swap_at(0)) == ["ground remake"]
+  })
+}
+
+test "a revision that's deleted as it's swapped in is either installed or gone" {
+  with_server(() => {
+    (obc, eps) = (install("OBC", ["J1.1 GND passive"]), install("EPS", ["J1.1 GND passive"]))
+    _ = join(add_cable("ground"), obc.pin("J1.1"), eps.pin("J1.1"))
+    next = add_revision(obc.board_id, "B", ["J1.2 GND passive"])
+    statuses = race(() => swap_in(next), () => admin().delete("/revisions/{next.id}"))
+    if statuses == [201, 409] {
+      expect listed_wires() == ["OBC.J1.2 EPS.J1.1"] and installed_on(obc.board_id) == next.id
+    } else {
+      expect statuses == [400, 204] and listed_wires() == ["OBC.J1.1 EPS.J1.1"]
+    }
+  })
+}
+
+test "whatever fails, a swap is all or nothing, and a retry does it once" {
+  set_time_limit(5m)
+  with_server(() => {
+    obc = wire_satellite().obc
+    next = add_revision(obc.board_id, "B", shuffled_pins)
+    lead = admin().with_header("idempotency-key", "swap to B")
+    first = simulate(() => swap_in(next, lead))
+
+    // One statement, since a commit that was cut off may still be on its way.
+    state = test_db.rows("""
+      select (select installed_revision_id from board where name = 'OBC'),
+        (select count(*) from swap),
+        (select count(*) from wire
+          join pin on pin.id in (a_pin_id, b_pin_id)
+          join connector on connector.id = pin.connector_id
+          join revision on revision.id = connector.revision_id where revision.label = 'B')
+      """)
+    seen = state[0].map(cell => cell else "null").join(" ")
+    expect seen == "{next.id} 1 6" or (seen == "{obc.id} 0 0" and first.end is not :status(201))
+
+    again = swap_in(next, lead)
+    expect again.status() == 201
+      and cables_in(again) == ["bus remake", "power keep", "serial repin"]
+    expect listed_wires() == shuffled_wires and admin().get("/swaps").int_at("items.size") == 1
+  })
+}
+
+test "whatever fails, a wire is only retired with the rest of its swap" {
+  set_time_limit(5m)
+  with_server(() => {
+    obc = install("OBC", ["J1.1 3V3 input 3.3", "J1.2 GND passive"])
+    eps = install("EPS", ["J1.1 3V3 output 3.3", "J1.2 GND passive"])
+    cable = add_cable("power")
+    ids = [1, 2].map(n => join(cable, obc.pin("J1.{n}"), eps.pin("J1.{n}")).int_at("id"))
+    next = add_revision(obc.board_id, "B", ["J1.3 GND passive", "J1.4 GND passive"])
+    ground = (obc.pin("J1.2"), next.pin("J1.4"))
+    lead = admin().with_header("idempotency-key", "swap to B")
+    first = simulate(() => swap_with(next, [ground], [ids[0]], lead))
+
+    // One statement, as above. It has the revision, the count of swaps, and each wire's near end.
+    state = test_db.rows("""
+      select (select installed_revision_id from board where name = 'OBC'),
+        (select count(*) from swap),
+        (select string_agg(id || ':' || a_pin_id, ' ' order by id) from wire)
+      """)
+    seen = state[0].map(cell => cell else "null").join(" ")
+    untouched = "{obc.id} 0 {ids[0]}:{obc.pin("J1.1")} {ids[1]}:{ground.0}"
+    expect seen == "{next.id} 1 {ids[1]}:{ground.1}"
+      or (seen == untouched and first.end is not :status(201))
+
+    again = swap_with(next, [ground], [ids[0]], lead)
+    expect again.status() == 201 and cables_in(again) == ["power remake"]
+    expect again.int_at("cables.0.changes.size") == 3 and swap_at(0).body == again.body
+    expect listed_wires() == ["OBC.J1.4 EPS.J1.2"]
+      and admin().get("/swaps").int_at("items.size") == 1
+  })
+}
+
+test "a swap that was refused is planned afresh when it's sent again under the same key" {
+  with_server(() => {
+    (obc, eps) = (install("OBC", ["J1.1 GND passive"]), install("EPS", ["J1.1 GND passive"]))
+    wire = join(add_cable("ground"), obc.pin("J1.1"), eps.pin("J1.1")).int_at("id")
+    (next, lead) =
+      (add_revision(obc.board_id, "B", []), admin().with_header("idempotency-key", "to B"))
+    expect is_refused(swap_in(next, lead), 409, "unresolved")
+    expect admin().delete("/wires/{wire}").status() == 204
+    expect swap_in(next, lead).status() == 201
+  })
+}
