@@ -1,0 +1,211 @@
+// A new wire is reported to the workshop once.
+import sql
+import /src/main { with_old_database, with_server }
+import ./helpers/clients { admin, race }
+import ./helpers/records { add_revision, delete_wire, install, install_grounds, join, saved_wires }
+import ./helpers/setups {
+  Powered, add_layout, install_computer, power_cable, spare_cable, wire_powered, wire_up,
+}
+import ./helpers/swapping {
+  additions_in, cables_in, changes_in, preview, put_in, race_swap, renaming, swap_at, swap_in,
+  swap_with, taken_out, try_swap,
+}
+
+with main
+
+test "a wire that goes to another cable is taken out of the one, and put into the other" {
+  with_server(() => {
+    Powered { a, b, c, obc, .. } = wire_powered()
+    delete_wire(1)
+    expect wire_up(spare_cable, a, obc, 1) == 3
+
+    (previewed, done) = (preview(b), swap_in(b))
+    for reply in [previewed, done] {
+      expect cables_in(reply) == ["Power remake", "Spare remake"]
+      expect changes_in(reply)
+        == taken_out("Power", 1, "EPS.J1.1", "OBC.J4.1")
+          + put_in("Spare", 3, "EPS.J1.1", "OBC.J4.1")
+      expect reply.json_at("cables.1.changes.0.from") == "null"
+    }
+
+    expect try_swap(c) == ["Power keep", "Spare keep"]
+    expect admin().get("/swaps/{done.int_at("id")}").body == done.body
+  })
+}
+
+// Retires the supply's wire in a swap to B, and records it again as wire 3.
+fn record_supply_again() -> Powered {
+  powered = wire_powered()
+  expect swap_with(powered.b, [], retired: [1]).status() == 201
+  expect wire_up(power_cable, powered.b, powered.obc, 1) == 3
+  powered
+}
+
+test "a wire that's retired and recorded again is put in at its place after the swap" {
+  with_server(() => {
+    Powered { b, d, obc, .. } = record_supply_again()
+    id = each(3, 4)
+    if id == 4 {
+      delete_wire(3)
+      expect wire_up(power_cable, b, obc, 1) == 4
+    }
+
+    done = swap_in(d)
+    expect cables_in(done) == ["Power remake"]
+    expect changes_in(done)
+      == ["Power 2 EPS.J1.2 > EPS.J1.1"] + put_in("Power", id, "EPS.J1.2", "OBC.J4.1")
+  })
+}
+
+test "a new wire that's deleted or retired is only taken out" {
+  with_server(() => {
+    d = record_supply_again().d
+    var retired = List<Int>()
+    if each(true, false) { retired.push(3) } else { delete_wire(3) }
+    expect changes_in(swap_with(d, [], retired))
+      == ["Power 2 EPS.J1.2 > EPS.J1.1"] + taken_out("Power", 3, "EPS.J1.1", "OBC.J4.1")
+  })
+}
+
+test "a wire to a board that's deleted and recorded again is taken out, and then put in" {
+  with_server(() => {
+    Powered { a, b, obc, .. } = wire_powered()
+    for id in 1..=2 { delete_wire(id) }
+    expect admin().delete("/boards/{obc.board_id}").status() == 204
+    expect wire_up(power_cable, a, install_computer(), 1) == 3
+
+    done = swap_in(b)
+    expect cables_in(done) == ["Power remake"]
+    expect changes_in(done)
+      == [1, 2].flat_map(n => taken_out("Power", n, "EPS.J1.{n}", "OBC.J4.{n}"))
+        + put_in("Power", 3, "EPS.J1.1", "OBC.J4.1")
+  })
+}
+
+test "a listed cable's wire is new wherever its ends are, unless it undoes a deletion" {
+  with_server(() => {
+    Powered { b, c, obc, .. } = wire_powered()
+    expect try_swap(b) == ["Power keep"]
+    delete_wire(1)
+    expect wire_up(power_cable, b, obc, 1) == 3 and wire_up(spare_cable, b, obc, 3) == 4
+    expect try_swap(c) == ["Power keep", "Spare keep"]
+
+    third = install("CAM", ["J7.1 NC passive", "J7.2 NC passive"])
+    expect join(power_cable, third.pin("J7.1"), third.pin("J7.2")).int_at("id") == 5
+    done = swap_in(b)
+    expect cables_in(done) == ["Power remake", "Spare keep"]
+    expect changes_in(done) == put_in("Power", 5, "CAM.J7.1", "CAM.J7.2")
+  })
+}
+
+test "a new wire waits through a refused swap, and one that doesn't list its cable" {
+  with_server(() => {
+    Powered { a, c, .. } = record_supply_again()
+    expect try_swap(add_revision(a.board_id, "E", [])) == ["2 homeless", "3 homeless"]
+    expect try_swap(add_revision(install("CAM", []).board_id, "B", [])).is_empty()
+    expect try_swap(c) == ["Power remake null>EPS.J1.1 null>J4.1"]
+  })
+}
+
+test "a cable is relabeled for a new wire's end, as for any other" {
+  with_server(() => {
+    Powered { b, obc, .. } = wire_powered()
+    expect swap_with(b, [], retired: [1, 2]).status() == 201
+    expect wire_up(power_cable, b, obc, 2) == 3
+    expect try_swap(add_layout(b.board_id, "J5 GND"), renaming("J1>J5"))
+      == ["Power remake null>EPS.J5.1 null>J4.2 relabel J1>J5"]
+  })
+}
+
+test "after an upgrade, earlier lists count, and no earlier wire is new" {
+  inserts: List<Sql> = [
+    """
+      insert into board (name, subsystem) values ('OBC', 'bus');
+      insert into revision (board_id, label) values (1, 'A');
+      insert into connector (revision_id, name, part) values (1, 'J1', 'PicoBlade');
+      insert into pin (connector_id, number, signal, direction)
+        select 1, n, 'GND', 'passive' from generate_series(1, 8) n;
+      update board set installed_revision_id = 1;
+      insert into cable (name) values ('listed'), ('unlisted');
+      insert into wire (cable_id, a_pin_id, b_pin_id) values (1, 1, 2)
+      """,
+    """
+      insert into swap (board_id, from_revision_id, to_revision_id, account_id, cables) values
+        (1, 1, 1, 1, '[]'),
+        (1, 1, 1, 1, '[\{"cable_id":9,"cable":"gone","action":"keep","changes":[]},
+          \{"cable_id":1,"cable":"listed","action":"keep","changes":[]}]')
+      """,
+  ]
+  with_old_database(22, inserts, () => {
+    expect join(1, 3, 4).status() == 201 and join(2, 5, 6).status() == 201
+    expect try_swap(add_layout(1, "J1 GND GND GND GND GND GND"))
+      == ["listed remake null>J1.3 null>J1.4", "unlisted keep"]
+  })
+}
+
+// ## Races and failures
+
+test "a new wire that's recorded during a swap is reported by that one, or else the next" {
+  with_server(() => {
+    Powered { b, c, d, obc, .. } = wire_powered()
+    expect swap_in(b).status() == 201
+    third = install_grounds("CAM", 1)
+    statuses = race_swap(c, () => join(power_cable, obc.pin("J4.3"), third.pin("J1.1")))
+    expect statuses == [201, 201]
+
+    id = saved_wires()[2].id
+    expect changes_in(swap_at(0)) + additions_in(swap_in(d))
+      == put_in("Power", id, "OBC.J4.3", "CAM.J1.1")
+  })
+}
+
+// The swap takes out the deleted wire, so either order makes the other one new.
+test "a wire that's recorded as its cable is first listed is new, if a deleted one was waiting" {
+  with_server(() => {
+    Powered { b, c, obc, .. } = wire_powered()
+    delete_wire(1)
+    third = install_grounds("CAM", 1)
+    expect race_swap(b, () => join(power_cable, obc.pin("J4.3"), third.pin("J1.1"))) == [201, 201]
+
+    id = saved_wires()[1].id
+    expect additions_in(swap_at(0)) + additions_in(swap_in(c))
+      == put_in("Power", id, "OBC.J4.3", "CAM.J1.1")
+  })
+}
+
+test "a new wire that's deleted and wired again during a swap is put in once" {
+  with_server(() => {
+    Powered { b, c, d, obc, .. } = wire_powered()
+    expect swap_in(b).status() == 201
+    (near, far) = (obc.pin("J4.3"), install_grounds("CAM", 1).pin("J1.1"))
+    delete_wire(join(power_cable, near, far).int_at("id"))
+    expect race_swap(c, () => join(power_cable, near, far)) == [201, 201]
+
+    id = saved_wires()[2].id
+    expect additions_in(swap_at(0)) + additions_in(swap_in(d))
+      == put_in("Power", id, "OBC.J4.3", "CAM.J1.1")
+  })
+}
+
+test "when both its boards are swapped at once, only one reports a new wire" {
+  with_server(() => {
+    Powered { c, obc, .. } = record_supply_again()
+    next_obc = add_revision(obc.board_id, "B", ["J4.1 3V3 input 3.3", "J4.2 GND passive"])
+    expect race(() => swap_in(c), () => swap_in(next_obc)) == [201, 201]
+    expect changes_in(swap_at(0)) + changes_in(swap_at(1))
+      == put_in("Power", 3, "EPS.J1.1", "OBC.J4.1")
+  })
+}
+
+test "whatever fails, a swap that's retried reports a new wire once" {
+  set_time_limit(5m)
+  with_server(() => {
+    Powered { b, c, .. } = record_supply_again()
+    lead = admin().with_header("idempotency-key", "to C")
+    _ = simulate(() => swap_in(c, lead))
+
+    done = swap_in(c, lead)
+    expect changes_in(done) == put_in("Power", 3, "EPS.J1.1", "OBC.J4.1")
+    expect swap_at(0).body == done.body and cables_in(swap_in(b)) == ["Power keep"]
+  })
+}
