@@ -5,7 +5,7 @@ import server/request_search
 import server/scenarios
 import ./scenes/helpers/clients { add_member, admin, held_open, with_token }
 import ./scenes/helpers/records { add_board, add_cable, add_revision, correct, install, join }
-import ./scenes/helpers/swapping { preview, swap_with }
+import ./scenes/helpers/swapping { Asked, preview, swap_in }
 
 with main
 
@@ -22,8 +22,8 @@ fn set_up_team(name: Str) -> Customer {
   _ = add_revision(board.board_id, "C", ["J1.1 TX output 5"])
   cable = add_cable(name)
   _ = join(cable, board.pin("J1.1"), board.pin("J1.2"), lead)
-  _ = preview(next, builder)
-  _ = swap_with(next, [(board.pin("J1.1"), next.pin("J1.2"))], client: chief)
+  _ = preview(next, client: builder)
+  _ = swap_in(next, Asked { choices: [(board.pin("J1.1"), next.pin("J1.2"))] }, chief)
   _ = join(cable, next.pin("J1.3"), next.pin("J1.4"), lead)
   _ = correct(next.pin("J1.3"), `{"direction":"passive","volts":0}`, lead)
   _ = lead.delete("/cables/{add_cable("{name} spare")}")

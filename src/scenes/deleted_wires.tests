@@ -6,7 +6,7 @@ import ./helpers/records {
 }
 import ./helpers/setups { Grounded, wire_grounds }
 import ./helpers/swapping {
-  cables_in, changes_in, preview, put_in, race_swap, removals_in, swap_at, swap_in, swap_with,
+  Asked, cables_in, changes_in, preview, put_in, race_swap, removals_in, swap_at, swap_in,
   taken_out, unresolved_in,
 }
 
@@ -85,8 +85,8 @@ test "deleted wires follow a cable's moved and retired ones, in order of id" {
     for id in [ids[1], ids[0]] { delete_wire(id) }
 
     next = add_revision(obc.board_id, "B", ["J1.9 GND passive"])
-    expect is_refused(swap_with(next, [], retired: [ids[0]]), 400, "no_such_wire")
-    expect changes_in(swap_with(next, [], retired: [ids[2]]))
+    expect is_refused(swap_in(next, Asked { retired: [ids[0]] }), 400, "no_such_wire")
+    expect changes_in(swap_in(next, Asked { retired: [ids[2]] }))
       == ["ground {ids[3]} OBC.J1.4 > OBC.J1.9"]
         + [3, 1, 2].flat_map(n => taken_out("ground", ids[n - 1], "OBC.J1.{n}", "EPS.J1.{n}"))
   })
@@ -208,9 +208,9 @@ test "whatever fails, a deletion and a swap that are retried report the wire onc
     is_deletion_faulty = each(true, false)
     if is_deletion_faulty { _ = simulate(() => deleter.delete("/wires/{shared_id}")) }
     delete_wire(shared_id, deleter)
-    if not is_deletion_faulty { _ = simulate(() => swap_in(next_obc, swapper)) }
+    if not is_deletion_faulty { _ = simulate(() => swap_in(next_obc, client: swapper)) }
 
-    done = swap_in(next_obc, swapper)
+    done = swap_in(next_obc, client: swapper)
     expect changes_in(done) == taken_out("ground", shared_id, "OBC.J1.1", "EPS.J1.1")
     expect swap_at(0).body == done.body and cables_in(swap_in(next_eps)).is_empty()
   })

@@ -7,8 +7,8 @@ import ./helpers/setups {
   Powered, add_layout, install_computer, power_cable, spare_cable, wire_powered, wire_up,
 }
 import ./helpers/swapping {
-  additions_in, cables_in, changes_in, preview, put_in, race_swap, renaming, swap_at, swap_in,
-  swap_with, taken_out, try_swap,
+  Asked, additions_in, cables_in, changes_in, preview, put_in, race_swap, renaming, swap_at,
+  swap_in, taken_out, try_swap,
 }
 
 with main
@@ -36,7 +36,7 @@ test "a wire that goes to another cable is taken out of the one, and put into th
 // Retires the supply's wire in a swap to B, and records it again as wire 3.
 fn record_supply_again() -> Powered {
   powered = wire_powered()
-  expect swap_with(powered.b, [], retired: [1]).status() == 201
+  expect swap_in(powered.b, Asked { retired: [1] }).status() == 201
   expect wire_up(power_cable, powered.b, powered.obc, 1) == 3
   powered
 }
@@ -62,7 +62,7 @@ test "a new wire that's deleted or retired is only taken out" {
     d = record_supply_again().d
     var retired = List<Int>()
     if each(true, false) { retired.push(3) } else { delete_wire(3) }
-    expect changes_in(swap_with(d, [], retired))
+    expect changes_in(swap_in(d, Asked { retired }))
       == ["Power 2 EPS.J1.2 > EPS.J1.1"] + taken_out("Power", 3, "EPS.J1.1", "OBC.J4.1")
   })
 }
@@ -110,7 +110,7 @@ test "a new wire waits through a refused swap, and one that doesn't list its cab
 test "a cable is relabeled for a new wire's end, as for any other" {
   with_server(() => {
     Powered { b, obc, .. } = wire_powered()
-    expect swap_with(b, [], retired: [1, 2]).status() == 201
+    expect swap_in(b, Asked { retired: [1, 2] }).status() == 201
     expect wire_up(power_cable, b, obc, 2) == 3
     expect try_swap(add_layout(b.board_id, "J5 GND"), renaming("J1>J5"))
       == ["Power remake null>EPS.J5.1 null>J4.2 relabel J1>J5"]
@@ -202,9 +202,9 @@ test "whatever fails, a swap that's retried reports a new wire once" {
   with_server(() => {
     Powered { b, c, .. } = record_supply_again()
     lead = admin().with_header("idempotency-key", "to C")
-    _ = simulate(() => swap_in(c, lead))
+    _ = simulate(() => swap_in(c, client: lead))
 
-    done = swap_in(c, lead)
+    done = swap_in(c, client: lead)
     expect changes_in(done) == put_in("Power", 3, "EPS.J1.1", "OBC.J4.1")
     expect swap_at(0).body == done.body and cables_in(swap_in(b)) == ["Power keep"]
   })

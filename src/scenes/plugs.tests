@@ -1,9 +1,8 @@
 // A swap keeps each plug together, and remakes cables that come to share a connector.
 import /src/main { with_server }
-import /src/model { Extras }
 import ./helpers/records { add_board, add_cable, add_revision, delete_wire, install_grounds, join }
 import ./helpers/setups { add_layout, i2c, uart, wire_two_plugs }
-import ./helpers/swapping { cables_in, swap_at, try_swap }
+import ./helpers/swapping { Asked, cables_in, swap_at, try_swap }
 
 with main
 
@@ -29,10 +28,10 @@ test "a plug is only split if the lead names its cable" {
     next = add_layout(obc.board_id, "J1 3V3 GND SDA, J2 5V GND, J3 TX")
     split: List<Text> = ["4 split_plug J2.1", "5 split_plug J2.2", "6 split_plug J3.1"]
     expect try_swap(next) == split
-    expect try_swap(next, choices: [(obc.pin("J2.3"), next.pin("J3.1"))]) == split
-    expect try_swap(next, Extras { split_cable_ids: [i2c] }) == split
+    expect try_swap(next, Asked { choices: [(obc.pin("J2.3"), next.pin("J3.1"))] }) == split
+    expect try_swap(next, Asked { split_cable_ids: [i2c] }) == split
 
-    named = each(Extras { split_cable_ids: [uart] }, Extras { split_cable_ids: [uart, i2c, uart] })
+    named = each(Asked { split_cable_ids: [uart] }, Asked { split_cable_ids: [uart, i2c, uart] })
     expect try_swap(next, named) == ["I2C keep", "UART remake J2.3>J3.1"]
   })
 }
@@ -42,7 +41,7 @@ test "a retired or deleted wire is no part of its plug" {
     next = add_layout(wire_two_plugs().board_id, "J1 3V3 GND SDA, J2 5V GND, J3 TX")
     var retired = List<Int>()
     if each(true, false) { retired.push(6) } else { delete_wire(6) }
-    expect try_swap(next, retired: retired) == ["I2C keep", "UART remake J2.3>null Far.J2.3>null"]
+    expect try_swap(next, Asked { retired }) == ["I2C keep", "UART remake J2.3>null Far.J2.3>null"]
   })
 }
 
@@ -53,10 +52,10 @@ test "a cable that may be split needs a wire on the board, even one that's being
     expect join(elsewhere, radio.pin("J1.1"), radio.pin("J1.2")).status() == 201
     for id in 1..=3 { delete_wire(id) }
     for cable in [empty, elsewhere, i2c, 99] {
-      expect try_swap(next, Extras { split_cable_ids: [uart, cable] }) == ["no_such_cable"]
+      expect try_swap(next, Asked { split_cable_ids: [uart, cable] }) == ["no_such_cable"]
     }
 
-    _ = try_swap(next, Extras { split_cable_ids: [uart] }, retired: [4, 5, 6])
+    _ = try_swap(next, Asked { split_cable_ids: [uart], retired: [4, 5, 6] })
     expect cables_in(swap_at(0)) == ["I2C remake", "UART remake"]
   })
 }

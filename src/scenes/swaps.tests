@@ -9,8 +9,7 @@ import ./helpers/records {
 }
 import ./helpers/setups { Powered, wire_powered }
 import ./helpers/swapping {
-  body_from, cables_in, decided_body, preview, renaming, swap_at, swap_from, swap_in, swap_with,
-  try_swap, unresolved_in,
+  Asked, cables_in, preview, renaming, swap_at, swap_body, swap_in, try_swap, unresolved_in,
 }
 
 with main
@@ -83,12 +82,12 @@ const shuffled_wires: List<Text> = [
 test "anyone on the team can preview a swap, which changes nothing" {
   with_server(() => {
     (obc, juma) = (wire_satellite().obc, add_member("juma", :workshop))
-    ready = preview(add_revision(obc.board_id, "B", shuffled_pins), juma)
+    ready = preview(add_revision(obc.board_id, "B", shuffled_pins), client: juma)
     expect ready.json_at("is_ready") == "true" and unresolved_in(ready).is_empty()
     expect cables_in(ready) == ["bus remake", "power keep", "serial repin"]
 
     troubled = add_revision(obc.board_id, "C", troubled_pins)
-    blocked = preview(troubled, juma)
+    blocked = preview(troubled, client: juma)
     expect blocked.json_at("is_ready") == "false" and cables_in(blocked).is_empty()
     expect unresolved_in(blocked) == ["OBC.J1.1 homeless", "OBC.J1.2 ambiguous"]
     expect blocked.int_at("unresolved.0.near_misses.0.id") == troubled.pin("J1.1")
@@ -111,10 +110,10 @@ test "a swap carries the wires over, and the workshop gets its list" {
   with_server(() => {
     (obc, juma) = (wire_satellite().obc, add_member("juma", :workshop))
     shuffled = add_revision(obc.board_id, "B", shuffled_pins)
-    expect swap_in(shuffled, juma).status() == 403
-    expect swap_in(shuffled, add_member("amani", :subsystem_lead)).status() == 403
+    expect swap_in(shuffled, client: juma).status() == 403
+    expect swap_in(shuffled, client: add_member("amani", :subsystem_lead)).status() == 403
 
-    done = swap_in(shuffled, add_member("wanjiru", :integration_lead))
+    done = swap_in(shuffled, client: add_member("wanjiru", :integration_lead))
     expect done.status() == 201 and done.int_at("account_id") == 4
     expect done.int_at("from_revision_id") == obc.id
       and done.int_at("to_revision_id") == shuffled.id
@@ -153,12 +152,13 @@ test "the integration lead resolves wires by choosing their pins, but not unsafe
     obc = wire_satellite().obc
     troubled = add_revision(obc.board_id, "B", troubled_pins)
     ground = (obc.pin("J1.2"), troubled.pin("J1.4"))
-    expect unresolved_in(swap_with(troubled, [ground])) == ["OBC.J1.1 homeless"]
-    expect unresolved_in(swap_with(troubled, [ground, (obc.pin("J1.1"), troubled.pin("J1.1"))]))
+    expect unresolved_in(swap_in(troubled, Asked { choices: [ground] })) == ["OBC.J1.1 homeless"]
+    to_five_volts = (obc.pin("J1.1"), troubled.pin("J1.1"))
+    expect unresolved_in(swap_in(troubled, Asked { choices: [ground, to_five_volts] }))
       == ["OBC.J1.1 different_voltages"]
     expect listed_wires() == first_wires
 
-    done = swap_with(troubled, [ground, (obc.pin("J1.1"), troubled.pin("J1.5"))])
+    done = swap_in(troubled, Asked { choices: [ground, (obc.pin("J1.1"), troubled.pin("J1.5"))] })
     expect cables_in(done) == ["bus keep", "power repin", "serial repin"]
     expect listed_wires()[..2] == ["OBC.J1.5 EPS.J1.1", "OBC.J1.4 EPS.J1.2"]
   })
@@ -173,7 +173,7 @@ test "a stored signal that would now be refused is still shown, and its wire can
 
     next = add_revision(obc.board_id, "B", ["J1.2 SDA passive"])
     expect unresolved_in(swap_in(next)) == ["OBC.J1.2 homeless"]
-    expect cables_in(swap_with(next, [(99, next.pin("J1.2"))])) == ["bus keep"]
+    expect cables_in(swap_in(next, Asked { choices: [(99, next.pin("J1.2"))] })) == ["bus keep"]
   })
 }
 
@@ -188,7 +188,7 @@ test "a choice that can't apply is refused" {
       [(obc.pin("J1.2"), next.pin("J1.2")), (obc.pin("J1.1"), next.pin("J1.2"))],
     ]
     for choices in bad {
-      expect is_refused(swap_with(next, choices), 400, "bad_choice")
+      expect is_refused(swap_in(next, Asked { choices }), 400, "bad_choice")
     }
 
     expect installed_on(obc.board_id) == obc.id
@@ -201,13 +201,18 @@ test "a wire is retired only if the swap goes ahead" {
     troubled = add_revision(obc.board_id, "B", troubled_pins)
     supply = admin().get("/wires").int_at("items.0.id")
     ground = (obc.pin("J1.2"), troubled.pin("J1.4"))
-    expect unresolved_in(swap_with(troubled, [], retired: [supply])) == ["OBC.J1.2 ambiguous"]
-    expect is_refused(swap_with(troubled, [ground], retired: [supply, 99]), 400, "no_such_wire")
-    chosen_too = [ground, (obc.pin("J1.1"), troubled.pin("J1.5"))]
-    expect is_refused(swap_with(troubled, chosen_too, retired: [supply]), 400, "bad_choice")
+    expect unresolved_in(swap_in(troubled, Asked { retired: [supply] })) == ["OBC.J1.2 ambiguous"]
+    unknown = Asked { choices: [ground], retired: [supply, 99] }
+    expect is_refused(swap_in(troubled, unknown), 400, "no_such_wire")
+    chosen_too = Asked {
+      choices: [ground, (obc.pin("J1.1"), troubled.pin("J1.5"))],
+      retired: [supply],
+    }
+
+    expect is_refused(swap_in(troubled, chosen_too), 400, "bad_choice")
     expect listed_wires() == first_wires
 
-    done = swap_with(troubled, [ground], retired: [supply])
+    done = swap_in(troubled, Asked { choices: [ground], retired: [supply] })
     expect cables_in(done) == ["bus keep", "power remake", "serial repin"]
     expect done.int_at("cables.1.changes.1.wire_id") == supply
     expect done.json_at("cables.1.changes.1.to") == "null"
@@ -220,12 +225,12 @@ test "a swap can't retire a wire that's on other boards" {
     eps = wire_satellite().eps
     next = add_revision(eps.board_id, "B", ["J1.1 3V3 output 3.3", "J1.2 GND passive"])
     (supply, serial) = (saved_wires()[0].id, saved_wires()[2].id)
-    expect is_refused(swap_with(next, [], retired: [serial]), 400, "no_such_wire")
-    expect is_refused(swap_with(next, [], retired: [supply, serial]), 400, "no_such_wire")
+    expect is_refused(swap_in(next, Asked { retired: [serial] }), 400, "no_such_wire")
+    expect is_refused(swap_in(next, Asked { retired: [supply, serial] }), 400, "no_such_wire")
     expect listed_wires() == first_wires and installed_on(eps.board_id) == eps.id
 
     // Naming a wire twice retires it once.
-    done = swap_with(next, [], retired: [supply, supply])
+    done = swap_in(next, Asked { retired: [supply, supply] })
     expect cables_in(done) == ["power remake"] and done.int_at("cables.0.changes.size") == 2
     expect listed_wires() == first_wires[1..]
   })
@@ -244,15 +249,11 @@ test "a swap that was previewed before another went ahead doesn't cross a good c
     }
 
     traded = renaming(signals: "SDA>SCL SCL>SDA")
-    previewed = admin().post("/boards/{a.board_id}/swaps/preview", decided_body(c, [], [], traded))
+    previewed = preview(c, traded)
     expect cables_in(previewed) == ["I2C keep"] and try_swap(b, traded) == ["I2C keep"]
 
-    rest = `,"renamed_signals":` + json.encode(traded.signals)
-    expect is_refused(
-      swap_from(previewed.int_at("from_revision_id"), c, rest),
-      409,
-      "stale_revision",
-    )
+    as_previewed = Asked { ..traded, from_revision_id: previewed.int_at("from_revision_id") }
+    expect is_refused(swap_in(c, as_previewed), 409, "stale_revision")
     expect listed_wires() == ["OBC.J1.1 CAM.J1.1", "OBC.J1.2 CAM.J1.2"]
   })
 }
@@ -265,23 +266,25 @@ test "a swap or a preview that names another revision than the installed one is 
     blocked = preview(add_revision(a.board_id, "E", []))
     expect blocked.json_at("is_ready") == "false" and blocked.int_at("from_revision_id") == b.id
 
+    (from_a, from_b) = (Asked { from_revision_id: a.id }, Asked { from_revision_id: b.id })
+    stale = [swap_body(b, from_a), swap_body(c, Asked { ..from_a, retired: [99] })]
+      + [a.id, c.id, obc.id, 99, 0, -1].map(id => swap_body(c, Asked { from_revision_id: id }))
+    from_null = json.object().put("revision_id", c.id).raw("from_revision_id", "null").finish()
     for path in ["/boards/{a.board_id}/swaps/preview", "/boards/{a.board_id}/swaps"] {
-      stale = [body_from(a.id, b), body_from(a.id, c, `,"retired_wire_ids":[99]`)]
-      for body in stale + [a.id, c.id, obc.id, 99, 0, -1].map(id => body_from(id, c)) {
+      for body in stale {
         expect is_refused(admin().post(path, body), 409, "stale_revision")
       }
 
-      expect is_refused(admin().post(path, body_from(a.id, obc)), 400, "no_such_revision")
-      expect is_refused(admin().post(path, body_from(b.id, b)), 409, "already_installed")
-      expect admin().post(path, body_from(0, c).replace(":0", ":null")).status() == 400
+      expect is_refused(admin().post(path, swap_body(obc, from_a)), 400, "no_such_revision")
+      expect is_refused(admin().post(path, swap_body(b, from_b)), 409, "already_installed")
+      expect admin().post(path, from_null).status() == 400
     }
 
     expect installed_on(a.board_id) == b.id and admin().get("/swaps").int_at("items.size") == 1
-    previewed = admin().post("/boards/{a.board_id}/swaps/preview", body_from(b.id, c))
-    expect previewed.body == preview(c).body
+    expect preview(c, from_b).body == preview(c).body
 
     lead = admin().with_header("idempotency-key", "B to C")
-    (done, again) = (swap_from(b.id, c, client: lead), swap_from(b.id, c, client: lead))
+    (done, again) = (swap_in(c, from_b, lead), swap_in(c, from_b, lead))
     expect done.status() == 201 and again.status() == 201 and again.body == done.body
   })
 }
@@ -307,8 +310,8 @@ test "two swaps at once can't make an unsafe wire between them" {
     next_obc = add_revision(obc.board_id, "B", ["J1.1 IO output"])
     next_eps = add_revision(eps.board_id, "B", ["J1.1 IO output"])
     statuses = race(
-      () => swap_with(next_obc, [(obc.pin("J1.1"), next_obc.pin("J1.1"))]),
-      () => swap_with(next_eps, [(eps.pin("J1.1"), next_eps.pin("J1.1"))]),
+      () => swap_in(next_obc, Asked { choices: [(obc.pin("J1.1"), next_obc.pin("J1.1"))] }),
+      () => swap_in(next_eps, Asked { choices: [(eps.pin("J1.1"), next_eps.pin("J1.1"))] }),
     )
     expect statuses.sorted() == [201, 409]
     expect admin().get("/wires").body.count("output") == 1
@@ -349,7 +352,8 @@ test "two swaps of one board at once take turns, and the second starts from the 
 test "of two swaps at once that name the revision they're from, only one goes ahead" {
   with_server(() => {
     Powered { a, b, d, .. } = wire_powered()
-    statuses = race(() => swap_from(a.id, b), () => swap_from(a.id, d))
+    from_a = Asked { from_revision_id: a.id }
+    statuses = race(() => swap_in(b, from_a), () => swap_in(d, from_a))
     expect statuses.sorted() == [201, 409] and admin().get("/swaps").int_at("items.size") == 1
     expect installed_on(a.board_id) == if statuses[0] == 201 { b.id } else { d.id }
   })
@@ -360,7 +364,8 @@ test "when both its boards' swaps retire a wire at once, only one does" {
     (obc, eps) = (install("OBC", ["J1.1 GND passive"]), install("EPS", ["J1.1 GND passive"]))
     wire = join(add_cable("ground"), obc.pin("J1.1"), eps.pin("J1.1")).int_at("id")
     next = [obc, eps].map(board => add_revision(board.board_id, "B", []))
-    statuses = race(() => swap_with(next[0], [], [wire]), () => swap_with(next[1], [], [wire]))
+    asked = Asked { retired: [wire] }
+    statuses = race(() => swap_in(next[0], asked), () => swap_in(next[1], asked))
     expect statuses.sorted() == [201, 400] and listed_wires().is_empty()
     for i, board in [obc, eps] {
       expect installed_on(board.board_id) == if statuses[i] == 201 { next[i].id } else { board.id }
@@ -391,7 +396,7 @@ test "whatever fails, a swap is all or nothing, and a retry does it once" {
     obc = wire_satellite().obc
     next = add_revision(obc.board_id, "B", shuffled_pins)
     lead = admin().with_header("idempotency-key", "swap to B")
-    first = simulate(() => swap_in(next, lead))
+    first = simulate(() => swap_in(next, client: lead))
 
     // One statement, since a commit that was cut off may still be on its way.
     state = test_db.rows("""
@@ -405,7 +410,7 @@ test "whatever fails, a swap is all or nothing, and a retry does it once" {
     seen = state[0].map(cell => cell else "null").join(" ")
     expect seen == "{next.id} 1 6" or (seen == "{obc.id} 0 0" and first.end is not :status(201))
 
-    again = swap_in(next, lead)
+    again = swap_in(next, client: lead)
     expect again.status() == 201
       and cables_in(again) == ["bus remake", "power keep", "serial repin"]
     expect listed_wires() == shuffled_wires and admin().get("/swaps").int_at("items.size") == 1
@@ -422,7 +427,8 @@ test "whatever fails, a wire is only retired with the rest of its swap" {
     next = add_revision(obc.board_id, "B", ["J1.3 GND passive", "J1.4 GND passive"])
     ground = (obc.pin("J1.2"), next.pin("J1.4"))
     lead = admin().with_header("idempotency-key", "swap to B")
-    first = simulate(() => swap_with(next, [ground], [ids[0]], lead))
+    asked = Asked { choices: [ground], retired: [ids[0]] }
+    first = simulate(() => swap_in(next, asked, lead))
 
     // One statement, as above. It has the revision, the count of swaps, and each wire's near end.
     state = test_db.rows("""
@@ -435,7 +441,7 @@ test "whatever fails, a wire is only retired with the rest of its swap" {
     expect seen == "{next.id} 1 {ids[1]}:{ground.1}"
       or (seen == untouched and first.end is not :status(201))
 
-    again = swap_with(next, [ground], [ids[0]], lead)
+    again = swap_in(next, asked, lead)
     expect again.status() == 201 and cables_in(again) == ["power remake"]
     expect again.int_at("cables.0.changes.size") == 3 and swap_at(0).body == again.body
     expect listed_wires() == ["OBC.J1.4 EPS.J1.2"]
@@ -449,8 +455,8 @@ test "a swap that was refused is planned afresh when it's sent again under the s
     wire = join(add_cable("ground"), obc.pin("J1.1"), eps.pin("J1.1")).int_at("id")
     (next, lead) =
       (add_revision(obc.board_id, "B", []), admin().with_header("idempotency-key", "to B"))
-    expect is_refused(swap_in(next, lead), 409, "unresolved")
+    expect is_refused(swap_in(next, client: lead), 409, "unresolved")
     expect admin().delete("/wires/{wire}").status() == 204
-    expect swap_in(next, lead).status() == 201
+    expect swap_in(next, client: lead).status() == 201
   })
 }

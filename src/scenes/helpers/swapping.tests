@@ -2,8 +2,8 @@
 import json
 import tasks
 import server/scenarios { Reply, TestClient }
-import /src/model { Extras }
 import /src/reattach
+import /src/renames { Rename }
 import /src/samples { renames_in }
 import /src/workshop
 import ./clients { admin, is_refused, race }
@@ -11,60 +11,44 @@ import ./records { Recorded, describe_pin, installed_on, saved_wires }
 
 // ## Sending
 
-fn swap_body(to: Recorded) -> Text { json.object().put("revision_id", to.id).finish() }
+// What the lead sends with a swap, besides its revision.
+pub data Asked {
+  from_revision_id: Int? = none,
+  choices: List<(Int, Int)> = [],  // Each is of an old pin's id and a new one's.
+  retired: List<Int> = [],
+  split_cable_ids: List<Int> = [],
+  connectors: List<Rename> = [],
+  signals: List<Rename> = [],
+}
 
-pub fn decided_body(
-  to: Recorded,
-  choices: [(Int, Int)],
-  retired: [Int],
-  extras: Extras = Extras {},
-) -> Text {
-  listed = choices.map(((from, onto)) => {
+pub fn renaming(connectors: Str = "", signals: Str = "") -> Asked {
+  Asked { connectors: renames_in(connectors), signals: renames_in(signals) }
+}
+
+// With no decisions, it leaves their fields out. Otherwise it has them all, even the empty ones.
+pub fn swap_body(to: Recorded, asked: Asked) -> Text {
+  var body = json.object().put("revision_id", to.id)
+  if asked.from_revision_id is some(id) { body = body.put("from_revision_id", id) }
+  if asked == Asked { from_revision_id: asked.from_revision_id } { return body.finish() }
+
+  choices = asked.choices.map(((from, onto)) => {
     json.object().put("from_pin_id", from).put("to_pin_id", onto).finish()
   })
 
-  body = json.object().put("revision_id", to.id).raw("choices", "[{listed.join(",")}]")
-  body
-    .put("retired_wire_ids", retired)
-    .put("split_cable_ids", extras.split_cable_ids)
-    .put("renamed_connectors", extras.connectors)
-    .put("renamed_signals", extras.signals)
+  body.raw("choices", "[{choices.join(",")}]")
+    .put("retired_wire_ids", asked.retired)
+    .put("split_cable_ids", asked.split_cable_ids)
+    .put("renamed_connectors", asked.connectors)
+    .put("renamed_signals", asked.signals)
     .finish()
 }
 
-// `rest` is any other fields, each after a comma.
-pub fn body_from(from_id: Int, to: Recorded, rest: Str = "") -> Text {
-  "\{\"revision_id\":{to.id},\"from_revision_id\":{from_id}{rest}}"
+pub fn preview(to: Recorded, asked: Asked = Asked {}, client: TestClient = admin()) -> Reply {
+  client.post("/boards/{to.board_id}/swaps/preview", swap_body(to, asked))
 }
 
-pub fn renaming(connectors: Str = "", signals: Str = "") -> Extras {
-  Extras { connectors: renames_in(connectors), signals: renames_in(signals) }
-}
-
-pub fn preview(to: Recorded, client: TestClient = admin()) -> Reply {
-  client.post("/boards/{to.board_id}/swaps/preview", swap_body(to))
-}
-
-pub fn swap_in(to: Recorded, client: TestClient = admin()) -> Reply {
-  client.post("/boards/{to.board_id}/swaps", swap_body(to))
-}
-
-pub fn swap_with(
-  to: Recorded,
-  choices: [(Int, Int)],
-  retired: [Int] = [],
-  client: TestClient = admin(),
-) -> Reply {
-  client.post("/boards/{to.board_id}/swaps", decided_body(to, choices, retired))
-}
-
-pub fn swap_from(
-  from_id: Int,
-  to: Recorded,
-  rest: Str = "",
-  client: TestClient = admin(),
-) -> Reply {
-  client.post("/boards/{to.board_id}/swaps", body_from(from_id, to, rest))
+pub fn swap_in(to: Recorded, asked: Asked = Asked {}, client: TestClient = admin()) -> Reply {
+  client.post("/boards/{to.board_id}/swaps", swap_body(to, asked))
 }
 
 // A past swap with its list, counting from the newest.
@@ -74,16 +58,9 @@ pub fn swap_at(index: Int) -> Reply {
 
 // Returns a swap's list, its report or the code of its 400. Its preview has to agree, its list has
 // to be saved, and a refusal has to change nothing.
-pub fn try_swap(
-  to: Recorded,
-  extras: Extras = Extras {},
-  choices: [(Int, Int)] = [],
-  retired: [Int] = [],
-) -> List<Text> {
+pub fn try_swap(to: Recorded, asked: Asked = Asked {}) -> List<Text> {
   before = (saved_wires(), installed_on(to.board_id), admin().get("/swaps").body)
-  body = decided_body(to, choices, retired, extras)
-  previewed = admin().post("/boards/{to.board_id}/swaps/preview", body)
-  reply = admin().post("/boards/{to.board_id}/swaps", body)
+  (previewed, reply) = (preview(to, asked), swap_in(to, asked))
   if reply.status() == 201 {
     expect previewed.json_at("is_ready") == "true"
       and previewed.json_at("cables") == reply.json_at("cables")

@@ -15,7 +15,7 @@ import /src/scenes/helpers/records {
   Recorded, add_board, add_cable, add_revision, correct, delete_wire, installed_on, join,
   saved_wires,
 }
-import /src/scenes/helpers/swapping { decided_body, jobs_in }
+import /src/scenes/helpers/swapping { Asked, jobs_in, preview, swap_in }
 import /src/wiring { Pin, Wire }
 import /src/workshop
 
@@ -224,9 +224,9 @@ fn Register.swap(
   extras: Extras,
 ) {
   board_id = next.recorded.board_id
-  body = decided_body(next.recorded, choices, retired, extras)
-  previewed = admin().post("/boards/{board_id}/swaps/preview", body)
-  reply = admin().post("/boards/{board_id}/swaps", body)
+  Extras { split_cable_ids, connectors, signals } = extras
+  asked = Asked { choices, retired, split_cable_ids, connectors, signals }
+  (previewed, reply) = (preview(next.recorded, asked), swap_in(next.recorded, asked))
 
   on_board = @wires.filter(wire => wire.a.board_id == board_id or wire.b.board_id == board_id)
   kept = on_board.filter(wire => not retired.has(wire.id))
