@@ -2,9 +2,8 @@
 import json
 import /src/main { with_server }
 import ./helpers/clients { add_member, admin, is_refused }
-import ./helpers/records {
-  add_board, add_cable, add_revision, install, installed_on, join, revision_body,
-}
+import ./helpers/records { add_board, add_revision, installed_on, revision_body }
+import ./helpers/setups { Grounded, ground_wire, wire_grounded }
 import ./helpers/swapping { cables_in, swap_in }
 
 with main
@@ -25,15 +24,13 @@ test "a lead records a board, and the workshop can only read it" {
 
 test "a board or a cable can only be deleted while nothing depends on it" {
   with_server(() => {
-    (eps, obc) = (install("EPS", ["J1.1 GND passive"]), install("OBC", ["J1.1 GND passive"]))
-    cable = add_cable("ground")
-    wire = join(cable, eps.pin("J1.1"), obc.pin("J1.1")).int_at("id")
+    Grounded { obc, eps, next_obc, cable, .. } = wire_grounded()
     for path in ["/cables/{cable}", "/boards/{eps.board_id}", "/boards/{obc.board_id}"] {
       expect is_refused(admin().delete(path), 409, "in_use")
     }
 
-    expect swap_in(add_revision(obc.board_id, "B", ["J1.2 GND passive"])).status() == 201
-    for path in ["/wires/{wire}", "/cables/{cable}", "/boards/{eps.board_id}"] {
+    expect swap_in(next_obc).status() == 201
+    for path in ["/wires/{ground_wire}", "/cables/{cable}", "/boards/{eps.board_id}"] {
       expect admin().delete(path).status() == 204 and admin().delete(path).status() == 404
     }
 

@@ -9,30 +9,22 @@ import ./helpers/records {
   Recorded, add_cable, add_revision, correct, delete_wire, install, installed_on, join,
   listed_wires, revision_body, saved_wires,
 }
-import ./helpers/setups { power_cable }
+import ./helpers/setups { Powered, power_cable, wire_powered }
 import ./helpers/swapping { race_swap, swap_at, try_swap }
 
 with main
 
-// The power board's two revisions, the computer, and the subsystem lead who corrects them.
-data Mistyped { a: Recorded, b: Recorded, obc: Recorded, lead: TestClient }
-
-// The cable Power has wire 1 on the boards' first pins, and wire 2 on their second.
-fn wire_mistyped() -> Mistyped {
-  a = install("EPS", ["J1.1 3V3 output 3.3", "J1.2 GND passive", "J1.3 EN input 5"])
-  b = add_revision(a.board_id, "B", [
-    "J1.1 3V3 output 3.3",
-    "J1.2 GND passive 0",
-    "J1.3 EN input 5",
-  ])
-  obc = install("OBC", ["J4.1 3V3 input 3.3", "J4.2 GND passive", "J4.3 EN output 3.3"])
-  expect add_cable("Power") == power_cable
-  for n in 1..=2 {
-    expect join(power_cable, a.pin("J1.{n}"), obc.pin("J4.{n}")).int_at("id") == n
-  }
-
-  Mistyped { a, b, obc, lead: add_member("amani", :subsystem_lead) }
+// The power board's EN is recorded as 5 V, though the computer's is 3.3 V.
+fn mistyped() -> Powered {
+  wire_powered(eps_enable: "input 5", obc_enable: "output 3.3")
 }
+
+// Returns a revision of that board whose ground is declared as 0 V, so that it matches no other.
+fn add_zero_ground(eps: Recorded) -> Recorded {
+  add_revision(eps.board_id, "E", ["J1.1 3V3 output 3.3", "J1.2 GND passive 0", "J1.3 EN input 5"])
+}
+
+fn add_lead() -> TestClient { add_member("amani", :subsystem_lead) }
 
 // As in "EN input 5.000", or "GND passive null".
 fn brief_pin(pin: json.Node) -> Text {
@@ -55,7 +47,8 @@ const mistyped_pins: List<Text> = ["3V3 output 3.300", "GND passive null", "EN i
 
 test "a correction changes one pin in place, which can then be wired" {
   with_server(() => {
-    Mistyped { a, b, obc, lead } = wire_mistyped()
+    Powered { a, b, obc, .. } = mistyped()
+    lead = add_lead()
     enable = a.pin("J1.3")
     expect is_refused(join(power_cable, enable, obc.pin("J4.3")), 409, "different_voltages")
 
@@ -73,7 +66,7 @@ test "a correction changes one pin in place, which can then be wired" {
 
 test "a field that's left out stays as it is, and a null clears the voltage" {
   with_server(() => {
-    Mistyped { a, lead, .. } = wire_mistyped()
+    (a, lead) = (mistyped().a, add_lead())
     for (body, pin) in [
       (`{"direction": "bidirectional"}`, "EN bidirectional 5.000"),
       (`{}`, "EN bidirectional 5.000"),
@@ -87,24 +80,26 @@ test "a field that's left out stays as it is, and a null clears the voltage" {
 
 test "wires and swaps go by a correction, which is no swap itself" {
   with_server(() => {
-    Mistyped { a, b, lead, .. } = wire_mistyped()
-    expect try_swap(b) == ["2 homeless ~J1.2"]
+    a = mistyped().a
+    (zeroed, lead) = (add_zero_ground(a), add_lead())
+    expect try_swap(zeroed) == ["2 homeless ~J1.2"]
     expect correct(a.pin("J1.2"), `{"volts": 0}`, lead).status() == 200
 
     listed = admin().get("/wires")
     expect listed.json_at("items.1.a.volts") == "0.000"
     expect listed.json_at("items.1.b.volts") == "null"
     expect admin().get("/swaps").int_at("items.size") == 0
-    expect try_swap(b) == ["Power keep"]
+    expect try_swap(zeroed) == ["Power keep"]
   })
 }
 
 test "a revision can be corrected before and after it's installed, and its swaps stay as saved" {
   with_server(() => {
-    Mistyped { a, b, lead, .. } = wire_mistyped()
-    expect correct(b.pin("J1.2"), `{"volts": null}`, lead).status() == 200
+    a = mistyped().a
+    (zeroed, lead) = (add_zero_ground(a), add_lead())
+    expect correct(zeroed.pin("J1.2"), `{"volts": null}`, lead).status() == 200
     expect installed_on(a.board_id) == a.id
-    expect try_swap(b) == ["Power keep"]
+    expect try_swap(zeroed) == ["Power keep"]
 
     saved = swap_at(0).body
     expect correct(a.pin("J1.2"), `{"volts": 0}`, lead).status() == 200
@@ -115,21 +110,22 @@ test "a revision can be corrected before and after it's installed, and its swaps
 
 test "a deleted wire is reported or undone as before, though its pin has been corrected" {
   with_server(() => {
-    Mistyped { a, b, obc, lead } = wire_mistyped()
+    Powered { a, obc, .. } = mistyped()
+    (zeroed, lead) = (add_zero_ground(a), add_lead())
     delete_wire(2)
     expect correct(a.pin("J1.2"), `{"volts": 0}`, lead).status() == 200
     if each(true, false) {
-      expect try_swap(b) == ["Power remake EPS.J1.2>null J4.2>null"]
+      expect try_swap(zeroed) == ["Power remake EPS.J1.2>null J4.2>null"]
     } else {
       expect join(power_cable, a.pin("J1.2"), obc.pin("J4.2")).status() == 201
-      expect try_swap(b) == ["Power keep"]
+      expect try_swap(zeroed) == ["Power keep"]
     }
   })
 }
 
 test "a correction with a bad value or another field changes nothing" {
   with_server(() => {
-    Mistyped { a, lead, .. } = wire_mistyped()
+    (a, lead) = (mistyped().a, add_lead())
     for bad in [
       `{"volts": 3.3001}`,
       `{"direction": "out"}`,
@@ -177,7 +173,7 @@ test "a correction takes just the voltages that a new revision does" {
 
 test "a correction needs a pin that exists, and a lead" {
   with_server(() => {
-    Mistyped { a, lead, .. } = wire_mistyped()
+    (a, lead) = (mistyped().a, add_lead())
     body = `{"volts": 3.3}`
     expect correct(99, body, lead).status() == 404
     expect correct(99, `{"volts": true}`, lead).status() == 400
@@ -189,7 +185,7 @@ test "a correction needs a pin that exists, and a lead" {
 
 test "a correction can't make a wire unsafe, from either end, unless it's a deleted one" {
   with_server(() => {
-    Mistyped { a, obc, .. } = wire_mistyped()
+    Powered { a, obc, .. } = mistyped()
     (supply, load, before) = (a.pin("J1.1"), obc.pin("J4.1"), saved_wires())
     for pin in [supply, load] {
       reply = correct(pin, `{"direction": "passive", "volts": 5}`)
@@ -206,7 +202,7 @@ test "a correction can't make a wire unsafe, from either end, unless it's a dele
 
 test "both ends of a wire can get another voltage, if one is cleared first" {
   with_server(() => {
-    Mistyped { a, obc, .. } = wire_mistyped()
+    Powered { a, obc, .. } = mistyped()
     expect correct(obc.pin("J4.1"), `{"volts": null}`).status() == 200
     expect corrected_in(correct(a.pin("J1.1"), `{"volts": 5}`)) == "3V3 output 5.000"
     expect corrected_in(correct(obc.pin("J4.1"), `{"volts": 5}`)) == "3V3 input 5.000"
@@ -215,7 +211,7 @@ test "both ends of a wire can get another voltage, if one is cleared first" {
 
 test "a correction that's repeated under its key gets the first reply, until its pin is deleted" {
   with_server(() => {
-    Mistyped { b, lead, .. } = wire_mistyped()
+    (b, lead) = (mistyped().b, add_lead())
     (enable, keyed) = (b.pin("J1.3"), lead.with_header("idempotency-key", "EN is 3.3 V"))
     first = correct(enable, `{"volts": 3.3}`, keyed)
     expect corrected_in(first) == "EN input 3.300"
@@ -236,7 +232,8 @@ test "a correction that's repeated under its key gets the first reply, until its
 // Each is safe with the far end as it was.
 test "when both ends of a wire are corrected at once, it stays safe" {
   with_server(() => {
-    Mistyped { a, obc, lead, .. } = wire_mistyped()
+    Powered { a, obc, .. } = mistyped()
+    lead = add_lead()
     (near, far, outcomes) = each(
       (`{"volts": 0}`, `{"volts": 5}`, ["GND passive 0.000", "GND passive 5.000"]),
       (
@@ -256,7 +253,7 @@ test "when both ends of a wire are corrected at once, it stays safe" {
 
 test "when two leads correct different fields of a pin at once, neither is lost" {
   with_server(() => {
-    Mistyped { a, lead, .. } = wire_mistyped()
+    (a, lead) = (mistyped().a, add_lead())
     statuses = race(
       () => correct(a.pin("J1.3"), `{"volts": 3.3}`, lead),
       () => correct(a.pin("J1.3"), `{"direction": "passive"}`),

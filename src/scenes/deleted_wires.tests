@@ -4,7 +4,7 @@ import ./helpers/clients { add_member, admin, is_refused, race }
 import ./helpers/records {
   Recorded, add_board, add_cable, add_revision, delete_wire, install_grounds, join, saved_wires,
 }
-import ./helpers/setups { Grounded, wire_grounds }
+import ./helpers/setups { Grounded, ground_wire, wire_grounded }
 import ./helpers/swapping {
   Asked, cables_in, changes_in, preview, put_in, race_swap, removals_in, swap_at, swap_in,
   taken_out, unresolved_in,
@@ -133,64 +133,73 @@ test "a wire is still reported after its boards are deleted, with the rest of it
 
 // ## Races and failures
 
+const radio_wire = 2
+
+// The grounded boards' cable also has a wire between the radio's own pins.
+fn wire_grounded_and_radio() -> Grounded {
+  (grounded, radio) = (wire_grounded(), install_grounds("Radio", 2))
+  expect join(grounded.cable, radio.pin("J1.1"), radio.pin("J1.2")).int_at("id") == radio_wire
+  grounded
+}
+
 fn race_deletion(next: Recorded, wire_id: Int) -> List<Int> {
   race_swap(next, () => admin().delete("/wires/{wire_id}"))
 }
 
 test "a wire that's deleted during its board's swap is reported by that one, or else the next" {
   with_server(() => {
-    Grounded { next_obc, next_eps, shared_id, .. } = wire_grounds()
-    expect race_deletion(next_obc, shared_id) == [201, 204]
+    Grounded { next_obc, next_eps, .. } = wire_grounded_and_radio()
+    expect race_deletion(next_obc, ground_wire) == [201, 204]
 
     (first, second) = (changes_in(swap_at(0)), changes_in(swap_in(next_eps)))
     if second.is_empty() {
-      expect first == taken_out("ground", shared_id, "OBC.J1.1", "EPS.J1.1")
+      expect first == taken_out("ground", ground_wire, "OBC.J1.1", "EPS.J1.1")
     } else {
-      expect first == ["ground {shared_id} OBC.J1.1 > OBC.J1.2"]
-      expect second == taken_out("ground", shared_id, "OBC.J1.2", "EPS.J1.1")
+      expect first == ["ground {ground_wire} OBC.J1.1 > OBC.J1.2"]
+      expect second == taken_out("ground", ground_wire, "OBC.J1.2", "EPS.J1.1")
     }
   })
 }
 
 test "a wire that's deleted as its cable is listed for another board is reported once" {
   with_server(() => {
-    Grounded { next_obc, next_eps, far_id, .. } = wire_grounds()
-    expect race_deletion(next_obc, far_id) == [201, 204]
+    Grounded { next_obc, next_eps, .. } = wire_grounded_and_radio()
+    expect race_deletion(next_obc, radio_wire) == [201, 204]
     expect removals_in(swap_at(0)) + removals_in(swap_in(next_eps))
-      == taken_out("ground", far_id, "Radio.J1.1", "Radio.J1.2")
+      == taken_out("ground", radio_wire, "Radio.J1.1", "Radio.J1.2")
   })
 }
 
 test "when both its boards are swapped at once, only one reports a deleted wire" {
   with_server(() => {
-    Grounded { next_obc, next_eps, shared_id, .. } = wire_grounds()
-    delete_wire(shared_id)
+    Grounded { next_obc, next_eps, .. } = wire_grounded_and_radio()
+    delete_wire(ground_wire)
     expect race(() => swap_in(next_obc), () => swap_in(next_eps)) == [201, 201]
     expect changes_in(swap_at(0)) + changes_in(swap_at(1))
-      == taken_out("ground", shared_id, "OBC.J1.1", "EPS.J1.1")
+      == taken_out("ground", ground_wire, "OBC.J1.1", "EPS.J1.1")
   })
 }
 
 test "when two leads delete a wire at once, it's reported once" {
   with_server(() => {
-    Grounded { next_obc, shared_id, .. } = wire_grounds()
-    path = "/wires/{shared_id}"
+    Grounded { next_obc, .. } = wire_grounded_and_radio()
+    path = "/wires/{ground_wire}"
     expect race(() => admin().delete(path), () => admin().delete(path)).sorted() == [204, 404]
-    expect changes_in(swap_in(next_obc)) == taken_out("ground", shared_id, "OBC.J1.1", "EPS.J1.1")
+    expect changes_in(swap_in(next_obc)) == taken_out("ground", ground_wire, "OBC.J1.1", "EPS.J1.1")
   })
 }
 
 test "a deleted wire that's wired again during a swap is either carried over or reported" {
   with_server(() => {
-    Grounded { next_obc, next_eps, cable, shared_id, .. } = wire_grounds()
+    Grounded { next_obc, next_eps, cable, .. } = wire_grounded_and_radio()
     wire = saved_wires()[0]
-    delete_wire(shared_id)
+    delete_wire(ground_wire)
     statuses = race(() => swap_in(next_obc), () => join(cable, wire.b.id, wire.a.id))
     if statuses == [201, 201] {
       expect cables_in(swap_at(0)) == ["ground repin"]
     } else {
       expect statuses == [201, 409]
-      expect changes_in(swap_at(0)) == taken_out("ground", shared_id, "OBC.J1.1", "EPS.J1.1")
+      expect changes_in(swap_at(0)) == taken_out("ground", ground_wire, "OBC.J1.1", "EPS.J1.1")
     }
 
     expect removals_in(swap_in(next_eps)).is_empty()
@@ -200,18 +209,18 @@ test "a deleted wire that's wired again during a swap is either carried over or 
 test "whatever fails, a deletion and a swap that are retried report the wire once" {
   set_time_limit(5m)
   with_server(() => {
-    Grounded { next_obc, next_eps, shared_id, .. } = wire_grounds()
+    Grounded { next_obc, next_eps, .. } = wire_grounded_and_radio()
     (deleter, swapper) = (
       admin().with_header("idempotency-key", "delete"),
       admin().with_header("idempotency-key", "to B"),
     )
     is_deletion_faulty = each(true, false)
-    if is_deletion_faulty { _ = simulate(() => deleter.delete("/wires/{shared_id}")) }
-    delete_wire(shared_id, deleter)
+    if is_deletion_faulty { _ = simulate(() => deleter.delete("/wires/{ground_wire}")) }
+    delete_wire(ground_wire, deleter)
     if not is_deletion_faulty { _ = simulate(() => swap_in(next_obc, client: swapper)) }
 
     done = swap_in(next_obc, client: swapper)
-    expect changes_in(done) == taken_out("ground", shared_id, "OBC.J1.1", "EPS.J1.1")
+    expect changes_in(done) == taken_out("ground", ground_wire, "OBC.J1.1", "EPS.J1.1")
     expect swap_at(0).body == done.body and cables_in(swap_in(next_eps)).is_empty()
   })
 }

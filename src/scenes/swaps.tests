@@ -4,10 +4,12 @@ import server/test_db
 import /src/main { with_server }
 import ./helpers/clients { add_member, admin, is_refused, race }
 import ./helpers/records {
-  Recorded, add_cable, add_revision, install, installed_on, join, listed_wires, refusal_of,
-  saved_wires,
+  Recorded, add_cable, add_revision, delete_wire, install, installed_on, join, listed_wires,
+  refusal_of, saved_wires,
 }
-import ./helpers/setups { Powered, wire_powered }
+import ./helpers/setups {
+  Grounded, Powered, ground_wire, install_grounded, wire_grounded, wire_powered,
+}
 import ./helpers/swapping {
   Asked, cables_in, preview, renaming, swap_at, swap_body, swap_in, try_swap, unresolved_in,
 }
@@ -293,10 +295,7 @@ test "a swap or a preview that names another revision than the installed one is 
 
 test "the boards at both ends of a cable can be swapped at once" {
   with_server(() => {
-    (obc, eps) = (install("OBC", ["J1.1 GND passive"]), install("EPS", ["J1.1 GND passive"]))
-    _ = join(add_cable("ground"), obc.pin("J1.1"), eps.pin("J1.1"))
-    next_obc = add_revision(obc.board_id, "B", ["J1.2 GND passive"])
-    next_eps = add_revision(eps.board_id, "B", ["J1.3 GND passive"])
+    Grounded { next_obc, next_eps, .. } = wire_grounded()
     expect race(() => swap_in(next_obc), () => swap_in(next_eps)) == [201, 201]
     expect listed_wires() == ["OBC.J1.2 EPS.J1.3"]
   })
@@ -320,9 +319,8 @@ test "two swaps at once can't make an unsafe wire between them" {
 
 test "a wire that's added during a swap is carried over or refused" {
   with_server(() => {
-    (obc, eps) = (install("OBC", ["J1.1 GND passive"]), install("EPS", ["J1.1 GND passive"]))
-    (cable, next) = (add_cable("ground"), add_revision(obc.board_id, "B", ["J1.2 GND passive"]))
-    statuses = race(() => swap_in(next), () => join(cable, obc.pin("J1.1"), eps.pin("J1.1")))
+    Grounded { obc, eps, next_obc, cable, .. } = install_grounded()
+    statuses = race(() => swap_in(next_obc), () => join(cable, obc.pin("J1.1"), eps.pin("J1.1")))
     jobs = cables_in(swap_at(0))
     if statuses == [201, 201] {
       expect listed_wires() == ["OBC.J1.2 EPS.J1.1"] and jobs == ["ground repin"]
@@ -334,9 +332,7 @@ test "a wire that's added during a swap is carried over or refused" {
 
 test "two swaps of one board at once take turns, and the second starts from the first" {
   with_server(() => {
-    (obc, eps) = (install("OBC", ["J1.1 GND passive"]), install("EPS", ["J1.1 GND passive"]))
-    _ = join(add_cable("ground"), obc.pin("J1.1"), eps.pin("J1.1"))
-    b = add_revision(obc.board_id, "B", ["J1.2 GND passive"])
+    Grounded { obc, next_obc: b, .. } = wire_grounded()
     c = add_revision(obc.board_id, "C", ["J1.3 GND passive"])
     expect race(() => swap_in(b), () => swap_in(c)) == [201, 201]
 
@@ -361,10 +357,9 @@ test "of two swaps at once that name the revision they're from, only one goes ah
 
 test "when both its boards' swaps retire a wire at once, only one does" {
   with_server(() => {
-    (obc, eps) = (install("OBC", ["J1.1 GND passive"]), install("EPS", ["J1.1 GND passive"]))
-    wire = join(add_cable("ground"), obc.pin("J1.1"), eps.pin("J1.1")).int_at("id")
-    next = [obc, eps].map(board => add_revision(board.board_id, "B", []))
-    asked = Asked { retired: [wire] }
+    Grounded { obc, eps, .. } = wire_grounded()
+    next = [obc, eps].map(board => add_revision(board.board_id, "C", []))
+    asked = Asked { retired: [ground_wire] }
     statuses = race(() => swap_in(next[0], asked), () => swap_in(next[1], asked))
     expect statuses.sorted() == [201, 400] and listed_wires().is_empty()
     for i, board in [obc, eps] {
@@ -378,9 +373,7 @@ test "when both its boards' swaps retire a wire at once, only one does" {
 
 test "a revision that's deleted as it's swapped in is either installed or gone" {
   with_server(() => {
-    (obc, eps) = (install("OBC", ["J1.1 GND passive"]), install("EPS", ["J1.1 GND passive"]))
-    _ = join(add_cable("ground"), obc.pin("J1.1"), eps.pin("J1.1"))
-    next = add_revision(obc.board_id, "B", ["J1.2 GND passive"])
+    Grounded { obc, next_obc: next, .. } = wire_grounded()
     statuses = race(() => swap_in(next), () => admin().delete("/revisions/{next.id}"))
     if statuses == [201, 409] {
       expect listed_wires() == ["OBC.J1.2 EPS.J1.1"] and installed_on(obc.board_id) == next.id
@@ -451,12 +444,10 @@ test "whatever fails, a wire is only retired with the rest of its swap" {
 
 test "a swap that was refused is planned afresh when it's sent again under the same key" {
   with_server(() => {
-    (obc, eps) = (install("OBC", ["J1.1 GND passive"]), install("EPS", ["J1.1 GND passive"]))
-    wire = join(add_cable("ground"), obc.pin("J1.1"), eps.pin("J1.1")).int_at("id")
-    (next, lead) =
-      (add_revision(obc.board_id, "B", []), admin().with_header("idempotency-key", "to B"))
+    next = add_revision(wire_grounded().obc.board_id, "C", [])
+    lead = admin().with_header("idempotency-key", "to C")
     expect is_refused(swap_in(next, client: lead), 409, "unresolved")
-    expect admin().delete("/wires/{wire}").status() == 204
+    delete_wire(ground_wire)
     expect swap_in(next, client: lead).status() == 201
   })
 }

@@ -4,6 +4,7 @@ import sql
 import server/db
 import server/scenarios { Reply, TestClient }
 import server/test_db
+import /src/samples
 import /src/wiring { Wire }
 import ./clients { admin }
 
@@ -18,13 +19,12 @@ pub fn add_board(name: Str) -> Int {
 // Each pin is written as in "J1.3 SDA bidirectional 3.3", where the voltage may be left out.
 pub fn revision_body(label: Str, pins: [Str], part: Str = "PicoBlade") -> Text {
   var connectors = Map<Text, List<Text>>()
-  for pin in pins {
-    words = pin.words().list()
-    place = words[0].split('.').list()
-    fields =
-      json.object().put("number", place[1]).put("signal", words[1]).put("direction", words[2])
-    text = if words.size > 3 { fields.raw("volts", words[3]).finish() } else { fields.finish() }
-    connectors.get_or_insert(place[0], []).push(text)
+  for text in pins {
+    pin = samples.read_pin(text)
+    var fields = json.object().put("number", pin.number).put("signal", pin.signal)
+    fields = fields.put("direction", pin.direction)
+    if pin.volts is some(volts) { fields = fields.raw("volts", volts) }
+    connectors.get_or_insert(pin.connector, []).push(fields.finish())
   }
 
   listed = connectors.map((name, its_pins) => {

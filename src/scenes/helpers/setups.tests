@@ -3,27 +3,36 @@ import ./records { Recorded, add_board, add_cable, add_revision, install, instal
 
 // ## Two grounded boards
 
-// The computer and the power board share a ground, and have no other wire. Each has a revision B
-// that moves it. The same cable has a wire between the radio's own pins.
+// The computer and the power board have one pin each, a ground on J1.1. Their next revisions move
+// it, to J1.2 and J1.3. The cable is called ground.
 pub data Grounded {
+  obc: Recorded,
+  eps: Recorded,
   next_obc: Recorded,
   next_eps: Recorded,
   cable: Int,
-  shared_id: Int,
-  far_id: Int,
 }
 
-pub fn wire_grounds() -> Grounded {
-  (obc, eps, radio) =
-    (install_grounds("OBC", 1), install_grounds("EPS", 1), install_grounds("Radio", 2))
-  cable = add_cable("ground")
+// The cable is empty.
+pub fn install_grounded() -> Grounded {
+  (obc, eps) = (install_grounds("OBC", 1), install_grounds("EPS", 1))
   Grounded {
+    obc,
+    eps,
     next_obc: add_revision(obc.board_id, "B", ["J1.2 GND passive"]),
     next_eps: add_revision(eps.board_id, "B", ["J1.3 GND passive"]),
-    cable,
-    shared_id: join(cable, obc.pin("J1.1"), eps.pin("J1.1")).int_at("id"),
-    far_id: join(cable, radio.pin("J1.1"), radio.pin("J1.2")).int_at("id"),
+    cable: add_cable("ground"),
   }
+}
+
+pub const ground_wire = 1
+
+// The cable has one wire, from the computer's ground to the power board's.
+pub fn wire_grounded() -> Grounded {
+  grounded = install_grounded()
+  Grounded { obc, eps, cable, .. } = grounded
+  expect join(cable, obc.pin("J1.1"), eps.pin("J1.1")).int_at("id") == ground_wire
+  grounded
 }
 
 // ## A power board and a computer
@@ -35,14 +44,19 @@ pub data Powered { a: Recorded, b: Recorded, c: Recorded, d: Recorded, obc: Reco
 pub const power_cable = 1
 pub const spare_cable = 2
 
-pub fn install_computer() -> Recorded {
-  install("OBC", ["J4.1 3V3 input 3.3", "J4.2 GND passive", "J4.3 EN bidirectional"])
+pub fn install_computer(enable: Str = "bidirectional") -> Recorded {
+  install("OBC", ["J4.1 3V3 input 3.3", "J4.2 GND passive", "J4.3 EN {enable}"])
 }
 
-// Power has wire 1 on the boards' first pins, and wire 2 on their second. Spare is empty.
-pub fn wire_powered() -> Powered {
-  pins: List<Str> = ["J1.1 3V3 output 3.3", "J1.2 GND passive", "J1.3 EN bidirectional"]
-  (a, obc) = (install("EPS", pins), install_computer())
+// Power has wire 1 on the boards' first pins, and wire 2 on their second. Spare is empty. Their
+// third pins, EN, have no wire, and have the directions and any voltages that are passed.
+pub fn wire_powered(
+  eps_enable: Str = "bidirectional",
+  obc_enable: Str = "bidirectional",
+) -> Powered {
+  enable = "J1.3 EN {eps_enable}"
+  pins: List<Str> = ["J1.1 3V3 output 3.3", "J1.2 GND passive", enable]
+  (a, obc) = (install("EPS", pins), install_computer(obc_enable))
   expect add_cable("Power") == power_cable and add_cable("Spare") == spare_cable
   for n in 1..=2 { expect wire_up(power_cable, a, obc, n) == n }
 
@@ -50,7 +64,7 @@ pub fn wire_powered() -> Powered {
     a,
     b: add_revision(a.board_id, "B", pins),
     c: add_revision(a.board_id, "C", pins),
-    d: add_revision(a.board_id, "D", ["J1.1 GND passive", "J1.2 3V3 output 3.3", pins[2]]),
+    d: add_revision(a.board_id, "D", ["J1.1 GND passive", "J1.2 3V3 output 3.3", enable]),
     obc,
   }
 }
