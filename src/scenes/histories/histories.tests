@@ -18,39 +18,12 @@ import /src/scenes/helpers/records {
 import /src/scenes/helpers/swapping { Asked, jobs_in, preview, swap_in }
 import /src/wiring { Pin, Wire }
 import /src/workshop
-
-with main
-
-type Few = Int where 0 <= it <= 2
-
-// This picks an item of a list, going round if it has to.
-type Nth = Int where 0 <= it <= 11
-type Choices = List<(Nth, Nth)> where it.size <= 2
-type Nths = List<Nth> where it.size <= 2
-
-// What an `adapt` step adds to a swap. A rename is from one of the pinouts' names to another.
-data Adapted { split_cables: Nths = [], connectors: Choices = [], signals: Choices = [] }
-
-// What a correction sends, as JSON, and the voltage that it means.
-table SentVolts | text: Str | volts: wiring.Volts? {
-  cleared       | "null"    | none
-  low           | "3.3"     | 3.3
-  high          | "5"       | 5
+import ./steps {
+  Adapted, Choices, Few, Nth, SentVolts, Step, Steps, SwapStep, random_correction, random_step,
+  random_step_near_deletions, random_step_near_plugs, swap_to,
 }
 
-// A wire joins two of the installed pins. A choice is from an installed pin of the board, and a
-// swap may ask to retire any wire in the register. `rewire` joins the pins of a deleted wire again.
-// A correction that names no revision is of the installed one.
-type Step =
-  | wire(cable: Few, a: Nth, b: Nth)
-  | delete(wire: Nth)
-  | rewire(cable: Few, deleted: Nth, is_reversed: Bool)
-  | replace_cable(cable: Few)
-  | swap(board: Few, revision: Nth, choices: Choices, retired: Nths)
-  | adapt(board: Few, revision: Nth, choices: Choices, retired: Nths, adapted: Adapted)
-  | correct(board: Few, revision: Nth?, pin: Nth, direction: wiring.Direction?, volts: SentVolts?)
-
-type Steps = List<Step> where it.size <= 10
+with main
 
 // Every board has these revisions, each with its connectors' part and its pins.
 const pinouts: List<(Str, List<Str>)> = [
@@ -65,7 +38,7 @@ const pinouts: List<(Str, List<Str>)> = [
   ("PicoBlade", ["J1.0 GND passive", "J1.1 GND passive", "J1.2 IO input 5", "J2.2 IO output 3.3"]),
   ("Gecko", ["J1.0 IO output 3.3", "J1.1 IO input 3.3", "J1.2 GND passive", "J2.0 IO input"]),
 
-  // Only an `adapt` step goes to these, which have other names.
+  // Only an adapted swap goes to these, which have other names.
   (
     "PicoBlade",
     ["J1.0 IO output 3.3", "J1.1 IO input 3.3", "J1.2 RTN passive", "J2.0 RTN passive"],
@@ -370,15 +343,15 @@ fn Register.apply(edit self, step: Step) {
       if is_reversed { @add_wire(cable, gone.b, gone.a) } else { @add_wire(cable, gone.a, gone.b) }
     }
     :replace_cable(cable) => @replace_cable(cable)
-    :swap(board, revision, choices, retired) | :adapt(board, revision, choices, retired, _) => {
-      count = if step is :swap(_, _, _, _) { plain_pinouts } else { pinouts.size }
+    :swap(SwapStep { board, revision, choices, retired, adapted }) => {
+      count = if adapted is none { plain_pinouts } else { pinouts.size }
       next = @pinouts[board][revision % count]
       (old_pins, new_pins) = (@installed[board].pins, next.pins)
       chosen = choices.map(
         ((from, to)) => (old_pins[from % old_pins.size].id, new_pins[to % new_pins.size].id)
       )
       dropped = retired.filter_map(n => nth(before, n)?.id)
-      if step is :adapt(_, _, _, _, adapted) { extras = @extras_for(adapted) }
+      if adapted is some(its_own) { extras = @extras_for(its_own) }
       @swap(board, next, chosen, dropped, extras)
     }
     :correct(board, revision, n, direction, volts) => {
@@ -434,66 +407,10 @@ fn check_history(steps: [Step]) -> Set<Text> {
   register.endings
 }
 
-test "wires and swaps in any order keep the register whole" (steps: Steps) {
+// It ends with a swap, since only that shows what the other steps have left to report.
+test "wires and swaps in any order keep the register whole" (steps: Steps, last: SwapStep) {
   set_time_limit(120s)
-  with_server(() => _ = check_history(steps))
-}
-
-fn random_nth(edit rng: random.Rng) -> Nth { Nth.of(rng.below(12)) else panic("it's below 12") }
-
-fn random_step(edit rng: random.Rng) -> Step {
-  few = Few.of(rng.below(3)) else panic("it's below 3")
-  (a, b) = (random_nth(edit rng), random_nth(edit rng))
-  match rng.below(20) {
-    0..=1 => :delete(a)
-    2..=8 => :wire(few, a, b)
-    9..=11 => :swap(few, a, [], [])
-    12..=13 => :swap(few, a, [], [b])
-    14..=17 => :swap(few, a, [(b, random_nth(edit rng))], [])
-    else => :swap(few, a, [(b, random_nth(edit rng)), (random_nth(edit rng), a)], [b])
-  }
-}
-
-// Those steps seldom leave several deleted wires waiting, so these delete more and swap less.
-fn random_step_near_deletions(edit rng: random.Rng) -> Step {
-  few = Few.of(rng.below(3)) else panic("it's below 3")
-  (a, b) = (random_nth(edit rng), random_nth(edit rng))
-  match rng.below(12) {
-    0..=1 => :delete(a)
-    2..=3 => :rewire(few, a, rng.below(2) == 0)
-    4 => :replace_cable(few)
-    5..=9 => :wire(few, a, b)
-    else => :swap(few, a, [], [])
-  }
-}
-
-fn random_adapted(edit rng: random.Rng) -> Adapted {
-  var adapted = Adapted {}
-  if rng.below(3) == 0 { adapted.split_cables = [random_nth(edit rng)] }
-  if rng.below(4) == 0 {
-    adapted.signals = [(random_nth(edit rng), random_nth(edit rng))]
-  }
-
-  match rng.below(5) {
-    0 => adapted.connectors = [(random_nth(edit rng), random_nth(edit rng))]
-    1 => adapted.connectors = [(1, 0), (0, 1)]
-    else => {}
-  }
-
-  adapted
-}
-
-// These put every new wire in one cable, so that its plugs have several ends.
-fn random_step_near_plugs(edit rng: random.Rng) -> Step {
-  match random_step(edit rng) {
-    :wire(_, a, b) => :wire(0, a, b)
-    :swap(board, revision, choices, retired) => {
-      adapted = random_adapted(edit rng)
-      if rng.below(4) == 0 { return :adapt(board, revision, choices, retired, adapted) }
-      :adapt(board, revision, [], [], adapted)
-    }
-    other => other
-  }
+  with_server(() => _ = check_history(steps + [:swap(last)]))
 }
 
 fn set_of(words: Str) -> Set<Text> { Set.of(words.words().map(word => copy word)) }
@@ -503,12 +420,12 @@ test "a long history meets every refusal, problem and action" {
   set_time_limit(120s)
 
   // A random choice seldom goes ahead beside other wires. So it opens with one, and swaps back.
-  var steps: List<Step> = [:swap(1, 1, [(2, 0)], []), :swap(1, 0, [], [])]
+  var steps: List<Step> = [swap_to(1, 1, [(2, 0)]), swap_to(1, 0)]
 
   // Random steps are seldom unsafe. So it then takes a 3.3 V output to 5 V and to another output,
   // first by a choice and then by a new wire.
-  steps += [:swap(1, 2, [(1, 2)], []), :swap(1, 2, [(1, 3)], []), :delete(0)]
-  steps += [:swap(2, 2, [], [1]), :wire(0, 0, 10), :wire(0, 0, 11)]
+  steps += [swap_to(1, 2, [(1, 2)]), swap_to(1, 2, [(1, 3)]), :delete(0)]
+  steps += [swap_to(2, 2, retired: [1]), :wire(0, 0, 10), :wire(0, 0, 11)]
 
   var rng = random.new(1)
   for _ in 0..400 { steps.push(random_step(edit rng)) }
@@ -528,19 +445,19 @@ test "a long history meets every way for a plug to go" {
   set_time_limit(120s)
 
   // A random split seldom has its cable named. So it opens with one that has, and swaps back.
-  var steps: List<Step> = [:adapt(1, 3, [(1, 3)], [], Adapted { split_cables: [0] })]
-  steps.push(:swap(1, 0, [(3, 1)], []))
+  var steps: List<Step> = [swap_to(1, 3, [(1, 3)], adapted: Adapted { split_cables: [0] })]
+  steps.push(swap_to(1, 0, [(3, 1)]))
 
   // Then a ground leaves the other cable's connector, and comes back to it.
-  steps += [:adapt(1, 4, [(2, 3)], [], Adapted {}), :swap(1, 0, [(3, 2)], [])]
+  steps += [swap_to(1, 4, [(2, 3)], adapted: Adapted {}), swap_to(1, 0, [(3, 2)])]
 
   // Then J1 and J2 trade names, twice more as their pins shift, and once more as GND becomes RTN.
   revisions: List<Nth> = [5, 1, 5]
   for revision in revisions {
-    steps.push(:adapt(1, revision, [], [], Adapted { connectors: [(0, 1), (1, 0)] }))
+    steps.push(swap_to(1, revision, adapted: Adapted { connectors: [(0, 1), (1, 0)] }))
   }
 
-  steps.push(:adapt(1, 4, [], [], Adapted { connectors: [(0, 1), (1, 0)], signals: [(1, 2)] }))
+  steps.push(swap_to(1, 4, adapted: Adapted { connectors: [(0, 1), (1, 0)], signals: [(1, 2)] }))
 
   var rng = random.new(1)
   for _ in 0..200 { steps.push(random_step_near_plugs(edit rng)) }
@@ -550,15 +467,6 @@ test "a long history meets every way for a plug to go" {
     expect set_of("relabel_keep relabel_repin relabel_remake").difference(endings) == Set()
     expect endings.has("swap split_plug") and endings.has("crowded")
   })
-}
-
-fn random_correction(edit rng: random.Rng) -> Step {
-  board = Few.of(rng.below(3)) else panic("it's below 3")
-  revision: Nth? = if rng.below(4) == 0 { random_nth(edit rng) } else { none }
-
-  // A number past the end leaves that field out.
-  (direction, volts) = (wiring.Direction.all.get(rng.below(6)), SentVolts.all.get(rng.below(5)))
-  :correct(board, revision, random_nth(edit rng), direction, volts)
 }
 
 test "a long history meets every way for a correction to go" {
