@@ -2,6 +2,7 @@
 // none of the program's functions, and sorts pins into kinds where the planner searches for them.
 import ./renames { Rename }
 import ./wiring { Pin, Wire }
+import ./workshop { Action, Change, Job, Place }
 
 // The wires as they end up, or else a line for each end that's stuck.
 pub type Outcome = carried(List<Wire>) | stuck(List<Text>)
@@ -144,8 +145,13 @@ fn report(wire: Wire, end: Pin, problem: Str, left: [Pin]) -> Text {
 
 // ## The workshop's list
 
-fn contact(pin: Pin) -> Text {
-  "{pin.board} {pin.connector} {pin.part} {pin.number} {pin.signal}"
+fn contact(pin: Pin) -> Place {
+  Pin { board, connector, part, number, signal, .. } = pin
+  Place { board, connector, part, number, signal }
+}
+
+fn change(wire: Wire, from: Pin?, to: Pin?) -> Change {
+  Change { wire_id: wire.id, from: from.map(contact), to: to.map(contact) }
 }
 
 pub fn is_on(wire: Wire, board_id: Int) -> Bool {
@@ -177,15 +183,15 @@ pub fn to_report(board_id: Int, on_board: [Wire], deleted: [Wire]) -> List<Wire>
   deleted.filter(gone => listed.has(gone.cable_id)).sorted_by(gone => gone.id)
 }
 
-// Compares a board's wires before a swap with all the wires after it. Each line has a cable, its
-// action, its changes and its new labels, and they're in the order of the cables' names.
+// Compares a board's wires before a swap with all the wires after it. The jobs are in the order of
+// their cables' names.
 pub fn jobs(
   board_id: Int,
   before: [Wire],
   after: [Wire],
   new_ids: Set<Int>,
   extras: Extras,
-) -> List<Text> {
+) -> List<Job> {
   // For each new connector, the cables and the old connectors that its ends come from.
   var sources = Map<Text, List<(Int, Text)>>()
   for wire in before {
@@ -196,13 +202,13 @@ pub fn jobs(
     }
   }
 
-  var lines = List<Text>()
+  var listed = List<Job>()
   for cable, its_wires in before.group_by(wire => copy wire.cable) {
-    var moved = List<Text>(), removed = List<Text>(), has_new_plug = false
+    var moved = List<Change>(), removed = List<Change>(), has_new_plug = false
     var paths = Set<(Text, Text)>()
     for wire in its_wires {
       now = after.first_where(other => other.id == wire.id) else {
-        for end in [wire.a, wire.b] { removed.push("{wire.id} {contact(end)} > null") }
+        for end in [wire.a, wire.b] { removed.push(change(wire, end, none)) }
         continue
       }
 
@@ -216,22 +222,21 @@ pub fn jobs(
           or from.part != to.part
           or others.any(source => source.1 != from.connector)
         if is_new_plug { has_new_plug = true }
-        if is_new_plug or from.number != to.number {
-          moved.push("{wire.id} {contact(from)} > {contact(to)}")
-        }
+        if is_new_plug or from.number != to.number { moved.push(change(wire, from, to)) }
       }
     }
 
-    added = after
+    new = after
       .filter(wire => wire.cable == cable and new_ids.has(wire.id))
-      .flat_map(wire => [wire.a, wire.b].map(end => "{wire.id} null > {contact(end)}"))
+      .flat_map(wire => [wire.a, wire.b].map(end => change(wire, none, end)))
 
-    var action: Str = "keep"
-    if not moved.is_empty() { action = "repin" }
-    if has_new_plug or not removed.is_empty() or not added.is_empty() { action = "remake" }
+    var action = Action.keep
+    if not moved.is_empty() { action = :repin }
+    if has_new_plug or not removed.is_empty() or not new.is_empty() { action = :remake }
     relabel = extras.connectors.filter(rename => paths.has((rename.from, rename.to)))
-    lines.push("{cable} {its_wires[0].cable_id} {action} {moved + removed + added} {relabel}")
+    cable_id = its_wires[0].cable_id
+    listed.push(Job { cable_id, cable, action, changes: moved + removed + new, relabel })
   }
 
-  lines.sorted()
+  listed.sorted_by(job => job.cable[..])
 }
