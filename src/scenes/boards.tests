@@ -4,7 +4,7 @@ import /src/main { with_server }
 import ./helpers/clients { add_member, admin, is_refused }
 import ./helpers/records { add_board, add_revision, installed_on, revision_body }
 import ./helpers/setups { Grounded, ground_wire, wire_grounded }
-import ./helpers/swapping { cables_in, swap_in }
+import ./helpers/swapping { list_in, swap_in }
 
 with main
 
@@ -36,7 +36,7 @@ test "a board or a cable can only be deleted while nothing depends on it" {
 
     expect admin().get("/revisions/{eps.id}").status() == 404
     expect is_refused(admin().delete("/boards/{obc.board_id}"), 409, "in_use")
-    expect cables_in(admin().get("/swaps/1")) == ["ground repin"]
+    expect list_in(admin().get("/swaps/1")) == ["ground repin", "1 OBC.J1.1 > OBC.J1.2"]
   })
 }
 

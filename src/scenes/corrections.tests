@@ -10,7 +10,7 @@ import ./helpers/records {
   listed_wires, revision_body, saved_wires,
 }
 import ./helpers/setups { Powered, power_cable, wire_powered }
-import ./helpers/swapping { race_swap, swap_at, try_swap }
+import ./helpers/swapping { race_swap, removed_ends, swap_at, try_swap }
 
 with main
 
@@ -115,7 +115,7 @@ test "a deleted wire is reported or undone as before, though its pin has been co
     delete_wire(2)
     expect correct(a.pin("J1.2"), `{"volts": 0}`, lead).status() == 200
     if each(true, false) {
-      expect try_swap(zeroed) == ["Power remake EPS.J1.2>null J4.2>null"]
+      expect try_swap(zeroed) == ["Power remake"] + removed_ends(2, "EPS.J1.2", "OBC.J4.2")
     } else {
       expect join(power_cable, a.pin("J1.2"), obc.pin("J4.2")).status() == 201
       expect try_swap(zeroed) == ["Power keep"]

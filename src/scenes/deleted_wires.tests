@@ -6,8 +6,7 @@ import ./helpers/records {
 }
 import ./helpers/setups { Grounded, ground_wire, wire_grounded }
 import ./helpers/swapping {
-  Asked, cables_in, changes_in, preview, put_in, race_swap, removals_in, swap_at, swap_in,
-  taken_out, unresolved_in,
+  Asked, list_in, new_ends, preview, race_swap, removed_ends, swap_at, swap_in, unresolved_in,
 }
 
 with main
@@ -36,45 +35,43 @@ test "a deleted wire is reported once, unless it's wired again or its cable is t
     refused = swap_in(eps_b)
     expect refused.status() == 409 and unresolved_in(refused) == ["EPS.J1.1 homeless"]
     delete_wire(ids[0], add_member("amani", :subsystem_lead))
+    without_supply = ["Main remake"] + removed_ends(ids[0], "EPS.J1.1", "OBC.J4.1")
     for reply in [preview(eps_b), preview(eps_b), swap_in(eps_b)] {
-      expect cables_in(reply) == ["Main remake"]
-      expect changes_in(reply) == taken_out("Main", ids[0], "EPS.J1.1", "OBC.J4.1")
+      expect list_in(reply) == without_supply
       expect reply.text_at("cables.0.changes.0.from.signal") == "3V3"
     }
 
     // It isn't reported again, and the list that had it stays as it was.
-    later = swap_in(obc_b)
-    expect cables_in(later) == ["Main keep"] and changes_in(later).is_empty()
-    expect cables_in(swap_at(1)) == ["Main remake"]
+    expect list_in(swap_in(obc_b)) == ["Main keep"]
+    expect list_in(swap_at(1)) == without_supply
 
     // Wiring the same pins again undoes a deletion, even the other way round.
     delete_wire(ids[2])
     enable = join(harness, obc_b.pin("J4.3"), eps_b.pin("J1.3")).int_at("id")
-    expect cables_in(swap_in(obc_a)) == ["Main keep"]
+    expect list_in(swap_in(obc_a)) == ["Main keep"]
 
     // This wire has no end on the camera, whose swap lists its cable anyway.
     delete_wire(enable)
     anyway = swap_in(cam_b)
-    expect cables_in(anyway) == ["Main remake"]
-    expect changes_in(anyway) == taken_out("Main", enable, "OBC.J4.3", "EPS.J1.3")
-    expect cables_in(swap_in(obc_b)) == ["Main keep"]
+    expect list_in(anyway) == ["Main remake"] + removed_ends(enable, "OBC.J4.3", "EPS.J1.3")
+    expect list_in(swap_in(obc_b)) == ["Main keep"]
 
     // A cable with no wires left waits for a swap of one of its boards that goes ahead.
     trigger = add_cable("Trigger")
     only = join(trigger, obc_b.pin("J4.4"), cam_b.pin("J7.2")).int_at("id")
     delete_wire(only)
-    expect cables_in(swap_in(eps_a)) == ["Main keep"]
+    expect list_in(swap_in(eps_a)) == ["Main keep"]
     cam_c =
       add_revision(cam_a.board_id, "C", ["J7.1 SYNC2 input", "J7.2 TRIG input"], "PicoBlade 2")
     expect is_refused(swap_in(cam_c), 409, "unresolved")
     emptied = swap_in(cam_a)
-    expect cables_in(emptied) == ["Main keep", "Trigger remake"]
-    expect changes_in(emptied) == taken_out("Trigger", only, "OBC.J4.4", "CAM.J7.2")
+    expect list_in(emptied)
+      == ["Main keep", "Trigger remake"] + removed_ends(only, "OBC.J4.4", "CAM.J7.2")
 
     // A cable that's thrown away has nothing to report.
     delete_wire(join(trigger, obc_b.pin("J4.4"), cam_a.pin("J7.2")).int_at("id"))
     expect admin().delete("/cables/{trigger}").status() == 204
-    expect cables_in(swap_in(cam_b)) == ["Main keep"]
+    expect list_in(swap_in(cam_b)) == ["Main keep"]
   })
 }
 
@@ -86,9 +83,9 @@ test "deleted wires follow a cable's moved and retired ones, in order of id" {
 
     next = add_revision(obc.board_id, "B", ["J1.9 GND passive"])
     expect is_refused(swap_in(next, Asked { retired: [ids[0]] }), 400, "no_such_wire")
-    expect changes_in(swap_in(next, Asked { retired: [ids[2]] }))
-      == ["ground {ids[3]} OBC.J1.4 > OBC.J1.9"]
-        + [3, 1, 2].flat_map(n => taken_out("ground", ids[n - 1], "OBC.J1.{n}", "EPS.J1.{n}"))
+    expect list_in(swap_in(next, Asked { retired: [ids[2]] }))
+      == ["ground remake", "{ids[3]} OBC.J1.4 > OBC.J1.9"]
+        + [3, 1, 2].flat_map(n => removed_ends(ids[n - 1], "OBC.J1.{n}", "EPS.J1.{n}"))
   })
 }
 
@@ -98,13 +95,13 @@ test "a deletion isn't undone in another cable, or by a wire on just one of its 
     (first, second) = (add_cable("first"), add_cable("second"))
     wire = join(first, obc.pin("J1.1"), eps.pin("J1.1")).int_at("id")
     delete_wire(wire)
-    (cable, name, far_pin) = each((second, "second", "J1.1"), (first, "first", "J1.2"))
+    (cable, far_pin) = each((second, "J1.1"), (first, "J1.2"))
     other = join(cable, obc.pin("J1.1"), eps.pin(far_pin)).int_at("id")
 
     done = swap_in(add_revision(obc.board_id, "B", ["J1.1 GND passive"]))
-    expect changes_in(done)
-      == taken_out("first", wire, "OBC.J1.1", "EPS.J1.1")
-        + put_in(name, other, "OBC.J1.1", "EPS.{far_pin}")
+    var expected = ["first remake"] + removed_ends(wire, "OBC.J1.1", "EPS.J1.1")
+    if cable == second { expected.push("second remake") }
+    expect list_in(done) == expected + new_ends(other, "OBC.J1.1", "EPS.{far_pin}")
   })
 }
 
@@ -124,16 +121,21 @@ test "a wire is still reported after its boards are deleted, with the rest of it
     delete_wire(again)
 
     done = swap_in(add_revision(obc.board_id, "B", []))
-    expect cables_in(done) == ["ground remake"]
-    expect changes_in(done)
-      == taken_out("ground", far, "EPS.J1.1", "Radio.J1.1")
-        + [near, again].flat_map(id => taken_out("ground", id, "EPS.J1.2", "OBC.J1.1"))
+    expect list_in(done)
+      == ["ground remake"]
+        + removed_ends(far, "EPS.J1.1", "Radio.J1.1")
+        + [near, again].flat_map(id => removed_ends(id, "EPS.J1.2", "OBC.J1.1"))
   })
 }
 
 // ## Races and failures
 
 const radio_wire = 2
+
+// The list that reports the grounded boards' wire, if it's deleted before either is swapped.
+fn without_ground() -> List<Text> {
+  ["ground remake"] + removed_ends(ground_wire, "OBC.J1.1", "EPS.J1.1")
+}
 
 // The grounded boards' cable also has a wire between the radio's own pins.
 fn wire_grounded_and_radio() -> Grounded {
@@ -151,12 +153,12 @@ test "a wire that's deleted during its board's swap is reported by that one, or 
     Grounded { next_obc, next_eps, .. } = wire_grounded_and_radio()
     expect race_deletion(next_obc, ground_wire) == [201, 204]
 
-    (first, second) = (changes_in(swap_at(0)), changes_in(swap_in(next_eps)))
+    (first, second) = (list_in(swap_at(0)), list_in(swap_in(next_eps)))
     if second.is_empty() {
-      expect first == taken_out("ground", ground_wire, "OBC.J1.1", "EPS.J1.1")
+      expect first == without_ground()
     } else {
-      expect first == ["ground {ground_wire} OBC.J1.1 > OBC.J1.2"]
-      expect second == taken_out("ground", ground_wire, "OBC.J1.2", "EPS.J1.1")
+      expect first == ["ground repin", "{ground_wire} OBC.J1.1 > OBC.J1.2"]
+      expect second == ["ground remake"] + removed_ends(ground_wire, "OBC.J1.2", "EPS.J1.1")
     }
   })
 }
@@ -165,8 +167,11 @@ test "a wire that's deleted as its cable is listed for another board is reported
   with_server(() => {
     Grounded { next_obc, next_eps, .. } = wire_grounded_and_radio()
     expect race_deletion(next_obc, radio_wire) == [201, 204]
-    expect removals_in(swap_at(0)) + removals_in(swap_in(next_eps))
-      == taken_out("ground", radio_wire, "Radio.J1.1", "Radio.J1.2")
+    lists = list_in(swap_at(0)) + list_in(swap_in(next_eps))
+    (on_obc, on_eps) = ("{ground_wire} OBC.J1.1 > OBC.J1.2", "{ground_wire} EPS.J1.1 > EPS.J1.3")
+    removed = removed_ends(radio_wire, "Radio.J1.1", "Radio.J1.2")
+    expect lists == ["ground remake", on_obc] + removed + ["ground repin", on_eps]
+      or lists == ["ground repin", on_obc, "ground remake", on_eps] + removed
   })
 }
 
@@ -175,8 +180,7 @@ test "when both its boards are swapped at once, only one reports a deleted wire"
     Grounded { next_obc, next_eps, .. } = wire_grounded_and_radio()
     delete_wire(ground_wire)
     expect race(() => swap_in(next_obc), () => swap_in(next_eps)) == [201, 201]
-    expect changes_in(swap_at(0)) + changes_in(swap_at(1))
-      == taken_out("ground", ground_wire, "OBC.J1.1", "EPS.J1.1")
+    expect list_in(swap_at(0)) + list_in(swap_at(1)) == without_ground()
   })
 }
 
@@ -185,7 +189,7 @@ test "when two leads delete a wire at once, it's reported once" {
     Grounded { next_obc, .. } = wire_grounded_and_radio()
     path = "/wires/{ground_wire}"
     expect race(() => admin().delete(path), () => admin().delete(path)).sorted() == [204, 404]
-    expect changes_in(swap_in(next_obc)) == taken_out("ground", ground_wire, "OBC.J1.1", "EPS.J1.1")
+    expect list_in(swap_in(next_obc)) == without_ground()
   })
 }
 
@@ -196,13 +200,13 @@ test "a deleted wire that's wired again during a swap is either carried over or 
     delete_wire(ground_wire)
     statuses = race(() => swap_in(next_obc), () => join(cable, wire.b.id, wire.a.id))
     if statuses == [201, 201] {
-      expect cables_in(swap_at(0)) == ["ground repin"]
+      id = saved_wires()[1].id
+      expect list_in(swap_at(0)) == ["ground repin", "{id} OBC.J1.1 > OBC.J1.2"]
+      expect list_in(swap_in(next_eps)) == ["ground repin", "{id} EPS.J1.1 > EPS.J1.3"]
     } else {
       expect statuses == [201, 409]
-      expect changes_in(swap_at(0)) == taken_out("ground", ground_wire, "OBC.J1.1", "EPS.J1.1")
+      expect list_in(swap_at(0)) == without_ground() and list_in(swap_in(next_eps)).is_empty()
     }
-
-    expect removals_in(swap_in(next_eps)).is_empty()
   })
 }
 
@@ -220,7 +224,7 @@ test "whatever fails, a deletion and a swap that are retried report the wire onc
     if not is_deletion_faulty { _ = simulate(() => swap_in(next_obc, client: swapper)) }
 
     done = swap_in(next_obc, client: swapper)
-    expect changes_in(done) == taken_out("ground", ground_wire, "OBC.J1.1", "EPS.J1.1")
-    expect swap_at(0).body == done.body and cables_in(swap_in(next_eps)).is_empty()
+    expect list_in(done) == without_ground()
+    expect swap_at(0).body == done.body and list_in(swap_in(next_eps)).is_empty()
   })
 }

@@ -7,8 +7,7 @@ import ./helpers/setups {
   Powered, add_layout, install_computer, power_cable, spare_cable, wire_powered, wire_up,
 }
 import ./helpers/swapping {
-  Asked, additions_in, cables_in, changes_in, preview, put_in, race_swap, renaming, swap_at,
-  swap_in, taken_out, try_swap,
+  Asked, list_in, new_ends, preview, race_swap, removed_ends, renaming, swap_at, swap_in, try_swap,
 }
 
 with main
@@ -21,10 +20,11 @@ test "a wire that goes to another cable is taken out of the one, and put into th
 
     (previewed, done) = (preview(b), swap_in(b))
     for reply in [previewed, done] {
-      expect cables_in(reply) == ["Power remake", "Spare remake"]
-      expect changes_in(reply)
-        == taken_out("Power", 1, "EPS.J1.1", "OBC.J4.1")
-          + put_in("Spare", 3, "EPS.J1.1", "OBC.J4.1")
+      expect list_in(reply)
+        == ["Power remake"]
+          + removed_ends(1, "EPS.J1.1", "OBC.J4.1")
+          + ["Spare remake"]
+          + new_ends(3, "EPS.J1.1", "OBC.J4.1")
       expect reply.json_at("cables.1.changes.0.from") == "null"
     }
 
@@ -51,9 +51,8 @@ test "a wire that's retired and recorded again is put in at its place after the 
     }
 
     done = swap_in(d)
-    expect cables_in(done) == ["Power remake"]
-    expect changes_in(done)
-      == ["Power 2 EPS.J1.2 > EPS.J1.1"] + put_in("Power", id, "EPS.J1.2", "OBC.J4.1")
+    expect list_in(done)
+      == ["Power remake", "2 EPS.J1.2 > EPS.J1.1"] + new_ends(id, "EPS.J1.2", "OBC.J4.1")
   })
 }
 
@@ -62,8 +61,8 @@ test "a new wire that's deleted or retired is only taken out" {
     d = record_supply_again().d
     var retired = List<Int>()
     if each(true, false) { retired.push(3) } else { delete_wire(3) }
-    expect changes_in(swap_in(d, Asked { retired }))
-      == ["Power 2 EPS.J1.2 > EPS.J1.1"] + taken_out("Power", 3, "EPS.J1.1", "OBC.J4.1")
+    expect list_in(swap_in(d, Asked { retired }))
+      == ["Power remake", "2 EPS.J1.2 > EPS.J1.1"] + removed_ends(3, "EPS.J1.1", "OBC.J4.1")
   })
 }
 
@@ -75,10 +74,10 @@ test "a wire to a board that's deleted and recorded again is taken out, and then
     expect wire_up(power_cable, a, install_computer(), 1) == 3
 
     done = swap_in(b)
-    expect cables_in(done) == ["Power remake"]
-    expect changes_in(done)
-      == [1, 2].flat_map(n => taken_out("Power", n, "EPS.J1.{n}", "OBC.J4.{n}"))
-        + put_in("Power", 3, "EPS.J1.1", "OBC.J4.1")
+    expect list_in(done)
+      == ["Power remake"]
+        + [1, 2].flat_map(n => removed_ends(n, "EPS.J1.{n}", "OBC.J4.{n}"))
+        + new_ends(3, "EPS.J1.1", "OBC.J4.1")
   })
 }
 
@@ -93,8 +92,7 @@ test "a listed cable's wire is new wherever its ends are, unless it undoes a del
     third = install("CAM", ["J7.1 NC passive", "J7.2 NC passive"])
     expect join(power_cable, third.pin("J7.1"), third.pin("J7.2")).int_at("id") == 5
     done = swap_in(b)
-    expect cables_in(done) == ["Power remake", "Spare keep"]
-    expect changes_in(done) == put_in("Power", 5, "CAM.J7.1", "CAM.J7.2")
+    expect list_in(done) == ["Power remake"] + new_ends(5, "CAM.J7.1", "CAM.J7.2") + ["Spare keep"]
   })
 }
 
@@ -103,7 +101,7 @@ test "a new wire waits through a refused swap, and one that doesn't list its cab
     Powered { a, c, .. } = record_supply_again()
     expect try_swap(add_revision(a.board_id, "E", [])) == ["2 homeless", "3 homeless"]
     expect try_swap(add_revision(install("CAM", []).board_id, "B", [])).is_empty()
-    expect try_swap(c) == ["Power remake null>EPS.J1.1 null>J4.1"]
+    expect try_swap(c) == ["Power remake"] + new_ends(3, "EPS.J1.1", "OBC.J4.1")
   })
 }
 
@@ -113,7 +111,7 @@ test "a cable is relabeled for a new wire's end, as for any other" {
     expect swap_in(b, Asked { retired: [1, 2] }).status() == 201
     expect wire_up(power_cable, b, obc, 2) == 3
     expect try_swap(add_layout(b.board_id, "J5 GND"), renaming("J1>J5"))
-      == ["Power remake null>EPS.J5.1 null>J4.2 relabel J1>J5"]
+      == ["Power remake"] + new_ends(3, "EPS.J5.1", "OBC.J4.2") + ["relabel J1>J5"]
   })
 }
 
@@ -139,11 +137,14 @@ test "after an upgrade, earlier lists count, and no earlier wire is new" {
   with_old_database(22, inserts, () => {
     expect join(1, 3, 4).status() == 201 and join(2, 5, 6).status() == 201
     expect try_swap(add_layout(1, "J1 GND GND GND GND GND GND"))
-      == ["listed remake null>J1.3 null>J1.4", "unlisted keep"]
+      == ["listed remake"] + new_ends(2, "OBC.J1.3", "OBC.J1.4") + ["unlisted keep"]
   })
 }
 
 // ## Races and failures
+
+// The list's lines for Power's first two wires, in a swap to D.
+const traded: List<Text> = ["1 EPS.J1.1 > EPS.J1.2", "2 EPS.J1.2 > EPS.J1.1"]
 
 test "a new wire that's recorded during a swap is reported by that one, or else the next" {
   with_server(() => {
@@ -153,9 +154,10 @@ test "a new wire that's recorded during a swap is reported by that one, or else 
     statuses = race_swap(c, () => join(power_cable, obc.pin("J4.3"), third.pin("J1.1")))
     expect statuses == [201, 201]
 
-    id = saved_wires()[2].id
-    expect changes_in(swap_at(0)) + additions_in(swap_in(d))
-      == put_in("Power", id, "OBC.J4.3", "CAM.J1.1")
+    new = new_ends(saved_wires()[2].id, "OBC.J4.3", "CAM.J1.1")
+    lists = list_in(swap_at(0)) + list_in(swap_in(d))
+    expect lists == ["Power remake"] + new + ["Power repin"] + traded
+      or lists == ["Power keep", "Power remake"] + traded + new
   })
 }
 
@@ -167,9 +169,11 @@ test "a wire that's recorded as its cable is first listed is new, if a deleted o
     third = install_grounds("CAM", 1)
     expect race_swap(b, () => join(power_cable, obc.pin("J4.3"), third.pin("J1.1"))) == [201, 201]
 
-    id = saved_wires()[1].id
-    expect additions_in(swap_at(0)) + additions_in(swap_in(c))
-      == put_in("Power", id, "OBC.J4.3", "CAM.J1.1")
+    new = new_ends(saved_wires()[1].id, "OBC.J4.3", "CAM.J1.1")
+    removed = removed_ends(1, "EPS.J1.1", "OBC.J4.1")
+    lists = list_in(swap_at(0)) + list_in(swap_in(c))
+    expect lists == ["Power remake"] + removed + new + ["Power keep"]
+      or lists == ["Power remake"] + removed + ["Power remake"] + new
   })
 }
 
@@ -181,9 +185,11 @@ test "a new wire that's deleted and wired again during a swap is put in once" {
     delete_wire(join(power_cable, near, far).int_at("id"))
     expect race_swap(c, () => join(power_cable, near, far)) == [201, 201]
 
-    id = saved_wires()[2].id
-    expect additions_in(swap_at(0)) + additions_in(swap_in(d))
-      == put_in("Power", id, "OBC.J4.3", "CAM.J1.1")
+    new = new_ends(saved_wires()[2].id, "OBC.J4.3", "CAM.J1.1")
+    removed = removed_ends(3, "OBC.J4.3", "CAM.J1.1")
+    lists = list_in(swap_at(0)) + list_in(swap_in(d))
+    expect lists == ["Power remake"] + new + ["Power repin"] + traded
+      or lists == ["Power remake"] + removed + ["Power remake"] + traded + new
   })
 }
 
@@ -192,8 +198,8 @@ test "when both its boards are swapped at once, only one reports a new wire" {
     Powered { c, obc, .. } = record_supply_again()
     next_obc = add_revision(obc.board_id, "B", ["J4.1 3V3 input 3.3", "J4.2 GND passive"])
     expect race(() => swap_in(c), () => swap_in(next_obc)) == [201, 201]
-    expect changes_in(swap_at(0)) + changes_in(swap_at(1))
-      == put_in("Power", 3, "EPS.J1.1", "OBC.J4.1")
+    expect list_in(swap_at(1)) == ["Power remake"] + new_ends(3, "EPS.J1.1", "OBC.J4.1")
+    expect list_in(swap_at(0)) == ["Power keep"]
   })
 }
 
@@ -205,7 +211,7 @@ test "whatever fails, a swap that's retried reports a new wire once" {
     _ = simulate(() => swap_in(c, client: lead))
 
     done = swap_in(c, client: lead)
-    expect changes_in(done) == put_in("Power", 3, "EPS.J1.1", "OBC.J4.1")
-    expect swap_at(0).body == done.body and cables_in(swap_in(b)) == ["Power keep"]
+    expect list_in(done) == ["Power remake"] + new_ends(3, "EPS.J1.1", "OBC.J4.1")
+    expect swap_at(0).body == done.body and list_in(swap_in(b)) == ["Power keep"]
   })
 }

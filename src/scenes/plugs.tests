@@ -2,14 +2,21 @@
 import /src/main { with_server }
 import ./helpers/records { add_board, add_cable, add_revision, delete_wire, install_grounds, join }
 import ./helpers/setups { add_layout, i2c, uart, wire_two_plugs }
-import ./helpers/swapping { Asked, cables_in, swap_at, try_swap }
+import ./helpers/swapping { Asked, removed_ends, try_swap }
 
 with main
 
 test "plugs that are shuffled within themselves are repinned" {
   with_server(() => {
     next = add_layout(wire_two_plugs().board_id, "J1 GND 3V3 SDA, J2 GND 5V TX")
-    expect try_swap(next) == ["I2C repin J1.1>J1.2 J1.2>J1.1", "UART repin J2.1>J2.2 J2.2>J2.1"]
+    expect try_swap(next) == [
+      "I2C repin",
+      "1 OBC.J1.1 > OBC.J1.2",
+      "2 OBC.J1.2 > OBC.J1.1",
+      "UART repin",
+      "4 OBC.J2.1 > OBC.J2.2",
+      "5 OBC.J2.2 > OBC.J2.1",
+    ]
   })
 }
 
@@ -32,7 +39,7 @@ test "a plug is only split if the lead names its cable" {
     expect try_swap(next, Asked { split_cable_ids: [i2c] }) == split
 
     named = each(Asked { split_cable_ids: [uart] }, Asked { split_cable_ids: [uart, i2c, uart] })
-    expect try_swap(next, named) == ["I2C keep", "UART remake J2.3>J3.1"]
+    expect try_swap(next, named) == ["I2C keep", "UART remake", "6 OBC.J2.3 > OBC.J3.1"]
   })
 }
 
@@ -41,7 +48,8 @@ test "a retired or deleted wire is no part of its plug" {
     next = add_layout(wire_two_plugs().board_id, "J1 3V3 GND SDA, J2 5V GND, J3 TX")
     var retired = List<Int>()
     if each(true, false) { retired.push(6) } else { delete_wire(6) }
-    expect try_swap(next, Asked { retired }) == ["I2C keep", "UART remake J2.3>null Far.J2.3>null"]
+    expect try_swap(next, Asked { retired })
+      == ["I2C keep", "UART remake"] + removed_ends(6, "OBC.J2.3", "Far.J2.3")
   })
 }
 
@@ -55,8 +63,10 @@ test "a cable that may be split needs a wire on the board, even one that's being
       expect try_swap(next, Asked { split_cable_ids: [uart, cable] }) == ["no_such_cable"]
     }
 
-    _ = try_swap(next, Asked { split_cable_ids: [uart], retired: [4, 5, 6] })
-    expect cables_in(swap_at(0)) == ["I2C remake", "UART remake"]
+    i2c_ends = [1, 2, 3].flat_map(n => removed_ends(n, "OBC.J1.{n}", "Far.J1.{n}"))
+    uart_ends = [1, 2, 3].flat_map(n => removed_ends(3 + n, "OBC.J2.{n}", "Far.J2.{n}"))
+    expect try_swap(next, Asked { split_cable_ids: [uart], retired: [4, 5, 6] })
+      == ["I2C remake"] + i2c_ends + ["UART remake"] + uart_ends
   })
 }
 
@@ -69,7 +79,7 @@ test "a cable is remade if its connector also gets another cable's end from else
 
     pins: List<Str> = ["J1.1 SDA bidirectional", "J1.2 TX output"]
     expect try_swap(add_revision(obc.board_id, "B", pins))
-      == ["X remake J1.1>J1.1", "Y remake J2.1>J1.2"]
+      == ["X remake", "1 OBC.J1.1 > OBC.J1.1", "Y remake", "2 OBC.J2.1 > OBC.J1.2"]
     expect try_swap(add_revision(obc.board_id, "C", pins)) == ["X keep", "Y keep"]
   })
 }

@@ -6,7 +6,7 @@ import ./helpers/records {
   revision_body,
 }
 import ./helpers/setups { add_layout, pins_in, wire_two_plugs }
-import ./helpers/swapping { renaming, swap_at, try_swap }
+import ./helpers/swapping { removed_ends, renaming, swap_at, try_swap }
 
 with main
 
@@ -16,10 +16,10 @@ test "a wire follows its renamed signal, in that swap alone" {
     next = add_layout(obc.board_id, "J1 3V3 I2C_SDA GND, J2 5V GND TX")
     expect try_swap(next) == ["3 homeless"]
     expect try_swap(next, renaming(signals: "SDA>I2C_SDA"))
-      == ["I2C repin J1.2>J1.3 J1.3>J1.2", "UART keep"]
+      == ["I2C repin", "2 OBC.J1.2 > OBC.J1.3", "3 OBC.J1.3 > OBC.J1.2", "UART keep"]
 
     expect try_swap(obc, renaming(signals: "I2C_SDA>SDA"))
-      == ["I2C repin J1.3>J1.2 J1.2>J1.3", "UART keep"]
+      == ["I2C repin", "2 OBC.J1.3 > OBC.J1.2", "3 OBC.J1.2 > OBC.J1.3", "UART keep"]
     expect try_swap(next) == ["3 homeless"]
   })
 }
@@ -69,25 +69,29 @@ test "connectors that trade names split their plugs, unless the lead renames the
     places = ["J2.1", "J1.2", "J2.3", "J1.1", "J2.2", "J1.3"]
     expect try_swap(next) == List.filled_by(6, i => "{i + 1} split_plug {places[i]}")
     expect try_swap(next, renaming("J1>J2 J2>J1"))
-      == ["I2C keep relabel J1>J2", "UART keep relabel J2>J1"]
+      == ["I2C keep", "relabel J1>J2", "UART keep", "relabel J2>J1"]
     expect swap_at(0).json_at("cables.0.relabel") == `[{"from":"J1","to":"J2"}]`
     expect listed_wires()[1] == "OBC.J2.2 Far.J1.2" and listed_wires()[4] == "OBC.J1.2 Far.J2.2"
   })
+}
+
+// The list's lines for the UART's ends, if they keep their numbers on this connector.
+fn uart_moved_to(connector: Str) -> List<Text> {
+  [1, 2, 3].map(n => "{3 + n} OBC.J2.{n} > OBC.{connector}.{n}")
 }
 
 test "a plug whose connector's name has gone to another is remade" {
   with_server(() => {
     next = add_layout(wire_two_plugs().board_id, "J1 5V GND TX, J2 3V3 GND SDA")
     expect try_swap(next, renaming("J1>J2"))
-      == ["I2C keep relabel J1>J2", "UART remake J2.1>J1.1 J2.2>J1.2 J2.3>J1.3"]
+      == ["I2C keep", "relabel J1>J2", "UART remake"] + uart_moved_to("J1")
   })
 }
 
 test "a plug that doesn't follow its renamed connector is remade, even for one of the old name" {
   with_server(() => {
     next = add_layout(wire_two_plugs().board_id, "J1 3V3 GND SDA, J2 5V GND TX, J3 NC")
-    expect try_swap(next, renaming("J2>J3"))
-      == ["I2C keep", "UART remake J2.1>J2.1 J2.2>J2.2 J2.3>J2.3"]
+    expect try_swap(next, renaming("J2>J3")) == ["I2C keep", "UART remake"] + uart_moved_to("J2")
   })
 }
 
@@ -99,10 +103,12 @@ test "a cable that's remade for a deleted wire or another part is still relabele
     body = revision_body("B", pins.map(text => text[..]))
       .replace(`"J6","part":"PicoBlade"`, `"J6","part":"Gecko"`)
     id = admin().post("/boards/{board_id}/revisions", body).int_at("id")
-    expect try_swap(Recorded { id, board_id, pins: Map() }, renaming("J1>J5 J2>J6")) == [
-      "I2C remake J1.3>null Far.J1.3>null relabel J1>J5",
-      "UART remake J2.1>J6.1 J2.2>J6.2 J2.3>J6.3 relabel J2>J6",
-    ]
+    expect try_swap(Recorded { id, board_id, pins: Map() }, renaming("J1>J5 J2>J6"))
+      == ["I2C remake"]
+        + removed_ends(3, "OBC.J1.3", "Far.J1.3")
+        + ["relabel J1>J5", "UART remake"]
+        + uart_moved_to("J6")
+        + ["relabel J2>J6"]
   })
 }
 

@@ -11,7 +11,8 @@ import ./helpers/setups {
   Grounded, Powered, ground_wire, install_grounded, wire_grounded, wire_powered,
 }
 import ./helpers/swapping {
-  Asked, cables_in, preview, renaming, swap_at, swap_body, swap_in, try_swap, unresolved_in,
+  Asked, list_in, preview, removed_ends, renaming, swap_at, swap_body, swap_in, try_swap,
+  unresolved_in,
 }
 
 with main
@@ -81,16 +82,25 @@ const shuffled_wires: List<Text> = [
   "OBC.J4.2 Camera.J1.2",
 ]
 
+const serial_repinned: List<Text> = [
+  "serial repin",
+  "3 OBC.J2.1 > OBC.J2.2",
+  "4 OBC.J2.2 > OBC.J2.1",
+]
+
+const shuffled_list: List<Text> =
+  ["bus remake", "5 OBC.J3.1 > OBC.J4.1", "6 OBC.J3.2 > OBC.J4.2", "power keep"] + serial_repinned
+
 test "anyone on the team can preview a swap, which changes nothing" {
   with_server(() => {
     (obc, juma) = (wire_satellite().obc, add_member("juma", :workshop))
     ready = preview(add_revision(obc.board_id, "B", shuffled_pins), client: juma)
     expect ready.json_at("is_ready") == "true" and unresolved_in(ready).is_empty()
-    expect cables_in(ready) == ["bus remake", "power keep", "serial repin"]
+    expect list_in(ready) == shuffled_list
 
     troubled = add_revision(obc.board_id, "C", troubled_pins)
     blocked = preview(troubled, client: juma)
-    expect blocked.json_at("is_ready") == "false" and cables_in(blocked).is_empty()
+    expect blocked.json_at("is_ready") == "false" and list_in(blocked).is_empty()
     expect unresolved_in(blocked) == ["OBC.J1.1 homeless", "OBC.J1.2 ambiguous"]
     expect blocked.int_at("unresolved.0.near_misses.0.id") == troubled.pin("J1.1")
     expect blocked.int_at("unresolved.1.candidates.1.id") == troubled.pin("J1.4")
@@ -119,7 +129,7 @@ test "a swap carries the wires over, and the workshop gets its list" {
     expect done.status() == 201 and done.int_at("account_id") == 4
     expect done.int_at("from_revision_id") == obc.id
       and done.int_at("to_revision_id") == shuffled.id
-    expect cables_in(done) == ["bus remake", "power keep", "serial repin"]
+    expect list_in(done) == shuffled_list
     expect done.text_at("cables.2.changes.0.from.number") == "1"
     expect done.text_at("cables.2.changes.0.to.number") == "2"
     expect listed_wires() == shuffled_wires and installed_on(obc.board_id) == shuffled.id
@@ -161,7 +171,9 @@ test "the integration lead resolves wires by choosing their pins, but not unsafe
     expect listed_wires() == first_wires
 
     done = swap_in(troubled, Asked { choices: [ground, (obc.pin("J1.1"), troubled.pin("J1.5"))] })
-    expect cables_in(done) == ["bus keep", "power repin", "serial repin"]
+    expect list_in(done)
+      == ["bus keep", "power repin", "1 OBC.J1.1 > OBC.J1.5", "2 OBC.J1.2 > OBC.J1.4"]
+        + serial_repinned
     expect listed_wires()[..2] == ["OBC.J1.5 EPS.J1.1", "OBC.J1.4 EPS.J1.2"]
   })
 }
@@ -175,7 +187,7 @@ test "a stored signal that would now be refused is still shown, and its wire can
 
     next = add_revision(obc.board_id, "B", ["J1.2 SDA passive"])
     expect unresolved_in(swap_in(next)) == ["OBC.J1.2 homeless"]
-    expect cables_in(swap_in(next, Asked { choices: [(99, next.pin("J1.2"))] })) == ["bus keep"]
+    expect list_in(swap_in(next, Asked { choices: [(99, next.pin("J1.2"))] })) == ["bus keep"]
   })
 }
 
@@ -215,7 +227,10 @@ test "a wire is retired only if the swap goes ahead" {
     expect listed_wires() == first_wires
 
     done = swap_in(troubled, Asked { choices: [ground], retired: [supply] })
-    expect cables_in(done) == ["bus keep", "power remake", "serial repin"]
+    expect list_in(done)
+      == ["bus keep", "power remake", "2 OBC.J1.2 > OBC.J1.4"]
+        + removed_ends(supply, "OBC.J1.1", "EPS.J1.1")
+        + serial_repinned
     expect done.int_at("cables.1.changes.1.wire_id") == supply
     expect done.json_at("cables.1.changes.1.to") == "null"
     expect listed_wires().size == 5 and listed_wires()[0] == "OBC.J1.4 EPS.J1.2"
@@ -233,7 +248,7 @@ test "a swap can't retire a wire that's on other boards" {
 
     // Naming a wire twice retires it once.
     done = swap_in(next, Asked { retired: [supply, supply] })
-    expect cables_in(done) == ["power remake"] and done.int_at("cables.0.changes.size") == 2
+    expect list_in(done) == ["power remake"] + removed_ends(supply, "OBC.J1.1", "EPS.J1.1")
     expect listed_wires() == first_wires[1..]
   })
 }
@@ -252,7 +267,7 @@ test "a swap that was previewed before another went ahead doesn't cross a good c
 
     traded = renaming(signals: "SDA>SCL SCL>SDA")
     previewed = preview(c, traded)
-    expect cables_in(previewed) == ["I2C keep"] and try_swap(b, traded) == ["I2C keep"]
+    expect list_in(previewed) == ["I2C keep"] and try_swap(b, traded) == ["I2C keep"]
 
     as_previewed = Asked { ..traded, from_revision_id: previewed.int_at("from_revision_id") }
     expect is_refused(swap_in(c, as_previewed), 409, "stale_revision")
@@ -321,9 +336,10 @@ test "a wire that's added during a swap is carried over or refused" {
   with_server(() => {
     Grounded { obc, eps, next_obc, cable, .. } = install_grounded()
     statuses = race(() => swap_in(next_obc), () => join(cable, obc.pin("J1.1"), eps.pin("J1.1")))
-    jobs = cables_in(swap_at(0))
+    jobs = list_in(swap_at(0))
     if statuses == [201, 201] {
-      expect listed_wires() == ["OBC.J1.2 EPS.J1.1"] and jobs == ["ground repin"]
+      expect listed_wires() == ["OBC.J1.2 EPS.J1.1"]
+      expect jobs == ["ground repin", "{saved_wires()[0].id} OBC.J1.1 > OBC.J1.2"]
     } else {
       expect statuses == [201, 409] and listed_wires().is_empty() and jobs.is_empty()
     }
@@ -367,7 +383,8 @@ test "when both its boards' swaps retire a wire at once, only one does" {
     }
 
     expect admin().get("/swaps").int_at("items.size") == 1
-    expect cables_in(swap_at(0)) == ["ground remake"]
+    expect list_in(swap_at(0))
+      == ["ground remake"] + removed_ends(ground_wire, "OBC.J1.1", "EPS.J1.1")
   })
 }
 
@@ -404,8 +421,7 @@ test "whatever fails, a swap is all or nothing, and a retry does it once" {
     expect seen == "{next.id} 1 6" or (seen == "{obc.id} 0 0" and first.end is not :status(201))
 
     again = swap_in(next, client: lead)
-    expect again.status() == 201
-      and cables_in(again) == ["bus remake", "power keep", "serial repin"]
+    expect again.status() == 201 and list_in(again) == shuffled_list
     expect listed_wires() == shuffled_wires and admin().get("/swaps").int_at("items.size") == 1
   })
 }
@@ -435,8 +451,10 @@ test "whatever fails, a wire is only retired with the rest of its swap" {
       or (seen == untouched and first.end is not :status(201))
 
     again = swap_in(next, asked, lead)
-    expect again.status() == 201 and cables_in(again) == ["power remake"]
-    expect again.int_at("cables.0.changes.size") == 3 and swap_at(0).body == again.body
+    expect again.status() == 201 and swap_at(0).body == again.body
+    expect list_in(again)
+      == ["power remake", "{ids[1]} OBC.J1.2 > OBC.J1.4"]
+        + removed_ends(ids[0], "OBC.J1.1", "EPS.J1.1")
     expect listed_wires() == ["OBC.J1.4 EPS.J1.2"]
       and admin().get("/swaps").int_at("items.size") == 1
   })

@@ -65,7 +65,7 @@ pub fn try_swap(to: Recorded, asked: Asked = Asked {}) -> List<Text> {
     expect previewed.json_at("is_ready") == "true"
       and previewed.json_at("cables") == reply.json_at("cables")
     expect swap_at(0).body == reply.body and installed_on(to.board_id) == to.id
-    return jobs_in(reply).map(brief_job)
+    return list_in(reply)
   }
 
   expect before == (saved_wires(), installed_on(to.board_id), admin().get("/swaps").body)
@@ -98,30 +98,17 @@ pub fn jobs_in(reply: Reply) -> List<workshop.Job> {
   json.parse(reply.body).at("cables").decode<List<workshop.Job>>()
 }
 
-// The workshop's list, each line as in "power keep".
-pub fn cables_in(reply: Reply) -> List<Text> {
-  var lines = List<Text>()
-  for job in json.parse(reply.body).at("cables").items() {
-    lines.push("{job.at("cable").text()} {job.at("action").text()}")
-  }
-
-  lines
-}
-
-// Each change in the workshop's list, as in "Main 1 EPS.J1.1 > null", where 1 is the wire's id.
-pub fn changes_in(reply: Reply) -> List<Text> {
+// Each cable has a line such as "UART repin". Its changes follow, as in "6 OBC.J2.3 > OBC.J6.1",
+// where 6 is the wire's id, and then its labels, as in "relabel J2>J6".
+pub fn list_in(reply: Reply) -> List<Text> {
   jobs_in(reply).flat_map(job => {
-    job.changes.map(change => {
-      "{job.cable} {change.wire_id} {short_place(change.from)} > {short_place(change.to)}"
+    changes = job.changes.map(change => {
+      "{change.wire_id} {short_place(change.from)} > {short_place(change.to)}"
     })
-  })
-}
 
-// As in "UART repin J2.3>J6.1 relabel J2>J6".
-fn brief_job(job: workshop.Job) -> Text {
-  changes = job.changes.map(change => "{short_place(change.from)}>{short_place(change.to)}")
-  labels = job.relabel.map(rename => "relabel {rename.from}>{rename.to}")
-  (["{job.cable} {job.action.name}"] + changes + labels).join(" ").replace("OBC.", "")
+    labels = job.relabel.map(rename => "relabel {rename.from}>{rename.to}")
+    ["{job.cable} {job.action.name}"] + changes + labels
+  })
 }
 
 fn short_place(end: workshop.Place?) -> Text {
@@ -129,22 +116,14 @@ fn short_place(end: workshop.Place?) -> Text {
   "{place.board}.{place.connector}.{place.number}"
 }
 
-pub fn taken_out(cable: Str, wire_id: Int, a: Str, b: Str) -> List<Text> {
-  [a, b].map(end => "{cable} {wire_id} {end} > null")
+// The lines for a wire that's retired or deleted.
+pub fn removed_ends(wire_id: Int, a: Str, b: Str) -> List<Text> {
+  [a, b].map(end => "{wire_id} {end} > null")
 }
 
-pub fn put_in(cable: Str, wire_id: Int, a: Str, b: Str) -> List<Text> {
-  [a, b].map(end => "{cable} {wire_id} null > {end}")
-}
-
-// The ends that a swap says to take out.
-pub fn removals_in(reply: Reply) -> List<Text> {
-  changes_in(reply).filter(line => line.ends_with("null"))
-}
-
-// The ends that a swap says to put in.
-pub fn additions_in(reply: Reply) -> List<Text> {
-  changes_in(reply).filter(line => line.contains("null >"))
+// The lines for a new wire.
+pub fn new_ends(wire_id: Int, a: Str, b: Str) -> List<Text> {
+  [a, b].map(end => "{wire_id} null > {end}")
 }
 
 // ## Unresolved wires
