@@ -115,6 +115,31 @@ test "a cable is relabeled for a new wire's end, as for any other" {
   })
 }
 
+test "a new wire can split a plug" {
+  with_server(() => {
+    Powered { b, obc, .. } = wire_powered()
+    expect swap_in(b).status() == 201 and wire_up(power_cable, b, obc, 3) == 3
+    next = add_revision(b.board_id, "E", [
+      "J1.1 3V3 output 3.3",
+      "J1.2 GND passive",
+      "J2.1 EN bidirectional",
+    ])
+    expect try_swap(next) == ["1 split_plug J1.1", "2 split_plug J1.2", "3 split_plug J2.1"]
+    expect try_swap(next, Asked { split_cable_ids: [power_cable] })
+      == ["Power remake"] + new_ends(3, "EPS.J2.1", "OBC.J4.3")
+  })
+}
+
+// This is the limit that README.md gives.
+test "a retired wire isn't new if it's recorded again in a cable that has never been listed" {
+  with_server(() => {
+    Powered { b, c, obc, .. } = wire_powered()
+    expect swap_in(b, Asked { retired: [1] }).status() == 201
+    expect wire_up(spare_cable, b, obc, 1) == 3
+    expect try_swap(c) == ["Power keep", "Spare keep"]
+  })
+}
+
 test "after an upgrade, earlier lists count, and no earlier wire is new" {
   inserts: List<Sql> = [
     """

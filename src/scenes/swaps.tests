@@ -8,7 +8,7 @@ import ./helpers/records {
   refusal_of, saved_wires,
 }
 import ./helpers/setups {
-  Grounded, Powered, ground_wire, install_grounded, wire_grounded, wire_powered,
+  Grounded, Powered, ground_wire, install_grounded, spare_cable, wire_grounded, wire_powered,
 }
 import ./helpers/swapping {
   Asked, list_in, preview, removed_ends, renaming, swap_at, swap_body, swap_in, try_swap,
@@ -157,6 +157,15 @@ test "if a wire is unresolved, the old board stays with all its connections" {
   })
 }
 
+test "a homeless wire's report has the first ten near misses" {
+  with_server(() => {
+    pins = List.filled_by(12, n => "J1.{n + 1} 3V3 output 5") + ["J1.13 GND passive"]
+    next = add_revision(wire_powered().a.board_id, "E", pins.map(text => text[..]))
+    near_misses = List.filled_by(10, n => "~J1.{n + 1}")
+    expect try_swap(next) == ["1 homeless {near_misses.join(" ")}"]
+  })
+}
+
 // ## Choices and retirements
 
 test "the integration lead resolves wires by choosing their pins, but not unsafely" {
@@ -253,6 +262,20 @@ test "a swap can't retire a wire that's on other boards" {
   })
 }
 
+test "a swap's faults are refused in the order of retirements, choices, split cables and renames" {
+  with_server(() => {
+    Powered { a, b, obc, .. } = wire_powered()
+    renamed = renaming(signals: "GND>GND")
+    split = Asked { ..renamed, split_cable_ids: [spare_cable] }
+    chosen = Asked { ..split, choices: [(obc.pin("J4.1"), b.pin("J1.1"))] }
+    expect try_swap(b, Asked { ..chosen, retired: [99] }) == ["no_such_wire"]
+    expect try_swap(b, chosen) == ["bad_choice"]
+    expect try_swap(b, split) == ["no_such_cable"]
+    expect try_swap(b, renamed) == ["bad_rename"]
+    expect installed_on(a.board_id) == a.id
+  })
+}
+
 // ## Stale swaps
 
 test "a swap that was previewed before another went ahead doesn't cross a good cable" {
@@ -303,6 +326,16 @@ test "a swap or a preview that names another revision than the installed one is 
     lead = admin().with_header("idempotency-key", "B to C")
     (done, again) = (swap_in(c, from_b, lead), swap_in(c, from_b, lead))
     expect done.status() == 201 and again.status() == 201 and again.body == done.body
+  })
+}
+
+test "a swap isn't stale if its board has been swapped away and back, or has lost a wire" {
+  with_server(() => {
+    Powered { a, b, c, .. } = wire_powered()
+    expect swap_in(b).status() == 201 and swap_in(a).status() == 201
+    delete_wire(2)
+    expect try_swap(c, Asked { from_revision_id: a.id })
+      == ["Power remake"] + removed_ends(2, "EPS.J1.2", "OBC.J4.2")
   })
 }
 
