@@ -15,6 +15,7 @@ import ./cables
 import ./corrections
 import ./database
 import ./deleted_wires
+import ./past_swaps
 import ./revisions
 import ./swaps
 import ./wires
@@ -47,6 +48,7 @@ fn add_routes(edit router: http.Router<Login>) {
   cables.add_routes(edit router)
   wires.add_routes(edit router)
   swaps.add_routes(edit router)
+  past_swaps.add_routes(edit router)
   router.health("/healthz", () => true)
 }
 

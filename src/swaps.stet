@@ -1,18 +1,15 @@
 // The routes that replace a board's installed revision with another.
 import error
-import format
 import json { Json }
-import sql { Row }
-import server/db { Page, Tx }
+import server/db { Tx }
 import server/http
-import server/owned
-import server/row
 import server/row_ids { Id }
 import server/verbs { Verbs }
 import ./access { Boards, IntegrationLead, Login, Member, Revisions }
 import ./boards { Board }
 import ./decisions { Choice }
 import ./deleted_wires
+import ./past_swaps { PastSwap }
 import ./reattach { Move, Plan, Unresolved }
 import ./renames { Rename, Renames }
 import ./revisions { Revision }
@@ -22,24 +19,16 @@ import ./workshop { Job }
 
 // A plan compares every wire with every pin, which is slow on the largest boards. And the list has
 // every deleted wire that's waiting, however many there are.
-const swap_cpu = 5s
-const swap_memory = 1 << 30
+pub const max_cpu = 5s
+pub const max_memory = 1 << 30
 
 pub fn add_routes(edit router: http.Router<Login>) {
   // Renaming everything takes up to 5.5 MB, if the names are the longest and the client writes them
   // as escapes.
-  router.with(http.Options { max_body: 6_000_000, cpu: swap_cpu, memory: swap_memory }, large => {
+  router.with(http.Options { max_body: 6_000_000, cpu: max_cpu, memory: max_memory }, large => {
     large.query("POST /boards/:id/swaps/preview", preview)
     large.change("POST /boards/:id/swaps", swap_board)
   })
-
-  // A swap reads its own list back before it commits, so a fetch needs no more than the swap did.
-  // It gets twice that, since it may be on a slower or busier machine.
-  router.with(http.Options { cpu: swap_cpu * 2, memory: swap_memory * 2 }, larger => {
-    larger.query("GET /swaps/:id", show_swap)
-  })
-
-  router.read("GET /swaps", list_swaps)
 }
 
 // ## Planning
@@ -297,13 +286,12 @@ fn preview(_: Member, edit tx: Tx, id: Id<Boards>, new: NewSwap) -> Preview {
 
 // ## Swapping
 
-type Outcome = swapped(Swap) | refused(Refusal)
+type Outcome = swapped(PastSwap) | refused(Refusal)
 
 // This has the fields of any other error, and the report.
 data Refusal is Json { error: Literal, code: Literal, unresolved: List<Unresolved> }
 
-// Swaps are never deleted, and a refusal isn't kept for repeats.
-Swap is row_ids.Searchable { skip cables }
+// A refusal isn't kept for repeats.
 Refusal is row_ids.Searchable { skip unresolved }
 
 Outcome is http.Reply {
@@ -364,7 +352,7 @@ fn install(
   moves: [Move],
   retired: [Wire],
   renamed: Renames,
-) -> Swap {
+) -> PastSwap {
   // The workshop's list is made from the moves and retirements that are saved.
   claim before list_jobs(_, its_board, its_moves, its_retired, its_renames) {
     its_board == board and its_moves == moves and its_retired == retired and its_renames == renamed
@@ -402,43 +390,5 @@ fn install(
     where id = {board.id}
     """)
 
-  from = installed_id(board)
-  cables = json.AsText(jobs)
-  row.required(tx.execute_one<SwapRow>("""
-    insert into {access.swaps_for(lead)}
-      (board_id, from_revision_id, to_revision_id, account_id, cables)
-    values ({board.id}, {from}, {revision_id}, {lead.account_id}, {cables}) returning *
-    """))
-    .shown()
-}
-
-// ## Past swaps
-
-data Summary is Json, Row {
-  id: Int,
-  board_id: Int,
-  from_revision_id: Int,
-  to_revision_id: Int,
-  account_id: Int,
-  swapped_at: Moment,
-}
-
-// The workshop's list is kept as it was made, since the wires may change again.
-data SwapRow is Row { summary: Summary, cables: json.AsText<List<Job>> }
-data Swap is Json { summary: format.Flat<Summary>, cables: List<Job> }
-
-fn SwapRow.shown(self) -> Swap {
-  Swap { summary: format.Flat(@summary), cables: @cables.value }
-}
-
-data Filter is http.Query { board_id: Int? = none }
-
-fn list_swaps(_: Member, filter: Filter, paging: owned.Wanted<100>) -> Page<Summary> {
-  var rows = access.swaps()
-  if filter.board_id is some(board_id) { rows = rows.where("board_id = {board_id}") }
-  db.page<Summary>(rows, "id desc", paging.page())
-}
-
-fn show_swap(_: Member, edit tx: Tx, id: Int) -> Swap {
-  error.found(tx.find<SwapRow>(access.swaps(), id)).shown()
+  past_swaps.save(lead, edit tx, board.id.value, installed_id(board).value, revision_id.value, jobs)
 }
