@@ -6,6 +6,7 @@ import server/http
 import server/row_ids { Id }
 import server/verbs { Verbs }
 import ./access { Lead, Login, Pins }
+import ./pins
 import ./wires
 import ./wiring { Direction, Pin, Volts }
 
@@ -44,7 +45,7 @@ Corrected is http.Reply {
 
 fn correct_pin(lead: Lead, edit tx: Tx, id: Id<Pins>, correction: Correction) -> Corrected {
   claim before save(_, _, saved) {
-    any wires.find_pin(_, pin_id) returned some(was) {
+    any pins.find(_, pin_id) returned some(was) {
       pin_id == id.value and correction.turns(was, saved)
     }
   }
@@ -57,7 +58,7 @@ fn correct_pin(lead: Lead, edit tx: Tx, id: Id<Pins>, correction: Correction) ->
   }
 
   // Once the pin and its wire have been read, nothing else is a reason to refuse.
-  claim every wires.find_pin(_, _) returned named {
+  claim every pins.find(_, _) returned named {
     every wires.far_end(_, _) returned found {
       if fails and named is some(was) {
         found is some(far) and not wiring.may_join(correction.applied_to(was), far)
@@ -70,8 +71,8 @@ fn correct_pin(lead: Lead, edit tx: Tx, id: Id<Pins>, correction: Correction) ->
   claim if fails { save never called }
   claim if succeeds { save.calls.size == 1 and save(_, _, result.pin) called }
 
-  pin = correction.applied_to(error.found(wires.find_pin(edit tx, id.value)))
-  if wires.far_end(edit tx, id.value) is some(far) { wires.refuse_clash(pin, far) }
+  pin = correction.applied_to(error.found(pins.find(edit tx, id.value)))
+  if wires.far_end(edit tx, id.value) is some(far) { wiring.refuse_clash(pin, far) }
   save(lead, edit tx, pin)
   Corrected { id, pin }
 }

@@ -17,4 +17,4 @@ expect not is_name(each("", " SDA", "SDA ", "a\nb", "x".repeat(101)))
 expect not is_name(each("SDA\u{200b}", "\u{feff}SDA", "S\u{ad}DA", "\u{3164}", "3V3\u{a0}EN"))
 expect is_name(each("±5 V", "R/W\u{305}", "Wanjirũ", "电源"))
 
-pub fn are_distinct(names: [Name]) -> Bool { Set.of(names).size == names.size }
+pub fn are_distinct(names: [Text]) -> Bool { Set.of(names).size == names.size }

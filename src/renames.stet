@@ -1,6 +1,7 @@
 // The names that a swap changes, at the integration lead's word. Nothing here reads or saves.
 import error
 import json { Json }
+import ./names
 import ./wiring { Pin }
 
 // These aren't Names, since a stored name that would now be refused can still be renamed.
@@ -73,7 +74,7 @@ pub fn Renames.checked(
     "bad_rename",
   )
   error.check(
-    are_distinct(connectors.map(rename => rename.to)),
+    names.are_distinct(connectors.map(rename => rename.to)),
     "Two connectors can't be renamed to the same one.",
     "bad_rename",
   )
@@ -90,22 +91,20 @@ pub fn Renames.checked(
 }
 
 fn can_apply(renames: [Rename], old_names: Set<Text>, new_names: Set<Text>) -> Bool {
-  are_distinct(renames.map(rename => rename.from)) and renames.all(rename => {
+  names.are_distinct(renames.map(rename => rename.from)) and renames.all(rename => {
     rename.from != rename.to and old_names.has(rename.from) and new_names.has(rename.to)
   })
 }
 
-fn are_distinct(names: [Text]) -> Bool { Set.of(names).size == names.size }
-
 // ## Following
 
-pub spec fn is_listed(renames: [Rename], from: Str, to: Str) -> Bool {
+spec fn has_rename(renames: [Rename], from: Str, to: Str) -> Bool {
   any rename in renames { rename.from == from and rename.to == to }
 }
 
 // Whether the name is renamed to this, or else isn't renamed and is this already.
 pub spec fn becomes(renames: [Rename], from: Str, to: Str) -> Bool {
-  is_listed(renames, from, to) or (to == from and every rename in renames { rename.from != from })
+  has_rename(renames, from, to) or (to == from and every rename in renames { rename.from != from })
 }
 
 // Returns the only name by which this end finds its signal in the new revision.
@@ -126,7 +125,7 @@ pub fn Renames.signal_of(self, end: Pin) -> Str {
 // or else the one with its name, unless another is renamed to that. Other boards' connectors stay.
 pub spec fn Renames.is_on_successor(self, end: Pin, pin: Pin) -> Bool {
   if end.board_id != @board_id { return pin.connector == end.connector }
-  is_listed(@connectors, end.connector, pin.connector)
+  has_rename(@connectors, end.connector, pin.connector)
     or (pin.connector == end.connector and every rename in @connectors {
       rename.from != end.connector and rename.to != end.connector
     })

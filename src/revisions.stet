@@ -80,7 +80,7 @@ fn pinout_of(edit tx: Tx, revision: Revision) -> Pinout {
 // ## Recording
 
 // These are far more than a small satellite's board has. They bound the work of a swap.
-pub const max_pins = 2_000
+const max_pins = 2_000
 const max_connectors = 200
 
 data NewRevision is Json { label: Name, connectors: NewConnectors }

@@ -10,6 +10,7 @@ import ./boards { Board }
 import ./decisions { Choice }
 import ./deleted_wires
 import ./past_swaps { PastSwap }
+import ./pins
 import ./reattach { Move, Plan, Unresolved }
 import ./renames { Rename, Renames }
 import ./revisions { Revision }
@@ -55,12 +56,12 @@ spec fn NewSwap.may_replace(self, board: Board) -> Bool {
 // revision that was asked for, and the lead's own decisions.
 spec fn was_planned(board: Board, new: NewSwap, plan: Plan, retired: [Wire]) -> Bool {
   any wires.of_board(_, board_id) returned on_board {
-    any wires.pins_of_revision(_, revision_id) returned pins {
+    any pins.of_revision(_, revision_id) returned new_pins {
       any reattach.plan(swap) returned planned {
         board_id == board.id.value
           and revision_id == new.revision_id.value
           and swap.board_id == board_id
-          and swap.pins == pins
+          and swap.pins == new_pins
           and swap.wires == on_board.filter(wire => not new.retired_wire_ids.has(wire.id))
           and retired == on_board.filter(wire => new.retired_wire_ids.has(wire.id))
           and decisions.has_choices(swap, new.choices)
@@ -146,13 +147,13 @@ fn plan_swap(edit tx: Tx, board: Board, new: NewSwap) -> (Plan, List<Wire>, Rena
   }
 
   on_board = wires.of_board(edit tx, board.id.value)
-  pins = wires.pins_of_revision(edit tx, new.revision_id.value)
+  new_pins = pins.of_revision(edit tx, new.revision_id.value)
   (decided, retired) = decisions.apply(
-    board.id.value, pins, on_board, new.choices, new.retired_wire_ids, new.split_cable_ids,
+    board.id.value, new_pins, on_board, new.choices, new.retired_wire_ids, new.split_cable_ids,
   )
-  old_pins = wires.pins_of_revision(edit tx, installed_id(board).value)
+  old_pins = pins.of_revision(edit tx, installed_id(board).value)
   renamed =
-    Renames.checked(board.id.value, new.renamed_connectors, new.renamed_signals, old_pins, pins)
+    Renames.checked(board.id.value, new.renamed_connectors, new.renamed_signals, old_pins, new_pins)
   swap = reattach.Swap { ..decided, renames: renamed }
   plan = reattach.plan(swap)
   proof if plan is :ready(moves) {

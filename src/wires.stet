@@ -1,4 +1,4 @@
-// The routes for wires, and the queries that read pins and wires as wiring.stet's values.
+// The routes for wires, and the queries that read them as wiring.stet's values.
 import error
 import json { Json }
 import sql { Row }
@@ -11,6 +11,7 @@ import server/verbs { Verbs }
 import ./access { Cables, IntegrationLead, Lead, Login, Member }
 import ./cables
 import ./deleted_wires
+import ./pins
 import ./wiring { Pin, Wire }
 
 pub fn add_routes(edit router: http.Router<Login>) {
@@ -20,17 +21,6 @@ pub fn add_routes(edit router: http.Router<Login>) {
 }
 
 // ## Reading
-
-fn all_pins() -> sql.Rows<Pin> {
-  """
-    select pin.id, board.id as board_id, board.name as board, connector.revision_id,
-      connector.name as connector, connector.part, pin.number, pin.signal, pin.direction, pin.volts
-    from {access.pins()}
-    join {access.connectors()} on connector.id = pin.connector_id
-    join {access.revisions()} on revision.id = connector.revision_id
-    join {access.boards()} on board.id = revision.board_id
-    """
-}
 
 data WireRow is Row {
   id: Int,
@@ -60,19 +50,15 @@ fn touching(edit tx: Tx, rows: sql.Rows<WireRow>, board_id: Int) -> sql.Rows<Wir
 }
 
 fn with_ends(edit tx: Tx, rows: [WireRow]) -> List<Wire> {
-  ids = rows.map(wire => wire.a_pin_id) + rows.map(wire => wire.b_pin_id)
-  found = tx.all<Pin>("select * from {all_pins().where("id = any({ids})")}")
-  pins = Map.of(found, pin => (pin.id, pin))
+  ends = pins.by_id(edit tx, rows.map(wire => wire.a_pin_id) + rows.map(wire => wire.b_pin_id))
   rows.map(wire => Wire {
     id: wire.id,
     cable_id: wire.cable_id,
     cable: wire.cable,
-    a: pins.get(wire.a_pin_id) else panic("a foreign key keeps a wire's pins"),
-    b: pins.get(wire.b_pin_id) else panic("a foreign key keeps a wire's pins"),
+    a: ends.get(wire.a_pin_id) else panic("a foreign key keeps a wire's pins"),
+    b: ends.get(wire.b_pin_id) else panic("a foreign key keeps a wire's pins"),
   })
 }
-
-pub fn find_pin(edit tx: Tx, id: Int) -> Pin? { tx.find<Pin>(all_pins(), id) }
 
 // Returns the pin at the other end of this one's wire, or none if it holds no wire.
 pub fn far_end(edit tx: Tx, pin_id: Int) -> Pin? {
@@ -80,10 +66,6 @@ pub fn far_end(edit tx: Tx, pin_id: Int) -> Pin? {
   found = try tx.one<WireRow>("select * from {its_wire}")
   wire = with_ends(edit tx, [found])[0]
   if wire.a.id == pin_id { wire.b } else { wire.a }
-}
-
-pub fn pins_of_revision(edit tx: Tx, revision_id: Int) -> List<Pin> {
-  tx.all<Pin>("select * from {all_pins().where("revision_id = {revision_id}")} order by id")
 }
 
 // Returns the wires that have an end on this board.
@@ -111,7 +93,7 @@ data NewWire is Json { a_pin_id: Int, b_pin_id: Int }
 data Added is Json, Row { id: Int }
 
 fn free_pin(edit tx: Tx, id: Int) -> Pin {
-  pin = find_pin(edit tx, id) else fail error.bad_request("There's no such pin.", "no_such_pin")
+  pin = pins.find(edit tx, id) else fail error.bad_request("There's no such pin.", "no_such_pin")
   installed = access.boards().where("installed_revision_id = {pin.revision_id}")
   if tx.one<Int>("select id from {installed}") is none {
     fail error.conflict("That pin's revision isn't installed.", code: "not_installed")
@@ -125,23 +107,11 @@ fn free_pin(edit tx: Tx, id: Int) -> Pin {
   pin
 }
 
-// Fails with 409 if a wire can't join these pins.
-pub fn refuse_clash(a: Pin, b: Pin) {
-  claim succeeds == wiring.may_join(a, b)
-
-  if wiring.clash(a, b) is some(clash) {
-    fail match clash {
-      :different_voltages => error.conflict("The pins' voltages differ.", "different_voltages")
-      :two_outputs => error.conflict("Both pins are outputs.", "two_outputs")
-    }
-  }
-}
-
 fn add_wire(lead: Lead, edit tx: Tx, id: Id<Cables>, new: NewWire) -> Created<Added> {
   error.check(new.a_pin_id != new.b_pin_id, "A wire needs two different pins.", code: "same_pin")
   cable = cables.find(edit tx, id)
   (a, b) = (free_pin(edit tx, new.a_pin_id), free_pin(edit tx, new.b_pin_id))
-  refuse_clash(a, b)
+  wiring.refuse_clash(a, b)
 
   is_new = match deleted_wires.undo(lead, edit tx, id.value, a, b) {
     some(was_new) => was_new

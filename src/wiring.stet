@@ -1,4 +1,5 @@
 // Pins and wires as plain values, and the rule about which pins a wire may join.
+import error
 import json { Json }
 import sql { Row }
 
@@ -47,4 +48,16 @@ pub fn clash(a: Pin, b: Pin) -> Clash? {
   }
 
   if a.direction is :output and b.direction is :output { :two_outputs } else { none }
+}
+
+// Fails with 409 if a wire can't join these pins.
+pub fn refuse_clash(a: Pin, b: Pin) {
+  claim succeeds == may_join(a, b)
+
+  if clash(a, b) is some(reason) {
+    fail match reason {
+      :different_voltages => error.conflict("The pins' voltages differ.", "different_voltages")
+      :two_outputs => error.conflict("Both pins are outputs.", "two_outputs")
+    }
+  }
 }
