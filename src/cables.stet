@@ -23,11 +23,6 @@ pub fn find(edit tx: Tx, id: Id<Cables>) -> Cable {
   error.found(tx.find<Cable>(access.cables(), id))
 }
 
-// Whether it's on any list that a swap has saved.
-pub fn is_listed(edit tx: Tx, id: Id<Cables>) -> Bool {
-  tx.one<Int>("select id from {access.cables()} where id = {id} and is_listed") is not none
-}
-
 fn list_cables(_: Member, paging: owned.Wanted<100>) -> Page<Cable> {
   db.page<Cable>(access.cables(), "id", paging.page())
 }

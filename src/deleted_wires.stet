@@ -15,24 +15,17 @@ pub fn remember(lead: Lead, edit tx: Tx, wire: Wire, is_new: Bool) {
     """)
 }
 
-// Forgets a wire that joined these pins in this cable. Returns whether it was still new, or none if
-// there wasn't one.
-pub fn undo(lead: Lead, edit tx: Tx, cable_id: Int, a: Pin, b: Pin) -> Bool? {
-  tx.execute_one<Bool>("""
+// A deleted wire whose pins have been wired again.
+pub data Undone { was_new: Bool }
+
+// Forgets the deleted wire that joined these pins in this cable, if there is one.
+pub fn undo(lead: Lead, edit tx: Tx, cable_id: Int, a: Pin, b: Pin) -> Undone? {
+  was_new = try tx.execute_one<Bool>("""
     delete from {access.deleted_wires_for(lead)} where cable_id = {cable_id}
       and (a_pin_id, b_pin_id) in (({a.id}, {b.id}), ({b.id}, {a.id}))
     returning is_new
     """)
-}
-
-// Whether one is waiting in this cable, or on either of these pins.
-pub fn is_any_near(edit tx: Tx, cable_id: Int, a: Pin, b: Pin) -> Bool {
-  tx.one<Int>("""
-    select id from {access.deleted_wires()}
-    where cable_id = {cable_id} or a_pin_id in ({a.id}, {b.id}) or b_pin_id in ({a.id}, {b.id})
-    limit 1
-    """)
-    is not none
+  Undone { was_new }
 }
 
 // Returns those that a swap of this board reports, in order of id. That's all of them in each cable

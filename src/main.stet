@@ -15,6 +15,7 @@ import ./cables
 import ./corrections
 import ./database
 import ./deleted_wires
+import ./new_wires
 import ./past_swaps
 import ./revisions
 import ./swaps
@@ -34,8 +35,8 @@ claim never uses access.deleted_wires_for except [deleted_wires.remember, delete
 claim never uses deleted_wires.undo except [wires.add_wire]
 
 // A wire only stops being new, and a cable only counts as listed, by a swap.
-claim never uses wires.mark_listed except [swaps.install]
-claim never uses access.cables_to_swap except [wires.mark_listed]
+claim never uses new_wires.mark_listed except [swaps.install]
+claim never uses access.cables_to_swap except [new_wires.mark_listed]
 
 // Once it's recorded, a pin is only written by a correction.
 claim never uses access.pins_for except [revisions.add_revision, corrections.correct_pin]

@@ -9,6 +9,7 @@ import ./access { Boards, IntegrationLead, Login, Member, Revisions }
 import ./boards { Board }
 import ./decisions { Choice }
 import ./deleted_wires
+import ./new_wires
 import ./past_swaps { PastSwap }
 import ./pins
 import ./reattach { Move, Plan, Unresolved }
@@ -178,7 +179,7 @@ fn list_jobs(
   // retired ones.
   claim if succeeds {
     any deleted_wires.to_report(_, board_id, on_board) returned deleted {
-      any wires.new_in(_, _) returned new {
+      any new_wires.in_cables(_, _) returned new {
         added = workshop.after_swap(new, moves, retired)
         board_id == board.id.value
           and on_board == moves.map(move => move.wire) + retired
@@ -199,14 +200,14 @@ fn list_jobs(
 
   // Rule 9: it looks for new wires in every cable that it lists.
   claim if succeeds {
-    any wires.new_in(_, searched) returned _ {
+    any new_wires.in_cables(_, searched) returned _ {
       every job in result.0 { searched.has(job.cable_id) }
     }
   }
 
   // Each that it finds there is put in, unless it's retired.
   claim if succeeds {
-    any wires.new_in(_, _) returned new {
+    any new_wires.in_cables(_, _) returned new {
       every wire in new {
         (any gone in retired { gone.id == wire.id }) or every job in result.0 {
           job.cable_id != wire.cable_id or workshop.puts_in(job, wire.id)
@@ -236,7 +237,7 @@ fn list_jobs(
   prove every move in moves { cable_ids.has(move.wire.cable_id) }
   prove every wire in removed { cable_ids.has(wire.cable_id) }
 
-  added = workshop.after_swap(wires.new_in(edit tx, cable_ids), moves, retired)
+  added = workshop.after_swap(new_wires.in_cables(edit tx, cable_ids), moves, retired)
   (workshop.jobs(moves, removed, added, renamed), deleted)
 }
 
@@ -365,17 +366,17 @@ fn install(
   }
 
   // And wires stop being new in just the cables that it lists.
-  claim before wires.mark_listed(_, _, cable_ids) {
+  claim before new_wires.mark_listed(_, _, cable_ids) {
     any list_jobs(_, _, _, _, _) returned (jobs, _) { cable_ids == jobs.map(job => job.cable_id) }
   }
 
   claim if succeeds {
-    deleted_wires.forget_reported called and wires.mark_listed called
+    deleted_wires.forget_reported called and new_wires.mark_listed called
   }
 
   (jobs, deleted) = list_jobs(edit tx, board, moves, retired, renamed)
   deleted_wires.forget_reported(lead, edit tx, deleted)
-  wires.mark_listed(lead, edit tx, jobs.map(job => job.cable_id))
+  new_wires.mark_listed(lead, edit tx, jobs.map(job => job.cable_id))
 
   retired_ids = retired.map(wire => wire.id)
   tx.execute("delete from {access.wires_to_swap(lead)} where id = any({retired_ids})")

@@ -8,9 +8,10 @@ import server/owned
 import server/row
 import server/row_ids { Id }
 import server/verbs { Verbs }
-import ./access { Cables, IntegrationLead, Lead, Login, Member }
+import ./access { Cables, Lead, Login, Member }
 import ./cables
 import ./deleted_wires
+import ./new_wires
 import ./pins
 import ./wiring { Pin, Wire }
 
@@ -22,7 +23,7 @@ pub fn add_routes(edit router: http.Router<Login>) {
 
 // ## Reading
 
-data WireRow is Row {
+pub data WireRow is Row {
   id: Int,
   cable_id: Int,
   cable: Text,
@@ -75,6 +76,12 @@ pub fn of_board(edit tx: Tx, board_id: Int) -> List<Wire> {
   with_ends(edit tx, found)
 }
 
+// Returns the wires that meet this condition, in order of id.
+pub fn matching(edit tx: Tx, condition: sql.Where<WireRow>) -> List<Wire> {
+  found = tx.all<WireRow>("select * from {all_wires().where(condition)} order by id")
+  with_ends(edit tx, found)
+}
+
 data Filter is http.Query { board_id: Int? = none, cable_id: Int? = none }
 
 fn list_wires(_: Member, edit tx: Tx, filter: Filter, paging: owned.Wanted<100>) -> Page<Wire> {
@@ -113,11 +120,8 @@ fn add_wire(lead: Lead, edit tx: Tx, id: Id<Cables>, new: NewWire) -> Created<Ad
   (a, b) = (free_pin(edit tx, new.a_pin_id), free_pin(edit tx, new.b_pin_id))
   wiring.refuse_clash(a, b)
 
-  is_new = match deleted_wires.undo(lead, edit tx, id.value, a, b) {
-    some(was_new) => was_new
-    none => cables.is_listed(edit tx, id) or deleted_wires.is_any_near(edit tx, id.value, a, b)
-  }
-
+  undone = deleted_wires.undo(lead, edit tx, id.value, a, b)
+  is_new = new_wires.is_new(edit tx, id.value, a, b, undone)
   Created(row.required(tx.execute_one<Added>("""
     insert into {access.wires_for(lead)} (cable_id, a_pin_id, b_pin_id, is_new)
     values ({cable.id}, {a.id}, {b.id}, {is_new}) returning id
@@ -129,27 +133,4 @@ fn delete_wire(lead: Lead, edit tx: Tx, id: Int) {
   wire = with_ends(edit tx, [found])[0]
   tx.must_change("delete from {access.wires_for(lead)} where id = {id}")
   deleted_wires.remember(lead, edit tx, wire, found.is_new)
-}
-
-// ## New wires
-// A wire is new if the workshop can't be taken to have built it. The next list that has its cable
-// says to put it in.
-
-// Returns the new wires in these cables, in order of id, whichever boards they join.
-pub fn new_in(edit tx: Tx, cable_ids: [Int]) -> List<Wire> {
-  rows = all_wires().where("is_new and cable_id = any({cable_ids})")
-  found = tx.all<WireRow>("select * from {rows} order by id")
-  with_ends(edit tx, found)
-}
-
-// A swap has listed these cables. So their wires are no longer new, and later ones will be.
-pub fn mark_listed(lead: IntegrationLead, edit tx: Tx, cable_ids: [Int]) {
-  tx.execute("""
-    update {access.wires_to_swap(lead)} set is_new = false
-    where is_new and cable_id = any({cable_ids})
-    """)
-  tx.execute("""
-    update {access.cables_to_swap(lead)} set is_listed = true
-    where not is_listed and id = any({cable_ids})
-    """)
 }
