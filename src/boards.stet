@@ -28,6 +28,11 @@ pub data Board {
 pub Board is Json { writes_null = true }
 pub Board is Row
 
+// This is for a board that's known to have a revision.
+pub fn Board.installed_id(self) -> Id<Revisions> {
+  @installed_revision_id else panic("a board that has a revision has one installed")
+}
+
 // Fails with 404 if there's no such board.
 pub fn find(edit tx: Tx, id: Id<Boards>) -> Board {
   error.found(tx.find<Board>(access.boards(), id))

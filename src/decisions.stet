@@ -1,11 +1,29 @@
 // Checks the integration lead's choices, retirements and split cables against a board's wires, and
 // makes the swap that they ask for. Nothing here reads or saves.
 import error
+import json { Json }
+import server/row_ids { Id }
+import ./access { Revisions }
 import ./reattach { Swap }
+import ./renames { Rename }
 import ./wiring { Pin, Wire }
 
 // A pin holds one wire at most, so its id names one end of one wire.
 pub data Choice { from_pin_id: Int, to_pin_id: Int }
+
+// The body of a swap or a preview.
+pub data SwapRequest {
+  revision_id: Id<Revisions>,
+  from_revision_id: Id<Revisions>? = none,  // The one that the lead takes to be installed.
+  choices: List<Choice> = [],
+  retired_wire_ids: List<Int> = [],  // Wires that the new revision has no use for.
+  split_cable_ids: List<Int> = [],   // Cables whose plugs may go to several connectors.
+  renamed_connectors: List<Rename> = [],
+  renamed_signals: List<Rename> = [],
+}
+
+// A null is refused, or a client that had lost the id would skip its check.
+pub SwapRequest is Json { null_is_none = false }
 
 // The swap has these choices, and no others.
 pub spec fn has_choices(swap: Swap, choices: [Choice]) -> Bool {

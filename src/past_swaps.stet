@@ -10,6 +10,7 @@ import server/row
 import server/row_ids
 import server/verbs { Verbs }
 import ./access { IntegrationLead, Login, Member }
+import ./planned_swap { PlannedSwap }
 import ./swaps
 import ./workshop { Job }
 
@@ -46,16 +47,16 @@ fn SwapRow.shown(self) -> PastSwap {
 pub fn save(
   lead: IntegrationLead,
   edit tx: Tx,
-  board_id: Int,
-  from_id: Int,
-  to_id: Int,
+  swap: PlannedSwap,
   take jobs: List<Job>,
 ) -> PastSwap {
   cables = json.AsText(jobs)
   row.required(tx.execute_one<SwapRow>("""
     insert into {access.swaps_for(lead)}
       (board_id, from_revision_id, to_revision_id, account_id, cables)
-    values ({board_id}, {from_id}, {to_id}, {lead.account_id}, {cables}) returning *
+    values ({swap.board_id}, {swap.from_revision_id}, {swap.to_revision_id}, {lead.account_id},
+      {cables})
+    returning *
     """))
     .shown()
 }

@@ -174,25 +174,6 @@ pub spec fn puts_in(job: Job, wire_id: Int) -> Bool {
     and any change in job.changes { change.wire_id == wire_id and change.from is none }
 }
 
-// Returns these wires as the swap leaves them, without the ones that it retires.
-pub fn after_swap(wires: [Wire], moves: [Move], retired: [Wire]) -> List<Wire> {
-  claim result.map(wire => (wire.id, wire.cable_id))
-    == wires
-      .filter(wire => every gone in retired { gone.id != wire.id })
-      .map(wire => (wire.id, wire.cable_id))
-  claim every wire in result {
-    (any move in moves {
-      move.wire.id == wire.id and move.a == wire.a and move.b == wire.b
-    }) or (wires.has(wire) and every move in moves { move.wire.id != wire.id })
-  }
-
-  kept = wires.filter(wire => retired.all(gone => gone.id != wire.id))
-  kept.map(wire => match moves.first_where(move => move.wire.id == wire.id) {
-    some(move) => Wire { ..wire, a: move.a, b: move.b }
-    none => wire
-  })
-}
-
 // Returns a job for each cable that has a wire in `moves` or `retired`, in the order of their
 // names. To report a deleted wire, pass it as a retired one. `added` has those cables' new wires,
 // as they are after the swap.
