@@ -17,10 +17,10 @@ fn built_as(wire: Wire) -> Built {
   Built { id: wire.id, cable_id: wire.cable_id, ends: Set.of([wire.a, wire.b].map(contact_of)) }
 }
 
-pub type Bench { wires: List<Built>, listed_cable_ids: Set<Int>, added_wire_ids: Set<Int> }
+pub type Bench { wires: List<Built>, listed_cable_ids: Set<Int>, new_wire_ids: Set<Int> }
 
 pub fn Bench.new() -> Bench {
-  Bench { wires: [], listed_cable_ids: Set(), added_wire_ids: Set() }
+  Bench { wires: [], listed_cable_ids: Set(), new_wire_ids: Set() }
 }
 
 // If the cable already has just that wire, it only needs a new label.
@@ -49,7 +49,7 @@ pub fn Bench.carry_out(edit self, job: Job, board: Str) {
       else panic("a list only names wires that are still in their cables")
     expect built.cable_id == job.cable_id
     if changes.all(change => change.from is none) {
-      expect job.action == :remake and @added_wire_ids.add(wire_id)
+      expect job.action == :remake and @new_wire_ids.add(wire_id)
       built.is_in_drawer = false
       built.ends = Set()
       continue

@@ -17,8 +17,7 @@ pub fn for_swap(edit tx: Tx, swap: PlannedSwap) -> Listing {
       any new_wires.in_cables(_, _) returned new {
         board_id == swap.board_id
           and on_board == swap.moves.map(move => move.wire) + swap.retired
-          and result.jobs
-            == workshop.jobs(swap.moves, swap.retired + deleted, swap.carry_over(new), swap.renames)
+          and result.jobs == workshop.jobs(swap, deleted, swap.carry_over(new))
           and result.deleted == deleted
       }
     }
@@ -45,7 +44,7 @@ pub fn for_swap(edit tx: Tx, swap: PlannedSwap) -> Listing {
     any new_wires.in_cables(_, _) returned new {
       every wire in new {
         (any gone in swap.retired { gone.id == wire.id }) or every job in result.jobs {
-          job.cable_id != wire.cable_id or workshop.puts_in(job, wire.id)
+          job.cable_id != wire.cable_id or workshop.reports_as_new(job, wire.id)
         }
       }
     }
@@ -55,7 +54,7 @@ pub fn for_swap(edit tx: Tx, swap: PlannedSwap) -> Listing {
   claim if succeeds {
     every move in swap.moves {
       every rename in swap.renames.connectors {
-        if workshop.follows(move, rename, swap.renames.board_id) {
+        if workshop.follows(move, rename, swap.board_id) {
           any job in result.jobs {
             job.cable_id == move.wire.cable_id and job.relabel.has(rename)
           }
@@ -72,5 +71,5 @@ pub fn for_swap(edit tx: Tx, swap: PlannedSwap) -> Listing {
   prove every wire in swap.retired + deleted { cable_ids.has(wire.cable_id) }
 
   new = swap.carry_over(new_wires.in_cables(edit tx, cable_ids))
-  Listing { jobs: workshop.jobs(swap.moves, swap.retired + deleted, new, swap.renames), deleted }
+  Listing { jobs: workshop.jobs(swap, deleted, new), deleted }
 }

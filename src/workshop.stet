@@ -1,7 +1,12 @@
-// Turns a swap's moves into the workshop's list of cables to keep, repin or remake.
+// Turns a planned swap into the workshop's list of cables to keep, repin or remake. Nothing here
+// reads or saves. A wire is *removed* if it's retired or deleted, and new_wires.stet says which are
+// *new*.
+part workshop_rules
+
 import json { Json }
+import ./planned_swap { PlannedSwap }
 import ./reattach { Move }
-import ./renames { Rename, Renames }
+import ./renames { Rename }
 import ./wiring { Pin, Wire }
 
 // A cable can be repinned if its plugs still fit, and only contacts have to move within them.
@@ -12,190 +17,35 @@ pub data Job {
   cable_id: Int,
   cable: Text,
   action: Action,
-  changes: List<Change>,  // Each end that has to be moved, taken out or put in.
+  changes: List<Change>,  // Each end that has moved, been removed or is new.
   // The connector renames that its ends follow. Older swaps saved none.
   relabel: List<Rename> = [],
 }
 
 pub Job is Json { is_saved = true }
 
-// `from` is none if the wire is new, and `to` if it's retired or deleted.
+// `from` is none if the wire is new, and `to` if it's removed.
 pub data Change { wire_id: Int, from: Place?, to: Place? }
 pub Change is Json { writes_null = true }
 
 pub data Place { board: Text, connector: Text, part: Text, number: Text, signal: Text }
 
-// The rules for one wire, for claims.
-spec fn plug_fits(wire: Wire, from: Pin, to: Pin, moves: [Move], renamed: Renames) -> Bool {
-  renamed.is_on_successor(from, to)
-    and to.part == from.part
-    and not shares_connector(wire, from, to, moves, renamed.board_id)
-}
-
-// Whether the end's new connector also gets another cable's end from a different old one.
-spec fn shares_connector(wire: Wire, from: Pin, to: Pin, moves: [Move], board_id: Int) -> Bool {
-  from.board_id == board_id and any other in moves {
-    other.wire.cable_id != wire.cable_id
-      and (joins(other.wire.a, other.a, from, to) or joins(other.wire.b, other.b, from, to))
-  }
-}
-
-spec fn joins(other_from: Pin, other_to: Pin, from: Pin, to: Pin) -> Bool {
-  other_from.board_id == from.board_id
-    and other_from.connector != from.connector
-    and other_to.connector == to.connector
-}
-
-spec fn plugs_fit(move: Move, moves: [Move], renamed: Renames) -> Bool {
-  plug_fits(move.wire, move.wire.a, move.a, moves, renamed)
-    and plug_fits(move.wire, move.wire.b, move.b, moves, renamed)
-}
-
-spec fn still_fits(move: Move, moves: [Move], renamed: Renames) -> Bool {
-  plugs_fit(move, moves, renamed)
-    and move.a.number == move.wire.a.number
-    and move.b.number == move.wire.b.number
-}
-
-// A cable gets the least work that makes all of its wires fit.
-spec fn has_right_action(
-  job: Job,
-  moves: [Move],
-  retired: [Wire],
-  added: [Wire],
-  renamed: Renames,
-) -> Bool {
-  is_whole = (every wire in retired { wire.cable_id != job.cable_id })
-    and every wire in added { wire.cable_id != job.cable_id }
-  fits = every move in moves {
-    move.wire.cable_id != job.cable_id or still_fits(move, moves, renamed)
-  }
-
-  has_plugs = every move in moves {
-    move.wire.cable_id != job.cable_id or plugs_fit(move, moves, renamed)
-  }
-
-  match job.action {
-    :keep => is_whole and fits
-    :repin => is_whole and has_plugs and not fits
-    :remake => not (is_whole and has_plugs)
-  }
-}
-
-// Whether an end of the wire that's on this board goes from the one connector to the other.
-pub spec fn follows(move: Move, rename: Rename, board_id: Int) -> Bool {
-  end_follows(move.wire.a, move.a, rename, board_id)
-    or end_follows(move.wire.b, move.b, rename, board_id)
-}
-
-spec fn end_follows(from: Pin, to: Pin, rename: Rename, board_id: Int) -> Bool {
-  from.board_id == board_id and from.connector == rename.from and to.connector == rename.to
-}
-
-spec fn has_right_labels(job: Job, moves: [Move], renamed: Renames) -> Bool {
-  job.relabel == followed_by(job.cable_id, moves, renamed)
-}
-
-spec fn followed_by(cable_id: Int, moves: [Move], renamed: Renames) -> [Rename] {
-  renamed.connectors.filter(rename => {
-    any move in moves {
-      move.wire.cable_id == cable_id and follows(move, rename, renamed.board_id)
-    }
-  })
-}
-
-spec fn place_at(pin: Pin) -> Place {
-  Pin { board, connector, part, number, signal, .. } = pin
-  Place { board, connector, part, number, signal }
-}
-
-spec fn end_changes(wire: Wire, from: Pin, to: Pin, moves: [Move], renamed: Renames) -> [Change] {
-  if plug_fits(wire, from, to, moves, renamed) and to.number == from.number { return [] }
-  [Change { wire_id: wire.id, from: place_at(from), to: place_at(to) }]
-}
-
-spec fn moved_ends(move: Move, moves: [Move], renamed: Renames) -> [Change] {
-  end_changes(move.wire, move.wire.a, move.a, moves, renamed)
-    + end_changes(move.wire, move.wire.b, move.b, moves, renamed)
-}
-
-spec fn retired_ends(wire: Wire) -> [Change] {
-  [
-    Change { wire_id: wire.id, from: place_at(wire.a), to: none },
-    Change { wire_id: wire.id, from: place_at(wire.b), to: none },
-  ]
-}
-
-spec fn added_ends(wire: Wire) -> [Change] {
-  [
-    Change { wire_id: wire.id, from: none, to: place_at(wire.a) },
-    Change { wire_id: wire.id, from: none, to: place_at(wire.b) },
-  ]
-}
-
-// Each end of the cable that moved, unless its wire is added, and then both ends of each of its
-// retired wires, and of each added one.
-spec fn has_right_changes(
-  job: Job,
-  moves: [Move],
-  retired: [Wire],
-  added: [Wire],
-  renamed: Renames,
-) -> Bool {
-  its_moves = moves.filter(move => move.wire.cable_id == job.cable_id)
-  its_retired = retired.filter(wire => wire.cable_id == job.cable_id)
-  its_added = added.filter(wire => wire.cable_id == job.cable_id)
-  built = its_moves.filter(move => every wire in its_added { wire.id != move.wire.id })
-  job.changes
-    == built.flat_map(move => moved_ends(move, moves, renamed))
-      + its_retired.flat_map(retired_ends)
-      + its_added.flat_map(added_ends)
-}
-
-// Whether the two wires have ends on one connector of this board that were on different ones.
-spec fn are_brought_together(one: Move, other: Move, board_id: Int) -> Bool {
-  any (from, to) in [(one.wire.a, one.a), (one.wire.b, one.b)] {
-    any (other_from, other_to) in [(other.wire.a, other.a), (other.wire.b, other.b)] {
-      from.board_id == board_id
-        and other_from.board_id == board_id
-        and from.connector != other_from.connector
-        and to.connector == other_to.connector
-    }
-  }
-}
-
-spec fn is_for(job: Job, wire: Wire) -> Bool {
-  job.cable_id == wire.cable_id and job.cable == wire.cable
-}
-
-// Whether the workshop is told to remake the cable, and to put this wire in.
-pub spec fn puts_in(job: Job, wire_id: Int) -> Bool {
-  job.action == :remake
-    and any change in job.changes { change.wire_id == wire_id and change.from is none }
-}
-
-// Returns a job for each cable that has a wire in `moves` or `retired`, in the order of their
-// names. To report a deleted wire, pass it as a retired one. `added` has those cables' new wires,
-// as they are after the swap.
-pub fn jobs(
-  moves: [Move],
-  retired: [Wire] = [],
-  added: [Wire] = [],
-  renamed: Renames = Renames.empty(),
-) -> List<Job> {
-  claim every job in result { has_right_action(job, moves, retired, added, renamed) }
-  claim every job in result { has_right_changes(job, moves, retired, added, renamed) }
-  claim every job in result { has_right_labels(job, moves, renamed) }
+// Returns a job for each cable that has a wire in the swap or in `deleted`, in the order of their
+// names. `new` has those cables' new wires, as they are after the swap.
+pub fn jobs(swap: PlannedSwap, deleted: [Wire], new: [Wire]) -> List<Job> {
+  claim every job in result { has_right_action(job, swap, deleted, new) }
+  claim every job in result { has_right_changes(job, swap, deleted, new) }
+  claim every job in result { job.relabel == followed_by(job.cable_id, swap) }
 
   // The workshop is never sent to a cable with nothing to do, or told to keep one that has work.
   claim every job in result { (job.action == :keep) == job.changes.is_empty() }
 
-  // Nor are two cables' plugs brought together on one connector, unless both are remade.
+  // Nor do two cables come to share a connector, unless both are remade.
   claim every job in result {
-    job.action == :remake or every move in moves {
-      every other in moves {
+    job.action == :remake or every move in swap.moves {
+      every other in swap.moves {
         if move.wire.cable_id == job.cable_id and other.wire.cable_id != job.cable_id {
-          not are_brought_together(move, other, renamed.board_id)
+          not come_to_share(move, other, swap.board_id)
         }
       }
     }
@@ -203,9 +53,11 @@ pub fn jobs(
 
   // A new wire isn't left out of a cable that's listed.
   claim every job in result {
-    every wire in added { wire.cable_id != job.cable_id or puts_in(job, wire.id) }
+    every wire in new {
+      wire.cable_id != job.cable_id or reports_as_new(job, wire.id)
+    }
   } by {
-    added_wires_are_put_in(job, moves, retired, added, renamed)
+    new_wires_are_reported(job, swap, deleted, new)
   }
 
   // No cable is listed twice, or under another name, or if it has no wire here.
@@ -214,92 +66,66 @@ pub fn jobs(
   }
 
   claim every job in result {
-    (any move in moves { is_for(job, move.wire) }) or any wire in retired { is_for(job, wire) }
+    (any move in swap.moves { is_for(job, move.wire) })
+      or any wire in swap.retired + deleted { is_for(job, wire) }
   }
 
   // No cable is left off the list.
-  claim every move in moves {
+  claim every move in swap.moves {
     any job in result { job.cable_id == move.wire.cable_id }
   }
 
-  claim every wire in retired {
+  claim every wire in swap.retired + deleted {
     any job in result { job.cable_id == wire.cable_id }
   }
 
-  strays = moves.filter(move => has_strayed(move, renamed))
+  plugs = Plugs(swap)
   var listed = List<Job>()
-  for wire in moves.map(move => move.wire) + retired {
+  for wire in swap.moves.map(move => move.wire) + swap.retired + deleted {
     if listed.any(job => job.cable_id == wire.cable_id) { continue }
-    listed.push(job_for(wire.cable_id, wire.cable, moves, strays, retired, added, renamed))
+    listed.push(job_for(wire, plugs, deleted, new))
   }
 
   listed.sorted_by(job => job.cable[..])
 }
 
-proof fn added_wires_are_put_in(
-  job: Job,
-  moves: [Move],
-  retired: [Wire],
-  added: [Wire],
-  renamed: Renames,
-) {
-  require has_right_action(job, moves, retired, added, renamed)
-  require has_right_changes(job, moves, retired, added, renamed)
-  claim every wire in added { wire.cable_id != job.cable_id or puts_in(job, wire.id) }
-
-  its_added = added.filter(wire => wire.cable_id == job.cable_id)
-  prove every wire in its_added { its_added.flat_map(added_ends).has(added_ends(wire)[0]) }
-}
-
-fn job_for(
-  cable_id: Int,
-  cable: Str,
-  moves: [Move],
-  strays: [Move],
-  retired: [Wire],
-  added: [Wire],
-  renamed: Renames,
-) -> Job {
-  proved require strays == moves.filter(move => has_strayed(move, renamed))
-  claim result.cable_id == cable_id and has_right_action(result, moves, retired, added, renamed)
-  claim result.cable == cable and has_right_changes(result, moves, retired, added, renamed)
-  claim has_right_labels(result, moves, renamed)
+// Returns the job for this wire's whole cable.
+fn job_for(of_wire: Wire, plugs: Plugs, deleted: [Wire], new: [Wire]) -> Job {
+  claim is_for(result, of_wire)
+  claim has_right_action(result, plugs.swap, deleted, new)
+  claim has_right_changes(result, plugs.swap, deleted, new)
+  claim result.relabel == followed_by(result.cable_id, plugs.swap)
   claim (result.action == :keep) == result.changes.is_empty()
 
-  // Searching the strays gives what searching every wire would.
-  prove every move in moves {
-    plugs_fit(move, strays, renamed) == plugs_fit(move, moves, renamed)
-      and moved_ends(move, strays, renamed) == moved_ends(move, moves, renamed)
-  }
+  cable_id = of_wire.cable_id
+  its_moves = plugs.swap.moves.filter(move => move.wire.cable_id == cable_id)
+  its_removed = plugs.swap.retired.filter(wire => wire.cable_id == cable_id)
+    + deleted.filter(wire => wire.cable_id == cable_id)
+  its_new = new.filter(wire => wire.cable_id == cable_id)
+  built = its_moves.filter(move => its_new.all(wire => wire.id != move.wire.id))
+  moved = built.flat_map(move => changes_for_move(move, plugs))
+  prove moved == built.flat_map(move => moved_ends(move, plugs.swap))
 
-  its_moves = moves.filter(move => move.wire.cable_id == cable_id)
-  its_retired = retired.filter(wire => wire.cable_id == cable_id)
-  its_added = added.filter(wire => wire.cable_id == cable_id)
-  built = its_moves.filter(move => its_added.all(wire => wire.id != move.wire.id))
-  moved = built.flat_map(move => changes_in(move, strays, renamed))
-  prove moved == built.flat_map(move => moved_ends(move, strays, renamed))
-  prove moved == built.flat_map(move => moved_ends(move, moves, renamed))
-
-  is_whole = its_retired.is_empty() and its_added.is_empty()
+  has_same_wires = its_removed.is_empty() and its_new.is_empty()
   Job {
     cable_id,
-    cable,
-    action: if is_whole { action_for(its_moves, strays, renamed) } else { :remake },
-    changes: moved + its_retired.flat_map(removals_of) + its_added.flat_map(additions_of),
-    relabel: labels_for(cable_id, moves, renamed),
+    cable: of_wire.cable,
+    action: if has_same_wires { action_for(its_moves, plugs) } else { :remake },
+    changes: moved + its_removed.flat_map(changes_for_removed) + its_new.flat_map(changes_for_new),
+    relabel: labels_for(cable_id, plugs.swap),
   }
 }
 
-fn action_for(its_moves: [Move], strays: [Move], renamed: Renames) -> Action {
-  claim (result == :remake) == any move in its_moves { not plugs_fit(move, strays, renamed) }
-  claim (result == :keep) == every move in its_moves { still_fits(move, strays, renamed) }
+fn action_for(its_moves: [Move], plugs: Plugs) -> Action {
+  claim (result == :remake) == any move in its_moves { not both_plugs_fit(move, plugs.swap) }
+  claim (result == :keep) == every move in its_moves { needs_no_work(move, plugs.swap) }
 
-  has_plugs = its_moves.all(move => {
-    same_plug(move.wire, move.wire.a, move.a, strays, renamed)
-      and same_plug(move.wire, move.wire.b, move.b, strays, renamed)
+  do_plugs_fit = its_moves.all(move => {
+    plugs.still_fits(move.wire, move.wire.a, move.a)
+      and plugs.still_fits(move.wire, move.wire.b, move.b)
   })
 
-  if not has_plugs { return :remake }
+  if not do_plugs_fit { return :remake }
 
   stays = its_moves.all(move => {
     move.a.number == move.wire.a.number and move.b.number == move.wire.b.number
@@ -308,33 +134,44 @@ fn action_for(its_moves: [Move], strays: [Move], renamed: Renames) -> Action {
   if stays { :keep } else { :repin }
 }
 
+// ## Whether a plug still fits
+
+// A stray is a move that takes an end anywhere but its connector's successor. A connector is the
+// successor of one other at most. So only a stray can come to share the connector of a plug that
+// would otherwise fit, and the other moves needn't be searched.
+type Plugs { swap: read PlannedSwap, strays: List<Move> }
+  claim @strays == @swap.moves.filter(move => is_stray(move, @swap))
+
+fn Plugs.new(swap: PlannedSwap) -> Plugs {
+  claim result.swap == swap
+
+  Plugs { swap, strays: swap.moves.filter(move => is_stray(move, swap)) }
+}
+
+fn is_stray(move: Move, swap: PlannedSwap) -> Bool {
+  not goes_to_successor(move.wire.a, move.a, swap)
+    or not goes_to_successor(move.wire.b, move.b, swap)
+}
+
+fn goes_to_successor(from: Pin, to: Pin, swap: PlannedSwap) -> Bool {
+  claim result == swap.renames.is_on_successor(from, to)
+
+  swap.renames.successor_of(from) is some(name) and name == to.connector
+}
+
 // Any connector but the successor may be elsewhere on the board, so the cable may not reach it. And
-// a connector takes one plug, which has to be built again to hold another cable's wire.
-fn same_plug(wire: Wire, from: Pin, to: Pin, strays: [Move], renamed: Renames) -> Bool {
-  claim result == plug_fits(wire, from, to, strays, renamed)
+// a connector takes one plug, which has to be built again if two cables come to share it.
+fn Plugs.still_fits(self, wire: Wire, from: Pin, to: Pin) -> Bool {
+  claim result == plug_fits(wire, from, to, @swap)
 
-  goes_to_successor(from, to, renamed)
+  goes_to_successor(from, to, @swap)
     and from.part == to.part
-    and not is_crowded(wire, from, to, strays, renamed.board_id)
+    and not @shares_with_stray(wire, from, to)
 }
 
-fn goes_to_successor(from: Pin, to: Pin, renamed: Renames) -> Bool {
-  claim result == renamed.is_on_successor(from, to)
-
-  renamed.successor_of(from) is some(name) and name == to.connector
-}
-
-// A connector is the successor of one other at most. So only a wire that strays from its own can
-// crowd a plug that would otherwise fit, and the rest needn't be searched.
-fn has_strayed(move: Move, renamed: Renames) -> Bool {
-  not goes_to_successor(move.wire.a, move.a, renamed)
-    or not goes_to_successor(move.wire.b, move.b, renamed)
-}
-
-fn is_crowded(wire: Wire, from: Pin, to: Pin, strays: [Move], board_id: Int) -> Bool {
-  claim result == shares_connector(wire, from, to, strays, board_id)
-
-  from.board_id == board_id and strays.any(other => {
+fn Plugs.shares_with_stray(self, wire: Wire, from: Pin, to: Pin) -> Bool {
+  board_id = @swap.board_id
+  from.board_id == board_id and @strays.any(other => {
     (a, b) = (other.wire.a, other.wire.b)
     other.wire.cable_id != wire.cable_id
       and ((a.board_id == board_id
@@ -346,44 +183,29 @@ fn is_crowded(wire: Wire, from: Pin, to: Pin, strays: [Move], board_id: Int) -> 
   })
 }
 
-fn labels_for(cable_id: Int, moves: [Move], renamed: Renames) -> List<Rename> {
-  claim result == followed_by(cable_id, moves, renamed)
+// ## Changes
 
-  its_moves = moves.filter(move => move.wire.cable_id == cable_id)
-  renamed.connectors.filter(rename => is_followed(rename, renamed.board_id, its_moves))
-}
-
-fn is_followed(rename: Rename, board_id: Int, moves: [Move]) -> Bool {
-  claim result == any move in moves { follows(move, rename, board_id) }
-
-  moves.any(move => {
-    (a, b) = (move.wire.a, move.wire.b)
-    (a.board_id == board_id and a.connector == rename.from and move.a.connector == rename.to)
-      or (b.board_id == board_id and b.connector == rename.from and move.b.connector == rename.to)
-  })
-}
-
-fn changes_in(move: Move, strays: [Move], renamed: Renames) -> List<Change> {
-  claim result == moved_ends(move, strays, renamed)
-  claim result.is_empty() == still_fits(move, strays, renamed)
+fn changes_for_move(move: Move, plugs: Plugs) -> List<Change> {
+  claim result == moved_ends(move, plugs.swap)
+  claim result.is_empty() == needs_no_work(move, plugs.swap)
 
   var changes = List<Change>()
   for (from, to) in [(move.wire.a, move.a), (move.wire.b, move.b)] {
-    if to.number == from.number and same_plug(move.wire, from, to, strays, renamed) { continue }
+    if to.number == from.number and plugs.still_fits(move.wire, from, to) { continue }
     changes.push(Change { wire_id: move.wire.id, from: place_of(from), to: place_of(to) })
   }
 
   changes
 }
 
-fn removals_of(wire: Wire) -> List<Change> {
-  claim result == retired_ends(wire)
+fn changes_for_removed(wire: Wire) -> List<Change> {
+  claim result == removed_ends(wire)
 
   [wire.a, wire.b].map(end => Change { wire_id: wire.id, from: place_of(end), to: none })
 }
 
-fn additions_of(wire: Wire) -> List<Change> {
-  claim result == added_ends(wire)
+fn changes_for_new(wire: Wire) -> List<Change> {
+  claim result == new_ends(wire)
 
   [wire.a, wire.b].map(end => Change { wire_id: wire.id, from: none, to: place_of(end) })
 }
@@ -396,4 +218,23 @@ fn place_of(pin: Pin) -> Place {
     number: pin.number,
     signal: pin.signal,
   }
+}
+
+// ## Labels
+
+fn labels_for(cable_id: Int, swap: PlannedSwap) -> List<Rename> {
+  claim result == followed_by(cable_id, swap)
+
+  its_moves = swap.moves.filter(move => move.wire.cable_id == cable_id)
+  swap.renames.connectors.filter(rename => is_followed(rename, swap.board_id, its_moves))
+}
+
+fn is_followed(rename: Rename, board_id: Int, moves: [Move]) -> Bool {
+  claim result == any move in moves { follows(move, rename, board_id) }
+
+  moves.any(move => {
+    (a, b) = (move.wire.a, move.wire.b)
+    (a.board_id == board_id and a.connector == rename.from and move.a.connector == rename.to)
+      or (b.board_id == board_id and b.connector == rename.from and move.b.connector == rename.to)
+  })
 }

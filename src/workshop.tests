@@ -1,3 +1,4 @@
+import ./renames { Renames }
 import ./samples { pin, renames_in, wire }
 
 // A wire whose first end goes from one place to another.
@@ -10,7 +11,22 @@ fn moved(id: Int, from: Str, to: Str, cable_id: Int = 1) -> Move {
   }
 }
 
-fn actions(moves: [Move]) -> List<Action> { jobs(moves).map(job => job.action) }
+// The list for a swap of board 1.
+fn list_for(moves: [Move], retired: [Wire] = [], new: [Wire] = [], renamed: Str = "") -> List<Job> {
+  pins = [1, 2, 3, 9].map(n => pin("J{n}.1 GND passive"))
+  swap = PlannedSwap {
+    board_id: 1,
+    from_revision_id: 1,
+    to_revision_id: 2,
+    moves,
+    retired,
+    renames: Renames.checked(1, renames_in(renamed), [], pins, pins),
+  }
+
+  jobs(swap, [], new)
+}
+
+fn actions(moves: [Move]) -> List<Action> { list_for(moves).map(job => job.action) }
 
 expect actions([]).is_empty()
 expect actions([moved(1, "J1.1", "J1.1")]) == [:keep]
@@ -26,11 +42,11 @@ test "a connector of another part needs a new cable, though its pins are the sam
 test "either end of a wire counts" {
   (to, action) = each(("J9.7", Action.repin), ("J8.1", Action.remake))
   move = Move { ..moved(1, "J1.1", "J1.1"), b: pin("{to} GND passive", board_id: 2) }
-  expect jobs([move]) is [job] and job.action == action and job.changes.size == 1
+  expect list_for([move]) is [job] and job.action == action and job.changes.size == 1
 }
 
 test "each cable is listed once, with the most work that any of its wires needs" {
-  listed = jobs([
+  listed = list_for([
     moved(1, "J1.1", "J1.1", cable_id: 3),
     moved(2, "J2.1", "J2.2", cable_id: 2),
     moved(3, "J3.1", "J3.1", cable_id: 1),
@@ -45,18 +61,13 @@ test "each cable is listed once, with the most work that any of its wires needs"
 
 test "a cable that loses a wire is remade, even if that was its only one" {
   retired = [moved(2, "J1.2", "J1.2").wire, moved(3, "J2.1", "J2.1", cable_id: 2).wire]
-  listed = jobs([moved(1, "J1.1", "J1.1"), moved(4, "J3.1", "J3.1", cable_id: 3)], retired)
+  listed = list_for([moved(1, "J1.1", "J1.1"), moved(4, "J3.1", "J3.1", cable_id: 3)], retired)
   expect listed.map(job => job.action) == [:remake, :remake, :keep]
   expect listed[0].changes.map(change => (change.from?.connector else "null", change.to is none))
     == [("J1", true), ("J9", true)]
 }
 
 // ## Renamed connectors
-
-fn renaming(connectors: Str) -> Renames {
-  pins = [1, 2, 3, 9].map(n => pin("J{n}.1 GND passive"))
-  Renames.checked(1, renames_in(connectors), [], pins, pins)
-}
 
 test "a plug only fits its successor, and is only relabeled if it goes there" {
   (from, to, action, labels) = each(
@@ -67,13 +78,13 @@ test "a plug only fits its successor, and is only relabeled if it goes there" {
     ("J3.1", "J2.1", Action.remake, ""),
     ("J3.1", "J3.1", Action.keep, ""),
   )
-  expect jobs([moved(1, from, to)], renamed: renaming("J1>J2")) is [job]
+  expect list_for([moved(1, from, to)], renamed: "J1>J2") is [job]
     and job.action == action
     and job.relabel == renames_in(labels)
 }
 
 test "a rename leaves another board's connector of that name alone" {
-  expect jobs([moved(1, "J1.1", "J1.1")], renamed: renaming(each("J9>J2", "J2>J9"))) is [job]
+  expect list_for([moved(1, "J1.1", "J1.1")], renamed: each("J9>J2", "J2>J9")) is [job]
     and job.action == :keep
     and job.relabel.is_empty()
 }
@@ -84,19 +95,19 @@ test "a plug only has to be remade for another cable's end from another connecto
     (moved(2, "J1.3", "J1.2", cable_id: 2), "keep repin"),
     (moved(2, "J2.1", "J9.1", cable_id: 2), "keep remake"),  // The far board has a J9 too.
   )
-  listed = jobs([moved(1, "J1.1", "J1.1"), other], renamed: renaming(""))
+  listed = list_for([moved(1, "J1.1", "J1.1"), other])
   expect listed.map(job => job.action.name).join(" ") == actions_then
 }
 
 test "an end isn't listed for its own cable's end, or a retired one" {
   moves = [moved(1, "J1.1", "J1.1"), moved(2, "J2.1", "J1.2")]
-  listed = jobs(moves, [moved(3, "J3.1", "J1.3", cable_id: 2).wire], renamed: renaming(""))
+  listed = list_for(moves, [moved(3, "J3.1", "J1.3", cable_id: 2).wire])
   expect listed[0].changes.map(change => change.wire_id) == [2]
 }
 
 test "a plug that follows its renamed connector is remade if a new wire's end joins it there" {
   new = moved(2, "J2.2", "J2.2", cable_id: 2)
-  listed = jobs([moved(1, "J1.1", "J2.1"), new], [], [new.wire], renaming("J1>J2"))
+  listed = list_for([moved(1, "J1.1", "J2.1"), new], new: [new.wire], renamed: "J1>J2")
   expect listed.map(job => (job.action, job.changes.size)) == [(:remake, 1), (:remake, 2)]
   expect listed[0].relabel == renames_in("J1>J2")
 }
@@ -104,6 +115,6 @@ test "a plug that follows its renamed connector is remade if a new wire's end jo
 test "a cable's labels come once each, in the order sent, and not from its retired wires" {
   moves = [moved(1, "J1.1", "J2.1"), moved(2, "J1.2", "J2.2"), moved(3, "J2.1", "J3.1")]
   retired = [moved(4, "J3.1", "J1.1").wire]
-  expect jobs(moves, retired, renamed: renaming("J2>J3 J3>J1 J1>J2")) is [job]
+  expect list_for(moves, retired, renamed: "J2>J3 J3>J1 J1>J2") is [job]
     and job.relabel == renames_in("J2>J3 J1>J2")
 }
