@@ -1,11 +1,11 @@
-// Checks the integration lead's choices, retirements and split cables against a board's wires, and
-// makes the swap that they ask for. Nothing here reads or saves.
+// What the integration lead asks for in a swap. This checks their decisions against the board's
+// wires and pins, and makes the swap for the planner. Nothing here reads or saves.
 import error
 import json { Json }
 import server/row_ids { Id }
 import ./access { Revisions }
 import ./reattach { Swap }
-import ./renames { Rename }
+import ./renames { Rename, Renames }
 import ./wiring { Pin, Wire }
 
 // A pin holds one wire at most, so its id names one end of one wire.
@@ -25,18 +25,87 @@ pub data SwapRequest {
 // A null is refused, or a client that had lost the id would skip its check.
 pub SwapRequest is Json { null_is_none = false }
 
-// The swap has these choices, and no others.
-pub spec fn has_choices(swap: Swap, choices: [Choice]) -> Bool {
-  (every choice in choices { swap.choices.get(choice.from_pin_id) == choice.to_pin_id })
-    and every from, to in swap.choices {
-      any choice in choices { choice.from_pin_id == from and choice.to_pin_id == to }
-    }
+pub fn SwapRequest.has_renames(self) -> Bool {
+  not @renamed_connectors.is_empty() or not @renamed_signals.is_empty()
 }
+
+// Returns the swap to plan, and the wires that it leaves out because they're retired. It fails for
+// the first decision that can't apply.
+pub fn apply(
+  request: SwapRequest,
+  board_id: Int,
+  on_board: [Wire],
+  old_pins: [Pin],
+  take new_pins: List<Pin>,
+) -> (Swap, List<Wire>) {
+  spec unretired = on_board.filter(wire => not request.retired_wire_ids.has(wire.id))
+
+  // Each wire is either planned, or retired at the lead's word.
+  claim if succeeds {
+    (swap, retired) = result
+    swap.wires == unretired
+      and retired == on_board.filter(wire => request.retired_wire_ids.has(wire.id))
+  }
+
+  claim if succeeds {
+    (swap, _) = result
+    swap.board_id == board_id
+      and swap.pins == new_pins
+      and has_decisions(swap, request)
+      and swap.has_valid_choices()
+  }
+
+  claim succeeds
+    == (can_retire(request.retired_wire_ids, on_board)
+      and can_choose(request.choices, board_id, new_pins, unretired)
+      and can_split(request.split_cable_ids, on_board)
+      and renames.can_rename_connectors(request.renamed_connectors, old_pins, new_pins)
+      and renames.can_rename_signals(request.renamed_signals, old_pins, new_pins))
+
+  (kept, retired) = retire(request.retired_wire_ids, on_board)
+  choices = checked_choices(request.choices, board_id, new_pins, kept)
+  split_cable_ids = checked_splits(request.split_cable_ids, on_board)
+  renamed = Renames.checked(request.renamed_connectors, request.renamed_signals, old_pins, new_pins)
+  (
+    Swap { board_id, pins: new_pins, wires: kept, choices, split_cable_ids, renames: renamed },
+    retired,
+  )
+}
+
+// The swap has the request's choices, split cables and renames, and no others.
+pub spec fn has_decisions(swap: Swap, request: SwapRequest) -> Bool {
+  has_choices(swap.choices, request.choices)
+    and (every id: Int {
+      swap.split_cable_ids.has(id) == request.split_cable_ids.has(id)
+    })
+    and swap.renames.connectors == request.renamed_connectors
+    and swap.renames.signals == request.renamed_signals
+}
+
+// ## Retirements and split cables
 
 spec fn can_retire(wire_ids: [Int], on_board: [Wire]) -> Bool {
   every id in wire_ids {
     any wire in on_board { wire.id == id }
   }
+}
+
+// Returns the wires that are kept, and those that are retired.
+fn retire(wire_ids: [Int], on_board: [Wire]) -> (List<Wire>, List<Wire>) {
+  claim succeeds == can_retire(wire_ids, on_board)
+  claim if succeeds {
+    (kept, retired) = result
+    kept == on_board.filter(wire => not wire_ids.has(wire.id))
+      and retired == on_board.filter(wire => wire_ids.has(wire.id))
+  }
+
+  ids = Set.of(wire_ids)
+  error.check(
+    Set.of(on_board.map(wire => wire.id)).has_all(ids),
+    "A retired wire must be on this board.",
+    "no_such_wire",
+  )
+  (on_board.filter(wire => not ids.has(wire.id)), on_board.filter(wire => ids.has(wire.id)))
 }
 
 spec fn can_split(cable_ids: [Int], on_board: [Wire]) -> Bool {
@@ -45,10 +114,22 @@ spec fn can_split(cable_ids: [Int], on_board: [Wire]) -> Bool {
   }
 }
 
-// The swap may split these cables, and no others.
-pub spec fn has_split_cables(swap: Swap, cable_ids: [Int]) -> Bool {
-  every id: Int { swap.split_cable_ids.has(id) == cable_ids.has(id) }
+fn checked_splits(cable_ids: [Int], on_board: [Wire]) -> Set<Int> {
+  claim succeeds == can_split(cable_ids, on_board)
+  claim if succeeds {
+    every id: Int { result.has(id) == cable_ids.has(id) }
+  }
+
+  ids = Set.of(cable_ids)
+  error.check(
+    Set.of(on_board.map(wire => wire.cable_id)).has_all(ids),
+    "A cable that may be split must have a wire on this board.",
+    "no_such_cable",
+  )
+  ids
 }
+
+// ## Choices
 
 spec fn is_wired(pin_id: Int, board_id: Int, kept: [Wire]) -> Bool {
   any wire in kept {
@@ -68,77 +149,33 @@ spec fn can_choose(choices: [Choice], board_id: Int, pins: [Pin], kept: [Wire]) 
   }
 }
 
-// Returns the swap to plan, and the wires that it leaves out because they're retired.
-pub fn apply(
-  board_id: Int,
-  take pins: List<Pin>,
-  on_board: [Wire],
-  choices: [Choice],
-  retired_wire_ids: [Int],
-  split_cable_ids: [Int],
-) -> (Swap, List<Wire>) {
-  spec kept = on_board.filter(wire => not retired_wire_ids.has(wire.id))
-
-  // Each wire is either planned, or retired at the lead's word.
-  claim if succeeds {
-    (swap, retired) = result
-    swap.wires == kept and retired == on_board.filter(wire => retired_wire_ids.has(wire.id))
-  }
-
-  claim if succeeds {
-    (swap, _) = result
-    swap.board_id == board_id
-      and swap.pins == pins
-      and has_choices(swap, choices)
-      and swap.has_valid_choices()
-      and has_split_cables(swap, split_cable_ids)
-  }
-
-  // It fails exactly when a retirement, a choice or a split cable can't apply.
-  claim succeeds
-    == (can_retire(retired_wire_ids, on_board)
-      and can_choose(choices, board_id, pins, kept)
-      and can_split(split_cable_ids, on_board))
-
-  retired_ids = Set.of(retired_wire_ids)
-  error.check(
-    Set.of(on_board.map(wire => wire.id)).has_all(retired_ids),
-    "A retired wire must be on this board.",
-    "no_such_wire",
-  )
-
-  var swap = Swap { board_id, pins, wires: on_board.filter(wire => not retired_ids.has(wire.id)) }
-  add_choices(edit swap, choices)
-
-  swap.split_cable_ids = Set.of(split_cable_ids)
-  error.check(
-    Set.of(on_board.map(wire => wire.cable_id)).has_all(swap.split_cable_ids),
-    "A cable that may be split must have a wire on this board.",
-    "no_such_cable",
-  )
-  (swap, on_board.filter(wire => retired_ids.has(wire.id)))
+// `chosen` has these choices, and no others.
+spec fn has_choices(chosen: Map<Int, Int>, choices: [Choice]) -> Bool {
+  (every choice in choices { chosen.get(choice.from_pin_id) == choice.to_pin_id })
+    and every from, to in chosen {
+      any choice in choices { choice.from_pin_id == from and choice.to_pin_id == to }
+    }
 }
 
 // A choice that can't apply is refused, since ignoring it would put a wire somewhere else.
-fn add_choices(edit swap: Swap, choices: [Choice]) {
-  proved require swap.choices.is_empty()
-  claim succeeds == can_choose(choices, swap.board_id, swap.pins, swap.wires)
-  claim if succeeds { has_choices(swap, choices) and swap.has_valid_choices() }
+fn checked_choices(choices: [Choice], board_id: Int, pins: [Pin], kept: [Wire]) -> Map<Int, Int> {
+  claim succeeds == can_choose(choices, board_id, pins, kept)
+  claim if succeeds { has_choices(result, choices) }
 
-  ends = swap.wires.flat_map(wire => [wire.a, wire.b]).filter(end => end.board_id == swap.board_id)
-  var old_ids = Set.of(ends.map(end => end.id)), new_ids = Set.of(swap.pins.map(pin => pin.id))
-  prove every id: Int { old_ids.has(id) == is_wired(id, swap.board_id, swap.wires) }
+  ends = kept.flat_map(wire => [wire.a, wire.b]).filter(end => end.board_id == board_id)
+  var old_ids = Set.of(ends.map(end => end.id)), new_ids = Set.of(pins.map(pin => pin.id))
+  prove every id: Int { old_ids.has(id) == is_wired(id, board_id, kept) }
+
+  var chosen = Map<Int, Int>()
   for i, choice in choices {
     invariant every id: Int {
       old_ids.has(id)
-        == (is_wired(id, swap.board_id, swap.wires)
-          and every j in 0..i { choices[j].from_pin_id != id })
+        == (is_wired(id, board_id, kept) and every j in 0..i { choices[j].from_pin_id != id })
     }
 
     invariant every id: Int {
       new_ids.has(id)
-        == ((any pin in swap.pins { pin.id == id })
-          and every j in 0..i { choices[j].to_pin_id != id })
+        == ((any pin in pins { pin.id == id }) and every j in 0..i { choices[j].to_pin_id != id })
     }
 
     error.check(
@@ -151,6 +188,8 @@ fn add_choices(edit swap: Swap, choices: [Choice]) {
       "Each choice must be to a different pin of the new revision.",
       code: "bad_choice",
     )
-    swap.choices[choice.from_pin_id] = choice.to_pin_id
+    chosen[choice.from_pin_id] = choice.to_pin_id
   }
+
+  chosen
 }

@@ -9,7 +9,7 @@ import ./decisions { SwapRequest }
 import ./pins
 import ./planned_swap { PlannedSwap }
 import ./reattach { Unresolved }
-import ./renames { Renames }
+import ./renames
 import ./revisions { Revision }
 import ./wires
 import ./wiring { Pin, Wire }
@@ -31,15 +31,15 @@ pub fn plan_swap(edit tx: Tx, board: Board, request: SwapRequest) -> Verdict {
   (from_revision_id, to_revision_id) = (board.installed_id().value, request.revision_id.value)
   on_board = wires.of_board(edit tx, board_id)
   new_pins = pins.of_revision(edit tx, to_revision_id)
-  (decided, retired) = decisions.apply(
-    board_id, new_pins, on_board, request.choices, request.retired_wire_ids,
-    request.split_cable_ids,
-  )
-  old_pins = pins.of_revision(edit tx, from_revision_id)
-  renamed = Renames.checked(
-    board_id, request.renamed_connectors, request.renamed_signals, old_pins, new_pins,
-  )
-  swap = reattach.Swap { ..decided, renames: renamed }
+
+  // Only renames are checked against these.
+  old_pins: List<Pin> = if request.has_renames() {
+    pins.of_revision(edit tx, from_revision_id)
+  } else {
+    []
+  }
+
+  (swap, retired) = decisions.apply(request, board_id, on_board, old_pins, new_pins)
   match reattach.plan(swap) {
     :ready(moves) => {
       prove every move in moves {

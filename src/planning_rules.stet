@@ -17,11 +17,7 @@ pub spec fn was_planned(request: SwapRequest, board: Board, verdict: Verdict) ->
           and swap.board_id == board_id
           and swap.pins == new_pins
           and swap.wires == on_board.filter(wire => not request.retired_wire_ids.has(wire.id))
-          and decisions.has_choices(swap, request.choices)
-          and decisions.has_split_cables(swap, request.split_cable_ids)
-          and swap.renames.board_id == board_id
-          and swap.renames.connectors == request.renamed_connectors
-          and swap.renames.signals == request.renamed_signals
+          and decisions.has_decisions(swap, request)
           and match verdict {
             :ready(planned) => plan == :ready(planned.moves)
               and planned.board_id == board_id

@@ -194,13 +194,7 @@ test "one wire's two ends can split a plug, even if the wire is unsafe too" {
 fn Swap.renaming(self, connectors: Str = "", signals: Str = "") -> Swap {
   Swap {
     ..self,
-    renames: Renames.checked(
-      1,
-      renames_in(connectors),
-      renames_in(signals),
-      ends_of(@wires),
-      @pins,
-    ),
+    renames: Renames.checked(renames_in(connectors), renames_in(signals), ends_of(@wires), @pins),
   }
 }
 
@@ -394,7 +388,7 @@ fn random_swap(edit rng: random.Rng) -> Swap {
     pins.map(each_pin => each_pin.signal),
   )
   connectors = random_renames(edit rng, ["J1", "J2"], pins.map(each_pin => each_pin.connector))
-  renamed = Renames.checked(1, connectors, signals, sources, pins)
+  renamed = Renames.checked(connectors, signals, sources, pins)
   Swap { board_id: 1, pins, wires, choices, renames: renamed }.splitting(
     [0, 1].filter(_ => rng.below(3) == 0)
   )

@@ -8,16 +8,12 @@ import ./wiring { Pin }
 pub data Rename { from: Text, to: Text }
 pub Rename is Json
 
-// They apply all at once, to one board.
-pub type Renames {
-  pub readonly board_id: Int,
-  pub readonly connectors: List<Rename>,
-  pub readonly signals: List<Rename>,
-}
+// They apply all at once.
+pub type Renames { pub readonly connectors: List<Rename>, pub readonly signals: List<Rename> }
   claim has_distinct_froms(@connectors) and has_distinct_tos(@connectors)
   claim has_distinct_froms(@signals)
 
-pub fn Renames.empty() -> Renames { Renames { board_id: 0, connectors: [], signals: [] } }
+pub fn Renames.empty() -> Renames { Renames { connectors: [], signals: [] } }
 
 // ## Checking
 
@@ -33,7 +29,7 @@ spec fn has_distinct_tos(renames: [Rename]) -> Bool {
   }
 }
 
-spec fn can_rename_connectors(connectors: [Rename], old_pins: [Pin], new_pins: [Pin]) -> Bool {
+pub spec fn can_rename_connectors(connectors: [Rename], old_pins: [Pin], new_pins: [Pin]) -> Bool {
   has_distinct_froms(connectors) and has_distinct_tos(connectors) and every rename in connectors {
     rename.from != rename.to
       and (any pin in old_pins { pin.connector == rename.from })
@@ -41,7 +37,7 @@ spec fn can_rename_connectors(connectors: [Rename], old_pins: [Pin], new_pins: [
   }
 }
 
-spec fn can_rename_signals(signals: [Rename], old_pins: [Pin], new_pins: [Pin]) -> Bool {
+pub spec fn can_rename_signals(signals: [Rename], old_pins: [Pin], new_pins: [Pin]) -> Bool {
   has_distinct_froms(signals) and every rename in signals {
     rename.from != rename.to
       and (any pin in old_pins { pin.signal == rename.from })
@@ -51,7 +47,6 @@ spec fn can_rename_signals(signals: [Rename], old_pins: [Pin], new_pins: [Pin]) 
 
 // `old_pins` are all of the installed revision's, even those with no wire.
 pub fn Renames.checked(
-  board_id: Int,
   connectors: [Rename],
   signals: [Rename],
   old_pins: [Pin],
@@ -61,7 +56,7 @@ pub fn Renames.checked(
     == (can_rename_connectors(connectors, old_pins, new_pins)
       and can_rename_signals(signals, old_pins, new_pins))
   claim if succeeds {
-    result.board_id == board_id and result.connectors == connectors and result.signals == signals
+    result.connectors == connectors and result.signals == signals
   }
 
   error.check(
@@ -87,7 +82,7 @@ pub fn Renames.checked(
     "Each signal rename must be from a different signal of the installed revision, to another name in the new one.",
     "bad_rename",
   )
-  Renames { board_id, connectors, signals }
+  Renames { connectors, signals }
 }
 
 fn can_apply(renames: [Rename], old_names: Set<Text>, new_names: Set<Text>) -> Bool {
@@ -97,6 +92,7 @@ fn can_apply(renames: [Rename], old_names: Set<Text>, new_names: Set<Text>) -> B
 }
 
 // ## Following
+// Renames only apply to the board that's swapped, so each `end` here has to be on that one.
 
 spec fn has_rename(renames: [Rename], from: Str, to: Str) -> Bool {
   any rename in renames { rename.from == from and rename.to == to }
@@ -109,22 +105,16 @@ pub spec fn becomes(renames: [Rename], from: Str, to: Str) -> Bool {
 
 // Returns the only name by which this end finds its signal in the new revision.
 pub fn Renames.signal_of(self, end: Pin) -> Str {
-  claim if end.board_id == @board_id {
-    becomes(@signals, end.signal, result)
-  } else {
-    result == end.signal
-  }
+  claim becomes(@signals, end.signal, result)
 
-  if end.board_id != @board_id { return end.signal }
   rename =
     @signals.first_where(each_rename => each_rename.from == end.signal) else return end.signal
   rename.to
 }
 
 // Whether the pin is on the successor of the end's connector. That's the one that it's renamed to,
-// or else the one with its name, unless another is renamed to that. Other boards' connectors stay.
+// or else the one with its name, unless another is renamed to that.
 pub spec fn Renames.is_on_successor(self, end: Pin, pin: Pin) -> Bool {
-  if end.board_id != @board_id { return pin.connector == end.connector }
   has_rename(@connectors, end.connector, pin.connector)
     or (pin.connector == end.connector and every rename in @connectors {
       rename.from != end.connector and rename.to != end.connector
@@ -138,7 +128,6 @@ pub fn Renames.successor_of(self, end: Pin) -> Str? {
     @is_on_successor(end, pin) == (result is some(name) and name == pin.connector)
   }
 
-  if end.board_id != @board_id { return end.connector }
   if @connectors.first_where(rename => rename.from == end.connector) is some(its_own) {
     return its_own.to
   }

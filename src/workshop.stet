@@ -79,9 +79,9 @@ pub fn jobs(swap: PlannedSwap, deleted: [Wire], new: [Wire]) -> List<Job> {
     any job in result { job.cable_id == wire.cable_id }
   }
 
-  plugs = Plugs(swap)
+  (plugs, removed) = (Plugs(swap), swap.retired + deleted)
   var listed = List<Job>()
-  for wire in swap.moves.map(move => move.wire) + swap.retired + deleted {
+  for wire in swap.moves.map(move => move.wire) + removed {
     if listed.any(job => job.cable_id == wire.cable_id) { continue }
     listed.push(job_for(wire, plugs, deleted, new))
   }
@@ -154,8 +154,9 @@ fn is_stray(move: Move, swap: PlannedSwap) -> Bool {
 }
 
 fn goes_to_successor(from: Pin, to: Pin, swap: PlannedSwap) -> Bool {
-  claim result == swap.renames.is_on_successor(from, to)
+  claim result == is_on_successor(from, to, swap)
 
+  if from.board_id != swap.board_id { return to.connector == from.connector }
   swap.renames.successor_of(from) is some(name) and name == to.connector
 }
 

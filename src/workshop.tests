@@ -20,7 +20,7 @@ fn list_for(moves: [Move], retired: [Wire] = [], new: [Wire] = [], renamed: Str 
     to_revision_id: 2,
     moves,
     retired,
-    renames: Renames.checked(1, renames_in(renamed), [], pins, pins),
+    renames: Renames.checked(renames_in(renamed), [], pins, pins),
   }
 
   jobs(swap, [], new)

@@ -5,9 +5,15 @@ part of workshop
 // ## Plugs
 
 spec fn plug_fits(wire: Wire, from: Pin, to: Pin, swap: PlannedSwap) -> Bool {
-  swap.renames.is_on_successor(from, to)
+  is_on_successor(from, to, swap)
     and to.part == from.part
     and not shares_connector(wire, from, to, swap)
+}
+
+// A connector on another board is its own successor, whatever is renamed on this one.
+spec fn is_on_successor(from: Pin, to: Pin, swap: PlannedSwap) -> Bool {
+  if from.board_id != swap.board_id { return to.connector == from.connector }
+  swap.renames.is_on_successor(from, to)
 }
 
 // Whether the end's new connector also gets another cable's end from a different old one.
