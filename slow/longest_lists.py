@@ -11,8 +11,9 @@ import os
 import sys
 
 sys.path.insert(0, os.path.join(os.path.dirname(__file__), "..", "test"))
-from built import call, long, run
-from long_list import Register
+from helpers.long_lists import Register
+from helpers.records import long
+from helpers.server import call, run
 
 
 def grow(register, what, first, step):
