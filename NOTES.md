@@ -40,7 +40,8 @@ None.
 - A pin with no declared voltage may be wired to any voltage. In a swap, it only matches another
   pin with none.
 - A wire's two signals may differ, as TX and RX do, and both its ends may be on one board.
-- A correction with a bad body gets 400, even if its pin is unknown.
+- A correction takes the same values as a new revision. A bad body gets 400, and otherwise an unknown
+  pin gets 404.
 - Nothing records who corrected a pin, or what it had before. If two set one field, the later wins.
 - A revision can't be deleted once it has been installed, except with its board. A board can't be
   deleted while it has wires or once it has been swapped, and a cable can't while it has wires.
@@ -61,6 +62,7 @@ None.
 - A rename that isn't two strings, `from` and `to`, gets the 400 of any malformed body, and so does a
   `from_revision_id` that's null.
 - A swap isn't stale if its board has been swapped away and back, or its wires or pins have changed.
+  `stale_revision` comes after `no_such_revision`, and before `already_installed` and any decision.
 - A swap that was refused is planned afresh if it's sent again, even under the same idempotency key.
 
 ### The workshop's list
