@@ -16,25 +16,27 @@ from helpers.records import long
 from helpers.server import call, run
 
 
-def grow(register, what, first, step):
+def grow(register, what, first, step, at_least):
     for count in itertools.count(first, step):
         register.add_deleted(count)
         if not register.swap(count):
-            assert count > first
+            assert count > at_least, f"With {what}, {count} aren't saved."
             print(f"With {what}, {count - step} are saved and fetched, and {count} aren't saved.")
             return call("DELETE", f"/cables/{register.cable}", status=204)
 
 
 def check():
-    grow(Register(lambda text: str(text).rjust(10, "x")), "ten-letter names", 100_000, 25_000)
-    grow(Register(lambda text: str(text).rjust(100, '"')), "names of quotes", 30_000, 10_000)
+    short = Register(lambda text: str(text).rjust(10, "x"))
+    grow(short, "ten-letter names", first=100_000, step=25_000, at_least=300_000)
+    quoted = Register(lambda text: str(text).rjust(100, '"'))
+    grow(quoted, "names of quotes", first=30_000, step=10_000, at_least=30_000)
 
     # These deleted wires aren't copies.
     register = Register(long)
     for pair in range(20_000):
         register.add_and_delete(pair)
     assert register.swap(20_000)
-    grow(register, "the longest names", 25_000, 5_000)
+    grow(register, "the longest names", first=25_000, step=5_000, at_least=35_000)
 
 
 run(check)

@@ -8,7 +8,7 @@ import ./access { Boards, IntegrationLead, Login, Member, Revisions }
 import ./boards
 import ./decisions { SwapRequest }
 import ./deleted_wires
-import ./listing
+import ./listing { Listing }
 import ./new_wires
 import ./past_swaps { PastSwap }
 import ./planned_swap { PlannedSwap }
@@ -145,9 +145,10 @@ fn install(lead: IntegrationLead, edit tx: Tx, swap: PlannedSwap) -> PastSwap {
     deleted_wires.forget_reported called and new_wires.mark_listed called
   }
 
-  list = listing.for_swap(edit tx, swap)
-  deleted_wires.forget_reported(lead, edit tx, list.deleted)
-  new_wires.mark_listed(lead, edit tx, list.jobs.map(job => job.cable_id))
+  // Taking it apart frees the deleted wires early, and saving the longest lists needs that room.
+  Listing { jobs, deleted } = take listing.for_swap(edit tx, swap)
+  deleted_wires.forget_reported(lead, edit tx, deleted)
+  new_wires.mark_listed(lead, edit tx, jobs.map(job => job.cable_id))
 
   retired_ids = swap.retired.map(wire => wire.id)
   tx.execute("delete from {access.wires_to_swap(lead)} where id = any({retired_ids})")
@@ -163,5 +164,5 @@ fn install(lead: IntegrationLead, edit tx: Tx, swap: PlannedSwap) -> PastSwap {
     where id = {swap.board_id}
     """)
 
-  past_swaps.save(lead, edit tx, swap, list.jobs)
+  past_swaps.save(lead, edit tx, swap, jobs)
 }
