@@ -109,6 +109,22 @@ test "anyone on the team can preview a swap, which changes nothing" {
   })
 }
 
+test "a list of decisions that's empty is the same as one that's left out" {
+  with_server(() => {
+    d = wire_powered().d
+    var body = json.object().put("revision_id", d.id)
+    for field in [
+      "choices", "retired_wire_ids", "split_cable_ids", "renamed_connectors", "renamed_signals",
+    ] {
+      body = body.raw(field, "[]")
+    }
+
+    (path, text, expected) = ("/boards/{d.board_id}/swaps", body.finish(), preview(d))
+    expect admin().post("{path}/preview", text).body == expected.body
+    expect admin().post(path, text).json_at("cables") == expected.json_at("cables")
+  })
+}
+
 test "a swap needs another revision of the same board" {
   with_server(() => {
     (obc, eps) = (install("OBC", []), install("EPS", []))
