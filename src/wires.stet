@@ -96,7 +96,7 @@ fn list_wires(_: Member, edit tx: Tx, filter: Filter, paging: owned.Wanted<100>)
 
 // A pin's id belongs to one revision. So a wire that was chosen before a swap is refused after it,
 // and doesn't land on whatever has taken that pin's place.
-data NewWire is Json { a_pin_id: Int, b_pin_id: Int }
+data Ends is Json { a_pin_id: Int, b_pin_id: Int }
 data Added is Json, Row { id: Int }
 
 fn free_pin(edit tx: Tx, id: Int) -> Pin {
@@ -114,10 +114,10 @@ fn free_pin(edit tx: Tx, id: Int) -> Pin {
   pin
 }
 
-fn add_wire(lead: Lead, edit tx: Tx, id: Id<Cables>, new: NewWire) -> Created<Added> {
-  error.check(new.a_pin_id != new.b_pin_id, "A wire needs two different pins.", code: "same_pin")
+fn add_wire(lead: Lead, edit tx: Tx, id: Id<Cables>, ends: Ends) -> Created<Added> {
+  error.check(ends.a_pin_id != ends.b_pin_id, "A wire needs two different pins.", code: "same_pin")
   cable = cables.find(edit tx, id)
-  (a, b) = (free_pin(edit tx, new.a_pin_id), free_pin(edit tx, new.b_pin_id))
+  (a, b) = (free_pin(edit tx, ends.a_pin_id), free_pin(edit tx, ends.b_pin_id))
   wiring.refuse_clash(a, b)
 
   undone = deleted_wires.undo(lead, edit tx, id.value, a, b)
